@@ -1,0 +1,107 @@
+// Learns how often a device syncs, and from that how long its actor should stay up.
+//
+// A rhythm is 16 bytes. It's saved with the actor, so a sleeper costs the runtime no memory.
+
+pub const packed_size = 16
+
+const gaps_kept = 8
+
+// A gap is kept as one byte, in steps of about a tenth, from a millisecond to 46 days.
+const no_gap: u8 = 0
+const longest_code: u8 = 255
+const tick_micros = 125
+
+// The shortest and the longest time that an actor stays up with nothing to do.
+pub data Stays { shortest: Duration, longest: Duration } where 0s <= shortest <= longest
+
+// `gaps` has the latest gaps between syncs, with the newest in its low byte.
+pub type Rhythm { last_message: Moment? = none, gaps: u64 = 0 }
+
+pub fn Rhythm.new() -> Rhythm { Rhythm {} }
+
+// Notes when a message arrived. Messages that follow each other within the shortest stay are one
+// sync, or a single burst would push out everything that had been learned.
+pub fn Rhythm.observe(edit self, arrived: Moment, stays: Stays) {
+  if @last_message is some(last) and arrived - last > stays.shortest {
+    @gaps = (@gaps <<% 8) | u64(code_for(arrived - last))
+  }
+
+  @last_message = arrived
+}
+
+// Returns when an actor that ran out of mail at `now` should go to sleep. The stay counts from the
+// device's last message, since a reminder says nothing about when the next one will come.
+pub fn Rhythm.bedtime(self, now: Moment, stays: Stays) -> Moment {
+  claim now + stays.shortest <= result <= now + stays.longest
+
+  // The last message can be in the future, if it was saved before the clock was set back.
+  last = min(@last_message else now, now)
+  max(last + @best_stay(stays), now + stays.shortest)
+}
+
+// Returns the stay that would have been cheapest over the latest gaps.
+fn Rhythm.best_stay(self, stays: Stays) -> Duration {
+  claim stays.shortest <= result <= stays.longest
+
+  var best = stays.shortest, best_cost = @cost_of(stays.shortest, stays)
+  for age in 0..gaps_kept {
+    invariant stays.shortest <= best <= stays.longest
+
+    gap = @gap(age) else break
+    if gap <= stays.shortest or gap > stays.longest { continue }
+
+    // The extra quarter is for a sync that's a little late.
+    stay = min(gap + gap / 4, stays.longest)
+    cost = @cost_of(stay, stays)
+    if cost < best_cost { (best, best_cost) = (stay, cost) }
+  }
+
+  best
+}
+
+// The cost is the time spent awake and idle. A wake counts as much as the longest stay, since
+// that's the most that the caller will spend to avoid one.
+fn Rhythm.cost_of(self, stay: Duration, stays: Stays) -> Duration {
+  var cost = 0s
+  for age in 0..gaps_kept {
+    gap = @gap(age) else break
+    cost += if gap <= stay { gap } else { stay + stays.longest }
+  }
+
+  cost
+}
+
+fn Rhythm.gap(self, age: Int) -> Duration? {
+  require 0 <= age < gaps_kept
+
+  code = u8.wrap(@gaps >> (8 * age))
+  if code == no_gap { none } else { gap_for(code) }
+}
+
+// A code is a tiny float, with five bits of exponent and three of fraction.
+fn gap_for(code: u8) -> Duration { ((8 + Int(code & 7)) << Int(code >> 3)) * tick_micros * 1us }
+
+// Rounds up, so that a stay that covers the kept gap also covers the real one.
+fn code_for(gap: Duration) -> u8 {
+  if gap <= gap_for(1) { return 1 }
+  if gap >= gap_for(longest_code) { return longest_code }
+  ticks = u64(gap.micros().ceil_div(tick_micros) - 1)
+  exponent = Int(ticks.bit_width()) - 4
+  u8(8 * exponent + Int(ticks >> exponent) - 7)
+}
+
+// No Moment has this number, so it stands for a device that has only had reminders.
+const never_heard = Int.min_value()
+
+pub fn Rhythm.pack(self, edit out: List<u8>) {
+  out.put_le_i64(if @last_message is some(last) { last.micros() } else { never_heard })
+  out.put_le64(@gaps)
+}
+
+// Reads a rhythm from the start of `bytes`.
+pub fn Rhythm.unpack(bytes: [u8]) -> Rhythm? {
+  micros = Int.wrap(try bytes.le64(0))
+  gaps = try bytes.le64(8)
+  if micros == never_heard { return Rhythm { gaps } }
+  Rhythm { last_message: try Moment.checked_from_micros(micros), gaps }
+}
