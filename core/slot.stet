@@ -1,0 +1,95 @@
+// One device's place in the runtime, from the mail that wakes it until it's asleep again.
+//
+//   waiting -> loading -> ready <-> running -> idle -> saving -> vacant
+//
+// Mail takes an idle slot back to ready. So does the end of a save, if mail came during it.
+//
+// The state is lent to one thread at a time, by moving it out of the slot. Nothing here can copy
+// it, since `State` isn't known to be Copy.
+
+pub type Phase = vacant | waiting | loading | ready | running | idle | saving
+
+pub type Slot<State: Owned, Mail: Owned> {
+  pub readonly phase: Phase = :vacant,
+  pub readonly state: State? = none,
+  pub readonly mail: List<Mail> = [],
+}
+  // While a thread has the state, or is making it, the slot has none to give to another.
+  claim (@state is not none) == (@phase is :ready | :idle)
+  // Unread mail always has a load or a turn coming.
+  claim if @phase is :vacant | :idle { @mail.is_empty() }
+  claim if @phase is :waiting | :loading | :ready { not @mail.is_empty() }
+
+pub fn Slot.new() -> Slot<State, Mail> { Slot {} }
+
+// Adds to the end of the mailbox, whatever the slot is doing.
+pub fn Slot.post(edit self, take letter: Mail) {
+  claim identical(@mail, old @mail + [old letter]) and identical(@state, old @state)
+  claim @phase == match old @phase {
+    :vacant => Phase.waiting
+    :idle => Phase.ready
+    else => old @phase
+  }
+
+  @mail.push(letter)
+  if @phase is :vacant { @phase = :waiting } else if @phase is :idle { @phase = :ready }
+}
+
+pub fn Slot.start_load(edit self) {
+  require @phase is :waiting
+  claim @phase is :loading and identical(@mail, old @mail)
+
+  @phase = :loading
+}
+
+pub fn Slot.finish_load(edit self, take state: State) {
+  require @phase is :loading
+  claim @phase is :ready and identical(@state, some(old state)) and identical(@mail, old @mail)
+
+  @state = state
+  @phase = :ready
+}
+
+// Lends out the state, with all of the mail so far. What comes later waits for the next turn.
+pub fn Slot.start_turn(edit self) -> (State, List<Mail>) {
+  require @phase is :ready
+  claim identical(some(result.0), old @state) and identical(result.1, old @mail)
+  claim @phase is :running and @mail.is_empty()
+
+  @phase = :running
+  state = @state.take() else panic("a ready slot has its state")
+  (state, @mail.take())
+}
+
+// Takes the state back after a turn, or after a save that doesn't end in sleep.
+pub fn Slot.give_back(edit self, take state: State) {
+  require @phase is :running | :saving
+  claim identical(@state, some(old state)) and identical(@mail, old @mail)
+  claim @phase is :ready | :idle
+
+  @state = state
+  @phase = if @mail.is_empty() { :idle } else { :ready }
+}
+
+// Lends out the state to be packed. Only an idle slot can, and that has no unread mail.
+pub fn Slot.start_save(edit self) -> State {
+  require @phase is :idle
+  claim @phase is :saving and identical(some(result), old @state) and @mail.is_empty()
+
+  @phase = :saving
+  @state.take() else panic("an idle slot has its state")
+}
+
+// Lets the actor sleep if it was saved and is still quiet. Otherwise it stays up as it was, which
+// also spares it a load.
+pub fn Slot.finish_save(edit self, take state: State, is_saved: Bool) {
+  require @phase is :saving
+  claim identical(@mail, old @mail)
+  claim if is_saved and @mail.is_empty() {
+    @phase is :vacant
+  } else {
+    identical(@state, some(old state))
+  }
+
+  if is_saved and @mail.is_empty() { @phase = :vacant } else { @give_back(state) }
+}

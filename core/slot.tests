@@ -1,0 +1,40 @@
+fn being_saved(state: Text) -> (Slot<Text, Int>, Text) {
+  var slot = Slot<Text, Int>.new()
+  slot.post(0)
+  slot.start_load()
+  slot.finish_load(state)
+  (lent, _) = slot.start_turn()
+  slot.give_back(lent)
+  packed = slot.start_save()
+  (slot, packed)
+}
+
+test "mail that comes during a load or a turn is held, in order" {
+  var slot = Slot<Text, Int>.new()
+  slot.post(1)
+  slot.start_load()
+  slot.post(2)
+  slot.finish_load("band")
+  (state, mail) = slot.start_turn()
+  expect mail == [1, 2]
+  slot.post(3)
+  slot.give_back(state)
+  expect slot.start_turn().1 == [3]
+}
+
+test "a quiet actor sleeps only if it was saved" {
+  is_saved = each(false, true)
+  var (slot, state) = being_saved("band")
+  slot.finish_save(state, is_saved)
+  expect slot.phase == if is_saved { Phase.vacant } else { Phase.idle }
+  expect is_saved or slot.state == "band"
+}
+
+test "mail that comes during a save is delivered after it, however the save ends" {
+  var (slot, state) = being_saved("band")
+  slot.post(1)
+  slot.post(2)
+  slot.finish_save(state, each(false, true))
+  (kept, mail) = slot.start_turn()
+  expect kept == "band" and mail == [1, 2]
+}
