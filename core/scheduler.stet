@@ -1,0 +1,122 @@
+// Decides which actors wake, run and sleep. It has no threads, clock or storage of its own: it
+// hands out jobs, and is told the time and how each job ended.
+//
+// A sleeper with no mail has no entry here at all.
+
+import ./slot { Slot }
+import ./timers { Timers }
+
+// The right to finish one job. It can't be copied, so no job is finished twice.
+pub unique type Ticket { id: u32, pub readonly device: Int }
+
+pub data Letter<Message: Owned> { message: Message, arrived: Moment }
+
+// A worker's job, which is to give an actor its mail.
+pub data Delivery<State: Owned, Message: Owned> {
+  ticket: Ticket,
+  state: State,
+  mail: List<Letter<Message>>,
+}
+
+// A loader's job.
+pub type Errand<State: Owned> = load(Ticket) | save(Ticket, State)
+
+type Entry<State: Owned, Message: Owned> { device: Int, slot: Slot<State, Letter<Message>> }
+
+pub type Scheduler<State: Owned, Message: Owned> {
+  ids: Map<Int, u32> = Map(),
+  entries: List<Entry<State, Message>> = [],
+  vacant: List<u32> = [],
+  // Sleepers with mail, and then awake actors with mail, each with the longest wait first.
+  to_wake: Deque<u32> = Deque(),
+  ready: Deque<u32> = Deque(),
+  // Only idle actors have a bedtime, and sleep is only ever chosen from these.
+  bedtimes: Timers = Timers.new(),
+  // Loads and saves take turns, so that a flood of one can't hold up the other.
+  saves_next: Bool = false,
+}
+
+pub fn Scheduler.new() -> Scheduler<State, Message> { Scheduler {} }
+
+// Whether every actor is asleep, with no mail.
+pub fn Scheduler.is_empty(self) -> Bool { @ids.is_empty() }
+
+pub fn Scheduler.post(edit self, device: Int, take message: Message, now: Moment) {
+  id = @ids.get(device) else @add_entry(device)
+  edit slot = @entries[id].slot
+  phase = slot.phase
+  slot.post(Letter { message, arrived: now })
+  match phase {
+    :vacant => @to_wake.push_back(id)
+    :idle => {
+      @bedtimes.cancel(id)
+      @ready.push_back(id)
+    }
+    // It's already in a queue, or the end of its job will find the mail.
+    :waiting | :loading | :ready | :running | :saving => {}
+  }
+}
+
+fn Scheduler.add_entry(edit self, device: Int) -> u32 {
+  id = @vacant.pop() else {
+    @entries.push(Entry { device, slot: Slot.new() })
+    u32(@entries.size - 1)
+  }
+
+  @entries[id].device = device
+  @ids[device] = id
+  id
+}
+
+fn Scheduler.remove_entry(edit self, id: u32) {
+  @ids.swap_remove(@entries[id].device)
+  @vacant.push(id)
+}
+
+fn Scheduler.ticket(self, id: u32) -> Ticket { Ticket { id, device: @entries[id].device } }
+
+pub fn Scheduler.next_delivery(edit self) -> Delivery<State, Message>? {
+  id = try @ready.pop_front()
+  (state, mail) = @entries[id].slot.start_turn()
+  Delivery { ticket: @ticket(id), state, mail }
+}
+
+// Takes an actor back from a worker. It sleeps at `bedtime`, unless it gets mail first.
+pub fn Scheduler.finish_delivery(
+  edit self,
+  take ticket: Ticket,
+  take state: State,
+  bedtime: Moment,
+) {
+  edit slot = @entries[ticket.id].slot
+  slot.give_back(state)
+  if slot.phase is :ready { @ready.push_back(ticket.id) } else { @bedtimes.set(ticket.id, bedtime) }
+}
+
+pub fn Scheduler.next_errand(edit self, now: Moment) -> Errand<State>? {
+  @saves_next = not @saves_next
+  if @saves_next { @next_save(now) else @next_load() } else { @next_load() else @next_save(now) }
+}
+
+fn Scheduler.next_load(edit self) -> Errand<State>? {
+  id = try @to_wake.pop_front()
+  @entries[id].slot.start_load()
+  :load(@ticket(id))
+}
+
+fn Scheduler.next_save(edit self, now: Moment) -> Errand<State>? {
+  id = try @bedtimes.pop_due(now)
+  state = @entries[id].slot.start_save()
+  :save(@ticket(id), state)
+}
+
+pub fn Scheduler.finish_load(edit self, take ticket: Ticket, take state: State) {
+  @entries[ticket.id].slot.finish_load(state)
+  @ready.push_back(ticket.id)
+}
+
+pub fn Scheduler.finish_save(edit self, take ticket: Ticket, take state: State) {
+  edit slot = @entries[ticket.id].slot
+  slot.finish_save(state, is_saved: true)
+  if slot.phase is :ready { @ready.push_back(ticket.id) } else { @remove_entry(ticket.id) }
+}

@@ -1,0 +1,89 @@
+// An actor here is the list of the messages that it has had.
+type Inbox = List<Int>
+type Bands = Scheduler<Inbox, Int>
+
+fn at(seconds: Int) -> Moment { Moment.epoch() + seconds * 1s }
+
+fn Scheduler.expect_load(edit self, now: Moment) -> Ticket {
+  some(:load(ticket)) = take @next_errand(now) else panic("no load")
+  ticket
+}
+
+fn Scheduler.expect_save(edit self, now: Moment) -> (Ticket, State) {
+  some(:save(ticket, state)) = take @next_errand(now) else panic("no save")
+  (ticket, state)
+}
+
+// Does the next delivery, and returns all that its actor has had.
+fn deliver(edit bands: Bands, bedtime: Moment) -> Inbox {
+  Delivery { ticket, state, mail } = take bands.next_delivery() else panic("no delivery")
+  inbox = state + mail.map(letter => letter.message)
+  bands.finish_delivery(ticket, inbox, bedtime)
+  inbox
+}
+
+// Wakes a device with the message 0, and leaves it idle until `bedtime`.
+fn wake(edit bands: Bands, device: Int, bedtime: Moment) {
+  bands.post(device, 0, at(0))
+  ticket = bands.expect_load(at(0))
+  bands.finish_load(ticket, [])
+  _ = deliver(edit bands, bedtime)
+}
+
+test "a sleeper is loaded once, however much mail it gets meanwhile" {
+  var bands = Bands.new()
+  bands.post(7, 1, at(0))
+  bands.post(7, 2, at(0))
+  ticket = bands.expect_load(at(0))
+  bands.post(7, 3, at(0))
+  expect ticket.device == 7 and bands.next_errand(at(0)) is none and bands.next_delivery() is none
+  bands.finish_load(ticket, [])
+  expect deliver(edit bands, at(5)) == [1, 2, 3]
+}
+
+test "a second worker can't have an actor that's running" {
+  var bands = Bands.new()
+  wake(edit bands, 7, at(5))
+  bands.post(7, 1, at(1))
+  Delivery { ticket, state, .. } = take bands.next_delivery() else panic("no delivery")
+  bands.post(7, 2, at(1))
+  expect bands.next_delivery() is none and bands.next_errand(at(99)) is none
+  bands.finish_delivery(ticket, state, at(5))
+  expect deliver(edit bands, at(5)) == [0, 2]
+}
+
+test "an actor sleeps at its bedtime, and leaves nothing behind" {
+  var bands = Bands.new()
+  wake(edit bands, 7, at(5))
+  expect bands.next_errand(at(5) - 1us) is none
+  (ticket, state) = bands.expect_save(at(5))
+  bands.finish_save(ticket, state)
+  expect bands.is_empty()
+  wake(edit bands, 8, at(5))
+  expect bands.entries.size == 1
+}
+
+test "an actor with unread mail isn't put to sleep, even after its bedtime" {
+  var bands = Bands.new()
+  wake(edit bands, 7, at(5))
+  bands.post(7, 1, at(6))
+  expect bands.next_errand(at(99)) is none
+}
+
+test "mail that arrives while an actor is being packed is delivered in order afterward" {
+  var bands = Bands.new()
+  wake(edit bands, 7, at(5))
+  (ticket, state) = bands.expect_save(at(5))
+  bands.post(7, 1, at(5))
+  bands.post(7, 2, at(5))
+  expect bands.next_errand(at(5)) is none and bands.next_delivery() is none
+  bands.finish_save(ticket, state)
+  expect deliver(edit bands, at(9)) == [0, 1, 2]
+}
+
+test "loads and saves take turns" {
+  var bands = Bands.new()
+  for device in 0..4 { wake(edit bands, device, at(5)) }
+  for device in 4..8 { bands.post(device, 0, at(5)) }
+  expect List.filled_by(4, _ => bands.next_errand(at(5)) is :load(_)).count(it => it) == 2
+}
