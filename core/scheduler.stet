@@ -6,6 +6,11 @@
 import ./slot { Slot }
 import ./timers { Timers }
 
+// The wait before a retry doubles with each failure in a row, up to this many times.
+const max_doublings = 6
+
+pub data Limits { retry_delay: Duration }
+
 // The right to finish one job. It can't be copied, so no job is finished twice.
 pub unique type Ticket { id: u32, pub readonly device: Int }
 
@@ -21,9 +26,14 @@ pub data Delivery<State: Owned, Message: Owned> {
 // A loader's job.
 pub type Errand<State: Owned> = load(Ticket) | save(Ticket, State)
 
-type Entry<State: Owned, Message: Owned> { device: Int, slot: Slot<State, Letter<Message>> }
+type Entry<State: Owned, Message: Owned> {
+  device: Int,
+  slot: Slot<State, Letter<Message>>,
+  doublings: Int = 0,
+}
 
 pub type Scheduler<State: Owned, Message: Owned> {
+  limits: Limits,
   ids: Map<Int, u32> = Map(),
   entries: List<Entry<State, Message>> = [],
   vacant: List<u32> = [],
@@ -32,11 +42,13 @@ pub type Scheduler<State: Owned, Message: Owned> {
   ready: Deque<u32> = Deque(),
   // Only idle actors have a bedtime, and sleep is only ever chosen from these.
   bedtimes: Timers = Timers.new(),
+  // Those whose load or save failed. They're in no queue and have no bedtime until this is due.
+  retries: Timers = Timers.new(),
   // Loads and saves take turns, so that a flood of one can't hold up the other.
   saves_next: Bool = false,
 }
 
-pub fn Scheduler.new() -> Scheduler<State, Message> { Scheduler {} }
+pub fn Scheduler.new(limits: Limits) -> Scheduler<State, Message> { Scheduler { limits } }
 
 // Whether every actor is asleep, with no mail.
 pub fn Scheduler.is_empty(self) -> Bool { @ids.is_empty() }
@@ -50,6 +62,7 @@ pub fn Scheduler.post(edit self, device: Int, take message: Message, now: Moment
     :vacant => @to_wake.push_back(id)
     :idle => {
       @bedtimes.cancel(id)
+      @retries.cancel(id)
       @ready.push_back(id)
     }
     // It's already in a queue, or the end of its job will find the mail.
@@ -70,6 +83,7 @@ fn Scheduler.add_entry(edit self, device: Int) -> u32 {
 
 fn Scheduler.remove_entry(edit self, id: u32) {
   @ids.swap_remove(@entries[id].device)
+  @entries[id].doublings = 0
   @vacant.push(id)
 }
 
@@ -94,6 +108,14 @@ pub fn Scheduler.finish_delivery(
 }
 
 pub fn Scheduler.next_errand(edit self, now: Moment) -> Errand<State>? {
+  while @retries.pop_due(now) is some(id) {
+    if @entries[id].slot.phase is :waiting {
+      @to_wake.push_back(id)
+    } else {
+      @bedtimes.set(id, now)
+    }
+  }
+
   @saves_next = not @saves_next
   if @saves_next { @next_save(now) else @next_load() } else { @next_load() else @next_save(now) }
 }
@@ -111,12 +133,46 @@ fn Scheduler.next_save(edit self, now: Moment) -> Errand<State>? {
 }
 
 pub fn Scheduler.finish_load(edit self, take ticket: Ticket, take state: State) {
-  @entries[ticket.id].slot.finish_load(state)
+  edit entry = @entries[ticket.id]
+  entry.slot.finish_load(state)
+  entry.doublings = 0
   @ready.push_back(ticket.id)
 }
 
-pub fn Scheduler.finish_save(edit self, take ticket: Ticket, take state: State) {
-  edit slot = @entries[ticket.id].slot
-  slot.finish_save(state, is_saved: true)
-  if slot.phase is :ready { @ready.push_back(ticket.id) } else { @remove_entry(ticket.id) }
+// Holds the device's mail, and tries the load again later.
+pub fn Scheduler.fail_load(edit self, take ticket: Ticket, now: Moment) {
+  @entries[ticket.id].slot.fail_load()
+  @retry_later(ticket.id, now)
+}
+
+// Ends a load that can never work, and returns the mail that it was for.
+pub fn Scheduler.abandon_load(edit self, take ticket: Ticket) -> List<Letter<Message>> {
+  mail = @entries[ticket.id].slot.abandon_load()
+  @remove_entry(ticket.id)
+  mail
+}
+
+// Takes an actor back from a save. It's dropped only if it was saved, and no mail came meanwhile.
+pub fn Scheduler.finish_save(
+  edit self,
+  take ticket: Ticket,
+  take state: State,
+  is_saved: Bool,
+  now: Moment,
+) {
+  edit entry = @entries[ticket.id]
+  entry.slot.finish_save(state, is_saved)
+  if is_saved { entry.doublings = 0 }
+  match entry.slot.phase {
+    :vacant => @remove_entry(ticket.id)
+    :ready => @ready.push_back(ticket.id)
+    :idle => @retry_later(ticket.id, now)
+    :waiting | :loading | :running | :saving => panic("a save leaves no job under way")
+  }
+}
+
+fn Scheduler.retry_later(edit self, id: u32, now: Moment) {
+  edit entry = @entries[id]
+  @retries.set(id, now + @limits.retry_delay * (1 << entry.doublings))
+  entry.doublings = min(entry.doublings + 1, max_doublings)
 }

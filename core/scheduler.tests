@@ -2,6 +2,8 @@
 type Inbox = List<Int>
 type Bands = Scheduler<Inbox, Int>
 
+const roomy = Limits { retry_delay: 1s }
+
 fn at(seconds: Int) -> Moment { Moment.epoch() + seconds * 1s }
 
 fn Scheduler.expect_load(edit self, now: Moment) -> Ticket {
@@ -31,7 +33,7 @@ fn wake(edit bands: Bands, device: Int, bedtime: Moment) {
 }
 
 test "a sleeper is loaded once, however much mail it gets meanwhile" {
-  var bands = Bands.new()
+  var bands = Bands.new(roomy)
   bands.post(7, 1, at(0))
   bands.post(7, 2, at(0))
   ticket = bands.expect_load(at(0))
@@ -42,7 +44,7 @@ test "a sleeper is loaded once, however much mail it gets meanwhile" {
 }
 
 test "a second worker can't have an actor that's running" {
-  var bands = Bands.new()
+  var bands = Bands.new(roomy)
   wake(edit bands, 7, at(5))
   bands.post(7, 1, at(1))
   Delivery { ticket, state, .. } = take bands.next_delivery() else panic("no delivery")
@@ -53,37 +55,80 @@ test "a second worker can't have an actor that's running" {
 }
 
 test "an actor sleeps at its bedtime, and leaves nothing behind" {
-  var bands = Bands.new()
+  var bands = Bands.new(roomy)
   wake(edit bands, 7, at(5))
   expect bands.next_errand(at(5) - 1us) is none
   (ticket, state) = bands.expect_save(at(5))
-  bands.finish_save(ticket, state)
+  bands.finish_save(ticket, state, is_saved: true, now: at(5))
   expect bands.is_empty()
   wake(edit bands, 8, at(5))
   expect bands.entries.size == 1
 }
 
 test "an actor with unread mail isn't put to sleep, even after its bedtime" {
-  var bands = Bands.new()
+  var bands = Bands.new(roomy)
   wake(edit bands, 7, at(5))
   bands.post(7, 1, at(6))
   expect bands.next_errand(at(99)) is none
 }
 
 test "mail that arrives while an actor is being packed is delivered in order afterward" {
-  var bands = Bands.new()
+  var bands = Bands.new(roomy)
   wake(edit bands, 7, at(5))
   (ticket, state) = bands.expect_save(at(5))
   bands.post(7, 1, at(5))
   bands.post(7, 2, at(5))
   expect bands.next_errand(at(5)) is none and bands.next_delivery() is none
-  bands.finish_save(ticket, state)
+  bands.finish_save(ticket, state, is_saved: each(true, false), now: at(5))
   expect deliver(edit bands, at(9)) == [0, 1, 2]
 }
 
 test "loads and saves take turns" {
-  var bands = Bands.new()
+  var bands = Bands.new(roomy)
   for device in 0..4 { wake(edit bands, device, at(5)) }
   for device in 4..8 { bands.post(device, 0, at(5)) }
   expect List.filled_by(4, _ => bands.next_errand(at(5)) is :load(_)).count(it => it) == 2
+}
+
+test "a failed save keeps the state, and is tried again after longer and longer waits" {
+  var bands = Bands.new(roomy), now = at(5)
+  wake(edit bands, 7, now)
+  for wait in [1s, 2s, 4s, 8s, 16s, 32s, 64s, 64s] {
+    (ticket, state) = bands.expect_save(now)
+    expect state == [0]
+    bands.finish_save(ticket, state, is_saved: false, now: now)
+    now += wait
+    expect bands.next_errand(now - 1us) is none
+  }
+}
+
+test "an actor that couldn't be saved still gets its mail at once" {
+  var bands = Bands.new(roomy)
+  wake(edit bands, 7, at(5))
+  (ticket, state) = bands.expect_save(at(5))
+  bands.finish_save(ticket, state, is_saved: false, now: at(5))
+  bands.post(7, 1, at(5))
+  expect bands.next_errand(at(99)) is none
+  expect deliver(edit bands, at(100)) == [0, 1]
+}
+
+test "a failed load holds the mail until a later one works" {
+  var bands = Bands.new(roomy)
+  bands.post(7, 1, at(0))
+  failed = bands.expect_load(at(0))
+  bands.fail_load(failed, at(0))
+  bands.post(7, 2, at(0))
+  expect bands.next_errand(at(1) - 1us) is none
+  ticket = bands.expect_load(at(1))
+  bands.finish_load(ticket, [])
+  expect deliver(edit bands, at(9)) == [1, 2]
+}
+
+test "a load that's abandoned returns all of its mail" {
+  var bands = Bands.new(roomy)
+  bands.post(7, 1, at(0))
+  ticket = bands.expect_load(at(0))
+  bands.post(7, 2, at(0))
+  expect bands.abandon_load(ticket).map(letter => letter.message) == [1, 2]
+  expect bands.is_empty()
 }

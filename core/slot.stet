@@ -50,6 +50,23 @@ pub fn Slot.finish_load(edit self, take state: State) {
   @phase = :ready
 }
 
+// Keeps the mail for another try.
+pub fn Slot.fail_load(edit self) {
+  require @phase is :loading
+  claim @phase is :waiting and identical(@mail, old @mail)
+
+  @phase = :waiting
+}
+
+// Gives up on an actor that can't be woken, and returns its mail.
+pub fn Slot.abandon_load(edit self) -> List<Mail> {
+  require @phase is :loading
+  claim @phase is :vacant and identical(result, old @mail)
+
+  @phase = :vacant
+  @mail.take()
+}
+
 // Lends out the state, with all of the mail so far. What comes later waits for the next turn.
 pub fn Slot.start_turn(edit self) -> (State, List<Mail>) {
   require @phase is :ready
