@@ -3,13 +3,15 @@
 //
 // A sleeper with no mail has no entry here at all.
 
+import ./budget { Budget }
 import ./slot { Slot }
 import ./timers { Timers }
 
 // The wait before a retry doubles with each failure in a row, up to this many times.
 const max_doublings = 6
 
-pub data Limits { retry_delay: Duration }
+pub data Limits { awake_bytes: Size, actor_bytes: Size, retry_delay: Duration }
+  where actor_bytes <= awake_bytes
 
 // The right to finish one job. It can't be copied, so no job is finished twice.
 pub unique type Ticket { id: u32, pub readonly device: Int }
@@ -29,17 +31,24 @@ pub type Errand<State: Owned> = load(Ticket) | save(Ticket, State)
 type Entry<State: Owned, Message: Owned> {
   device: Int,
   slot: Slot<State, Letter<Message>>,
+  bytes: Size = 0,
   doublings: Int = 0,
 }
 
 pub type Scheduler<State: Owned, Message: Owned> {
   limits: Limits,
+  pub readonly budget: Budget,
+  // The memory of the actors that are being saved.
+  leaving: Size = 0,
   ids: Map<Int, u32> = Map(),
   entries: List<Entry<State, Message>> = [],
   vacant: List<u32> = [],
   // Sleepers with mail, and then awake actors with mail, each with the longest wait first.
   to_wake: Deque<u32> = Deque(),
   ready: Deque<u32> = Deque(),
+  // Ready actors that had no room to grow. They wait apart, since the actor that last got room can
+  // always run again, and letting it by is what frees memory when every actor has mail.
+  cramped: Deque<u32> = Deque(),
   // Only idle actors have a bedtime, and sleep is only ever chosen from these.
   bedtimes: Timers = Timers.new(),
   // Those whose load or save failed. They're in no queue and have no bedtime until this is due.
@@ -48,7 +57,9 @@ pub type Scheduler<State: Owned, Message: Owned> {
   saves_next: Bool = false,
 }
 
-pub fn Scheduler.new(limits: Limits) -> Scheduler<State, Message> { Scheduler { limits } }
+pub fn Scheduler.new(limits: Limits) -> Scheduler<State, Message> {
+  Scheduler { limits, budget: Budget.new(limits.awake_bytes, limits.actor_bytes) }
+}
 
 // Whether every actor is asleep, with no mail.
 pub fn Scheduler.is_empty(self) -> Bool { @ids.is_empty() }
@@ -83,6 +94,7 @@ fn Scheduler.add_entry(edit self, device: Int) -> u32 {
 
 fn Scheduler.remove_entry(edit self, id: u32) {
   @ids.swap_remove(@entries[id].device)
+  @budget.release(replace(edit @entries[id].bytes, 0))
   @entries[id].doublings = 0
   @vacant.push(id)
 }
@@ -90,18 +102,40 @@ fn Scheduler.remove_entry(edit self, id: u32) {
 fn Scheduler.ticket(self, id: u32) -> Ticket { Ticket { id, device: @entries[id].device } }
 
 pub fn Scheduler.next_delivery(edit self) -> Delivery<State, Message>? {
-  id = try @ready.pop_front()
+  id = try @reserve_for_turn()
   (state, mail) = @entries[id].slot.start_turn()
   Delivery { ticket: @ticket(id), state, mail }
 }
 
-// Takes an actor back from a worker. It sleeps at `bedtime`, unless it gets mail first.
+// Takes the next ready actor that there's room for out of its queue, and reserves that room.
+fn Scheduler.reserve_for_turn(edit self) -> u32? {
+  if @cramped.first() is some(id) and @budget.try_reserve(@entries[id].bytes) {
+    return @cramped.pop_front()
+  }
+
+  while @ready.pop_front() is some(id) {
+    if @budget.try_reserve(@entries[id].bytes) { return id }
+    @cramped.push_back(id)
+  }
+
+  none
+}
+
+// Ends the reservation for a load or a turn.
+fn Scheduler.settle(edit self, id: u32, bytes: Size) {
+  @budget.settle(replace(edit @entries[id].bytes, bytes), bytes)
+}
+
+// Takes an actor back from a worker. It sleeps at `bedtime`, unless it gets mail first or its
+// memory is needed sooner.
 pub fn Scheduler.finish_delivery(
   edit self,
   take ticket: Ticket,
   take state: State,
+  bytes: Size,
   bedtime: Moment,
 ) {
+  @settle(ticket.id, bytes)
   edit slot = @entries[ticket.id].slot
   slot.give_back(state)
   if slot.phase is :ready { @ready.push_back(ticket.id) } else { @bedtimes.set(ticket.id, bedtime) }
@@ -121,18 +155,29 @@ pub fn Scheduler.next_errand(edit self, now: Moment) -> Errand<State>? {
 }
 
 fn Scheduler.next_load(edit self) -> Errand<State>? {
+  // Actors that are already awake get room first.
+  if @to_wake.is_empty() or not @cramped.is_empty() or not @budget.try_reserve(0) { return none }
   id = try @to_wake.pop_front()
   @entries[id].slot.start_load()
   :load(@ticket(id))
 }
 
+// When memory is short, the actor that would have slept soonest anyway goes first.
 fn Scheduler.next_save(edit self, now: Moment) -> Errand<State>? {
-  id = try @bedtimes.pop_due(now)
+  (id, bedtime) = try @bedtimes.first()
+  if bedtime > now and not @is_short_of_memory() { return none }
+  @bedtimes.cancel(id)
+  @leaving += @entries[id].bytes
   state = @entries[id].slot.start_save()
   :save(@ticket(id), state)
 }
 
-pub fn Scheduler.finish_load(edit self, take ticket: Ticket, take state: State) {
+fn Scheduler.is_short_of_memory(self) -> Bool {
+  @budget.is_tight(@to_wake.size + @cramped.size, @leaving)
+}
+
+pub fn Scheduler.finish_load(edit self, take ticket: Ticket, take state: State, bytes: Size) {
+  @settle(ticket.id, bytes)
   edit entry = @entries[ticket.id]
   entry.slot.finish_load(state)
   entry.doublings = 0
@@ -141,12 +186,14 @@ pub fn Scheduler.finish_load(edit self, take ticket: Ticket, take state: State) 
 
 // Holds the device's mail, and tries the load again later.
 pub fn Scheduler.fail_load(edit self, take ticket: Ticket, now: Moment) {
+  @settle(ticket.id, 0)
   @entries[ticket.id].slot.fail_load()
   @retry_later(ticket.id, now)
 }
 
 // Ends a load that can never work, and returns the mail that it was for.
 pub fn Scheduler.abandon_load(edit self, take ticket: Ticket) -> List<Letter<Message>> {
+  @settle(ticket.id, 0)
   mail = @entries[ticket.id].slot.abandon_load()
   @remove_entry(ticket.id)
   mail
@@ -161,6 +208,7 @@ pub fn Scheduler.finish_save(
   now: Moment,
 ) {
   edit entry = @entries[ticket.id]
+  @leaving -= entry.bytes
   entry.slot.finish_save(state, is_saved)
   if is_saved { entry.doublings = 0 }
   match entry.slot.phase {

@@ -2,7 +2,7 @@
 type Inbox = List<Int>
 type Bands = Scheduler<Inbox, Int>
 
-const roomy = Limits { retry_delay: 1s }
+const roomy = Limits { awake_bytes: 1000, actor_bytes: 30, retry_delay: 1s }
 
 fn at(seconds: Int) -> Moment { Moment.epoch() + seconds * 1s }
 
@@ -17,10 +17,10 @@ fn Scheduler.expect_save(edit self, now: Moment) -> (Ticket, State) {
 }
 
 // Does the next delivery, and returns all that its actor has had.
-fn deliver(edit bands: Bands, bedtime: Moment) -> Inbox {
+fn deliver(edit bands: Bands, bedtime: Moment, bytes: Size = 10) -> Inbox {
   Delivery { ticket, state, mail } = take bands.next_delivery() else panic("no delivery")
   inbox = state + mail.map(letter => letter.message)
-  bands.finish_delivery(ticket, inbox, bedtime)
+  bands.finish_delivery(ticket, inbox, bytes, bedtime)
   inbox
 }
 
@@ -28,7 +28,7 @@ fn deliver(edit bands: Bands, bedtime: Moment) -> Inbox {
 fn wake(edit bands: Bands, device: Int, bedtime: Moment) {
   bands.post(device, 0, at(0))
   ticket = bands.expect_load(at(0))
-  bands.finish_load(ticket, [])
+  bands.finish_load(ticket, [], 10)
   _ = deliver(edit bands, bedtime)
 }
 
@@ -39,7 +39,7 @@ test "a sleeper is loaded once, however much mail it gets meanwhile" {
   ticket = bands.expect_load(at(0))
   bands.post(7, 3, at(0))
   expect ticket.device == 7 and bands.next_errand(at(0)) is none and bands.next_delivery() is none
-  bands.finish_load(ticket, [])
+  bands.finish_load(ticket, [], 10)
   expect deliver(edit bands, at(5)) == [1, 2, 3]
 }
 
@@ -50,7 +50,7 @@ test "a second worker can't have an actor that's running" {
   Delivery { ticket, state, .. } = take bands.next_delivery() else panic("no delivery")
   bands.post(7, 2, at(1))
   expect bands.next_delivery() is none and bands.next_errand(at(99)) is none
-  bands.finish_delivery(ticket, state, at(5))
+  bands.finish_delivery(ticket, state, 10, at(5))
   expect deliver(edit bands, at(5)) == [0, 2]
 }
 
@@ -120,7 +120,7 @@ test "a failed load holds the mail until a later one works" {
   bands.post(7, 2, at(0))
   expect bands.next_errand(at(1) - 1us) is none
   ticket = bands.expect_load(at(1))
-  bands.finish_load(ticket, [])
+  bands.finish_load(ticket, [], 10)
   expect deliver(edit bands, at(9)) == [1, 2]
 }
 
@@ -131,4 +131,58 @@ test "a load that's abandoned returns all of its mail" {
   bands.post(7, 2, at(0))
   expect bands.abandon_load(ticket).map(letter => letter.message) == [1, 2]
   expect bands.is_empty()
+}
+
+// This has room for three actors of 10 bytes, and for one of them to grow to 30.
+const tight = Limits { ..roomy, awake_bytes: 50 }
+
+fn full() -> Bands {
+  var bands = Bands.new(tight)
+  for device, bedtime in [at(30), at(10), at(20)] { wake(edit bands, device, bedtime) }
+  bands
+}
+
+test "when memory is full, a sleeper takes the place of the actor that was next to sleep" {
+  var bands = full()
+  expect bands.next_errand(at(1)) is none
+  bands.post(9, 0, at(1))
+  (ticket, state) = bands.expect_save(at(1))
+  expect ticket.device == 1 and bands.next_errand(at(1)) is none
+  bands.finish_save(ticket, state, is_saved: true, now: at(1))
+  expect bands.expect_load(at(1)).device == 9 and bands.budget.peak == 50
+}
+
+test "when memory is full of actors with mail, a sleeper waits" {
+  var bands = full()
+  for device in 0..4 { bands.post(device, 1, at(1)) }
+  expect bands.next_errand(at(99)) is none
+}
+
+test "if the actor that was chosen can't be saved, another makes room" {
+  var bands = full()
+  bands.post(9, 0, at(1))
+  (ticket, state) = bands.expect_save(at(1))
+  bands.finish_save(ticket, state, is_saved: false, now: at(1))
+  expect bands.expect_save(at(1)).0.device == 2
+}
+
+test "an actor that has grown can pass those with no room, and its sleep lets them run" {
+  var bands = full()
+  for device in 0..3 { bands.post(device, 1, at(1)) }
+  _ = deliver(edit bands, at(99), bytes: 30)
+  bands.post(0, 2, at(1))
+  expect bands.next_errand(at(1)) is none
+  expect deliver(edit bands, at(99), bytes: 30) == [0, 1, 2]
+  expect bands.next_delivery() is none
+  (ticket, state) = bands.expect_save(at(1))
+  bands.finish_save(ticket, state, is_saved: true, now: at(1))
+  expect deliver(edit bands, at(99)) == [0, 1] and bands.budget.peak == 50
+}
+
+test "an actor that outgrows its limit is counted in full, and others sleep to make up for it" {
+  var bands = full()
+  bands.post(0, 1, at(1))
+  _ = deliver(edit bands, at(99), bytes: 35)
+  expect bands.budget.used == 55
+  expect bands.expect_save(at(1)).0.device == 1 and bands.next_errand(at(1)) is none
 }

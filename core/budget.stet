@@ -1,0 +1,57 @@
+// Counts the memory that awake actors take, against the cap.
+//
+// Nobody knows an actor's size until it has been unpacked or has handled its mail, and by then it's
+// too late to refuse. So a load or a turn first reserves room for the largest actor allowed, and
+// returns what it didn't need.
+
+pub type Budget {
+  pub readonly cap: Size,
+  pub readonly largest: Size,
+  pub readonly used: Size = 0,
+  pub readonly peak: Size = 0,
+} where largest <= cap
+
+pub fn Budget.new(cap: Size, largest: Size) -> Budget {
+  require largest <= cap
+  claim result.cap == cap and result.largest == largest and result.used == 0
+
+  Budget { cap, largest }
+}
+
+// Reserves room for an actor that now takes `size` to grow to the largest, if there's that much.
+pub fn Budget.try_reserve(edit self, size: Size) -> Bool {
+  claim result == (size >= @largest or old @used - size + @largest <= @cap)
+  claim @used == if result { old @used - size + max(size, @largest) } else { old @used }
+  claim if old @used <= @cap { @used <= @cap }
+
+  growth = max(@largest - size, 0)
+  if growth > 0 and @used + growth > @cap { return false }
+  @used += growth
+  @peak = max(@peak, @used)
+  true
+}
+
+// Ends the reservation of an actor that took `before`, and now takes `after`.
+pub fn Budget.settle(edit self, before: Size, after: Size) {
+  require max(before, @largest) <= @used
+  claim @used == old @used - max(before, @largest) + after
+  claim if old @used <= @cap and after <= @largest { @used <= @cap }
+
+  @used += after - max(before, @largest)
+  @peak = max(@peak, @used)
+}
+
+pub fn Budget.release(edit self, size: Size) {
+  require size <= @used
+  claim @used == old @used - size
+
+  @used -= size
+}
+
+// Whether another actor should sleep early, when `waiting` devices want room and saves under way
+// will free `leaving` bytes. A long line gets up to an eighth of the cap, so that saves overlap
+// without emptying memory.
+pub fn Budget.is_tight(self, waiting: Size, leaving: Size) -> Bool {
+  wanted = min(i128(waiting) * @largest, max(@cap / 8, @largest))
+  @used - leaving + wanted > @cap
+}
