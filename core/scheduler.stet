@@ -4,6 +4,7 @@
 // A sleeper with no mail has no entry here at all.
 
 import ./budget { Budget }
+import ./reminders { Reminder, Reminders }
 import ./slot { Slot }
 import ./timers { Timers }
 
@@ -16,7 +17,8 @@ pub data Limits { awake_bytes: Size, actor_bytes: Size, retry_delay: Duration }
 // The right to finish one job. It can't be copied, so no job is finished twice.
 pub unique type Ticket { id: u32, pub readonly device: Int }
 
-pub data Letter<Message: Owned> { message: Message, arrived: Moment }
+// A message and when it arrived, or the name of a reminder that has come due.
+pub type Letter<Message: Owned> = message(Message, Moment) | reminder(Int)
 
 // A worker's job, which is to give an actor its mail.
 pub data Delivery<State: Owned, Message: Owned> {
@@ -53,6 +55,7 @@ pub type Scheduler<State: Owned, Message: Owned> {
   bedtimes: Timers = Timers.new(),
   // Those whose load or save failed. They're in no queue and have no bedtime until this is due.
   retries: Timers = Timers.new(),
+  pub readonly reminders: Reminders = Reminders.new(),
   // Loads and saves take turns, so that a flood of one can't hold up the other.
   saves_next: Bool = false,
 }
@@ -65,10 +68,34 @@ pub fn Scheduler.new(limits: Limits) -> Scheduler<State, Message> {
 pub fn Scheduler.is_empty(self) -> Bool { @ids.is_empty() }
 
 pub fn Scheduler.post(edit self, device: Int, take message: Message, now: Moment) {
+  @enqueue(device, :message(message, now))
+}
+
+pub fn Scheduler.remind(edit self, reminder: Reminder) { @reminders.set(reminder) }
+
+// Moves or cancels a reminder for the actor whose turn is ending. If the old one came due during
+// that turn, the actor mustn't get it.
+pub fn Scheduler.change_reminder(edit self, ticket: Ticket, name: Int, due: Moment?) {
+  @entries[ticket.id].slot.withdraw(letter => letter is :reminder(other) and other == name)
+  if due is some(time) {
+    @reminders.set(Reminder { device: ticket.device, name, due: time })
+  } else {
+    @reminders.cancel(ticket.device, name)
+  }
+}
+
+// Turns the reminders that are due into mail, which wakes a sleeper as any other does.
+pub fn Scheduler.fire_reminders(edit self, now: Moment) {
+  while @reminders.pop_due(now) is some(reminder) {
+    @enqueue(reminder.device, :reminder(reminder.name))
+  }
+}
+
+fn Scheduler.enqueue(edit self, device: Int, take letter: Letter<Message>) {
   id = @ids.get(device) else @add_entry(device)
   edit slot = @entries[id].slot
   phase = slot.phase
-  slot.post(Letter { message, arrived: now })
+  slot.post(letter)
   match phase {
     :vacant => @to_wake.push_back(id)
     :idle => {

@@ -16,10 +16,18 @@ fn Scheduler.expect_save(edit self, now: Moment) -> (Ticket, State) {
   (ticket, state)
 }
 
+// A reminder counts as a message with the negative of its name.
+fn number_in(letter: Letter<Int>) -> Int {
+  match letter {
+    :message(number, _) => number
+    :reminder(name) => -name
+  }
+}
+
 // Does the next delivery, and returns all that its actor has had.
 fn deliver(edit bands: Bands, bedtime: Moment, bytes: Size = 10) -> Inbox {
   Delivery { ticket, state, mail } = take bands.next_delivery() else panic("no delivery")
-  inbox = state + mail.map(letter => letter.message)
+  inbox = state + mail.map(number_in)
   bands.finish_delivery(ticket, inbox, bytes, bedtime)
   inbox
 }
@@ -129,7 +137,7 @@ test "a load that's abandoned returns all of its mail" {
   bands.post(7, 1, at(0))
   ticket = bands.expect_load(at(0))
   bands.post(7, 2, at(0))
-  expect bands.abandon_load(ticket).map(letter => letter.message) == [1, 2]
+  expect bands.abandon_load(ticket).map(number_in) == [1, 2]
   expect bands.is_empty()
 }
 
@@ -185,4 +193,29 @@ test "an actor that outgrows its limit is counted in full, and others sleep to m
   _ = deliver(edit bands, at(99), bytes: 35)
   expect bands.budget.used == 55
   expect bands.expect_save(at(1)).0.device == 1 and bands.next_errand(at(1)) is none
+}
+
+test "a reminder costs a sleeper no entry, and wakes it when it's due" {
+  var bands = Bands.new(roomy)
+  bands.remind(Reminder { device: 7, name: 4, due: at(60) })
+  bands.fire_reminders(at(60) - 1us)
+  expect bands.is_empty()
+  bands.fire_reminders(at(60))
+  ticket = bands.expect_load(at(60))
+  bands.finish_load(ticket, [], 10)
+  expect deliver(edit bands, at(99)) == [-4] and bands.reminders.count() == 0
+}
+
+test "a reminder that comes due during the turn that moves or cancels it isn't delivered" {
+  var bands = Bands.new(roomy)
+  wake(edit bands, 7, at(99))
+  bands.remind(Reminder { device: 7, name: 4, due: at(2) })
+  bands.remind(Reminder { device: 7, name: 5, due: at(2) })
+  bands.post(7, 1, at(1))
+  Delivery { ticket, state, .. } = take bands.next_delivery() else panic("no delivery")
+  bands.fire_reminders(at(2))
+  due: Moment? = each(none, some(at(50)))
+  bands.change_reminder(ticket, 4, due)
+  bands.finish_delivery(ticket, state, 10, at(99))
+  expect deliver(edit bands, at(99)) == [0, -5] and bands.reminders.next_due() == due
 }

@@ -78,6 +78,14 @@ pub fn Slot.start_turn(edit self) -> (State, List<Mail>) {
   (state, @mail.take())
 }
 
+// Takes back mail that the turn under way has made pointless.
+pub fn Slot.withdraw(edit self, is_stale: fn(Mail) -> Bool) {
+  require @phase is :running
+  claim @phase is :running and identical(@mail, (old @mail).filter(letter => not is_stale(letter)))
+
+  @mail.retain(letter => not is_stale(letter))
+}
+
 // Takes the state back after a turn, or after a save that doesn't end in sleep.
 pub fn Slot.give_back(edit self, take state: State) {
   require @phase is :running | :saving

@@ -21,6 +21,8 @@ pub fn Timers.first(self) -> (u32, Moment)? {
 
 pub fn Timers.next_due(self) -> Moment? { @heap.first()?.due }
 
+pub fn Timers.due(self, id: u32) -> Moment? { @heap[try @position(id)].due }
+
 // Removes the id that's due first and returns it, if it's due by `now`.
 pub fn Timers.pop_due(edit self, now: Moment) -> u32? {
   (id, due) = try @first()
@@ -44,6 +46,15 @@ pub fn Timers.cancel(edit self, id: u32) {
   @positions[id] = unset
   last = @heap.pop() else panic("an id with a position is in the heap")
   if at < @heap.size { @settle(at, last) }
+}
+
+// Hands an id's deadline to a lower id that has none.
+pub fn Timers.rename(edit self, from: u32, to: u32) {
+  require to < from, @position(to) is none
+
+  at = @position(from) else return
+  @positions[from] = unset
+  @place(at, Timer { due: @heap[at].due, id: to })
 }
 
 fn Timers.position(self, id: u32) -> Int? {
