@@ -18,15 +18,19 @@ pub fn Budget.new(cap: Size, largest: Size) -> Budget {
   Budget { cap, largest }
 }
 
-// Reserves room for an actor that now takes `size` to grow to the largest, if there's that much.
+// Whether there's room for an actor that now takes `size` to grow to the largest.
+pub fn Budget.has_room(self, size: Size) -> Bool {
+  size >= @largest or @used - size + @largest <= @cap
+}
+
+// Reserves that room, if there is.
 pub fn Budget.try_reserve(edit self, size: Size) -> Bool {
   claim result == (size >= @largest or old @used - size + @largest <= @cap)
   claim @used == if result { old @used - size + max(size, @largest) } else { old @used }
   claim if old @used <= @cap { @used <= @cap }
 
-  growth = max(@largest - size, 0)
-  if growth > 0 and @used + growth > @cap { return false }
-  @used += growth
+  if not @has_room(size) { return false }
+  @used += max(@largest - size, 0)
   @peak = max(@peak, @used)
   true
 }

@@ -11,11 +11,11 @@ import ./timers { Timers }
 // The wait before a retry doubles with each failure in a row, up to this many times.
 const max_doublings = 6
 
-pub data Limits { awake_bytes: Size, actor_bytes: Size, retry_delay: Duration }
+pub data Limits { awake_bytes: Size, actor_bytes: Size, mail: Size, retry_delay: Duration }
   where actor_bytes <= awake_bytes
 
 // The right to finish one job. It can't be copied, so no job is finished twice.
-pub unique type Ticket { id: u32, pub readonly device: Int }
+pub unique type Ticket { id: u32, pub readonly device: Int, letters: Size = 0 }
 
 // A message and when it arrived, or the name of a reminder that has come due.
 pub type Letter<Message: Owned> = message(Message, Moment) | reminder(Int)
@@ -56,6 +56,9 @@ pub type Scheduler<State: Owned, Message: Owned> {
   // Those whose load or save failed. They're in no queue and have no bedtime until this is due.
   retries: Timers = Timers.new(),
   pub readonly reminders: Reminders = Reminders.new(),
+  // The letters that are in a mailbox or in a turn that hasn't ended.
+  pub readonly held_mail: Size = 0,
+  pub readonly is_closing: Bool = false,
   // Loads and saves take turns, so that a flood of one can't hold up the other.
   saves_next: Bool = false,
 }
@@ -67,7 +70,15 @@ pub fn Scheduler.new(limits: Limits) -> Scheduler<State, Message> {
 // Whether every actor is asleep, with no mail.
 pub fn Scheduler.is_empty(self) -> Bool { @ids.is_empty() }
 
+// How many more letters can be held.
+pub fn Scheduler.mail_room(self) -> Size { @limits.mail - @held_mail }
+
+// From now on no mail is taken, no reminder fires, and each actor sleeps as soon as it's idle.
+pub fn Scheduler.close(edit self) { @is_closing = true }
+
 pub fn Scheduler.post(edit self, device: Int, take message: Message, now: Moment) {
+  require not @is_closing, @mail_room() > 0
+
   @enqueue(device, :message(message, now))
 }
 
@@ -76,7 +87,10 @@ pub fn Scheduler.remind(edit self, reminder: Reminder) { @reminders.set(reminder
 // Moves or cancels a reminder for the actor whose turn is ending. If the old one came due during
 // that turn, the actor mustn't get it.
 pub fn Scheduler.change_reminder(edit self, ticket: Ticket, name: Int, due: Moment?) {
-  @entries[ticket.id].slot.withdraw(letter => letter is :reminder(other) and other == name)
+  edit slot = @entries[ticket.id].slot
+  letters_before = slot.mail.size
+  slot.withdraw(letter => letter is :reminder(other) and other == name)
+  @held_mail -= letters_before - slot.mail.size
   if due is some(time) {
     @reminders.set(Reminder { device: ticket.device, name, due: time })
   } else {
@@ -84,14 +98,23 @@ pub fn Scheduler.change_reminder(edit self, ticket: Ticket, name: Int, due: Mome
   }
 }
 
-// Turns the reminders that are due into mail, which wakes a sleeper as any other does.
+// Turns the reminders that are due into mail, which wakes a sleeper as any other does. Those that
+// there's no room for stay where they are, and are late.
 pub fn Scheduler.fire_reminders(edit self, now: Moment) {
-  while @reminders.pop_due(now) is some(reminder) {
+  while @can_fire() and @reminders.pop_due(now) is some(reminder) {
     @enqueue(reminder.device, :reminder(reminder.name))
   }
 }
 
+fn Scheduler.can_fire(self) -> Bool { not @is_closing and @mail_room() > 0 }
+
+// When `fire_reminders` will next have something to do, if nothing else changes.
+pub fn Scheduler.next_reminder_time(self) -> Moment? {
+  if @can_fire() { @reminders.next_due() } else { none }
+}
+
 fn Scheduler.enqueue(edit self, device: Int, take letter: Letter<Message>) {
+  @held_mail += 1
   id = @ids.get(device) else @add_entry(device)
   edit slot = @entries[id].slot
   phase = slot.phase
@@ -128,10 +151,15 @@ fn Scheduler.remove_entry(edit self, id: u32) {
 
 fn Scheduler.ticket(self, id: u32) -> Ticket { Ticket { id, device: @entries[id].device } }
 
+// Whether a worker should call `next_delivery`.
+pub fn Scheduler.has_delivery(self) -> Bool {
+  not @ready.is_empty() or (@cramped.first() is some(id) and @budget.has_room(@entries[id].bytes))
+}
+
 pub fn Scheduler.next_delivery(edit self) -> Delivery<State, Message>? {
   id = try @reserve_for_turn()
   (state, mail) = @entries[id].slot.start_turn()
-  Delivery { ticket: @ticket(id), state, mail }
+  Delivery { ticket: Ticket { id, device: @entries[id].device, letters: mail.size }, state, mail }
 }
 
 // Takes the next ready actor that there's room for out of its queue, and reserves that room.
@@ -163,9 +191,17 @@ pub fn Scheduler.finish_delivery(
   bedtime: Moment,
 ) {
   @settle(ticket.id, bytes)
+  @held_mail -= ticket.letters
   edit slot = @entries[ticket.id].slot
   slot.give_back(state)
   if slot.phase is :ready { @ready.push_back(ticket.id) } else { @bedtimes.set(ticket.id, bedtime) }
+}
+
+// When a loader should next call `next_errand`, if nothing else changes.
+pub fn Scheduler.next_errand_time(self, now: Moment) -> Moment? {
+  if @can_load() { return now }
+  bedtime = @bedtimes.next_due() else return @retries.next_due()
+  if @should_sleep_early() { now } else { min(bedtime, @retries.next_due() else bedtime) }
 }
 
 pub fn Scheduler.next_errand(edit self, now: Moment) -> Errand<State>? {
@@ -181,9 +217,13 @@ pub fn Scheduler.next_errand(edit self, now: Moment) -> Errand<State>? {
   if @saves_next { @next_save(now) else @next_load() } else { @next_load() else @next_save(now) }
 }
 
+// Actors that are already awake get room first.
+fn Scheduler.can_load(self) -> Bool {
+  not @to_wake.is_empty() and @cramped.is_empty() and @budget.has_room(0)
+}
+
 fn Scheduler.next_load(edit self) -> Errand<State>? {
-  // Actors that are already awake get room first.
-  if @to_wake.is_empty() or not @cramped.is_empty() or not @budget.try_reserve(0) { return none }
+  if not (@can_load() and @budget.try_reserve(0)) { return none }
   id = try @to_wake.pop_front()
   @entries[id].slot.start_load()
   :load(@ticket(id))
@@ -192,15 +232,15 @@ fn Scheduler.next_load(edit self) -> Errand<State>? {
 // When memory is short, the actor that would have slept soonest anyway goes first.
 fn Scheduler.next_save(edit self, now: Moment) -> Errand<State>? {
   (id, bedtime) = try @bedtimes.first()
-  if bedtime > now and not @is_short_of_memory() { return none }
+  if bedtime > now and not @should_sleep_early() { return none }
   @bedtimes.cancel(id)
   @leaving += @entries[id].bytes
   state = @entries[id].slot.start_save()
   :save(@ticket(id), state)
 }
 
-fn Scheduler.is_short_of_memory(self) -> Bool {
-  @budget.is_tight(@to_wake.size + @cramped.size, @leaving)
+fn Scheduler.should_sleep_early(self) -> Bool {
+  @is_closing or @budget.is_tight(@to_wake.size + @cramped.size, @leaving)
 }
 
 pub fn Scheduler.finish_load(edit self, take ticket: Ticket, take state: State, bytes: Size) {
@@ -222,6 +262,7 @@ pub fn Scheduler.fail_load(edit self, take ticket: Ticket, now: Moment) {
 pub fn Scheduler.abandon_load(edit self, take ticket: Ticket) -> List<Letter<Message>> {
   @settle(ticket.id, 0)
   mail = @entries[ticket.id].slot.abandon_load()
+  @held_mail -= mail.size
   @remove_entry(ticket.id)
   mail
 }

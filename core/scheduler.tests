@@ -2,7 +2,7 @@
 type Inbox = List<Int>
 type Bands = Scheduler<Inbox, Int>
 
-const roomy = Limits { awake_bytes: 1000, actor_bytes: 30, retry_delay: 1s }
+const roomy = Limits { awake_bytes: 1000, actor_bytes: 30, mail: 100, retry_delay: 1s }
 
 fn at(seconds: Int) -> Moment { Moment.epoch() + seconds * 1s }
 
@@ -218,4 +218,29 @@ test "a reminder that comes due during the turn that moves or cancels it isn't d
   bands.change_reminder(ticket, 4, due)
   bands.finish_delivery(ticket, state, 10, at(99))
   expect deliver(edit bands, at(99)) == [0, -5] and bands.reminders.next_due() == due
+}
+
+test "a reminder waits for room in the mail" {
+  var bands = Bands.new(Limits { ..roomy, mail: 1 })
+  wake(edit bands, 7, at(99))
+  bands.post(7, 1, at(1))
+  bands.remind(Reminder { device: 7, name: 4, due: at(2) })
+  bands.fire_reminders(at(3))
+  expect bands.mail_room() == 0 and bands.next_reminder_time() is none
+  expect deliver(edit bands, at(99)) == [0, 1] and bands.next_reminder_time() == at(2)
+  bands.fire_reminders(at(3))
+  expect deliver(edit bands, at(99)) == [0, 1, -4]
+}
+
+test "closing delivers the mail, and then saves without waiting for bedtime" {
+  var bands = Bands.new(roomy)
+  wake(edit bands, 7, at(99))
+  bands.post(7, 1, at(1))
+  bands.remind(Reminder { device: 7, name: 4, due: at(1) })
+  bands.close()
+  bands.fire_reminders(at(1))
+  expect bands.next_errand_time(at(1)) is none and bands.has_delivery()
+  _ = deliver(edit bands, at(99))
+  expect bands.next_errand_time(at(1)) == at(1)
+  expect bands.expect_save(at(1)).1 == [0, 1] and bands.reminders.count() == 1
 }
