@@ -1,5 +1,98 @@
 import random
 
+// An actor that keeps the numbers that it's sent. A reminder counts as the negative of its name.
+type Journal { numbers: List<Int> = [], is_jammed: Bool = false }
+type Note = number(Int) | remind(Int, Duration) | cancel(Int) | jam(Bool)
+
+Journal is Actor {
+  fn create(_device: Int) -> Journal { Journal {} }
+
+  fn handle(edit self, take note: Note, edit turn: Turn) {
+    match note {
+      :number(number) => @numbers.push(number)
+      :remind(name, delay) => turn.remind(name, turn.now + delay)
+      :cancel(name) => turn.cancel_reminder(name)
+      :jam(is_jammed) => @is_jammed = is_jammed
+    }
+  }
+
+  fn handle_reminder(edit self, name: Int, edit _turn: Turn) { @numbers.push(-name) }
+
+  fn pack(self, edit out: List<u8>) fails PackError {
+    for number in @numbers { out.put_le_i64(number) }
+    if @is_jammed { fail PackError { reason: "the journal is jammed" } }
+  }
+
+  fn unpack(bytes: [u8]) -> Journal fails PackError {
+    if bytes.size % 8 != 0 { fail PackError { reason: "the journal is torn" } }
+    Journal { numbers: bytes.chunks(8).map(chunk => Int.wrap(chunk.load_le64(0))) }
+  }
+
+  fn memory(self) -> Size { 8 * @numbers.size }
+}
+
+fn woken(device: Int) -> Box<Awake<Journal>> {
+  :awake(awake) = take wake<Journal>(device) else panic("device {device} didn't wake")
+  awake
+}
+
+fn read_notes(edit awake: Awake<Journal>, take mail: List<Letter<Note>>) -> Turn {
+  var turn = Turn { device: 7, now: Moment.epoch() }
+  awake.read_mail(mail, edit turn, Stays { shortest: 1s, longest: 1m })
+  turn
+}
+
+fn letter(note: Note, seconds: Int = 0) -> Letter<Note> {
+  :message(note, Moment.from_seconds(seconds))
+}
+
+test "an actor wakes with the state and the rhythm that it slept with"
+    with Storage = memory_storage() {
+  var before = woken(7), buffer = List<u8>()
+  _ = read_notes(edit before.value, [letter(:number(1)), letter(:number(2), 5)])
+  expect before.save(7, edit buffer) is none
+  after = woken(7)
+  expect after.actor.numbers == [1, 2] and after.rhythm == before.rhythm and after.version == 1
+  expect woken(8).actor.numbers.is_empty()
+}
+
+test "a pack that fails partway stores nothing" with Storage = memory_storage() {
+  var awake = woken(7), buffer = List<u8>()
+  _ = read_notes(edit awake.value, [letter(:number(1)), letter(:jam(true))])
+  expect awake.save(7, edit buffer) == "the journal is jammed"
+  expect Storage.save never called
+}
+
+test "only a plain yes counts as saved" with Storage = memory_storage() {
+  var awake = woken(7), buffer = List<u8>()
+  Storage.save.answer_next(each(:outdated, :unavailable("full"), :timed_out, :cut_short(:saved)))
+  expect awake.save(7, edit buffer) is not none
+  expect awake.save(7, edit buffer) is none
+  expect Storage.save.calls.map(call => call.args.version) == [1, 2]
+}
+
+test "a load that gets no answer doesn't make a new actor" with Storage = memory_storage() {
+  Storage.load.answer_next(each(:unavailable("down"), :timed_out, :cut_short(:missing)))
+  expect wake<Journal>(7) is :unavailable(_)
+}
+
+test "damaged bytes don't make an actor" {
+  trailer = List.filled(16, u8(0)) + [layout]
+  expect unpack<Journal>(1, trailer) is :awake(_)
+  expect unpack<Journal>(1, [u8(9)].list() + trailer) is :unreadable("the journal is torn")
+  expect unpack<Journal>(1, trailer[1..]) is :unreadable(_)
+  expect unpack<Journal>(1, trailer[..16] + [2]) is :unreadable(_)
+  expect unpack<Journal>(1, []) is :unreadable(_)
+}
+
+test "a reminder that an earlier letter moved or canceled is skipped"
+    with Storage = memory_storage() {
+  var awake = woken(7)
+  change: Note = each(:cancel(4), :remind(4, 1h))
+  turn = read_notes(edit awake.value, [letter(change), :reminder(4), :reminder(5), letter(change)])
+  expect awake.actor.numbers == [-5] and turn.reminders.size == 1
+}
+
 test "memory storage agrees with a map" (seed: u32) {
   // These devices all share a stripe.
   devices = [0, 61, 122, 183, 244, Int.min_value()]
