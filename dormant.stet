@@ -3,13 +3,33 @@
 
 pub module
 
-part jobs, memory_storage
+part jobs, memory_storage, runtime, threads
 
+import tasks
+import ./core/reminders
 import ./core/rhythm { Rhythm, Stays }
-import ./core/scheduler { Letter }
+import ./core/scheduler { Delivery, Errand, Letter, Limits, Scheduler, Ticket }
 
 // What the runtime adds to each awake actor's own memory, for its mailbox, timers and rhythm.
 pub const bookkeeping_bytes = 256
+
+pub data Settings {
+  // The cap on all awake actors' `memory()`, with `bookkeeping_bytes` more for each.
+  max_awake_bytes: Size,
+  // The most that one actor's `memory()` can be. This much is reserved during each load and turn.
+  max_actor_bytes: Size,
+  // A quiet actor stays up for a time between these, which its device's rhythm decides. Set the
+  // longest to how much idle time in memory you'd spend to avoid one wake.
+  shortest_stay: Duration = 1s,
+  longest_stay: Duration = 1m,
+  // How many letters may be waiting or in a turn, in all. Beyond that, `send` waits.
+  max_held_mail: Size = 65_536,
+  // The wait after a failed load or save. It doubles with each one in a row, up to 64 times this.
+  retry_delay: Duration = 50ms,
+}
+  where max_actor_bytes + bookkeeping_bytes <= max_awake_bytes,
+    0s <= shortest_stay <= longest_stay,
+    max_held_mail >= 1 and retry_delay > 0s
 
 // A device's private state, and what it does with mail. These are called on the runtime's threads,
 // and never two at once for one device.
@@ -70,4 +90,73 @@ pub port Storage {
   // undoing a newer one.
   save(device: Int, version: Int, bytes: [u8]) keeps within 30s
     -> saved | outdated | unavailable(Text)
+}
+
+pub type Reminder = reminders.Reminder
+
+// Why a message or a reminder wasn't accepted.
+pub type Refusal = full | closed | canceled
+
+Refusal is Shown {
+  fn text(self) -> Text {
+    match self {
+      :full => "the runtime already holds max_held_mail letters"
+      :closed => "the runtime has been closed"
+      :canceled => "the sender was canceled while it waited for room"
+    }
+  }
+}
+
+// Something that went wrong for a device, whose number comes first in each case.
+pub type Problem<Message: Owned> =
+  // Its mail is held, and the load will be tried again.
+  | load_failed(Int, Text)
+  // Its actor is still awake and unchanged, and the save will be tried again.
+  | save_failed(Int, Text)
+  // Its bytes couldn't be unpacked, and are left as they are. This is the mail that was for it.
+  | unreadable(Int, Text, Returned<Message>)
+  // Its actor takes this much, which is over `max_actor_bytes`, so the cap may have been passed.
+  | too_large(Int, Size)
+
+pub data Returned<Message: Owned> { messages: List<Message> = [], reminders: List<Int> = [] }
+
+Problem<Message> is Shown {
+  fn text(self) -> Text {
+    match self {
+      :load_failed(device, reason) => "couldn't load device {device} yet: {reason}"
+      :save_failed(device, reason) => "couldn't save device {device} yet: {reason}"
+      :unreadable(device, reason, mail) => {
+        letters = (mail.messages.size + mail.reminders.size).with_noun("letter", "letters")
+        "gave up on {letters} for device {device}, which can't be unpacked: {reason}"
+      }
+      :too_large(device, bytes) => "device {device} takes {bytes} bytes, over max_actor_bytes"
+    }
+  }
+}
+
+// `awake_bytes` and its peak include the room that's reserved for loads and turns.
+pub data Status {
+  awake: Size,
+  awake_bytes: Size,
+  peak_awake_bytes: Size,
+  held_mail: Size,
+  reminders: Size,
+  counts: Counts,
+}
+
+// These count from when the runtime was made.
+pub data Counts {
+  wakes: Size = 0,
+  sleeps: Size = 0,
+  failed_loads: Size = 0,
+  failed_saves: Size = 0,
+}
+
+// The failure of `close`, with what was still in memory.
+pub data NotClosed { status: Status }
+
+NotClosed is Shown {
+  fn text(self) -> Text {
+    "the runtime didn't close in time (awake: {@status.awake}, held mail: {@status.held_mail})"
+  }
 }

@@ -268,23 +268,27 @@ pub fn Scheduler.abandon_load(edit self, take ticket: Ticket) -> List<Letter<Mes
 }
 
 // Takes an actor back from a save. It's dropped only if it was saved, and no mail came meanwhile.
+// Returns whether it's now asleep.
 pub fn Scheduler.finish_save(
   edit self,
   take ticket: Ticket,
   take state: State,
   is_saved: Bool,
   now: Moment,
-) {
+) -> ignorable Bool {
   edit entry = @entries[ticket.id]
   @leaving -= entry.bytes
   entry.slot.finish_save(state, is_saved)
   if is_saved { entry.doublings = 0 }
-  match entry.slot.phase {
+  phase = entry.slot.phase
+  match phase {
     :vacant => @remove_entry(ticket.id)
     :ready => @ready.push_back(ticket.id)
     :idle => @retry_later(ticket.id, now)
     :waiting | :loading | :running | :saving => panic("a save leaves no job under way")
   }
+
+  phase is :vacant
 }
 
 fn Scheduler.retry_later(edit self, id: u32, now: Moment) {

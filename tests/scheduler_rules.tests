@@ -2,7 +2,6 @@
 // in any order, and checks the rules in NOTES.md from what an outsider can see.
 
 import random
-import ../core/reminders { Reminder }
 import ../core/scheduler { Delivery, Errand, Limits, Scheduler, Ticket }
 
 const device_count = 8

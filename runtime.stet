@@ -1,0 +1,246 @@
+// The state that all threads share: the scheduler, behind one lock. Threads trade a whole batch of
+// finished jobs for new ones in one call, so that the lock is taken seldom.
+
+part of dormant
+
+// Make a locked port from this, and provide it around the threads:
+//
+//     locked port Bands = dormant.Runtime<Band>
+//     with Bands = dormant.Runtime<Band>.new(settings) { … }
+pub port type Runtime<A: Actor> {
+  scheduler: Scheduler<Box<Awake<A>>, A.Message>,
+  settings: Settings,
+  clock: SteadyClock,
+  bells: List<Bell>,  // One for each Role.
+  counts: Counts = Counts {},
+}
+
+// Tells the date without ever jumping, so that setting the system's clock can't fire a reminder
+// early or teach a false rhythm.
+data SteadyClock { started: Moment, ticks_then: MonotonicTime }
+
+fn SteadyClock.now(self) -> Moment { @started + (Clock.monotonic() - @ticks_then) }
+
+// The last second that a Moment can hold.
+const end_of_time = Moment.from_seconds(576_460_752_303)
+
+type Role = worker | loader | sender | closer
+
+// Where the threads with one role wait. All of them wake by `alarm` without being rung. It's none
+// if nobody has waited since the last ring, so that a busy runtime makes no system calls.
+data Bell { key: tasks.Notify, alarm: Moment? = none }
+
+type Delivered<A: Actor> {
+  ticket: Ticket,
+  awake: Box<Awake<A>>,
+  bytes: Size,
+  bedtime: Moment,
+  reminders: List<ReminderChange>,
+}
+
+type Outcome<A: Actor> =
+  | loaded(Ticket, Box<Awake<A>>, Size)
+  | not_loaded(Ticket, Text)
+  | unreadable(Ticket, Text)
+  | saved(Ticket, Box<Awake<A>>)
+  | not_saved(Ticket, Box<Awake<A>>, Text)
+
+// What a thread gets for its finished jobs.
+type Batch<Job: Owned, Message: Owned> {
+  jobs: List<Job> = [],
+  problems: List<Problem<Message>> = [],
+  is_last: Bool = false,
+}
+
+pub fn Runtime.new(settings: Settings) -> Runtime<A> uses tasks, Clock {
+  limits = Limits {
+    awake_bytes: settings.max_awake_bytes,
+    actor_bytes: settings.max_actor_bytes + bookkeeping_bytes,
+    mail: settings.max_held_mail,
+    retry_delay: settings.retry_delay,
+  }
+
+  Runtime {
+    scheduler: Scheduler.new(limits),
+    settings,
+    clock: SteadyClock { started: Clock.now(), ticks_then: Clock.monotonic() },
+    bells: Role.all.map(_ => Bell { key: tasks.Notify.new() }),
+  }
+}
+
+// The time that reminders go by. It began as the system's, and doesn't follow if that's set.
+pub fn Runtime.now(self) -> Moment uses Clock { @clock.now() }
+
+pub fn Runtime.status(self) -> Status {
+  Status {
+    awake: @counts.wakes - @counts.sleeps,
+    awake_bytes: @scheduler.budget.used,
+    peak_awake_bytes: @scheduler.budget.peak,
+    held_mail: @scheduler.held_mail,
+    reminders: @scheduler.reminders.count(),
+    counts: @counts,
+  }
+}
+
+// Sends a message as `send` does, but fails with `:full` where that would wait. This is the one for
+// a handler or a `report` to use, since the room that they'd wait for may depend on them.
+pub fn Runtime.try_send(edit self, device: Int, take message: A.Message) fails Refusal
+    uses tasks, Clock {
+  if @offer(device, message) is not none { fail :full }
+}
+
+// Returns the message if there's no room for it.
+internal fn Runtime.offer(edit self, device: Int, take message: A.Message) -> A.Message?
+    fails Refusal uses tasks, Clock {
+  if @scheduler.is_closing { fail :closed }
+  now = @catch_up()
+  var refused: A.Message? = none
+  if @scheduler.mail_room() > 0 { @scheduler.post(device, message, now) } else { refused = message }
+  @ring(now)
+  refused
+}
+
+// Sets a reminder from outside an actor, such as one that `close` returned in an earlier run. It
+// takes the place of any with that device and name that hasn't come due.
+pub fn Runtime.remind(edit self, reminder: Reminder) fails Refusal uses tasks, Clock {
+  if @scheduler.is_closing { fail :closed }
+  @scheduler.remind(reminder)
+  @ring(@clock.now())
+}
+
+internal fn Runtime.trade_deliveries(
+  edit self,
+  take done: List<Delivered<A>>,
+  limit: Size,
+) -> Batch<Delivery<Box<Awake<A>>, A.Message>, A.Message> uses tasks, Clock {
+  var batch = Batch<Delivery<Box<Awake<A>>, A.Message>, A.Message> {}
+  for delivered in take done {
+    Delivered { ticket, awake, bytes, bedtime, reminders } = take delivered
+    for change in reminders { @scheduler.change_reminder(ticket, change.name, change.due) }
+    @check_size(ticket.device, bytes, edit batch.problems)
+    @scheduler.finish_delivery(ticket, awake, bytes, bedtime)
+  }
+
+  now = @catch_up()
+  while batch.jobs.size < limit { batch.jobs.push(@scheduler.next_delivery() else break) }
+
+  batch.is_last = @is_closed()
+  @ring(now)
+  batch
+}
+
+internal fn Runtime.trade_errands(
+  edit self,
+  take done: List<Outcome<A>>,
+  limit: Size,
+) -> Batch<Errand<Box<Awake<A>>>, A.Message> uses tasks, Clock {
+  var batch = Batch<Errand<Box<Awake<A>>>, A.Message> {}
+  now = @clock.now()
+  for outcome in take done { @record(outcome, now, edit batch.problems) }
+  while batch.jobs.size < limit { batch.jobs.push(@scheduler.next_errand(now) else break) }
+
+  batch.is_last = @is_closed()
+  @ring(now)
+  batch
+}
+
+fn Runtime.record(
+  edit self,
+  take outcome: Outcome<A>,
+  now: Moment,
+  edit problems: List<Problem<A.Message>>,
+) {
+  match take outcome {
+    :loaded(ticket, awake, bytes) => {
+      @counts.wakes += 1
+      @check_size(ticket.device, bytes, edit problems)
+      @scheduler.finish_load(ticket, awake, bytes)
+    }
+    :not_loaded(ticket, reason) => {
+      @counts.failed_loads += 1
+      problems.push(:load_failed(ticket.device, reason))
+      @scheduler.fail_load(ticket, now)
+    }
+    :unreadable(ticket, reason) => {
+      @counts.failed_loads += 1
+      device = ticket.device
+      var returned = Returned<A.Message> {}
+      for letter in take @scheduler.abandon_load(ticket) {
+        match take letter {
+          :message(message, _) => returned.messages.push(message)
+          :reminder(name) => returned.reminders.push(name)
+        }
+      }
+
+      problems.push(:unreadable(device, reason, returned))
+    }
+    :saved(ticket, awake) => {
+      if @scheduler.finish_save(ticket, awake, is_saved: true, now: now) { @counts.sleeps += 1 }
+    }
+    :not_saved(ticket, awake, reason) => {
+      @counts.failed_saves += 1
+      problems.push(:save_failed(ticket.device, reason))
+      @scheduler.finish_save(ticket, awake, is_saved: false, now: now)
+    }
+  }
+}
+
+fn Runtime.check_size(self, device: Int, bytes: Size, edit problems: List<Problem<A.Message>>) {
+  if bytes > @scheduler.budget.largest {
+    problems.push(:too_large(device, bytes - bookkeeping_bytes))
+  }
+}
+
+// Returns the reminders that are left, once every actor is asleep.
+internal fn Runtime.try_close(edit self) -> List<Reminder>? uses tasks, Clock {
+  @scheduler.close()
+  @ring(@clock.now())
+  if @is_closed() { @scheduler.reminders.list() } else { none }
+}
+
+fn Runtime.is_closed(self) -> Bool { @scheduler.is_closing and @scheduler.is_empty() }
+
+// Returns the time, after firing the reminders that are due. So they get room before new mail does.
+fn Runtime.catch_up(edit self) -> Moment {
+  now = @clock.now()
+  @scheduler.fire_reminders(now)
+  now
+}
+
+// When threads with this role will next have something to do, if nothing else changes.
+fn Runtime.next_time(self, role: Role, now: Moment) -> Moment {
+  if @is_closed() { return now }
+  time = match role {
+    :worker => if @scheduler.has_delivery() { some(now) } else { @scheduler.next_reminder_time() }
+    :loader => @scheduler.next_errand_time(now)
+    :sender => if @scheduler.is_closing or @scheduler.mail_room() > 0 { some(now) } else { none }
+    :closer => none
+  }
+
+  time else end_of_time
+}
+
+// Wakes the threads that would sleep past their work. Every change to the scheduler ends with this.
+fn Runtime.ring(edit self, now: Moment) {
+  for role in Role.all {
+    if @bells[Int(role)].alarm is some(alarm) and @next_time(role, now) < alarm {
+      edit bell = @bells[Int(role)]
+      bell.alarm = none
+      bell.key.wake_all()
+    }
+  }
+}
+
+// Returns the key that a thread should wait on and for how long, or none if it has work now.
+internal fn Runtime.listen(edit self, role: Role) -> (tasks.Notify, Duration)? uses Clock {
+  now = @clock.now()
+  time = @next_time(role, now)
+  if time <= now { return none }
+  edit bell = @bells[Int(role)]
+  bell.alarm = max(bell.alarm else time, time)
+  (bell.key, min(time - now, forever))
+}
+
+internal fn Runtime.timing(self) -> (SteadyClock, Stays) {
+  (@clock, Stays { shortest: @settings.shortest_stay, longest: @settings.longest_stay })
+}

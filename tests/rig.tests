@@ -1,0 +1,122 @@
+// A runtime on several threads, whose actors and storage tell the test what happens to them.
+
+import cores
+import dormant { Actor, PackError, Problem, Settings, Storage, Turn }
+import tasks
+
+pub const roomy = Settings { max_awake_bytes: 1 << 20, max_actor_bytes: 1000 }
+
+// The settings that have room for exactly this many actors.
+pub fn room_for(actors: Size) -> Settings {
+  Settings { ..roomy, max_awake_bytes: actors * (1000 + dormant.bookkeeping_bytes) }
+}
+
+pub type Note = number(Int) | remind(Int, Duration) | cancel(Int) | take_up(Size)
+
+// An actor that keeps the numbers that it's sent. A reminder counts as the negative of its name.
+pub type Band { numbers: List<Int> = [], bytes: Size = 1000 }
+
+pub Band is Actor {
+  fn create(_device: Int) -> Band { Band {} }
+
+  fn handle(edit self, take note: Note, edit turn: Turn) {
+    match note {
+      :number(number) => @keep(turn.device, number)
+      :remind(name, delay) => turn.remind(name, turn.now + delay)
+      :cancel(name) => turn.cancel_reminder(name)
+      :take_up(bytes) => @bytes = bytes
+    }
+  }
+
+  fn handle_reminder(edit self, name: Int, edit turn: Turn) { @keep(turn.device, -name) }
+
+  fn pack(self, edit out: List<u8>) {
+    for number in @numbers { out.put_le_i64(number) }
+  }
+
+  fn unpack(bytes: [u8]) -> Band fails PackError {
+    if bytes.size % 8 != 0 { fail PackError { reason: "torn" } }
+    Band { numbers: bytes.chunks(8).map(chunk => Int.wrap(chunk.load_le64(0))) }
+  }
+
+  fn memory(self) -> Size { @bytes }
+}
+
+// A second actor for the device, or a stale one, would lack something that the witness has seen.
+fn Band.keep(edit self, device: Int, number: Int) {
+  expect Seen.numbers(device) == @numbers
+  _ = tasks.sleep(1ms)
+  expect Seen.numbers(device) == @numbers
+  @numbers.push(number)
+  Seen.add(device, number)
+}
+
+pub locked port Bands = dormant.Runtime<Band>
+
+pub locked port Seen = Witness { numbers, add, problems, report, disk, set_disk }
+
+pub data Disk { can_load: Bool = true, can_save: Bool = true, delay: Duration = 0s }
+
+pub data Witness {
+  handled: Map<Int, List<Int>> = Map(),
+  reported: List<Text> = [],
+  state: Disk = Disk {},
+}
+
+fn Witness.numbers(self, device: Int) -> List<Int> { copy @handled.get(device) else [] }
+
+fn Witness.add(edit self, device: Int, number: Int) {
+  @handled.get_or_insert(device, []).push(number)
+}
+
+fn Witness.problems(self) -> List<Text> { @reported }
+
+fn Witness.report(edit self, problem: Str) { @reported.push(problem) }
+
+fn Witness.disk(self) -> Disk { @state }
+
+fn Witness.set_disk(edit self, disk: Disk) { @state = disk }
+
+// Wraps a storage, and is as slow or as broken as `Seen.set_disk` says.
+type Unreliable {}
+
+Unreliable is Storage {
+  fn load(self, device: Int) -> Storage.load {
+    _ = tasks.sleep(Seen.disk().delay)
+    if Seen.disk().can_load { Storage.load(device) } else { :unavailable("down") }
+  }
+
+  fn save(self, device: Int, version: Int, bytes: [u8]) -> Storage.save {
+    _ = tasks.sleep(Seen.disk().delay)
+    if Seen.disk().can_save { Storage.save(device, version, bytes) } else { :unavailable("full") }
+  }
+}
+
+fn report(take problem: Problem<Note>) { Seen.report("{problem}") }
+
+// Runs `body` beside two workers and two loaders. It has to close the runtime, or fail.
+pub fn beside_threads<E: Copy>(body: concurrent fn() fails E) fails E {
+  with Storage = Unreliable {} {
+    cores.each(5, thread => match thread {
+      0 => body()
+      1 | 2 => dormant.run_worker(Bands, report)
+      else => dormant.run_loader(Bands, report)
+    })
+  }
+}
+
+// Runs `body` beside the threads, and then closes the runtime.
+pub fn running<E: Copy>(body: concurrent fn() fails E) fails E | dormant.NotClosed {
+  beside_threads(() => {
+    body()
+    _ = dormant.close(Bands, 24h)
+  })
+}
+
+pub fn pause(time: Duration) { _ = tasks.sleep(time) }
+
+// Returns the numbers that the storage has for a device.
+pub fn stored(device: Int) -> List<Int> {
+  :found(_, bytes) = Storage.load(device) else return []
+  Band.unpack(bytes[..bytes.size - 17]).numbers
+}

@@ -1,0 +1,167 @@
+import dormant { Reminder, Settings, Storage }
+import sim
+import tasks
+import ./rig {
+  Band, Bands, Disk, Seen, Witness, beside_threads, pause, room_for, roomy, running, stored,
+}
+
+with Seen = Witness {}, Storage = dormant.memory_storage()
+
+fn runtime(settings: Settings) -> dormant.Runtime<Band> {
+  sim.set_max_delay(0ms)
+  dormant.Runtime.new(settings)
+}
+
+test "an actor wakes for mail, sleeps when it's quiet, and wakes as it was"
+    with Bands = runtime(roomy) {
+  running(() => {
+    dormant.send(Bands, 7, :number(1))
+    pause(900ms)
+    expect Seen.numbers(7) == [1] and Bands.status().awake == 1
+    pause(200ms)
+    expect Bands.status().awake == 0 and Bands.status().awake_bytes == 0 and stored(7) == [1]
+    dormant.send(Bands, 7, :number(2))
+  })
+
+  expect stored(7) == [1, 2] and Bands.status().counts.wakes == 2 and Seen.problems().is_empty()
+}
+
+test "a steady device stays up between syncs, once its rhythm is known"
+    with Bands = runtime(roomy) {
+  running(() => {
+    for number in 0..10 {
+      dormant.send(Bands, 7, :number(number))
+      pause(10s)
+    }
+
+    expect Bands.status().counts.wakes == 2 and Bands.status().awake == 1
+    pause(5s)
+    expect Bands.status().awake == 0
+  })
+}
+
+test "mail that arrives during a slow save is delivered in order after it"
+    with Bands = runtime(roomy) {
+  running(() => {
+    dormant.send(Bands, 7, :number(1))
+    pause(500ms)
+    Seen.set_disk(Disk { delay: 5s, can_save: each(true, false) })
+    pause(1s)
+    for number in 2..5 { dormant.send(Bands, 7, :number(number)) }
+    pause(4s)
+    expect Seen.numbers(7) == [1]
+    pause(1s)
+    expect Seen.numbers(7) == [1, 2, 3, 4] and Bands.status().counts.wakes == 1
+    Seen.set_disk(Disk {})
+  })
+}
+
+test "while saving fails, an actor stays up and goes on working" with Bands = runtime(roomy) {
+  Seen.set_disk(Disk { can_save: false })
+  running(() => {
+    dormant.send(Bands, 7, :number(1))
+    pause(1m)
+    dormant.send(Bands, 7, :number(2))
+    pause(1m)
+    expect Seen.numbers(7) == [1, 2] and Bands.status().awake == 1 and stored(7).is_empty()
+    expect Seen.problems()[0] == "couldn't save device 7 yet: full"
+    Seen.set_disk(Disk {})
+    pause(4s)
+    expect Bands.status().awake == 0 and stored(7) == [1, 2]
+  })
+}
+
+test "a reminder wakes a sleeper on time, unless it was moved or canceled"
+    with Bands = runtime(roomy) {
+  running(() => {
+    for name in 1..=3 { dormant.send(Bands, 7, :remind(name, 1h)) }
+    pause(30m)
+    dormant.send(Bands, 7, :remind(2, 2h))
+    dormant.send(Bands, 7, :cancel(3))
+    pause(30m - 1ms)
+    expect Bands.status().awake == 0 and Seen.numbers(7).is_empty()
+    pause(10ms)
+    expect Seen.numbers(7) == [-1]
+    pause(24h)
+    expect Seen.numbers(7) == [-1, -2]
+  })
+}
+
+test "reminders that close returns can be set in the next runtime" with Bands = runtime(roomy) {
+  due = Bands.now() + 1h
+  beside_threads(() => {
+    dormant.send(Bands, 7, :remind(1, 1h))
+    expect dormant.close(Bands, 1m) == [Reminder { device: 7, name: 1, due }]
+    expect dormant.send(Bands, 7, :number(1)) fails :closed
+    expect Bands.remind(Reminder { device: 7, name: 1, due }) fails :closed
+  })
+
+  with Bands = runtime(roomy) {
+    running(() => {
+      pause(1s)
+      Bands.remind(Reminder { device: 7, name: 1, due })
+      pause(1h)
+    })
+  }
+
+  expect stored(7) == [-1]
+}
+
+test "a sender waits while the mail is full"
+    with Bands = runtime(Settings { ..roomy, max_held_mail: 2 }) {
+  Seen.set_disk(Disk { can_load: false })
+  running(() => {
+    for number in 1..=2 { dormant.send(Bands, 7, :number(number)) }
+    expect Bands.try_send(7, :number(9)) fails :full
+    expect tasks.limit_waits(1m, () => dormant.send(Bands, 7, :number(9))) fails :canceled
+    expect Seen.problems()[0] == "couldn't load device 7 yet: down"
+    Seen.set_disk(Disk {})
+    dormant.send(Bands, 7, :number(3))
+  })
+
+  expect stored(7) == [1, 2, 3]
+}
+
+test "damaged bytes are left alone, and hold up nobody else" with Bands = runtime(room_for(1)) {
+  expect Storage.save(7, 1, "junk") is :saved
+  running(() => {
+    dormant.send(Bands, 7, :number(1))
+    dormant.send(Bands, 8, :number(1))
+  })
+
+  reason = "these aren't the bytes of a sleeping actor"
+  expect Seen.problems() == ["gave up on 1 letter for device 7, which can't be unpacked: {reason}"]
+  expect stored(8) == [1] and Storage.load(7) is :found(1, _)
+}
+
+test "an actor that outgrows its limit is reported, and still saved"
+    with Bands = runtime(room_for(1)) {
+  running(() => {
+    dormant.send(Bands, 7, :number(1))
+    dormant.send(Bands, 7, :take_up(5000))
+    dormant.send(Bands, 8, :number(1))
+  })
+
+  expect Seen.problems() == ["device 7 takes 5000 bytes, over max_actor_bytes"]
+  expect stored(7) == [1] and stored(8) == [1]
+}
+
+test "a close that runs out of time drops nothing" with Bands = runtime(roomy) {
+  Seen.set_disk(Disk { can_save: false })
+
+  // The failure cancels the threads.
+  expect running(() => dormant.send(Bands, 7, :number(1))) fails dormant.NotClosed { .. }
+  expect Bands.status().awake == 1
+  Seen.set_disk(Disk {})
+  running(() => {})
+  expect stored(7) == [1]
+}
+
+test "threads that are canceled during jobs hand back what they had"
+    with Bands = runtime(room_for(2)) {
+  Seen.set_disk(Disk { delay: 2ms })
+  for device in 0..4 { dormant.send(Bands, device, :number(device)) }
+  tasks.limit_waits(each(1..12) * 1ms, () => beside_threads(() => {}))
+  running(() => {})
+  for device in 0..4 { expect stored(device) == [device] }
+}

@@ -1,0 +1,126 @@
+// The calls that wait: the workers' and loaders' loops, sending, and closing.
+
+part of dormant
+
+// A thread takes as many jobs at once as it gets through in about `batch_time`. So quick jobs share
+// one use of the lock, and slow ones don't queue behind each other while other threads are free.
+const batch_time = 200us
+const max_batch = 256
+
+fn next_batch_size(jobs: Size, elapsed: Duration) -> Size {
+  if elapsed > batch_time { max(jobs / 4, 1) } else { (2 * jobs).clamp(1, max_batch) }
+}
+
+// Gives actors their mail, until the runtime has closed or this task is canceled. Run it on one
+// thread or more.
+pub fn run_worker<A: Actor>(runtime: port Runtime<A>, report: fn(take Problem<A.Message>))
+    uses tasks, Clock {
+  (clock, stays) = runtime.timing()
+  var done = List<Delivered<A>>(), limit: Size = 1
+  loop {
+    // A canceled thread still hands back the actors that it has.
+    is_canceled = not tasks.yield_now()
+    Batch { jobs, problems, is_last } =
+      take runtime.trade_deliveries(done.take(), if is_canceled { 0 } else { limit })
+
+    for problem in take problems { report(problem) }
+    if is_last or is_canceled { return }
+    if jobs.is_empty() {
+      wait_as(runtime, :worker)
+      continue
+    }
+
+    started = clock.now()
+    var now = started
+    done.reserve(jobs.size)
+    for job in take jobs {
+      Delivery { ticket, state, mail } = take job
+      var awake = state, turn = Turn { device: ticket.device, now }
+      awake.read_mail(mail, edit turn, stays)
+      now = clock.now()
+      bytes = awake.bytes()
+      bedtime = awake.rhythm.bedtime(now, stays)
+      done.push(Delivered { ticket, awake, bytes, bedtime, reminders: turn.reminders })
+    }
+
+    limit = next_batch_size(done.size, now - started)
+  }
+}
+
+// Wakes actors and puts them to sleep, until the runtime has closed or this task is canceled. Run
+// it on one thread or more. If the storage waits, several tasks on a thread can each run it too.
+pub fn run_loader<A: Actor>(runtime: port Runtime<A>, report: fn(take Problem<A.Message>))
+    uses tasks, Clock, Storage {
+  var done = List<Outcome<A>>(), limit: Size = 1, buffer = List<u8>()
+  loop {
+    is_canceled = not tasks.yield_now()
+    Batch { jobs, problems, is_last } =
+      take runtime.trade_errands(done.take(), if is_canceled { 0 } else { limit })
+
+    for problem in take problems { report(problem) }
+    if is_last or is_canceled { return }
+    if jobs.is_empty() {
+      wait_as(runtime, :loader)
+      continue
+    }
+
+    started = Clock.monotonic()
+    done.reserve(jobs.size)
+    for errand in take jobs { done.push(run_errand(errand, edit buffer)) }
+    limit = next_batch_size(done.size, Clock.monotonic() - started)
+  }
+}
+
+fn run_errand<A: Actor>(take errand: Errand<Box<Awake<A>>>, edit buffer: List<u8>) -> Outcome<A> {
+  match take errand {
+    :load(ticket) => match take wake<A>(ticket.device) {
+      :awake(awake) => {
+        bytes = awake.bytes()
+        :loaded(ticket, awake, bytes)
+      }
+      :unavailable(reason) => :not_loaded(ticket, reason)
+      :unreadable(reason) => :unreadable(ticket, reason)
+    }
+    :save(ticket, state) => {
+      var awake = state
+      failure = awake.save(ticket.device, edit buffer) else return :saved(ticket, awake)
+      :not_saved(ticket, awake, failure)
+    }
+  }
+}
+
+// Waits until this role may have something to do. A ring that comes after `listen` isn't missed, as
+// long as nothing waits between the two.
+fn wait_as<A: Actor>(runtime: port Runtime<A>, role: Role) {
+  if runtime.listen(role) is some((key, time)) { _ = key.wait(time) }
+}
+
+// Sends a message to a device's actor, which is woken if it's asleep. It waits while the runtime
+// holds `max_held_mail` letters, and not for the message to be handled. If it fails, the message
+// wasn't sent.
+pub fn send<A: Actor>(runtime: port Runtime<A>, device: Int, take message: A.Message) fails Refusal
+    uses tasks {
+  var unsent = message
+  loop {
+    unsent = runtime.offer(device, unsent) else return
+    wait_as(runtime, :sender)
+    if tasks.is_canceled() { fail :canceled }
+  }
+}
+
+// Stops taking mail, and waits until all that was accepted has been handled and every actor is
+// saved. The workers and loaders then return. The result is the reminders that haven't fired.
+//
+// If that takes longer than `timeout`, it fails, and nothing is dropped. The threads go on trying
+// until they're canceled, and this can be called again.
+pub fn close<A: Actor>(runtime: port Runtime<A>, timeout: Duration) -> List<Reminder>
+    fails NotClosed uses tasks {
+  tasks.limit_waits(
+    timeout,
+    () => loop {
+      if take runtime.try_close() is some(reminders) { return reminders }
+      if tasks.is_canceled() { fail NotClosed { status: runtime.status() } }
+      wait_as(runtime, :closer)
+    },
+  )
+}
