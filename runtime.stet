@@ -100,6 +100,20 @@ internal fn Runtime.offer(edit self, device: Int, take message: A.Message) -> A.
   refused
 }
 
+// Takes messages from the front of `batch` while there's room, and no more than a thread's batch so
+// that the lock is soon free again.
+internal fn Runtime.offer_all(edit self, edit batch: Deque<(Int, A.Message)>) fails Refusal
+    uses tasks, Clock {
+  if @scheduler.is_closing { fail :closed }
+  now = @catch_up()
+  for _ in 0..min(@scheduler.mail_room(), max_batch) {
+    (device, message) = take batch.pop_front() else break
+    @scheduler.post(device, message, now)
+  }
+
+  @ring(now)
+}
+
 // Sets a reminder from outside an actor, such as one that `close` returned in an earlier run. It
 // takes the place of any with that device and name that hasn't come due.
 pub fn Runtime.remind(edit self, reminder: Reminder) fails Refusal uses tasks, Clock {

@@ -108,6 +108,18 @@ pub fn send<A: Actor>(runtime: port Runtime<A>, device: Int, take message: A.Mes
   }
 }
 
+// Sends each message in `batch` to its device, in order, which is quicker than a `send` for each.
+// It leaves `batch` empty. If it fails, `batch` has just the messages that weren't sent.
+pub fn send_all<A: Actor>(runtime: port Runtime<A>, edit batch: Deque<(Int, A.Message)>)
+    fails Refusal uses tasks {
+  loop {
+    runtime.offer_all(edit batch)
+    if batch.is_empty() { return }
+    wait_as(runtime, :sender)
+    if tasks.is_canceled() { fail :canceled }
+  }
+}
+
 // Stops taking mail, and waits until all that was accepted has been handled and every actor is
 // saved. The workers and loaders then return. The result is the reminders that haven't fired.
 //

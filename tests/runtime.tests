@@ -2,7 +2,7 @@ import dormant { Reminder, Settings, Storage }
 import sim
 import tasks
 import ./rig {
-  Band, Bands, Disk, Seen, Witness, beside_threads, pause, room_for, roomy, running, stored,
+  Band, Bands, Disk, Note, Seen, Witness, beside_threads, pause, room_for, roomy, running, stored,
 }
 
 with Seen = Witness {}, Storage = dormant.memory_storage()
@@ -164,4 +164,21 @@ test "threads that are canceled during jobs hand back what they had"
   tasks.limit_waits(each(1..12) * 1ms, () => beside_threads(() => {}))
   running(() => {})
   for device in 0..4 { expect stored(device) == [device] }
+}
+
+test "a batch is sent in order, and keeps what a failure left unsent"
+    with Bands = runtime(Settings { ..roomy, max_held_mail: 300 }) {
+  Seen.set_disk(Disk { can_load: false })
+  running(() => {
+    var batch = Deque.of(List.filled_by(700, number => (number % 2, Note.number(number))))
+    expect tasks.limit_waits(1s, () => dormant.send_all(Bands, edit batch)) fails :canceled
+    expect batch.size == 400 and batch[0] == (0, :number(300))
+    Seen.set_disk(Disk {})
+    dormant.send_all(Bands, edit batch)
+    expect batch.is_empty()
+  })
+
+  for device in 0..2 {
+    expect stored(device) == List.filled_by(350, i => 2 * i + device)
+  }
 }
