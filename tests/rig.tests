@@ -2,6 +2,7 @@
 
 import cores
 import dormant { Actor, PackError, Problem, Settings, Storage, Turn }
+import sim
 import tasks
 
 pub const roomy = Settings { max_awake_bytes: 1 << 20, max_actor_bytes: 1000 }
@@ -53,7 +54,16 @@ fn Band.keep(edit self, device: Int, number: Int) {
 
 pub locked port Bands = dormant.Runtime<Band>
 
-pub locked port Seen = Witness { numbers, add, problems, report, disk, set_disk }
+pub locked port Seen = Witness {
+  numbers,
+  add,
+  problems,
+  report,
+  disk,
+  set_disk,
+  finished_senders,
+  finish_sender,
+}
 
 pub data Disk { can_load: Bool = true, can_save: Bool = true, delay: Duration = 0s }
 
@@ -61,6 +71,7 @@ pub data Witness {
   handled: Map<Int, List<Int>> = Map(),
   reported: List<Text> = [],
   state: Disk = Disk {},
+  senders: Int = 0,
 }
 
 fn Witness.numbers(self, device: Int) -> List<Int> { copy @handled.get(device) else [] }
@@ -77,18 +88,30 @@ fn Witness.disk(self) -> Disk { @state }
 
 fn Witness.set_disk(edit self, disk: Disk) { @state = disk }
 
-// Wraps a storage, and is as slow or as broken as `Seen.set_disk` says.
-type Unreliable {}
+fn Witness.finished_senders(self) -> Int { @senders }
 
-Unreliable is Storage {
+fn Witness.finish_sender(edit self) { @senders += 1 }
+
+// Wraps a storage, and is as slow or as broken as `Seen.set_disk` or a simulation says.
+pub data Unreliable {}
+
+pub Unreliable is Storage {
   fn load(self, device: Int) -> Storage.load {
     _ = tasks.sleep(Seen.disk().delay)
-    if Seen.disk().can_load { Storage.load(device) } else { :unavailable("down") }
+    if Seen.disk().can_load and not sim.should_fail("load") {
+      Storage.load(device)
+    } else {
+      :unavailable("down")
+    }
   }
 
   fn save(self, device: Int, version: Int, bytes: [u8]) -> Storage.save {
     _ = tasks.sleep(Seen.disk().delay)
-    if Seen.disk().can_save { Storage.save(device, version, bytes) } else { :unavailable("full") }
+    if Seen.disk().can_save and not sim.should_fail("save") {
+      Storage.save(device, version, bytes)
+    } else {
+      :unavailable("full")
+    }
   }
 }
 
