@@ -119,13 +119,11 @@ fn report(take problem: Problem<Note>) { Seen.report("{problem}") }
 
 // Runs `body` beside two workers and two loaders. It has to close the runtime, or fail.
 pub fn beside_threads<E: Copy>(body: concurrent fn() fails E) fails E {
-  with Storage = Unreliable {} {
-    cores.each(5, thread => match thread {
-      0 => body()
-      1 | 2 => dormant.run_worker(Bands, report)
-      else => dormant.run_loader(Bands, report)
-    })
-  }
+  cores.each(5, thread => match thread {
+    0 => body()
+    1 | 2 => dormant.run_worker(Bands, report)
+    else => with Storage = Unreliable {} { dormant.run_loader(Bands, report) }
+  })
 }
 
 // Runs `body` beside the threads, and then closes the runtime.
