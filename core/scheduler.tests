@@ -244,3 +244,26 @@ test "closing delivers the mail, and then saves without waiting for bedtime" {
   expect bands.next_errand_time(at(1)) == at(1)
   expect bands.expect_save(at(1)).1 == [0, 1] and bands.reminders.count() == 1
 }
+
+test "an awake actor that's waiting for room gets it before a sleeper does" {
+  var bands = full()
+  bands.post(0, 1, at(1))
+  bands.post(1, 1, at(1))
+  Delivery { ticket, state, .. } = take bands.next_delivery() else panic("no delivery")
+  expect bands.next_delivery() is none
+  bands.post(9, 0, at(1))
+  bands.finish_delivery(ticket, state, 0, at(99))
+  expect bands.budget.has_room(0) and not bands.can_load() and bands.has_delivery()
+}
+
+test "a device doesn't inherit another's failures with its entry" {
+  var bands = Bands.new(roomy)
+  for device in [7, 8] {
+    bands.post(device, 1, at(0))
+    failed = bands.expect_load(at(0))
+    bands.fail_load(failed, at(0))
+    ticket = bands.expect_load(at(1))
+    _ = bands.abandon_load(ticket)
+    expect bands.held_mail == 0
+  }
+}

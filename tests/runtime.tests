@@ -182,3 +182,44 @@ test "a batch is sent in order, and keeps what a failure left unsent"
     expect stored(device) == List.filled_by(350, i => 2 * i + device)
   }
 }
+
+test "all the mail for an unreadable actor is returned" with Bands = runtime(roomy) {
+  expect Storage.save(7, 1, "junk") is :saved
+  dormant.send(Bands, 7, :number(1))
+  Bands.remind(Reminder { device: 7, name: 4, due: Bands.now() })
+  dormant.send(Bands, 7, :number(2))
+  var reports = List<(List<Note>, List<Int>)>()
+  tasks.limit_waits(1s, () => dormant.run_loader(Bands, problem => {
+    if problem is :unreadable(7, _, mail) { reports.push((mail.messages, mail.reminders)) }
+  }))
+
+  expect reports == [([Note.number(1), Note.number(2)].list(), [4].list())]
+  expect Bands.status().held_mail == 0
+}
+
+test "an actor that wakes too large is reported before it runs"
+    with Bands = runtime(Settings { ..roomy, max_actor_bytes: 999 }) {
+  running(() => dormant.send(Bands, 7, :take_up(10)))
+  expect Seen.problems() == ["device 7 takes 1000 bytes, over max_actor_bytes"]
+}
+
+test "closing turns away a sender that's waiting"
+    with Bands = runtime(Settings { ..roomy, max_held_mail: 1 }) {
+  dormant.send(Bands, 7, :number(1))
+  _ = tasks.all(
+    () => expect tasks.limit_waits(1m, () => dormant.send(Bands, 7, :number(2))) fails :closed,
+    () => {
+      pause(1s)
+      expect dormant.close(Bands, 1s) fails dormant.NotClosed { .. }
+    },
+  )
+}
+
+test "slow loads are shared out among the loaders" with Bands = runtime(roomy) {
+  Seen.set_disk(Disk { delay: 10ms })
+  running(() => {
+    for device in 0..40 { dormant.send(Bands, device, :number(1)) }
+    pause(55ms)
+    expect Bands.status().counts.wakes == 10
+  })
+}
