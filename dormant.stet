@@ -60,21 +60,15 @@ pub data PackError { reason: Text }
 pub type Turn {
   pub readonly device: Int,
   pub readonly now: Moment,
-  reminders: List<ReminderChange> = [],
+  // The new time of each reminder that was set, or none for one that was canceled.
+  reminders: Map<Int, Moment?> = Map(),
 }
-
-data ReminderChange { name: Int, due: Moment? }
 
 // Has `handle_reminder` called with this name at `due` or soon after, even if the actor is asleep
 // by then. It takes the place of any reminder with that name that the actor hasn't had yet.
-pub fn Turn.remind(edit self, name: Int, due: Moment) { @change(ReminderChange { name, due }) }
+pub fn Turn.remind(edit self, name: Int, due: Moment) { @reminders[name] = due }
 
-pub fn Turn.cancel_reminder(edit self, name: Int) { @change(ReminderChange { name, due: none }) }
-
-fn Turn.change(edit self, change: ReminderChange) {
-  @reminders.retain(earlier => earlier.name != change.name)
-  @reminders.push(change)
-}
+pub fn Turn.cancel_reminder(edit self, name: Int) { @reminders[name] = none }
 
 // Where sleeping actors' bytes are kept. Use `memory_storage()`, or provide your own.
 //

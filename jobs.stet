@@ -65,9 +65,7 @@ fn Awake.read_mail(edit self, take mail: List<Letter<A.Message>>, edit turn: Tur
       }
 
       // An earlier letter of this turn may have moved or canceled it.
-      :reminder(name) => if not turn.reminders.any(change => change.name == name) {
-        @actor.handle_reminder(name, edit turn)
-      }
+      :reminder(name) => if not turn.reminders.has(name) { @actor.handle_reminder(name, edit turn) }
     }
   }
 }

@@ -35,7 +35,7 @@ type Delivered<A: Actor> {
   awake: Box<Awake<A>>,
   bytes: Size,
   bedtime: Moment,
-  reminders: List<ReminderChange>,
+  reminders: Map<Int, Moment?>,
 }
 
 type Outcome<A: Actor> =
@@ -130,7 +130,7 @@ internal fn Runtime.trade_deliveries(
   var batch = Batch<Delivery<Box<Awake<A>>, A.Message>, A.Message> {}
   for delivered in take done {
     Delivered { ticket, awake, bytes, bedtime, reminders } = take delivered
-    for change in reminders { @scheduler.change_reminder(ticket, change.name, change.due) }
+    for name, due in reminders { @scheduler.change_reminder(ticket, name, due) }
     @check_size(ticket.device, bytes, edit batch.problems)
     @scheduler.finish_delivery(ticket, awake, bytes, bedtime)
   }
