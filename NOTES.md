@@ -18,3 +18,18 @@
 5. Awake actors never take more memory than the cap, and the cap never leaves mail stuck while
    saving works.
 6. A reminder reaches its device once, and never early, whether the actor is awake or asleep.
+
+## Other rules
+- Rule 2 has one exception. The mail for an actor whose bytes can't be unpacked is returned to the
+  caller, since holding it would in time fill the runtime. The bytes stay, and the next letter tries
+  them again.
+- Loads and saves that fail are tried again without end. While they do, held mail can reach its
+  limit and make every sender wait, and actors that can't be saved can fill the cap.
+- An actor that gets mail while it's being saved stays awake, even if the save works.
+- When memory is short, the idle actor with the earliest bedtime sleeps first, even before its
+  shortest stay is over. Awake actors with mail get room before sleepers do.
+- Messages within `shortest_stay` of each other count as one sync. Reminders aren't syncs.
+- A reminder that an actor moves or cancels is never delivered at its old time, even if it was
+  already in the mailbox. Reminders that are due at the same time come in any order.
+- A reminder that's due waits if the mail is full, and then gets room before new messages.
+- Once `close` has been called, all new mail is refused, a handler's too, even if `close` then fails.
