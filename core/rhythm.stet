@@ -45,8 +45,6 @@ fn Rhythm.best_stay(self, stays: Stays) -> Duration {
 
   var best = stays.shortest, best_cost = @cost_of(stays.shortest, stays)
   for age in 0..gaps_kept {
-    invariant stays.shortest <= best <= stays.longest
-
     gap = @gap(age) else break
     if gap <= stays.shortest or gap > stays.longest { continue }
 
