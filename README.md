@@ -110,7 +110,7 @@ if your handlers or your storage are slow.
 These are proved, for the parts that the scheduler is built from:
 - A device's slot holds no state while a thread has it, so it has none to give to a second thread.
 - A slot adds mail at the end in every phase, keeps it through a load or a save, and hands it over
-  whole and in order.
+  whole and in order. The only letters that it drops are those that the scheduler withdraws.
 - An idle slot has no unread mail. That only an idle slot is saved is checked on every call.
 - A slot that's told that a save failed keeps exactly the state that it's handed back. (`pack` can
   only read the state, which the compiler checks.)
@@ -118,8 +118,8 @@ These are proved, for the parts that the scheduler is built from:
   ends up no larger than its limit.
 - A bedtime is between the shortest and the longest stay away.
 
-That the scheduler and the threads use those parts rightly is only tested, so each rule in NOTES.md
-is only tested from end to end. So are reminders, which stay is picked, and the memory storage.
+That the scheduler and the threads use those parts rightly is only tested, so no rule in NOTES.md is
+proved of the whole runtime. Reminders, the choice of stay and the memory storage are only tested.
 - tests/scheduler_rules.tests checks the rules with jobs that overlap and fail in random orders.
 - tests/faults.tests simulates threads that race, and storage calls that are lost or land late.
 - test/fleet.sh runs two million bands on real threads, and checks each one.

@@ -10,6 +10,7 @@ pub type Budget {
   pub readonly used: Size = 0,
   pub readonly peak: Size = 0,
 } where largest <= cap
+  claim every method { @cap == old @cap and @largest == old @largest }
 
 pub fn Budget.new(cap: Size, largest: Size) -> Budget {
   require largest <= cap
