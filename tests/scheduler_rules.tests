@@ -2,59 +2,147 @@
 // in any order, and checks the rules in NOTES.md from what an outsider can see.
 
 import random
-import ../core/scheduler { Delivery, Errand, Limits, Scheduler, Ticket }
+import ../core/reminders { Reminder }
+import ../core/scheduler { Delivery, Errand, Letter, Limits, Scheduler, Ticket }
 
 const device_count = 8
+const name_count = 3
 const largest = 30
 
 // An actor is the numbers of the messages that it has had, and the memory that it takes.
 data Band { inbox: List<Int> = [], bytes: Size = 0 }
 
 type Job = load(Ticket) | save(Ticket, Band) | turn(Delivery<Band, Int>)
+type Ending = done | failed | abandoned
 
 // What's known of a device. Its messages are numbered from 0, so the next one is `sent`.
 data Device {
   sent: Int = 0,
-  handled: Int = 0,
+  unread: List<Int> = [],
+  // Its reminders by name, and the names of those that have become mail.
+  reminders: Map<Int, Moment> = Map(),
+  fired: List<Int> = [],
+  // Its actor as the last turn left it, and as the storage has it.
+  latest: Band = Band {},
   stored: Band = Band {},
+  is_awake: Bool = false,
   has_job: Bool = false,
-  // The memory that its actor takes, or none while it has none awake.
-  awake: Size? = none,
-  reminder: Moment? = none,
+  has_reservation: Bool = false,
+}
+
+fn Device.letters(self) -> Int { @unread.size + @fired.size }
+
+fn Device.memory(self) -> Int {
+  max(if @is_awake { @latest.bytes } else { 0 }, if @has_reservation { largest } else { 0 })
+}
+
+// The scheduler has handed out `mail`, which has to be all that this device is owed.
+fn Device.receive(edit self, mail: [Letter<Int>]) {
+  var numbers = List<Int>(), names = List<Int>()
+  for letter in mail {
+    match letter {
+      :message(number, _) => numbers.push(number)
+      :reminder(name) => names.push(name)
+    }
+  }
+
+  expect numbers == @unread.take() and names.sorted() == @fired.take().sorted()
 }
 
 type World {
   scheduler: Scheduler<Band, Int>,
+  limits: Limits,
   rng: random.Rng,
+  // The most that an actor grows to.
+  growth: Size = largest,
   now: Moment = Moment.epoch(),
   devices: List<Device> = List.filled(device_count, Device {}),
   jobs: List<Job> = [],
+  peak: Int = 0,
+  is_closing: Bool = false,
+}
+
+fn World.new(seed: u32, cap: Cap, mail: Size) -> World {
+  limits = Limits { awake_bytes: cap, actor_bytes: largest, mail, retry_delay: 1s }
+  World { scheduler: Scheduler.new(limits), limits, rng: random.new(seed) }
+}
+
+fn World.held_mail(self) -> Int {
+  @devices.sum(device => device.letters())
+    + @jobs.sum(job => if job is :turn(delivery) { delivery.mail.size } else { 0 })
+}
+
+fn World.takes_mail(self) -> Bool { not @is_closing and @held_mail() < @limits.mail }
+
+fn World.reminders(self) -> List<Reminder> {
+  var all = List<Reminder>()
+  for device, known in @devices {
+    for name, due in known.reminders { all.push(Reminder { device, name, due }) }
+  }
+
+  all
+}
+
+// Compares the scheduler's counts with those that were kept out here.
+fn World.check_counts(edit self) {
+  memory = @devices.sum(device => device.memory())
+  @peak = max(@peak, memory)
+  expect @scheduler.budget.used == memory and @scheduler.budget.peak == @peak
+  expect memory <= @limits.awake_bytes or @growth > largest
+  expect @scheduler.held_mail == @held_mail() and @held_mail() <= @limits.mail
+  expect @scheduler.reminders.count() == @devices.sum(device => device.reminders.size)
 }
 
 fn World.send(edit self) {
-  device = @rng.below(device_count)
-  if @scheduler.mail_room() == 0 { return }
-  @scheduler.post(device, @devices[device].sent, @now)
-  @devices[device].sent += 1
+  number = @rng.below(device_count)
+  if not @takes_mail() { return }
+  edit device = @devices[number]
+  @scheduler.post(number, device.sent, @now)
+  device.unread.push(device.sent)
+  device.sent += 1
+}
+
+// Some of these times have passed already, and many are the same.
+fn World.some_time(edit self) -> Moment { @now + (@rng.below(8) - 2) * 1s }
+
+fn World.remind_from_outside(edit self) {
+  if @is_closing { return }
+  (device, name, due) = (@rng.below(device_count), @rng.below(name_count), @some_time())
+  @scheduler.remind(Reminder { device, name, due })
+  @devices[device].reminders[name] = due
+}
+
+fn World.fire_reminders(edit self) {
+  @scheduler.fire_reminders(@now)
+  left = @scheduler.reminders.list()
+  for fired in @reminders().filter(reminder => not left.has(reminder)) {
+    expect not @is_closing and fired.due <= @now and left.all(other => other.due >= fired.due)
+    @devices[fired.device].reminders.swap_remove(fired.name)
+    @devices[fired.device].fired.push(fired.name)
+  }
+
+  expect not @takes_mail() or left.all(other => other.due > @now)
 }
 
 fn World.begin(edit self, device: Int, take job: Job) {
   expect not @devices[device].has_job
   @devices[device].has_job = true
+  @devices[device].has_reservation = job is not :save(_, _)
   @jobs.push(job)
 }
 
 // These two also check that a thread that sleeps until it's told to look would miss nothing.
 fn World.start_turn(edit self) -> Bool {
-  @scheduler.fire_reminders(@now)
+  @fire_reminders()
   was_told = @scheduler.has_delivery()
   delivery = @scheduler.next_delivery() else {
     expect not @scheduler.has_delivery()
     return false
   }
 
-  expect was_told
   device = delivery.ticket.device
+  expect was_told and delivery.state == @devices[device].latest
+  @devices[device].receive(delivery.mail)
   @begin(device, :turn(delivery))
   true
 }
@@ -70,13 +158,12 @@ fn World.start_errand(edit self) -> Bool {
   match take errand {
     :load(ticket) => {
       device = ticket.device
-      expect @devices[device].awake is none
-      @devices[device].awake = @devices[device].stored.bytes
+      expect not @devices[device].is_awake and @devices[device].letters() > 0
       @begin(device, :load(ticket))
     }
     :save(ticket, band) => {
       device = ticket.device
-      expect @devices[device].handled == @devices[device].sent
+      expect @devices[device].letters() == 0 and band == @devices[device].latest
       @begin(device, :save(ticket, band))
     }
   }
@@ -84,29 +171,24 @@ fn World.start_errand(edit self) -> Bool {
   true
 }
 
-fn World.finish_any(edit self, works: Bool) {
+fn World.finish_any(edit self, ending: Ending) {
   if @jobs.is_empty() { return }
   match take @jobs.swap_remove(@rng.below(@jobs.size)) {
     :load(ticket) => {
       edit device = @devices[ticket.device]
-      device.has_job = false
-      if works {
-        return @scheduler.finish_load(ticket, device.stored, device.stored.bytes)
+      (device.has_job, device.has_reservation, device.is_awake) = (false, false, ending is :done)
+      match ending {
+        :done => @scheduler.finish_load(ticket, device.stored, device.stored.bytes)
+        :failed => @scheduler.fail_load(ticket, @now)
+        :abandoned => device.receive(@scheduler.abandon_load(ticket))
       }
-
-      device.awake = none
-      @scheduler.fail_load(ticket, @now)
     }
     :save(ticket, band) => {
       edit device = @devices[ticket.device]
-      device.has_job = false
-      if works { device.stored = band }
-      used_before = @scheduler.budget.used
-      @scheduler.finish_save(ticket, band, works, @now)
-      if @scheduler.budget.used < used_before {
-        expect works and device.handled == device.sent
-        device.awake = none
-      }
+      if ending is :done { device.stored = band }
+      is_asleep = @scheduler.finish_save(ticket, band, ending is :done, @now)
+      expect is_asleep == (ending is :done and device.letters() == 0)
+      (device.has_job, device.is_awake) = (false, not is_asleep)
     }
     :turn(delivery) => @finish_turn(delivery)
   }
@@ -114,61 +196,75 @@ fn World.finish_any(edit self, works: Bool) {
 
 fn World.finish_turn(edit self, take delivery: Delivery<Band, Int>) {
   Delivery { ticket, state, mail } = take delivery
-  edit device = @devices[ticket.device]
-  var band = state
-  expect band.inbox == List.filled_by(device.handled, number => number)
+  while @rng.below(4) == 0 { @change_reminder(ticket) }
+
+  var band = Band { inbox: state.inbox, bytes: 1 + @rng.below(@growth) }
   for letter in mail {
-    match letter {
-      :message(number, _) => {
-        expect number == device.handled
-        band.inbox.push(number)
-        device.handled += 1
-      }
-      :reminder(_) => expect device.reminder.take() is some(due) and due <= @now
-    }
+    if letter is :message(number, _) { band.inbox.push(number) }
   }
 
-  if @rng.below(4) == 0 {
-    device.reminder = if @rng.below(4) == 0 { none } else { @now + @rng.below(5) * 1s }
-    @scheduler.change_reminder(ticket, 0, device.reminder)
-  }
-
-  band.bytes = 1 + @rng.below(largest)
-  device.awake = band.bytes
-  device.has_job = false
+  edit device = @devices[ticket.device]
+  (device.latest, device.has_job, device.has_reservation) = (band, false, false)
   @scheduler.finish_delivery(ticket, band, band.bytes, @now + @rng.below(20) * 1s)
+}
+
+fn World.change_reminder(edit self, ticket: Ticket) {
+  name = @rng.below(name_count)
+  due = if @rng.below(4) == 0 { none } else { some(@some_time()) }
+  @scheduler.change_reminder(ticket, name, due)
+  edit device = @devices[ticket.device]
+  device.fired.retain(other => other != name)
+  if due is some(time) { device.reminders[name] = time } else { device.reminders.swap_remove(name) }
+}
+
+// In a calm world, no job fails and no time passes.
+fn World.act_at_random(edit self, steps: Int, is_calm: Bool = false) {
+  for _ in 0..steps {
+    match @rng.below(if is_calm { 21 } else { 26 }) {
+      0..=5 => @send()
+      6 => @remind_from_outside()
+      7..=10 => _ = @start_turn()
+      11..=14 => _ = @start_errand()
+      15..=20 => @finish_any(:done)
+      21..=22 => @finish_any(:failed)
+      23 => @finish_any(:abandoned)
+      else => @now += 1s
+    }
+
+    @check_counts()
+  }
 }
 
 // Works until nothing more can be done at this time.
 fn World.work(edit self) {
-  while @start_turn() or @start_errand() or not @jobs.is_empty() { @finish_any(works: true) }
+  while @start_turn() or @start_errand() or not @jobs.is_empty() {
+    @check_counts()
+    @finish_any(:done)
+  }
+
+  @check_counts()
+}
+
+// Once storage works and the retries are due, no mail is stuck.
+fn World.recover(edit self) {
+  @work()
+  @now += 64s
+  @work()
+  expect @held_mail() == 0
+}
+
+fn World.expect_all_asleep(self) {
+  expect @scheduler.is_empty() and @scheduler.budget.used == 0 and @held_mail() == 0
+  expect @devices.all(device => device.stored == device.latest)
 }
 
 type Cap = Int where 30 <= it <= 200
 type MailLimit = Int where 1 <= it <= 40
 
 test "the rules hold, however jobs overlap and fail" (seed: u32, cap: Cap, mail: MailLimit) {
-  limits = Limits { awake_bytes: cap, actor_bytes: largest, mail, retry_delay: 1s }
-  var world = World { scheduler: Scheduler.new(limits), rng: random.new(seed) }
-  for _ in 0..600 {
-    match world.rng.below(12) {
-      0..=2 => world.send()
-      3..=4 => _ = world.start_turn()
-      5..=6 => _ = world.start_errand()
-      7..=9 => world.finish_any(works: true)
-      10 => world.finish_any(works: false)
-      else => world.now += 1s
-    }
-
-    expect world.devices.sum(device => device.awake else 0) <= world.scheduler.budget.used <= cap
-    expect world.devices.sum(device => device.sent - device.handled) <= mail
-  }
-
-  // Once storage works and the retries are due, no mail is stuck.
-  world.work()
-  world.now += 64s
-  world.work()
-  expect world.devices.all(device => device.handled == device.sent)
+  var world = World.new(seed, cap, mail)
+  world.act_at_random(600)
+  world.recover()
 
   // In the end every reminder has come, and everything is asleep in storage.
   for _ in 0..30 {
@@ -176,29 +272,33 @@ test "the rules hold, however jobs overlap and fail" (seed: u32, cap: Cap, mail:
     world.work()
   }
 
-  expect world.scheduler.is_empty() and world.scheduler.budget.used == 0
-  expect world.scheduler.held_mail == 0
-  for device in world.devices {
-    expect device.reminder is none and device.stored.inbox.size == device.sent
-  }
+  world.expect_all_asleep()
+  expect world.reminders().is_empty()
+}
+
+test "a close at any point loses no mail, state or reminder" (
+  seed: u32,
+  cap: Cap,
+  mail: MailLimit,
+) {
+  var world = World.new(seed, cap, mail)
+  world.act_at_random(world.rng.below(200))
+  world.scheduler.close()
+  world.is_closing = true
+  world.act_at_random(world.rng.below(60))
+  world.recover()
+  world.expect_all_asleep()
+  expect Set.of(world.scheduler.reminders.list()) == Set.of(world.reminders())
 }
 
 test "with the clock stopped, all mail is delivered under any cap" (seed: u32, cap: Cap) {
-  limits = Limits { awake_bytes: cap, actor_bytes: largest, mail: 100, retry_delay: 1s }
-  var world = World { scheduler: Scheduler.new(limits), rng: random.new(seed) }
+  var world = World.new(seed, cap, 100)
+
+  // Actors that outgrow their limit can pass the cap, but they mustn't leave mail stuck either.
+  world.growth = each(largest, largest + 10)
   for _ in 0..20 {
-    for _ in 0..30 {
-      match world.rng.below(5) {
-        0..=1 => world.send()
-        2 => _ = world.start_turn()
-        3 => _ = world.start_errand()
-        else => world.finish_any(works: true)
-      }
-    }
-
+    world.act_at_random(30, is_calm: true)
     world.work()
-    expect world.devices.all(device => device.handled == device.sent)
+    expect world.held_mail() == 0
   }
-
-  expect world.scheduler.budget.peak <= cap
 }
