@@ -47,7 +47,7 @@ test "with senders on three threads, mail arrives once and in order, whatever fa
     }
   }
 
-  expect Bands.status().peak_awake_bytes <= hectic.max_awake_bytes
+  expect Bands.status().peak_awake_bytes <= hectic.max_awake_bytes and Seen.most_awake() <= 2
 }
 
 test "a save that lands late doesn't undo a newer one"

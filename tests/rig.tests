@@ -50,6 +50,7 @@ fn Band.keep(edit self, device: Int, number: Int) {
   expect Seen.numbers(device) == @numbers
   @numbers.push(number)
   Seen.add(device, number)
+  Seen.note_change(device)
 }
 
 pub locked port Bands = dormant.Runtime<Band>
@@ -63,6 +64,9 @@ pub locked port Seen = Witness {
   set_disk,
   finished_senders,
   finish_sender,
+  note_change,
+  note_save,
+  most_awake,
 }
 
 pub data Disk { can_load: Bool = true, can_save: Bool = true, delay: Duration = 0s }
@@ -72,6 +76,9 @@ pub data Witness {
   reported: List<Text> = [],
   state: Disk = Disk {},
   senders: Int = 0,
+  // An actor that has changed since it was saved has to be in memory, whatever the runtime counts.
+  unsaved: Set<Int> = Set(),
+  most_unsaved: Size = 0,
 }
 
 fn Witness.numbers(self, device: Int) -> List<Int> { copy @handled.get(device) else [] }
@@ -92,6 +99,15 @@ fn Witness.finished_senders(self) -> Int { @senders }
 
 fn Witness.finish_sender(edit self) { @senders += 1 }
 
+fn Witness.note_change(edit self, device: Int) {
+  @unsaved.add(device)
+  @most_unsaved = max(@most_unsaved, @unsaved.size)
+}
+
+fn Witness.note_save(edit self, device: Int) { @unsaved.swap_remove(device) }
+
+fn Witness.most_awake(self) -> Size { @most_unsaved }
+
 // Wraps a storage, and is as slow or as broken as `Seen.set_disk` or a simulation says.
 pub data Unreliable {}
 
@@ -108,7 +124,9 @@ pub Unreliable is Storage {
   fn save(self, device: Int, version: Int, bytes: [u8]) -> Storage.save {
     _ = tasks.sleep(Seen.disk().delay)
     if Seen.disk().can_save and not sim.should_fail("save") {
-      Storage.save(device, version, bytes)
+      answer = Storage.save(device, version, bytes)
+      if answer is :saved { Seen.note_save(device) }
+      answer
     } else {
       :unavailable("full")
     }
