@@ -118,7 +118,9 @@ Flaky is Storage {
 
   fn save(self, device: Int, version: Int, bytes: [u8]) -> Storage.save {
     if is_unlucky() { return :unavailable("a planned failure") }
-    :saved = Storage.save(device, version, bytes) else panic("the storage refused a save")
+    answer = Storage.save(device, version, bytes)
+    if answer is :outdated { panic("a version was used twice") }
+    if answer is not :saved { return answer }
     if is_unlucky() {
       return :unavailable("a save that landed, but seemed to fail")
     }
