@@ -32,6 +32,6 @@ test "timers agree with a map that's searched from the start" (seed: u32) {
       }
     }
 
-    expect timers.next_due() == model.values().min() and timers.heap.size == model.size
+    expect timers.next_due() == model.values().min() and timers.tree.heap.size == model.size
   }
 }
