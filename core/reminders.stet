@@ -8,19 +8,43 @@ pub data Reminder { device: Int, name: Int, due: Moment }
 
 // A reminder's position in `keys` is its id in `timers`.
 pub type Reminders { keys: Map<(Int, Int), ()> = Map(), timers: Timers = Timers.new() }
+  claim every id: u32 { (@timers.due(id) is not none) == (id < @keys.size) }
 
-pub fn Reminders.new() -> Reminders { Reminders {} }
+pub fn Reminders.new() -> Reminders {
+  claim every key: (Int, Int) { result.due(key) is none }
+
+  Reminders {}
+}
+
+// When a reminder is due, if it's set.
+pub spec fn Reminders.due(self, key: (Int, Int)) -> Moment? {
+  @timers.due(try u32.of(try @keys.position(key)))
+}
 
 pub fn Reminders.count(self) -> Size { @keys.size }
 
-pub fn Reminders.next_due(self) -> Moment? { @timers.next_due() }
+pub fn Reminders.next_due(self) -> Moment? {
+  claim every key: (Int, Int) {
+    if @due(key) is some(due) { result is some(next) and next <= due }
+  }
+
+  @timers.next_due()
+}
 
 pub fn Reminders.set(edit self, reminder: Reminder) {
+  claim @due((reminder.device, reminder.name)) == reminder.due
+  claim every key: (Int, Int) {
+    key == (reminder.device, reminder.name) or @due(key) == (old self).due(key)
+  }
+
   id = @keys.position_or_insert((reminder.device, reminder.name), ())
   @timers.set(u32(id), reminder.due)
 }
 
 pub fn Reminders.cancel(edit self, device: Int, name: Int) {
+  claim @due((device, name)) is none
+  claim every key: (Int, Int) { key == (device, name) or @due(key) == (old self).due(key) }
+
   id = @keys.position((device, name)) else return
   @keys.swap_remove((device, name))
   @timers.cancel(u32(id))
@@ -31,6 +55,18 @@ pub fn Reminders.cancel(edit self, device: Int, name: Int) {
 
 // Removes the reminder that's due first and returns it, if it's due by `now`.
 pub fn Reminders.pop_due(edit self, now: Moment) -> Reminder? {
+  // It was set, it isn't early, and it can't come again. No other is lost or moved.
+  claim if result is some(Reminder { device, name, due }) {
+    (old self).due((device, name)) == due
+      and due <= now
+      and @due((device, name)) is none
+      and every key: (Int, Int) { key == (device, name) or @due(key) == (old self).due(key) }
+  } else {
+    identical(self, old self) and every key: (Int, Int) {
+      if @due(key) is some(due) { due > now }
+    }
+  }
+
   (id, due) = try @timers.first()
   if due > now { return none }
   (device, name) = @keys.key_at(id)
@@ -40,6 +76,12 @@ pub fn Reminders.pop_due(edit self, now: Moment) -> Reminder? {
 
 // Returns all of the reminders, in no particular order.
 pub fn Reminders.list(self) -> List<Reminder> {
+  claim result.size == @count()
+  claim every reminder in result { @due((reminder.device, reminder.name)) == reminder.due }
+  claim every key: (Int, Int) {
+    if @due(key) is some(due) { result.has(Reminder { device: key.0, name: key.1, due }) }
+  }
+
   List.filled_by(@keys.size, id => {
     (device, name) = @keys.key_at(id)
     Reminder { device, name, due: @timers.due(u32(id)) else panic("each key has a timer") }
