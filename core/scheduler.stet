@@ -3,9 +3,11 @@
 //
 // A sleeper with no mail has no entry here at all.
 
+part scheduler_terms
+
 import ./budget { Budget }
 import ./reminders { Reminder, Reminders }
-import ./slot { Slot }
+import ./slot { Phase, Slot }
 import ./timers { Timers }
 
 // The wait before a retry doubles with each failure in a row, up to this many times.
@@ -62,6 +64,33 @@ pub type Scheduler<State: Owned, Message: Owned> {
   // Loads and saves take turns, so that a flood of one can't hold up the other.
   saves_next: Bool = false,
 }
+  // A device has at most one entry, which serves no other. Only the unused ones are up for reuse.
+  claim @entries.size <= 1 << 32
+  claim every device: Int {
+    if @ids.get(device) is some(id) {
+      id < @entries.size and @entries[id].device == device and @phase_at(id) is not :vacant
+    }
+  }
+  claim every id, entry in @entries {
+    entry.slot.phase is :vacant or (@ids.get(entry.device) is some(known) and known == id)
+  }
+  claim every id: u32 {
+    @vacant.count_of(id) == Int(id < @entries.size and @phase_at(id) is :vacant)
+  }
+  // Only an idle actor has a bedtime. Each entry that has no job waits for one in exactly one
+  // place.
+  claim every id: u32 {
+    (@bedtimes.due(id) is not none) == (@phase_at(id) is :idle and @retries.due(id) is none)
+  }
+  claim every id: u32 {
+    @retries.due(id) is none or @phase_at(id) is :waiting | :idle
+  }
+  claim every id: u32 {
+    @to_wake.items().count_of(id) == Int(@phase_at(id) is :waiting and @retries.due(id) is none)
+  }
+  claim every id: u32 {
+    @ready.items().count_of(id) + @cramped.items().count_of(id) == Int(@phase_at(id) is :ready)
+  }
 
 pub fn Scheduler.new(limits: Limits) -> Scheduler<State, Message> {
   Scheduler { limits, budget: Budget.new(limits.awake_bytes, limits.actor_bytes) }
@@ -115,7 +144,17 @@ pub fn Scheduler.next_reminder_time(self) -> Moment? {
 
 fn Scheduler.enqueue(edit self, device: Int, take letter: Letter<Message>) {
   @held_mail += 1
-  id = @ids.get(device) else @add_entry(device)
+  id = @ids.get(device) else {
+    unused = @vacant.pop() else {
+      @entries.push(Entry { device, slot: Slot.new() })
+      u32(@entries.size - 1)
+    }
+
+    @entries[unused].device = device
+    @ids[device] = unused
+    unused
+  }
+
   edit slot = @entries[id].slot
   phase = slot.phase
   slot.post(letter)
@@ -131,24 +170,6 @@ fn Scheduler.enqueue(edit self, device: Int, take letter: Letter<Message>) {
   }
 }
 
-fn Scheduler.add_entry(edit self, device: Int) -> u32 {
-  id = @vacant.pop() else {
-    @entries.push(Entry { device, slot: Slot.new() })
-    u32(@entries.size - 1)
-  }
-
-  @entries[id].device = device
-  @ids[device] = id
-  id
-}
-
-fn Scheduler.remove_entry(edit self, id: u32) {
-  @ids.swap_remove(@entries[id].device)
-  @budget.release(replace(edit @entries[id].bytes, 0))
-  @entries[id].doublings = 0
-  @vacant.push(id)
-}
-
 fn Scheduler.ticket(self, id: u32) -> Ticket { Ticket { id, device: @entries[id].device } }
 
 // Whether a worker should call `next_delivery`.
@@ -156,29 +177,19 @@ pub fn Scheduler.has_delivery(self) -> Bool {
   not @ready.is_empty() or (@cramped.first() is some(id) and @budget.has_room(@entries[id].bytes))
 }
 
+// Starts a turn for the next ready actor that there's room for, and reserves that room.
 pub fn Scheduler.next_delivery(edit self) -> Delivery<State, Message>? {
-  id = try @reserve_for_turn()
-  (state, mail) = @entries[id].slot.start_turn()
-  Delivery { ticket: Ticket { id, device: @entries[id].device, letters: mail.size }, state, mail }
-}
-
-// Takes the next ready actor that there's room for out of its queue, and reserves that room.
-fn Scheduler.reserve_for_turn(edit self) -> u32? {
   if @cramped.first() is some(id) and @budget.try_reserve(@entries[id].bytes) {
-    return @cramped.pop_front()
+    @cramped.pop_front()
+    return @entries[id].start_turn(id)
   }
 
   while @ready.pop_front() is some(id) {
-    if @budget.try_reserve(@entries[id].bytes) { return id }
+    if @budget.try_reserve(@entries[id].bytes) { return @entries[id].start_turn(id) }
     @cramped.push_back(id)
   }
 
   none
-}
-
-// Ends the reservation for a load or a turn.
-fn Scheduler.settle(edit self, id: u32, bytes: Size) {
-  @budget.settle(replace(edit @entries[id].bytes, bytes), bytes)
 }
 
 // Takes an actor back from a worker. It sleeps at `bedtime`, unless it gets mail first or its
@@ -190,7 +201,7 @@ pub fn Scheduler.finish_delivery(
   bytes: Size,
   bedtime: Moment,
 ) {
-  @settle(ticket.id, bytes)
+  @entries[ticket.id].settle(edit @budget, bytes)
   @held_mail -= ticket.letters
   edit slot = @entries[ticket.id].slot
   slot.give_back(state)
@@ -244,8 +255,8 @@ fn Scheduler.should_sleep_early(self) -> Bool {
 }
 
 pub fn Scheduler.finish_load(edit self, take ticket: Ticket, take state: State, bytes: Size) {
-  @settle(ticket.id, bytes)
   edit entry = @entries[ticket.id]
+  entry.settle(edit @budget, bytes)
   entry.slot.finish_load(state)
   entry.doublings = 0
   @ready.push_back(ticket.id)
@@ -253,17 +264,21 @@ pub fn Scheduler.finish_load(edit self, take ticket: Ticket, take state: State, 
 
 // Holds the device's mail, and tries the load again later.
 pub fn Scheduler.fail_load(edit self, take ticket: Ticket, now: Moment) {
-  @settle(ticket.id, 0)
-  @entries[ticket.id].slot.fail_load()
-  @retry_later(ticket.id, now)
+  edit entry = @entries[ticket.id]
+  entry.settle(edit @budget, 0)
+  entry.slot.fail_load()
+  @retries.set(ticket.id, now + entry.back_off(@limits.retry_delay))
 }
 
 // Ends a load that can never work, and returns the mail that it was for.
 pub fn Scheduler.abandon_load(edit self, take ticket: Ticket) -> List<Letter<Message>> {
-  @settle(ticket.id, 0)
-  mail = @entries[ticket.id].slot.abandon_load()
+  edit entry = @entries[ticket.id]
+  entry.settle(edit @budget, 0)
+  entry.doublings = 0
+  mail = entry.slot.abandon_load()
   @held_mail -= mail.size
-  @remove_entry(ticket.id)
+  @ids.swap_remove(entry.device)
+  @vacant.push(ticket.id)
   mail
 }
 
@@ -282,17 +297,32 @@ pub fn Scheduler.finish_save(
   if is_saved { entry.doublings = 0 }
   phase = entry.slot.phase
   match phase {
-    :vacant => @remove_entry(ticket.id)
+    :vacant => {
+      @budget.release(replace(edit entry.bytes, 0))
+      @ids.swap_remove(entry.device)
+      @vacant.push(ticket.id)
+    }
     :ready => @ready.push_back(ticket.id)
-    :idle => @retry_later(ticket.id, now)
+    :idle => @retries.set(ticket.id, now + entry.back_off(@limits.retry_delay))
     :waiting | :loading | :running | :saving => panic("a save leaves no job under way")
   }
 
   phase is :vacant
 }
 
-fn Scheduler.retry_later(edit self, id: u32, now: Moment) {
-  edit entry = @entries[id]
-  @retries.set(id, now + @limits.retry_delay * (1 << entry.doublings))
-  entry.doublings = min(entry.doublings + 1, max_doublings)
+fn Entry.start_turn(edit self, id: u32) -> Delivery<State, Message> {
+  (state, mail) = @slot.start_turn()
+  Delivery { ticket: Ticket { id, device: @device, letters: mail.size }, state, mail }
+}
+
+// Ends the reservation for a load or a turn.
+fn Entry.settle(edit self, edit budget: Budget, bytes: Size) {
+  budget.settle(replace(edit @bytes, bytes), bytes)
+}
+
+// Counts a failure, and returns how long to wait before the next try.
+fn Entry.back_off(edit self, delay: Duration) -> Duration {
+  wait = delay * (1 << @doublings)
+  @doublings = min(@doublings + 1, max_doublings)
+  wait
 }
