@@ -93,29 +93,54 @@ pub type Scheduler<State: Owned, Message: Owned> {
   }
 
 pub fn Scheduler.new(limits: Limits) -> Scheduler<State, Message> {
+  claim every device: Int { result.phase(device) is :vacant }
+
   Scheduler { limits, budget: Budget.new(limits.awake_bytes, limits.actor_bytes) }
 }
 
 // Whether every actor is asleep, with no mail.
-pub fn Scheduler.is_empty(self) -> Bool { @ids.is_empty() }
+pub fn Scheduler.is_empty(self) -> Bool {
+  claim if result {
+    every device: Int { @phase(device) is :vacant and @mail(device).is_empty() }
+  }
+
+  @ids.is_empty()
+}
 
 // How many more letters can be held.
 pub fn Scheduler.mail_room(self) -> Size { @limits.mail - @held_mail }
 
 // From now on no mail is taken, no reminder fires, and each actor sleeps as soon as it's idle.
-pub fn Scheduler.close(edit self) { @is_closing = true }
+pub fn Scheduler.close(edit self) {
+  claim @is_closing and every device: Int { @left_alone(old self, device) }
+
+  @is_closing = true
+}
 
 pub fn Scheduler.post(edit self, device: Int, take message: Message, now: Moment) {
   require not @is_closing, @mail_room() > 0
+  claim @only_got(old self, device, [:message(old message, now)]), @only_changed(old self, device)
 
   @enqueue(device, :message(message, now))
 }
 
-pub fn Scheduler.remind(edit self, reminder: Reminder) { @reminders.set(reminder) }
+pub fn Scheduler.remind(edit self, reminder: Reminder) {
+  claim every device: Int { @left_alone(old self, device) }
+
+  @reminders.set(reminder)
+}
 
 // Moves or cancels a reminder for the actor whose turn is ending. If the old one came due during
 // that turn, the actor mustn't get it.
 pub fn Scheduler.change_reminder(edit self, ticket: Ticket, name: Int, due: Moment?) {
+  require @is_for_its_device(ticket)
+  claim identical(
+    @mail(ticket.device),
+    (old self).mail(ticket.device)
+      .filter(letter => not (letter is :reminder(other) and other == name)),
+  )
+  claim @phase(ticket.device) is :running, @only_changed(old self, ticket.device)
+
   edit slot = @entries[ticket.id].slot
   letters_before = slot.mail.size
   slot.withdraw(letter => letter is :reminder(other) and other == name)
@@ -143,6 +168,8 @@ pub fn Scheduler.next_reminder_time(self) -> Moment? {
 }
 
 fn Scheduler.enqueue(edit self, device: Int, take letter: Letter<Message>) {
+  claim @only_got(old self, device, [old letter]), @only_changed(old self, device)
+
   @held_mail += 1
   id = @ids.get(device) else {
     unused = @vacant.pop() else {
@@ -172,6 +199,10 @@ fn Scheduler.enqueue(edit self, device: Int, take letter: Letter<Message>) {
 
 fn Scheduler.ticket(self, id: u32) -> Ticket { Ticket { id, device: @entries[id].device } }
 
+fn Scheduler.is_for_its_device(self, ticket: Ticket) -> Bool {
+  ticket.id < @entries.size and @entries[ticket.id].device == ticket.device
+}
+
 // Whether a worker should call `next_delivery`.
 pub fn Scheduler.has_delivery(self) -> Bool {
   not @ready.is_empty() or (@cramped.first() is some(id) and @budget.has_room(@entries[id].bytes))
@@ -179,6 +210,19 @@ pub fn Scheduler.has_delivery(self) -> Bool {
 
 // Starts a turn for the next ready actor that there's room for, and reserves that room.
 pub fn Scheduler.next_delivery(edit self) -> Delivery<State, Message>? {
+  // The worker gets that device's own actor and all of its mail, and neither is left for another.
+  claim if result is some(Delivery { ticket, state, mail }) {
+    (old self).phase(ticket.device) is :ready
+      and @phase(ticket.device) is :running
+      and identical(some(state), (old self).state(ticket.device))
+      and @state(ticket.device) is none
+      and identical(mail, (old self).mail(ticket.device))
+      and @mail(ticket.device).is_empty()
+      and @only_changed(old self, ticket.device)
+  } else {
+    every device: Int { @left_alone(old self, device) }
+  }
+
   if @cramped.first() is some(id) and @budget.try_reserve(@entries[id].bytes) {
     @cramped.pop_front()
     return @entries[id].start_turn(id)
@@ -201,6 +245,12 @@ pub fn Scheduler.finish_delivery(
   bytes: Size,
   bedtime: Moment,
 ) {
+  spec device = old ticket.device
+
+  require @is_for_its_device(ticket)
+  claim identical(@state(device), some(old state))
+  claim identical(@mail(device), (old self).mail(device)), @only_changed(old self, device)
+
   @entries[ticket.id].settle(edit @budget, bytes)
   @held_mail -= ticket.letters
   edit slot = @entries[ticket.id].slot
@@ -216,6 +266,30 @@ pub fn Scheduler.next_errand_time(self, now: Moment) -> Moment? {
 }
 
 pub fn Scheduler.next_errand(edit self, now: Moment) -> Errand<State>? {
+  // A device is only woken if it has no actor and no job.
+  claim if result is some(:load(ticket)) {
+    (old self).phase(ticket.device) is :waiting
+      and @phase(ticket.device) is :loading
+      and (old self).state(ticket.device) is none
+      and identical(@mail(ticket.device), (old self).mail(ticket.device))
+      and @only_changed(old self, ticket.device)
+  }
+
+  // An actor with unread mail is never chosen for sleep.
+  claim if result is some(:save(ticket, state)) {
+    (old self).phase(ticket.device) is :idle
+      and @phase(ticket.device) is :saving
+      and (old self).mail(ticket.device).is_empty()
+      and @mail(ticket.device).is_empty()
+      and identical(some(state), (old self).state(ticket.device))
+      and @state(ticket.device) is none
+      and @only_changed(old self, ticket.device)
+  }
+
+  claim if result is none {
+    every device: Int { @left_alone(old self, device) }
+  }
+
   while @retries.pop_due(now) is some(id) {
     if @entries[id].slot.phase is :waiting {
       @to_wake.push_back(id)
@@ -255,6 +329,12 @@ fn Scheduler.should_sleep_early(self) -> Bool {
 }
 
 pub fn Scheduler.finish_load(edit self, take ticket: Ticket, take state: State, bytes: Size) {
+  spec device = old ticket.device
+
+  require @is_for_its_device(ticket)
+  claim (old self).phase(device) is :loading and identical(@state(device), some(old state))
+  claim identical(@mail(device), (old self).mail(device)), @only_changed(old self, device)
+
   edit entry = @entries[ticket.id]
   entry.settle(edit @budget, bytes)
   entry.slot.finish_load(state)
@@ -264,6 +344,12 @@ pub fn Scheduler.finish_load(edit self, take ticket: Ticket, take state: State, 
 
 // Holds the device's mail, and tries the load again later.
 pub fn Scheduler.fail_load(edit self, take ticket: Ticket, now: Moment) {
+  spec device = old ticket.device
+
+  require @is_for_its_device(ticket)
+  claim (old self).phase(device) is :loading and @phase(device) is :waiting
+  claim identical(@mail(device), (old self).mail(device)), @only_changed(old self, device)
+
   edit entry = @entries[ticket.id]
   entry.settle(edit @budget, 0)
   entry.slot.fail_load()
@@ -272,6 +358,12 @@ pub fn Scheduler.fail_load(edit self, take ticket: Ticket, now: Moment) {
 
 // Ends a load that can never work, and returns the mail that it was for.
 pub fn Scheduler.abandon_load(edit self, take ticket: Ticket) -> List<Letter<Message>> {
+  spec device = old ticket.device
+
+  require @is_for_its_device(ticket)
+  claim (old self).phase(device) is :loading and @phase(device) is :vacant
+  claim identical(result, (old self).mail(device)), @only_changed(old self, device)
+
   edit entry = @entries[ticket.id]
   entry.settle(edit @budget, 0)
   entry.doublings = 0
@@ -291,6 +383,14 @@ pub fn Scheduler.finish_save(
   is_saved: Bool,
   now: Moment,
 ) -> ignorable Bool {
+  spec device = old ticket.device
+
+  require @is_for_its_device(ticket)
+  claim (old self).phase(device) is :saving
+  claim result == (is_saved and (old self).mail(device).is_empty())
+  claim if result { @phase(device) is :vacant } else { identical(@state(device), some(old state)) }
+  claim identical(@mail(device), (old self).mail(device)), @only_changed(old self, device)
+
   edit entry = @entries[ticket.id]
   @leaving -= entry.bytes
   entry.slot.finish_save(state, is_saved)

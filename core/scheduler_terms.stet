@@ -5,3 +5,44 @@ part of scheduler
 spec fn Scheduler.phase_at(self, id: u32) -> Phase {
   if id < @entries.size { @entries[id].slot.phase } else { :vacant }
 }
+
+// What a device is doing. A sleeper with no mail is vacant.
+pub spec fn Scheduler.phase(self, device: Int) -> Phase {
+  if @ids.get(device) is some(id) { @phase_at(id) } else { :vacant }
+}
+
+// A device's actor, unless it's asleep or a thread has it.
+pub spec fn Scheduler.state(self, device: Int) -> State? {
+  if @ids.get(device) is some(id) and id < @entries.size { @entries[id].slot.state } else { none }
+}
+
+// A device's unread mail, with the oldest first.
+pub spec fn Scheduler.mail(self, device: Int) -> [Letter<Message>] {
+  if @ids.get(device) is some(id) and id < @entries.size { @entries[id].slot.mail } else { [] }
+}
+
+pub spec fn Scheduler.left_alone(self, before: Scheduler<State, Message>, device: Int) -> Bool {
+  @phase(device) == before.phase(device)
+    and identical(@state(device), before.state(device))
+    and identical(@mail(device), before.mail(device))
+}
+
+pub spec fn Scheduler.only_changed(self, before: Scheduler<State, Message>, device: Int) -> Bool {
+  every other: Int { other == device or @left_alone(before, other) }
+}
+
+// Whether all that happened to a device is that it got these letters, after those that it had.
+pub spec fn Scheduler.only_got(
+  self,
+  before: Scheduler<State, Message>,
+  device: Int,
+  letters: [Letter<Message>],
+) -> Bool {
+  identical(@mail(device), before.mail(device) + letters)
+    and identical(@state(device), before.state(device))
+    and @phase(device) == match before.phase(device) {
+      :vacant if letters.size > 0 => Phase.waiting
+      :idle if letters.size > 0 => Phase.ready
+      else => before.phase(device)
+    }
+}
