@@ -9,12 +9,19 @@ pub type Budget {
   pub readonly largest: Size,
   pub readonly used: Size = 0,
   pub readonly peak: Size = 0,
+  // Whether an actor has ever ended up larger than the largest allowed.
+  pub readonly was_outgrown: ProofOnly<Bool> = proof_only(false),
 } where largest <= cap
   claim every method { @cap == old @cap and @largest == old @largest }
+  claim every method { @peak == max(old @peak, @used) }
+  claim every method except [settle] { @was_outgrown == old @was_outgrown }
+  claim @used <= @peak
+  claim @was_outgrown or @peak <= @cap
 
 pub fn Budget.new(cap: Size, largest: Size) -> Budget {
   require largest <= cap
   claim result.cap == cap and result.largest == largest and result.used == 0
+  claim result.peak == 0 and not result.was_outgrown
 
   Budget { cap, largest }
 }
@@ -41,7 +48,9 @@ pub fn Budget.settle(edit self, before: Size, after: Size) {
   require max(before, @largest) <= @used
   claim @used == old @used - max(before, @largest) + after
   claim if old @used <= @cap and after <= @largest { @used <= @cap }
+  claim @was_outgrown == (old @was_outgrown or after > @largest)
 
+  @was_outgrown = proof_only(@was_outgrown or after > @largest)
   @used += after - max(before, @largest)
   @peak = max(@peak, @used)
 }

@@ -17,7 +17,7 @@ pub data Limits { awake_bytes: Size, actor_bytes: Size, mail: Size, retry_delay:
   where actor_bytes <= awake_bytes
 
 // The right to finish one job. It can't be copied, so no job is finished twice.
-pub unique type Ticket { id: u32, pub readonly device: Int, letters: Size = 0 }
+pub unique type Ticket { id: u32, pub readonly device: Int }
 
 // A message and when it arrived, or the name of a reminder that has come due.
 pub type Letter<Message: Owned> = message(Message, Moment) | reminder(Int)
@@ -36,6 +36,7 @@ type Entry<State: Owned, Message: Owned> {
   device: Int,
   slot: Slot<State, Letter<Message>>,
   bytes: Size = 0,
+  letters_in_turn: Size = 0,
   doublings: Int = 0,
 }
 
@@ -91,9 +92,26 @@ pub type Scheduler<State: Owned, Message: Owned> {
   claim every id: u32 {
     @ready.items().count_of(id) + @cramped.items().count_of(id) == Int(@phase_at(id) is :ready)
   }
+  // The counts are those of the actors that are awake, and the letters that are held.
+  claim @budget.cap == @limits.awake_bytes and @budget.largest == @limits.actor_bytes
+  claim @budget.used == @entries.sum(entry => entry.charge(@limits.actor_bytes))
+  claim @leaving == @entries.sum(entry => if entry.slot.phase is :saving { entry.bytes } else { 0 })
+  claim @held_mail == @entries.sum(entry => entry.slot.mail.size + entry.letters_in_turn)
+  claim @held_mail <= @limits.mail
+  claim every entry in @entries {
+    (entry.slot.phase is :running or entry.letters_in_turn == 0)
+      and (entry.slot.phase is not (:vacant | :waiting | :loading) or entry.bytes == 0)
+  }
+  // So the actors fit under the cap, unless one has outgrown its limit.
+  claim @budget.was_outgrown or @entries.sum(entry => entry.bytes) <= @limits.awake_bytes
+  claim every method { @limits == old @limits }
+  claim every method except [finish_load, finish_delivery] {
+    @budget.was_outgrown == old @budget.was_outgrown
+  }
 
 pub fn Scheduler.new(limits: Limits) -> Scheduler<State, Message> {
   claim every device: Int { result.phase(device) is :vacant }
+  claim result.limits == limits and not result.budget.was_outgrown
 
   Scheduler { limits, budget: Budget.new(limits.awake_bytes, limits.actor_bytes) }
 }
@@ -168,6 +186,7 @@ pub fn Scheduler.next_reminder_time(self) -> Moment? {
 }
 
 fn Scheduler.enqueue(edit self, device: Int, take letter: Letter<Message>) {
+  proved require @held_mail < @limits.mail
   claim @only_got(old self, device, [old letter]), @only_changed(old self, device)
 
   @held_mail += 1
@@ -210,6 +229,8 @@ pub fn Scheduler.has_delivery(self) -> Bool {
 
 // Starts a turn for the next ready actor that there's room for, and reserves that room.
 pub fn Scheduler.next_delivery(edit self) -> Delivery<State, Message>? {
+  claim every device: Int { @bytes(device) == (old self).bytes(device) }
+
   // The worker gets that device's own actor and all of its mail, and neither is left for another.
   claim if result is some(Delivery { ticket, state, mail }) {
     (old self).phase(ticket.device) is :ready
@@ -247,15 +268,20 @@ pub fn Scheduler.finish_delivery(
 ) {
   spec device = old ticket.device
 
-  require @is_for_its_device(ticket)
-  claim identical(@state(device), some(old state))
+  require @is_for_its_device(ticket), @entries[ticket.id].slot.phase is :running
+  claim (old self).phase(device) is :running and identical(@state(device), some(old state))
+  claim @took_size(old self, device, bytes)
   claim identical(@mail(device), (old self).mail(device)), @only_changed(old self, device)
 
-  @entries[ticket.id].settle(edit @budget, bytes)
-  @held_mail -= ticket.letters
-  edit slot = @entries[ticket.id].slot
-  slot.give_back(state)
-  if slot.phase is :ready { @ready.push_back(ticket.id) } else { @bedtimes.set(ticket.id, bedtime) }
+  edit entry = @entries[ticket.id]
+  entry.settle(edit @budget, bytes)
+  @held_mail -= replace(edit entry.letters_in_turn, 0)
+  entry.slot.give_back(state)
+  if entry.slot.phase is :ready {
+    @ready.push_back(ticket.id)
+  } else {
+    @bedtimes.set(ticket.id, bedtime)
+  }
 }
 
 // When a loader should next call `next_errand`, if nothing else changes.
@@ -266,6 +292,8 @@ pub fn Scheduler.next_errand_time(self, now: Moment) -> Moment? {
 }
 
 pub fn Scheduler.next_errand(edit self, now: Moment) -> Errand<State>? {
+  claim every device: Int { @bytes(device) == (old self).bytes(device) }
+
   // A device is only woken if it has no actor and no job.
   claim if result is some(:load(ticket)) {
     (old self).phase(ticket.device) is :waiting
@@ -333,6 +361,7 @@ pub fn Scheduler.finish_load(edit self, take ticket: Ticket, take state: State, 
 
   require @is_for_its_device(ticket)
   claim (old self).phase(device) is :loading and identical(@state(device), some(old state))
+  claim @took_size(old self, device, bytes)
   claim identical(@mail(device), (old self).mail(device)), @only_changed(old self, device)
 
   edit entry = @entries[ticket.id]
@@ -387,6 +416,7 @@ pub fn Scheduler.finish_save(
 
   require @is_for_its_device(ticket)
   claim (old self).phase(device) is :saving
+  claim result or @bytes(device) == (old self).bytes(device)
   claim result == (is_saved and (old self).mail(device).is_empty())
   claim if result { @phase(device) is :vacant } else { identical(@state(device), some(old state)) }
   claim identical(@mail(device), (old self).mail(device)), @only_changed(old self, device)
@@ -412,7 +442,8 @@ pub fn Scheduler.finish_save(
 
 fn Entry.start_turn(edit self, id: u32) -> Delivery<State, Message> {
   (state, mail) = @slot.start_turn()
-  Delivery { ticket: Ticket { id, device: @device, letters: mail.size }, state, mail }
+  @letters_in_turn = mail.size
+  Delivery { ticket: Ticket { id, device: @device }, state, mail }
 }
 
 // Ends the reservation for a load or a turn.

@@ -21,8 +21,14 @@ pub spec fn Scheduler.mail(self, device: Int) -> [Letter<Message>] {
   if @ids.get(device) is some(id) and id < @entries.size { @entries[id].slot.mail } else { [] }
 }
 
+// The memory that a device's actor took after its latest load or turn, or 0 if it's asleep.
+pub spec fn Scheduler.bytes(self, device: Int) -> Int {
+  if @ids.get(device) is some(id) and id < @entries.size { @entries[id].bytes } else { 0 }
+}
+
 pub spec fn Scheduler.left_alone(self, before: Scheduler<State, Message>, device: Int) -> Bool {
   @phase(device) == before.phase(device)
+    and @bytes(device) == before.bytes(device)
     and identical(@state(device), before.state(device))
     and identical(@mail(device), before.mail(device))
 }
@@ -40,9 +46,26 @@ pub spec fn Scheduler.only_got(
 ) -> Bool {
   identical(@mail(device), before.mail(device) + letters)
     and identical(@state(device), before.state(device))
+    and @bytes(device) == before.bytes(device)
     and @phase(device) == match before.phase(device) {
       :vacant if letters.size > 0 => Phase.waiting
       :idle if letters.size > 0 => Phase.ready
       else => before.phase(device)
     }
+}
+
+// Whether a load or a turn has recorded that this actor now takes `bytes`.
+pub spec fn Scheduler.took_size(
+  self,
+  before: Scheduler<State, Message>,
+  device: Int,
+  bytes: Int,
+) -> Bool {
+  @bytes(device) == bytes
+    and @budget.was_outgrown == (before.budget.was_outgrown or bytes > @limits.actor_bytes)
+}
+
+// What an entry counts for against the cap.
+spec fn Entry.charge(self, largest: Int) -> Int {
+  if @slot.phase is :loading | :running { max(@bytes, largest) } else { @bytes }
 }
