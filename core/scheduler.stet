@@ -104,6 +104,10 @@ pub type Scheduler<State: Owned, Message: Owned> {
   }
   // So the actors fit under the cap, unless one has outgrown its limit.
   claim @budget.was_outgrown or @entries.sum(entry => entry.bytes) <= @limits.awake_bytes
+  claim every method except [remind, change_reminder, fire_reminders] {
+    identical(@reminders, old @reminders)
+  }
+  claim every method except [close] { @is_closing == old @is_closing }
   claim every method { @limits == old @limits }
   claim every method except [finish_load, finish_delivery] {
     @budget.was_outgrown == old @budget.was_outgrown
@@ -137,12 +141,13 @@ pub fn Scheduler.close(edit self) {
 
 pub fn Scheduler.post(edit self, device: Int, take message: Message, now: Moment) {
   require not @is_closing, @mail_room() > 0
-  claim @only_got(old self, device, [:message(old message, now)]), @only_changed(old self, device)
+  claim @only_got(old self, device, :message(old message, now)), @only_changed(old self, device)
 
   @enqueue(device, :message(message, now))
 }
 
 pub fn Scheduler.remind(edit self, reminder: Reminder) {
+  claim @only_moved(old self, (reminder.device, reminder.name), reminder.due)
   claim every device: Int { @left_alone(old self, device) }
 
   @reminders.set(reminder)
@@ -157,6 +162,7 @@ pub fn Scheduler.change_reminder(edit self, ticket: Ticket, name: Int, due: Mome
     (old self).mail(ticket.device)
       .filter(letter => not (letter is :reminder(other) and other == name)),
   )
+  claim @only_moved(old self, (ticket.device, name), due)
   claim @phase(ticket.device) is :running, @only_changed(old self, ticket.device)
 
   edit slot = @entries[ticket.id].slot
@@ -173,7 +179,18 @@ pub fn Scheduler.change_reminder(edit self, ticket: Ticket, name: Int, due: Mome
 // Turns the reminders that are due into mail, which wakes a sleeper as any other does. Those that
 // there's no room for stay where they are, and are late.
 pub fn Scheduler.fire_reminders(edit self, now: Moment) {
+  claim every key: (Int, Int) { @kept_or_fired(old self, key, now) }
+  claim every device: Int { @only_got_reminders(old self, device) }
+
+  // One that's due is only left if there's no room for it, or the scheduler is closing.
+  claim every key: (Int, Int) {
+    if @reminders.due(key) is some(due) { due > now or @is_closing or @held_mail == @limits.mail }
+  }
+
   while @can_fire() and @reminders.pop_due(now) is some(reminder) {
+    invariant every key: (Int, Int) { @kept_or_fired(old self, key, now) }
+    invariant every device: Int { @only_got_reminders(old self, device) }
+
     @enqueue(reminder.device, :reminder(reminder.name))
   }
 }
@@ -187,7 +204,7 @@ pub fn Scheduler.next_reminder_time(self) -> Moment? {
 
 fn Scheduler.enqueue(edit self, device: Int, take letter: Letter<Message>) {
   proved require @held_mail < @limits.mail
-  claim @only_got(old self, device, [old letter]), @only_changed(old self, device)
+  claim @only_got(old self, device, old letter), @only_changed(old self, device)
 
   @held_mail += 1
   id = @ids.get(device) else {

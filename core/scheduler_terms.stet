@@ -37,21 +37,71 @@ pub spec fn Scheduler.only_changed(self, before: Scheduler<State, Message>, devi
   every other: Int { other == device or @left_alone(before, other) }
 }
 
-// Whether all that happened to a device is that it got these letters, after those that it had.
+// Whether all that happened to a device is that it got this letter, after those that it had.
 pub spec fn Scheduler.only_got(
   self,
   before: Scheduler<State, Message>,
   device: Int,
-  letters: [Letter<Message>],
+  letter: Letter<Message>,
 ) -> Bool {
-  identical(@mail(device), before.mail(device) + letters)
-    and identical(@state(device), before.state(device))
+  identical(@mail(device), before.mail(device) + [letter]) and @kept_actor(before, device)
+}
+
+// The same, for any number of reminders.
+pub spec fn Scheduler.only_got_reminders(
+  self,
+  before: Scheduler<State, Message>,
+  device: Int,
+) -> Bool {
+  had = before.mail(device)
+  has = @mail(device)
+  had.size <= has.size and @kept_actor(before, device) and every at, letter in has {
+    if at < had.size { identical(letter, had[at]) } else { letter is :reminder(_) }
+  }
+}
+
+// Whether a device's actor and job are as they were, except that mail may have put it in line.
+spec fn Scheduler.kept_actor(self, before: Scheduler<State, Message>, device: Int) -> Bool {
+  identical(@state(device), before.state(device))
     and @bytes(device) == before.bytes(device)
     and @phase(device) == match before.phase(device) {
-      :vacant if letters.size > 0 => Phase.waiting
-      :idle if letters.size > 0 => Phase.ready
+      :vacant if @mail(device).size > 0 => Phase.waiting
+      :idle if @mail(device).size > 0 => Phase.ready
       else => before.phase(device)
     }
+}
+
+// Whether the reminder with this device and name is now set for `due`, and no other has changed.
+pub spec fn Scheduler.only_moved(
+  self,
+  before: Scheduler<State, Message>,
+  key: (Int, Int),
+  due: Moment?,
+) -> Bool {
+  every other: (Int, Int) {
+    @reminders.due(other) == if other == key { due } else { before.reminders.due(other) }
+  }
+}
+
+// Whether a reminder is as it was, or else was due by `now` and has become exactly one letter.
+pub spec fn Scheduler.kept_or_fired(
+  self,
+  before: Scheduler<State, Message>,
+  key: (Int, Int),
+  now: Moment,
+) -> Bool {
+  if @reminders.due(key) == before.reminders.due(key) {
+    @letters_for(key) == before.letters_for(key)
+  } else {
+    before.reminders.due(key) is some(due)
+      and due <= now
+      and @reminders.due(key) is none
+      and @letters_for(key) == before.letters_for(key) + 1
+  }
+}
+
+spec fn Scheduler.letters_for(self, key: (Int, Int)) -> Int {
+  @mail(key.0).count(letter => letter is :reminder(name) and name == key.1)
 }
 
 // Whether a load or a turn has recorded that this actor now takes `bytes`.
