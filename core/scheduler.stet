@@ -54,6 +54,7 @@ pub type Scheduler<State: Owned, Message: Owned> {
   // Ready actors that had no room to grow. They wait apart, since the actor that last got room can
   // always run again, and letting it by is what frees memory when every actor has mail.
   cramped: Deque<u32> = Deque(),
+  last_given_room: ProofOnly<u32> = proof_only(0),
   // Only idle actors have a bedtime, and sleep is only ever chosen from these.
   bedtimes: Timers = Timers.new(),
   // Those whose load or save failed. They're in no queue and have no bedtime until this is due.
@@ -104,6 +105,10 @@ pub type Scheduler<State: Owned, Message: Owned> {
   }
   // So the actors fit under the cap, unless one has outgrown its limit.
   claim @budget.was_outgrown or @entries.sum(entry => entry.bytes) <= @limits.awake_bytes
+  // The actor that last got room can always run again.
+  claim @budget.was_outgrown or @could_run(@last_given_room)
+  claim @budget.was_outgrown or every entry in @entries { entry.bytes <= @limits.actor_bytes }
+  // What the methods leave alone.
   claim every method except [remind, change_reminder, fire_reminders] {
     identical(@reminders, old @reminders)
   }
@@ -247,6 +252,7 @@ pub fn Scheduler.has_delivery(self) -> Bool {
 // Starts a turn for the next ready actor that there's room for, and reserves that room.
 pub fn Scheduler.next_delivery(edit self) -> Delivery<State, Message>? {
   claim every device: Int { @bytes(device) == (old self).bytes(device) }
+  claim if result is none { not @has_delivery() } else { (old self).has_delivery() }
 
   // The worker gets that device's own actor and all of its mail, and neither is left for another.
   claim if result is some(Delivery { ticket, state, mail }) {
@@ -263,11 +269,16 @@ pub fn Scheduler.next_delivery(edit self) -> Delivery<State, Message>? {
 
   if @cramped.first() is some(id) and @budget.try_reserve(@entries[id].bytes) {
     @cramped.pop_front()
+    @last_given_room = proof_only(id)
     return @entries[id].start_turn(id)
   }
 
   while @ready.pop_front() is some(id) {
-    if @budget.try_reserve(@entries[id].bytes) { return @entries[id].start_turn(id) }
+    if @budget.try_reserve(@entries[id].bytes) {
+      @last_given_room = proof_only(id)
+      return @entries[id].start_turn(id)
+    }
+
     @cramped.push_back(id)
   }
 
@@ -303,6 +314,13 @@ pub fn Scheduler.finish_delivery(
 
 // When a loader should next call `next_errand`, if nothing else changes.
 pub fn Scheduler.next_errand_time(self, now: Moment) -> Moment? {
+  // The cap never leaves mail stuck. If no job or retry is on its way, a worker or a loader can go.
+  claim if @held_mail > 0 and @awaits_nothing() and not @budget.was_outgrown {
+    @has_delivery() or result == now
+  } by {
+    mail_can_move(self)
+  }
+
   if @can_load() { return now }
   bedtime = @bedtimes.next_due() else return @retries.next_due()
   if @should_sleep_early() { now } else { min(bedtime, @retries.next_due() else bedtime) }
@@ -335,6 +353,9 @@ pub fn Scheduler.next_errand(edit self, now: Moment) -> Errand<State>? {
     every device: Int { @left_alone(old self, device) }
   }
 
+  // It only finds nothing if `next_errand_time` says to wait.
+  claim if result is none and @next_errand_time(now) is some(time) { time > now }
+
   while @retries.pop_due(now) is some(id) {
     if @entries[id].slot.phase is :waiting {
       @to_wake.push_back(id)
@@ -355,6 +376,7 @@ fn Scheduler.can_load(self) -> Bool {
 fn Scheduler.next_load(edit self) -> Errand<State>? {
   if not (@can_load() and @budget.try_reserve(0)) { return none }
   id = try @to_wake.pop_front()
+  @last_given_room = proof_only(id)
   @entries[id].slot.start_load()
   :load(@ticket(id))
 }

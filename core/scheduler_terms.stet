@@ -119,3 +119,39 @@ pub spec fn Scheduler.took_size(
 spec fn Entry.charge(self, largest: Int) -> Int {
   if @slot.phase is :loading | :running { max(@bytes, largest) } else { @bytes }
 }
+
+spec fn Scheduler.could_run(self, id: u32) -> Bool {
+  charge = if id < @entries.size { @entries[id].charge(@limits.actor_bytes) } else { 0 }
+  @cramped.items().count_of(id) == 0
+    and @budget.used - charge + @limits.actor_bytes <= @limits.awake_bytes
+}
+
+// Whether no job is under way, and none that failed is waiting for another try.
+pub spec fn Scheduler.awaits_nothing(self) -> Bool {
+  (every entry in @entries { entry.slot.phase is not (:loading | :running | :saving) })
+    and every id: u32 { @retries.due(id) is none }
+}
+
+proof fn mail_can_move<State: Owned, Message: Owned>(scheduler: Scheduler<State, Message>) {
+  require scheduler.held_mail > 0, scheduler.awaits_nothing(), not scheduler.budget.was_outgrown
+  claim scheduler.has_delivery()
+    or scheduler.can_load()
+    or (scheduler.bedtimes.first() is not none and scheduler.should_sleep_early())
+
+  // Whoever has the mail is in a queue.
+  if scheduler.ready.size + scheduler.cramped.size + scheduler.to_wake.size == 0 {
+    prove every id, entry in scheduler.entries {
+      scheduler.phase_at(u32(id)) is :vacant | :idle
+        and entry.slot.mail.size + entry.letters_in_turn == 0
+    }
+  }
+
+  prove scheduler.ready.size + scheduler.cramped.size + scheduler.to_wake.size > 0
+  prove scheduler.leaving == 0
+
+  // If no actor is ready or idle, the one that last got room has gone, and has left that room free.
+  if scheduler.ready.size == 0 and scheduler.bedtimes.first() is none {
+    prove scheduler.phase_at(scheduler.last_given_room) is :vacant | :waiting
+    prove scheduler.budget.used + scheduler.budget.largest <= scheduler.budget.cap
+  }
+}
