@@ -71,6 +71,19 @@ test "only a plain yes counts as saved" with Storage = memory_storage() {
   expect Storage.save.calls.map(call => call.args.version) == [1, 2]
 }
 
+test "an actor isn't saved under a version that it couldn't wake from"
+    with Storage = memory_storage() {
+  var awake = woken(7), buffer = List<u8>()
+  awake.version = Int.max_value() - 2
+  expect awake.save(7, edit buffer) is none
+  awake = woken(7)
+  for _ in 0..2 {
+    expect awake.save(7, edit buffer) == "no later version could be saved"
+  }
+
+  expect woken(7).version == Int.max_value() - 1
+}
+
 test "a load that gets no answer doesn't make a new actor" with Storage = memory_storage() {
   Storage.load.answer_next(each(:unavailable("down"), :timed_out, :cut_short(:missing)))
   expect wake<Journal>(7) is :unavailable(_)

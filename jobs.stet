@@ -26,18 +26,21 @@ fn wake<A: Actor>(device: Int) -> Woken<A> {
 }
 
 const no_answer = "the storage gave no answer"
+const out_of_versions = "no later version could be saved"
+const last_version = Int.max_value() - 1
 
 fn unpack<A: Actor>(version: Int, bytes: [u8]) -> Woken<A> {
   end = bytes.size - trailer_size
   learned = if end >= 0 and bytes.last() == layout { Rhythm.unpack(bytes[end..]) } else { none }
   known = learned else return :unreadable("these aren't the bytes of a sleeping actor")
-  if version == Int.max_value() { return :unreadable("no later version could be saved") }
+  if version > last_version { return :unreadable(out_of_versions) }
   actor = A.unpack(bytes[..end]) catch failure { return :unreadable(failure.reason) }
   :awake(Box.of(Awake { actor, rhythm: known, version }))
 }
 
 // Packs and stores the actor, and returns the reason if that fails. `buffer` is scratch space.
 fn Awake.save(edit self, device: Int, edit buffer: List<u8>) -> Text? {
+  if @version >= last_version { return out_of_versions }
   buffer.clear()
   @actor.pack(edit buffer) catch failure { return failure.reason }
 
