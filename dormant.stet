@@ -3,7 +3,7 @@
 
 pub module
 
-part jobs, memory_storage, runtime, threads
+part jobs, memory_storage, records, runtime, threads
 
 import tasks
 import ./core/reminders

@@ -1,3 +1,4 @@
+import codec
 import random
 
 // An actor that keeps the numbers that it's sent. A reminder counts as the negative of its name.
@@ -52,8 +53,21 @@ test "an actor wakes with the state and the rhythm that it slept with"
   _ = read_notes(edit before.value, [letter(:number(1)), letter(:number(2), 5)])
   expect before.save(7, edit buffer) is none
   after = woken(7)
-  expect after.actor.numbers == [1, 2] and after.rhythm == before.rhythm and after.version == 1
+  expect after.actor.numbers == [1, 2]
+    and after.rhythm == before.rhythm
+    and after.version.number == 1
   expect woken(8).actor.numbers.is_empty()
+}
+
+// A round trip would still pass if both directions changed, but no sleeper from before would wake.
+test "a record has the layout that earlier runs saved" with Storage = memory_storage() {
+  var awake = woken(7), buffer = List<u8>()
+  _ = read_notes(edit awake.value, [letter(:number(9)), letter(:jam(false), 5)])
+  expect awake.save(7, edit buffer) is none
+
+  // The actor, its last message at 5,000,000 microseconds, a gap of 5.12 s, and the layout.
+  expect Storage.load(7) is :found(1, bytes)
+    and codec.hex(bytes) == "0900000000000000" + "404b4c0000000000" + "6200000000000000" + "01"
 }
 
 test "a pack that fails partway stores nothing" with Storage = memory_storage() {
@@ -74,14 +88,14 @@ test "only a plain yes counts as saved" with Storage = memory_storage() {
 test "an actor isn't saved under a version that it couldn't wake from"
     with Storage = memory_storage() {
   var awake = woken(7), buffer = List<u8>()
-  awake.version = Int.max_value() - 2
+  awake.version.number = Int.max_value() - 2
   expect awake.save(7, edit buffer) is none
   awake = woken(7)
   for _ in 0..2 {
     expect awake.save(7, edit buffer) == "no later version could be saved"
   }
 
-  expect woken(7).version == Int.max_value() - 1
+  expect woken(7).version.number == Int.max_value() - 1
 }
 
 test "a load that gets no answer doesn't make a new actor" with Storage = memory_storage() {
@@ -89,13 +103,21 @@ test "a load that gets no answer doesn't make a new actor" with Storage = memory
   expect wake<Journal>(7) is :unavailable(_)
 }
 
+fn wake_from(version: Int, bytes: [u8]) -> Woken<Journal> {
+  with Storage = memory_storage() {
+    expect Storage.save(7, version, bytes) is :saved
+    wake<Journal>(7)
+  }
+}
+
 test "damaged bytes don't make an actor" {
   trailer = List.filled(16, u8(0)) + [layout]
-  expect unpack<Journal>(1, trailer) is :awake(_)
-  expect unpack<Journal>(1, [u8(9)].list() + trailer) is :unreadable("the journal is torn")
-  expect unpack<Journal>(1, trailer[1..]) is :unreadable(_)
-  expect unpack<Journal>(1, trailer[..16] + [2]) is :unreadable(_)
-  expect unpack<Journal>(1, []) is :unreadable(_)
+  expect wake_from(1, trailer) is :awake(_)
+  expect wake_from(1, [u8(9)].list() + trailer) is :unreadable("the journal is torn")
+  expect wake_from(1, trailer[1..]) is :unreadable(_)
+  expect wake_from(1, trailer[..16] + [2]) is :unreadable(_)
+  expect wake_from(1, []) is :unreadable(_)
+  expect wake_from(Int.max_value(), trailer) is :unreadable(_)
 }
 
 test "a reminder that an earlier letter moved or canceled is skipped"

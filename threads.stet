@@ -72,6 +72,16 @@ pub fn run_loader<A: Actor>(runtime: port Runtime<A>, report: fn(take Problem<A.
 }
 
 fn run_errand<A: Actor>(take errand: Errand<Box<Awake<A>>>, edit buffer: List<u8>) -> Outcome<A> {
+  // A save hands back the actor as it was, and only counts if the storage said so this time.
+  claim if old errand is :save(given, before) {
+    result is :saved(ticket, after) | :not_saved(ticket, after, _)
+      and identical(ticket, given)
+      and identical(after.actor, before.actor)
+      and after.rhythm == before.rhythm
+      and (result is :saved(_, _))
+        == (after.version.number > before.version.number and after.version.was_saved)
+  }
+
   match take errand {
     :load(ticket) => match take wake<A>(ticket.device) {
       :awake(awake) => {
