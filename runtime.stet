@@ -14,6 +14,9 @@ pub port type Runtime<A: Actor> {
   bells: List<Bell>,  // One for each Role.
   counts: Counts = Counts {},
 }
+  claim @scheduler.limits.awake_bytes == @settings.max_awake_bytes
+  claim @scheduler.limits.actor_bytes == @settings.max_actor_bytes + bookkeeping_bytes
+  claim @scheduler.limits.mail == @settings.max_held_mail
 
 // Tells the date without ever jumping, so that setting the system's clock can't fire a reminder
 // early or teach a false rhythm.
@@ -72,6 +75,11 @@ pub fn Runtime.new(settings: Settings) -> Runtime<A> uses tasks, Clock {
 pub fn Runtime.now(self) -> Moment uses Clock { @clock.now() }
 
 pub fn Runtime.status(self) -> Status {
+  claim result.awake_bytes == @scheduler.budget.used
+    and result.awake_bytes <= result.peak_awake_bytes
+  claim result.peak_awake_bytes <= @settings.max_awake_bytes or @scheduler.budget.was_outgrown
+  claim result.held_mail == @scheduler.held_mail and result.held_mail <= @settings.max_held_mail
+
   Status {
     awake: @counts.wakes - @counts.sleeps,
     awake_bytes: @scheduler.budget.used,
@@ -92,6 +100,17 @@ pub fn Runtime.try_send(edit self, device: Int, take message: A.Message) fails R
 // Returns the message if there's no room for it.
 internal fn Runtime.offer(edit self, device: Int, take message: A.Message) -> A.Message?
     fails Refusal uses tasks, Clock {
+  claim fails == old @scheduler.is_closing
+  claim if succeeds and result is some(returned) {
+    identical(returned, old message) and @scheduler.held_mail == @settings.max_held_mail
+  }
+
+  // A message that's accepted joins the end of its own device's mail, once.
+  claim every other: Int {
+    added = if succeeds and result is none and other == device { [old message] } else { [] }
+    identical(@scheduler.messages(other), (old @scheduler).messages(other) + added)
+  }
+
   if @scheduler.is_closing { fail :closed }
   now = @catch_up()
   var refused: A.Message? = none
@@ -104,9 +123,13 @@ internal fn Runtime.offer(edit self, device: Int, take message: A.Message) -> A.
 // that the lock is soon free again.
 internal fn Runtime.offer_all(edit self, edit batch: Deque<(Int, A.Message)>) fails Refusal
     uses tasks, Clock {
+  claim @took_front(old self, batch.items(), (old batch).items())
+
   if @scheduler.is_closing { fail :closed }
   now = @catch_up()
   for _ in 0..min(@scheduler.mail_room(), max_batch) {
+    invariant @took_front(old self, batch.items(), (old batch).items())
+
     (device, message) = take batch.pop_front() else break
     @scheduler.post(device, message, now)
   }
@@ -114,9 +137,28 @@ internal fn Runtime.offer_all(edit self, edit batch: Deque<(Int, A.Message)>) fa
   @ring(now)
 }
 
+// Whether each message that has gone from the front of a batch has joined its device's mail.
+spec fn Runtime.took_front(
+  self,
+  before: Runtime<A>,
+  left: [(Int, A.Message)],
+  batch: [(Int, A.Message)],
+) -> Bool {
+  taken = batch.size - left.size
+  taken >= 0 and identical(left, batch[taken..]) and every device: Int {
+    added = batch[..taken].flat_map(pair => if pair.0 == device { [pair.1] } else { [] })
+    identical(@scheduler.messages(device), before.scheduler.messages(device) + added)
+  }
+}
+
 // Sets a reminder from outside an actor, such as one that `close` returned in an earlier run. It
 // takes the place of any with that device and name that hasn't come due.
 pub fn Runtime.remind(edit self, reminder: Reminder) fails Refusal uses tasks, Clock {
+  claim fails == old @scheduler.is_closing
+  claim if succeeds {
+    @scheduler.only_moved(old @scheduler, (reminder.device, reminder.name), reminder.due)
+  }
+
   if @scheduler.is_closing { fail :closed }
   @scheduler.remind(reminder)
   @ring(@clock.now())
@@ -164,6 +206,22 @@ fn Runtime.record(
   now: Moment,
   edit problems: List<Problem<A.Message>>,
 ) {
+  // An actor whose save failed is back in its slot, as it was.
+  claim if old outcome is :not_saved(ticket, awake, _) {
+    identical(@scheduler.state(ticket.device), some(awake))
+  }
+
+  claim if old outcome is :loaded(ticket, awake, bytes) {
+    identical(@scheduler.state(ticket.device), some(awake))
+      and @scheduler.bytes(ticket.device) == bytes
+  }
+
+  // No mail changes, but for an unreadable actor's.
+  claim every device: Int {
+    identical(@scheduler.mail(device), (old @scheduler).mail(device))
+      or (old outcome is :unreadable(ticket, _) and ticket.device == device)
+  }
+
   match take outcome {
     :loaded(ticket, awake, bytes) => {
       @counts.wakes += 1
@@ -207,6 +265,18 @@ fn Runtime.check_size(self, device: Int, bytes: Size, edit problems: List<Proble
 
 // Returns the reminders that are left, once every actor is asleep.
 internal fn Runtime.try_close(edit self) -> List<Reminder>? uses tasks, Clock {
+  claim if result is not none {
+    every device: Int {
+      @scheduler.phase(device) is :vacant and @scheduler.mail(device).is_empty()
+    }
+  }
+
+  claim every key: (Int, Int) {
+    if result is some(left) and (old @scheduler).reminders.due(key) is some(due) {
+      left.has(Reminder { device: key.0, name: key.1, due })
+    }
+  }
+
   @scheduler.close()
   @ring(@clock.now())
   if @is_closed() { @scheduler.reminders.list() } else { none }

@@ -41,7 +41,7 @@ type Entry<State: Owned, Message: Owned> {
 }
 
 pub type Scheduler<State: Owned, Message: Owned> {
-  limits: Limits,
+  pub readonly limits: Limits,
   pub readonly budget: Budget,
   // The memory of the actors that are being saved.
   leaving: Size = 0,

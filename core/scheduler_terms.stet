@@ -21,6 +21,13 @@ pub spec fn Scheduler.mail(self, device: Int) -> [Letter<Message>] {
   if @ids.get(device) is some(id) and id < @entries.size { @entries[id].slot.mail } else { [] }
 }
 
+// The same, without the reminders.
+pub spec fn Scheduler.messages(self, device: Int) -> [Message] { messages_in(@mail(device)) }
+
+spec fn messages_in<Message: Owned>(mail: [Letter<Message>]) -> [Message] {
+  mail.flat_map(letter => if letter is :message(message, _) { [message] } else { [] })
+}
+
 // The memory that a device's actor took after its latest load or turn, or 0 if it's asleep.
 pub spec fn Scheduler.bytes(self, device: Int) -> Int {
   if @ids.get(device) is some(id) and id < @entries.size { @entries[id].bytes } else { 0 }
@@ -55,9 +62,12 @@ pub spec fn Scheduler.only_got_reminders(
 ) -> Bool {
   had = before.mail(device)
   has = @mail(device)
-  had.size <= has.size and @kept_actor(before, device) and every at, letter in has {
-    if at < had.size { identical(letter, had[at]) } else { letter is :reminder(_) }
-  }
+  had.size <= has.size
+    and identical(@messages(device), before.messages(device))
+    and @kept_actor(before, device)
+    and every at, letter in has {
+      if at < had.size { identical(letter, had[at]) } else { letter is :reminder(_) }
+    }
 }
 
 // Whether a device's actor and job are as they were, except that mail may have put it in line.
