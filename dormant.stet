@@ -9,6 +9,7 @@ import tasks
 import ./core/reminders
 import ./core/rhythm { Rhythm, Stays }
 import ./core/scheduler { Delivery, Errand, Letter, Limits, Scheduler, Ticket }
+import ./core/shelves { Item, Shelf, header_size }
 
 // What the runtime adds to each awake actor's own memory, for its mailbox, timers and rhythm.
 pub const bookkeeping_bytes = 256

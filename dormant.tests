@@ -166,5 +166,6 @@ test "actors that grow leave no holes in memory storage" {
     }
   }
 
-  expect stripe.shelves.map((_, shelf) => shelf.records.size) == [50 * (16 + 19)]
+  expect stripe.shelves.map((_, shelf) => (shelf.count(), Int(shelf.record_size)))
+    == [(50, 16 + 19)]
 }
