@@ -2,11 +2,11 @@ import codec
 import random
 
 // An actor that keeps the numbers that it's sent. A reminder counts as the negative of its name.
-type Journal { numbers: List<Int> = [], is_jammed: Bool = false }
+type Journal { created_for: Int? = none, numbers: List<Int> = [], is_jammed: Bool = false }
 type Note = number(Int) | remind(Int, Duration) | cancel(Int) | jam(Bool)
 
 Journal is Actor {
-  fn create(_device: Int) -> Journal { Journal {} }
+  fn create(device: Int) -> Journal { Journal { created_for: device } }
 
   fn handle(edit self, take note: Note, edit turn: Turn) {
     match note {
@@ -56,7 +56,7 @@ test "an actor wakes with the state and the rhythm that it slept with"
   expect after.actor.numbers == [1, 2]
     and after.rhythm == before.rhythm
     and after.version.number == 1
-  expect woken(8).actor.numbers.is_empty()
+  expect woken(8).actor == Journal { created_for: 8 }
 }
 
 // A round trip would still pass if both directions changed, but no sleeper from before would wake.

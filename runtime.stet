@@ -286,6 +286,8 @@ fn Runtime.is_closed(self) -> Bool { @scheduler.is_closing and @scheduler.is_emp
 
 // Returns the time, after firing the reminders that are due. So they get room before new mail does.
 fn Runtime.catch_up(edit self) -> Moment {
+  claim every key: (Int, Int) { @scheduler.kept_or_fired(old @scheduler, key, result) }
+
   now = @clock.now()
   @scheduler.fire_reminders(now)
   now

@@ -267,3 +267,23 @@ test "a device doesn't inherit another's failures with its entry" {
     expect bands.held_mail == 0
   }
 }
+
+test "a load or a save that works ends the run of failures" {
+  var bands = Bands.new(roomy)
+
+  // Each retry here comes after the first wait, of one second.
+  for start in [0, 10] {
+    bands.post(7, 1, at(start))
+    failed = bands.expect_load(at(start))
+    bands.fail_load(failed, at(start))
+    loaded = bands.expect_load(at(start + 1))
+    bands.finish_load(loaded, [], 10)
+    _ = deliver(edit bands, at(start + 2))
+    for second in 2..=3 {
+      (ticket, state) = bands.expect_save(at(start + second))
+      bands.finish_save(ticket, state, is_saved: second == 3, now: at(start + second))
+    }
+  }
+
+  expect bands.is_empty()
+}

@@ -1,3 +1,4 @@
+import clock { FakeClock }
 import dormant { Reminder, Settings, Storage }
 import sim
 import tasks
@@ -194,7 +195,7 @@ test "all the mail for an unreadable actor is returned" with Bands = runtime(roo
   }))
 
   expect reports == [([Note.number(1), Note.number(2)].list(), [4].list())]
-  expect Bands.status().held_mail == 0
+  expect Bands.status().held_mail == 0 and Bands.status().counts.failed_loads == 1
 }
 
 test "an actor that wakes too large is reported before it runs"
@@ -221,5 +222,78 @@ test "slow loads are shared out among the loaders" with Bands = runtime(roomy) {
     for device in 0..40 { dormant.send(Bands, device, :number(1)) }
     pause(55ms)
     expect Bands.status().counts.wakes == 10
+  })
+}
+
+test "other mail doesn't bring a reminder even a microsecond early" with Bands = runtime(roomy) {
+  Bands.remind(Reminder { device: 7, name: 1, due: Bands.now() + 1s + 1us })
+  pause(1s)
+  dormant.send(Bands, 7, :number(1))
+  expect Bands.status().reminders == 1 and Bands.status().held_mail == 1
+}
+
+test "setting the system's clock doesn't fire a reminder" with Clock = FakeClock.new() {
+  with Bands = runtime(roomy) {
+    started = Bands.now()
+    Bands.remind(Reminder { device: 7, name: 1, due: started + 1h })
+    Clock.jump_after(1s, 24h)
+    pause(2s)
+    dormant.send(Bands, 7, :number(1))
+    expect Clock.now() > started + 24h and Bands.now() == started + 2s
+    expect Bands.status().reminders == 1
+  }
+}
+
+test "a reminder that's due gets the last room before a batch does"
+    with Bands = runtime(Settings { ..roomy, max_held_mail: 1 }) {
+  Bands.remind(Reminder { device: 7, name: 1, due: Bands.now() })
+  var batch = Deque.of([(7, Note.number(1))])
+  expect tasks.limit_waits(1s, () => dormant.send_all(Bands, edit batch)) fails :canceled
+  expect batch.size == 1 and Bands.status().reminders == 0
+}
+
+test "a rhythm is learned from when mail arrived, and not from when it was read"
+    with Bands = runtime(roomy) {
+  dormant.send(Bands, 7, :number(1))
+  pause(10s)
+  dormant.send(Bands, 7, :number(2))
+  running(() => {
+    pause(10s)
+    expect Bands.status().awake == 1
+  })
+}
+
+test "a device whose gaps are over the longest stay sleeps between syncs"
+    with Bands = runtime(Settings { ..roomy, longest_stay: 5s }) {
+  running(
+    () => for number in 0..3 {
+      dormant.send(Bands, 7, :number(number))
+      pause(10s)
+      expect Bands.status().awake == 0
+    }
+  )
+}
+
+test "the shortest stay counts from the end of a slow turn" with Bands = runtime(roomy) {
+  // Each of these takes a millisecond.
+  for number in 0..200 { dormant.send(Bands, 7, :number(number)) }
+  running(() => {
+    pause(1150ms)
+    expect Bands.status().awake == 1
+    pause(100ms)
+    expect Bands.status().awake == 0
+  })
+}
+
+test "failed saves are counted, and tried again after the retry delay"
+    with Bands = runtime(Settings { ..roomy, retry_delay: 10s }) {
+  Seen.set_disk(Disk { can_save: false })
+  running(() => {
+    dormant.send(Bands, 7, :number(1))
+    pause(10s)
+    expect Bands.status().counts.failed_saves == 1
+    pause(2s)
+    expect Bands.status().counts.failed_saves == 2
+    Seen.set_disk(Disk {})
   })
 }
