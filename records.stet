@@ -21,6 +21,7 @@ type Record { version: Int, packed: List<u8>, rhythm: Rhythm }
 type Fetched = found(Record) | missing | unavailable(Text) | unreadable(Text)
 
 fn fetch(device: Int) -> Fetched {
+  claim Storage.load.calls.size == 1
   claim before Storage.load(asked) { asked == device }
   claim (result is :missing) == (Storage.load returned :missing)
   claim if result is :found(_) | :unreadable(_) { Storage.load returned :found(_, _) }
@@ -57,6 +58,7 @@ fn read_record(version: Int, take bytes: List<u8>) -> Fetched {
 
 // Saves the packed actor that's in `buffer`, and returns the reason if that fails.
 fn store(device: Int, edit version: Version, edit buffer: List<u8>, learned: Rhythm) -> Text? {
+  claim Storage.save.calls.size == Int(old version.number < last_version)
   claim before Storage.save(owner, number, bytes) {
     owner == device
       and number == old version.number + 1

@@ -14,6 +14,7 @@ pub port type Runtime<A: Actor> {
   bells: List<Bell>,  // One for each Role.
   counts: Counts = Counts {},
 }
+  claim every method { @settings == old @settings }
   claim @scheduler.limits.awake_bytes == @settings.max_awake_bytes
   claim @scheduler.limits.actor_bytes == @settings.max_actor_bytes + bookkeeping_bytes
   claim @scheduler.limits.mail == @settings.max_held_mail
@@ -56,6 +57,8 @@ type Batch<Job: Owned, Message: Owned> {
 }
 
 pub fn Runtime.new(settings: Settings) -> Runtime<A> uses tasks, Clock {
+  claim result.settings == settings and not result.scheduler.budget.was_outgrown
+
   limits = Limits {
     awake_bytes: settings.max_awake_bytes,
     actor_bytes: settings.max_actor_bytes + bookkeeping_bytes,
@@ -123,6 +126,11 @@ internal fn Runtime.offer(edit self, device: Int, take message: A.Message) -> A.
 // that the lock is soon free again.
 internal fn Runtime.offer_all(edit self, edit batch: Deque<(Int, A.Message)>) fails Refusal
     uses tasks, Clock {
+  claim fails == old @scheduler.is_closing
+  claim if succeeds and @scheduler.held_mail < @settings.max_held_mail {
+    batch.is_empty() or batch.size < old batch.size
+  }
+
   claim @took_front(old self, batch.items(), (old batch).items())
 
   if @scheduler.is_closing { fail :closed }
@@ -265,11 +273,7 @@ fn Runtime.check_size(self, device: Int, bytes: Size, edit problems: List<Proble
 
 // Returns the reminders that are left, once every actor is asleep.
 internal fn Runtime.try_close(edit self) -> List<Reminder>? uses tasks, Clock {
-  claim if result is not none {
-    every device: Int {
-      @scheduler.phase(device) is :vacant and @scheduler.mail(device).is_empty()
-    }
-  }
+  claim (result is not none) == @scheduler.is_empty()
 
   claim every key: (Int, Int) {
     if result is some(left) and (old @scheduler).reminders.due(key) is some(due) {
@@ -287,6 +291,11 @@ fn Runtime.is_closed(self) -> Bool { @scheduler.is_closing and @scheduler.is_emp
 // Returns the time, after firing the reminders that are due. So they get room before new mail does.
 fn Runtime.catch_up(edit self) -> Moment {
   claim every key: (Int, Int) { @scheduler.kept_or_fired(old @scheduler, key, result) }
+  claim every key: (Int, Int) {
+    if @scheduler.reminders.due(key) is some(due) and due <= result {
+      @scheduler.is_closing or @scheduler.held_mail == @settings.max_held_mail
+    }
+  }
 
   now = @clock.now()
   @scheduler.fire_reminders(now)

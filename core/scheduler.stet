@@ -79,8 +79,7 @@ pub type Scheduler<State: Owned, Message: Owned> {
   claim every id: u32 {
     @vacant.count_of(id) == Int(id < @entries.size and @phase_at(id) is :vacant)
   }
-  // Only an idle actor has a bedtime. Each entry that has no job waits for one in exactly one
-  // place.
+  // Only an idle actor has a bedtime. An entry with no job waits for one in exactly one place.
   claim every id: u32 {
     (@bedtimes.due(id) is not none) == (@phase_at(id) is :idle and @retries.due(id) is none)
   }
@@ -127,10 +126,9 @@ pub fn Scheduler.new(limits: Limits) -> Scheduler<State, Message> {
 
 // Whether every actor is asleep, with no mail.
 pub fn Scheduler.is_empty(self) -> Bool {
-  claim if result {
-    every device: Int { @phase(device) is :vacant and @mail(device).is_empty() }
-  }
+  claim result == every device: Int { @phase(device) is :vacant and @mail(device).is_empty() }
 
+  prove every device, _ in @ids { @phase(device) is not :vacant }
   @ids.is_empty()
 }
 
@@ -252,6 +250,7 @@ pub fn Scheduler.has_delivery(self) -> Bool {
 // Starts a turn for the next ready actor that there's room for, and reserves that room.
 pub fn Scheduler.next_delivery(edit self) -> Delivery<State, Message>? {
   claim every device: Int { @bytes(device) == (old self).bytes(device) }
+  claim @held_mail == old @held_mail
   claim if result is none { not @has_delivery() } else { (old self).has_delivery() }
 
   // The worker gets that device's own actor and all of its mail, and neither is left for another.
