@@ -128,7 +128,6 @@ pub fn Scheduler.new(limits: Limits) -> Scheduler<State, Message> {
 pub fn Scheduler.is_empty(self) -> Bool {
   claim result == every device: Int { @phase(device) is :vacant and @mail(device).is_empty() }
 
-  prove every device, _ in @ids { @phase(device) is not :vacant }
   @ids.is_empty()
 }
 

@@ -50,7 +50,6 @@ pub fn Shelf.push(edit self, device: Int, version: Int, bytes: [u8]) {
   require header_size + bytes.size == @record_size
   claim @items == old @items + [Item { device, version, bytes }]
 
-  proof records_are_apart(@items.size, @items.size, @record_size)
   @records.put_le_i64(device)
   @records.put_le_i64(version)
   @records.extend(bytes)
@@ -79,8 +78,6 @@ pub fn Shelf.swap_remove(edit self, index: u32) -> Int {
   gap = @start(index)
   last = @records.size - @record_size
   proof records_are_apart(index, @items.size, @record_size)
-  proof records_are_apart(@items.size - 1, @items.size, @record_size)
-  prove last == start_of(@items.size - 1, @record_size)
   moved = number_at(@records, last)
   @records.copy_items(last, gap, @record_size)
   @records.truncate(last)

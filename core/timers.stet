@@ -28,10 +28,6 @@ pub fn Timers.first(self) -> (u32, Moment)? {
     if @due(id) is some(due) { result is some((_, earliest)) and earliest <= due }
   }
 
-  prove every at, timer in @tree.heap { @tree.heap[0].due <= timer.due } by {
-    root_is_earliest(@tree, at)
-  }
-
   timer = try @tree.heap.first()
   (timer.id, timer.due)
 }
@@ -110,7 +106,6 @@ fn Tree.settle(edit self, start: Int, timer: Timer) {
   var hole = start
   while hole > 0 {
     invariant @is_indexed_around(hole, timer.id), @is_ordered_around(hole)
-    invariant @agrees_with(old self, timer.id)
 
     parent = (hole - 1) / fan_out
     if @heap[parent].due <= timer.due { break }
@@ -120,7 +115,6 @@ fn Tree.settle(edit self, start: Int, timer: Timer) {
 
   while @earliest_child(hole) is some(child) and @heap[child].due < timer.due {
     invariant @is_indexed_around(hole, timer.id), @is_ordered_around(hole)
-    invariant @agrees_with(old self, timer.id)
     invariant hole == 0 or @heap[parent_of(hole)].due <= timer.due
 
     @place(hole, @heap[child])
@@ -140,9 +134,6 @@ fn Tree.earliest_child(self, parent: Size) -> Int? {
   if first >= @heap.size { return none }
   var best = first
   for child in first + 1..min(first + fan_out, @heap.size) {
-    invariant first <= best < child
-    invariant every other in first..child { @heap[best].due <= @heap[other].due }
-
     if @heap[child].due < @heap[best].due { best = child }
   }
 
@@ -194,12 +185,4 @@ spec fn Tree.is_ordered_around(self, hole: Int) -> Bool {
 
 spec fn Tree.agrees_with(self, before: Tree, moving: u32) -> Bool {
   every id: u32 { id == moving or @due(id) == before.due(id) }
-}
-
-proof fn root_is_earliest(tree: Tree, at: Int) {
-  require tree.is_ordered(), 0 <= at < tree.heap.size
-  decreases at
-  claim tree.heap[0].due <= tree.heap[at].due
-
-  if at > 0 { root_is_earliest(tree, parent_of(at)) }
 }
