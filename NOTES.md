@@ -25,11 +25,17 @@
   them again.
 - Loads and saves that fail are tried again without end. While they do, held mail can reach its
   limit and make every sender wait, and actors that can't be saved can fill the cap.
+- No save has the largest Int as its version. An actor that would need it stays awake as after any
+  failed save, and stored bytes that have it count as unreadable.
 - An actor that gets mail while it's being saved stays awake, even if the save works.
 - When memory is short, the idle actor with the earliest bedtime sleeps first, even before its
   shortest stay is over. Awake actors with mail get room before sleepers do.
+- A gap between syncs is rounded up by as much as an eighth, so a device that syncs just within
+  `longest_stay` may be treated as one that doesn't.
 - Messages within `shortest_stay` of each other count as one sync. Reminders aren't syncs.
 - A reminder that an actor moves or cancels is never delivered at its old time, even if it was
   already in the mailbox. Reminders that are due at the same time come in any order.
+- An actor's changes to its reminders take effect when its turn is handed back. So they also replace
+  one with the same name that was set from outside during that turn.
 - A reminder that's due waits if the mail is full, and then gets room before new messages.
 - Once `close` has been called, all new mail is refused, a handler's too, even if `close` then fails.

@@ -86,9 +86,9 @@ sleepers in files or a database, provide its `Storage` port, which is `load` and
 
 ## How it behaves
 - **The stay.** A device's last eight gaps between syncs are saved with its actor. The actor stays
-  up for whichever time would have been cheapest over those, if a wake costs as much as
-  `longest_stay` of idling. A band that syncs every 10 s stays up, and an hourly one sleeps after
-  `shortest_stay`.
+  up for `shortest_stay`, or for one of those gaps and a quarter more, up to `longest_stay`. It takes
+  whichever would have been cheapest over the eight, if a wake costs as much as `longest_stay` of
+  idling. A band that syncs every 10 s stays up, and an hourly one sleeps after `shortest_stay`.
 - **The cap** counts what your `memory()` reports, and 256 bytes more for each awake actor. Each
   load and turn first reserves `max_actor_bytes`, so the cap holds as long as no actor outgrows
   that. One that does is reported. Mail, reminders and packed bytes are outside the cap.
@@ -107,19 +107,30 @@ The scheduler has one lock, which is the limit when handlers are this quick. Mor
 if your handlers or your storage are slow.
 
 ## What's proved, and what's tested
-These are proved, for the parts that the scheduler is built from:
-- A device's slot holds no state while a thread has it, so it has none to give to a second thread.
-- A slot adds mail at the end in every phase, keeps it through a load or a save, and hands it over
-  whole and in order. The only letters that it drops are those that the scheduler withdraws.
-- An idle slot has no unread mail. That only an idle slot is saved is checked on every call.
-- A slot that's told that a save failed keeps exactly the state that it's handed back. (`pack` can
-  only read the state, which the compiler checks.)
-- The memory count grants a reservation exactly when it fits, and stays within the cap when an actor
-  ends up no larger than its limit.
-- A bedtime is between the shortest and the longest stay away.
+Each proof is about one call that returns, from any state that the runtime can be in. So what's said
+here of the scheduler holds in whatever order jobs start, end and fail. The proofs are checked for
+the actor types in this repository.
 
-That the scheduler and the threads use those parts rightly is only tested, so no rule in NOTES.md is
-proved of the whole runtime. Reminders, the choice of stay and the memory storage are only tested.
-- tests/scheduler_rules.tests checks the rules with jobs that overlap and fail in random orders.
+| | Proved | Where the proof stops, and tests take over |
+|-|-|-|
+| One actor | A device has at most one entry, which serves no other, even when it's reused. A load starts only if the device has no actor and no job. A turn or a save takes the actor out, so there's none for a second thread. Starting or ending a job changes no other device's actor or mail. | That a thread hands back the actor that it took. |
+| Mail | A message that the runtime accepts, alone or in a batch, joins the end of its own device's mail, once. Mail is kept through loads and saves, and a turn gets all of it, in order. | The waiting in `send` and `send_all`, the loop that gives a turn's letters to your handler, and putting an unreadable actor's mail in its `Problem`. |
+| Sleep | Only an idle actor has a bedtime, and one that's chosen for sleep has no unread mail. | That it sleeps at its bedtime, and which one goes first when memory is short. |
+| Failed saves | A save only counts if the storage answered `:saved`. The actor comes back from any other unchanged, and recording that outcome puts it back in its slot. | The loader's loop, which carries the outcome from one to the other. |
+| Waking as it slept | The record that's saved reads back as the same packed bytes and rhythm. Each try at saving an awake actor has a higher version than the last. A device only counts as never saved if the storage says `:missing`. | The few lines in jobs.stet that call your `create`, `pack` and `unpack`, and carry the version over. Your own routines and storage are trusted. |
+| Memory storage | It takes a save exactly when its version is newer and its record is under 4 GiB. A load returns the latest one, however other devices' records have moved. | That a device always gets the same stripe. |
+| The counts | The memory count is the total of the sizes recorded for awake actors, with the room reserved for loads and turns. Neither it nor its peak passes the cap, as long as no actor has ever outgrown `max_actor_bytes`. `held_mail` is the letters in mailboxes and turns, and never passes its limit. | That the size recorded is your `memory()` plus 256, that an actor that's too large is reported, and the rest of `Status`. |
+| No stuck mail | If there's mail, and no job or retry is on its way, the scheduler has work for a worker or a loader at once. This too supposes that no actor has outgrown its limit. | That threads are woken for that work, and that every device's mail is reached in the end. |
+| Reminders | A reminder stays set until it's moved, canceled or due. It then becomes exactly one letter for its own device, never before the time that the runtime read, and is only passed over if the mail is full or closed. Those left at a close are all returned. | The clock, waking a thread on time, and passing a turn's changes to the scheduler. |
+| The stay | A bedtime is between the shortest and the longest stay away. A new device, or one whose gaps are all over the longest stay, gets the shortest. One whose gaps are all the same, and between the two, has its bedtime at its next sync or up to a quarter of a gap later. For any others, the stay is the cheapest choice. All of that goes by the gaps as they're kept, and one from 2 ms to 46 days is rounded up by at most an eighth. | That a worker gives the rhythm each message's time, and gives the scheduler its bedtime. |
+
+That a job is ended by a ticket for its own device, in the right phase, is checked on every call.
+
+Threads, locks and waiting are only tested, so no rule in NOTES.md is proved from `send` to handler.
+- tests/scheduler_rules.tests compares the scheduler with a model, while jobs overlap, fail and are
+  abandoned in random orders, reminders are set from inside and outside, and it closes at any point.
+- tests/runtime.tests runs examples on simulated threads and time.
 - tests/faults.tests simulates threads that race, and storage calls that are lost or land late.
 - test/fleet.sh runs two million bands on real threads, and checks each one.
+- test/stress.sh runs 50,000 on real threads while reminders fire, sizes change, and loads, packs and
+  saves fail. Like the simulation, it checks the cap by its own count of the actors.
