@@ -17,7 +17,11 @@ pub data Stays { shortest: Duration, longest: Duration } where 0s <= shortest <=
 // `gaps` has the latest gaps between syncs, with the newest in its low byte.
 pub type Rhythm { last_message: Moment? = none, gaps: u64 = 0 }
 
-pub fn Rhythm.new() -> Rhythm { Rhythm {} }
+pub fn Rhythm.new() -> Rhythm {
+  claim result.last_message is none and every stays: Stays { result.is_rare(stays) }
+
+  Rhythm {}
+}
 
 // Notes when a message arrived. Messages that follow each other within the shortest stay are one
 // sync, or a single burst would push out everything that had been learned.
@@ -43,6 +47,9 @@ pub fn Rhythm.observe(edit self, arrived: Moment, stays: Stays) {
 // device's last message, since a reminder says nothing about when the next one will come.
 pub fn Rhythm.bedtime(self, now: Moment, stays: Stays) -> Moment {
   claim now + stays.shortest <= result <= now + stays.longest
+  claim if @last_message is some(last) and last <= now {
+    result == max(last + @best_stay(stays), now + stays.shortest)
+  }
 
   // A device that's new, or whose gaps are all too long to wait out, gets the shortest stay.
   claim if @is_rare(stays) { result == now + stays.shortest }
