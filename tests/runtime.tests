@@ -297,3 +297,17 @@ test "failed saves are counted, and tried again after the retry delay"
     Seen.set_disk(Disk {})
   })
 }
+
+test "a sleeper gets its mail while the actors that fill memory get theirs faster than a save"
+    with Bands = runtime(room_for(3)) {
+  Seen.set_disk(Disk { delay: 50ms })
+  running(() => {
+    for tick in 0..100 {
+      for device in 0..3 { dormant.send(Bands, device, :number(tick)) }
+      if tick == 50 { dormant.send(Bands, 9, :number(1)) }
+      pause(20ms)
+    }
+
+    expect Seen.numbers(9) == [1]
+  })
+}
