@@ -455,6 +455,12 @@ pub fn Scheduler.finish_save(
   claim (old self).phase(device) is :saving
   claim result or @bytes(device) == (old self).bytes(device)
   claim result == (is_saved and (old self).mail(device).is_empty())
+
+  // A save that works makes room for whoever is waiting for it.
+  claim if is_saved and (old self).has_mail_without_room() {
+    @budget.used == old @budget.used - (old self).bytes(device)
+  }
+
   claim if result { @phase(device) is :vacant } else { identical(@state(device), some(old state)) }
   claim identical(@mail(device), (old self).mail(device)), @only_changed(old self, device)
 

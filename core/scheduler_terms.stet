@@ -136,6 +136,13 @@ spec fn Scheduler.could_run(self, id: u32) -> Bool {
     and @budget.used - charge + @limits.actor_bytes <= @limits.awake_bytes
 }
 
+// Whether the next sleeper or awake actor in line is kept from its mail by the cap.
+pub spec fn Scheduler.has_mail_without_room(self) -> Bool {
+  free = @limits.awake_bytes - @budget.used
+  (not @to_wake.is_empty() and free < @limits.actor_bytes)
+    or (@cramped.first() is some(id) and free + @entries[id].bytes < @limits.actor_bytes)
+}
+
 // Whether no job is under way, and none that failed is waiting for another try.
 pub spec fn Scheduler.awaits_nothing(self) -> Bool {
   (every entry in @entries { entry.slot.phase is not (:loading | :running | :saving) })
