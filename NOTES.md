@@ -27,7 +27,8 @@
   limit and make every sender wait, and actors that can't be saved can fill the cap.
 - No save has the largest Int as its version. An actor that would need it stays awake as after any
   failed save, and stored bytes that have it count as unreadable.
-- An actor that gets mail while it's being saved stays awake, even if the save works.
+- An actor that gets mail while it's being saved stays awake, unless the save works and others are
+  waiting for memory. Then it sleeps, and is woken for that mail after them.
 - When memory is short, the idle actor with the earliest bedtime sleeps first, even before its
   shortest stay is over. Awake actors with mail get room before sleepers do.
 - A gap between syncs is rounded up by as much as an eighth, so a device that syncs just within

@@ -390,8 +390,11 @@ fn Scheduler.next_save(edit self, now: Moment) -> Errand<State>? {
 }
 
 fn Scheduler.should_sleep_early(self) -> Bool {
-  @is_closing or @budget.is_tight(@to_wake.size + @cramped.size, @leaving)
+  @is_closing or @budget.is_tight(@waiting(), @leaving)
 }
+
+// How many devices are in line for room.
+fn Scheduler.waiting(self) -> Size { @to_wake.size + @cramped.size }
 
 pub fn Scheduler.finish_load(edit self, take ticket: Ticket, take state: State, bytes: Size) {
   spec device = old ticket.device
@@ -440,8 +443,9 @@ pub fn Scheduler.abandon_load(edit self, take ticket: Ticket) -> List<Letter<Mes
   mail
 }
 
-// Takes an actor back from a save. It's dropped only if it was saved, and no mail came meanwhile.
-// Returns whether it's now asleep.
+// Takes an actor back from a save, and returns whether it's now asleep. If mail came meanwhile, it
+// stays up and is spared a load, unless others are waiting for memory. Then it goes to the back of
+// their line, or a device that sends more often than a save takes would never let them in.
 pub fn Scheduler.finish_save(
   edit self,
   take ticket: Ticket,
@@ -451,36 +455,50 @@ pub fn Scheduler.finish_save(
 ) -> ignorable Bool {
   spec device = old ticket.device
 
-  require @is_for_its_device(ticket)
-  claim (old self).phase(device) is :saving
+  require @is_for_its_device(ticket), @entries[ticket.id].slot.phase is :saving
   claim result or @bytes(device) == (old self).bytes(device)
-  claim result == (is_saved and (old self).mail(device).is_empty())
+  claim if result { is_saved }
+  claim if is_saved and (old self).mail(device).is_empty() { result }
+  claim if (old self).waiting() == 0 and not (old self).mail(device).is_empty() { not result }
 
   // A save that works makes room for whoever is waiting for it.
   claim if is_saved and (old self).has_mail_without_room() {
     @budget.used == old @budget.used - (old self).bytes(device)
   }
 
-  claim if result { @phase(device) is :vacant } else { identical(@state(device), some(old state)) }
+  claim if result {
+    @phase(device) is :vacant | :waiting
+  } else {
+    identical(@state(device), some(old state))
+  }
+
   claim identical(@mail(device), (old self).mail(device)), @only_changed(old self, device)
 
+  // The other saves under way don't count here, since each could be leaving it to another.
+  is_room_wanted = @waiting() > 0 and @budget.is_tight(@waiting(), leaving: 0)
   edit entry = @entries[ticket.id]
   @leaving -= entry.bytes
-  entry.slot.finish_save(state, is_saved)
   if is_saved { entry.doublings = 0 }
-  phase = entry.slot.phase
-  match phase {
+  sleeps = is_saved and (entry.slot.mail.is_empty() or is_room_wanted)
+  if sleeps {
+    entry.slot.fall_asleep(state)
+    @budget.release(replace(edit entry.bytes, 0))
+  } else {
+    entry.slot.give_back(state)
+  }
+
+  match entry.slot.phase {
     :vacant => {
-      @budget.release(replace(edit entry.bytes, 0))
       @ids.swap_remove(entry.device)
       @vacant.push(ticket.id)
     }
+    :waiting => @to_wake.push_back(ticket.id)
     :ready => @ready.push_back(ticket.id)
     :idle => @retries.set(ticket.id, now + entry.back_off(@limits.retry_delay))
-    :waiting | :loading | :running | :saving => panic("a save leaves no job under way")
+    :loading | :running | :saving => panic("a save leaves no job under way")
   }
 
-  phase is :vacant
+  sleeps
 }
 
 fn Entry.start_turn(edit self, id: u32) -> Delivery<State, Message> {

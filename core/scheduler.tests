@@ -160,6 +160,15 @@ test "when memory is full, a sleeper takes the place of the actor that was next 
   expect bands.expect_load(at(1)).device == 9 and bands.budget.peak == 50
 }
 
+test "an actor that gets mail while it's saved to make room goes to the back of the line" {
+  var bands = full()
+  bands.post(9, 0, at(1))
+  (ticket, state) = bands.expect_save(at(1))
+  bands.post(1, 1, at(1))
+  expect bands.finish_save(ticket, state, is_saved: true, now: at(1))
+  expect bands.to_wake.map(id => bands.entries[id].device) == [9, 1] and bands.can_load()
+}
+
 test "when memory is full of actors with mail, a sleeper waits" {
   var bands = full()
   for device in 0..4 { bands.post(device, 1, at(1)) }

@@ -2,7 +2,7 @@
 //
 //   waiting -> loading -> ready <-> running -> idle -> saving -> vacant
 //
-// Mail takes an idle slot back to ready. So does the end of a save, if mail came during it.
+// Mail takes an idle slot back to ready. If it comes during a save, that ends in ready or waiting.
 //
 // The state is lent to one thread at a time, by moving it out of the slot. Nothing here can copy
 // it, since `State` isn't known to be Copy.
@@ -105,16 +105,10 @@ pub fn Slot.start_save(edit self) -> State {
   @state.take() else panic("an idle slot has its state")
 }
 
-// Lets the actor sleep if it was saved and is still quiet. Otherwise it stays up as it was, which
-// also spares it a load.
-pub fn Slot.finish_save(edit self, take state: State, is_saved: Bool) {
+// Drops the state of an actor that was saved. If mail came meanwhile, it waits to be woken again.
+pub fn Slot.fall_asleep(edit self, take _state: State) {
   require @phase is :saving
-  claim identical(@mail, old @mail)
-  claim if is_saved and @mail.is_empty() {
-    @phase is :vacant
-  } else {
-    identical(@state, some(old state))
-  }
+  claim @phase is :vacant | :waiting and identical(@mail, old @mail)
 
-  if is_saved and @mail.is_empty() { @phase = :vacant } else { @give_back(state) }
+  @phase = if @mail.is_empty() { :vacant } else { :waiting }
 }

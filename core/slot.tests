@@ -22,19 +22,26 @@ test "mail that comes during a load or a turn is held, in order" {
   expect slot.start_turn().1 == [3]
 }
 
-test "a quiet actor sleeps only if it was saved" {
-  is_saved = each(false, true)
+test "a quiet actor either sleeps after a save, or is idle as it was" {
+  sleeps = each(false, true)
   var (slot, state) = being_saved("band")
-  slot.finish_save(state, is_saved)
-  expect slot.phase == if is_saved { Phase.vacant } else { Phase.idle }
-  expect is_saved or slot.state == "band"
+  if sleeps { slot.fall_asleep(state) } else { slot.give_back(state) }
+  expect slot.phase == if sleeps { Phase.vacant } else { Phase.idle }
+  expect sleeps or slot.state == "band"
 }
 
 test "mail that comes during a save is delivered after it, however the save ends" {
   var (slot, state) = being_saved("band")
   slot.post(1)
   slot.post(2)
-  slot.finish_save(state, each(false, true))
+  if each(false, true) {
+    slot.fall_asleep(state)
+    slot.start_load()
+    slot.finish_load("band")
+  } else {
+    slot.give_back(state)
+  }
+
   (kept, mail) = slot.start_turn()
   expect kept == "band" and mail == [1, 2]
 }

@@ -184,10 +184,16 @@ fn World.finish_any(edit self, ending: Ending) {
       }
     }
     :save(ticket, band) => {
+      is_another_waiting = @devices.any(other => other.letters() > 0 and not other.has_job)
       edit device = @devices[ticket.device]
       if ending is :done { device.stored = band }
       is_asleep = @scheduler.finish_save(ticket, band, ending is :done, @now)
-      expect is_asleep == (ending is :done and device.letters() == 0)
+      if ending is not :done or device.letters() == 0 {
+        expect is_asleep == (ending is :done)
+      } else if is_asleep {
+        expect is_another_waiting
+      }
+
       (device.has_job, device.is_awake) = (false, not is_asleep)
     }
     :turn(delivery) => @finish_turn(delivery)
