@@ -311,3 +311,32 @@ test "a sleeper gets its mail while the actors that fill memory get theirs faste
     expect Seen.numbers(9) == [1]
   })
 }
+
+test "when the storage stops answering, actors whose saves haven't begun still get their mail"
+    with Bands = runtime(roomy) {
+  running(() => {
+    for device in 0..600 { dormant.send(Bands, device, :cancel(0)) }
+    pause(500ms)
+    Seen.set_disk(Disk { delay: 1h })
+    pause(1s)
+    for device in 0..600 { dormant.send(Bands, device, :number(1)) }
+
+    // By now each loader's first save has timed out.
+    pause(35s)
+    expect Bands.status().held_mail == 0 and Seen.problems().size == 2
+    Seen.set_disk(Disk {})
+  })
+}
+
+test "slow turns are shared out among the workers, after many quick ones"
+    with Bands = runtime(roomy) {
+  running(() => {
+    for device in 0..600 { dormant.send(Bands, device, :cancel(0)) }
+    pause(100ms)
+
+    // Each of these takes a millisecond.
+    for device in 0..100 { dormant.send(Bands, device, :number(1)) }
+    pause(55ms)
+    expect Bands.status().held_mail == 0
+  })
+}
