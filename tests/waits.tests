@@ -3,7 +3,7 @@
 
 import dormant { Settings, Storage }
 import sim
-import ./rig { Band, Bands, Disk, Seen, Witness, pause, room_for, running, stored }
+import ./rig { Band, Bands, Disk, Seen, Witness, pause, room_for, roomy, running, stored }
 
 with Seen = Witness {}, Storage = dormant.memory_storage()
 
@@ -39,4 +39,36 @@ test "when more devices stream than fit in memory, each has its mail within a se
 
   for device in 0..room + extra { expect stored(device) == List.filled_by(ticks, tick => tick) }
   expect Seen.most_awake() <= room
+}
+
+type Job = turn | load | save
+type Quick = Int where 0 <= it <= 600
+type Pairs = Int where 1 <= it <= 50
+
+// The rig has two threads of each kind, and each slow job takes a millisecond.
+test "however many quick jobs came first, slow ones are shared out and count as they end" (
+  job: Job,
+  quick: Quick,
+  pairs: Pairs,
+) with Bands = runtime(roomy) {
+  slow = 2 * pairs
+  running(() => {
+    for device in 0..slow + quick { dormant.send(Bands, device, :cancel(0)) }
+    pause(100ms)
+    Seen.set_disk(Disk { delay: 1ms })
+    match job {
+      :turn => for device in 0..slow { dormant.send(Bands, device, :number(1)) }
+      :load => for device in 1..=slow { dormant.send(Bands, -device, :cancel(0)) }
+      :save => pause(900ms)
+    }
+
+    pause(2ms)
+    for pair in 1..=pairs {
+      pause(1ms)
+      status = Bands.status()
+      expect 2 * pair <= if job is :save { status.counts.sleeps } else { slow - status.held_mail }
+    }
+
+    Seen.set_disk(Disk {})
+  })
 }
