@@ -29,6 +29,8 @@
   failed save, and stored bytes that have it count as unreadable.
 - An actor that gets mail while it's being saved stays awake, unless the save works and others are
   waiting for memory. Then it sleeps, and is woken for that mail after them.
+- A thread takes up to 256 jobs at once while they're quick. If one of them is slow, the others wait
+  for that one, and those that haven't begun then go back to the front of the line.
 - When memory is short, the idle actor with the earliest bedtime sleeps first, even before its
   shortest stay is over. Awake actors with mail get room before sleepers do.
 - A gap between syncs is rounded up by as much as an eighth, so a device that syncs just within

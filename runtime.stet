@@ -51,7 +51,7 @@ type Outcome<A: Actor> =
 
 // What a thread gets for its finished jobs.
 type Batch<Job: Owned, Message: Owned> {
-  jobs: List<Job> = [],
+  jobs: Deque<Job> = Deque(),
   problems: List<Problem<Message>> = [],
   is_last: Bool = false,
 }
@@ -175,6 +175,7 @@ pub fn Runtime.remind(edit self, reminder: Reminder) fails Refusal uses tasks, C
 internal fn Runtime.trade_deliveries(
   edit self,
   take done: List<Delivered<A>>,
+  take not_begun: Deque<Delivery<Box<Awake<A>>, A.Message>>,
   limit: Size,
 ) -> Batch<Delivery<Box<Awake<A>>, A.Message>, A.Message> uses tasks, Clock {
   var batch = Batch<Delivery<Box<Awake<A>>, A.Message>, A.Message> {}
@@ -185,8 +186,10 @@ internal fn Runtime.trade_deliveries(
     @scheduler.finish_delivery(ticket, awake, bytes, bedtime)
   }
 
+  while take not_begun.pop_back() is some(job) { @scheduler.put_back_delivery(job) }
+
   now = @catch_up()
-  while batch.jobs.size < limit { batch.jobs.push(@scheduler.next_delivery() else break) }
+  while batch.jobs.size < limit { batch.jobs.push_back(@scheduler.next_delivery() else break) }
 
   batch.is_last = @is_closed()
   @ring(now)
@@ -196,12 +199,14 @@ internal fn Runtime.trade_deliveries(
 internal fn Runtime.trade_errands(
   edit self,
   take done: List<Outcome<A>>,
+  take not_begun: Deque<Errand<Box<Awake<A>>>>,
   limit: Size,
 ) -> Batch<Errand<Box<Awake<A>>>, A.Message> uses tasks, Clock {
   var batch = Batch<Errand<Box<Awake<A>>>, A.Message> {}
   now = @clock.now()
   for outcome in take done { @record(outcome, now, edit batch.problems) }
-  while batch.jobs.size < limit { batch.jobs.push(@scheduler.next_errand(now) else break) }
+  while take not_begun.pop_back() is some(job) { @scheduler.put_back_errand(job, now) }
+  while batch.jobs.size < limit { batch.jobs.push_back(@scheduler.next_errand(now) else break) }
 
   batch.is_last = @is_closed()
   @ring(now)

@@ -7,6 +7,9 @@ part of dormant
 const batch_time = 200us
 const max_batch = 256
 
+// That's only a guess from the jobs before. After this long, it puts back those it hasn't begun.
+const max_batch_time = 4 * batch_time
+
 fn next_batch_size(jobs: Size, elapsed: Duration) -> Size {
   if elapsed > batch_time { max(jobs / 4, 1) } else { (2 * jobs).clamp(1, max_batch) }
 }
@@ -17,14 +20,14 @@ pub fn run_worker<A: Actor>(runtime: port Runtime<A>, report: fn(take Problem<A.
     uses tasks, Clock {
   (clock, stays) = runtime.timing()
   var done = List<Delivered<A>>(), limit: Size = 1
+  var jobs = Deque<Delivery<Box<Awake<A>>, A.Message>>()
   loop {
     // A canceled thread still hands back the actors that it has.
     is_canceled = not tasks.yield_now()
-    Batch { jobs, problems, is_last } =
-      take runtime.trade_deliveries(done.take(), if is_canceled { 0 } else { limit })
-
-    for problem in take problems { report(problem) }
-    if is_last or is_canceled { return }
+    batch = runtime.trade_deliveries(done.take(), jobs, if is_canceled { 0 } else { limit })
+    jobs = take batch.jobs
+    for problem in take batch.problems { report(problem) }
+    if batch.is_last or is_canceled { return }
     if jobs.is_empty() {
       wait_as(runtime, :worker)
       continue
@@ -33,7 +36,7 @@ pub fn run_worker<A: Actor>(runtime: port Runtime<A>, report: fn(take Problem<A.
     started = clock.now()
     var now = started
     done.reserve(jobs.size)
-    for job in take jobs {
+    while now - started <= max_batch_time and take jobs.pop_front() is some(job) {
       Delivery { ticket, state, mail } = take job
       var awake = state, turn = Turn { device: ticket.device, now }
       awake.read_mail(mail, edit turn, stays)
@@ -52,22 +55,27 @@ pub fn run_worker<A: Actor>(runtime: port Runtime<A>, report: fn(take Problem<A.
 pub fn run_loader<A: Actor>(runtime: port Runtime<A>, report: fn(take Problem<A.Message>))
     uses tasks, Clock, Storage {
   var done = List<Outcome<A>>(), limit: Size = 1, buffer = List<u8>()
+  var jobs = Deque<Errand<Box<Awake<A>>>>()
   loop {
     is_canceled = not tasks.yield_now()
-    Batch { jobs, problems, is_last } =
-      take runtime.trade_errands(done.take(), if is_canceled { 0 } else { limit })
-
-    for problem in take problems { report(problem) }
-    if is_last or is_canceled { return }
+    batch = runtime.trade_errands(done.take(), jobs, if is_canceled { 0 } else { limit })
+    jobs = take batch.jobs
+    for problem in take batch.problems { report(problem) }
+    if batch.is_last or is_canceled { return }
     if jobs.is_empty() {
       wait_as(runtime, :loader)
       continue
     }
 
     started = Clock.monotonic()
+    var elapsed = 0s
     done.reserve(jobs.size)
-    for errand in take jobs { done.push(run_errand(errand, edit buffer)) }
-    limit = next_batch_size(done.size, Clock.monotonic() - started)
+    while elapsed <= max_batch_time and take jobs.pop_front() is some(errand) {
+      done.push(run_errand(errand, edit buffer))
+      elapsed = Clock.monotonic() - started
+    }
+
+    limit = next_batch_size(done.size, elapsed)
   }
 }
 

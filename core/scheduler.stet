@@ -32,6 +32,12 @@ pub data Delivery<State: Owned, Message: Owned> {
 // A loader's job.
 pub type Errand<State: Owned> = load(Ticket) | save(Ticket, State)
 
+fn Errand.ticket(self) -> read Ticket {
+  match self {
+    :load(ticket) | :save(ticket, _) => ticket
+  }
+}
+
 type Entry<State: Owned, Message: Owned> {
   device: Int,
   slot: Slot<State, Letter<Message>>,
@@ -283,6 +289,25 @@ pub fn Scheduler.next_delivery(edit self) -> Delivery<State, Message>? {
   none
 }
 
+// Takes back a turn that a worker never began. It goes to the front of the line, with its mail.
+pub fn Scheduler.put_back_delivery(edit self, take delivery: Delivery<State, Message>) {
+  spec device = old delivery.ticket.device
+
+  require @is_for_its_device(delivery.ticket)
+  require @entries[delivery.ticket.id].letters_in_turn == delivery.mail.size
+  claim (old self).phase(device) is :running and @phase(device) is :ready
+  claim identical(@state(device), some(old delivery.state))
+  claim identical(@mail(device), old delivery.mail + (old self).mail(device))
+  claim @bytes(device) == (old self).bytes(device), @only_changed(old self, device)
+
+  Delivery { ticket, state, mail } = take delivery
+  edit entry = @entries[ticket.id]
+  entry.settle(edit @budget, entry.bytes)
+  entry.letters_in_turn = 0
+  entry.slot.put_back(state, mail)
+  @ready.push_front(ticket.id)
+}
+
 // Takes an actor back from a worker. It sleeps at `bedtime`, unless it gets mail first or its
 // memory is needed sooner.
 pub fn Scheduler.finish_delivery(
@@ -395,6 +420,41 @@ fn Scheduler.should_sleep_early(self) -> Bool {
 
 // How many devices are in line for room.
 fn Scheduler.waiting(self) -> Size { @to_wake.size + @cramped.size }
+
+// Takes back a load or a save that a loader never began. It isn't a failure, so it's due at once.
+pub fn Scheduler.put_back_errand(edit self, take errand: Errand<State>, now: Moment) {
+  spec device = old errand.ticket().device
+
+  require @is_for_its_device(errand.ticket())
+  require errand is :load(_) or @entries[errand.ticket().id].slot.phase is :saving
+  claim if old errand is :save(_, state) {
+    identical(@state(device), some(state))
+  } else {
+    (old self).phase(device) is :loading and @phase(device) is :waiting
+  }
+
+  claim @bytes(device) == (old self).bytes(device)
+  claim identical(@mail(device), (old self).mail(device)), @only_changed(old self, device)
+
+  match take errand {
+    :load(ticket) => {
+      edit entry = @entries[ticket.id]
+      entry.settle(edit @budget, 0)
+      entry.slot.fail_load()
+      @to_wake.push_front(ticket.id)
+    }
+    :save(ticket, state) => {
+      edit entry = @entries[ticket.id]
+      @leaving -= entry.bytes
+      entry.slot.give_back(state)
+      if entry.slot.phase is :ready {
+        @ready.push_back(ticket.id)
+      } else {
+        @bedtimes.set(ticket.id, now)
+      }
+    }
+  }
+}
 
 pub fn Scheduler.finish_load(edit self, take ticket: Ticket, take state: State, bytes: Size) {
   spec device = old ticket.device

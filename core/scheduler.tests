@@ -91,6 +91,18 @@ test "mail that arrives while an actor is being packed is delivered in order aft
   expect deliver(edit bands, at(9)) == [0, 1, 2]
 }
 
+test "jobs that are put back keep their places in line" {
+  var bands = Bands.new(roomy)
+  for device in 0..2 { wake(edit bands, device, at(5)) }
+  for device in 0..4 { bands.post(device, 1, at(1)) }
+  turn = bands.next_delivery() else panic("no delivery")
+  load = bands.expect_load(at(1))
+  bands.post(0, 2, at(1))
+  bands.put_back_delivery(turn)
+  bands.put_back_errand(:load(load), at(1))
+  expect deliver(edit bands, at(5)) == [0, 1, 2] and bands.expect_load(at(1)).device == 2
+}
+
 test "loads and saves take turns" {
   var bands = Bands.new(roomy)
   for device in 0..4 { wake(edit bands, device, at(5)) }

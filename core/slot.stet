@@ -78,6 +78,17 @@ pub fn Slot.start_turn(edit self) -> (State, List<Mail>) {
   (state, @mail.take())
 }
 
+// Undoes `start_turn`, for a turn that never began.
+pub fn Slot.put_back(edit self, take state: State, take unread: List<Mail>) {
+  require @phase is :running, not unread.is_empty()
+  claim @phase is :ready and identical(@state, some(old state))
+  claim identical(@mail, old unread + old @mail)
+
+  unread.append(@mail.take())
+  @mail = unread
+  @give_back(state)
+}
+
 // Takes back mail that the turn under way has made pointless.
 pub fn Slot.withdraw(edit self, is_stale: fn(Mail) -> Bool) {
   require @phase is :running

@@ -200,6 +200,32 @@ fn World.finish_any(edit self, ending: Ending) {
   }
 }
 
+// A thread hands back a job that it never began.
+fn World.put_back_any(edit self) {
+  if @jobs.is_empty() { return }
+  job = @jobs.swap_remove(@rng.below(@jobs.size))
+  number = match job {
+    :load(ticket) | :save(ticket, _) | :turn(Delivery { ticket, .. }) => ticket.device
+  }
+
+  edit device = @devices[number]
+  (device.has_job, device.has_reservation) = (false, false)
+  match take job {
+    :load(ticket) => @scheduler.put_back_errand(:load(ticket), @now)
+    :save(ticket, band) => @scheduler.put_back_errand(:save(ticket, band), @now)
+    :turn(delivery) => {
+      for letter in reverse delivery.mail {
+        match letter {
+          :message(message, _) => device.unread.insert(0, message)
+          :reminder(name) => device.fired.push(name)
+        }
+      }
+
+      @scheduler.put_back_delivery(delivery)
+    }
+  }
+}
+
 fn World.finish_turn(edit self, take delivery: Delivery<Band, Int>) {
   Delivery { ticket, state, mail } = take delivery
   while @rng.below(4) == 0 { @change_reminder(ticket) }
@@ -226,14 +252,15 @@ fn World.change_reminder(edit self, ticket: Ticket) {
 // In a calm world, no job fails and no time passes.
 fn World.act_at_random(edit self, steps: Int, is_calm: Bool = false) {
   for _ in 0..steps {
-    match @rng.below(if is_calm { 21 } else { 26 }) {
+    match @rng.below(if is_calm { 22 } else { 27 }) {
       0..=5 => @send()
       6 => @remind_from_outside()
       7..=10 => _ = @start_turn()
       11..=14 => _ = @start_errand()
       15..=20 => @finish_any(:done)
-      21..=22 => @finish_any(:failed)
-      23 => @finish_any(:abandoned)
+      21 => @put_back_any()
+      22..=23 => @finish_any(:failed)
+      24 => @finish_any(:abandoned)
       else => @now += 1s
     }
 
