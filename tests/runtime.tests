@@ -340,3 +340,15 @@ test "slow turns are shared out among the workers, after many quick ones"
     expect Bands.status().held_mail == 0
   })
 }
+
+test "steady devices stay up in plenty of memory, even if an actor could be large"
+    with Bands = runtime(Settings { max_awake_bytes: 64 << 20, max_actor_bytes: 1 << 20 }) {
+  running(() => {
+    for _ in 0..5 {
+      for device in 0..300 { dormant.send(Bands, device, :cancel(0)) }
+      pause(10s)
+    }
+
+    expect Bands.status().counts.wakes == 2 * 300
+  })
+}
