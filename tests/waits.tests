@@ -1,5 +1,5 @@
-// How long mail waits while other devices stay busy. The claims only say that some job can start,
-// and not that a given device's turn ever comes.
+// How long mail waits, and whether an actor's stay is cut short, while other devices are busy. The
+// claims only say that some job can start, and not that a given device's turn ever comes.
 
 import dormant { Settings, Storage }
 import sim
@@ -71,4 +71,28 @@ test "however many quick jobs came first, slow ones are shared out and count as 
 
     Seen.set_disk(Disk {})
   })
+}
+
+type Largest = Int where 1000 <= it <= 1 << 20
+type Room = Int where 20 <= it <= 400
+type Devices = Int where 1 <= it <= 300
+
+// Each of the four threads needs room for the largest actor, so the cap has to be well above that.
+test "nobody sleeps before bedtime while the actors take under half of the cap" (
+  largest: Largest,
+  room: Room,
+  most_devices: Devices,
+) {
+  cap = room * (largest + dormant.bookkeeping_bytes)
+  devices = min(most_devices, cap / 2 / (1000 + dormant.bookkeeping_bytes))
+  with Bands = runtime(Settings { max_awake_bytes: cap, max_actor_bytes: largest }) {
+    running(() => {
+      // First half of them wake, then the rest while those run, and then all of them run.
+      for count in [devices / 2, devices, devices] {
+        for device in 0..count { dormant.send(Bands, device, :take_up(device)) }
+        pause(100ms)
+        expect Bands.status().awake == count and Storage.save.calls.is_empty()
+      }
+    })
+  }
 }
