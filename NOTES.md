@@ -32,7 +32,8 @@
 - A thread takes up to 256 jobs at once while they're quick. If one of them is slow, the others wait
   for that one, and those that haven't begun then go back to the front of the line.
 - When memory is short, the idle actor with the earliest bedtime sleeps first, even before its
-  shortest stay is over. Awake actors with mail get room before sleepers do.
+  shortest stay is over. That can begin when the actors take three quarters of the cap, less
+  `max_actor_bytes` for each thread. Awake actors with mail get room before sleepers do.
 - A gap between syncs is rounded up by as much as an eighth, so a device that syncs just within
   `longest_stay` may be treated as one that doesn't.
 - Messages within `shortest_stay` of each other count as one sync. Reminders aren't syncs.

@@ -91,7 +91,9 @@ sleepers in files or a database, provide its `Storage` port, which is `load` and
   idling. A band that syncs every 10 s stays up, and an hourly one sleeps after `shortest_stay`.
 - **The cap** counts what your `memory()` reports, and 256 bytes more for each awake actor. Each
   load and turn first reserves `max_actor_bytes`, so the cap holds as long as no actor outgrows
-  that. One that does is reported. Mail, reminders and packed bytes are outside the cap.
+  that. One that does is reported. Mail, reminders and packed bytes are outside the cap. Allow
+  several times `max_actor_bytes` for each worker and loader, or their reservations alone will put
+  actors to sleep early.
 - **Failures.** If `pack` or the storage fails, the actor stays awake and the save is tried again.
   If the storage can't load, the mail is held. If `unpack` fails, the mail goes to `report`.
 - **Only saved actors outlive the process.** Mail, reminders and an awake actor's changes are in

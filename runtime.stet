@@ -189,7 +189,9 @@ internal fn Runtime.trade_deliveries(
   while take not_begun.pop_back() is some(job) { @scheduler.put_back_delivery(job) }
 
   now = @catch_up()
-  while batch.jobs.size < limit { batch.jobs.push_back(@scheduler.next_delivery() else break) }
+  while @can_add_job(batch.jobs.size, limit) {
+    batch.jobs.push_back(@scheduler.next_delivery() else break)
+  }
 
   batch.is_last = @is_closed()
   @ring(now)
@@ -206,11 +208,17 @@ internal fn Runtime.trade_errands(
   now = @clock.now()
   for outcome in take done { @record(outcome, now, edit batch.problems) }
   while take not_begun.pop_back() is some(job) { @scheduler.put_back_errand(job, now) }
-  while batch.jobs.size < limit { batch.jobs.push_back(@scheduler.next_errand(now) else break) }
+  while @can_add_job(batch.jobs.size, limit) {
+    batch.jobs.push_back(@scheduler.next_errand(now) else break)
+  }
 
   batch.is_last = @is_closed()
   @ring(now)
   batch
+}
+
+fn Runtime.can_add_job(self, jobs: Size, limit: Size) -> Bool {
+  jobs < limit and (jobs == 0 or @scheduler.budget.can_reserve_ahead())
 }
 
 fn Runtime.record(

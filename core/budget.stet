@@ -9,6 +9,8 @@ pub type Budget {
   pub readonly largest: Size,
   pub readonly used: Size = 0,
   pub readonly peak: Size = 0,
+  // The part of `used` that's room for actors to grow into.
+  pub readonly reserved: Size = 0,
   // Whether an actor has ever ended up larger than the largest allowed.
   pub readonly was_outgrown: ProofOnly<Bool> = proof_only(false),
 } where largest <= cap
@@ -21,7 +23,7 @@ pub type Budget {
 pub fn Budget.new(cap: Size, largest: Size) -> Budget {
   require largest <= cap
   claim result.cap == cap and result.largest == largest and result.used == 0
-  claim result.peak == 0 and not result.was_outgrown
+  claim result.peak == 0 and result.reserved == 0 and not result.was_outgrown
 
   Budget { cap, largest }
 }
@@ -36,9 +38,11 @@ pub fn Budget.try_reserve(edit self, size: Size) -> Bool {
   claim result == (size >= @largest or old @used - size + @largest <= @cap)
   claim @used == if result { old @used - size + max(size, @largest) } else { old @used }
   claim if old @used <= @cap { @used <= @cap }
+  claim @used - @reserved == old @used - old @reserved
 
   if not @has_room(size) { return false }
   @used += max(@largest - size, 0)
+  @reserved += max(@largest - size, 0)
   @peak = max(@peak, @used)
   true
 }
@@ -49,18 +53,24 @@ pub fn Budget.settle(edit self, before: Size, after: Size) {
   claim @used == old @used - max(before, @largest) + after
   claim if old @used <= @cap and after <= @largest { @used <= @cap }
   claim @was_outgrown == (old @was_outgrown or after > @largest)
+  claim @used - @reserved == old @used - old @reserved - before + after
 
   @was_outgrown = proof_only(@was_outgrown or after > @largest)
   @used += after - max(before, @largest)
+  @reserved -= max(@largest - before, 0)
   @peak = max(@peak, @used)
 }
 
 pub fn Budget.release(edit self, size: Size) {
   require size <= @used
-  claim @used == old @used - size
+  claim @used == old @used - size and @reserved == old @reserved
 
   @used -= size
 }
+
+// Whether room can be reserved for a job that has to wait for its thread. Such jobs only get an
+// eighth of the cap, or a few batches could fill it, and put actors to sleep in empty memory.
+pub fn Budget.can_reserve_ahead(self) -> Bool { @reserved < @cap / 8 }
 
 // Whether another actor should sleep early, when `waiting` devices want room and saves under way
 // will free `leaving` bytes. A long line gets up to an eighth of the cap, so that saves overlap

@@ -101,6 +101,7 @@ pub type Scheduler<State: Owned, Message: Owned> {
   // The counts are those of the actors that are awake, and the letters that are held.
   claim @budget.cap == @limits.awake_bytes and @budget.largest == @limits.actor_bytes
   claim @budget.used == @entries.sum(entry => entry.charge(@limits.actor_bytes))
+  claim @budget.used - @budget.reserved == @entries.sum(entry => entry.bytes)
   claim @leaving == @entries.sum(entry => if entry.slot.phase is :saving { entry.bytes } else { 0 })
   claim @held_mail == @entries.sum(entry => entry.slot.mail.size + entry.letters_in_turn)
   claim @held_mail <= @limits.mail
