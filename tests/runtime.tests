@@ -352,3 +352,14 @@ test "steady devices stay up in plenty of memory, even if an actor could be larg
     expect Bands.status().counts.wakes == 2 * 300
   })
 }
+
+test "setting the next reminder from outside doesn't lose one that has come due"
+    with Bands = runtime(roomy) {
+  Bands.remind(Reminder { device: 7, name: 1, due: Bands.now() + 1s })
+
+  // No worker is free to notice that it's due.
+  pause(5s)
+  Bands.remind(Reminder { device: 7, name: 1, due: Bands.now() + 1s })
+  running(() => pause(1m))
+  expect stored(7) == [-1, -1]
+}
