@@ -167,6 +167,15 @@ pub fn Runtime.remind(edit self, reminder: Reminder) fails Refusal uses tasks, C
     @scheduler.only_moved(old @scheduler, (reminder.device, reminder.name), reminder.due)
   }
 
+  // One that had come due isn't lost, if there's room for it in the mail.
+  claim every SteadyClock.now(_) returned now {
+    key = (reminder.device, reminder.name)
+    if (old @scheduler).reminders.due(key) is some(due) and due <= now {
+      @scheduler.letters_for(key) == (old @scheduler).letters_for(key) + 1
+        or @scheduler.held_mail == @settings.max_held_mail
+    }
+  }
+
   if @scheduler.is_closing { fail :closed }
   @scheduler.remind(reminder)
   @ring(@clock.now())

@@ -110,7 +110,7 @@ pub spec fn Scheduler.kept_or_fired(
   }
 }
 
-spec fn Scheduler.letters_for(self, key: (Int, Int)) -> Int {
+pub spec fn Scheduler.letters_for(self, key: (Int, Int)) -> Int {
   @mail(key.0).count(letter => letter is :reminder(name) and name == key.1)
 }
 
