@@ -41,5 +41,6 @@
   already in the mailbox. Reminders that are due at the same time come in any order.
 - An actor's changes to its reminders take effect when its turn is handed back. So they also replace
   one with the same name that was set from outside during that turn.
-- A reminder that's due waits if the mail is full, and then gets room before new messages.
+- A reminder that's due waits if the mail is full, and then gets room before new messages. While it
+  waits, setting one with the same name replaces it.
 - Once `close` has been called, all new mail is refused, a handler's too, even if `close` then fails.

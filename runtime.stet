@@ -160,16 +160,22 @@ spec fn Runtime.took_front(
 }
 
 // Sets a reminder from outside an actor, such as one that `close` returned in an earlier run. It
-// takes the place of any with that device and name that hasn't come due.
+// takes the place of any with that device and name that hasn't come due, or that's still waiting
+// for room in the mail.
 pub fn Runtime.remind(edit self, reminder: Reminder) fails Refusal uses tasks, Clock {
+  spec key = (reminder.device, reminder.name)
+
   claim fails == old @scheduler.is_closing
-  claim if succeeds {
-    @scheduler.only_moved(old @scheduler, (reminder.device, reminder.name), reminder.due)
+  claim if succeeds { @scheduler.reminders.due(key) == reminder.due }
+  claim if succeeds { SteadyClock.now returned _ }
+  claim every SteadyClock.now(_) returned now {
+    every other: (Int, Int) {
+      other == key or @scheduler.kept_or_fired(old @scheduler, other, now)
+    }
   }
 
   // One that had come due isn't lost, if there's room for it in the mail.
   claim every SteadyClock.now(_) returned now {
-    key = (reminder.device, reminder.name)
     if (old @scheduler).reminders.due(key) is some(due) and due <= now {
       @scheduler.letters_for(key) == (old @scheduler).letters_for(key) + 1
         or @scheduler.held_mail == @settings.max_held_mail
@@ -177,8 +183,9 @@ pub fn Runtime.remind(edit self, reminder: Reminder) fails Refusal uses tasks, C
   }
 
   if @scheduler.is_closing { fail :closed }
+  now = @catch_up()
   @scheduler.remind(reminder)
-  @ring(@clock.now())
+  @ring(now)
 }
 
 internal fn Runtime.trade_deliveries(
