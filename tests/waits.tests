@@ -3,7 +3,7 @@
 
 import dormant { Settings, Storage }
 import sim
-import ./rig { Band, Bands, Disk, Seen, Witness, pause, room_for, roomy, running, stored }
+import ./rig { Band, Bands, Disk, Note, Seen, Witness, pause, room_for, roomy, running, stored }
 
 with Seen = Witness {}, Storage = dormant.memory_storage()
 
@@ -95,4 +95,23 @@ test "nobody sleeps before bedtime while the actors take under half of the cap" 
       }
     })
   }
+}
+
+// Work that grows with the product of the two sizes runs into the test's time limit.
+test "a long turn ends quickly, however much mail came during it"
+    with Bands = runtime(Settings { ..roomy, max_held_mail: 1_000_000 }) {
+  count = 300_000
+  var before = Deque.of(List.filled_by(count, name => (7, Note.remind(name, 1h))))
+
+  // These make the turn last for half a second.
+  for number in 0..500 { before.push_back((7, :number(number))) }
+  dormant.send_all(Bands, edit before)
+  running(() => {
+    var during = Deque.of(List.filled(count, (7, Note.take_up(10))))
+    pause(100ms)
+    dormant.send_all(Bands, edit during)
+    expect Bands.status().held_mail == 500 + 2 * count
+    pause(1m)
+    expect Bands.status().held_mail == 0 and Bands.status().reminders == count
+  })
 }
