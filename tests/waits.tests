@@ -97,21 +97,33 @@ test "nobody sleeps before bedtime while the actors take under half of the cap" 
   }
 }
 
-// Work that grows with the product of the two sizes runs into the test's time limit.
-test "a long turn ends quickly, however much mail came during it"
+type Bulk = plain | setting | canceling
+
+fn bulk_mail(bulk: Bulk, count: Size) -> Deque<(Int, Note)> {
+  Deque.of(List.filled_by(count, name => match bulk {
+    :plain => (7, Note.take_up(10))
+    :setting => (7, Note.remind(name, 1h))
+    :canceling => (7, Note.cancel(name))
+  }))
+}
+
+// Work that grows with the square of `count` runs into the test's limit on steps.
+test "a long turn of any kind ends quickly, however much mail came during it"
     with Bands = runtime(Settings { ..roomy, max_held_mail: 1_000_000 }) {
-  count = 300_000
-  var before = Deque.of(List.filled_by(count, name => (7, Note.remind(name, 1h))))
+  count = 200_000
+  (first, second) = (each(Bulk.all), each(Bulk.all))
+  var before = bulk_mail(first, count)
 
   // These make the turn last for half a second.
   for number in 0..500 { before.push_back((7, :number(number))) }
   dormant.send_all(Bands, edit before)
   running(() => {
-    var during = Deque.of(List.filled(count, (7, Note.take_up(10))))
+    var during = bulk_mail(second, count)
     pause(100ms)
     dormant.send_all(Bands, edit during)
     expect Bands.status().held_mail == 500 + 2 * count
     pause(1m)
-    expect Bands.status().held_mail == 0 and Bands.status().reminders == count
+    are_set = second is :setting or (first is :setting and second is :plain)
+    expect Bands.status().held_mail == 0 and Bands.status().reminders == count * Int(are_set)
   })
 }
