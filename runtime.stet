@@ -197,7 +197,7 @@ internal fn Runtime.trade_deliveries(
   var batch = Batch<Delivery<Box<Awake<A>>, A.Message>, A.Message> {}
   for delivered in take done {
     Delivered { ticket, awake, bytes, bedtime, reminders } = take delivered
-    for name, due in reminders { @scheduler.change_reminder(ticket, name, due) }
+    @scheduler.change_reminders(ticket, reminders)
     @check_size(ticket.device, bytes, edit batch.problems)
     @scheduler.finish_delivery(ticket, awake, bytes, bedtime)
   }

@@ -115,7 +115,7 @@ pub type Scheduler<State: Owned, Message: Owned> {
   claim @budget.was_outgrown or @could_run(@last_given_room)
   claim @budget.was_outgrown or every entry in @entries { entry.bytes <= @limits.actor_bytes }
   // What the methods leave alone.
-  claim every method except [remind, change_reminder, fire_reminders] {
+  claim every method except [remind, change_reminders, fire_reminders] {
     identical(@reminders, old @reminders)
   }
   claim every method except [close] { @is_closing == old @is_closing }
@@ -162,26 +162,43 @@ pub fn Scheduler.remind(edit self, reminder: Reminder) {
   @reminders.set(reminder)
 }
 
-// Moves or cancels a reminder for the actor whose turn is ending. If the old one came due during
-// that turn, the actor mustn't get it.
-pub fn Scheduler.change_reminder(edit self, ticket: Ticket, name: Int, due: Moment?) {
+// Moves or cancels reminders, by name, for the actor whose turn is ending. If an old one came due
+// during that turn, the actor mustn't get it.
+pub fn Scheduler.change_reminders(edit self, ticket: Ticket, changes: Map<Int, Moment?>) {
   require @is_for_its_device(ticket)
   claim identical(
     @mail(ticket.device),
     (old self).mail(ticket.device)
-      .filter(letter => not (letter is :reminder(other) and other == name)),
+      .filter(letter => not (letter is :reminder(name) and changes.has(name))),
   )
-  claim @only_moved(old self, (ticket.device, name), due)
+  claim every key: (Int, Int) {
+    if key.0 == ticket.device and changes.get(key.1) is some(due) {
+      @reminders.due(key) == due
+    } else {
+      @reminders.due(key) == (old self).reminders.due(key)
+    }
+  }
+
   claim @phase(ticket.device) is :running, @only_changed(old self, ticket.device)
 
   edit slot = @entries[ticket.id].slot
   letters_before = slot.mail.size
-  slot.withdraw(letter => letter is :reminder(other) and other == name)
+  slot.withdraw(letter => letter is :reminder(name) and changes.has(name))
   @held_mail -= letters_before - slot.mail.size
-  if due is some(time) {
-    @reminders.set(Reminder { device: ticket.device, name, due: time })
-  } else {
-    @reminders.cancel(ticket.device, name)
+  for name, due in changes {
+    invariant every key: (Int, Int) {
+      if key.0 == ticket.device and not _rest.has(key.1) and changes.get(key.1) is some(changed) {
+        @reminders.due(key) == changed
+      } else {
+        @reminders.due(key) == (old self).reminders.due(key)
+      }
+    }
+
+    if due is some(time) {
+      @reminders.set(Reminder { device: ticket.device, name, due: time })
+    } else {
+      @reminders.cancel(ticket.device, name)
+    }
   }
 }
 

@@ -236,7 +236,7 @@ test "a reminder that comes due during the turn that moves or cancels it isn't d
   Delivery { ticket, state, .. } = take bands.next_delivery() else panic("no delivery")
   bands.fire_reminders(at(2))
   due: Moment? = each(none, some(at(50)))
-  bands.change_reminder(ticket, 4, due)
+  bands.change_reminders(ticket, Map.of_pairs([(4, due)]))
   bands.finish_delivery(ticket, state, 10, at(99))
   expect deliver(edit bands, at(99)) == [0, -5] and bands.reminders.next_due() == due
 }

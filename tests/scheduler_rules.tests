@@ -228,7 +228,7 @@ fn World.put_back_any(edit self) {
 
 fn World.finish_turn(edit self, take delivery: Delivery<Band, Int>) {
   Delivery { ticket, state, mail } = take delivery
-  while @rng.below(4) == 0 { @change_reminder(ticket) }
+  @change_reminders(ticket)
 
   var band = Band { inbox: state.inbox, bytes: 1 + @rng.below(@growth) }
   for letter in mail {
@@ -240,13 +240,22 @@ fn World.finish_turn(edit self, take delivery: Delivery<Band, Int>) {
   @scheduler.finish_delivery(ticket, band, band.bytes, @now + @rng.below(20) * 1s)
 }
 
-fn World.change_reminder(edit self, ticket: Ticket) {
-  name = @rng.below(name_count)
-  due = if @rng.below(4) == 0 { none } else { some(@some_time()) }
-  @scheduler.change_reminder(ticket, name, due)
-  edit device = @devices[ticket.device]
-  device.fired.retain(other => other != name)
-  if due is some(time) { device.reminders[name] = time } else { device.reminders.swap_remove(name) }
+fn World.change_reminders(edit self, ticket: Ticket) {
+  var changes = Map<Int, Moment?>()
+  while @rng.below(4) == 0 {
+    name = @rng.below(name_count)
+    due = if @rng.below(4) == 0 { none } else { some(@some_time()) }
+    changes[name] = due
+    edit device = @devices[ticket.device]
+    device.fired.retain(other => other != name)
+    if due is some(time) {
+      device.reminders[name] = time
+    } else {
+      device.reminders.swap_remove(name)
+    }
+  }
+
+  @scheduler.change_reminders(ticket, changes)
 }
 
 // In a calm world, no job fails and no time passes.
