@@ -339,6 +339,7 @@ pub fn Scheduler.finish_delivery(
 
   require @is_for_its_device(ticket), @entries[ticket.id].slot.phase is :running
   claim (old self).phase(device) is :running and identical(@state(device), some(old state))
+  claim if @mail(device).is_empty() { @bedtime(device) == bedtime }
   claim @took_size(old self, device, bytes)
   claim identical(@mail(device), (old self).mail(device)), @only_changed(old self, device)
 
@@ -360,6 +361,11 @@ pub fn Scheduler.next_errand_time(self, now: Moment) -> Moment? {
     @has_delivery() or result == now
   } by {
     mail_can_move(self)
+  }
+
+  // A loader is never told to wait past a bedtime.
+  claim every device: Int {
+    if @bedtime(device) is some(bedtime) { result is some(time) and time <= max(bedtime, now) }
   }
 
   if @can_load() { return now }
@@ -390,6 +396,14 @@ pub fn Scheduler.next_errand(edit self, now: Moment) -> Errand<State>? {
       and @only_changed(old self, ticket.device)
   }
 
+  // Nor is one chosen before its bedtime, unless closing has begun or memory is nearly full.
+  claim if result is some(:save(ticket, _))
+      and (old self).bedtime(ticket.device) is some(bedtime)
+      and bedtime > now {
+    @is_closing
+      or @limits.awake_bytes - @budget.used < max(@limits.awake_bytes / 8, @limits.actor_bytes)
+  }
+
   claim if result is none {
     every device: Int { @left_alone(old self, device) }
   }
@@ -398,6 +412,10 @@ pub fn Scheduler.next_errand(edit self, now: Moment) -> Errand<State>? {
   claim if result is none and @next_errand_time(now) is some(time) { time > now }
 
   while @retries.pop_due(now) is some(id) {
+    invariant every other: u32 {
+      (old @bedtimes).due(other) is none or @bedtimes.due(other) == (old @bedtimes).due(other)
+    }
+
     if @entries[id].slot.phase is :waiting {
       @to_wake.push_back(id)
     } else {

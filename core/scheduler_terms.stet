@@ -33,6 +33,9 @@ pub spec fn Scheduler.bytes(self, device: Int) -> Int {
   if @ids.get(device) is some(id) and id < @entries.size { @entries[id].bytes } else { 0 }
 }
 
+// When an idle actor is to sleep, unless it's waiting to try a failed save again.
+pub spec fn Scheduler.bedtime(self, device: Int) -> Moment? { @bedtimes.due(try @ids.get(device)) }
+
 pub spec fn Scheduler.left_alone(self, before: Scheduler<State, Message>, device: Int) -> Bool {
   @phase(device) == before.phase(device)
     and @bytes(device) == before.bytes(device)
