@@ -97,6 +97,15 @@ pub fn Runtime.status(self) -> Status {
 // a handler or a `report` to use, since the room that they'd wait for may depend on them.
 pub fn Runtime.try_send(edit self, device: Int, take message: A.Message) fails Refusal
     uses tasks, Clock {
+  claim if fails {
+    @scheduler.is_closing or @scheduler.held_mail == @settings.max_held_mail
+  }
+
+  claim identical(
+    @scheduler.messages(device),
+    (old @scheduler).messages(device) + if succeeds { [old message] } else { [] },
+  )
+
   if @offer(device, message) is not none { fail :full }
 }
 
