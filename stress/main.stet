@@ -3,8 +3,8 @@
 //     stress DEVICES
 //
 // Memory and mail are short, actors change size with each message, reminders fire all the time, and
-// loads, packs and saves fail. The actors and the storage keep a census of their own, so that the
-// check of the cap doesn't rely on the runtime's numbers.
+// loads, packs and saves fail. Now and then a job is slow. The actors and the storage keep a census
+// of their own, so that the check of the cap doesn't rely on the runtime's numbers.
 
 import cores
 import dormant { Actor, PackError, Problem, Reminder, Settings, Storage, Turn }
@@ -64,6 +64,11 @@ fn counted(take band: Band) -> Band {
 
 fn is_unlucky() -> Bool { Random.below(20) == 0 }
 
+// This is long enough for a thread to put back the rest of its batch.
+fn maybe_stall() {
+  if Random.below(500) == 0 { _ = tasks.sleep(1ms) }
+}
+
 Band is Actor {
   fn create(device: Int) -> Band {
     counted(Band { device, owed: Map.of_pairs([(from_outside, Moment.epoch())]) })
@@ -72,6 +77,7 @@ Band is Actor {
   fn handle(edit self, take packet: Int, edit turn: Turn) {
     if turn.device != @device { panic("a packet reached the wrong band") }
     if packet != @packets { panic("a packet was lost, repeated or out of order") }
+    maybe_stall()
     @packets += 1
     Census.ran(@device, @memory())
 
@@ -113,10 +119,12 @@ type Flaky {}
 
 Flaky is Storage {
   fn load(self, device: Int) -> Storage.load {
+    maybe_stall()
     if is_unlucky() { :unavailable("a planned failure") } else { Storage.load(device) }
   }
 
   fn save(self, device: Int, version: Int, bytes: [u8]) -> Storage.save {
+    maybe_stall()
     if is_unlucky() { return :unavailable("a planned failure") }
     answer = Storage.save(device, version, bytes)
     if answer is :outdated { panic("a version was used twice") }
