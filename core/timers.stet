@@ -105,6 +105,7 @@ fn Tree.settle(edit self, start: Int, timer: Timer) {
 
   var hole = start
   while hole > 0 {
+    // The prover finds this by itself, but it's why both loops work.
     invariant @is_indexed_around(hole, timer.id), @is_ordered_around(hole)
 
     parent = (hole - 1) / fan_out
