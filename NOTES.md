@@ -6,7 +6,18 @@
 - **Is the cap in actors or in bytes?** Bytes. The runtime can't measure a caller's state, so each
   actor reports its size, and the caller says how large one can get.
 - **What if every awake actor always has mail, and memory is full?** The cap and the rule about
-  unread mail both win, so sleepers wait until an actor goes quiet.
+  unread mail both win, so sleepers wait until a loader finds an actor with no mail. The alternative
+  is to hold back a busy actor's new mail, so that it can be put to sleep.
+- **May an actor finish falling asleep if mail came while it was being packed?** Yes, when others are
+  waiting for memory. It had none when it was chosen, and it gets that mail after its next wake.
+  Otherwise devices that send more often than a save takes would keep sleepers out for good.
+- **Should one device be able to hold up the rest?** It can today. The limit on mail is shared, so
+  a device whose load keeps failing can fill it, and then every sender waits. Actors that can't be
+  packed can fill the cap. The alternatives are a limit for each device, or giving up on one.
+- **What should a `close` that fails hand back?** Only the counts, today. So one actor that can never
+  be saved keeps the caller from getting any device's reminders, and they're lost at exit.
+- **Should a handler's mail be taken during a close?** It's refused, so that a close has an end. An
+  actor that forwards what it's sent can't forward its last letters.
 
 ## Rules that must always hold
 1. A device never has two awake actors, and its actor handles one message at a time.
@@ -16,15 +27,14 @@
 4. If saving fails, the actor's state stays in memory unchanged, and an actor always wakes with the
    state that it fell asleep with.
 5. Awake actors never take more memory than the cap, and the cap never leaves mail stuck while
-   saving works.
+   saving works and awake actors sometimes run out of mail.
 6. A reminder reaches its device once, and never early, whether the actor is awake or asleep.
 
 ## Other rules
 - Rule 2 has one exception. The mail for an actor whose bytes can't be unpacked is returned to the
   caller, since holding it would in time fill the runtime. The bytes stay, and the next letter tries
   them again.
-- Loads and saves that fail are tried again without end. While they do, held mail can reach its
-  limit and make every sender wait, and actors that can't be saved can fill the cap.
+- Loads and saves that fail are tried again without end.
 - No save has the largest Int as its version. An actor that would need it stays awake as after any
   failed save, and stored bytes that have it count as unreadable.
 - An actor that gets mail while it's being saved stays awake, unless the save works and others are

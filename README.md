@@ -116,14 +116,14 @@ the actor types in this repository.
 | | Proved | Where the proof stops, and tests take over |
 |-|-|-|
 | One actor | A device has at most one entry, which serves no other, even when it's reused. A load starts only if the device has no actor and no job. A turn or a save takes the actor out, so there's none for a second thread. Starting or ending a job changes no other device's actor or mail. | That a thread hands back the actor that it took. |
-| Mail | A message that the runtime accepts, alone or in a batch, joins the end of its own device's mail, once. Mail is kept through loads and saves, and a turn gets all of it, in order. | The waiting in `send` and `send_all`, the loop that gives a turn's letters to your handler, and putting an unreadable actor's mail in its `Problem`. |
-| Sleep | Only an idle actor has a bedtime, and one that's chosen for sleep has no unread mail. | That it sleeps at its bedtime, and which one goes first when memory is short. |
+| Mail | A message that the runtime accepts, alone or in a batch, joins the end of its own device's mail, once. Mail is kept through loads and saves, and a turn gets all of it, in order. A turn that's put back unbegun returns its mail to the front. | The waiting in `send` and `send_all`, the loops that give a turn's letters to your handler or put it back, and putting an unreadable actor's mail in its `Problem`. |
+| Sleep | Only an idle actor has a bedtime, and one that's chosen for sleep has no unread mail. It's only chosen before its bedtime during a close, or when the room left is under an eighth of the cap or under one largest actor. | That a loader is woken at its bedtime, which one goes first when memory is short, and that reservations don't make memory look short. |
 | Failed saves | A save only counts if the storage answered `:saved`. The actor comes back from any other unchanged, and recording that outcome puts it back in its slot. | The loader's loop, which carries the outcome from one to the other. |
 | Waking as it slept | The record that's saved reads back as the same packed bytes and rhythm. Each try at saving an awake actor has a higher version than the last. A device only counts as never saved if the storage says `:missing`. | The few lines in jobs.stet that call your `create`, `pack` and `unpack`, and carry the version over. Your own routines and storage are trusted. |
 | Memory storage | It takes a save exactly when its version is newer and its record is under 4 GiB. A load returns the latest one, however other devices' records have moved. | That a device always gets the same stripe. |
 | The counts | The memory count is the total of the sizes recorded for awake actors, with the room reserved for loads and turns. Neither it nor its peak passes the cap, as long as no actor has ever outgrown `max_actor_bytes`. `held_mail` is the letters in mailboxes and turns, and never passes its limit. | That the size recorded is your `memory()` plus 256, that an actor that's too large is reported, and the rest of `Status`. |
-| No stuck mail | If there's mail, and no job or retry is on its way, the scheduler has work for a worker or a loader at once. This too supposes that no actor has outgrown its limit. | That threads are woken for that work, and that every device's mail is reached in the end. |
-| Reminders | A reminder stays set until it's moved, canceled or due. It then becomes exactly one letter for its own device, never before the time that the runtime read, and is only passed over if the mail is full or closed. Those left at a close are all returned. | The clock, waking a thread on time, and passing a turn's changes to the scheduler. |
+| No stuck mail | If there's mail, and no job or retry is on its way, the scheduler has work for a worker or a loader at once. This too supposes that no actor has outgrown its limit. A save that works frees its actor's memory if the next in line has no room. | That threads are woken for that work, and that every device's mail is reached in the end. It isn't, while memory is full of actors that always have mail. |
+| Reminders | A reminder stays set until it's moved, canceled or due. It then becomes exactly one letter for its own device, never before the time that the runtime read, and is only passed over if the mail is full or closed. Setting it again from outside doesn't lose one that's due, unless the mail is full. A close that succeeds returns all that are left. | The clock, waking a thread on time, and passing a turn's changes to the scheduler. |
 | The stay | A bedtime is between the shortest and the longest stay away. A new device, or one whose gaps are all over the longest stay, gets the shortest. One whose gaps are all the same, and between the two, has its bedtime at its next sync or up to a quarter of a gap later. For any others, the stay is the cheapest choice. All of that goes by the gaps as they're kept, and one from 2 ms to 46 days is rounded up by at most an eighth. | That a worker gives the rhythm each message's time, and gives the scheduler its bedtime. |
 
 That a job is ended by a ticket for its own device, in the right phase, is checked on every call.
@@ -132,7 +132,9 @@ Threads, locks and waiting are only tested, so no rule in NOTES.md is proved fro
 - tests/scheduler_rules.tests compares the scheduler with a model, while jobs overlap, fail and are
   abandoned in random orders, reminders are set from inside and outside, and it closes at any point.
 - tests/runtime.tests runs examples on simulated threads and time.
+- tests/waits.tests draws crowded and slow situations, and checks how long mail waits and that no
+  stay is cut short.
 - tests/faults.tests simulates threads that race, and storage calls that are lost or land late.
 - test/fleet.sh runs two million bands on real threads, and checks each one.
-- test/stress.sh runs 50,000 on real threads while reminders fire, sizes change, and loads, packs and
-  saves fail. Like the simulation, it checks the cap by its own count of the actors.
+- test/stress.sh runs 50,000 on real threads while reminders fire, sizes change, jobs stall, and
+  loads, packs and saves fail. Like the simulation, it checks the cap by its own count of the actors.
