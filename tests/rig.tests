@@ -60,6 +60,7 @@ pub locked port Seen = Witness {
   add,
   problems,
   report,
+  delay_reports,
   disk,
   set_disk,
   finished_senders,
@@ -74,6 +75,7 @@ pub data Disk { can_load: Bool = true, can_save: Bool = true, delay: Duration = 
 pub data Witness {
   handled: Map<Int, List<Int>> = Map(),
   reported: List<Text> = [],
+  report_delays: List<Duration> = [],
   state: Disk = Disk {},
   senders: Int = 0,
   // An actor that has changed since it was saved has to be in memory, whatever the runtime counts.
@@ -89,7 +91,15 @@ fn Witness.add(edit self, device: Int, number: Int) {
 
 fn Witness.problems(self) -> List<Text> { @reported }
 
-fn Witness.report(edit self, problem: Str) { @reported.push(problem) }
+// Returns how long this report should take, if it's a slow one.
+fn Witness.report(edit self, problem: Str) -> Duration? {
+  @reported.push(problem)
+  @report_delays.pop()
+}
+
+fn Witness.delay_reports(edit self, count: Size, delay: Duration) {
+  @report_delays = List.filled(count, delay)
+}
 
 fn Witness.disk(self) -> Disk { @state }
 
@@ -133,7 +143,9 @@ pub Unreliable is Storage {
   }
 }
 
-fn report(take problem: Problem<Note>) { Seen.report("{problem}") }
+fn report(take problem: Problem<Note>) {
+  if Seen.report("{problem}") is some(delay) { pause(delay) }
+}
 
 // Runs `body` beside two workers and two loaders. It has to close the runtime, or fail.
 pub fn beside_threads<E: Copy>(body: concurrent fn() fails E) fails E {

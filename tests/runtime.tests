@@ -363,3 +363,18 @@ test "setting the next reminder from outside doesn't lose one that has come due"
   running(() => pause(1m))
   expect stored(7) == [-1, -1]
 }
+
+test "awake actors get their mail while failed saves are slowly reported"
+    with Bands = runtime(roomy) {
+  Seen.set_disk(Disk { can_save: false })
+  Seen.delay_reports(600, 100ms)
+  running(() => {
+    for device in 0..600 { dormant.send(Bands, device, :cancel(0)) }
+    pause(1100ms)
+    expect not Seen.problems().is_empty()
+    Seen.set_disk(Disk {})
+    for device in 0..600 { dormant.send(Bands, device, :cancel(0)) }
+    pause(10ms)
+    expect Bands.status().held_mail == 0
+  })
+}
