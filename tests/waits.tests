@@ -73,6 +73,36 @@ test "however many quick jobs came first, slow ones are shared out and count as 
   })
 }
 
+type Trouble = failed_load | failed_save | unreadable | too_large
+
+// The crowd is sleepers if the trouble comes from a load, and otherwise the actors that are awake.
+test "while a thread is stuck in a report of any kind, the others deliver all of the mail" (
+  trouble: Trouble,
+  quick: Quick,
+) with Bands = runtime(roomy) {
+  first = if trouble is :failed_load | :unreadable { 1000 } else { 0 }
+  crowd = List.filled_by(quick + 1, index => first + index)
+  Seen.delay_reports(1, 1h)
+  running(() => {
+    for device in 0..=quick { dormant.send(Bands, device, :cancel(0)) }
+    pause(100ms)
+    match trouble {
+      :failed_load => Seen.set_disk(Disk { can_load: false })
+      :failed_save => Seen.set_disk(Disk { can_save: false })
+      :unreadable => expect Storage.save(first, 1, "junk") is :saved
+      :too_large => dormant.send(Bands, first, :take_up(5000))
+    }
+
+    for _ in 0..2 {
+      for device in crowd { dormant.send(Bands, device, :cancel(0)) }
+      pause(5s)
+      Seen.set_disk(Disk {})
+    }
+
+    expect not Seen.problems().is_empty() and Bands.status().held_mail == 0
+  })
+}
+
 type Largest = Int where 1000 <= it <= 1 << 20
 type Room = Int where 20 <= it <= 400
 type Devices = Int where 1 <= it <= 300
