@@ -41,6 +41,7 @@
   waiting for memory. Then it sleeps, and is woken for that mail after them.
 - A thread takes up to 256 jobs at once while they're quick. If one of them is slow, the others wait
   for that one, and those that haven't begun then go back to the front of the line.
+- A thread holds no jobs while it calls `report`, so a slow one only takes up that thread.
 - When memory is short, the idle actor with the earliest bedtime sleeps first, even before its
   shortest stay is over. That can begin when the actors take three quarters of the cap, less
   `max_actor_bytes` for each thread. Awake actors with mail get room before sleepers do.

@@ -214,9 +214,7 @@ internal fn Runtime.trade_deliveries(
   while take not_begun.pop_back() is some(job) { @scheduler.put_back_delivery(job) }
 
   now = @catch_up()
-  while @can_add_job(batch.jobs.size, limit) {
-    batch.jobs.push_back(@scheduler.next_delivery() else break)
-  }
+  while @can_add_job(batch, limit) { batch.jobs.push_back(@scheduler.next_delivery() else break) }
 
   batch.is_last = @is_closed()
   @ring(now)
@@ -233,17 +231,22 @@ internal fn Runtime.trade_errands(
   now = @clock.now()
   for outcome in take done { @record(outcome, now, edit batch.problems) }
   while take not_begun.pop_back() is some(job) { @scheduler.put_back_errand(job, now) }
-  while @can_add_job(batch.jobs.size, limit) {
-    batch.jobs.push_back(@scheduler.next_errand(now) else break)
-  }
+  while @can_add_job(batch, limit) { batch.jobs.push_back(@scheduler.next_errand(now) else break) }
 
   batch.is_last = @is_closed()
   @ring(now)
   batch
 }
 
-fn Runtime.can_add_job(self, jobs: Size, limit: Size) -> Bool {
-  jobs < limit and (jobs == 0 or @scheduler.budget.can_reserve_ahead())
+// A thread that has problems to report gets no jobs, since they'd wait for the caller's `report`.
+fn Runtime.can_add_job<A: Actor, Job: Owned>(
+  self,
+  batch: Batch<Job, A.Message>,
+  limit: Size,
+) -> Bool {
+  batch.problems.is_empty()
+    and batch.jobs.size < limit
+    and (batch.jobs.is_empty() or @scheduler.budget.can_reserve_ahead())
 }
 
 fn Runtime.record(
