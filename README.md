@@ -117,7 +117,7 @@ the actor types in this repository.
 |-|-|-|
 | One actor | A device has at most one entry, which serves no other, even when it's reused. A load starts only if the device has no actor and no job. A turn or a save takes the actor out, so there's none for a second thread. Starting or ending a job changes no other device's actor or mail. | That a thread hands back the actor that it took. |
 | Mail | A message that the runtime accepts, alone or in a batch, joins the end of its own device's mail, once. Mail is kept through loads and saves, and a turn gets all of it, in order. A turn that's put back unbegun returns its mail to the front. | The waiting in `send` and `send_all`, the loops that give a turn's letters to your handler or put it back, and putting an unreadable actor's mail in its `Problem`. |
-| Sleep | Only an idle actor has a bedtime, and one that's chosen for sleep has no unread mail. It's only chosen before its bedtime during a close, or when the room left is under an eighth of the cap or under one largest actor. | That a loader is woken at its bedtime, which one goes first when memory is short, and that reservations don't make memory look short. |
+| Sleep | Only an idle actor has a bedtime, which doesn't move while it's idle. One that's chosen for sleep has no unread mail. It's only chosen before its bedtime during a close, or when the room left is under an eighth of the cap or under one largest actor. | That a loader is woken at its bedtime, which one goes first when memory is short, and that reservations don't make memory look short. |
 | Failed saves | A save only counts if the storage answered `:saved`. The actor comes back from any other unchanged, and recording that outcome puts it back in its slot. | The loader's loop, which carries the outcome from one to the other. |
 | Waking as it slept | The record that's saved reads back as the same packed bytes and rhythm. Each try at saving an awake actor has a higher version than the last. A device only counts as never saved if the storage says `:missing`. | The few lines in jobs.stet that call your `create`, `pack` and `unpack`, and carry the version over. Your own routines and storage are trusted. |
 | Memory storage | It takes a save exactly when its version is newer and its record is under 4 GiB. A load returns the latest one, however other devices' records have moved. | That a device always gets the same stripe. |

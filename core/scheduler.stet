@@ -118,6 +118,7 @@ pub type Scheduler<State: Owned, Message: Owned> {
   claim every method except [remind, change_reminders, fire_reminders] {
     identical(@reminders, old @reminders)
   }
+  claim every pub method { @kept_bedtimes(old self) }
   claim every method except [close] { @is_closing == old @is_closing }
   claim every method { @limits == old @limits }
   claim every method except [finish_load, finish_delivery] {
@@ -216,6 +217,7 @@ pub fn Scheduler.fire_reminders(edit self, now: Moment) {
   while @can_fire() and @reminders.pop_due(now) is some(reminder) {
     invariant every key: (Int, Int) { @kept_or_fired(old self, key, now) }
     invariant every device: Int { @only_got_reminders(old self, device) }
+    invariant @kept_bedtimes(old self)
 
     @enqueue(reminder.device, :reminder(reminder.name))
   }

@@ -36,6 +36,15 @@ pub spec fn Scheduler.bytes(self, device: Int) -> Int {
 // When an idle actor is to sleep, unless it's waiting to try a failed save again.
 pub spec fn Scheduler.bedtime(self, device: Int) -> Moment? { @bedtimes.due(try @ids.get(device)) }
 
+// Whether each actor that had a bedtime, and is still idle, has the same one.
+spec fn Scheduler.kept_bedtimes(self, before: Scheduler<State, Message>) -> Bool {
+  every id: u32 {
+    if before.bedtimes.due(id) is some(bedtime) and @phase_at(id) is :idle {
+      @bedtimes.due(id) == bedtime
+    }
+  }
+}
+
 pub spec fn Scheduler.left_alone(self, before: Scheduler<State, Message>, device: Int) -> Bool {
   @phase(device) == before.phase(device)
     and @bytes(device) == before.bytes(device)
