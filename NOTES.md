@@ -16,6 +16,8 @@
   packed can fill the cap. The alternatives are a limit for each device, or giving up on one.
 - **What should a `close` that fails hand back?** Only the counts, today. So one actor that can never
   be saved keeps the caller from getting any device's reminders, and they're lost at exit.
+- **Should `close` cut short the wait before a retry?** It doesn't. So just after an outage, a close
+  whose timeout is under 64 times `retry_delay` can fail without trying the storage again.
 - **Should a handler's mail be taken during a close?** It's refused, so that a close has an end. An
   actor that forwards what it's sent can't forward its last letters.
 
