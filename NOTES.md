@@ -1,31 +1,20 @@
 # Notes
 
 ## Open questions about the spec
-- **Does anything have to survive a crash?** The spec doesn't say so. Only packed actors go to the
-  caller's storage. Mail, reminders and what an actor did since its last save are in memory.
-- **Is the cap in actors or in bytes?** Bytes. The runtime can't measure a caller's state, so each
-  actor reports its size, and the caller says how large one can get.
-- **What if every awake actor always has mail, and memory is full?** The cap and the rule about
-  unread mail both win, so sleepers wait until a loader finds an actor with no mail. The alternative
-  is to hold back a busy actor's new mail, so that it can be put to sleep.
-- **May an actor finish falling asleep if mail came while it was being packed?** Yes, when others are
-  waiting for memory. It had none when it was chosen, and it gets that mail after its next wake.
-  Otherwise devices that send more often than a save takes would keep sleepers out for good.
 - **Should one device be able to hold up the rest?** It can today. The limit on mail is shared, so
-  a device whose load keeps failing can fill it, and then every sender waits. Actors that can't be
-  packed can fill the cap. The alternatives are a limit for each device, or giving up on one.
+  a device whose load keeps failing can fill it, and then every sender waits. The alternatives are a
+  limit for each device, or giving up on one.
 - **What should a `close` that fails hand back?** Only the counts, today. So one actor that can never
   be saved keeps the caller from getting any device's reminders, and they're lost at exit.
 - **Should `close` cut short the wait before a retry?** It doesn't. So just after an outage, a close
   whose timeout is under 64 times `retry_delay` can fail without trying the storage again.
-- **Should a handler's mail be taken during a close?** It's refused, so that a close has an end. An
-  actor that forwards what it's sent can't forward its last letters.
 
 ## Rules that must always hold
 1. A device never has two awake actors, and its actor handles one message at a time.
 2. Mail that was accepted is delivered once, in the order that it was accepted, even if it arrives
    while the actor is being woken or packed.
-3. An actor with unread mail is never chosen for sleep.
+3. An actor with unread mail is never chosen for sleep. That's about the moment of choosing, so one
+   that gets mail while it's being saved may still fall asleep.
 4. If saving fails, the actor's state stays in memory unchanged, and an actor always wakes with the
    state that it fell asleep with.
 5. Awake actors never take more memory than the cap, and the cap never leaves mail stuck while
@@ -37,12 +26,17 @@
   caller, since holding it would in time fill the runtime. The bytes stay, and the next letter tries
   them again.
 - Loads and saves that fail are tried again without end.
+- The cap is in bytes, as each actor reports them. Actors that can't be saved stay in memory, even
+  if they fill it.
+- Sleepers wait while memory is full of actors that always have mail.
+- For now, only what has been saved survives a crash. Mail, reminders and what an actor did since
+  its last save don't.
 - No save has the largest Int as its version. An actor that would need it stays awake as after any
   failed save, and stored bytes that have it count as unreadable.
 - An actor that gets mail while it's being saved stays awake, unless the save works and others are
   waiting for memory. Then it sleeps, and is woken for that mail after them.
-- A thread takes up to 256 jobs at once while they're quick. If one of them is slow, the others wait
-  for that one, and those that haven't begun then go back to the front of the line.
+- A job may wait for one slow job in its batch, since a thread takes up to 256 at once while they're
+  quick. Those that haven't begun then go back to the front of the line.
 - A thread holds no jobs while it calls `report`, so a slow one only takes up that thread.
 - When memory is short, the idle actor with the earliest bedtime sleeps first, even before its
   shortest stay is over. That can begin when the actors take three quarters of the cap, less

@@ -96,8 +96,18 @@ sleepers in files or a database, provide its `Storage` port, which is `load` and
   actors to sleep early.
 - **Failures.** If `pack` or the storage fails, the actor stays awake and the save is tried again.
   If the storage can't load, the mail is held. If `unpack` fails, the mail goes to `report`.
-- **Only saved actors outlive the process.** Mail, reminders and an awake actor's changes are in
+
+## Limits that you may meet
+- **Only what has been saved survives a crash.** Mail, reminders and an awake actor's changes are in
   memory, so call `close` before you exit. A panic in a handler ends the process.
+- **Sleepers wait for memory** while it's full of actors that always have mail, or that can't be
+  saved. Those stay awake even if they fill the cap.
+- **An actor that gets mail while it's being saved may still sleep,** if others are waiting for
+  memory. It's woken for that mail after them.
+- **A handler's sends are refused during a close,** like anyone's. So an actor that forwards what
+  it's sent can't forward its last letters.
+- **A job may wait for one slow job** that its thread took in the same batch.
+- **A due reminder waits while the mail is full,** and setting one with the same name replaces it.
 
 ## Speed
 `stet build bench/main.stet -o tmp/bench && tmp/bench 10000000` syncs ten million bands twice, 4,000
