@@ -25,6 +25,10 @@ pub data Settings {
   longest_stay: Duration = 1m,
   // How many letters may be waiting or in a turn, in all. Beyond that, `send` waits.
   max_held_mail: Size = 65_536,
+  // A device is stalled from when its load fails until one works or its mail is handed back. If a
+  // load fails and all stalled devices then have more letters than this, that device's go to
+  // `report` as `:handed_back`. Set it well under `max_held_mail`. With none, they're always held.
+  max_stalled_mail: Size? = none,
   // The wait after a failed load or save. It doubles with each one in a row, up to 64 times this.
   retry_delay: Duration = 50ms,
 }

@@ -55,6 +55,12 @@ fn Band.keep(edit self, device: Int, number: Int) {
 
 pub locked port Bands = dormant.Runtime<Band>
 
+// Makes a runtime whose threads are resumed exactly on time.
+pub fn runtime(settings: Settings) -> dormant.Runtime<Band> {
+  sim.set_max_delay(0ms)
+  dormant.Runtime.new(settings)
+}
+
 pub locked port Seen = Witness {
   numbers,
   add,
@@ -70,7 +76,13 @@ pub locked port Seen = Witness {
   most_awake,
 }
 
-pub data Disk { can_load: Bool = true, can_save: Bool = true, delay: Duration = 0s }
+pub data Disk {
+  can_load: Bool = true,
+  can_save: Bool = true,
+  delay: Duration = 0s,
+  // These devices can't be loaded even when the rest can.
+  broken: List<Int> = [],
+}
 
 pub data Witness {
   handled: Map<Int, List<Int>> = Map(),
@@ -124,7 +136,8 @@ pub data Unreliable {}
 pub Unreliable is Storage {
   fn load(self, device: Int) -> Storage.load {
     _ = tasks.sleep(Seen.disk().delay)
-    if Seen.disk().can_load and not sim.should_fail("load") {
+    disk = Seen.disk()
+    if disk.can_load and not disk.broken.has(device) and not sim.should_fail("load") {
       Storage.load(device)
     } else {
       :unavailable("down")

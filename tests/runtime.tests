@@ -1,17 +1,12 @@
 import clock { FakeClock }
 import dormant { Reminder, Settings, Storage }
-import sim
 import tasks
 import ./rig {
-  Band, Bands, Disk, Note, Seen, Witness, beside_threads, pause, room_for, roomy, running, stored,
+  Bands, Disk, Note, Seen, Witness, beside_threads, pause, room_for, roomy, running, runtime,
+  stored,
 }
 
 with Seen = Witness {}, Storage = dormant.memory_storage()
-
-fn runtime(settings: Settings) -> dormant.Runtime<Band> {
-  sim.set_max_delay(0ms)
-  dormant.Runtime.new(settings)
-}
 
 test "an actor wakes for mail, sleeps when it's quiet, and wakes as it was"
     with Bands = runtime(roomy) {

@@ -2,15 +2,9 @@
 // claims only say that some job can start, and not that a given device's turn ever comes.
 
 import dormant { Settings, Storage }
-import sim
-import ./rig { Band, Bands, Disk, Note, Seen, Witness, pause, room_for, roomy, running, stored }
+import ./rig { Bands, Disk, Note, Seen, Witness, pause, room_for, roomy, running, runtime, stored }
 
 with Seen = Witness {}, Storage = dormant.memory_storage()
-
-fn runtime(settings: Settings) -> dormant.Runtime<Band> {
-  sim.set_max_delay(0ms)
-  dormant.Runtime.new(settings)
-}
 
 type Few = Int where 1 <= it <= 3
 type GapMs = Int where 10 <= it <= 60
