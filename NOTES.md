@@ -1,9 +1,6 @@
 # Notes
 
 ## Open questions about the spec
-- **Should one device be able to hold up the rest?** It can today. The limit on mail is shared, so
-  a device whose load keeps failing can fill it, and then every sender waits. The alternatives are a
-  limit for each device, or giving up on one.
 - **What should a `close` that fails hand back?** Only the counts, today. So one actor that can never
   be saved keeps the caller from getting any device's reminders, and they're lost at exit.
 - **Should `close` cut short the wait before a retry?** It doesn't. So just after an outage, a close
@@ -11,21 +8,25 @@
 
 ## Rules that must always hold
 1. A device never has two awake actors, and its actor handles one message at a time.
-2. Mail that was accepted is delivered once, in the order that it was accepted, even if it arrives
-   while the actor is being woken or packed.
+2. Every accepted message is handled once, handed back once, or still held, and never two of these.
+   Those that are handled keep the order that they were accepted in, even if they arrive while the
+   actor is being woken or packed.
 3. An actor with unread mail is never chosen for sleep. That's about the moment of choosing, so one
    that gets mail while it's being saved may still fall asleep.
 4. If saving fails, the actor's state stays in memory unchanged, and an actor always wakes with the
    state that it fell asleep with.
 5. Awake actors never take more memory than the cap, and the cap never leaves mail stuck while
    saving works and awake actors sometimes run out of mail.
-6. A reminder reaches its device once, and never early, whether the actor is awake or asleep.
+6. A reminder reaches its device once, and never early, whether the actor is awake or asleep. Once
+   it has fired it's mail, so it may be handed back instead.
+7. Mail for readable bytes is only handed back when its device's load has just failed, and the
+   stalled mail is over the limit that the caller set.
 
 ## Other rules
-- Rule 2 has one exception. The mail for an actor whose bytes can't be unpacked is returned to the
-  caller, since holding it would in time fill the runtime. The bytes stay, and the next letter tries
-  them again.
-- Loads and saves that fail are tried again without end.
+- The mail for an actor whose bytes can't be unpacked is handed back whatever the limit, since
+  holding it would in time fill the runtime. The bytes stay, and the next letter tries them again.
+- Saves that fail are tried again without end, and so are loads until their mail is handed back.
+- A load that times out, or whose loader is canceled, has failed, so it can hand mail back too.
 - The cap is in bytes, as each actor reports them. Actors that can't be saved stay in memory, even
   if they fill it.
 - Sleepers wait while memory is full of actors that always have mail.

@@ -96,10 +96,18 @@ sleepers in files or a database, provide its `Storage` port, which is `load` and
   actors to sleep early.
 - **Failures.** If `pack` or the storage fails, the actor stays awake and the save is tried again.
   If the storage can't load, the mail is held. If `unpack` fails, the mail goes to `report`.
+- **Stalled mail.** A device is stalled from when its load fails until one works or its mail is
+  handed back. Set `max_stalled_mail` to limit the letters, fired reminders included, that are held
+  for all stalled devices. When a load fails and they're over it, counting that device's, `report`
+  gets all of that device's letters in order, as `:handed_back`. Its stored bytes and its other
+  reminders stay, and its next letter tries a load at once. So wait before you send them again.
 
 ## Limits that you may meet
 - **Only what has been saved survives a crash.** Mail, reminders and an awake actor's changes are in
   memory, so call `close` before you exit. A panic in a handler ends the process.
+- **A device that can't be loaded can stop every sender,** by filling `max_held_mail`, unless you set
+  `max_stalled_mail` under that. Even then it's only checked when a load fails. So a flood can hold
+  senders up until that device's next try has failed, which is due within 64 times `retry_delay`.
 - **Sleepers wait for memory** while it's full of actors that always have mail, or that can't be
   saved. Those stay awake even if they fill the cap.
 - **An actor that gets mail while it's being saved may still sleep,** if others are waiting for

@@ -8,7 +8,7 @@ part jobs, memory_storage, records, runtime, threads
 import tasks
 import ./core/reminders
 import ./core/rhythm { Rhythm, Stays }
-import ./core/scheduler { Delivery, Errand, Letter, Limits, Scheduler, Ticket }
+import ./core/scheduler { Delivery, Errand, Limits, Scheduler, Ticket }
 import ./core/shelves { Item, Shelf, header_size }
 
 // What the runtime adds to each awake actor's own memory, for its mailbox, timers and rhythm.
@@ -93,6 +93,9 @@ pub port Storage {
 
 pub type Reminder = reminders.Reminder
 
+// Either `:message(message, arrived)`, or `:reminder(name)` for a reminder that has fired.
+pub type Letter<Message: Owned> = scheduler.Letter<Message>
+
 // Why a message or a reminder wasn't accepted.
 pub type Refusal = full | closed | canceled
 
@@ -110,6 +113,9 @@ Refusal is Shown {
 pub type Problem<Message: Owned> =
   // Its mail is held, and the load will be tried again.
   | load_failed(Int, Text)
+  // Its load failed with the stalled mail over `max_stalled_mail`. This is all the mail that it
+  // had, in order, and it's worth sending again later. Its bytes and its other reminders stay.
+  | handed_back(Int, Text, List<Letter<Message>>)
   // Its actor is still awake and unchanged, and the save will be tried again.
   | save_failed(Int, Text)
   // Its bytes couldn't be unpacked, and are left as they are. This is the mail that was for it.
@@ -123,6 +129,10 @@ Problem<Message> is Shown {
   fn text(self) -> Text {
     match self {
       :load_failed(device, reason) => "couldn't load device {device} yet: {reason}"
+      :handed_back(device, reason, mail) => {
+        letters = mail.size.with_noun("letter", "letters")
+        "handed back {letters} for device {device}, which can't be loaded now: {reason}"
+      }
       :save_failed(device, reason) => "couldn't save device {device} yet: {reason}"
       :unreadable(device, reason, mail) => {
         letters = (mail.messages.size + mail.reminders.size).with_noun("letter", "letters")

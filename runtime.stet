@@ -18,6 +18,7 @@ pub port type Runtime<A: Actor> {
   claim @scheduler.limits.awake_bytes == @settings.max_awake_bytes
   claim @scheduler.limits.actor_bytes == @settings.max_actor_bytes + bookkeeping_bytes
   claim @scheduler.limits.mail == @settings.max_held_mail
+  claim @scheduler.limits.stalled_mail == @settings.max_stalled_mail
 
 // Tells the date without ever jumping, so that setting the system's clock can't fire a reminder
 // early or teach a false rhythm.
@@ -63,6 +64,7 @@ pub fn Runtime.new(settings: Settings) -> Runtime<A> uses tasks, Clock {
     awake_bytes: settings.max_awake_bytes,
     actor_bytes: settings.max_actor_bytes + bookkeeping_bytes,
     mail: settings.max_held_mail,
+    stalled_mail: settings.max_stalled_mail,
     retry_delay: settings.retry_delay,
   }
 
@@ -265,10 +267,28 @@ fn Runtime.record(
       and @scheduler.bytes(ticket.device) == bytes
   }
 
-  // No mail changes, but for an unreadable actor's.
+  // No mail changes, but for that of a device whose load has just failed.
   claim every device: Int {
     identical(@scheduler.mail(device), (old @scheduler).mail(device))
-      or (old outcome is :unreadable(ticket, _) and ticket.device == device)
+      or (old outcome is :unreadable(ticket, _) | :not_loaded(ticket, _)
+        and ticket.device == device)
+  }
+
+  // Over the caller's limit, all of that mail moves to one problem. Otherwise all of it is held.
+  claim if old outcome is :not_loaded(Ticket { device, .. }, reason) {
+    had = (old @scheduler).mail(device)
+    stalled = (old @scheduler).stalled_mail_with(device)
+    problems.size == old problems.size + 1
+      and if @settings.max_stalled_mail is some(limit) and stalled > limit {
+        problems[problems.size - 1] is :handed_back(owner, why, mail)
+          and owner == device
+          and why == reason
+          and identical(mail, had)
+          and @scheduler.mail(device).is_empty()
+      } else {
+        problems[problems.size - 1] is :load_failed(_, _)
+          and identical(@scheduler.mail(device), had)
+      }
   }
 
   match take outcome {
@@ -279,8 +299,11 @@ fn Runtime.record(
     }
     :not_loaded(ticket, reason) => {
       @counts.failed_loads += 1
-      problems.push(:load_failed(ticket.device, reason))
-      @scheduler.fail_load(ticket, now)
+      device = ticket.device
+      problems.push(match take @scheduler.fail_load(ticket, now) {
+        some(mail) => :handed_back(device, reason, mail)
+        none => :load_failed(device, reason)
+      })
     }
     :unreadable(ticket, reason) => {
       @counts.failed_loads += 1

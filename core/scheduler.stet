@@ -13,8 +13,13 @@ import ./timers { Timers }
 // The wait before a retry doubles with each failure in a row, up to this many times.
 const max_doublings = 6
 
-pub data Limits { awake_bytes: Size, actor_bytes: Size, mail: Size, retry_delay: Duration }
-  where actor_bytes <= awake_bytes
+pub data Limits {
+  awake_bytes: Size,
+  actor_bytes: Size,
+  mail: Size,
+  stalled_mail: Size? = none,
+  retry_delay: Duration,
+} where actor_bytes <= awake_bytes
 
 // The right to finish one job. It can't be copied, so no job is finished twice.
 pub unique type Ticket { id: u32, pub readonly device: Int }
@@ -44,6 +49,8 @@ type Entry<State: Owned, Message: Owned> {
   bytes: Size = 0,
   letters_in_turn: Size = 0,
   doublings: Int = 0,
+  // This lasts from a failed load until one works or the mail is returned.
+  is_stalled: Bool = false,
 }
 
 pub type Scheduler<State: Owned, Message: Owned> {
@@ -68,6 +75,8 @@ pub type Scheduler<State: Owned, Message: Owned> {
   pub readonly reminders: Reminders = Reminders.new(),
   // The letters that are in a mailbox or in a turn that hasn't ended.
   pub readonly held_mail: Size = 0,
+  // Those of them that are for stalled devices.
+  pub readonly stalled_mail: Size = 0,
   pub readonly is_closing: Bool = false,
   // Loads and saves take turns, so that a flood of one can't hold up the other.
   saves_next: Bool = false,
@@ -105,9 +114,12 @@ pub type Scheduler<State: Owned, Message: Owned> {
   claim @leaving == @entries.sum(entry => if entry.slot.phase is :saving { entry.bytes } else { 0 })
   claim @held_mail == @entries.sum(entry => entry.slot.mail.size + entry.letters_in_turn)
   claim @held_mail <= @limits.mail
+  claim @stalled_mail
+    == @entries.sum(entry => if entry.is_stalled { entry.slot.mail.size } else { 0 })
   claim every entry in @entries {
     (entry.slot.phase is :running or entry.letters_in_turn == 0)
       and (entry.slot.phase is not (:vacant | :waiting | :loading) or entry.bytes == 0)
+      and (entry.slot.phase is :waiting | :loading or not entry.is_stalled)
   }
   // So the actors fit under the cap, unless one has outgrown its limit.
   claim @budget.was_outgrown or @entries.sum(entry => entry.bytes) <= @limits.awake_bytes
@@ -119,6 +131,9 @@ pub type Scheduler<State: Owned, Message: Owned> {
     identical(@reminders, old @reminders)
   }
   claim every pub method { @kept_bedtimes(old self) }
+  claim every pub method except [finish_load, fail_load, abandon_load] {
+    every device: Int { @is_stalled(device) == (old self).is_stalled(device) }
+  }
   claim every method except [close] { @is_closing == old @is_closing }
   claim every method { @limits == old @limits }
   claim every method except [finish_load, finish_delivery] {
@@ -246,6 +261,7 @@ fn Scheduler.enqueue(edit self, device: Int, take letter: Letter<Message>) {
     unused
   }
 
+  if @entries[id].is_stalled { @stalled_mail += 1 }
   edit slot = @entries[id].slot
   phase = slot.phase
   slot.post(letter)
@@ -499,31 +515,45 @@ pub fn Scheduler.finish_load(edit self, take ticket: Ticket, take state: State, 
 
   require @is_for_its_device(ticket)
   claim (old self).phase(device) is :loading and identical(@state(device), some(old state))
-  claim @took_size(old self, device, bytes)
+  claim @took_size(old self, device, bytes), not @is_stalled(device)
   claim identical(@mail(device), (old self).mail(device)), @only_changed(old self, device)
 
   edit entry = @entries[ticket.id]
   entry.settle(edit @budget, bytes)
   entry.slot.finish_load(state)
-  entry.doublings = 0
+  entry.forget_failed_loads(edit @stalled_mail)
   @ready.push_back(ticket.id)
 }
 
-// Holds the device's mail, and tries the load again later.
-pub fn Scheduler.fail_load(edit self, take ticket: Ticket, now: Moment) {
+// Holds the device's mail, and tries the load again later. But if that would leave the stalled mail
+// over its limit, it gives up, and returns this device's.
+pub fn Scheduler.fail_load(edit self, take ticket: Ticket, now: Moment) -> List<Letter<Message>>? {
   spec device = old ticket.device
 
-  require @is_for_its_device(ticket)
-  claim (old self).phase(device) is :loading and @phase(device) is :waiting
-  claim identical(@mail(device), (old self).mail(device)), @only_changed(old self, device)
+  require @is_for_its_device(ticket), @entries[ticket.id].slot.phase is :loading
+  claim (old self).phase(device) is :loading, @only_changed(old self, device)
+  claim (result is not none)
+    == (@limits.stalled_mail is some(limit) and (old self).stalled_mail_with(device) > limit)
+
+  claim if result is some(mail) {
+    identical(mail, (old self).mail(device)) and @phase(device) is :vacant
+  } else {
+    identical(@mail(device), (old self).mail(device))
+      and @phase(device) is :waiting
+      and @is_stalled(device)
+  }
 
   edit entry = @entries[ticket.id]
+  if not entry.is_stalled { @stalled_mail += entry.slot.mail.size }
+  entry.is_stalled = true
+  if @limits.stalled_mail is some(limit) and @stalled_mail > limit { return @abandon_load(ticket) }
   entry.settle(edit @budget, 0)
   entry.slot.fail_load()
   @retries.set(ticket.id, now + entry.back_off(@limits.retry_delay))
+  none
 }
 
-// Ends a load that can never work, and returns the mail that it was for.
+// Ends a load that won't be tried again, and returns the mail that it was for.
 pub fn Scheduler.abandon_load(edit self, take ticket: Ticket) -> List<Letter<Message>> {
   spec device = old ticket.device
 
@@ -533,7 +563,7 @@ pub fn Scheduler.abandon_load(edit self, take ticket: Ticket) -> List<Letter<Mes
 
   edit entry = @entries[ticket.id]
   entry.settle(edit @budget, 0)
-  entry.doublings = 0
+  entry.forget_failed_loads(edit @stalled_mail)
   mail = entry.slot.abandon_load()
   @held_mail -= mail.size
   @ids.swap_remove(entry.device)
@@ -608,6 +638,12 @@ fn Entry.start_turn(edit self, id: u32) -> Delivery<State, Message> {
 // Ends the reservation for a load or a turn.
 fn Entry.settle(edit self, edit budget: Budget, bytes: Size) {
   budget.settle(replace(edit @bytes, bytes), bytes)
+}
+
+fn Entry.forget_failed_loads(edit self, edit stalled_mail: Size) {
+  if @is_stalled { stalled_mail -= @slot.mail.size }
+  @is_stalled = false
+  @doublings = 0
 }
 
 // Counts a failure, and returns how long to wait before the next try.

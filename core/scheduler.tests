@@ -136,7 +136,7 @@ test "a failed load holds the mail until a later one works" {
   var bands = Bands.new(roomy)
   bands.post(7, 1, at(0))
   failed = bands.expect_load(at(0))
-  bands.fail_load(failed, at(0))
+  expect bands.fail_load(failed, at(0)) is none
   bands.post(7, 2, at(0))
   expect bands.next_errand(at(1) - 1us) is none
   ticket = bands.expect_load(at(1))
@@ -282,7 +282,7 @@ test "a device doesn't inherit another's failures with its entry" {
   for device in [7, 8] {
     bands.post(device, 1, at(0))
     failed = bands.expect_load(at(0))
-    bands.fail_load(failed, at(0))
+    expect bands.fail_load(failed, at(0)) is none
     ticket = bands.expect_load(at(1))
     _ = bands.abandon_load(ticket)
     expect bands.held_mail == 0
@@ -296,7 +296,7 @@ test "a load or a save that works ends the run of failures" {
   for start in [0, 10] {
     bands.post(7, 1, at(start))
     failed = bands.expect_load(at(start))
-    bands.fail_load(failed, at(start))
+    expect bands.fail_load(failed, at(start)) is none
     loaded = bands.expect_load(at(start + 1))
     bands.finish_load(loaded, [], 10)
     _ = deliver(edit bands, at(start + 2))

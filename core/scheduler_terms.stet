@@ -33,6 +33,15 @@ pub spec fn Scheduler.bytes(self, device: Int) -> Int {
   if @ids.get(device) is some(id) and id < @entries.size { @entries[id].bytes } else { 0 }
 }
 
+pub spec fn Scheduler.is_stalled(self, device: Int) -> Bool {
+  @ids.get(device) is some(id) and id < @entries.size and @entries[id].is_stalled
+}
+
+// How many letters are held for this device and for all the others that are stalled.
+pub spec fn Scheduler.stalled_mail_with(self, device: Int) -> Int {
+  @stalled_mail + if @is_stalled(device) { 0 } else { @mail(device).size }
+}
+
 // When an idle actor is to sleep, unless it's waiting to try a failed save again.
 pub spec fn Scheduler.bedtime(self, device: Int) -> Moment? { @bedtimes.due(try @ids.get(device)) }
 
@@ -50,6 +59,7 @@ pub spec fn Scheduler.left_alone(self, before: Scheduler<State, Message>, device
     and @bytes(device) == before.bytes(device)
     and identical(@state(device), before.state(device))
     and identical(@mail(device), before.mail(device))
+    and @is_stalled(device) == before.is_stalled(device)
 }
 
 pub spec fn Scheduler.only_changed(self, before: Scheduler<State, Message>, device: Int) -> Bool {
@@ -86,6 +96,7 @@ pub spec fn Scheduler.only_got_reminders(
 spec fn Scheduler.kept_actor(self, before: Scheduler<State, Message>, device: Int) -> Bool {
   identical(@state(device), before.state(device))
     and @bytes(device) == before.bytes(device)
+    and @is_stalled(device) == before.is_stalled(device)
     and @phase(device) == match before.phase(device) {
       :vacant if @mail(device).size > 0 => Phase.waiting
       :idle if @mail(device).size > 0 => Phase.ready

@@ -1,7 +1,7 @@
 // A runtime on several threads, whose actors and storage tell the test what happens to them.
 
 import cores
-import dormant { Actor, PackError, Problem, Settings, Storage, Turn }
+import dormant { Actor, Letter, PackError, Problem, Settings, Storage, Turn }
 import sim
 import tasks
 
@@ -66,6 +66,8 @@ pub locked port Seen = Witness {
   add,
   problems,
   report,
+  returned,
+  take_back,
   delay_reports,
   disk,
   set_disk,
@@ -87,6 +89,7 @@ pub data Disk {
 pub data Witness {
   handled: Map<Int, List<Int>> = Map(),
   reported: List<Text> = [],
+  handed_back: Map<Int, List<Int>> = Map(),
   report_delays: List<Duration> = [],
   state: Disk = Disk {},
   senders: Int = 0,
@@ -107,6 +110,13 @@ fn Witness.problems(self) -> List<Text> { @reported }
 fn Witness.report(edit self, problem: Str) -> Duration? {
   @reported.push(problem)
   @report_delays.pop()
+}
+
+// The numbers that were handed back for a device, with reminders counted as a band counts them.
+fn Witness.returned(self, device: Int) -> List<Int> { copy @handed_back.get(device) else [] }
+
+fn Witness.take_back(edit self, device: Int, numbers: [Int]) {
+  @handed_back.get_or_insert(device, []).extend(numbers)
 }
 
 fn Witness.delay_reports(edit self, count: Size, delay: Duration) {
@@ -156,7 +166,16 @@ pub Unreliable is Storage {
   }
 }
 
+fn number_in(letter: Letter<Note>) -> Int? {
+  match letter {
+    :message(:number(number), _) => number
+    :message(_, _) => none
+    :reminder(name) => -name
+  }
+}
+
 fn report(take problem: Problem<Note>) {
+  if problem is :handed_back(device, _, mail) { Seen.take_back(device, mail.filter_map(number_in)) }
   if Seen.report("{problem}") is some(delay) { pause(delay) }
 }
 

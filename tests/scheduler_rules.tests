@@ -26,6 +26,7 @@ data Device {
   latest: Band = Band {},
   stored: Band = Band {},
   is_awake: Bool = false,
+  is_stalled: Bool = false,
   has_job: Bool = false,
   has_reservation: Bool = false,
 }
@@ -62,14 +63,18 @@ type World {
   is_closing: Bool = false,
 }
 
-fn World.new(seed: u32, cap: Cap, mail: Size) -> World {
-  limits = Limits { awake_bytes: cap, actor_bytes: largest, mail, retry_delay: 1s }
+fn World.new(seed: u32, cap: Cap, mail: Size, stalled_mail: Size? = none) -> World {
+  limits = Limits { awake_bytes: cap, actor_bytes: largest, mail, stalled_mail, retry_delay: 1s }
   World { scheduler: Scheduler.new(limits), limits, rng: random.new(seed) }
 }
 
 fn World.held_mail(self) -> Int {
   @devices.sum(device => device.letters())
     + @jobs.sum(job => if job is :turn(delivery) { delivery.mail.size } else { 0 })
+}
+
+fn World.stalled_mail(self) -> Int {
+  @devices.sum(device => if device.is_stalled { device.letters() } else { 0 })
 }
 
 fn World.takes_mail(self) -> Bool { not @is_closing and @held_mail() < @limits.mail }
@@ -90,6 +95,7 @@ fn World.check_counts(edit self) {
   expect @scheduler.budget.used == memory and @scheduler.budget.peak == @peak
   expect memory <= @limits.awake_bytes or @growth > largest
   expect @scheduler.held_mail == @held_mail() and @held_mail() <= @limits.mail
+  expect @scheduler.stalled_mail == @stalled_mail()
   expect @scheduler.reminders.count() == @devices.sum(device => device.reminders.size)
 }
 
@@ -177,9 +183,10 @@ fn World.finish_any(edit self, ending: Ending) {
     :load(ticket) => {
       edit device = @devices[ticket.device]
       (device.has_job, device.has_reservation, device.is_awake) = (false, false, ending is :done)
+      device.is_stalled = ending is :failed
       match ending {
         :done => @scheduler.finish_load(ticket, device.stored, device.stored.bytes)
-        :failed => @scheduler.fail_load(ticket, @now)
+        :failed => @fail_load(ticket)
         :abandoned => device.receive(@scheduler.abandon_load(ticket))
       }
     }
@@ -197,6 +204,17 @@ fn World.finish_any(edit self, ending: Ending) {
       (device.has_job, device.is_awake) = (false, not is_asleep)
     }
     :turn(delivery) => @finish_turn(delivery)
+  }
+}
+
+fn World.fail_load(edit self, take ticket: Ticket) {
+  is_over = @limits.stalled_mail is some(limit) and @stalled_mail() > limit
+  edit device = @devices[ticket.device]
+  returned = @scheduler.fail_load(ticket, @now)
+  expect (returned is not none) == is_over
+  if returned is some(mail) {
+    device.receive(mail)
+    device.is_stalled = false
   }
 }
 
@@ -302,9 +320,15 @@ fn World.expect_all_asleep(self) {
 
 type Cap = Int where 30 <= it <= 200
 type MailLimit = Int where 1 <= it <= 40
+type StalledLimit = Int where 0 <= it <= 12
 
-test "the rules hold, however jobs overlap and fail" (seed: u32, cap: Cap, mail: MailLimit) {
-  var world = World.new(seed, cap, mail)
+test "the rules hold, however jobs overlap and fail" (
+  seed: u32,
+  cap: Cap,
+  mail: MailLimit,
+  stalled: StalledLimit,
+) {
+  var world = World.new(seed, cap, mail, each(none, some(Size(stalled))))
   world.act_at_random(600)
   world.recover()
 
@@ -322,8 +346,9 @@ test "a close at any point loses no mail, state or reminder" (
   seed: u32,
   cap: Cap,
   mail: MailLimit,
+  stalled: StalledLimit,
 ) {
-  var world = World.new(seed, cap, mail)
+  var world = World.new(seed, cap, mail, each(none, some(Size(stalled))))
   world.act_at_random(world.rng.below(200))
   world.scheduler.close()
   world.is_closing = true

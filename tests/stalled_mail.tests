@@ -32,6 +32,8 @@ test "a flood for a device that can't be loaded doesn't hold up a healthy one"
       },
     )
   })
+
+  expect Seen.returned(13) + Seen.numbers(13) == numbers_below(70_000)
 }
 
 type Limit = Int where 0 <= it < 20
