@@ -4,7 +4,9 @@
 import cores
 import dormant { Settings, Storage }
 import tasks
-import ./rig { Band, Bands, Disk, Seen, Unreliable, Witness, pause, room_for, running, stored }
+import ./rig {
+  Band, Bands, Disk, Seen, Unreliable, Witness, pause, report, room_for, running, stored,
+}
 
 with Seen = Witness {}, Storage = dormant.memory_storage()
 
@@ -48,6 +50,36 @@ test "with senders on three threads, mail arrives once and in order, whatever fa
   }
 
   expect Bands.status().peak_awake_bytes <= hectic.max_awake_bytes and Seen.most_awake() <= 2
+}
+
+test "with a limit on stalled mail, each message is handled or handed back once, whatever fails"
+    with Storage = Unreliable {} {
+  with Bands = dormant.Runtime<Band>.new(Settings { ..hectic, max_stalled_mail: each(0, 2) }) {
+    Seen.set_disk(Disk { broken: [1] })
+    simulate(() => cores.each(6, thread => match thread {
+      0 => {
+        pause(60ms)
+        Seen.set_disk(Disk {})
+        while Seen.finished_senders() < 3 { pause(1s) }
+        _ = dormant.close(Bands, 24h)
+      }
+      1..=3 => {
+        send_rounds(thread)
+        Seen.finish_sender()
+      }
+      else => _ =
+        tasks.all(() => dormant.run_worker(Bands, report), () => dormant.run_loader(Bands, report))
+    }))
+  }
+
+  for device in 0..device_count {
+    for sender in 1..=3 {
+      handled = stored(device).filter(number => number / 100 == sender)
+      returned = Seen.returned(device).filter(number => number / 100 == sender)
+      expect handled.is_sorted()
+      expect (handled + returned).sorted() == List.filled_by(rounds, round => 100 * sender + round)
+    }
+  }
 }
 
 test "a save that lands late doesn't undo a newer one"

@@ -174,7 +174,7 @@ fn number_in(letter: Letter<Note>) -> Int? {
   }
 }
 
-fn report(take problem: Problem<Note>) {
+pub fn report(take problem: Problem<Note>) {
   if problem is :handed_back(device, _, mail) { Seen.take_back(device, mail.filter_map(number_in)) }
   if Seen.report("{problem}") is some(delay) { pause(delay) }
 }
