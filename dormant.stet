@@ -162,7 +162,7 @@ pub data Counts {
 }
 
 // The failure of `close`, with what was still in memory.
-pub data NotClosed { status: Status }
+pub data NotClosed { status: Status, reminders: List<Reminder> = [], devices: List<Int> = [] }
 
 NotClosed is Shown {
   fn text(self) -> Text {

@@ -12,10 +12,10 @@ pub fn room_for(actors: Size) -> Settings {
   Settings { ..roomy, max_awake_bytes: actors * (1000 + dormant.bookkeeping_bytes) }
 }
 
-pub type Note = number(Int) | remind(Int, Duration) | cancel(Int) | take_up(Size)
+pub type Note = number(Int) | remind(Int, Duration) | cancel(Int) | take_up(Size) | jam
 
 // An actor that keeps the numbers that it's sent. A reminder counts as the negative of its name.
-pub type Band { numbers: List<Int> = [], bytes: Size = 1000 }
+pub type Band { numbers: List<Int> = [], bytes: Size = 1000, is_jammed: Bool = false }
 
 pub Band is Actor {
   fn create(_device: Int) -> Band { Band {} }
@@ -26,12 +26,14 @@ pub Band is Actor {
       :remind(name, delay) => turn.remind(name, turn.now + delay)
       :cancel(name) => turn.cancel_reminder(name)
       :take_up(bytes) => @bytes = bytes
+      :jam => @is_jammed = true
     }
   }
 
   fn handle_reminder(edit self, name: Int, edit turn: Turn) { @keep(turn.device, -name) }
 
-  fn pack(self, edit out: List<u8>) {
+  fn pack(self, edit out: List<u8>) fails PackError {
+    if @is_jammed and not Seen.disk().clears_jams { fail PackError { reason: "jammed" } }
     for number in @numbers { out.put_le_i64(number) }
   }
 
@@ -84,6 +86,8 @@ pub data Disk {
   delay: Duration = 0s,
   // These devices can't be loaded even when the rest can.
   broken: List<Int> = [],
+  // Until this is set, a band that was sent `:jam` can't be packed.
+  clears_jams: Bool = false,
 }
 
 pub data Witness {
