@@ -31,3 +31,55 @@ test "a failed close gives everybody's reminders, and names the devices in its w
 
   expect stored(2000) == [1]
 }
+
+type Plight = asleep | healthy | jammed | jammed_with_mail | has_message | has_fired | in_long_turn
+type Number = Int where -4 <= it <= 4
+type Fleet = List<(Number, Plight)> where it.size <= 8
+
+test "whatever state the devices are in, each close gives just the reminders that haven't fired" (
+  fleet: Fleet,
+) with Bands = runtime(roomy) {
+  plights = Map.of(fleet, ((device, plight)) => (Int(device), plight))
+  Seen.set_disk(Disk {
+    broken: plights.keys().filter(device => plights.get(device) is some(:has_message | :has_fired)),
+  })
+
+  var unfired = List<Reminder>(), in_the_way: List<Int> = [9]
+  dormant.send(Bands, 9, :jam)
+  for device, plight in plights {
+    // One of these comes due during the close.
+    for (name, delay) in [(2, 1h), (1, 20ms)] {
+      reminder = Reminder { device, name, due: Bands.now() + delay }
+      Bands.remind(reminder)
+      unfired.push(reminder)
+    }
+
+    if plight is not (:asleep | :healthy) { in_the_way.push(device) }
+    match plight {
+      :asleep | :in_long_turn => {}
+      :healthy | :has_message => dormant.send(Bands, device, :cancel(0))
+      :jammed | :jammed_with_mail => dormant.send(Bands, device, :jam)
+      :has_fired => Bands.remind(Reminder { device, name: 3, due: Bands.now() })
+    }
+  }
+
+  beside_threads(() => {
+    pause(5ms)
+    for device, plight in plights {
+      if plight is :in_long_turn | :jammed_with_mail {
+        // Each of these takes a millisecond.
+        for number in 0..60 { dormant.send(Bands, device, :number(number)) }
+      }
+    }
+
+    for timeout in [10ms, 20ms, 0ms] {
+      failure = failed_close(timeout)
+      expect failure.reminders == in_order(unfired) and failure.devices == in_the_way.sorted()
+    }
+
+    Seen.set_disk(Disk { clears_jams: true })
+    expect in_order(dormant.close(Bands, 1m)) == in_order(unfired)
+  })
+
+  for device, plight in plights { expect stored(device).has(-3) == (plight is :has_fired) }
+}
