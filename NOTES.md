@@ -1,8 +1,6 @@
 # Notes
 
 ## Open questions about the spec
-- **What should a `close` that fails hand back?** Only the counts, today. So one actor that can never
-  be saved keeps the caller from getting any device's reminders, and they're lost at exit.
 - **Should `close` cut short the wait before a retry?** It doesn't. So just after an outage, a close
   whose timeout is under 64 times `retry_delay` can fail without trying the storage again.
 
@@ -21,6 +19,7 @@
    it has fired it's mail, so it may be handed back instead.
 7. Mail for readable bytes is only handed back when its device's load has just failed, and the
    stalled mail is over the limit that the caller set.
+8. A close, whether it works or fails, gives the caller every reminder that hasn't fired.
 
 ## Other rules
 - The mail for an actor whose bytes can't be unpacked is handed back whatever the limit, since
@@ -48,7 +47,8 @@
 - A reminder that an actor moves or cancels is never delivered at its old time, even if it was
   already in the mailbox. Reminders that are due at the same time come in any order.
 - An actor's changes to its reminders take effect when its turn is handed back. So they also replace
-  one with the same name that was set from outside during that turn.
+  one with the same name that was set from outside during that turn. A close that fails before then
+  gives the reminders as they were, and names the device.
 - A reminder that's due waits if the mail is full, and then gets room before new messages. While it
   waits, setting one with the same name replaces it.
 - Once `close` has been called, all new mail is refused, a handler's too, even if `close` then fails.

@@ -161,11 +161,26 @@ pub data Counts {
   failed_saves: Size = 0,
 }
 
-// The failure of `close`, with what was still in memory.
-pub data NotClosed { status: Status, reminders: List<Reminder> = [], devices: List<Int> = [] }
+// The failure of `close`, with what was still in memory. The lists are copies, so the runtime has
+// dropped nothing, and a later close gives the reminders again.
+pub data NotClosed {
+  status: Status,
+  // Every reminder that hasn't fired, by device and then name. One that has is its device's mail.
+  reminders: List<Reminder>,
+  // Every device that's awake or has mail, in rising order.
+  devices: List<Int>,
+}
+
+const devices_in_message = 10
 
 NotClosed is Shown {
   fn text(self) -> Text {
-    "the runtime didn't close in time (awake: {@status.awake}, held mail: {@status.held_mail})"
+    var named = @devices.first_items(devices_in_message).map(device => "{device}").join(", ")
+    if @devices.size > devices_in_message {
+      named += " and {@devices.size - devices_in_message} more"
+    }
+
+    counts = "awake: {@status.awake}, held mail: {@status.held_mail}"
+    "the runtime didn't close in time ({counts}, devices: {named})"
   }
 }

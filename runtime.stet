@@ -335,19 +335,33 @@ fn Runtime.check_size(self, device: Int, bytes: Size, edit problems: List<Proble
   }
 }
 
-// Returns the reminders that are left, once every actor is asleep.
-internal fn Runtime.try_close(edit self) -> List<Reminder>? uses tasks, Clock {
-  claim (result is not none) == @scheduler.is_empty()
+// Returns the reminders that are left, once every actor is asleep. Until then it returns none, or
+// on the last try fails with lists that are yet to be sorted.
+internal fn Runtime.try_close(edit self, is_last_try: Bool) -> List<Reminder>? fails NotClosed
+    uses tasks, Clock {
+  claim fails == (is_last_try and not @scheduler.is_empty())
+  claim if succeeds { (result is not none) == @scheduler.is_empty() }
 
-  claim every key: (Int, Int) {
-    if result is some(left) and (old @scheduler).reminders.due(key) is some(due) {
-      left.has(Reminder { device: key.0, name: key.1, due })
+  // Whether it works or fails, the caller gets every reminder, and the runtime drops nothing.
+  claim if succeeds and result is some(left) { (old @scheduler).reminders.are_listed_in(left) }
+  claim if fails NotClosed { reminders: left, devices, .. } {
+    (old @scheduler).reminders.are_listed_in(left) and every device: Int {
+      devices.count_of(device) == Int(@scheduler.phase(device) is not :vacant)
     }
   }
 
+  claim identical(@scheduler.reminders, old @scheduler.reminders)
+  claim every device: Int { @scheduler.left_alone(old @scheduler, device) }
+
   @scheduler.close()
   @ring(@clock.now())
-  if @is_closed() { @scheduler.reminders.list() } else { none }
+  if @is_closed() { return @scheduler.reminders.list() }
+  if not is_last_try { return none }
+  fail NotClosed {
+    status: @status(),
+    reminders: @scheduler.reminders.list(),
+    devices: @scheduler.devices(),
+  }
 }
 
 fn Runtime.is_closed(self) -> Bool { @scheduler.is_closing and @scheduler.is_empty() }

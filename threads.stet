@@ -141,16 +141,28 @@ pub fn send_all<A: Actor>(runtime: port Runtime<A>, edit batch: Deque<(Int, A.Me
 // Stops taking mail, and waits until all that was accepted has been handled and every actor is
 // saved. The workers and loaders then return. The result is the reminders that haven't fired.
 //
-// If that takes longer than `timeout`, it fails, and nothing is dropped. The threads go on trying
-// until they're canceled, and this can be called again.
+// If that takes longer than `timeout`, it fails with those reminders and the devices in its way,
+// and nothing is dropped. The threads go on trying until they're canceled, and this can be called
+// again.
 pub fn close<A: Actor>(runtime: port Runtime<A>, timeout: Duration) -> List<Reminder>
     fails NotClosed uses tasks {
   tasks.limit_waits(
     timeout,
     () => loop {
-      if take runtime.try_close() is some(reminders) { return reminders }
-      if tasks.is_canceled() { fail NotClosed { status: runtime.status() } }
+      is_last_try = tasks.is_canceled()
+      left = runtime.try_close(is_last_try) catch failure { fail failure.sorted() }
+      if take left is some(reminders) { return reminders }
       wait_as(runtime, :closer)
     },
   )
+}
+
+// There can be millions of reminders, so this is done without the lock.
+fn NotClosed.sorted(take self) -> NotClosed {
+  claim is_permutation(result.reminders, old @reminders)
+  claim is_permutation(result.devices, old @devices) and result.devices.is_sorted()
+
+  @reminders.sort_by(reminder => (reminder.device, reminder.name))
+  @devices.sort()
+  self
 }

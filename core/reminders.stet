@@ -74,13 +74,18 @@ pub fn Reminders.pop_due(edit self, now: Moment) -> Reminder? {
   Reminder { device, name, due }
 }
 
+// Whether a list has each reminder once, with its time, and nothing else.
+pub spec fn Reminders.are_listed_in(self, list: [Reminder]) -> Bool {
+  list.size == @count()
+    and (every reminder in list { @due((reminder.device, reminder.name)) == reminder.due })
+    and every key: (Int, Int) {
+      if @due(key) is some(due) { list.has(Reminder { device: key.0, name: key.1, due }) }
+    }
+}
+
 // Returns all of the reminders, in no particular order.
 pub fn Reminders.list(self) -> List<Reminder> {
-  claim result.size == @count()
-  claim every reminder in result { @due((reminder.device, reminder.name)) == reminder.due }
-  claim every key: (Int, Int) {
-    if @due(key) is some(due) { result.has(Reminder { device: key.0, name: key.1, due }) }
-  }
+  claim @are_listed_in(result)
 
   List.filled_by(@keys.size, id => {
     (device, name) = @keys.key_at(id)

@@ -154,6 +154,15 @@ pub fn Scheduler.is_empty(self) -> Bool {
   @ids.is_empty()
 }
 
+// Returns the devices that are awake or have mail, in no particular order.
+pub fn Scheduler.devices(self) -> List<Int> {
+  claim every device: Int {
+    result.count_of(device) == Int(@phase(device) is not :vacant)
+  }
+
+  @ids.keys()
+}
+
 // How many more letters can be held.
 pub fn Scheduler.mail_room(self) -> Size { @limits.mail - @held_mail }
 

@@ -21,7 +21,11 @@ test "a failed close gives everybody's reminders, and names the devices in its w
   Seen.set_disk(Disk { broken: [2000] })
   beside_threads(() => {
     dormant.send(Bands, 2000, :number(1))
-    for device in 1..=1000 { dormant.send(Bands, device, :remind(1, 1h)) }
+    for reminder in reverse reminders {
+      dormant.send(Bands, reminder.device, :cancel(0))
+      Bands.remind(reminder)
+    }
+
     dormant.send(Bands, 7, :jam)
     failure = failed_close(1s)
     expect failure.devices == [7, 2000] and failure.reminders == reminders
@@ -82,4 +86,11 @@ test "whatever state the devices are in, each close gives just the reminders tha
   })
 
   for device, plight in plights { expect stored(device).has(-3) == (plight is :has_fired) }
+}
+
+test "a failed close's message names the first ten devices" with Bands = runtime(roomy) {
+  (count, rest) = each((10, ""), (12, " and 2 more"))
+  for device in reverse 0..count { dormant.send(Bands, device, :number(1)) }
+  details = "awake: 0, held mail: {count}, devices: 0, 1, 2, 3, 4, 5, 6, 7, 8, 9{rest}"
+  expect "{failed_close(1s)}" == "the runtime didn't close in time ({details})"
 }
