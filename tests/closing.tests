@@ -94,3 +94,23 @@ test "a failed close's message names the first ten devices" with Bands = runtime
   details = "awake: 0, held mail: {count}, devices: 0, 1, 2, 3, 4, 5, 6, 7, 8, 9{rest}"
   expect "{failed_close(1s)}" == "the runtime didn't close in time ({details})"
 }
+
+type Job = load | save
+
+// Sends device 7 a message, and returns just after this many tries at its load or save have failed.
+fn fail_in_a_row(job: Job, count: Int, delay: Duration = 0s) {
+  Seen.set_disk(Disk { can_load: job is not :load, can_save: job is not :save, delay })
+  dormant.send(Bands, 7, :number(1))
+  while Seen.problems().size < count { pause(10ms) }
+}
+
+test "a close works at once if the storage has recovered" with Bands = runtime(roomy) {
+  job = each(Job.all)
+  beside_threads(() => {
+    fail_in_a_row(job, 7)
+    Seen.set_disk(Disk {})
+    expect dormant.close(Bands, 1s) succeeds
+  })
+
+  expect stored(7) == [1] and Seen.problems().size == 7
+}
