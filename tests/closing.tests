@@ -1,6 +1,7 @@
 // What a close gives back, and what it tries, when some devices can't be loaded or saved.
 
 import dormant { NotClosed, Reminder, Storage }
+import tasks
 import ./rig { Bands, Disk, Seen, Witness, beside_threads, pause, roomy, runtime, stored }
 
 with Seen = Witness {}, Storage = dormant.memory_storage()
@@ -113,4 +114,50 @@ test "a close works at once if the storage has recovered" with Bands = runtime(r
   })
 
   expect stored(7) == [1] and Seen.problems().size == 7
+}
+
+test "each close tries at once, and then after waits that double from the retry delay"
+    with Bands = runtime(roomy) {
+  (job, failures) = (each(Job.all), each(1..=9))
+  beside_threads(() => {
+    fail_in_a_row(job, failures)
+    for _ in 0..2 {
+      (started, earlier) = (Clock.now(), Seen.problems().size)
+      expect failed_close(1s).devices == [7]
+      tries = Seen.problem_times()[earlier..].map(time => time - started)
+      expect tries == [0ms, 50ms, 150ms, 350ms, 750ms]
+    }
+  })
+}
+
+type Failures = Int where 1 <= it <= 9
+type Doing = waiting | trying | reading_mail
+type OutageMs = Int where 0 <= it <= 500
+
+test "how long a close takes depends on the outage that's left, and not on failures before it" (
+  job: Job,
+  failures: Failures,
+  doing: Doing,
+  outage: OutageMs,
+) with Bands = runtime(roomy) {
+  beside_threads(() => {
+    fail_in_a_row(job, failures, delay: 10ms)
+    next_try = Seen.problem_times()[failures - 1] + 50ms * min(2.pow(failures - 1), 64)
+    match doing {
+      :waiting => {}
+      :trying => pause(next_try + 5ms - Clock.now())
+      :reading_mail => dormant.send(Bands, 7, :number(2))
+    }
+
+    // Waits that double can take as long again as the outage. The rest is for the storage's delays.
+    _ = tasks.all(
+      () => expect dormant.close(Bands, outage * 2ms + 100ms) succeeds,
+      () => {
+        pause(outage * 1ms)
+        Seen.set_disk(Disk {})
+      },
+    )
+  })
+
+  expect stored(7) == Seen.numbers(7) and stored(7).size == 1 + Int(doing is :reading_mail)
 }

@@ -67,6 +67,7 @@ pub locked port Seen = Witness {
   numbers,
   add,
   problems,
+  problem_times,
   report,
   returned,
   take_back,
@@ -93,6 +94,7 @@ pub data Disk {
 pub data Witness {
   handled: Map<Int, List<Int>> = Map(),
   reported: List<Text> = [],
+  report_times: List<Moment> = [],
   handed_back: Map<Int, List<Int>> = Map(),
   report_delays: List<Duration> = [],
   state: Disk = Disk {},
@@ -110,9 +112,12 @@ fn Witness.add(edit self, device: Int, number: Int) {
 
 fn Witness.problems(self) -> List<Text> { @reported }
 
+fn Witness.problem_times(self) -> List<Moment> { @report_times }
+
 // Returns how long this report should take, if it's a slow one.
-fn Witness.report(edit self, problem: Str) -> Duration? {
+fn Witness.report(edit self, problem: Str, now: Moment) -> Duration? {
   @reported.push(problem)
+  @report_times.push(now)
   @report_delays.pop()
 }
 
@@ -180,7 +185,7 @@ fn number_in(letter: Letter<Note>) -> Int? {
 
 pub fn report(take problem: Problem<Note>) {
   if problem is :handed_back(device, _, mail) { Seen.take_back(device, mail.filter_map(number_in)) }
-  if Seen.report("{problem}") is some(delay) { pause(delay) }
+  if Seen.report("{problem}", Clock.now()) is some(delay) { pause(delay) }
 }
 
 // Runs `body` beside two workers and two loaders. It has to close the runtime, or fail.
