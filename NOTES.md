@@ -1,8 +1,7 @@
 # Notes
 
 ## Open questions about the spec
-- **Should `close` cut short the wait before a retry?** It doesn't. So just after an outage, a close
-  whose timeout is under 64 times `retry_delay` can fail without trying the storage again.
+None.
 
 ## Rules that must always hold
 1. A device never has two awake actors, and its actor handles one message at a time.
@@ -52,3 +51,5 @@
 - A reminder that's due waits if the mail is full, and then gets room before new messages. While it
   waits, setting one with the same name replaces it.
 - Once `close` has been called, all new mail is refused, a handler's too, even if `close` then fails.
+- A close starts the waits again for every device, and not only those that are waiting for a retry.
+  So if a load or a save is under way at the call and then fails, the next is `retry_delay` later.

@@ -101,6 +101,8 @@ sleepers in files or a database, provide its `Storage` port, which is `load` and
   for all stalled devices. When a load fails and they're over it, counting that device's, `report`
   gets all of that device's letters in order, as `:handed_back`. Its stored bytes and its other
   reminders stay, and its next letter tries a load at once. So wait before you send them again.
+- **Each call of `close`** makes the loads and saves that are waiting for a retry due at once. Their
+  waits start again from `retry_delay`, and double as usual.
 - **A close that runs out of time** fails with `NotClosed`. That has every reminder that hasn't
   fired, and every device that's still awake or has mail, both in rising order of device. A reminder
   that has become a letter counts as mail. They're copies, so you can call `close` again.

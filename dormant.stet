@@ -30,6 +30,7 @@ pub data Settings {
   // `report` as `:handed_back`. Set it well under `max_held_mail`. With none, they're always held.
   max_stalled_mail: Size? = none,
   // The wait after a failed load or save. It doubles with each one in a row, up to 64 times this.
+  // A call of `close` ends the waits, and starts them again from this.
   retry_delay: Duration = 50ms,
 }
   where max_actor_bytes + bookkeeping_bytes <= max_awake_bytes,

@@ -335,26 +335,35 @@ fn Runtime.check_size(self, device: Int, bytes: Size, edit problems: List<Proble
   }
 }
 
+// Each `close` calls this just once, or its retries would never back off.
+internal fn Runtime.begin_close(edit self) uses tasks, Clock {
+  claim @scheduler.is_closing and identical(@scheduler.reminders, old @scheduler.reminders)
+  claim every device: Int { @scheduler.left_alone(old @scheduler, device) }
+  claim SteadyClock.now returned _
+  claim every SteadyClock.now(_) returned now { @scheduler.has_fresh_retries(now) }
+
+  now = @clock.now()
+  @scheduler.close()
+  @scheduler.restart_retries(now)
+  @ring(now)
+}
+
 // Returns the reminders that are left, once every actor is asleep. Until then it returns none, or
 // on the last try fails with lists that are yet to be sorted.
-internal fn Runtime.try_close(edit self, is_last_try: Bool) -> List<Reminder>? fails NotClosed
-    uses tasks, Clock {
-  claim fails == (is_last_try and not @scheduler.is_empty())
-  claim if succeeds { (result is not none) == @scheduler.is_empty() }
+internal fn Runtime.try_close(self, is_last_try: Bool) -> List<Reminder>? fails NotClosed {
+  spec is_done = @scheduler.is_closing and @scheduler.is_empty()
 
-  // Whether it works or fails, the caller gets every reminder, and the runtime drops nothing.
-  claim if succeeds and result is some(left) { (old @scheduler).reminders.are_listed_in(left) }
+  claim fails == (is_last_try and not is_done)
+  claim if succeeds { (result is not none) == is_done }
+
+  // Whether it works or fails, the caller gets every reminder.
+  claim if succeeds and result is some(left) { @scheduler.reminders.are_listed_in(left) }
   claim if fails NotClosed { reminders: left, devices, .. } {
-    (old @scheduler).reminders.are_listed_in(left) and every device: Int {
+    @scheduler.reminders.are_listed_in(left) and every device: Int {
       devices.count_of(device) == Int(@scheduler.phase(device) is not :vacant)
     }
   }
 
-  claim identical(@scheduler.reminders, old @scheduler.reminders)
-  claim every device: Int { @scheduler.left_alone(old @scheduler, device) }
-
-  @scheduler.close()
-  @ring(@clock.now())
   if @is_closed() { return @scheduler.reminders.list() }
   if not is_last_try { return none }
   fail NotClosed {

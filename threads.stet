@@ -140,12 +140,14 @@ pub fn send_all<A: Actor>(runtime: port Runtime<A>, edit batch: Deque<(Int, A.Me
 
 // Stops taking mail, and waits until all that was accepted has been handled and every actor is
 // saved. The workers and loaders then return. The result is the reminders that haven't fired.
+// Each call has failed loads and saves tried again at once, with waits that start afresh.
 //
 // If that takes longer than `timeout`, it fails with those reminders and the devices in its way,
 // and nothing is dropped. The threads go on trying until they're canceled, and this can be called
 // again.
 pub fn close<A: Actor>(runtime: port Runtime<A>, timeout: Duration) -> List<Reminder>
     fails NotClosed uses tasks {
+  runtime.begin_close()
   tasks.limit_waits(
     timeout,
     () => loop {

@@ -173,6 +173,21 @@ pub fn Scheduler.close(edit self) {
   @is_closing = true
 }
 
+// Makes every retry due now, and has the next wait be the shortest. That also goes for a device
+// that isn't waiting, or a try that's under way could fail and bring back the long wait.
+pub fn Scheduler.restart_retries(edit self, now: Moment) {
+  claim @has_fresh_retries(now)
+  claim every device: Int { @left_alone(old self, device) }
+
+  for id in 0..@entries.size {
+    invariant every earlier in 0..id { @has_fresh_retry(u32(earlier), now) }
+    invariant every device: Int { @left_alone(old self, device) }
+
+    @entries[id].doublings = 0
+    if @retries.due(u32(id)) is some(due) and due > now { @retries.set(u32(id), now) }
+  }
+}
+
 pub fn Scheduler.post(edit self, device: Int, take message: Message, now: Moment) {
   require not @is_closing, @mail_room() > 0
   claim @only_got(old self, device, :message(old message, now)), @only_changed(old self, device)

@@ -148,6 +148,15 @@ pub spec fn Scheduler.took_size(
     and @budget.was_outgrown == (before.budget.was_outgrown or bytes > @limits.actor_bytes)
 }
 
+// Whether every retry is due by `now`, and any device that fails next will wait just `retry_delay`.
+pub spec fn Scheduler.has_fresh_retries(self, now: Moment) -> Bool {
+  every id: u32 { @has_fresh_retry(id, now) }
+}
+
+spec fn Scheduler.has_fresh_retry(self, id: u32, now: Moment) -> Bool {
+  (id >= @entries.size or @entries[id].doublings == 0) and (@retries.due(id) else now) <= now
+}
+
 // What an entry counts for against the cap.
 spec fn Entry.charge(self, largest: Int) -> Int {
   if @slot.phase is :loading | :running { max(@bytes, largest) } else { @bytes }

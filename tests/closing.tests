@@ -127,6 +127,9 @@ test "each close tries at once, and then after waits that double from the retry 
       tries = Seen.problem_times()[earlier..].map(time => time - started)
       expect tries == [0ms, 50ms, 150ms, 350ms, 750ms]
     }
+
+    Seen.set_disk(Disk {})
+    expect dormant.close(Bands, 10ms) succeeds
   })
 }
 

@@ -313,6 +313,12 @@ fn World.recover(edit self) {
   expect @held_mail() == 0
 }
 
+fn World.close(edit self) {
+  @scheduler.close()
+  @scheduler.restart_retries(@now)
+  @is_closing = true
+}
+
 fn World.expect_all_asleep(self) {
   expect @scheduler.is_empty() and @scheduler.budget.used == 0 and @held_mail() == 0
   expect @devices.all(device => device.stored == device.latest)
@@ -350,12 +356,23 @@ test "a close at any point loses no mail, state or reminder" (
 ) {
   var world = World.new(seed, cap, mail, each(none, some(Size(stalled))))
   world.act_at_random(world.rng.below(200))
-  world.scheduler.close()
-  world.is_closing = true
+  world.close()
   world.act_at_random(world.rng.below(60))
   world.recover()
   world.expect_all_asleep()
   expect Set.of(world.scheduler.reminders.list()) == Set.of(world.reminders())
+}
+
+test "with the clock stopped, a close ends once jobs work, whatever failed before it" (
+  seed: u32,
+  cap: Cap,
+  mail: MailLimit,
+) {
+  var world = World.new(seed, cap, mail)
+  world.act_at_random(world.rng.below(200))
+  world.close()
+  world.work()
+  world.expect_all_asleep()
 }
 
 test "with the clock stopped, all mail is delivered under any cap" (seed: u32, cap: Cap) {
