@@ -25,6 +25,7 @@ None.
   holding it would in time fill the runtime. The bytes stay, and the next letter tries them again.
 - Saves that fail are tried again without end, and so are loads until their mail is handed back.
 - A load that times out, or whose loader is canceled, has failed, so it can hand mail back too.
+- Each problem's letters are in order, but two loaders may report two problems in either order.
 - The cap is in bytes, as each actor reports them. Actors that can't be saved stay in memory, even
   if they fill it.
 - Sleepers wait while memory is full of actors that always have mail.
@@ -50,6 +51,7 @@ None.
   gives the reminders as they were, and names the device.
 - A reminder that's due waits if the mail is full, and then gets room before new messages. While it
   waits, setting one with the same name replaces it.
-- Once `close` has been called, all new mail is refused, a handler's too, even if `close` then fails.
+- Once `close` has been called, all new mail is refused, a handler's too, even if `close` then
+  fails.
 - A close starts the waits again for every device, and not only those that are waiting for a retry.
   So if a load or a save is under way at the call and then fails, the next is `retry_delay` later.

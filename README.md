@@ -86,9 +86,9 @@ sleepers in files or a database, provide its `Storage` port, which is `load` and
 
 ## How it behaves
 - **The stay.** A device's last eight gaps between syncs are saved with its actor. The actor stays
-  up for `shortest_stay`, or for one of those gaps and a quarter more, up to `longest_stay`. It takes
-  whichever would have been cheapest over the eight, if a wake costs as much as `longest_stay` of
-  idling. A band that syncs every 10 s stays up, and an hourly one sleeps after `shortest_stay`.
+  up for `shortest_stay`, or for one of those gaps and a quarter more, up to `longest_stay`. It
+  takes whichever would have been cheapest over the eight, if a wake costs as much as `longest_stay`
+  of idling. A band that syncs every 10 s stays up, and an hourly one sleeps after `shortest_stay`.
 - **The cap** counts what your `memory()` reports, and 256 bytes more for each awake actor. Each
   load and turn first reserves `max_actor_bytes`, so the cap holds as long as no actor outgrows
   that. One that does is reported. Mail, reminders and packed bytes are outside the cap. Allow
@@ -110,15 +110,20 @@ sleepers in files or a database, provide its `Storage` port, which is `load` and
 ## Limits that you may meet
 - **Only what has been saved survives a crash.** Mail, reminders and an awake actor's changes are in
   memory, so call `close` before you exit. A panic in a handler ends the process.
-- **A device that can't be loaded can stop every sender,** by filling `max_held_mail`, unless you set
-  `max_stalled_mail` under that. Even then it's only checked when a load fails. So a flood can hold
-  senders up until that device's next try has failed, which is due within 64 times `retry_delay`.
+- **A device that can't be loaded can stop every sender,** by filling `max_held_mail`, unless you
+  set `max_stalled_mail` under that. Even then it's only checked when a load fails. So a flood can
+  hold senders up until that device's next try has failed, which is due within 64 times
+  `retry_delay`.
 - **Sleepers wait for memory** while it's full of actors that always have mail, or that can't be
   saved. Those stay awake even if they fill the cap.
 - **An actor that gets mail while it's being saved may still sleep,** if others are waiting for
   memory. It's woken for that mail after them.
 - **A handler's sends are refused during a close,** like anyone's. So an actor that forwards what
   it's sent can't forward its last letters.
+- **Mail can be handed back during a close,** when it can't be sent again, and `report` may get it
+  after `close` has returned. So wait for the loaders to return before you exit.
+- **A failed close doesn't know the reminders of a turn that is still with its worker.** It
+  names that device, and a later close gives them.
 - **A job may wait for one slow job** that its thread took in the same batch.
 - **A due reminder waits while the mail is full,** and setting one with the same name replaces it.
 
@@ -127,6 +132,8 @@ sleepers in files or a database, provide its `Storage` port, which is `load` and
 at a time, under an 8 MiB cap, with one save in a thousand failing. On four cores, with one worker
 and two loaders, it took 22 to 28 s. That's about 6 million messages and 750,000 wakes and sleeps
 a second. It peaked at 1.9 GB, or 190 bytes a device, with each band's 36 bytes and its reminder.
+
+A close that failed with ten million reminders took half a second past its timeout to list them.
 
 The scheduler has one lock, which is the limit when handlers are this quick. More threads only help
 if your handlers or your storage are slow.
@@ -139,14 +146,16 @@ the actor types in this repository.
 | | Proved | Where the proof stops, and tests take over |
 |-|-|-|
 | One actor | A device has at most one entry, which serves no other, even when it's reused. A load starts only if the device has no actor and no job. A turn or a save takes the actor out, so there's none for a second thread. Starting or ending a job changes no other device's actor or mail. | That a thread hands back the actor that it took. |
-| Mail | A message that the runtime accepts, alone or in a batch, joins the end of its own device's mail, once. Mail is kept through loads and saves, and a turn gets all of it, in order. A turn that's put back unbegun returns its mail to the front. | The waiting in `send` and `send_all`, the loops that give a turn's letters to your handler or put it back, and putting an unreadable actor's mail in its `Problem`. |
+| Mail | A message that the runtime accepts, alone or in a batch, joins the end of its own device's mail, once. Mail that isn't handed back is kept through loads and saves, and a turn gets all of it, in order. A turn that's put back unbegun returns its mail to the front. | The waiting in `send` and `send_all`, the loops that give a turn's letters to your handler or put it back, and putting an unreadable actor's mail in its `Problem`. |
+| Stalled mail | A device is stalled from a failed load until one works or its mail is handed back, and the count is all of those devices' letters. A failed load hands back its device's mail exactly when that count, with its own, is over your limit. All of it then leaves the runtime, in order, in one problem, and no other device's mail changes. | Telling a failed load from bytes that `unpack` refuses, the loader's loop that gives the problem to `report`, and how long other senders wait. |
 | Sleep | Only an idle actor has a bedtime, which doesn't move while it's idle. One that's chosen for sleep has no unread mail. It's only chosen before its bedtime during a close, or when the room left is under an eighth of the cap or under one largest actor. | That a loader is woken at its bedtime, which one goes first when memory is short, and that reservations don't make memory look short. |
 | Failed saves | A save only counts if the storage answered `:saved`. The actor comes back from any other unchanged, and recording that outcome puts it back in its slot. | The loader's loop, which carries the outcome from one to the other. |
 | Waking as it slept | The record that's saved reads back as the same packed bytes and rhythm. Each try at saving an awake actor has a higher version than the last. A device only counts as never saved if the storage says `:missing`. | The few lines in jobs.stet that call your `create`, `pack` and `unpack`, and carry the version over. Your own routines and storage are trusted. |
 | Memory storage | It takes a save exactly when its version is newer and its record is under 4 GiB. A load returns the latest one, however other devices' records have moved. | That a device always gets the same stripe. |
 | The counts | The memory count is the total of the sizes recorded for awake actors, with the room reserved for loads and turns. Neither it nor its peak passes the cap, as long as no actor has ever outgrown `max_actor_bytes`. `held_mail` is the letters in mailboxes and turns, and never passes its limit. | That the size recorded is your `memory()` plus 256, that an actor that's too large is reported, and the rest of `Status`. |
 | No stuck mail | If there's mail, and no job or retry is on its way, the scheduler has work for a worker or a loader at once. This too supposes that no actor has outgrown its limit. A save that works frees its actor's memory if the next in line has no room. | That threads are woken for that work, and that every device's mail is reached in the end. It isn't, while memory is full of actors that always have mail. |
-| Reminders | A reminder stays set until it's moved, canceled or due. It then becomes exactly one letter for its own device, never before the time that the runtime read, and is only passed over if the mail is full or closed. Setting it again from outside doesn't lose one that's due, unless the mail is full. A close that succeeds returns all that are left. | The clock, waking a thread on time, and passing a turn's changes to the scheduler. |
+| Reminders | A reminder stays set until it's moved, canceled or due. It then becomes exactly one letter for its own device, never before the time that the runtime read, and is only passed over if the mail is full or closed. Setting it again from outside doesn't lose one that's due, unless the mail is full. | The clock, waking a thread on time, and passing a turn's changes to the scheduler. |
+| Closing | Beginning a close drops nothing, makes every retry due, and clears each device's count of failures in a row. Its last look at the runtime lists every reminder that hasn't fired, once, whether it works or fails. If it fails, it also lists each device that's awake or has mail, once. Sorting keeps both lists' items, and puts the devices in rising order. | The lines in `close` that join those steps and wait, the reminders' order, and the times of the later tries. |
 | The stay | A bedtime is between the shortest and the longest stay away. A new device, or one whose gaps are all over the longest stay, gets the shortest. One whose gaps are all the same, and between the two, has its bedtime at its next sync or up to a quarter of a gap later. For any others, the stay is the cheapest choice. All of that goes by the gaps as they're kept, and one from 2 ms to 46 days is rounded up by at most an eighth. | That a worker gives the rhythm each message's time, and gives the scheduler its bedtime. |
 
 That a job is ended by a ticket for its own device, in the right phase, is checked on every call.
@@ -157,7 +166,12 @@ Threads, locks and waiting are only tested, so no rule in NOTES.md is proved fro
 - tests/runtime.tests runs examples on simulated threads and time.
 - tests/waits.tests draws crowded and slow situations, and checks how long mail waits and that no
   stay is cut short.
+- tests/stalled_mail.tests and tests/closing.tests have examples and drawn cases with devices that
+  can't be loaded or saved.
 - tests/faults.tests simulates threads that race, and storage calls that are lost or land late.
 - test/fleet.sh runs two million bands on real threads, and checks each one.
 - test/stress.sh runs 50,000 on real threads while reminders fire, sizes change, jobs stall, and
-  loads, packs and saves fail. Like the simulation, it checks the cap by its own count of the actors.
+  loads, packs and saves fail. Like the simulation, it checks the cap by its own count of the
+  actors.
+- test/outage.sh floods a device that can't be loaded, and closes around one that can't be saved, on
+  real threads and with a million reminders.
