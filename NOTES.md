@@ -14,11 +14,18 @@ None.
    state that it fell asleep with.
 5. Awake actors never take more memory than the cap, and the cap never leaves mail stuck while
    saving works and awake actors sometimes run out of mail.
-6. A reminder reaches its device once, and never early, whether the actor is awake or asleep. Once
-   it has fired it's mail, so it may be handed back instead.
+6. Within a run, a reminder reaches its device once, and never early, however wakes, saves and
+   restores overlap. Once it has fired it's mail, so it may be handed back instead.
 7. Mail for readable bytes is only handed back when its device's load has just failed, and the
    stalled mail is over the limit that the caller set.
-8. A close, whether it works or fails, gives the caller every reminder that hasn't fired.
+8. A close, whether it works or fails, gives the caller every reminder that hasn't fired, except
+   stored ones that this run never read.
+9. After a crash, each device comes back with the state that it had at one point between its turns,
+   and with that same point's reminders if they're stored.
+10. A flush only works once every message accepted before it has been handled and saved, or handed
+    back in a report that has returned.
+11. A checkpoint never puts an actor to sleep or moves its bedtime, and keeps rules 1 to 5.
+12. The storage never has two calls under way for one device, even during a restore.
 
 ## Other rules
 - The mail for an actor whose bytes can't be unpacked is handed back whatever the limit, since
@@ -29,8 +36,6 @@ None.
 - The cap is in bytes, as each actor reports them. Actors that can't be saved stay in memory, even
   if they fill it.
 - Sleepers wait while memory is full of actors that always have mail.
-- For now, only what has been saved survives a crash. Mail, reminders and what an actor did since
-  its last save don't.
 - No save has the largest Int as its version. An actor that would need it stays awake as after any
   failed save, and stored bytes that have it count as unreadable.
 - An actor that gets mail while it's being saved stays awake, unless the save works and others are
@@ -55,3 +60,12 @@ None.
   fails.
 - A close starts the waits again for every device, and not only those that are waiting for a retry.
   So if a load or a save is under way at the call and then fails, the next is `retry_delay` later.
+- If an actor is due both a checkpoint and sleep, it gets one save, which counts as a sleep.
+- After any failed save, a checkpoint waits for the retry. A failed checkpoint doesn't delay sleep.
+- A flush only covers messages. It doesn't wait for a fired reminder, or save an actor for one.
+- A checkpoint that a flush asked for is still made, and retried, after that flush has failed.
+- A wake whose `unpack` fails hasn't read the device's stored reminders. A restore doesn't call
+  `unpack`, so it does read them.
+- A restore skips a device whose bytes this run has already read, even if the storage is now down.
+- A reminder that was saved after it fired comes back as a letter, beside any later one with its
+  name. It waits if the mail is full, and a close delivers it.
