@@ -32,10 +32,14 @@ pub data Settings {
   // The wait after a failed load or save. It doubles with each one in a row, up to 64 times this.
   // A call of `close` ends the waits, and starts them again from this.
   retry_delay: Duration = 50ms,
+  // Once an actor's oldest unsaved turn ended this long ago, it's saved between turns, and stays
+  // awake. That's a checkpoint.
+  checkpoint_interval: Duration? = none,
 }
   where max_actor_bytes + bookkeeping_bytes <= max_awake_bytes,
     0s <= shortest_stay <= longest_stay,
-    max_held_mail >= 1 and retry_delay > 0s
+    max_held_mail >= 1 and retry_delay > 0s,
+    not (checkpoint_interval is some(interval) and interval <= 0s)
 
 // A device's private state, and what it does with mail. These are called on the runtime's threads,
 // and never two at once for one device.
@@ -160,6 +164,8 @@ pub data Counts {
   sleeps: Size = 0,
   failed_loads: Size = 0,
   failed_saves: Size = 0,
+  // Those that worked. One that fails counts as a failed save.
+  checkpoints: Size = 0,
 }
 
 // The failure of `close`, with what was still in memory. The lists are copies, so the runtime has

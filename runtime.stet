@@ -39,6 +39,7 @@ type Delivered<A: Actor> {
   ticket: Ticket,
   awake: Box<Awake<A>>,
   bytes: Size,
+  ended: Moment,
   bedtime: Moment,
   reminders: Map<Int, Moment?>,
 }
@@ -66,6 +67,7 @@ pub fn Runtime.new(settings: Settings) -> Runtime<A> uses tasks, Clock {
     mail: settings.max_held_mail,
     stalled_mail: settings.max_stalled_mail,
     retry_delay: settings.retry_delay,
+    checkpoint_interval: settings.checkpoint_interval,
   }
 
   Runtime {
@@ -207,10 +209,10 @@ internal fn Runtime.trade_deliveries(
 ) -> Batch<Delivery<Box<Awake<A>>, A.Message>, A.Message> uses tasks, Clock {
   var batch = Batch<Delivery<Box<Awake<A>>, A.Message>, A.Message> {}
   for delivered in take done {
-    Delivered { ticket, awake, bytes, bedtime, reminders } = take delivered
+    Delivered { ticket, awake, bytes, ended, bedtime, reminders } = take delivered
     @scheduler.change_reminders(ticket, reminders)
     @check_size(ticket.device, bytes, edit batch.problems)
-    @scheduler.finish_delivery(ticket, awake, bytes, bedtime)
+    @scheduler.finish_delivery(ticket, awake, bytes, ended, bedtime)
   }
 
   while take not_begun.pop_back() is some(job) { @scheduler.put_back_delivery(job) }
@@ -318,14 +320,27 @@ fn Runtime.record(
 
       problems.push(:unreadable(device, reason, returned))
     }
-    :saved(ticket, awake) => {
-      if @scheduler.finish_save(ticket, awake, is_saved: true, now: now) { @counts.sleeps += 1 }
-    }
+    :saved(ticket, awake) => @finish_save(ticket, awake, is_saved: true, now: now)
     :not_saved(ticket, awake, reason) => {
       @counts.failed_saves += 1
       problems.push(:save_failed(ticket.device, reason))
-      @scheduler.finish_save(ticket, awake, is_saved: false, now: now)
+      @finish_save(ticket, awake, is_saved: false, now: now)
     }
+  }
+}
+
+fn Runtime.finish_save(
+  edit self,
+  take ticket: Ticket,
+  take awake: Box<Awake<A>>,
+  is_saved: Bool,
+  now: Moment,
+) {
+  if @scheduler.is_for_checkpoint(ticket) {
+    @scheduler.finish_checkpoint(ticket, awake, is_saved, now)
+    if is_saved { @counts.checkpoints += 1 }
+  } else if @scheduler.finish_save(ticket, awake, is_saved, now) {
+    @counts.sleeps += 1
   }
 }
 

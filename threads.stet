@@ -43,7 +43,7 @@ pub fn run_worker<A: Actor>(runtime: port Runtime<A>, report: fn(take Problem<A.
       now = clock.now()
       bytes = awake.bytes()
       bedtime = awake.rhythm.bedtime(now, stays)
-      done.push(Delivered { ticket, awake, bytes, bedtime, reminders: turn.reminders })
+      done.push(Delivered { ticket, awake, bytes, ended: now, bedtime, reminders: turn.reminders })
     }
 
     limit = next_batch_size(done.size, now - started)
@@ -81,7 +81,7 @@ pub fn run_loader<A: Actor>(runtime: port Runtime<A>, report: fn(take Problem<A.
 
 fn run_errand<A: Actor>(take errand: Errand<Box<Awake<A>>>, edit buffer: List<u8>) -> Outcome<A> {
   // A save hands back the actor as it was, and only counts if the storage said so this time.
-  claim if old errand is :save(given, before) {
+  claim if old errand is :save(given, before) | :checkpoint(given, before) {
     result is :saved(ticket, after) | :not_saved(ticket, after, _)
       and identical(ticket, given)
       and identical(after.actor, before.actor)
@@ -99,7 +99,7 @@ fn run_errand<A: Actor>(take errand: Errand<Box<Awake<A>>>, edit buffer: List<u8
       :unavailable(reason) => :not_loaded(ticket, reason)
       :unreadable(reason) => :unreadable(ticket, reason)
     }
-    :save(ticket, state) => {
+    :save(ticket, state) | :checkpoint(ticket, state) => {
       var awake = state
       failure = awake.save(ticket.device, edit buffer) else return :saved(ticket, awake)
       :not_saved(ticket, awake, failure)

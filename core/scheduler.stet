@@ -3,9 +3,10 @@
 //
 // A sleeper with no mail has no entry here at all.
 
-part scheduler_terms
+part scheduler_checkpoints, scheduler_terms
 
 import ./budget { Budget }
+import ./checkpoints { Checkpoints, Unsaved }
 import ./reminders { Reminder, Reminders }
 import ./slot { Phase, Slot }
 import ./timers { Timers }
@@ -19,6 +20,7 @@ pub data Limits {
   mail: Size,
   stalled_mail: Size? = none,
   retry_delay: Duration,
+  checkpoint_interval: Duration? = none,
 } where actor_bytes <= awake_bytes
 
 // The right to finish one job. It can't be copied, so no job is finished twice.
@@ -34,12 +36,20 @@ pub data Delivery<State: Owned, Message: Owned> {
   mail: List<Letter<Message>>,
 }
 
-// A loader's job.
-pub type Errand<State: Owned> = load(Ticket) | save(Ticket, State)
+// A loader's job. A save is for an actor that's to sleep, and a checkpoint for one that stays up.
+pub type Errand<State: Owned> = load(Ticket) | save(Ticket, State) | checkpoint(Ticket, State)
 
 fn Errand.ticket(self) -> read Ticket {
   match self {
-    :load(ticket) | :save(ticket, _) => ticket
+    :load(ticket) | :save(ticket, _) | :checkpoint(ticket, _) => ticket
+  }
+}
+
+fn Errand.phase(self) -> Phase {
+  match self {
+    :load(_) => :loading
+    :save(_, _) => :saving
+    :checkpoint(_, _) => :checkpointing
   }
 }
 
@@ -51,6 +61,11 @@ type Entry<State: Owned, Message: Owned> {
   doublings: Int = 0,
   // This lasts from a failed load until one works or the mail is returned.
   is_stalled: Bool = false,
+  unsaved: Unsaved = Unsaved {},
+  // The bedtime of an actor that's having a checkpoint, and has no mail.
+  paused_bedtime: Moment? = none,
+  // Whether it has left the line for a turn until its checkpoint ends.
+  is_set_aside: Bool = false,
 }
 
 pub type Scheduler<State: Owned, Message: Owned> {
@@ -72,14 +87,17 @@ pub type Scheduler<State: Owned, Message: Owned> {
   bedtimes: Timers = Timers.new(),
   // Those whose load or save failed. They're in no queue and have no bedtime until this is due.
   retries: Timers = Timers.new(),
+  checkpoints: Checkpoints,
   pub readonly reminders: Reminders = Reminders.new(),
   // The letters that are in a mailbox or in a turn that hasn't ended.
   pub readonly held_mail: Size = 0,
   // Those of them that are for stalled devices.
   pub readonly stalled_mail: Size = 0,
   pub readonly is_closing: Bool = false,
-  // Loads and saves take turns, so that a flood of one can't hold up the other.
+  // Loads and saves take turns, so that a flood of one can't hold up the other. Sleeps and
+  // checkpoints share the saves' turns in the same way.
   saves_next: Bool = false,
+  checkpoints_next: Bool = false,
 }
   // A device has at most one entry, which serves no other. Only the unused ones are up for reuse.
   claim @entries.size <= 1 << 32
@@ -144,7 +162,11 @@ pub fn Scheduler.new(limits: Limits) -> Scheduler<State, Message> {
   claim every device: Int { result.phase(device) is :vacant }
   claim result.limits == limits and not result.budget.was_outgrown
 
-  Scheduler { limits, budget: Budget.new(limits.awake_bytes, limits.actor_bytes) }
+  Scheduler {
+    limits,
+    budget: Budget.new(limits.awake_bytes, limits.actor_bytes),
+    checkpoints: Checkpoints { interval: limits.checkpoint_interval },
+  }
 }
 
 // Whether every actor is asleep, with no mail.
@@ -183,8 +205,13 @@ pub fn Scheduler.restart_retries(edit self, now: Moment) {
     invariant every earlier in 0..id { @has_fresh_retry(u32(earlier), now) }
     invariant every device: Int { @left_alone(old self, device) }
 
-    @entries[id].doublings = 0
+    edit entry = @entries[id]
+    entry.doublings = 0
     if @retries.due(u32(id)) is some(due) and due > now { @retries.set(u32(id), now) }
+    if entry.unsaved.retry_time is some(due) and due > now {
+      entry.unsaved.retry_time = now
+      if entry.slot.phase is :ready | :running | :idle { @checkpoints.plan(u32(id), entry.unsaved) }
+    }
   }
 }
 
@@ -285,10 +312,10 @@ fn Scheduler.enqueue(edit self, device: Int, take letter: Letter<Message>) {
     unused
   }
 
-  if @entries[id].is_stalled { @stalled_mail += 1 }
-  edit slot = @entries[id].slot
-  phase = slot.phase
-  slot.post(letter)
+  edit entry = @entries[id]
+  if entry.is_stalled { @stalled_mail += 1 }
+  phase = entry.slot.phase
+  entry.slot.post(letter)
   match phase {
     :vacant => @to_wake.push_back(id)
     :idle => {
@@ -296,6 +323,7 @@ fn Scheduler.enqueue(edit self, device: Int, take letter: Letter<Message>) {
       @retries.cancel(id)
       @ready.push_back(id)
     }
+    :checkpointing => if entry.paused_bedtime.take() is not none { @ready.push_back(id) }
     // It's already in a queue, or the end of its job will find the mail.
     :waiting | :loading | :ready | :running | :saving => {}
   }
@@ -331,13 +359,10 @@ pub fn Scheduler.next_delivery(edit self) -> Delivery<State, Message>? {
     every device: Int { @left_alone(old self, device) }
   }
 
-  if @cramped.first() is some(id) and @budget.try_reserve(@entries[id].bytes) {
-    @cramped.pop_front()
-    @last_given_room = proof_only(id)
-    return @entries[id].start_turn(id)
-  }
-
-  while @ready.pop_front() is some(id) {
+  loop {
+    is_cramped_next = @cramped.first() is some(first) and @budget.has_room(@entries[first].bytes)
+    id = try if is_cramped_next { @cramped.pop_front() } else { @ready.pop_front() }
+    if @entries[id].try_set_aside(id, @checkpoints) { continue }
     if @budget.try_reserve(@entries[id].bytes) {
       @last_given_room = proof_only(id)
       return @entries[id].start_turn(id)
@@ -345,8 +370,6 @@ pub fn Scheduler.next_delivery(edit self) -> Delivery<State, Message>? {
 
     @cramped.push_back(id)
   }
-
-  none
 }
 
 // Takes back a turn that a worker never began. It goes to the front of the line, with its mail.
@@ -365,6 +388,7 @@ pub fn Scheduler.put_back_delivery(edit self, take delivery: Delivery<State, Mes
   entry.settle(edit @budget, entry.bytes)
   entry.letters_in_turn = 0
   entry.slot.put_back(state, mail)
+  @checkpoints.plan(ticket.id, entry.unsaved)
   @ready.push_front(ticket.id)
 }
 
@@ -375,6 +399,7 @@ pub fn Scheduler.finish_delivery(
   take ticket: Ticket,
   take state: State,
   bytes: Size,
+  ended: Moment,
   bedtime: Moment,
 ) {
   spec device = old ticket.device
@@ -389,6 +414,8 @@ pub fn Scheduler.finish_delivery(
   entry.settle(edit @budget, bytes)
   @held_mail -= replace(edit entry.letters_in_turn, 0)
   entry.slot.give_back(state)
+  entry.unsaved.end_turn(ended)
+  @checkpoints.plan(ticket.id, entry.unsaved)
   if entry.slot.phase is :ready {
     @ready.push_back(ticket.id)
   } else {
@@ -410,9 +437,14 @@ pub fn Scheduler.next_errand_time(self, now: Moment) -> Moment? {
     if @bedtime(device) is some(bedtime) { result is some(time) and time <= max(bedtime, now) }
   }
 
-  if @can_load() { return now }
-  bedtime = @bedtimes.next_due() else return @retries.next_due()
-  if @should_sleep_early() { now } else { min(bedtime, @retries.next_due() else bedtime) }
+  bedtime = @bedtimes.next_due()
+  if @can_load() or (bedtime is not none and @should_sleep_early()) { return now }
+  sooner(bedtime, sooner(@retries.next_due(), @checkpoints.timers.next_due()))
+}
+
+fn sooner(first: Moment?, second: Moment?) -> Moment? {
+  time = first else return second
+  min(time, second else time)
 }
 
 pub fn Scheduler.next_errand(edit self, now: Moment) -> Errand<State>? {
@@ -482,11 +514,23 @@ fn Scheduler.next_load(edit self) -> Errand<State>? {
   :load(@ticket(id))
 }
 
-// When memory is short, the actor that would have slept soonest anyway goes first.
 fn Scheduler.next_save(edit self, now: Moment) -> Errand<State>? {
+  id = @next_sleeper(now) else return @next_checkpoint(now)
+  @checkpoints_next = not @checkpoints_next
+  if @checkpoints_next and take @next_checkpoint(now) is some(errand) { return errand }
+  @start_sleep(id)
+}
+
+// When memory is short, the actor that would have slept soonest anyway goes first.
+fn Scheduler.next_sleeper(self, now: Moment) -> u32? {
   (id, bedtime) = try @bedtimes.first()
-  if bedtime > now and not @should_sleep_early() { return none }
+  if bedtime <= now or @should_sleep_early() { id } else { none }
+}
+
+fn Scheduler.start_sleep(edit self, id: u32) -> Errand<State> {
   @bedtimes.cancel(id)
+  @retries.cancel(id)
+  @checkpoints.timers.cancel(id)
   @leaving += @entries[id].bytes
   state = @entries[id].slot.start_save()
   :save(@ticket(id), state)
@@ -504,8 +548,8 @@ pub fn Scheduler.put_back_errand(edit self, take errand: Errand<State>, now: Mom
   spec device = old errand.ticket().device
 
   require @is_for_its_device(errand.ticket())
-  require errand is :load(_) or @entries[errand.ticket().id].slot.phase is :saving
-  claim if old errand is :save(_, state) {
+  require @entries[errand.ticket().id].slot.phase == errand.phase()
+  claim if old errand is :save(_, state) | :checkpoint(_, state) {
     identical(@state(device), some(state))
   } else {
     (old self).phase(device) is :loading and @phase(device) is :waiting
@@ -525,12 +569,14 @@ pub fn Scheduler.put_back_errand(edit self, take errand: Errand<State>, now: Mom
       edit entry = @entries[ticket.id]
       @leaving -= entry.bytes
       entry.slot.give_back(state)
+      @checkpoints.plan(ticket.id, entry.unsaved)
       if entry.slot.phase is :ready {
         @ready.push_back(ticket.id)
       } else {
         @bedtimes.set(ticket.id, now)
       }
     }
+    :checkpoint(ticket, state) => @resume(ticket.id, state)
   }
 }
 
@@ -630,13 +676,22 @@ pub fn Scheduler.finish_save(
   is_room_wanted = @waiting() > 0 and @budget.is_tight(@waiting(), leaving: 0)
   edit entry = @entries[ticket.id]
   @leaving -= entry.bytes
-  if is_saved { entry.doublings = 0 }
+  if is_saved {
+    entry.note_saved()
+  } else if entry.slot.mail.is_empty() or @checkpoints.time_for(entry.unsaved) is not none {
+    // Mail calls off the sleep, but not a checkpoint.
+    retry_time = now + entry.back_off(@limits.retry_delay)
+    entry.unsaved.fail_save(retry_time)
+    if entry.slot.mail.is_empty() { @retries.set(ticket.id, retry_time) }
+  }
+
   sleeps = is_saved and (entry.slot.mail.is_empty() or is_room_wanted)
   if sleeps {
     entry.slot.fall_asleep(state)
     @budget.release(replace(edit entry.bytes, 0))
   } else {
     entry.slot.give_back(state)
+    @checkpoints.plan(ticket.id, entry.unsaved)
   }
 
   match entry.slot.phase {
@@ -646,8 +701,8 @@ pub fn Scheduler.finish_save(
     }
     :waiting => @to_wake.push_back(ticket.id)
     :ready => @ready.push_back(ticket.id)
-    :idle => @retries.set(ticket.id, now + entry.back_off(@limits.retry_delay))
-    :loading | :running | :saving => panic("a save leaves no job under way")
+    :idle => {}
+    :loading | :running | :saving | :checkpointing => panic("a save leaves no job under way")
   }
 
   sleeps
@@ -668,6 +723,11 @@ fn Entry.forget_failed_loads(edit self, edit stalled_mail: Size) {
   if @is_stalled { stalled_mail -= @slot.mail.size }
   @is_stalled = false
   @doublings = 0
+}
+
+fn Entry.note_saved(edit self) {
+  @doublings = 0
+  @unsaved.finish_save()
 }
 
 // Counts a failure, and returns how long to wait before the next try.

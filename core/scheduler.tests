@@ -28,7 +28,7 @@ fn number_in(letter: Letter<Int>) -> Int {
 fn deliver(edit bands: Bands, bedtime: Moment, bytes: Size = 10) -> Inbox {
   Delivery { ticket, state, mail } = take bands.next_delivery() else panic("no delivery")
   inbox = state + mail.map(number_in)
-  bands.finish_delivery(ticket, inbox, bytes, bedtime)
+  bands.finish_delivery(ticket, inbox, bytes, at(0), bedtime)
   inbox
 }
 
@@ -58,7 +58,7 @@ test "a second worker can't have an actor that's running" {
   Delivery { ticket, state, .. } = take bands.next_delivery() else panic("no delivery")
   bands.post(7, 2, at(1))
   expect bands.next_delivery() is none and bands.next_errand(at(99)) is none
-  bands.finish_delivery(ticket, state, 10, at(5))
+  bands.finish_delivery(ticket, state, 10, at(0), at(5))
   expect deliver(edit bands, at(5)) == [0, 2]
 }
 
@@ -237,7 +237,7 @@ test "a reminder that comes due during the turn that moves or cancels it isn't d
   bands.fire_reminders(at(2))
   due: Moment? = each(none, some(at(50)))
   bands.change_reminders(ticket, Map.of_pairs([(4, due)]))
-  bands.finish_delivery(ticket, state, 10, at(99))
+  bands.finish_delivery(ticket, state, 10, at(0), at(99))
   expect deliver(edit bands, at(99)) == [0, -5] and bands.reminders.next_due() == due
 }
 
@@ -273,7 +273,7 @@ test "an awake actor that's waiting for room gets it before a sleeper does" {
   Delivery { ticket, state, .. } = take bands.next_delivery() else panic("no delivery")
   expect bands.next_delivery() is none
   bands.post(9, 0, at(1))
-  bands.finish_delivery(ticket, state, 0, at(99))
+  bands.finish_delivery(ticket, state, 0, at(0), at(99))
   expect bands.budget.has_room(0) and not bands.can_load() and bands.has_delivery()
 }
 

@@ -3,11 +3,12 @@
 //   waiting -> loading -> ready <-> running -> idle -> saving -> vacant
 //
 // Mail takes an idle slot back to ready. If it comes during a save, that ends in ready or waiting.
+// A checkpoint borrows the state of a ready or idle slot, and always gives it back.
 //
 // The state is lent to one thread at a time, by moving it out of the slot. Nothing here can copy
 // it, since `State` isn't known to be Copy.
 
-pub type Phase = vacant | waiting | loading | ready | running | idle | saving
+pub type Phase = vacant | waiting | loading | ready | running | idle | saving | checkpointing
 
 pub type Slot<State: Owned, Mail: Owned> {
   pub readonly phase: Phase = :vacant,
@@ -99,7 +100,7 @@ pub fn Slot.withdraw(edit self, is_stale: fn(Mail) -> Bool) {
 
 // Takes the state back after a turn, or after a save that doesn't end in sleep.
 pub fn Slot.give_back(edit self, take state: State) {
-  require @phase is :running | :saving
+  require @phase is :running | :saving | :checkpointing
   claim identical(@state, some(old state)) and identical(@mail, old @mail)
   claim @phase is :ready | :idle
 
@@ -114,6 +115,16 @@ pub fn Slot.start_save(edit self) -> State {
 
   @phase = :saving
   @state.take() else panic("an idle slot has its state")
+}
+
+// Lends out the state to be packed between turns. Any mail stays where it is.
+pub fn Slot.start_checkpoint(edit self) -> State {
+  require @phase is :ready | :idle
+  claim @phase is :checkpointing and identical(some(result), old @state)
+  claim identical(@mail, old @mail)
+
+  @phase = :checkpointing
+  @state.take() else panic("a ready or idle slot has its state")
 }
 
 // Drops the state of an actor that was saved. If mail came meanwhile, it waits to be woken again.

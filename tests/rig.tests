@@ -12,7 +12,24 @@ pub fn room_for(actors: Size) -> Settings {
   Settings { ..roomy, max_awake_bytes: actors * (1000 + dormant.bookkeeping_bytes) }
 }
 
-pub type Note = number(Int) | remind(Int, Duration) | cancel(Int) | take_up(Size) | jam
+// Both stays are ten seconds.
+pub const steady = Settings {
+  max_awake_bytes: 64 << 20,
+  max_actor_bytes: 1000,
+  shortest_stay: 10s,
+  longest_stay: 10s,
+}
+
+pub type Note =
+  // This takes a millisecond to handle, and the next as long as it says.
+  | number(Int)
+  | timed(Int, Duration)
+  // The band keeps the first number, and sends itself the next until it gets to the second.
+  | count_up(Int, Int)
+  | remind(Int, Duration)
+  | cancel(Int)
+  | take_up(Size)
+  | jam
 
 // An actor that keeps the numbers that it's sent. A reminder counts as the negative of its name.
 pub type Band { numbers: List<Int> = [], bytes: Size = 1000, is_jammed: Bool = false }
@@ -23,6 +40,13 @@ pub Band is Actor {
   fn handle(edit self, take note: Note, edit turn: Turn) {
     match note {
       :number(number) => @keep(turn.device, number)
+      :timed(number, time) => @keep(turn.device, number, time)
+      :count_up(number, last) => {
+        @keep(turn.device, number)
+        if number < last {
+          expect Bands.try_send(turn.device, :count_up(number + 1, last)) succeeds
+        }
+      }
       :remind(name, delay) => turn.remind(name, turn.now + delay)
       :cancel(name) => turn.cancel_reminder(name)
       :take_up(bytes) => @bytes = bytes
@@ -46,9 +70,9 @@ pub Band is Actor {
 }
 
 // A second actor for the device, or a stale one, would lack something that the witness has seen.
-fn Band.keep(edit self, device: Int, number: Int) {
+fn Band.keep(edit self, device: Int, number: Int, time: Duration = 1ms) {
   expect Seen.numbers(device) == @numbers
-  _ = tasks.sleep(1ms)
+  if time > 0s { pause(time) }
   expect Seen.numbers(device) == @numbers
   @numbers.push(number)
   Seen.add(device, number)
@@ -78,6 +102,7 @@ pub locked port Seen = Witness {
   finish_sender,
   note_change,
   note_save,
+  save_times,
   most_awake,
 }
 
@@ -102,6 +127,7 @@ pub data Witness {
   // An actor that has changed since it was saved has to be in memory, whatever the runtime counts.
   unsaved: Set<Int> = Set(),
   most_unsaved: Size = 0,
+  saves: Map<Int, List<Moment>> = Map(),
 }
 
 fn Witness.numbers(self, device: Int) -> List<Int> { copy @handled.get(device) else [] }
@@ -145,7 +171,16 @@ fn Witness.note_change(edit self, device: Int) {
   @most_unsaved = max(@most_unsaved, @unsaved.size)
 }
 
-fn Witness.note_save(edit self, device: Int) { @unsaved.swap_remove(device) }
+fn Witness.note_save(edit self, device: Int, now: Moment) {
+  @unsaved.swap_remove(device)
+  @saves.get_or_insert(device, []).push(now)
+}
+
+// How long after `start` each of a device's saves worked.
+fn Witness.save_times(self, device: Int, start: Moment) -> List<Duration> {
+  times = @saves.get(device) else return []
+  times.map(time => time - start)
+}
 
 fn Witness.most_awake(self) -> Size { @most_unsaved }
 
@@ -167,7 +202,7 @@ pub Unreliable is Storage {
     _ = tasks.sleep(Seen.disk().delay)
     if Seen.disk().can_save and not sim.should_fail("save") {
       answer = Storage.save(device, version, bytes)
-      if answer is :saved { Seen.note_save(device) }
+      if answer is :saved { Seen.note_save(device, Clock.now()) }
       answer
     } else {
       :unavailable("full")
@@ -206,6 +241,8 @@ pub fn running<E: Copy>(body: concurrent fn() fails E) fails E | dormant.NotClos
 }
 
 pub fn pause(time: Duration) { _ = tasks.sleep(time) }
+
+pub fn pause_until(time: Moment) { pause(time - Clock.now()) }
 
 // Returns the numbers that the storage has for a device.
 pub fn stored(device: Int) -> List<Int> {

@@ -12,7 +12,7 @@ const largest = 30
 // An actor is the numbers of the messages that it has had, and the memory that it takes.
 data Band { inbox: List<Int> = [], bytes: Size = 0 }
 
-type Job = load(Ticket) | save(Ticket, Band) | turn(Delivery<Band, Int>)
+type Job = load(Ticket) | save(Ticket, Band) | checkpoint(Ticket, Band) | turn(Delivery<Band, Int>)
 type Ending = done | failed | abandoned
 
 // What's known of a device. Its messages are numbered from 0, so the next one is `sent`.
@@ -29,6 +29,22 @@ data Device {
   is_stalled: Bool = false,
   has_job: Bool = false,
   has_reservation: Bool = false,
+  // When its oldest unsaved turn ended.
+  unsaved_since: Moment? = none,
+  // When it's to sleep, if it gets no mail.
+  bedtime: Moment = Moment.epoch(),
+  // The saves that have failed in a row, and the end of the wait after the last.
+  failed_saves: Int = 0,
+  retry_time: Moment = Moment.epoch(),
+}
+
+fn Device.save(edit self) {
+  (@stored, @unsaved_since, @failed_saves) = (@latest, none, 0)
+}
+
+fn Device.back_off(edit self, now: Moment) {
+  @retry_time = now + 2.pow(min(@failed_saves, 6)) * 1s
+  @failed_saves += 1
 }
 
 fn Device.letters(self) -> Int { @unread.size + @fired.size }
@@ -63,8 +79,17 @@ type World {
   is_closing: Bool = false,
 }
 
+// Each test runs with checkpoints and without.
 fn World.new(seed: u32, cap: Cap, mail: Size, stalled_mail: Size? = none) -> World {
-  limits = Limits { awake_bytes: cap, actor_bytes: largest, mail, stalled_mail, retry_delay: 1s }
+  limits = Limits {
+    awake_bytes: cap,
+    actor_bytes: largest,
+    mail,
+    stalled_mail,
+    retry_delay: 1s,
+    checkpoint_interval: each(none, some(1s), some(3s)),
+  }
+
   World { scheduler: Scheduler.new(limits), limits, rng: random.new(seed) }
 }
 
@@ -75,6 +100,19 @@ fn World.held_mail(self) -> Int {
 
 fn World.stalled_mail(self) -> Int {
   @devices.sum(device => if device.is_stalled { device.letters() } else { 0 })
+}
+
+fn World.checkpoint_time(self, device: Device) -> Moment? {
+  due = (try device.unsaved_since) + (try @limits.checkpoint_interval)
+  if device.failed_saves > 0 { max(due, device.retry_time) } else { due }
+}
+
+fn World.is_checkpoint_due(self, device: Device) -> Bool {
+  @checkpoint_time(device) is some(time) and time <= @now
+}
+
+fn World.is_sleep_due(self, device: Device) -> Bool {
+  device.is_awake and device.letters() == 0 and device.bedtime <= @now
 }
 
 fn World.takes_mail(self) -> Bool { not @is_closing and @held_mail() < @limits.mail }
@@ -133,7 +171,7 @@ fn World.fire_reminders(edit self) {
 fn World.begin(edit self, device: Int, take job: Job) {
   expect not @devices[device].has_job
   @devices[device].has_job = true
-  @devices[device].has_reservation = job is not :save(_, _)
+  @devices[device].has_reservation = job is :load(_) | :turn(_)
   @jobs.push(job)
 }
 
@@ -157,6 +195,10 @@ fn World.start_errand(edit self) -> Bool {
   was_told = @scheduler.next_errand_time(@now) is some(time) and time <= @now
   errand = @scheduler.next_errand(@now) else {
     expect not (@scheduler.next_errand_time(@now) is some(time) and time <= @now)
+    for device in @devices {
+      expect device.has_job or not (@is_checkpoint_due(device) or @is_sleep_due(device))
+    }
+
     return false
   }
 
@@ -171,6 +213,12 @@ fn World.start_errand(edit self) -> Bool {
       device = ticket.device
       expect @devices[device].letters() == 0 and band == @devices[device].latest
       @begin(device, :save(ticket, band))
+    }
+    :checkpoint(ticket, band) => {
+      device = ticket.device
+      expect @is_checkpoint_due(@devices[device]) and not @is_sleep_due(@devices[device])
+      expect band == @devices[device].latest
+      @begin(device, :checkpoint(ticket, band))
     }
   }
 
@@ -192,8 +240,15 @@ fn World.finish_any(edit self, ending: Ending) {
     }
     :save(ticket, band) => {
       is_another_waiting = @devices.any(other => other.letters() > 0 and not other.has_job)
+      needs_checkpoint = @checkpoint_time(@devices[ticket.device]) is not none
       edit device = @devices[ticket.device]
-      if ending is :done { device.stored = band }
+      if ending is :done {
+        device.save()
+      } else if device.letters() == 0 or needs_checkpoint {
+        device.back_off(@now)
+        device.bedtime = device.retry_time
+      }
+
       is_asleep = @scheduler.finish_save(ticket, band, ending is :done, @now)
       if ending is not :done or device.letters() == 0 {
         expect is_asleep == (ending is :done)
@@ -202,6 +257,12 @@ fn World.finish_any(edit self, ending: Ending) {
       }
 
       (device.has_job, device.is_awake) = (false, not is_asleep)
+    }
+    :checkpoint(ticket, band) => {
+      edit device = @devices[ticket.device]
+      if ending is :done { device.save() } else { device.back_off(@now) }
+      device.has_job = false
+      @scheduler.finish_checkpoint(ticket, band, ending is :done, @now)
     }
     :turn(delivery) => @finish_turn(delivery)
   }
@@ -223,7 +284,8 @@ fn World.put_back_any(edit self) {
   if @jobs.is_empty() { return }
   job = @jobs.swap_remove(@rng.below(@jobs.size))
   number = match job {
-    :load(ticket) | :save(ticket, _) | :turn(Delivery { ticket, .. }) => ticket.device
+    :load(ticket) | :save(ticket, _) | :checkpoint(ticket, _) => ticket.device
+    :turn(delivery) => delivery.ticket.device
   }
 
   edit device = @devices[number]
@@ -231,6 +293,7 @@ fn World.put_back_any(edit self) {
   match take job {
     :load(ticket) => @scheduler.put_back_errand(:load(ticket), @now)
     :save(ticket, band) => @scheduler.put_back_errand(:save(ticket, band), @now)
+    :checkpoint(ticket, band) => @scheduler.put_back_errand(:checkpoint(ticket, band), @now)
     :turn(delivery) => {
       for letter in reverse delivery.mail {
         match letter {
@@ -255,7 +318,9 @@ fn World.finish_turn(edit self, take delivery: Delivery<Band, Int>) {
 
   edit device = @devices[ticket.device]
   (device.latest, device.has_job, device.has_reservation) = (band, false, false)
-  @scheduler.finish_delivery(ticket, band, band.bytes, @now + @rng.below(20) * 1s)
+  device.unsaved_since = device.unsaved_since else @now
+  device.bedtime = @now + @rng.below(20) * 1s
+  @scheduler.finish_delivery(ticket, band, band.bytes, @now, device.bedtime)
 }
 
 fn World.change_reminders(edit self, ticket: Ticket) {
@@ -317,6 +382,10 @@ fn World.close(edit self) {
   @scheduler.close()
   @scheduler.restart_retries(@now)
   @is_closing = true
+  for edit device in @devices {
+    device.failed_saves = 0
+    device.bedtime = @now
+  }
 }
 
 fn World.expect_all_asleep(self) {

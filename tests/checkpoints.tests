@@ -1,0 +1,102 @@
+// When an actor that stays awake is saved, and what that leaves alone.
+
+import dormant { Settings, Storage }
+import ./rig {
+  Bands, Disk, Seen, Witness, beside_threads, pause, pause_until, room_for, running, runtime,
+  steady, stored,
+}
+
+with Seen = Witness {}, Storage = dormant.memory_storage()
+
+fn with_interval(interval: Duration?, settings: Settings = steady) -> Settings {
+  Settings { ..settings, checkpoint_interval: interval }
+}
+
+test "an actor that always has mail is saved between turns, and keeps its room"
+    with Bands = runtime(with_interval(100ms, room_for(1))) {
+  start = Bands.now()
+  running(() => {
+    dormant.send(Bands, 1, :count_up(0, 1999))
+    pause(10ms)
+    dormant.send(Bands, 2, :number(1))
+    pause_until(start + 1999ms)
+    expect Seen.save_times(1, start).size >= 15 and Bands.status().counts.sleeps == 0
+    expect Seen.numbers(2).is_empty()
+    pause(10ms)
+    expect Seen.numbers(1) == List.filled_by(2000, number => number) and Seen.numbers(2) == [1]
+  })
+
+  expect Bands.status().peak_awake_bytes <= room_for(1).max_awake_bytes
+}
+
+test "mail neither waits for a failed checkpoint's retry nor moves it"
+    with Bands = runtime(with_interval(1s)) {
+  start = Bands.now()
+  Seen.set_disk(Disk { can_save: false })
+  running(() => {
+    for number, time in [0ms, 1100ms] {
+      pause_until(start + time)
+      dormant.send(Bands, 1, :timed(number, 0s))
+      pause(1us)
+      expect Seen.numbers(1).last() == number
+    }
+
+    pause_until(start + 1200ms)
+    Seen.set_disk(Disk {})
+    pause(5s)
+    expect Seen.problems() == List.filled(3, "couldn't save device 1 yet: full")
+    expect Seen.problem_times().map(time => time - start) == [1000ms, 1050ms, 1150ms]
+    expect Seen.save_times(1, start) == [1350ms] and stored(1) == [0, 1]
+    expect Bands.status().counts == dormant.Counts { wakes: 1, failed_saves: 3, checkpoints: 1 }
+  })
+}
+
+test "an actor that has no room for its next turn still has its checkpoint" {
+  // This has room for one band at its largest, beside a small one.
+  cramped = Settings { ..steady, max_awake_bytes: 1010 + 2 * dormant.bookkeeping_bytes }
+  with Bands = runtime(with_interval(100ms, cramped)) {
+    start = Bands.now()
+    running(() => {
+      dormant.send(Bands, 1, :take_up(10))
+      pause(1ms)
+      dormant.send(Bands, 2, :count_up(0, 300))
+      pause(1ms)
+      dormant.send(Bands, 1, :number(1))
+      pause(200ms)
+      expect Seen.save_times(1, start) == [100ms] and Seen.numbers(1).is_empty()
+      pause(200ms)
+    })
+  }
+
+  expect stored(1) == [1]
+}
+
+test "while the storage hangs, actors whose checkpoints haven't begun still get their mail"
+    with Bands = runtime(with_interval(1s)) {
+  running(() => {
+    for device in 0..50 { dormant.send(Bands, device, :number(0)) }
+    pause(500ms)
+    Seen.set_disk(Disk { delay: 20s })
+    for number in 1..=3 {
+      pause(1s)
+      for device in 4..50 { dormant.send(Bands, device, :number(number)) }
+      pause(100ms)
+      expect Bands.status().held_mail == 0
+    }
+
+    Seen.set_disk(Disk {})
+  })
+}
+
+test "a close doesn't wait for a failed checkpoint's retry"
+    with Bands = runtime(with_interval(1s)) {
+  Seen.set_disk(Disk { can_save: false })
+  beside_threads(() => {
+    dormant.send(Bands, 1, :number(1))
+    pause(5s)
+    Seen.set_disk(Disk {})
+    expect dormant.close(Bands, 1ms) succeeds
+  })
+
+  expect stored(1) == [1] and Bands.status().counts.checkpoints == 0
+}
