@@ -104,6 +104,7 @@ fn run_errand<A: Actor>(take errand: Errand<Box<Awake<A>>>, edit buffer: List<u8
       failure = awake.save(ticket.device, edit buffer) else return :saved(ticket, awake)
       :not_saved(ticket, awake, failure)
     }
+    :release(ticket, state) => :saved(ticket, state)
   }
 }
 

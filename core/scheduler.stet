@@ -36,19 +36,26 @@ pub data Delivery<State: Owned, Message: Owned> {
   mail: List<Letter<Message>>,
 }
 
-// A loader's job. A save is for an actor that's to sleep, and a checkpoint for one that stays up.
-pub type Errand<State: Owned> = load(Ticket) | save(Ticket, State) | checkpoint(Ticket, State)
+// A loader's job.
+pub type Errand<State: Owned> =
+  | load(Ticket)
+  // These two are for an actor that's to sleep. One that's released is in the storage already, so
+  // its job ends as a save that worked.
+  | save(Ticket, State)
+  | release(Ticket, State)
+  // This is a save of an actor that stays awake.
+  | checkpoint(Ticket, State)
 
 fn Errand.ticket(self) -> read Ticket {
   match self {
-    :load(ticket) | :save(ticket, _) | :checkpoint(ticket, _) => ticket
+    :load(ticket) | :save(ticket, _) | :release(ticket, _) | :checkpoint(ticket, _) => ticket
   }
 }
 
 fn Errand.phase(self) -> Phase {
   match self {
     :load(_) => :loading
-    :save(_, _) => :saving
+    :save(_, _) | :release(_, _) => :saving
     :checkpoint(_, _) => :checkpointing
   }
 }
@@ -460,7 +467,7 @@ pub fn Scheduler.next_errand(edit self, now: Moment) -> Errand<State>? {
   }
 
   // An actor with unread mail is never chosen for sleep.
-  claim if result is some(:save(ticket, state)) {
+  claim if result is some(:save(ticket, state) | :release(ticket, state)) {
     (old self).phase(ticket.device) is :idle
       and @phase(ticket.device) is :saving
       and (old self).mail(ticket.device).is_empty()
@@ -471,7 +478,7 @@ pub fn Scheduler.next_errand(edit self, now: Moment) -> Errand<State>? {
   }
 
   // Nor is one chosen before its bedtime, unless closing has begun or memory is nearly full.
-  claim if result is some(:save(ticket, _))
+  claim if result is some(:save(ticket, _) | :release(ticket, _))
       and (old self).bedtime(ticket.device) is some(bedtime)
       and bedtime > now {
     @is_closing
@@ -533,6 +540,7 @@ fn Scheduler.start_sleep(edit self, id: u32) -> Errand<State> {
   @checkpoints.timers.cancel(id)
   @leaving += @entries[id].bytes
   state = @entries[id].slot.start_save()
+  if @entries[id].unsaved.since is none { return :release(@ticket(id), state) }
   :save(@ticket(id), state)
 }
 
@@ -549,7 +557,7 @@ pub fn Scheduler.put_back_errand(edit self, take errand: Errand<State>, now: Mom
 
   require @is_for_its_device(errand.ticket())
   require @entries[errand.ticket().id].slot.phase == errand.phase()
-  claim if old errand is :save(_, state) | :checkpoint(_, state) {
+  claim if old errand is :save(_, state) | :release(_, state) | :checkpoint(_, state) {
     identical(@state(device), some(state))
   } else {
     (old self).phase(device) is :loading and @phase(device) is :waiting
@@ -565,7 +573,7 @@ pub fn Scheduler.put_back_errand(edit self, take errand: Errand<State>, now: Mom
       entry.slot.fail_load()
       @to_wake.push_front(ticket.id)
     }
-    :save(ticket, state) => {
+    :save(ticket, state) | :release(ticket, state) => {
       edit entry = @entries[ticket.id]
       @leaving -= entry.bytes
       entry.slot.give_back(state)

@@ -12,6 +12,42 @@ fn with_interval(interval: Duration?, settings: Settings = steady) -> Settings {
   Settings { ..settings, checkpoint_interval: interval }
 }
 
+test "a steady band is saved an interval after its oldest unsaved turn, and not again to sleep" {
+  interval = each(some(1s), none)
+  saves: List<Duration> = if interval is none { [11_500ms] } else { [1000ms, 2200ms] }
+  with Bands = runtime(with_interval(interval)) {
+    start = Bands.now()
+    running(() => {
+      for step in 0..6 {
+        pause_until(start + step * 300ms)
+        dormant.send(Bands, 1, :timed(step, 0s))
+        expect stored(1).size == if step >= 4 and interval is not none { 4 } else { 0 }
+      }
+
+      pause_until(start + 11_500ms - 1us)
+      expect Bands.status().awake == 1
+      pause(2us)
+      checkpoints = if interval is none { 0 } else { 2 }
+      expect Bands.status().counts == dormant.Counts { wakes: 1, sleeps: 1, checkpoints }
+    })
+
+    expect Seen.save_times(1, start) == saves and stored(1).size == 6
+  }
+}
+
+test "an actor that slept without a save wakes as it was, and can be saved again"
+    with Bands = runtime(with_interval(1s)) {
+  running(
+    () => for number in 0..3 {
+      dormant.send(Bands, 1, :number(number))
+      pause(1m)
+      expect Bands.status().awake == 0
+    }
+  )
+
+  expect stored(1) == [0, 1, 2] and Storage.save.calls.map(call => call.args.version) == [1, 2, 3]
+}
+
 test "an actor that always has mail is saved between turns, and keeps its room"
     with Bands = runtime(with_interval(100ms, room_for(1))) {
   start = Bands.now()

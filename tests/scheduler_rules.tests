@@ -203,14 +203,16 @@ fn World.start_errand(edit self) -> Bool {
   }
 
   expect was_told
+  is_release = errand is :release(_, _)
   match take errand {
     :load(ticket) => {
       device = ticket.device
       expect not @devices[device].is_awake and @devices[device].letters() > 0
       @begin(device, :load(ticket))
     }
-    :save(ticket, band) => {
+    :save(ticket, band) | :release(ticket, band) => {
       device = ticket.device
+      expect is_release == (@devices[device].unsaved_since is none)
       expect @devices[device].letters() == 0 and band == @devices[device].latest
       @begin(device, :save(ticket, band))
     }
@@ -242,16 +244,17 @@ fn World.finish_any(edit self, ending: Ending) {
       is_another_waiting = @devices.any(other => other.letters() > 0 and not other.has_job)
       needs_checkpoint = @checkpoint_time(@devices[ticket.device]) is not none
       edit device = @devices[ticket.device]
-      if ending is :done {
+      is_saved = ending is :done or device.unsaved_since is none
+      if is_saved {
         device.save()
       } else if device.letters() == 0 or needs_checkpoint {
         device.back_off(@now)
         device.bedtime = device.retry_time
       }
 
-      is_asleep = @scheduler.finish_save(ticket, band, ending is :done, @now)
-      if ending is not :done or device.letters() == 0 {
-        expect is_asleep == (ending is :done)
+      is_asleep = @scheduler.finish_save(ticket, band, is_saved, @now)
+      if not is_saved or device.letters() == 0 {
+        expect is_asleep == is_saved
       } else if is_asleep {
         expect is_another_waiting
       }

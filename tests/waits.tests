@@ -16,7 +16,13 @@ test "when more devices stream than fit in memory, each has its mail within a se
   gap: GapMs,
   delay: DelayMs,
   stay: DelayMs,
-) with Bands = runtime(Settings { ..room_for(room), shortest_stay: stay * 1ms }) {
+  interval: GapMs,
+)
+    with Bands = runtime(Settings {
+      ..room_for(room),
+      shortest_stay: stay * 1ms,
+      checkpoint_interval: each(none, some(interval * 1ms)),
+    }) {
   Seen.set_disk(Disk { delay: delay * 1ms })
   ticks_in_second = 1000.ceil_div(gap)
   ticks = ticks_in_second + 10
