@@ -3,10 +3,10 @@
 //
 // A sleeper with no mail has no entry here at all.
 
-part scheduler_checkpoints, scheduler_terms
+part scheduler_checkpoints, scheduler_flushes, scheduler_terms
 
 import ./budget { Budget }
-import ./checkpoints { Checkpoints, Unsaved }
+import ./checkpoints { Checkpoints, Unsaved, no_round }
 import ./reminders { Reminder, Reminders }
 import ./slot { Phase, Slot }
 import ./timers { Timers }
@@ -95,6 +95,7 @@ pub type Scheduler<State: Owned, Message: Owned> {
   // Those whose load or save failed. They're in no queue and have no bedtime until this is due.
   retries: Timers = Timers.new(),
   checkpoints: Checkpoints,
+  flush_search_start: Size = 0,
   pub readonly reminders: Reminders = Reminders.new(),
   // The letters that are in a mailbox or in a turn that hasn't ended.
   pub readonly held_mail: Size = 0,
@@ -217,7 +218,7 @@ pub fn Scheduler.restart_retries(edit self, now: Moment) {
     if @retries.due(u32(id)) is some(due) and due > now { @retries.set(u32(id), now) }
     if entry.unsaved.retry_time is some(due) and due > now {
       entry.unsaved.retry_time = now
-      if entry.slot.phase is :ready | :running | :idle { @checkpoints.plan(u32(id), entry.unsaved) }
+      if not entry.is_being_saved() { @checkpoints.plan(u32(id), entry.unsaved) }
     }
   }
 }
@@ -321,6 +322,7 @@ fn Scheduler.enqueue(edit self, device: Int, take letter: Letter<Message>) {
 
   edit entry = @entries[id]
   if entry.is_stalled { @stalled_mail += 1 }
+  if letter is :message(_, _) { entry.unsaved.add_message(@checkpoints.round) }
   phase = entry.slot.phase
   entry.slot.post(letter)
   match phase {
@@ -395,6 +397,7 @@ pub fn Scheduler.put_back_delivery(edit self, take delivery: Delivery<State, Mes
   entry.settle(edit @budget, entry.bytes)
   entry.letters_in_turn = 0
   entry.slot.put_back(state, mail)
+  entry.unsaved.put_back_turn()
   @checkpoints.plan(ticket.id, entry.unsaved)
   @ready.push_front(ticket.id)
 }
@@ -643,6 +646,7 @@ pub fn Scheduler.abandon_load(edit self, take ticket: Ticket) -> List<Letter<Mes
   entry.settle(edit @budget, 0)
   entry.forget_failed_loads(edit @stalled_mail)
   mail = entry.slot.abandon_load()
+  entry.unsaved = Unsaved {}
   @held_mail -= mail.size
   @ids.swap_remove(entry.device)
   @vacant.push(ticket.id)
@@ -719,6 +723,7 @@ pub fn Scheduler.finish_save(
 fn Entry.start_turn(edit self, id: u32) -> Delivery<State, Message> {
   (state, mail) = @slot.start_turn()
   @letters_in_turn = mail.size
+  @unsaved.start_turn()
   Delivery { ticket: Ticket { id, device: @device }, state, mail }
 }
 
@@ -732,6 +737,8 @@ fn Entry.forget_failed_loads(edit self, edit stalled_mail: Size) {
   @is_stalled = false
   @doublings = 0
 }
+
+fn Entry.is_being_saved(self) -> Bool { @slot.phase is :saving | :checkpointing }
 
 fn Entry.note_saved(edit self) {
   @doublings = 0

@@ -19,6 +19,8 @@ type Ending = done | failed | abandoned
 data Device {
   sent: Int = 0,
   unread: List<Int> = [],
+  // Those that have been neither saved nor returned.
+  unsaved: List<Int> = [],
   // Its reminders by name, and the names of those that have become mail.
   reminders: Map<Int, Moment> = Map(),
   fired: List<Int> = [],
@@ -38,7 +40,16 @@ data Device {
   retry_time: Moment = Moment.epoch(),
 }
 
+// Its unsaved messages among the first `count` that it was sent.
+fn Device.unsaved_of(self, count: Int) -> List<Int> { @unsaved.filter(number => number < count) }
+
+fn Device.give_back(edit self, mail: [Letter<Int>]) {
+  @receive(mail)
+  @unsaved.clear()
+}
+
 fn Device.save(edit self) {
+  @unsaved = @unread
   (@stored, @unsaved_since, @failed_saves) = (@latest, none, 0)
 }
 
@@ -66,6 +77,9 @@ fn Device.receive(edit self, mail: [Letter<Int>]) {
   expect numbers == @unread.take() and names.sorted() == @fired.take().sorted()
 }
 
+// `sent` has how many messages each device had been sent when the flush began.
+data Flush { number: Size, sent: List<Int>, is_waiting: Bool = true }
+
 type World {
   scheduler: Scheduler<Band, Int>,
   limits: Limits,
@@ -75,11 +89,13 @@ type World {
   now: Moment = Moment.epoch(),
   devices: List<Device> = List.filled(device_count, Device {}),
   jobs: List<Job> = [],
+  has_flushes: Bool,
+  flushes: List<Flush> = [],
   peak: Int = 0,
   is_closing: Bool = false,
 }
 
-// Each test runs with checkpoints and without.
+// Each test runs with and without an interval for checkpoints, and with and without flushes.
 fn World.new(seed: u32, cap: Cap, mail: Size, stalled_mail: Size? = none) -> World {
   limits = Limits {
     awake_bytes: cap,
@@ -90,7 +106,12 @@ fn World.new(seed: u32, cap: Cap, mail: Size, stalled_mail: Size? = none) -> Wor
     checkpoint_interval: each(none, some(1s), some(3s)),
   }
 
-  World { scheduler: Scheduler.new(limits), limits, rng: random.new(seed) }
+  World {
+    scheduler: Scheduler.new(limits),
+    limits,
+    rng: random.new(seed),
+    has_flushes: each(false, true),
+  }
 }
 
 fn World.held_mail(self) -> Int {
@@ -102,12 +123,18 @@ fn World.stalled_mail(self) -> Int {
   @devices.sum(device => if device.is_stalled { device.letters() } else { 0 })
 }
 
-fn World.checkpoint_time(self, device: Device) -> Moment? {
-  due = (try device.unsaved_since) + (try @limits.checkpoint_interval)
+fn World.checkpoint_time(self, number: Int) -> Moment? {
+  device = @devices[number]
+  since = try device.unsaved_since
+  is_for_flush = @flushes.any(
+    flush => device.unsaved_of(flush.sent[number]).last() is some(last)
+      and device.latest.inbox.has(last)
+  )
+  due = if is_for_flush { since } else { since + (try @limits.checkpoint_interval) }
   if device.failed_saves > 0 { max(due, device.retry_time) } else { due }
 }
 
-fn World.is_checkpoint_due(self, device: Device) -> Bool {
+fn World.is_checkpoint_due(self, device: Int) -> Bool {
   @checkpoint_time(device) is some(time) and time <= @now
 }
 
@@ -135,6 +162,7 @@ fn World.check_counts(edit self) {
   expect @scheduler.held_mail == @held_mail() and @held_mail() <= @limits.mail
   expect @scheduler.stalled_mail == @stalled_mail()
   expect @scheduler.reminders.count() == @devices.sum(device => device.reminders.size)
+  @check_flushes()
 }
 
 fn World.send(edit self) {
@@ -143,7 +171,38 @@ fn World.send(edit self) {
   edit device = @devices[number]
   @scheduler.post(number, device.sent, @now)
   device.unread.push(device.sent)
+  device.unsaved.push(device.sent)
   device.sent += 1
+}
+
+// Begins a flush, or gives up on a recent one.
+fn World.change_flushes(edit self) {
+  index = @flushes.size - @rng.below(3)
+  if index == @flushes.size {
+    @flushes.push(Flush {
+      number: @scheduler.begin_flush(),
+      sent: @devices.map(device => device.sent),
+    })
+  } else if index >= 0 and replace(edit @flushes[index].is_waiting, false) {
+    expect @scheduler.abandon_flush(@flushes[index].number).sorted() == @awaited_by(@flushes[index])
+  }
+}
+
+fn World.awaited_by(self, flush: Flush) -> List<Int> {
+  List
+    .filled_by(device_count, number => number)
+    .filter(number => not @devices[number].unsaved_of(flush.sent[number]).is_empty())
+}
+
+fn World.check_flushes(edit self) {
+  for index in 0..@flushes.size {
+    if not @flushes[index].is_waiting { continue }
+    number = @flushes[index].number
+    is_done = @awaited_by(@flushes[index]).is_empty()
+    expect @scheduler.is_flushed(number) == is_done
+    if is_done { @scheduler.finish_flush(number) }
+    @flushes[index].is_waiting = not is_done
+  }
 }
 
 // Some of these times have passed already, and many are the same.
@@ -195,8 +254,8 @@ fn World.start_errand(edit self) -> Bool {
   was_told = @scheduler.next_errand_time(@now) is some(time) and time <= @now
   errand = @scheduler.next_errand(@now) else {
     expect not (@scheduler.next_errand_time(@now) is some(time) and time <= @now)
-    for device in @devices {
-      expect device.has_job or not (@is_checkpoint_due(device) or @is_sleep_due(device))
+    for number, device in @devices {
+      expect device.has_job or not (@is_checkpoint_due(number) or @is_sleep_due(device))
     }
 
     return false
@@ -218,7 +277,7 @@ fn World.start_errand(edit self) -> Bool {
     }
     :checkpoint(ticket, band) => {
       device = ticket.device
-      expect @is_checkpoint_due(@devices[device]) and not @is_sleep_due(@devices[device])
+      expect @is_checkpoint_due(device) and not @is_sleep_due(@devices[device])
       expect band == @devices[device].latest
       @begin(device, :checkpoint(ticket, band))
     }
@@ -237,12 +296,12 @@ fn World.finish_any(edit self, ending: Ending) {
       match ending {
         :done => @scheduler.finish_load(ticket, device.stored, device.stored.bytes)
         :failed => @fail_load(ticket)
-        :abandoned => device.receive(@scheduler.abandon_load(ticket))
+        :abandoned => device.give_back(@scheduler.abandon_load(ticket))
       }
     }
     :save(ticket, band) => {
       is_another_waiting = @devices.any(other => other.letters() > 0 and not other.has_job)
-      needs_checkpoint = @checkpoint_time(@devices[ticket.device]) is not none
+      needs_checkpoint = @checkpoint_time(ticket.device) is not none
       edit device = @devices[ticket.device]
       is_saved = ending is :done or device.unsaved_since is none
       if is_saved {
@@ -277,7 +336,7 @@ fn World.fail_load(edit self, take ticket: Ticket) {
   returned = @scheduler.fail_load(ticket, @now)
   expect (returned is not none) == is_over
   if returned is some(mail) {
-    device.receive(mail)
+    device.give_back(mail)
     device.is_stalled = false
   }
 }
@@ -359,6 +418,7 @@ fn World.act_at_random(edit self, steps: Int, is_calm: Bool = false) {
       else => @now += 1s
     }
 
+    if @has_flushes and @rng.below(10) == 0 { @change_flushes() }
     @check_counts()
   }
 }
