@@ -3,7 +3,7 @@
 
 pub module
 
-part jobs, memory_storage, records, runtime, threads
+part flushes, jobs, memory_storage, records, runtime, threads
 
 import tasks
 import ./core/reminders
@@ -66,7 +66,8 @@ pub trait Actor: Owned {
 pub data PackError { reason: Text }
 
 // What a handler can know and do, besides change its state. A turn is all the mail that an actor
-// had when a worker picked it up, and `now` is when that began.
+// had when a worker picked it up, and `now` is when that began. Mail that came after a flush began
+// may be left for the next turn.
 pub type Turn {
   pub readonly device: Int,
   pub readonly now: Moment,
@@ -178,16 +179,26 @@ pub data NotClosed {
   devices: List<Int>,
 }
 
-const devices_in_message = 10
-
 NotClosed is Shown {
   fn text(self) -> Text {
-    var named = @devices.first_items(devices_in_message).map(device => "{device}").join(", ")
-    if @devices.size > devices_in_message {
-      named += " and {@devices.size - devices_in_message} more"
-    }
-
     counts = "awake: {@status.awake}, held mail: {@status.held_mail}"
-    "the runtime didn't close in time ({counts}, devices: {named})"
+    "the runtime didn't close in time ({counts}, devices: {name_first(@devices)})"
   }
+}
+
+// The failure of `flush`, with the devices that it was still waiting for, in rising order.
+pub data NotFlushed { devices: List<Int> }
+
+NotFlushed is Shown {
+  fn text(self) -> Text {
+    "the runtime didn't flush in time (devices: {name_first(@devices)})"
+  }
+}
+
+const devices_in_message = 10
+
+fn name_first(devices: [Int]) -> Text {
+  named = devices.first_items(devices_in_message).map(device => "{device}").join(", ")
+  rest = devices.size - devices_in_message
+  if rest > 0 { "{named} and {rest} more" } else { named }
 }

@@ -13,6 +13,9 @@ pub port type Runtime<A: Actor> {
   clock: SteadyClock,
   bells: List<Bell>,  // One for each Role.
   counts: Counts = Counts {},
+  // The flushes that are waiting, oldest first, and the mail whose reports haven't returned.
+  flushes: Deque<Flush> = Deque(),
+  handbacks: List<Handback> = [],
 }
   claim every method { @settings == old @settings }
   claim @scheduler.limits.awake_bytes == @settings.max_awake_bytes
@@ -55,6 +58,8 @@ type Outcome<A: Actor> =
 type Batch<Job: Owned, Message: Owned> {
   jobs: Deque<Job> = Deque(),
   problems: List<Problem<Message>> = [],
+  // There's one of these for each problem that has mail, by its position.
+  handbacks: Map<Int, Handback> = Map(),
   is_last: Bool = false,
 }
 
@@ -233,7 +238,12 @@ internal fn Runtime.trade_errands(
 ) -> Batch<Errand<Box<Awake<A>>>, A.Message> uses tasks, Clock {
   var batch = Batch<Errand<Box<Awake<A>>>, A.Message> {}
   now = @clock.now()
-  for outcome in take done { @record(outcome, now, edit batch.problems) }
+  for outcome in take done {
+    @record(outcome, now, edit batch.problems, edit batch.handbacks)
+  }
+
+  @handbacks.append(batch.handbacks.values())
+  @finish_flushes()
   while take not_begun.pop_back() is some(job) { @scheduler.put_back_errand(job, now) }
   while @can_add_job(batch, limit) { batch.jobs.push_back(@scheduler.next_errand(now) else break) }
 
@@ -258,6 +268,7 @@ fn Runtime.record(
   take outcome: Outcome<A>,
   now: Moment,
   edit problems: List<Problem<A.Message>>,
+  edit handbacks: Map<Int, Handback>,
 ) {
   // An actor whose save failed is back in its slot, as it was.
   claim if old outcome is :not_saved(ticket, awake, _) {
@@ -302,14 +313,16 @@ fn Runtime.record(
     :not_loaded(ticket, reason) => {
       @counts.failed_loads += 1
       device = ticket.device
-      problems.push(match take @scheduler.fail_load(ticket, now) {
-        some(mail) => :handed_back(device, reason, mail)
-        none => :load_failed(device, reason)
-      })
+      round = @scheduler.oldest_round(device)
+      mail = take @scheduler.fail_load(ticket, now)
+        else return problems.push(:load_failed(device, reason))
+      handbacks[problems.size] = Handback { device, round }
+      problems.push(:handed_back(device, reason, mail))
     }
     :unreadable(ticket, reason) => {
       @counts.failed_loads += 1
       device = ticket.device
+      handbacks[problems.size] = Handback { device, round: @scheduler.oldest_round(device) }
       var returned = Returned<A.Message> {}
       for letter in take @scheduler.abandon_load(ticket) {
         match take letter {

@@ -60,7 +60,11 @@ pub fn run_loader<A: Actor>(runtime: port Runtime<A>, report: fn(take Problem<A.
     is_canceled = not tasks.yield_now()
     batch = runtime.trade_errands(done.take(), jobs, if is_canceled { 0 } else { limit })
     jobs = take batch.jobs
-    for problem in take batch.problems { report(problem) }
+    for index, problem in take batch.problems {
+      report(problem)
+      if batch.handbacks.get(index) is some(handback) { runtime.finish_handback(handback) }
+    }
+
     if batch.is_last or is_canceled { return }
     if jobs.is_empty() {
       wait_as(runtime, :loader)

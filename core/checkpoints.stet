@@ -20,15 +20,23 @@ pub data Unsaved {
   unread: Int = no_round,
   in_turn: Int = no_round,
   handled: Int = no_round,
+  // All but this many of the letters in its mailbox came after the latest flush began.
+  early_letters: Size = 0,
 }
 
 pub fn Unsaved.oldest_round(self) -> Int { min(@handled, min(@in_turn, @unread)) }
 
 pub fn Unsaved.add_message(edit self, round: Int) { @unread = min(@unread, round) }
 
-pub fn Unsaved.start_turn(edit self) { @in_turn = replace(edit @unread, no_round) }
+// `left` is the round of the messages that the turn leaves in the mailbox.
+pub fn Unsaved.start_turn(edit self, left: Int) {
+  (@in_turn, @unread, @early_letters) = (@unread, left, 0)
+}
 
-pub fn Unsaved.put_back_turn(edit self) { (@unread, @in_turn) = (min(@unread, @in_turn), no_round) }
+pub fn Unsaved.put_back_turn(edit self, letters: Size) {
+  (@unread, @in_turn) = (min(@unread, @in_turn), no_round)
+  @early_letters += letters
+}
 
 pub fn Unsaved.end_turn(edit self, ended: Moment) {
   @since = @since else ended
@@ -39,14 +47,16 @@ pub fn Unsaved.fail_save(edit self, retry_time: Moment) {
   (@retry_time, @was_missed) = (retry_time, false)
 }
 
-pub fn Unsaved.finish_save(edit self) { self = Unsaved { unread: @unread } }
+pub fn Unsaved.finish_save(edit self) {
+  self = Unsaved { unread: @unread, early_letters: @early_letters }
+}
 
 // The ids here are those of the scheduler's entries.
 pub data Checkpoints {
   interval: Duration?,
   timers: Timers = Timers.new(),
   round: Size = 0,
-  // The flushes that are still waiting.
+  // The flushes that are still waiting, oldest first.
   flushes: List<Size> = [],
 }
 
@@ -57,6 +67,11 @@ pub fn Checkpoints.begin_flush(edit self) -> Size {
 }
 
 pub fn Checkpoints.end_flush(edit self, flush: Size) { @flushes.retain(other => other != flush) }
+
+// Whether a flush is waiting for a message in this actor's mailbox.
+pub fn Checkpoints.awaits_turn(self, unsaved: Unsaved) -> Bool {
+  @flushes.last() is some(flush) and unsaved.unread < flush
+}
 
 // Whether some flush needs this actor to be saved, and none of the mail that it has yet to handle.
 fn Checkpoints.is_asked_for(self, unsaved: Unsaved) -> Bool {

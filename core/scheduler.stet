@@ -256,10 +256,13 @@ pub fn Scheduler.change_reminders(edit self, ticket: Ticket, changes: Map<Int, M
 
   claim @phase(ticket.device) is :running, @only_changed(old self, ticket.device)
 
-  edit slot = @entries[ticket.id].slot
-  letters_before = slot.mail.size
-  slot.withdraw(letter => letter is :reminder(name) and changes.has(name))
-  @held_mail -= letters_before - slot.mail.size
+  edit entry = @entries[ticket.id]
+  letters_before = entry.slot.mail.size
+  entry.unsaved.early_letters -= entry.slot.mail[..entry.unsaved.early_letters].count(
+    letter => letter is :reminder(name) and changes.has(name)
+  )
+  entry.slot.withdraw(letter => letter is :reminder(name) and changes.has(name))
+  @held_mail -= letters_before - entry.slot.mail.size
   for name, due in changes {
     invariant every key: (Int, Int) {
       if key.0 == ticket.device and not _rest.has(key.1) and changes.get(key.1) is some(changed) {
@@ -356,13 +359,14 @@ pub fn Scheduler.next_delivery(edit self) -> Delivery<State, Message>? {
   claim if result is none { not @has_delivery() } else { (old self).has_delivery() }
 
   // The worker gets that device's own actor and all of its mail, and neither is left for another.
+  // Only while a flush is waiting may the end of the mail be left for the next turn.
   claim if result is some(Delivery { ticket, state, mail }) {
     (old self).phase(ticket.device) is :ready
       and @phase(ticket.device) is :running
       and identical(some(state), (old self).state(ticket.device))
       and @state(ticket.device) is none
-      and identical(mail, (old self).mail(ticket.device))
-      and @mail(ticket.device).is_empty()
+      and identical(mail + @mail(ticket.device), (old self).mail(ticket.device))
+      and (@mail(ticket.device).is_empty() or not @checkpoints.flushes.is_empty())
       and @only_changed(old self, ticket.device)
   } else {
     every device: Int { @left_alone(old self, device) }
@@ -374,7 +378,7 @@ pub fn Scheduler.next_delivery(edit self) -> Delivery<State, Message>? {
     if @entries[id].try_set_aside(id, @checkpoints) { continue }
     if @budget.try_reserve(@entries[id].bytes) {
       @last_given_room = proof_only(id)
-      return @entries[id].start_turn(id)
+      return @entries[id].start_turn(id, @checkpoints)
     }
 
     @cramped.push_back(id)
@@ -395,9 +399,8 @@ pub fn Scheduler.put_back_delivery(edit self, take delivery: Delivery<State, Mes
   Delivery { ticket, state, mail } = take delivery
   edit entry = @entries[ticket.id]
   entry.settle(edit @budget, entry.bytes)
-  entry.letters_in_turn = 0
+  entry.unsaved.put_back_turn(replace(edit entry.letters_in_turn, 0))
   entry.slot.put_back(state, mail)
-  entry.unsaved.put_back_turn()
   @checkpoints.plan(ticket.id, entry.unsaved)
   @ready.push_front(ticket.id)
 }
@@ -720,10 +723,18 @@ pub fn Scheduler.finish_save(
   sleeps
 }
 
-fn Entry.start_turn(edit self, id: u32) -> Delivery<State, Message> {
-  (state, mail) = @slot.start_turn()
+fn Entry.start_turn(edit self, id: u32, checkpoints: Checkpoints) -> Delivery<State, Message> {
+  // A flush would have to wait for any later mail that's in the same turn.
+  left = if checkpoints.awaits_turn(@unsaved) {
+    @slot.mail.size - @unsaved.early_letters
+  } else {
+    0
+  }
+
+  (state, mail) = @slot.start_turn(left)
   @letters_in_turn = mail.size
-  @unsaved.start_turn()
+  has_message = @slot.mail.any(letter => letter is :message(_, _))
+  @unsaved.start_turn(if has_message { checkpoints.round } else { no_round })
   Delivery { ticket: Ticket { id, device: @device }, state, mail }
 }
 

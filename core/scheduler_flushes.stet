@@ -6,7 +6,9 @@ part of scheduler
 // Returns the flush's number. It covers the messages that have been posted so far.
 pub fn Scheduler.begin_flush(edit self) -> Size {
   flush = @checkpoints.begin_flush()
-  for id, entry in @entries {
+  for id in 0..@entries.size {
+    edit entry = @entries[id]
+    entry.unsaved.early_letters = entry.slot.mail.size
     if not entry.is_being_saved() { @checkpoints.plan(u32(id), entry.unsaved) }
   }
 

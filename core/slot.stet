@@ -68,15 +68,17 @@ pub fn Slot.abandon_load(edit self) -> List<Mail> {
   @mail.take()
 }
 
-// Lends out the state, with all of the mail so far. What comes later waits for the next turn.
-pub fn Slot.start_turn(edit self) -> (State, List<Mail>) {
-  require @phase is :ready
-  claim identical(some(result.0), old @state) and identical(result.1, old @mail)
-  claim @phase is :running and @mail.is_empty()
+// Lends out the state, with all of the mail so far but the last `left` letters. Those, and what
+// comes later, wait for the next turn.
+pub fn Slot.start_turn(edit self, left: Size = 0) -> (State, List<Mail>) {
+  require @phase is :ready, left < @mail.size
+  claim identical(some(result.0), old @state) and identical(result.1 + @mail, old @mail)
+  claim @phase is :running and @mail.size == left
 
   @phase = :running
   state = @state.take() else panic("a ready slot has its state")
-  (state, @mail.take())
+  later = @mail.split_off(@mail.size - left)
+  (state, replace(edit @mail, later))
 }
 
 // Undoes `start_turn`, for a turn that never began.

@@ -1,6 +1,7 @@
 // When an actor that stays awake is saved, and what that leaves alone.
 
 import dormant { Settings, Storage }
+import tasks
 import ./rig {
   Bands, Disk, Seen, Witness, beside_threads, pause, pause_until, room_for, running, runtime,
   steady, stored,
@@ -77,8 +78,19 @@ test "mail neither waits for a failed checkpoint's retry nor moves it"
       expect Seen.numbers(1).last() == number
     }
 
-    pause_until(start + 1200ms)
-    Seen.set_disk(Disk {})
+    has_flush = each(false, true)
+    _ = tasks.all(
+      () => if has_flush {
+        pause_until(start + 1160ms)
+        expect dormant.flush(Bands, 1s) succeeds
+        expect Bands.now() == start + 1350ms
+      },
+      () => {
+        pause_until(start + 1200ms)
+        Seen.set_disk(Disk {})
+      },
+    )
+
     pause(5s)
     expect Seen.problems() == List.filled(3, "couldn't save device 1 yet: full")
     expect Seen.problem_times().map(time => time - start) == [1000ms, 1050ms, 1150ms]

@@ -18,6 +18,7 @@ type Ending = done | failed | abandoned
 // What's known of a device. Its messages are numbered from 0, so the next one is `sent`.
 data Device {
   sent: Int = 0,
+  sent_before_flush: Int = 0,
   unread: List<Int> = [],
   // Those that have been neither saved nor returned.
   unsaved: List<Int> = [],
@@ -64,8 +65,9 @@ fn Device.memory(self) -> Int {
   max(if @is_awake { @latest.bytes } else { 0 }, if @has_reservation { largest } else { 0 })
 }
 
-// The scheduler has handed out `mail`, which has to be all that this device is owed.
-fn Device.receive(edit self, mail: [Letter<Int>]) {
+// The scheduler has handed out `mail`, which has to be all that this device is owed. But if a flush
+// is waiting for any of that, it has just the messages that came before the latest flush.
+fn Device.receive(edit self, mail: [Letter<Int>], is_awaited: Bool = false) {
   var numbers = List<Int>(), names = List<Int>()
   for letter in mail {
     match letter {
@@ -74,7 +76,13 @@ fn Device.receive(edit self, mail: [Letter<Int>]) {
     }
   }
 
-  expect numbers == @unread.take() and names.sorted() == @fired.take().sorted()
+  expect numbers == @unread.filter(number => not is_awaited or number < @sent_before_flush)
+  @unread.remove_range(0, numbers.size)
+  for name in names {
+    @fired.remove(@fired.find(name) else panic("reminder {name} hasn't fired"))
+  }
+
+  expect is_awaited or @fired.is_empty()
 }
 
 // `sent` has how many messages each device had been sent when the flush began.
@@ -179,6 +187,7 @@ fn World.send(edit self) {
 fn World.change_flushes(edit self) {
   index = @flushes.size - @rng.below(3)
   if index == @flushes.size {
+    for edit device in @devices { device.sent_before_flush = device.sent }
     @flushes.push(Flush {
       number: @scheduler.begin_flush(),
       sent: @devices.map(device => device.sent),
@@ -245,7 +254,9 @@ fn World.start_turn(edit self) -> Bool {
 
   device = delivery.ticket.device
   expect was_told and delivery.state == @devices[device].latest
-  @devices[device].receive(delivery.mail)
+  is_awaited = @devices[device].unread.first() is some(oldest)
+    and @flushes.any(flush => flush.is_waiting and oldest < flush.sent[device])
+  @devices[device].receive(delivery.mail, is_awaited)
   @begin(device, :turn(delivery))
   true
 }
@@ -300,7 +311,9 @@ fn World.finish_any(edit self, ending: Ending) {
       }
     }
     :save(ticket, band) => {
+      // An actor keeps its place in the line for memory during a checkpoint.
       is_another_waiting = @devices.any(other => other.letters() > 0 and not other.has_job)
+        or @jobs.any(job => job is :checkpoint(other, _) and @devices[other.device].letters() > 0)
       needs_checkpoint = @checkpoint_time(ticket.device) is not none
       edit device = @devices[ticket.device]
       is_saved = ending is :done or device.unsaved_since is none
