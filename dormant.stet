@@ -10,6 +10,7 @@ import ./core/reminders
 import ./core/rhythm { Rhythm, Stays }
 import ./core/scheduler { Delivery, Errand, Limits, Scheduler, Ticket }
 import ./core/shelves { Item, Shelf, header_size }
+import ./core/stored { StoredReminder }
 
 // What the runtime adds to each awake actor's own memory, for its mailbox, timers and rhythm.
 pub const bookkeeping_bytes = 256

@@ -33,7 +33,7 @@ Journal is Actor {
 }
 
 fn woken(device: Int) -> Box<Awake<Journal>> {
-  :awake(awake) = take wake<Journal>(device) else panic("device {device} didn't wake")
+  :awake(awake, _) = take wake<Journal>(device) else panic("device {device} didn't wake")
   awake
 }
 
@@ -68,6 +68,38 @@ test "a record has the layout that earlier runs saved" with Storage = memory_sto
   // The actor, its last message at 5,000,000 microseconds, a gap of 5.12 s, and the layout.
   expect Storage.load(7) is :found(1, bytes)
     and codec.hex(bytes) == "0900000000000000" + "404b4c0000000000" + "6200000000000000" + "01"
+}
+
+test "a record with reminders has its own layout" with Storage = memory_storage() {
+  var awake = woken(7), buffer = List<u8>()
+  _ = read_notes(edit awake.value, [letter(:number(9))])
+  owed = [
+    StoredReminder { name: 3, due: none },
+    StoredReminder { name: -1, due: Moment.from_seconds(5) },
+  ]
+  expect awake.save(7, edit buffer, owed) is none
+
+  // The actor, each reminder's name and time, their count, the rhythm and the layout.
+  fields = [
+    "0900000000000000", "0300000000000000", "0000000000000080", "ffffffffffffffff",
+    "404b4c0000000000", "0200000000000000", "00000000000000000000000000000000", "02",
+  ]
+  expect Storage.load(7) is :found(1, bytes) and codec.hex(bytes) == fields.join("")
+}
+
+test "any reminders come back from a record" (packed: List<u8>, owed: List<StoredReminder>) {
+  var bytes = copy packed
+  add_trailer(edit bytes, Rhythm.new(), owed)
+  expect read_record(1, bytes) is :found(record)
+    and record.packed == packed
+    and record.reminders == owed
+}
+
+test "a record whose reminder has a damaged time or count is unreadable" {
+  var bytes = List<u8>()
+  add_trailer(edit bytes, Rhythm.new(), [StoredReminder { name: 1, due: Moment.epoch() }])
+  bytes[each(15, 16, 22, 23)] = each(u8(0x7f), 0x81)
+  expect read_record(1, bytes) is :unreadable(_)
 }
 
 test "a pack that fails partway stores nothing" with Storage = memory_storage() {
@@ -112,7 +144,7 @@ fn wake_from(version: Int, bytes: [u8]) -> Woken<Journal> {
 
 test "damaged bytes don't make an actor" {
   trailer = List.filled(16, u8(0)) + [layout]
-  expect wake_from(1, trailer) is :awake(_)
+  expect wake_from(1, trailer) is :awake(_, [])
   expect wake_from(1, [u8(9)].list() + trailer) is :unreadable("the journal is torn")
   expect wake_from(1, trailer[1..]) is :unreadable(_)
   expect wake_from(1, trailer[..16] + [2]) is :unreadable(_)

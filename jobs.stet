@@ -5,7 +5,10 @@ part of dormant
 
 type Awake<A: Actor> { actor: A, rhythm: Rhythm, version: Version }
 
-type Woken<A: Actor> = awake(Box<Awake<A>>) | unavailable(Text) | unreadable(Text)
+type Woken<A: Actor> =
+  | awake(Box<Awake<A>>, List<StoredReminder>)
+  | unavailable(Text)
+  | unreadable(Text)
 
 fn Awake.bytes(self) -> Size { @actor.memory() + bookkeeping_bytes }
 
@@ -13,26 +16,24 @@ fn wake<A: Actor>(device: Int) -> Woken<A> {
   match take fetch(device) {
     :found(record) => {
       actor = A.unpack(record.packed) catch failure { return :unreadable(failure.reason) }
-      :awake(Box.of(Awake {
-        actor,
-        rhythm: record.rhythm,
-        version: Version { number: record.version },
-      }))
+      version = Version { number: record.version }
+      :awake(Box.of(Awake { actor, rhythm: record.rhythm, version }), record.reminders)
     }
     :missing => {
       actor = A.create(device)
-      :awake(Box.of(Awake { actor, rhythm: Rhythm.new(), version: Version { number: 0 } }))
+      :awake(Box.of(Awake { actor, rhythm: Rhythm.new(), version: Version { number: 0 } }), [])
     }
     :unavailable(reason) => :unavailable(reason)
     :unreadable(reason) => :unreadable(reason)
   }
 }
 
-// Packs and stores the actor, and returns the reason if that fails. `buffer` is scratch space.
-fn Awake.save(edit self, device: Int, edit buffer: List<u8>) -> Text? {
+// Packs the actor and stores it with the reminders in `owed`, and returns the reason if that fails.
+// `buffer` is scratch space.
+fn Awake.save(edit self, device: Int, edit buffer: List<u8>, owed: [StoredReminder] = []) -> Text? {
   buffer.clear()
   @actor.pack(edit buffer) catch failure { return failure.reason }
-  store(device, edit @version, edit buffer, @rhythm)
+  store(device, edit @version, edit buffer, @rhythm, owed)
 }
 
 // Gives the actor its letters, one at a time.

@@ -3,9 +3,12 @@
 
 part of dormant
 
-// The last byte of every saved actor, in case the layout has to change.
+// A record has what the actor packed, its rhythm, and then one of these bytes. With the second, its
+// reminders and their count come before the rhythm. That's only used if it has some.
 const layout: u8 = 1
+const layout_with_reminders: u8 = 2
 const trailer_size = rhythm.packed_size + 1
+const count_size = 8
 
 const last_version = Int.max_value() - 1
 
@@ -16,7 +19,7 @@ const out_of_versions = "no later version could be saved"
 type Version { number: Int, was_saved: ProofOnly<Bool> = proof_only(false) }
 
 // `packed` is what the actor's `pack` wrote.
-type Record { version: Int, packed: List<u8>, rhythm: Rhythm }
+type Record { version: Int, packed: List<u8>, rhythm: Rhythm, reminders: List<StoredReminder> }
 
 type Fetched = found(Record) | missing | unavailable(Text) | unreadable(Text)
 
@@ -30,11 +33,12 @@ fn fetch(device: Int) -> Fetched {
   claim every Storage.load(_) returned answer {
     if answer is :found(version, bytes)
         and version <= last_version
-        and split_trailer(bytes) is some((packed, known)) {
+        and split_trailer(bytes) is some((packed, known, owed)) {
       result is :found(record)
         and record.version == version
         and record.packed == packed
         and record.rhythm == known
+        and record.reminders == owed
     }
   }
 
@@ -49,23 +53,31 @@ fn fetch(device: Int) -> Fetched {
 }
 
 fn read_record(version: Int, take bytes: List<u8>) -> Fetched {
-  (_, known) =
+  (packed, known, owed) =
     split_trailer(bytes) else return :unreadable("these aren't the bytes of a sleeping actor")
   if version > last_version { return :unreadable(out_of_versions) }
-  bytes.truncate(bytes.size - trailer_size)
-  :found(Record { version, packed: bytes, rhythm: known })
+  end = packed.size
+  bytes.truncate(end)
+  :found(Record { version, packed: bytes, rhythm: known, reminders: owed })
 }
 
 // Saves the packed actor that's in `buffer`, and returns the reason if that fails.
-fn store(device: Int, edit version: Version, edit buffer: List<u8>, learned: Rhythm) -> Text? {
+fn store(
+  device: Int,
+  edit version: Version,
+  edit buffer: List<u8>,
+  learned: Rhythm,
+  owed: [StoredReminder],
+) -> Text? {
   claim Storage.save.calls.size == Int(old version.number < last_version)
   claim before Storage.save(owner, number, bytes) {
     owner == device
       and number == old version.number + 1
       and number <= last_version
-      and split_trailer(bytes) is some((packed, known))
+      and split_trailer(bytes) is some((packed, known, kept))
       and packed == old buffer
       and known == learned
+      and kept == owed
   }
 
   // A save that seems to fail may still land, so its version is never used again.
@@ -76,7 +88,7 @@ fn store(device: Int, edit version: Version, edit buffer: List<u8>, learned: Rhy
   }
 
   if version.number >= last_version { return out_of_versions }
-  add_trailer(edit buffer, learned)
+  add_trailer(edit buffer, learned, owed)
   answer = Storage.save(device, version.number + 1, buffer)
   version = Version { number: version.number + 1, was_saved: proof_only(answer is :saved) }
   match take answer {
@@ -88,16 +100,31 @@ fn store(device: Int, edit version: Version, edit buffer: List<u8>, learned: Rhy
 }
 
 // The runtime's part comes last, so that `pack` can do what it likes with the list.
-fn add_trailer(edit bytes: List<u8>, learned: Rhythm) {
-  claim split_trailer(bytes) is some((packed, known)) and packed == old bytes and known == learned
+fn add_trailer(edit bytes: List<u8>, learned: Rhythm, owed: [StoredReminder]) {
+  claim split_trailer(bytes) is some((packed, known, kept))
+    and packed == old bytes
+    and known == learned
+    and kept == owed
+
+  if not owed.is_empty() {
+    stored.pack(owed, edit bytes)
+    bytes.put_le_i64(owed.size)
+  }
 
   learned.pack(edit bytes)
-  bytes.push(layout)
+  bytes.push(if owed.is_empty() { layout } else { layout_with_reminders })
 }
 
-// Returns what the actor's `pack` wrote, and its rhythm.
-fn split_trailer(bytes: [u8]) -> ([u8], Rhythm)? {
+// Returns what the actor's `pack` wrote, its rhythm and its reminders.
+fn split_trailer(bytes: [u8]) -> ([u8], Rhythm, List<StoredReminder>)? {
   end = bytes.size - trailer_size
-  if end < 0 or bytes.last() != layout { return none }
-  (bytes[..end], try Rhythm.unpack(bytes[end..]))
+  if end < 0 { return none }
+  known = try Rhythm.unpack(bytes[end..])
+  if bytes.last() == layout { return (bytes[..end], known, []) }
+  if bytes.last() != layout_with_reminders { return none }
+  count_start = end - count_size
+  count = try Size.of(try bytes.le64(count_start))
+  start = count_start - count * stored.packed_size
+  if start < 0 { return none }
+  (bytes[..start], known, try stored.unpack(bytes[start..count_start]))
 }

@@ -96,7 +96,7 @@ fn run_errand<A: Actor>(take errand: Errand<Box<Awake<A>>>, edit buffer: List<u8
 
   match take errand {
     :load(ticket) => match take wake<A>(ticket.device) {
-      :awake(awake) => {
+      :awake(awake, _) => {
         bytes = awake.bytes()
         :loaded(ticket, awake, bytes)
       }
