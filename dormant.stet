@@ -3,9 +3,10 @@
 
 pub module
 
-part flushes, jobs, memory_storage, records, runtime, threads
+part flushes, jobs, memory_storage, records, restores, runtime, threads
 
 import tasks
+import ./core/ledger { Ledger }
 import ./core/reminders
 import ./core/rhythm { Rhythm, Stays }
 import ./core/scheduler { Delivery, Errand, Limits, Scheduler, Ticket }
@@ -36,6 +37,10 @@ pub data Settings {
   // Once an actor's oldest unsaved turn ended this long ago, it's saved between turns, and stays
   // awake. That's a checkpoint.
   checkpoint_interval: Duration? = none,
+  // Whether each save also holds the reminders that the actor hasn't had. In a later run, they take
+  // effect when its bytes are first read. Without this, any that are stored are ignored, and the
+  // device's next save drops them.
+  stores_reminders: Bool = false,
 }
   where max_actor_bytes + bookkeeping_bytes <= max_awake_bytes,
     0s <= shortest_stay <= longest_stay,

@@ -16,6 +16,7 @@ pub port type Runtime<A: Actor> {
   // The flushes that are waiting, oldest first, and the mail whose reports haven't returned.
   flushes: Deque<Flush> = Deque(),
   handbacks: List<Handback> = [],
+  ledger: Ledger?,
 }
   claim every method { @settings == old @settings }
   claim @scheduler.limits.awake_bytes == @settings.max_awake_bytes
@@ -48,7 +49,7 @@ type Delivered<A: Actor> {
 }
 
 type Outcome<A: Actor> =
-  | loaded(Ticket, Box<Awake<A>>, Size)
+  | loaded(Ticket, Box<Awake<A>>, Size, List<StoredReminder>)
   | not_loaded(Ticket, Text)
   | unreadable(Ticket, Text)
   | saved(Ticket, Box<Awake<A>>)
@@ -57,6 +58,8 @@ type Outcome<A: Actor> =
 // What a thread gets for its finished jobs.
 type Batch<Job: Owned, Message: Owned> {
   jobs: Deque<Job> = Deque(),
+  // What to store with each device that's to be saved.
+  reminders: Map<Int, List<StoredReminder>> = Map(),
   problems: List<Problem<Message>> = [],
   // There's one of these for each problem that has mail, by its position.
   handbacks: Map<Int, Handback> = Map(),
@@ -80,6 +83,7 @@ pub fn Runtime.new(settings: Settings) -> Runtime<A> uses tasks, Clock {
     settings,
     clock: SteadyClock { started: Clock.now(), ticks_then: Clock.monotonic() },
     bells: Role.all.map(_ => Bell { key: tasks.Notify.new() }),
+    ledger: if settings.stores_reminders { Ledger.new() } else { none },
   }
 }
 
@@ -179,7 +183,8 @@ spec fn Runtime.took_front(
 
 // Sets a reminder from outside an actor, such as one that `close` returned in an earlier run. It
 // takes the place of any with that device and name that hasn't come due, or that's still waiting
-// for room in the mail.
+// for room in the mail, and of any that's stored and hasn't been read. It goes into the device's
+// next save, if reminders are stored, but doesn't cause one.
 pub fn Runtime.remind(edit self, reminder: Reminder) fails Refusal uses tasks, Clock {
   spec key = (reminder.device, reminder.name)
 
@@ -203,6 +208,7 @@ pub fn Runtime.remind(edit self, reminder: Reminder) fails Refusal uses tasks, C
   if @scheduler.is_closing { fail :closed }
   now = @catch_up()
   @scheduler.remind(reminder)
+  if edit @ledger is some(ledger) { ledger.note_set(reminder.device, reminder.name) }
   @ring(now)
 }
 
@@ -216,12 +222,14 @@ internal fn Runtime.trade_deliveries(
   for delivered in take done {
     Delivered { ticket, awake, bytes, ended, bedtime, reminders } = take delivered
     @scheduler.change_reminders(ticket, reminders)
+    if edit @ledger is some(ledger) { ledger.note_changes(ticket.device, reminders) }
     @check_size(ticket.device, bytes, edit batch.problems)
     @scheduler.finish_delivery(ticket, awake, bytes, ended, bedtime)
   }
 
   while take not_begun.pop_back() is some(job) { @scheduler.put_back_delivery(job) }
 
+  @post_stored_letters()
   now = @catch_up()
   while @can_add_job(batch, limit) { batch.jobs.push_back(@scheduler.next_delivery() else break) }
 
@@ -244,9 +252,11 @@ internal fn Runtime.trade_errands(
 
   @handbacks.append(batch.handbacks.values())
   @finish_flushes()
+  @post_stored_letters()
   while take not_begun.pop_back() is some(job) { @scheduler.put_back_errand(job, now) }
   while @can_add_job(batch, limit) { batch.jobs.push_back(@scheduler.next_errand(now) else break) }
 
+  batch.reminders = @reminders_to_save(batch.jobs)
   batch.is_last = @is_closed()
   @ring(now)
   batch
@@ -275,7 +285,7 @@ fn Runtime.record(
     identical(@scheduler.state(ticket.device), some(awake))
   }
 
-  claim if old outcome is :loaded(ticket, awake, bytes) {
+  claim if old outcome is :loaded(ticket, awake, bytes, _) {
     identical(@scheduler.state(ticket.device), some(awake))
       and @scheduler.bytes(ticket.device) == bytes
   }
@@ -305,8 +315,9 @@ fn Runtime.record(
   }
 
   match take outcome {
-    :loaded(ticket, awake, bytes) => {
+    :loaded(ticket, awake, bytes, found) => {
       @counts.wakes += 1
+      @take_in(ticket.device, found)
       @check_size(ticket.device, bytes, edit problems)
       @scheduler.finish_load(ticket, awake, bytes)
     }

@@ -75,7 +75,7 @@ pub fn run_loader<A: Actor>(runtime: port Runtime<A>, report: fn(take Problem<A.
     var elapsed = 0s
     done.reserve(jobs.size)
     while elapsed <= max_batch_time and take jobs.pop_front() is some(errand) {
-      done.push(run_errand(errand, edit buffer))
+      done.push(run_errand(errand, batch.reminders, edit buffer))
       elapsed = Clock.monotonic() - started
     }
 
@@ -83,7 +83,11 @@ pub fn run_loader<A: Actor>(runtime: port Runtime<A>, report: fn(take Problem<A.
   }
 }
 
-fn run_errand<A: Actor>(take errand: Errand<Box<Awake<A>>>, edit buffer: List<u8>) -> Outcome<A> {
+fn run_errand<A: Actor>(
+  take errand: Errand<Box<Awake<A>>>,
+  owed: Map<Int, List<StoredReminder>>,
+  edit buffer: List<u8>,
+) -> Outcome<A> {
   // A save hands back the actor as it was, and only counts if the storage said so this time.
   claim if old errand is :save(given, before) | :checkpoint(given, before) {
     result is :saved(ticket, after) | :not_saved(ticket, after, _)
@@ -96,16 +100,17 @@ fn run_errand<A: Actor>(take errand: Errand<Box<Awake<A>>>, edit buffer: List<u8
 
   match take errand {
     :load(ticket) => match take wake<A>(ticket.device) {
-      :awake(awake, _) => {
+      :awake(awake, found) => {
         bytes = awake.bytes()
-        :loaded(ticket, awake, bytes)
+        :loaded(ticket, awake, bytes, found)
       }
       :unavailable(reason) => :not_loaded(ticket, reason)
       :unreadable(reason) => :unreadable(ticket, reason)
     }
     :save(ticket, state) | :checkpoint(ticket, state) => {
       var awake = state
-      failure = awake.save(ticket.device, edit buffer) else return :saved(ticket, awake)
+      failure = awake.save(ticket.device, edit buffer, owed.get(ticket.device) else [])
+        else return :saved(ticket, awake)
       :not_saved(ticket, awake, failure)
     }
     :release(ticket, state) => :saved(ticket, state)

@@ -23,6 +23,12 @@ pub spec fn Reminders.due(self, key: (Int, Int)) -> Moment? {
 
 pub fn Reminders.count(self) -> Size { @keys.size }
 
+pub fn Reminders.time_of(self, device: Int, name: Int) -> Moment? {
+  claim result == @due((device, name))
+
+  @timers.due(u32(try @keys.position((device, name))))
+}
+
 pub fn Reminders.next_due(self) -> Moment? {
   claim every key: (Int, Int) {
     if @due(key) is some(due) { result is some(next) and next <= due }

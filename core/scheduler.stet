@@ -230,6 +230,24 @@ pub fn Scheduler.post(edit self, device: Int, take message: Message, now: Moment
   @enqueue(device, :message(message, now))
 }
 
+// Posts a reminder that fired in an earlier run. It's mail already, so a close doesn't stop it.
+pub fn Scheduler.post_reminder(edit self, device: Int, name: Int) {
+  require @mail_room() > 0
+  claim @only_got(old self, device, :reminder(name)), @only_changed(old self, device)
+
+  @enqueue(device, :reminder(name))
+}
+
+// Returns the names of the reminders in a device's mailbox, in order.
+pub fn Scheduler.reminders_in_mail(self, device: Int) -> List<Int> {
+  id = @ids.get(device) else return []
+  @entries[id].slot.mail.filter_map(letter => if letter is :reminder(name) {
+    some(name)
+  } else {
+    none
+  })
+}
+
 pub fn Scheduler.remind(edit self, reminder: Reminder) {
   claim @only_moved(old self, (reminder.device, reminder.name), reminder.due)
   claim every device: Int { @left_alone(old self, device) }

@@ -90,6 +90,8 @@ pub fn runtime(settings: Settings) -> dormant.Runtime<Band> {
 pub locked port Seen = Witness {
   numbers,
   add,
+  devices,
+  roll_back,
   problems,
   problem_times,
   report,
@@ -135,6 +137,10 @@ fn Witness.numbers(self, device: Int) -> List<Int> { copy @handled.get(device) e
 fn Witness.add(edit self, device: Int, number: Int) {
   @handled.get_or_insert(device, []).push(number)
 }
+
+fn Witness.devices(self) -> List<Int> { @handled.keys() }
+
+fn Witness.roll_back(edit self, device: Int, count: Size) { @handled[device].truncate(count) }
 
 fn Witness.problems(self) -> List<Text> { @reported }
 
@@ -240,6 +246,17 @@ pub fn running<E: Copy>(body: concurrent fn() fails E) fails E | dormant.NotClos
   })
 }
 
+// Runs `body` beside the threads, and stops them all after `time`, with no close. Each device has
+// to be left with some state that it once had, and the witness forgets the rest.
+pub fn crashing_after<E: Copy>(time: Duration, body: concurrent fn() fails E) fails E {
+  tasks.limit_waits(time, () => beside_threads(body))
+  for device in Seen.devices() {
+    kept = stored(device) catch failure { panic("{failure.reason}") }
+    expect Seen.numbers(device).first_items(kept.size) == kept
+    Seen.roll_back(device, kept.size)
+  }
+}
+
 pub fn pause(time: Duration) { _ = tasks.sleep(time) }
 
 pub fn pause_until(time: Moment) { pause(time - Clock.now()) }
@@ -247,5 +264,7 @@ pub fn pause_until(time: Moment) { pause(time - Clock.now()) }
 // Returns the numbers that the storage has for a device.
 pub fn stored(device: Int) -> List<Int> {
   :found(_, bytes) = Storage.load(device) else return []
-  Band.unpack(bytes[..bytes.size - 17]).numbers
+  var end = bytes.size - 17
+  if bytes.last() == 2 { end -= 8 + 16 * Int(bytes.load_le64(end - 8)) }
+  Band.unpack(bytes[..end]).numbers
 }

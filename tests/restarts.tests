@@ -1,0 +1,160 @@
+// What becomes of stored reminders in the run after a crash.
+
+import dormant { Reminder, Settings, Storage }
+import tasks
+import ./rig {
+  Bands, Disk, Seen, Witness, beside_threads, crashing_after, pause, pause_until, running, runtime,
+  steady, stored,
+}
+
+with Seen = Witness {}, Storage = dormant.memory_storage()
+
+const storing = Settings { ..steady, stores_reminders: true }
+
+// Leaves band 1 with a stored reminder for 5 s, band 2 with one for 60 s, and band 3 with none. It
+// returns at 10 s, with the time that those count from.
+fn crash_with_three_bands() -> Moment {
+  start = Clock.now()
+  with Bands = runtime(storing) {
+    crashing_after(1s, () => {
+      for (device, delay) in [(1, 5s), (2, 60s), (3, 60s)] {
+        dormant.send(Bands, device, :remind(1, delay))
+      }
+
+      dormant.flush(Bands, 1s)
+      dormant.send(Bands, 3, :cancel(1))
+      dormant.flush(Bands, 1s)
+    })
+  }
+
+  pause_until(start + 10s)
+  start
+}
+
+// Waits for `time`, and checks that the device has its first reminder then and not before.
+fn expect_reminder_at(device: Int, time: Moment) {
+  pause_until(time)
+  expect Seen.numbers(device) == []
+  pause(2ms)
+  expect Seen.numbers(device) == [-1]
+}
+
+type Change = untouched | moved | set_from_outside
+
+test "a wake brings back a stored reminder, unless this run has replaced it" {
+  start = crash_with_three_bands()
+  change = each(Change.all)
+  with Bands = runtime(storing) {
+    running(() => {
+      if change is :set_from_outside {
+        Bands.remind(Reminder { device: 2, name: 1, due: start + 90s })
+      }
+
+      dormant.send(Bands, 2, if change is :moved { :remind(1, 80s) } else { :cancel(0) })
+      expect_reminder_at(2, start + if change is :untouched { 60s } else { 90s })
+      pause(1h)
+    })
+  }
+
+  expect stored(2) == [-1] and stored(1) == []
+}
+
+test "with the setting off, a stored reminder is ignored, and the next save drops it" {
+  _ = crash_with_three_bands()
+  for settings in [steady, storing] {
+    with Bands = runtime(settings) {
+      running(() => {
+        dormant.send(Bands, 2, :cancel(0))
+        pause(1h)
+      })
+    }
+  }
+
+  expect Seen.numbers(2) == []
+}
+
+test "a stored reminder stays replaced after its replacement has fired or been handed back" {
+  _ = crash_with_three_bands()
+  can_load = each(true, false)
+  Seen.set_disk(Disk { can_load })
+  with Bands = runtime(Settings { ..storing, max_stalled_mail: 0 }) {
+    running(() => {
+      Bands.remind(Reminder { device: 2, name: 1, due: Bands.now() })
+      pause(1s)
+      Seen.set_disk(Disk {})
+      dormant.send(Bands, 2, :cancel(0))
+      pause(1h)
+    })
+  }
+
+  expect Seen.numbers(2) + Seen.returned(2) == [-1] and Seen.returned(2).is_empty() == can_load
+}
+
+// Returns the reminders that a new run gives for device 7, if it wakes it and closes.
+fn wake_and_close(settings: Settings = storing) -> List<Reminder> {
+  with Bands = runtime(settings) {
+    running(() => dormant.send(Bands, 7, :cancel(0)))
+    dormant.close(Bands, 0s)
+  }
+}
+
+test "a reminder from outside goes into the next save, but doesn't cause one" {
+  (start, has_next_save) = (Clock.now(), each(true, false))
+  reminder = Reminder { device: 7, name: 1, due: start + 1h }
+  with Bands = runtime(Settings { ..storing, checkpoint_interval: 1s }) {
+    crashing_after(1m, () => {
+      dormant.send(Bands, 7, :number(1))
+      pause(2s)
+      Bands.remind(reminder)
+      if has_next_save { dormant.send(Bands, 7, :number(2)) }
+      dormant.flush(Bands, 1s)
+    })
+  }
+
+  expect Seen.save_times(7, start).size == 1 + Int(has_next_save)
+  expect wake_and_close() == List.filled(Int(has_next_save), reminder)
+}
+
+// Saves band 7 with reminders 2, 1 and 1 in its mail, and with 1 set once more, which is returned.
+fn crash_with_fired_reminders() -> Reminder {
+  next = Reminder { device: 7, name: 1, due: Clock.now() + 1h }
+  with Bands = runtime(storing) {
+    crashing_after(1s, () => {
+      dormant.send(Bands, 7, :timed(5, 100ms))
+      pause(50ms)
+      for name in [2, 1, 1] { Bands.remind(Reminder { device: 7, name, due: Bands.now() }) }
+      Bands.remind(next)
+      dormant.flush(Bands, 1s)
+    })
+  }
+
+  expect stored(7) == [5]
+  next
+}
+
+test "reminders that were still in the mail come back in order, however little room there is" {
+  next = crash_with_fired_reminders()
+  expect wake_and_close(Settings { ..storing, max_held_mail: each(1, 2, 100) }) == [next]
+  expect stored(7) == [5, -2, -1, -1]
+}
+
+test "a reminder that was still in the mail can be canceled, or saved again, while it waits for room" {
+  _ = crash_with_fired_reminders()
+  with Bands = runtime(Settings { ..storing, max_held_mail: 1 }) {
+    crashing_after(1s, () => {
+      dormant.send(Bands, 7, :cancel(2))
+      dormant.flush(Bands, 1s)
+    })
+  }
+
+  expect stored(7) == [5] and wake_and_close().size == 1 and stored(7) == [5, -1, -1]
+}
+
+test "a close gives no stored reminder that wasn't read, and leaves it stored" {
+  start = crash_with_three_bands()
+  expect wake_and_close() == []
+  with Bands = runtime(storing) {
+    running(() => dormant.send(Bands, 2, :cancel(0)))
+    expect dormant.close(Bands, 0s) == [Reminder { device: 2, name: 1, due: start + 60s }]
+  }
+}
