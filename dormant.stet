@@ -89,8 +89,8 @@ pub fn Turn.cancel_reminder(edit self, name: Int) { @reminders[name] = none }
 
 // Where sleeping actors' bytes are kept. Use `memory_storage()`, or provide your own.
 //
-// Loaders call it from several threads at once, each for a different device. Only one runtime may
-// use a storage at a time.
+// Loaders and `restore` call it from several threads at once, each for a different device. Only one
+// runtime may use a storage at a time.
 pub port Storage {
   // Returns the version and the bytes that were last saved. Only answer `:missing` for a device
   // that was never saved, since it gets a new actor. After `:unavailable`, the load is tried again.
@@ -108,7 +108,7 @@ pub type Reminder = reminders.Reminder
 // Either `:message(message, arrived)`, or `:reminder(name)` for a reminder that has fired.
 pub type Letter<Message: Owned> = scheduler.Letter<Message>
 
-// Why a message or a reminder wasn't accepted.
+// Why a message, a reminder or a restore wasn't accepted.
 pub type Refusal = full | closed | canceled
 
 Refusal is Shown {

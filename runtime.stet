@@ -17,6 +17,11 @@ pub port type Runtime<A: Actor> {
   flushes: Deque<Flush> = Deque(),
   handbacks: List<Handback> = [],
   ledger: Ledger?,
+  // Who is restoring each device just now, and the loads that are waiting for them.
+  readers: Map<Int, tasks.UnitId> = Map(),
+  held_loads: List<Errand<Box<Awake<A>>>> = [],
+  // What restores wait on, if any is waiting for a load or for another restore.
+  read_ended: tasks.Notify? = none,
 }
   claim every method { @settings == old @settings }
   claim @scheduler.limits.awake_bytes == @settings.max_awake_bytes
@@ -254,7 +259,8 @@ internal fn Runtime.trade_errands(
   @finish_flushes()
   @post_stored_letters()
   while take not_begun.pop_back() is some(job) { @scheduler.put_back_errand(job, now) }
-  while @can_add_job(batch, limit) { batch.jobs.push_back(@scheduler.next_errand(now) else break) }
+  @end_waits_for_reads(now)
+  while @can_add_job(batch, limit) { batch.jobs.push_back(@next_errand(now) else break) }
 
   batch.reminders = @reminders_to_save(batch.jobs)
   batch.is_last = @is_closed()
@@ -433,6 +439,8 @@ fn Runtime.next_time(self, role: Role, now: Moment) -> Moment {
   if @is_closed() { return now }
   time = match role {
     :worker => if @scheduler.has_delivery() { some(now) } else { @scheduler.next_reminder_time() }
+    :loader if not @held_loads.is_empty() =>
+      some(min(@scheduler.next_errand_time(now) else end_of_time, now + reader_check_time))
     :loader => @scheduler.next_errand_time(now)
     :sender => if @scheduler.is_closing or @scheduler.mail_room() > 0 { some(now) } else { none }
     :closer => none

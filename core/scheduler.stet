@@ -46,7 +46,7 @@ pub type Errand<State: Owned> =
   // This is a save of an actor that stays awake.
   | checkpoint(Ticket, State)
 
-fn Errand.ticket(self) -> read Ticket {
+pub fn Errand.ticket(self) -> read Ticket {
   match self {
     :load(ticket) | :save(ticket, _) | :release(ticket, _) | :checkpoint(ticket, _) => ticket
   }
@@ -191,6 +191,12 @@ pub fn Scheduler.devices(self) -> List<Int> {
   }
 
   @ids.keys()
+}
+
+pub fn Scheduler.is_loading(self, device: Int) -> Bool {
+  claim result == (@phase(device) is :loading)
+
+  @ids.get(device) is some(id) and @entries[id].slot.phase is :loading
 }
 
 // How many more letters can be held.

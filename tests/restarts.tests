@@ -1,10 +1,12 @@
 // What becomes of stored reminders in the run after a crash.
 
+import codec
 import dormant { Reminder, Settings, Storage }
+import sim
 import tasks
 import ./rig {
-  Bands, Disk, Seen, Witness, beside_threads, crashing_after, pause, pause_until, running, runtime,
-  steady, stored,
+  Bands, Disk, Seen, Unreliable, Witness, beside_threads, crashing_after, pause, pause_until,
+  running, runtime, steady, stored,
 }
 
 with Seen = Witness {}, Storage = dormant.memory_storage()
@@ -39,6 +41,27 @@ fn expect_reminder_at(device: Int, time: Moment) {
   expect Seen.numbers(device) == [-1]
 }
 
+test "a restore brings back the reminders of silent bands, once, and wakes none for that" {
+  start = crash_with_three_bands()
+  with Bands = runtime(storing) {
+    running(() => {
+      expect dormant.restore(Bands, [1, 2, 3, 4]).is_empty()
+      expect_reminder_at(1, start + 10s)
+      pause_until(start + 11s)
+      expect dormant.restore(Bands, [1, 2, 3, 4]).is_empty()
+      pause_until(start + 60s - 1us)
+      expect Bands.status().counts.wakes == 1 and Seen.save_times(2, start) == [0s]
+      expect_reminder_at(2, start + 60s)
+      pause_until(start + 61s)
+      expect dormant.restore(Bands, [1, 2, 3, 4]).is_empty()
+      pause(1h)
+      expect Bands.status().counts.wakes == 2
+    })
+  }
+
+  expect stored(1) == [-1] and stored(2) == [-1] and Storage.load(4) is :missing
+}
+
 type Change = untouched | moved | set_from_outside
 
 test "a wake brings back a stored reminder, unless this run has replaced it" {
@@ -51,6 +74,8 @@ test "a wake brings back a stored reminder, unless this run has replaced it" {
       }
 
       dormant.send(Bands, 2, if change is :moved { :remind(1, 80s) } else { :cancel(0) })
+      pause(1s)
+      if each(false, true) { expect dormant.restore(Bands, [2]).is_empty() }
       expect_reminder_at(2, start + if change is :untouched { 60s } else { 90s })
       pause(1h)
     })
@@ -64,6 +89,7 @@ test "with the setting off, a stored reminder is ignored, and the next save drop
   for settings in [steady, storing] {
     with Bands = runtime(settings) {
       running(() => {
+        expect dormant.restore(Bands, [2]).is_empty()
         dormant.send(Bands, 2, :cancel(0))
         pause(1h)
       })
@@ -82,6 +108,7 @@ test "a stored reminder stays replaced after its replacement has fired or been h
       Bands.remind(Reminder { device: 2, name: 1, due: Bands.now() })
       pause(1s)
       Seen.set_disk(Disk {})
+      if each(false, true) { expect dormant.restore(Bands, [2]).is_empty() }
       dormant.send(Bands, 2, :cancel(0))
       pause(1h)
     })
@@ -157,4 +184,104 @@ test "a close gives no stored reminder that wasn't read, and leaves it stored" {
     running(() => dormant.send(Bands, 2, :cancel(0)))
     expect dormant.close(Bands, 0s) == [Reminder { device: 2, name: 1, due: start + 60s }]
   }
+}
+
+fn restore(devices: [Int]) -> List<(Int, Text)> {
+  with Storage = Unreliable {} { dormant.restore(Bands, devices).into_list() }
+}
+
+test "a restore returns the devices that it couldn't read, and takes bytes with no reminders" {
+  reminder = Reminder { device: 13, name: 1, due: Clock.now() + 1h }
+  with Bands = runtime(storing) { running(() => dormant.send(Bands, 13, :remind(1, 1h))) }
+
+  // A band with the number 100, as it was saved before reminders could be.
+  bytes = codec.from_hex("6400000000000000" + "404b4c0000000000" + "6200000000000000" + "01")
+  expect bytes is some(earlier) and Storage.save(5, 1, earlier) is :saved
+  expect Storage.save(6, 1, "junk") is :saved
+  Seen.add(5, 100)
+  Seen.set_disk(Disk { broken: [13] })
+  with Bands = runtime(storing) {
+    beside_threads(() => {
+      expect restore([5, 13, 13]) == [(13, "down")]
+      expect restore([6]) == [(6, "these aren't the bytes of a sleeping actor")]
+      dormant.send(Bands, 5, :number(5))
+      Seen.set_disk(Disk {})
+      expect restore([13]) == [] and dormant.close(Bands, 1s) == [reminder]
+      expect restore([]) fails :closed
+    })
+  }
+
+  expect stored(5) == [100, 5] and Seen.problems().is_empty()
+}
+
+test "restores and a wake of one device wait for each other" {
+  start = crash_with_three_bands()
+  (loads_before, send_after) = (Storage.load.calls.size, each(0ms, 15ms))
+  Seen.set_disk(Disk { delay: 100ms })
+  with Bands = runtime(storing) {
+    running(() => {
+      _ = tasks.map_index(3, task => if task == 0 {
+        pause(send_after)
+        dormant.send(Bands, 2, :remind(1, 1s))
+      } else {
+        pause(task * 10ms)
+        expect restore([2]) == [] and Bands.now() <= start + 10_110ms
+      })
+
+      pause_until(start + 11_212ms)
+      expect Seen.numbers(2) == [-1]
+      pause(1h)
+    })
+  }
+
+  // A wake that comes second needs the bytes too.
+  expect Storage.load.calls.size == loads_before + 1 + Int(send_after > 0s)
+  expect stored(2) == [-1] and not Seen.had_overlap()
+}
+
+test "a restore that a close overtakes is refused, and leaves the reminders stored" {
+  _ = crash_with_three_bands()
+  Seen.set_disk(Disk { delay: 100ms })
+  with Bands = runtime(storing) {
+    _ = tasks.all(
+      () => expect restore([2, 1]) fails :closed,
+      () => {
+        pause(150ms)
+        expect dormant.close(Bands, 0s).map(reminder => reminder.device) == [2]
+      },
+    )
+
+    expect dormant.close(Bands, 0s).size == 1
+  }
+}
+
+test "a restore that's canceled returns the devices that it didn't get to" {
+  _ = crash_with_three_bands()
+  Seen.set_disk(Disk { delay: 100ms })
+  with Bands = runtime(storing) {
+    expect tasks.limit_waits(150ms, () => restore([3, 2, 4])).map(pair => pair.0) == [2, 4]
+    expect restore([2, 4]) == [] and Bands.status().reminders == 1
+  }
+}
+
+test "a restore whose caller panics doesn't keep a device from its mail"
+    with Bands = runtime(storing) {
+  Seen.set_disk(Disk { delay: 100ms })
+  sim.allow_panics(1)
+  running(() => {
+    expect tasks.isolated(
+      () => _ = tasks.all(
+        () => _ = restore([7]),
+        () => {
+          pause(10ms)
+          dormant.send(Bands, 7, :number(1))
+          pause(10ms)
+          if Seen.numbers(7).is_empty() { panic("a planned failure") }
+        },
+      )
+    ) fails tasks.StopReport { .. }
+
+    pause(2s)
+    expect Seen.numbers(7) == [1]
+  })
 }

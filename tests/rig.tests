@@ -105,6 +105,8 @@ pub locked port Seen = Witness {
   note_change,
   note_save,
   save_times,
+  note_call,
+  had_overlap,
   most_awake,
 }
 
@@ -130,6 +132,9 @@ pub data Witness {
   unsaved: Set<Int> = Set(),
   most_unsaved: Size = 0,
   saves: Map<Int, List<Moment>> = Map(),
+  // When the latest call of the storage for each device is to end, and whether two ever overlapped.
+  call_ends: Map<Int, Moment> = Map(),
+  has_overlap: Bool = false,
 }
 
 fn Witness.numbers(self, device: Int) -> List<Int> { copy @handled.get(device) else [] }
@@ -188,6 +193,14 @@ fn Witness.save_times(self, device: Int, start: Moment) -> List<Duration> {
   times.map(time => time - start)
 }
 
+// Returns how long the call takes.
+fn Witness.note_call(edit self, device: Int, now: Moment) -> Duration {
+  if @call_ends.put(device, now + @state.delay) is some(end) and now < end { @has_overlap = true }
+  @state.delay
+}
+
+fn Witness.had_overlap(self) -> Bool { @has_overlap }
+
 fn Witness.most_awake(self) -> Size { @most_unsaved }
 
 // Wraps a storage, and is as slow or as broken as `Seen.set_disk` or a simulation says.
@@ -195,7 +208,7 @@ pub data Unreliable {}
 
 pub Unreliable is Storage {
   fn load(self, device: Int) -> Storage.load {
-    _ = tasks.sleep(Seen.disk().delay)
+    pause(Seen.note_call(device, Clock.now()))
     disk = Seen.disk()
     if disk.can_load and not disk.broken.has(device) and not sim.should_fail("load") {
       Storage.load(device)
@@ -205,7 +218,7 @@ pub Unreliable is Storage {
   }
 
   fn save(self, device: Int, version: Int, bytes: [u8]) -> Storage.save {
-    _ = tasks.sleep(Seen.disk().delay)
+    pause(Seen.note_call(device, Clock.now()))
     if Seen.disk().can_save and not sim.should_fail("save") {
       answer = Storage.save(device, version, bytes)
       if answer is :saved { Seen.note_save(device, Clock.now()) }
