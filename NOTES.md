@@ -68,6 +68,6 @@ None.
   `unpack`, so it does read them.
 - A restore skips a device whose bytes this run has already read, even if the storage is now down.
 - A reminder that was saved after it fired comes back as a letter, beside any later one with its
-  name. It waits if the mail is full, and a close delivers it.
+  name, even if the clock was set back. It waits if the mail is full, and a close delivers it.
 - So that a flush needn't wait for later mail, that mail waits for the flush's checkpoint of its
   actor, until the checkpoint has been tried or the flush has run out of time.
