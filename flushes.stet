@@ -4,8 +4,8 @@ part of dormant
 
 data Flush { number: Size, key: tasks.Notify }
 
-// Mail that has left the scheduler in a problem, and the round of its oldest message.
-data Handback { device: Int, round: Int }
+// Mail that has left the scheduler in a problem, and the first flush that covers any of it.
+data Handback { device: Int, first_flush: Int }
 
 // Returns once every message that was accepted before this call has been handled and saved, or
 // handed back in a `report` that has returned. Their actors have checkpoints for that, and stay
@@ -23,10 +23,11 @@ pub fn flush<A: Actor>(runtime: port Runtime<A>, timeout: Duration) fails NotFlu
 }
 
 internal fn Runtime.begin_flush(edit self) -> Flush uses tasks, Clock {
-  begun = Flush { number: @scheduler.begin_flush(), key: tasks.Notify.new() }
+  now = @clock.now()
+  begun = Flush { number: @scheduler.begin_flush(now), key: tasks.Notify.new() }
   @flushes.push_back(begun)
   @finish_flushes()
-  @ring(@clock.now())
+  @ring(now)
   begun
 }
 
@@ -40,7 +41,7 @@ fn Runtime.finish_flushes(edit self) {
 }
 
 fn Runtime.is_flushed(edit self, number: Size) -> Bool {
-  @handbacks.all(handback => handback.round >= number) and @scheduler.is_flushed(number)
+  @handbacks.all(handback => handback.first_flush > number) and @scheduler.is_flushed(number)
 }
 
 internal fn Runtime.has_flushed(self, number: Size) -> Bool {
@@ -52,7 +53,8 @@ internal fn Runtime.abandon_flush(edit self, number: Size) -> List<Int> uses tas
   @flushes.retain(waiting => waiting.number != number)
   unsaved = @scheduler.abandon_flush(number)
   @ring(@clock.now())
-  unsaved + @handbacks.filter(handback => handback.round < number).map(handback => handback.device)
+  unsaved
+    + @handbacks.filter(handback => handback.first_flush <= number).map(handback => handback.device)
 }
 
 // A loader calls this once `report` has returned from a problem that had mail.

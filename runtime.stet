@@ -330,16 +330,16 @@ fn Runtime.record(
     :not_loaded(ticket, reason) => {
       @counts.failed_loads += 1
       device = ticket.device
-      round = @scheduler.oldest_round(device)
+      first_flush = @scheduler.first_flush(device)
       mail = take @scheduler.fail_load(ticket, now)
         else return problems.push(:load_failed(device, reason))
-      handbacks[problems.size] = Handback { device, round }
+      handbacks[problems.size] = Handback { device, first_flush }
       problems.push(:handed_back(device, reason, mail))
     }
     :unreadable(ticket, reason) => {
       @counts.failed_loads += 1
       device = ticket.device
-      handbacks[problems.size] = Handback { device, round: @scheduler.oldest_round(device) }
+      handbacks[problems.size] = Handback { device, first_flush: @scheduler.first_flush(device) }
       var returned = Returned<A.Message> {}
       for letter in take @scheduler.abandon_load(ticket) {
         match take letter {

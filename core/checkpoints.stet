@@ -1,102 +1,147 @@
-// Decides when an awake actor is saved without going to sleep.
+// Decides when an awake actor is saved without going to sleep, and knows which flushes are waiting
+// for it. The ids here are those of the scheduler's entries.
 //
-// Flushes are numbered from 1, and a message's round is how many had begun when it was posted. So a
-// flush covers the rounds below its number.
+// Only an actor that's to have a checkpoint or a retry has a plan. Keeping one in every entry made
+// a runtime with no checkpoints a fifth slower.
 
 import ./timers { Timers }
 
-// This stands for no message, since no flush covers it.
-pub const no_round = Int.max_value()
+// Flushes are numbered from 1, and each covers all that the earlier ones do. This comes after all.
+pub const no_flush = Int.max_value()
 
-// What a crash would lose of one device.
-pub data Unsaved {
-  // When its oldest unsaved turn ended.
-  since: Moment? = none,
+// How far a message has got.
+pub type Stage = unread | in_turn | handled | saved
+
+pub data Plan {
+  due: Moment? = none,
   // The end of the wait after a failed save. Unlike the scheduler's retry, mail doesn't cancel it.
   retry_time: Moment? = none,
-  // Whether a loader came for its checkpoint, and found it in a turn.
+  // Whether a loader came for the checkpoint, and found the actor in a turn.
   was_missed: Bool = false,
-  // The round of its oldest message at each stage.
-  unread: Int = no_round,
-  in_turn: Int = no_round,
-  handled: Int = no_round,
-  // All but this many of the letters in its mailbox came after the latest flush began.
+  // For each stage, the first flush whose last message for this actor is there.
+  unread: Int = no_flush,
+  in_turn: Int = no_flush,
+  handled: Int = no_flush,
+  // If a flush is waiting for unread mail, this many letters came before the latest one began.
   early_letters: Size = 0,
 }
 
-pub fn Unsaved.oldest_round(self) -> Int { min(@handled, min(@in_turn, @unread)) }
-
-pub fn Unsaved.add_message(edit self, round: Int) { @unread = min(@unread, round) }
-
-// `left` is the round of the messages that the turn leaves in the mailbox.
-pub fn Unsaved.start_turn(edit self, left: Int) {
-  (@in_turn, @unread, @early_letters) = (@unread, left, 0)
+// When the checkpoint should be made, if one is needed.
+pub fn Plan.time(self) -> Moment? {
+  due = try @due
+  max(due, @retry_time else due)
 }
 
-pub fn Unsaved.put_back_turn(edit self, letters: Size) {
-  (@unread, @in_turn) = (min(@unread, @in_turn), no_round)
-  @early_letters += letters
-}
+// This flush and all later ones are waiting for the actor.
+pub fn Plan.first_flush(self) -> Int { min(@handled, min(@in_turn, @unread)) }
 
-pub fn Unsaved.end_turn(edit self, ended: Moment) {
-  @since = @since else ended
-  (@handled, @in_turn) = (min(@handled, @in_turn), no_round)
-}
+fn Plan.ask_by(edit self, time: Moment) { @due = min(@due else time, time) }
 
-pub fn Unsaved.fail_save(edit self, retry_time: Moment) {
-  (@retry_time, @was_missed) = (retry_time, false)
-}
-
-pub fn Unsaved.finish_save(edit self) {
-  self = Unsaved { unread: @unread, early_letters: @early_letters }
-}
-
-// The ids here are those of the scheduler's entries.
 pub data Checkpoints {
   interval: Duration?,
+  plans: Map<u32, Plan> = Map(),
+  // The plans' times, except for actors that are being saved, or were missed in their current turn.
   timers: Timers = Timers.new(),
-  round: Size = 0,
+  latest_flush: Size = 0,
   // The flushes that are still waiting, oldest first.
   flushes: List<Size> = [],
+  search_start: Size = 0,
 }
 
-pub fn Checkpoints.begin_flush(edit self) -> Size {
-  @round += 1
-  @flushes.push(@round)
-  @round
+pub fn Checkpoints.plan(self, id: u32) -> Plan { @plans.get(id) else Plan {} }
+
+pub fn Checkpoints.set_timer(edit self, id: u32) {
+  if @plans.get(id) is some(plan) and plan.time() is some(time) { @timers.set(id, time) }
 }
 
-pub fn Checkpoints.end_flush(edit self, flush: Size) { @flushes.retain(other => other != flush) }
-
-// Whether a flush is waiting for a message in this actor's mailbox.
-pub fn Checkpoints.awaits_turn(self, unsaved: Unsaved) -> Bool {
-  @flushes.last() is some(flush) and unsaved.unread < flush
-}
-
-// Whether some flush needs this actor to be saved, and none of the mail that it has yet to handle.
-fn Checkpoints.is_asked_for(self, unsaved: Unsaved) -> Bool {
-  unsaved.handled < min(@round, min(unsaved.in_turn, unsaved.unread))
-}
-
-// When an actor should have a checkpoint, if it needs one.
-pub fn Checkpoints.time_for(self, unsaved: Unsaved) -> Moment? {
-  since = try unsaved.since
-  due = if @is_asked_for(unsaved) { since } else { since + (try @interval) }
-  max(due, unsaved.retry_time else due)
-}
-
-pub fn Checkpoints.plan(edit self, id: u32, unsaved: Unsaved) {
-  if @time_for(unsaved) is some(time) { @timers.set(id, time) }
+// Notes that an actor was in a turn when its time came. The end of that sets the timer again.
+pub fn Checkpoints.miss(edit self, id: u32) {
+  @timers.cancel(id)
+  @plans[id].was_missed = true
 }
 
 // Whether an actor's next turn has to wait for its checkpoint.
-pub fn Checkpoints.comes_before_turn(self, id: u32, unsaved: Unsaved) -> Bool {
+pub fn Checkpoints.comes_before_turn(self, id: u32) -> Bool {
+  plan = @plans.get(id) else return false
+
   // A loader might never find a busy actor between turns. Only the next in line waits for that
   // reason, so that a slow storage doesn't stop them all.
-  if unsaved.was_missed and @timers.first() is some((next, _)) and next == id { return true }
+  if plan.was_missed and @timers.first() is some((next, _)) and next == id { return true }
 
   // A flush mustn't wait for a turn of later mail, nor mail for a retry.
-  @is_asked_for(unsaved)
-    and unsaved.retry_time is none
-    and @flushes.any(flush => unsaved.handled < flush <= unsaved.unread)
+  plan.handled != no_flush
+    and plan.retry_time is none
+    and @flushes.any(flush => plan.handled <= flush < plan.unread)
 }
+
+// Returns how many of an actor's letters its turn should leave in the mailbox. A flush would have
+// to wait for any later mail that was in the same turn as its own.
+pub fn Checkpoints.start_turn(edit self, id: u32, letters: Size) -> Size {
+  edit plan = @plans.get(id) else return 0
+  plan.in_turn = replace(edit plan.unread, no_flush)
+  early_letters = replace(edit plan.early_letters, 0)
+  if @flushes.last() is some(flush) and plan.in_turn <= flush { letters - early_letters } else { 0 }
+}
+
+pub fn Checkpoints.put_back_turn(edit self, id: u32, letters: Size) {
+  edit plan = @plans.get(id) else return
+  (plan.unread, plan.in_turn) = (min(plan.unread, plan.in_turn), no_flush)
+  plan.early_letters += letters
+  @set_timer(id)
+}
+
+pub fn Checkpoints.end_turn(edit self, id: u32, ended: Moment) {
+  if @interval is some(interval) { @plans.get_or_insert(id, Plan {}).ask_by(ended + interval) }
+  edit plan = @plans.get(id) else return
+  if plan.in_turn != no_flush { plan.ask_by(ended) }
+  (plan.handled, plan.in_turn) = (min(plan.handled, plan.in_turn), no_flush)
+  @set_timer(id)
+}
+
+pub fn Checkpoints.retry_at(edit self, id: u32, time: Moment) {
+  edit plan = @plans.get_or_insert(id, Plan {})
+  (plan.retry_time, plan.was_missed) = (time, false)
+}
+
+// All that's left to wait for after a save is the mail that the actor hadn't read.
+pub fn Checkpoints.note_saved(edit self, id: u32) {
+  Plan { unread, early_letters, .. } = @plans.swap_remove(id) else return
+  if unread != no_flush { @plans[id] = Plan { unread, early_letters } }
+}
+
+pub fn Checkpoints.begin_flush(edit self) -> Size {
+  @latest_flush += 1
+  @flushes.push(@latest_flush)
+  @latest_flush
+}
+
+// Has the latest flush wait for an actor's last message, which is at this stage.
+pub fn Checkpoints.cover(edit self, id: u32, stage: Stage, letters: Size, now: Moment) {
+  if stage is :saved { return }
+  edit plan = @plans.get_or_insert(id, Plan {})
+  plan.early_letters = letters
+  if stage is :unread {
+    plan.unread = min(plan.unread, @latest_flush)
+  } else if stage is :in_turn {
+    plan.in_turn = min(plan.in_turn, @latest_flush)
+  } else {
+    plan.handled = min(plan.handled, @latest_flush)
+    plan.ask_by(now)
+  }
+}
+
+pub fn Checkpoints.is_flushed(edit self, flush: Size) -> Bool {
+  // This is asked after every batch of saves, so it looks first where it last stopped.
+  @search_start = @find_awaited(flush, @search_start) else @find_awaited(flush, 0) else return true
+  false
+}
+
+fn Checkpoints.find_awaited(self, flush: Size, start: Size) -> Size? {
+  for index in start..@plans.size {
+    if @plans.value_at(index).first_flush() <= flush { return index }
+  }
+
+  none
+}
+
+pub fn Checkpoints.end_flush(edit self, flush: Size) { @flushes.retain(other => other != flush) }

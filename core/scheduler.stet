@@ -6,7 +6,7 @@
 part scheduler_checkpoints, scheduler_flushes, scheduler_terms
 
 import ./budget { Budget }
-import ./checkpoints { Checkpoints, Unsaved, no_round }
+import ./checkpoints { Checkpoints, Stage, no_flush }
 import ./reminders { Reminder, Reminders }
 import ./slot { Phase, Slot }
 import ./timers { Timers }
@@ -68,9 +68,8 @@ type Entry<State: Owned, Message: Owned> {
   doublings: Int = 0,
   // This lasts from a failed load until one works or the mail is returned.
   is_stalled: Bool = false,
-  unsaved: Unsaved = Unsaved {},
-  // The bedtime of an actor that's having a checkpoint, and has no mail.
-  paused_bedtime: Moment? = none,
+  has_unsaved_turn: Bool = false,
+  last_message: Stage = :saved,
   // Whether it has left the line for a turn until its checkpoint ends.
   is_set_aside: Bool = false,
 }
@@ -95,7 +94,8 @@ pub type Scheduler<State: Owned, Message: Owned> {
   // Those whose load or save failed. They're in no queue and have no bedtime until this is due.
   retries: Timers = Timers.new(),
   checkpoints: Checkpoints,
-  flush_search_start: Size = 0,
+  // The bedtimes of the actors that are having checkpoints, and have no mail.
+  paused_bedtimes: Map<u32, Moment> = Map(),
   pub readonly reminders: Reminders = Reminders.new(),
   // The letters that are in a mailbox or in a turn that hasn't ended.
   pub readonly held_mail: Size = 0,
@@ -222,9 +222,9 @@ pub fn Scheduler.restart_retries(edit self, now: Moment) {
     edit entry = @entries[id]
     entry.doublings = 0
     if @retries.due(u32(id)) is some(due) and due > now { @retries.set(u32(id), now) }
-    if entry.unsaved.retry_time is some(due) and due > now {
-      entry.unsaved.retry_time = now
-      if not entry.is_being_saved() { @checkpoints.plan(u32(id), entry.unsaved) }
+    if @checkpoints.plan(u32(id)).retry_time is some(due) and due > now {
+      @checkpoints.retry_at(u32(id), now)
+      if not entry.is_being_saved() { @checkpoints.set_timer(u32(id)) }
     }
   }
 }
@@ -282,9 +282,11 @@ pub fn Scheduler.change_reminders(edit self, ticket: Ticket, changes: Map<Int, M
 
   edit entry = @entries[ticket.id]
   letters_before = entry.slot.mail.size
-  entry.unsaved.early_letters -= entry.slot.mail[..entry.unsaved.early_letters].count(
-    letter => letter is :reminder(name) and changes.has(name)
-  )
+  if edit @checkpoints.plans.get(ticket.id) is some(plan) {
+    early = entry.slot.mail[..plan.early_letters]
+    plan.early_letters -= early.count(letter => letter is :reminder(name) and changes.has(name))
+  }
+
   entry.slot.withdraw(letter => letter is :reminder(name) and changes.has(name))
   @held_mail -= letters_before - entry.slot.mail.size
   for name, due in changes {
@@ -349,7 +351,7 @@ fn Scheduler.enqueue(edit self, device: Int, take letter: Letter<Message>) {
 
   edit entry = @entries[id]
   if entry.is_stalled { @stalled_mail += 1 }
-  if letter is :message(_, _) { entry.unsaved.add_message(@checkpoints.round) }
+  if letter is :message(_, _) { entry.last_message = :unread }
   phase = entry.slot.phase
   entry.slot.post(letter)
   match phase {
@@ -359,7 +361,7 @@ fn Scheduler.enqueue(edit self, device: Int, take letter: Letter<Message>) {
       @retries.cancel(id)
       @ready.push_back(id)
     }
-    :checkpointing => if entry.paused_bedtime.take() is not none { @ready.push_back(id) }
+    :checkpointing => if @paused_bedtimes.swap_remove(id) is not none { @ready.push_back(id) }
     // It's already in a queue, or the end of its job will find the mail.
     :waiting | :loading | :ready | :running | :saving => {}
   }
@@ -402,7 +404,7 @@ pub fn Scheduler.next_delivery(edit self) -> Delivery<State, Message>? {
     if @entries[id].try_set_aside(id, @checkpoints) { continue }
     if @budget.try_reserve(@entries[id].bytes) {
       @last_given_room = proof_only(id)
-      return @entries[id].start_turn(id, @checkpoints)
+      return @entries[id].start_turn(id, edit @checkpoints)
     }
 
     @cramped.push_back(id)
@@ -423,9 +425,9 @@ pub fn Scheduler.put_back_delivery(edit self, take delivery: Delivery<State, Mes
   Delivery { ticket, state, mail } = take delivery
   edit entry = @entries[ticket.id]
   entry.settle(edit @budget, entry.bytes)
-  entry.unsaved.put_back_turn(replace(edit entry.letters_in_turn, 0))
+  @checkpoints.put_back_turn(ticket.id, replace(edit entry.letters_in_turn, 0))
+  if entry.last_message is :in_turn { entry.last_message = :unread }
   entry.slot.put_back(state, mail)
-  @checkpoints.plan(ticket.id, entry.unsaved)
   @ready.push_front(ticket.id)
 }
 
@@ -451,8 +453,9 @@ pub fn Scheduler.finish_delivery(
   entry.settle(edit @budget, bytes)
   @held_mail -= replace(edit entry.letters_in_turn, 0)
   entry.slot.give_back(state)
-  entry.unsaved.end_turn(ended)
-  @checkpoints.plan(ticket.id, entry.unsaved)
+  entry.has_unsaved_turn = true
+  if entry.last_message is :in_turn { entry.last_message = :handled }
+  @checkpoints.end_turn(ticket.id, ended)
   if entry.slot.phase is :ready {
     @ready.push_back(ticket.id)
   } else {
@@ -570,8 +573,8 @@ fn Scheduler.start_sleep(edit self, id: u32) -> Errand<State> {
   @checkpoints.timers.cancel(id)
   @leaving += @entries[id].bytes
   state = @entries[id].slot.start_save()
-  if @entries[id].unsaved.since is none { return :release(@ticket(id), state) }
-  :save(@ticket(id), state)
+  ticket = @ticket(id)
+  if @entries[id].has_unsaved_turn { :save(ticket, state) } else { :release(ticket, state) }
 }
 
 fn Scheduler.should_sleep_early(self) -> Bool {
@@ -607,7 +610,7 @@ pub fn Scheduler.put_back_errand(edit self, take errand: Errand<State>, now: Mom
       edit entry = @entries[ticket.id]
       @leaving -= entry.bytes
       entry.slot.give_back(state)
-      @checkpoints.plan(ticket.id, entry.unsaved)
+      @checkpoints.set_timer(ticket.id)
       if entry.slot.phase is :ready {
         @ready.push_back(ticket.id)
       } else {
@@ -673,7 +676,8 @@ pub fn Scheduler.abandon_load(edit self, take ticket: Ticket) -> List<Letter<Mes
   entry.settle(edit @budget, 0)
   entry.forget_failed_loads(edit @stalled_mail)
   mail = entry.slot.abandon_load()
-  entry.unsaved = Unsaved {}
+  entry.last_message = :saved
+  @checkpoints.plans.swap_remove(ticket.id)
   @held_mail -= mail.size
   @ids.swap_remove(entry.device)
   @vacant.push(ticket.id)
@@ -717,10 +721,11 @@ pub fn Scheduler.finish_save(
   @leaving -= entry.bytes
   if is_saved {
     entry.note_saved()
-  } else if entry.slot.mail.is_empty() or @checkpoints.time_for(entry.unsaved) is not none {
+    @checkpoints.note_saved(ticket.id)
+  } else if entry.slot.mail.is_empty() or @checkpoints.plan(ticket.id).due is not none {
     // Mail calls off the sleep, but not a checkpoint.
     retry_time = now + entry.back_off(@limits.retry_delay)
-    entry.unsaved.fail_save(retry_time)
+    @checkpoints.retry_at(ticket.id, retry_time)
     if entry.slot.mail.is_empty() { @retries.set(ticket.id, retry_time) }
   }
 
@@ -730,7 +735,7 @@ pub fn Scheduler.finish_save(
     @budget.release(replace(edit entry.bytes, 0))
   } else {
     entry.slot.give_back(state)
-    @checkpoints.plan(ticket.id, entry.unsaved)
+    @checkpoints.set_timer(ticket.id)
   }
 
   match entry.slot.phase {
@@ -747,18 +752,14 @@ pub fn Scheduler.finish_save(
   sleeps
 }
 
-fn Entry.start_turn(edit self, id: u32, checkpoints: Checkpoints) -> Delivery<State, Message> {
-  // A flush would have to wait for any later mail that's in the same turn.
-  left = if checkpoints.awaits_turn(@unsaved) {
-    @slot.mail.size - @unsaved.early_letters
-  } else {
-    0
-  }
-
+fn Entry.start_turn(edit self, id: u32, edit checkpoints: Checkpoints) -> Delivery<State, Message> {
+  left = checkpoints.start_turn(id, @slot.mail.size)
   (state, mail) = @slot.start_turn(left)
   @letters_in_turn = mail.size
-  has_message = @slot.mail.any(letter => letter is :message(_, _))
-  @unsaved.start_turn(if has_message { checkpoints.round } else { no_round })
+  if @last_message is :unread and not @slot.mail.any(letter => letter is :message(_, _)) {
+    @last_message = :in_turn
+  }
+
   Delivery { ticket: Ticket { id, device: @device }, state, mail }
 }
 
@@ -777,7 +778,8 @@ fn Entry.is_being_saved(self) -> Bool { @slot.phase is :saving | :checkpointing 
 
 fn Entry.note_saved(edit self) {
   @doublings = 0
-  @unsaved.finish_save()
+  @has_unsaved_turn = false
+  if @last_message is :handled { @last_message = :saved }
 }
 
 // Counts a failure, and returns how long to wait before the next try.

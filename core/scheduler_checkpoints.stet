@@ -9,9 +9,7 @@ fn Scheduler.next_checkpoint(edit self, now: Moment) -> Errand<State>? {
       return if @is_due_to_sleep(id, now) { @start_sleep(id) } else { @start_checkpoint(id) }
     }
 
-    // The end of its turn sets the timer again.
-    @checkpoints.timers.cancel(id)
-    @entries[id].unsaved.was_missed = true
+    @checkpoints.miss(id)
   }
 
   none
@@ -25,11 +23,10 @@ fn Scheduler.is_due_to_sleep(self, id: u32, now: Moment) -> Bool {
 }
 
 fn Scheduler.start_checkpoint(edit self, id: u32) -> Errand<State> {
-  edit entry = @entries[id]
-  entry.paused_bedtime = @bedtimes.due(id)
+  if @bedtimes.due(id) is some(bedtime) { @paused_bedtimes[id] = bedtime }
   @bedtimes.cancel(id)
   @checkpoints.timers.cancel(id)
-  state = entry.slot.start_checkpoint()
+  state = @entries[id].slot.start_checkpoint()
   :checkpoint(@ticket(id), state)
 }
 
@@ -50,9 +47,9 @@ pub fn Scheduler.finish_checkpoint(
   edit entry = @entries[ticket.id]
   if is_saved {
     entry.note_saved()
+    @checkpoints.note_saved(ticket.id)
   } else {
-    retry_time = now + entry.back_off(@limits.retry_delay)
-    entry.unsaved.fail_save(retry_time)
+    @checkpoints.retry_at(ticket.id, now + entry.back_off(@limits.retry_delay))
   }
 
   @resume(ticket.id, state)
@@ -62,13 +59,13 @@ pub fn Scheduler.finish_checkpoint(
 fn Scheduler.resume(edit self, id: u32, take state: State) {
   edit entry = @entries[id]
   entry.slot.give_back(state)
-  @checkpoints.plan(id, entry.unsaved)
-  if entry.paused_bedtime.take() is some(bedtime) { @bedtimes.set(id, bedtime) }
+  @checkpoints.set_timer(id)
+  if @paused_bedtimes.swap_remove(id) is some(bedtime) { @bedtimes.set(id, bedtime) }
   if replace(edit entry.is_set_aside, false) { @ready.push_front(id) }
 }
 
 // Returns whether an actor that has just left the line has to wait for a checkpoint.
 fn Entry.try_set_aside(edit self, id: u32, checkpoints: Checkpoints) -> Bool {
-  @is_set_aside = @slot.phase is :checkpointing or checkpoints.comes_before_turn(id, @unsaved)
+  @is_set_aside = @slot.phase is :checkpointing or checkpoints.comes_before_turn(id)
   @is_set_aside
 }

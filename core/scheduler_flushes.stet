@@ -4,31 +4,20 @@
 part of scheduler
 
 // Returns the flush's number. It covers the messages that have been posted so far.
-pub fn Scheduler.begin_flush(edit self) -> Size {
+pub fn Scheduler.begin_flush(edit self, now: Moment) -> Size {
   flush = @checkpoints.begin_flush()
-  for id in 0..@entries.size {
-    edit entry = @entries[id]
-    entry.unsaved.early_letters = entry.slot.mail.size
-    if not entry.is_being_saved() { @checkpoints.plan(u32(id), entry.unsaved) }
+  for id, entry in @entries {
+    @checkpoints.cover(u32(id), entry.last_message, entry.slot.mail.size, now)
+    if entry.last_message is :handled and not entry.is_being_saved() {
+      @checkpoints.set_timer(u32(id))
+    }
   }
 
   flush
 }
 
 // Whether every message that a flush covers has been saved or returned.
-pub fn Scheduler.is_flushed(edit self, flush: Size) -> Bool {
-  // This is asked after every batch of saves, so it looks first where it last stopped.
-  for start in [@flush_search_start, 0] {
-    for id in start..@entries.size {
-      if @entries[id].unsaved.oldest_round() < flush {
-        @flush_search_start = id
-        return false
-      }
-    }
-  }
-
-  true
-}
+pub fn Scheduler.is_flushed(edit self, flush: Size) -> Bool { @checkpoints.is_flushed(flush) }
 
 pub fn Scheduler.finish_flush(edit self, flush: Size) { @checkpoints.end_flush(flush) }
 
@@ -43,10 +32,12 @@ pub fn Scheduler.abandon_flush(edit self, flush: Size) -> List<Int> {
     }
   }
 
-  @ids.keys().filter(device => @oldest_round(device) < flush)
+  @devices().filter(device => @first_flush(device) <= flush)
 }
 
-// The round of a device's oldest message that hasn't been saved or returned.
-pub fn Scheduler.oldest_round(self, device: Int) -> Int {
-  if @ids.get(device) is some(id) { @entries[id].unsaved.oldest_round() } else { no_round }
+// The first flush that covers one of a device's unsaved messages, even if that's yet to begin.
+pub fn Scheduler.first_flush(self, device: Int) -> Int {
+  id = @ids.get(device) else return no_flush
+  next = if @entries[id].last_message is :saved { no_flush } else { @checkpoints.latest_flush + 1 }
+  min(@checkpoints.plan(id).first_flush(), next)
 }

@@ -189,7 +189,7 @@ fn World.change_flushes(edit self) {
   if index == @flushes.size {
     for edit device in @devices { device.sent_before_flush = device.sent }
     @flushes.push(Flush {
-      number: @scheduler.begin_flush(),
+      number: @scheduler.begin_flush(@now),
       sent: @devices.map(device => device.sent),
     })
   } else if index >= 0 and replace(edit @flushes[index].is_waiting, false) {
