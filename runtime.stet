@@ -359,7 +359,7 @@ fn Runtime.record(
   }
 }
 
-fn Runtime.finish_save(
+inline fn Runtime.finish_save(
   edit self,
   take ticket: Ticket,
   take awake: Box<Awake<A>>,

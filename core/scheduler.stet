@@ -60,18 +60,20 @@ fn Errand.phase(self) -> Phase {
   }
 }
 
+// Every thread writes to these, so their size and order matter. The flags are beside the slot,
+// which changes whenever they do.
 type Entry<State: Owned, Message: Owned> {
   device: Int,
-  slot: Slot<State, Letter<Message>>,
-  bytes: Size = 0,
-  letters_in_turn: Size = 0,
-  doublings: Int = 0,
+  doublings: u8 = 0,
   // This lasts from a failed load until one works or the mail is returned.
   is_stalled: Bool = false,
   has_unsaved_turn: Bool = false,
   last_message: Stage = :saved,
   // Whether it has left the line for a turn until its checkpoint ends.
   is_set_aside: Bool = false,
+  slot: Slot<State, Letter<Message>>,
+  bytes: Size = 0,
+  letters_in_turn: Size = 0,
 }
 
 pub type Scheduler<State: Owned, Message: Owned> {
@@ -567,7 +569,7 @@ fn Scheduler.next_sleeper(self, now: Moment) -> u32? {
   if bedtime <= now or @should_sleep_early() { id } else { none }
 }
 
-fn Scheduler.start_sleep(edit self, id: u32) -> Errand<State> {
+inline fn Scheduler.start_sleep(edit self, id: u32) -> Errand<State> {
   @bedtimes.cancel(id)
   @retries.cancel(id)
   @checkpoints.timers.cancel(id)
@@ -784,7 +786,7 @@ fn Entry.note_saved(edit self) {
 
 // Counts a failure, and returns how long to wait before the next try.
 fn Entry.back_off(edit self, delay: Duration) -> Duration {
-  wait = delay * (1 << @doublings)
+  wait = delay * (1 << Int(@doublings))
   @doublings = min(@doublings + 1, max_doublings)
   wait
 }
