@@ -28,6 +28,7 @@ pub port type Runtime<A: Actor> {
   claim @scheduler.limits.actor_bytes == @settings.max_actor_bytes + bookkeeping_bytes
   claim @scheduler.limits.mail == @settings.max_held_mail
   claim @scheduler.limits.stalled_mail == @settings.max_stalled_mail
+  claim @scheduler.limits.checkpoint_interval == @settings.checkpoint_interval
 
 // Tells the date without ever jumping, so that setting the system's clock can't fire a reminder
 // early or teach a false rhythm.
@@ -422,6 +423,10 @@ fn Runtime.is_closed(self) -> Bool { @scheduler.is_closing and @scheduler.is_emp
 
 // Returns the time, after firing the reminders that are due. So they get room before new mail does.
 fn Runtime.catch_up(edit self) -> Moment {
+  claim every device: Int {
+    identical(@scheduler.messages(device), (old @scheduler).messages(device))
+  }
+
   claim every key: (Int, Int) { @scheduler.kept_or_fired(old @scheduler, key, result) }
   claim every key: (Int, Int) {
     if @scheduler.reminders.due(key) is some(due) and due <= result {

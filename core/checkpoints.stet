@@ -35,6 +35,8 @@ pub fn Plan.time(self) -> Moment? {
 // This flush and all later ones are waiting for the actor.
 pub fn Plan.first_flush(self) -> Int { min(@handled, min(@in_turn, @unread)) }
 
+pub spec fn Plan.is_due_by(self, time: Moment) -> Bool { @due is some(due) and due <= time }
+
 fn Plan.ask_by(edit self, time: Moment) { @due = min(@due else time, time) }
 
 pub data Checkpoints {
@@ -50,7 +52,37 @@ pub data Checkpoints {
 
 pub fn Checkpoints.plan(self, id: u32) -> Plan { @plans.get(id) else Plan {} }
 
+// Whether the same actors are to be saved, at the same times and for the same flushes.
+pub spec fn Checkpoints.has_plans_of(self, before: Checkpoints) -> Bool {
+  every id: u32 {
+    @plan(id).due == before.plan(id).due
+      and @plan(id).retry_time == before.plan(id).retry_time
+      and @plan(id).first_flush() == before.plan(id).first_flush()
+  }
+}
+
+// Whether nothing has changed but one actor's plan.
+pub spec fn Checkpoints.only_planned(self, before: Checkpoints, id: u32) -> Bool {
+  identical(self, Checkpoints { ..before, plans: @plans })
+    and every other: u32 { other == id or @plan(other) == before.plan(other) }
+}
+
+pub fn Checkpoints.first_due(self, now: Moment) -> u32? {
+  (id, time) = try @timers.first()
+  if time <= now { id } else { none }
+}
+
 pub fn Checkpoints.set_timer(edit self, id: u32) {
+  claim identical(self, Checkpoints { ..old self, timers: @timers })
+  claim every other: u32 {
+    @timers.due(other)
+      == if other == id and @plan(id).due is not none {
+        @plan(id).time()
+      } else {
+        (old @timers).due(other)
+      }
+  }
+
   if @plans.get(id) is some(plan) and plan.time() is some(time) { @timers.set(id, time) }
 }
 
@@ -84,27 +116,43 @@ pub fn Checkpoints.start_turn(edit self, id: u32, letters: Size) -> Size {
 }
 
 pub fn Checkpoints.put_back_turn(edit self, id: u32, letters: Size) {
+  claim @has_plans_of(old self), @only_planned(old self, id)
+  claim @plan(id).in_turn == no_flush and @plan(id).handled == (old self).plan(id).handled
+
   edit plan = @plans.get(id) else return
   (plan.unread, plan.in_turn) = (min(plan.unread, plan.in_turn), no_flush)
   plan.early_letters += letters
-  @set_timer(id)
 }
 
 pub fn Checkpoints.end_turn(edit self, id: u32, ended: Moment) {
+  spec before = (old self).plan(id)
+
+  claim @only_planned(old self, id), @plan(id).retry_time == before.retry_time
+  claim @plan(id).first_flush() == before.first_flush() and @plan(id).in_turn == no_flush
+  claim @plan(id).handled == before.handled or @plan(id).is_due_by(ended)
+  claim if @interval is some(interval) { @plan(id).is_due_by(ended + interval) }
+  claim if before.due is some(due) { @plan(id).is_due_by(due) }
+
   if @interval is some(interval) { @plans.get_or_insert(id, Plan {}).ask_by(ended + interval) }
   edit plan = @plans.get(id) else return
   if plan.in_turn != no_flush { plan.ask_by(ended) }
   (plan.handled, plan.in_turn) = (min(plan.handled, plan.in_turn), no_flush)
-  @set_timer(id)
 }
 
 pub fn Checkpoints.retry_at(edit self, id: u32, time: Moment) {
+  claim @only_planned(old self, id)
+  claim @plan(id) == Plan { ..(old self).plan(id), retry_time: time, was_missed: false }
+
   edit plan = @plans.get_or_insert(id, Plan {})
   (plan.retry_time, plan.was_missed) = (time, false)
 }
 
 // All that's left to wait for after a save is the mail that the actor hadn't read.
 pub fn Checkpoints.note_saved(edit self, id: u32) {
+  claim @only_planned(old self, id)
+  claim @plan(id)
+    == Plan { unread: (old self).plan(id).unread, early_letters: @plan(id).early_letters }
+
   Plan { unread, early_letters, .. } = @plans.swap_remove(id) else return
   if unread != no_flush { @plans[id] = Plan { unread, early_letters } }
 }

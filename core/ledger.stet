@@ -14,6 +14,9 @@ pub type Ledger {
   // The names of each device's stored reminders that had fired, until there's room in the mail.
   letters: Map<Int, Deque<Int>> = Map(),
 }
+  claim every method {
+    every device: Int { @has_read(device) or not (old self).has_read(device) }
+  }
 
 pub fn Ledger.new() -> Ledger { Ledger {} }
 
@@ -32,6 +35,15 @@ pub fn Ledger.note_changes(edit self, device: Int, changes: Map<Int, Moment?>) {
 
 // Takes in what a device's bytes hold, and returns the reminders to set.
 pub fn Ledger.take_in(edit self, device: Int, found: [StoredReminder]) -> List<Reminder> {
+  // Nothing comes back a second time, or once this run has set a reminder with its name.
+  claim @has_read(device)
+  claim if (old self).has_read(device) { result.is_empty() and identical(@letters, old @letters) }
+  claim every reminder in result {
+    reminder.device == device
+      and found.has(StoredReminder { name: reminder.name, due: reminder.due })
+      and not (old @names).has((device, reminder.name))
+  }
+
   if not @read_devices.add(device) { return [] }
   var timed = List<Reminder>()
   for StoredReminder { name, due } in found {
@@ -66,6 +78,11 @@ pub fn Ledger.list_for_save(
   unfired: Reminders,
 ) -> List<StoredReminder> {
   require @has_read(device)
+  claim result.size >= in_mail.size
+  claim every index, name in in_mail { result[index] == StoredReminder { name, due: none } }
+  claim every kept in result {
+    kept.due is none or kept.due == unfired.due((device, kept.name))
+  }
 
   var owed = in_mail.map(name => StoredReminder { name, due: none })
   if @letters.get(device) is some(waiting) {

@@ -6,7 +6,7 @@
 part scheduler_checkpoints, scheduler_flushes, scheduler_terms
 
 import ./budget { Budget }
-import ./checkpoints { Checkpoints, Stage, no_flush }
+import ./checkpoints { Checkpoints, Plan, Stage, no_flush }
 import ./reminders { Reminder, Reminders }
 import ./slot { Phase, Slot }
 import ./timers { Timers }
@@ -28,6 +28,10 @@ pub unique type Ticket { id: u32, pub readonly device: Int }
 
 // A message and when it arrived, or the name of a reminder that has come due.
 pub type Letter<Message: Owned> = message(Message, Moment) | reminder(Int)
+
+fn has_message<Message: Owned>(mail: [Letter<Message>]) -> Bool {
+  mail.any(letter => letter is :message(_, _))
+}
 
 // A worker's job, which is to give an actor its mail.
 pub data Delivery<State: Owned, Message: Owned> {
@@ -133,8 +137,40 @@ pub type Scheduler<State: Owned, Message: Owned> {
     @to_wake.items().count_of(id) == Int(@phase_at(id) is :waiting and @retries.due(id) is none)
   }
   claim every id: u32 {
-    @ready.items().count_of(id) + @cramped.items().count_of(id) == Int(@phase_at(id) is :ready)
+    @ready.items().count_of(id) + @cramped.items().count_of(id) == Int(@is_in_line(id))
   }
+  claim every id: u32 {
+    @paused_bedtimes.has(id)
+      == (@phase_at(id) is :checkpointing and @entries[id].slot.mail.is_empty())
+  }
+  // An actor that's set aside is having its checkpoint, or has a time for it.
+  claim every id: u32 {
+    if id < @entries.size and @entries[id].is_set_aside {
+      not @entries[id].slot.mail.is_empty()
+        and (@phase_at(id) is :checkpointing
+          or (@phase_at(id) is :ready and @checkpoints.plan(id).due is not none))
+    }
+  }
+  // Each checkpoint has its timer whenever the actor is in its slot, so none is forgotten.
+  claim every id: u32 {
+    timer = @checkpoints.timers.due(id)
+    if timer is not none or @phase_at(id) is :ready | :idle {
+      @phase_at(id) is :ready | :idle | :running and timer == @checkpoints.plan(id).time()
+    }
+  }
+  // A flush that only needs a save has a checkpoint planned, and only an unsaved actor has one.
+  claim every id: u32 {
+    plan = @checkpoints.plan(id)
+    (plan.in_turn == no_flush or @phase_at(id) is :running)
+      and (plan.handled == no_flush or plan.due is not none)
+      and (plan.due is none or @has_unsaved_turn_at(id))
+  }
+  claim every entry in @entries {
+    (entry.last_message is :unread or not has_message(entry.slot.mail))
+      and (entry.last_message is not :in_turn or entry.slot.phase is :running)
+      and (entry.last_message is not :handled or entry.has_unsaved_turn)
+  }
+  claim @checkpoints.interval == @limits.checkpoint_interval
   // The counts are those of the actors that are awake, and the letters that are held.
   claim @budget.cap == @limits.awake_bytes and @budget.largest == @limits.actor_bytes
   claim @budget.used == @entries.sum(entry => entry.charge(@limits.actor_bytes))
@@ -147,6 +183,7 @@ pub type Scheduler<State: Owned, Message: Owned> {
   claim every entry in @entries {
     (entry.slot.phase is :running or entry.letters_in_turn == 0)
       and (entry.slot.phase is not (:vacant | :waiting | :loading) or entry.bytes == 0)
+      and (entry.slot.phase is not (:vacant | :waiting | :loading) or not entry.has_unsaved_turn)
       and (entry.slot.phase is :waiting | :loading or not entry.is_stalled)
   }
   // So the actors fit under the cap, unless one has outgrown its limit.
@@ -162,6 +199,14 @@ pub type Scheduler<State: Owned, Message: Owned> {
   claim every pub method except [finish_load, fail_load, abandon_load] {
     every device: Int { @is_stalled(device) == (old self).is_stalled(device) }
   }
+  claim every pub method except [
+    finish_delivery,
+    finish_save,
+    finish_checkpoint,
+    fail_load,
+    abandon_load,
+    begin_flush,
+  ] { @kept_unsaved(old self) }
   claim every method except [close] { @is_closing == old @is_closing }
   claim every method { @limits == old @limits }
   claim every method except [finish_load, finish_delivery] {
@@ -220,6 +265,7 @@ pub fn Scheduler.restart_retries(edit self, now: Moment) {
   for id in 0..@entries.size {
     invariant every earlier in 0..id { @has_fresh_retry(u32(earlier), now) }
     invariant every device: Int { @left_alone(old self, device) }
+    invariant @kept_unsaved(old self)
 
     edit entry = @entries[id]
     entry.doublings = 0
@@ -322,7 +368,7 @@ pub fn Scheduler.fire_reminders(edit self, now: Moment) {
   while @can_fire() and @reminders.pop_due(now) is some(reminder) {
     invariant every key: (Int, Int) { @kept_or_fired(old self, key, now) }
     invariant every device: Int { @only_got_reminders(old self, device) }
-    invariant @kept_bedtimes(old self)
+    invariant @kept_bedtimes(old self), @kept_unsaved(old self)
 
     @enqueue(reminder.device, :reminder(reminder.name))
   }
@@ -386,31 +432,40 @@ pub fn Scheduler.next_delivery(edit self) -> Delivery<State, Message>? {
   claim @held_mail == old @held_mail
   claim if result is none { not @has_delivery() } else { (old self).has_delivery() }
 
-  // The worker gets that device's own actor and all of its mail, and neither is left for another.
-  // Only while a flush is waiting may the end of the mail be left for the next turn.
-  claim if result is some(Delivery { ticket, state, mail }) {
-    (old self).phase(ticket.device) is :ready
-      and @phase(ticket.device) is :running
-      and identical(some(state), (old self).state(ticket.device))
-      and @state(ticket.device) is none
-      and identical(mail + @mail(ticket.device), (old self).mail(ticket.device))
-      and (@mail(ticket.device).is_empty() or not @checkpoints.flushes.is_empty())
-      and @only_changed(old self, ticket.device)
-  } else {
-    every device: Int { @left_alone(old self, device) }
+  claim @only_started(old self, result)
+
+  while @has_delivery() {
+    invariant every device: Int { @left_alone(old self, device) }
+    invariant @kept_unsaved(old self), @kept_bedtimes(old self)
+    invariant (old self).has_delivery() or not @has_delivery()
+
+    if take @try_next_in_line() is some(delivery) { return delivery }
   }
 
-  loop {
-    is_cramped_next = @cramped.first() is some(first) and @budget.has_room(@entries[first].bytes)
-    id = try if is_cramped_next { @cramped.pop_front() } else { @ready.pop_front() }
-    if @entries[id].try_set_aside(id, @checkpoints) { continue }
-    if @budget.try_reserve(@entries[id].bytes) {
-      @last_given_room = proof_only(id)
-      return @entries[id].start_turn(id, edit @checkpoints)
-    }
+  none
+}
 
+// Starts the next actor's turn, or else leaves it to wait for a checkpoint or for room.
+fn Scheduler.try_next_in_line(edit self) -> Delivery<State, Message>? {
+  claim @only_started(old self, result), @kept_unsaved(old self), @kept_bedtimes(old self)
+  claim every device: Int {
+    @bytes(device) == (old self).bytes(device)
+      and @is_stalled(device) == (old self).is_stalled(device)
+  }
+
+  is_cramped_next = @cramped.first() is some(first) and @budget.has_room(@entries[first].bytes)
+  id = try if is_cramped_next { @cramped.pop_front() } else { @ready.pop_front() }
+  edit entry = @entries[id]
+  if entry.slot.phase is :checkpointing or @checkpoints.comes_before_turn(id) {
+    entry.is_set_aside = true
+  } else if @budget.try_reserve(entry.bytes) {
+    @last_given_room = proof_only(id)
+    return entry.start_turn(id, edit @checkpoints)
+  } else {
     @cramped.push_back(id)
   }
+
+  none
 }
 
 // Takes back a turn that a worker never began. It goes to the front of the line, with its mail.
@@ -428,8 +483,9 @@ pub fn Scheduler.put_back_delivery(edit self, take delivery: Delivery<State, Mes
   edit entry = @entries[ticket.id]
   entry.settle(edit @budget, entry.bytes)
   @checkpoints.put_back_turn(ticket.id, replace(edit entry.letters_in_turn, 0))
-  if entry.last_message is :in_turn { entry.last_message = :unread }
+  if entry.last_message is :in_turn or has_message(mail) { entry.last_message = :unread }
   entry.slot.put_back(state, mail)
+  @checkpoints.set_timer(ticket.id)
   @ready.push_front(ticket.id)
 }
 
@@ -448,6 +504,15 @@ pub fn Scheduler.finish_delivery(
   require @is_for_its_device(ticket), @entries[ticket.id].slot.phase is :running
   claim (old self).phase(device) is :running and identical(@state(device), some(old state))
   claim if @mail(device).is_empty() { @bedtime(device) == bedtime }
+
+  // The turn's checkpoint is due within the interval, and one that was due sooner isn't put off.
+  claim @has_unsaved_turn(device) and @plan(device).retry_time == (old self).plan(device).retry_time
+  claim if @limits.checkpoint_interval is some(interval) {
+    @plan(device).is_due_by(ended + interval)
+  }
+
+  claim if (old self).plan(device).due is some(due) { @plan(device).is_due_by(due) }
+  claim @plan(device).first_flush() == (old self).plan(device).first_flush()
   claim @took_size(old self, device, bytes)
   claim identical(@mail(device), (old self).mail(device)), @only_changed(old self, device)
 
@@ -458,6 +523,7 @@ pub fn Scheduler.finish_delivery(
   entry.has_unsaved_turn = true
   if entry.last_message is :in_turn { entry.last_message = :handled }
   @checkpoints.end_turn(ticket.id, ended)
+  @checkpoints.set_timer(ticket.id)
   if entry.slot.phase is :ready {
     @ready.push_back(ticket.id)
   } else {
@@ -467,7 +533,7 @@ pub fn Scheduler.finish_delivery(
 
 // When a loader should next call `next_errand`, if nothing else changes.
 pub fn Scheduler.next_errand_time(self, now: Moment) -> Moment? {
-  // The cap never leaves mail stuck. If no job or retry is on its way, a worker or a loader can go.
+  // The cap never leaves mail stuck. If nothing is on its way, a worker or a loader can go.
   claim if @held_mail > 0 and @awaits_nothing() and not @budget.was_outgrown {
     @has_delivery() or result == now
   } by {
@@ -477,6 +543,13 @@ pub fn Scheduler.next_errand_time(self, now: Moment) -> Moment? {
   // A loader is never told to wait past a bedtime.
   claim every device: Int {
     if @bedtime(device) is some(bedtime) { result is some(time) and time <= max(bedtime, now) }
+  }
+
+  // Nor past the checkpoint of an actor that's between turns.
+  claim every device: Int {
+    if @phase(device) is :ready | :idle and @plan(device).time() is some(due) {
+      result is some(time) and time <= max(due, now)
+    }
   }
 
   bedtime = @bedtimes.next_due()
@@ -512,12 +585,32 @@ pub fn Scheduler.next_errand(edit self, now: Moment) -> Errand<State>? {
       and @only_changed(old self, ticket.device)
   }
 
-  // Nor is one chosen before its bedtime, unless closing has begun or memory is nearly full.
+  // It only sleeps without a save if it has had no turn since the last that worked.
+  claim if result is some(:save(ticket, _) | :release(ticket, _)) {
+    (result is some(:save(_, _))) == (old self).has_unsaved_turn(ticket.device)
+  }
+
+  // None is chosen before its bedtime, unless closing has begun or memory is nearly full.
   claim if result is some(:save(ticket, _) | :release(ticket, _))
       and (old self).bedtime(ticket.device) is some(bedtime)
       and bedtime > now {
     @is_closing
       or @limits.awake_bytes - @budget.used < max(@limits.awake_bytes / 8, @limits.actor_bytes)
+  }
+
+  // A checkpoint only begins when it's due, and any wait for a retry is over.
+  claim if result is some(:checkpoint(ticket, _)) {
+    (old @checkpoints).plan(ticket.id).time() is some(time) and time <= now
+  }
+
+  // It takes the actor between turns, and leaves its mail.
+  claim if result is some(:checkpoint(ticket, state)) {
+    (old self).phase(ticket.device) is :ready | :idle
+      and @phase(ticket.device) is :checkpointing
+      and identical(some(state), (old self).state(ticket.device))
+      and @state(ticket.device) is none
+      and identical(@mail(ticket.device), (old self).mail(ticket.device))
+      and @only_changed(old self, ticket.device)
   }
 
   claim if result is none {
@@ -539,6 +632,7 @@ pub fn Scheduler.next_errand(edit self, now: Moment) -> Errand<State>? {
     }
   }
 
+  @miss_running(now)
   @saves_next = not @saves_next
   if @saves_next { @next_save(now) else @next_load() } else { @next_load() else @next_save(now) }
 }
@@ -557,10 +651,12 @@ fn Scheduler.next_load(edit self) -> Errand<State>? {
 }
 
 fn Scheduler.next_save(edit self, now: Moment) -> Errand<State>? {
-  id = @next_sleeper(now) else return @next_checkpoint(now)
+  proved require if @checkpoints.first_due(now) is some(id) { @phase_at(id) is :ready | :idle }
+
+  (sleepy, unsaved) = (@next_sleeper(now), @checkpoints.first_due(now))
   @checkpoints_next = not @checkpoints_next
-  if @checkpoints_next and take @next_checkpoint(now) is some(errand) { return errand }
-  @start_sleep(id)
+  id = try if @checkpoints_next { unsaved else sleepy } else { sleepy else unsaved }
+  if sleepy == id or @is_due_to_sleep(id, now) { @start_sleep(id) } else { @start_checkpoint(id) }
 }
 
 // When memory is short, the actor that would have slept soonest anyway goes first.
@@ -701,6 +797,7 @@ pub fn Scheduler.finish_save(
   require @is_for_its_device(ticket), @entries[ticket.id].slot.phase is :saving
   claim result or @bytes(device) == (old self).bytes(device)
   claim if result { is_saved }
+  claim @took_save(old self, device, is_saved)
   claim if is_saved and (old self).mail(device).is_empty() { result }
   claim if (old self).waiting() == 0 and not (old self).mail(device).is_empty() { not result }
 
@@ -758,9 +855,7 @@ fn Entry.start_turn(edit self, id: u32, edit checkpoints: Checkpoints) -> Delive
   left = checkpoints.start_turn(id, @slot.mail.size)
   (state, mail) = @slot.start_turn(left)
   @letters_in_turn = mail.size
-  if @last_message is :unread and not @slot.mail.any(letter => letter is :message(_, _)) {
-    @last_message = :in_turn
-  }
+  if @last_message is :unread and not has_message(@slot.mail) { @last_message = :in_turn }
 
   Delivery { ticket: Ticket { id, device: @device }, state, mail }
 }

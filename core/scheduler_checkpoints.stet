@@ -3,26 +3,33 @@
 
 part of scheduler
 
-fn Scheduler.next_checkpoint(edit self, now: Moment) -> Errand<State>? {
-  while @checkpoints.timers.first() is some((id, due)) and due <= now {
-    if @entries[id].slot.phase is not :running {
-      return if @is_due_to_sleep(id, now) { @start_sleep(id) } else { @start_checkpoint(id) }
-    }
+// Passes over the actors that are next for a checkpoint, as long as they're in a turn.
+fn Scheduler.miss_running(edit self, now: Moment) {
+  claim identical(self, Scheduler { ..old self, checkpoints: @checkpoints })
+  claim @checkpoints.has_plans_of(old @checkpoints)
+  claim if @checkpoints.first_due(now) is some(id) {
+    @phase_at(id) is :ready | :idle
+      and (old @checkpoints).plan(id).time() is some(time)
+      and time <= now
+  }
+
+  while @checkpoints.first_due(now) is some(id) and @entries[id].slot.phase is :running {
+    invariant @checkpoints.has_plans_of(old @checkpoints)
 
     @checkpoints.miss(id)
   }
-
-  none
 }
 
-// Sleep saves an actor too. If checkpoints went first, they could keep one awake without end.
+// Sleep saves an actor too, so such a one needs no checkpoint first.
 fn Scheduler.is_due_to_sleep(self, id: u32, now: Moment) -> Bool {
   if @entries[id].slot.phase is not :idle { return false }
   bedtime = @bedtimes.due(id) else return true
-  bedtime <= now or @is_closing or @next_sleeper(now) == id
+  bedtime <= now or @is_closing
 }
 
 fn Scheduler.start_checkpoint(edit self, id: u32) -> Errand<State> {
+  proved require @phase_at(id) is :ready or @bedtimes.due(id) is not none
+
   if @bedtimes.due(id) is some(bedtime) { @paused_bedtimes[id] = bedtime }
   @bedtimes.cancel(id)
   @checkpoints.timers.cancel(id)
@@ -42,7 +49,12 @@ pub fn Scheduler.finish_checkpoint(
   is_saved: Bool,
   now: Moment,
 ) {
+  spec device = old ticket.device
+
   require @is_for_its_device(ticket), @is_for_checkpoint(ticket)
+  claim identical(@state(device), some(old state)), @bytes(device) == (old self).bytes(device)
+  claim @took_save(old self, device, is_saved)
+  claim identical(@mail(device), (old self).mail(device)), @only_changed(old self, device)
 
   edit entry = @entries[ticket.id]
   if is_saved {
@@ -57,15 +69,11 @@ pub fn Scheduler.finish_checkpoint(
 
 // Has an actor go on from where its checkpoint found it.
 fn Scheduler.resume(edit self, id: u32, take state: State) {
+  proved require @phase_at(id) is :checkpointing
+
   edit entry = @entries[id]
   entry.slot.give_back(state)
   @checkpoints.set_timer(id)
   if @paused_bedtimes.swap_remove(id) is some(bedtime) { @bedtimes.set(id, bedtime) }
   if replace(edit entry.is_set_aside, false) { @ready.push_front(id) }
-}
-
-// Returns whether an actor that has just left the line has to wait for a checkpoint.
-fn Entry.try_set_aside(edit self, id: u32, checkpoints: Checkpoints) -> Bool {
-  @is_set_aside = @slot.phase is :checkpointing or checkpoints.comes_before_turn(id)
-  @is_set_aside
 }

@@ -45,12 +45,72 @@ pub spec fn Scheduler.stalled_mail_with(self, device: Int) -> Int {
 // When an idle actor is to sleep, unless it's waiting to try a failed save again.
 pub spec fn Scheduler.bedtime(self, device: Int) -> Moment? { @bedtimes.due(try @ids.get(device)) }
 
-// Whether each actor that had a bedtime, and is still idle, has the same one.
+// Whether each actor that had a bedtime, and is still quiet, has the same one.
 spec fn Scheduler.kept_bedtimes(self, before: Scheduler<State, Message>) -> Bool {
   every id: u32 {
-    if before.bedtimes.due(id) is some(bedtime) and @phase_at(id) is :idle {
-      @bedtimes.due(id) == bedtime
-    }
+    if before.bedtime_at(id) is some(bedtime) and @is_quiet(id) { @bedtime_at(id) == bedtime }
+  }
+}
+
+spec fn Scheduler.bedtime_at(self, id: u32) -> Moment? {
+  if @paused_bedtimes.get(id) is some(bedtime) { bedtime } else { @bedtimes.due(id) }
+}
+
+// Whether an actor is idle, or would be but for its checkpoint.
+spec fn Scheduler.is_quiet(self, id: u32) -> Bool {
+  @phase_at(id) is :idle | :checkpointing and @entries[id].slot.mail.is_empty()
+}
+
+// Whether an actor is waiting for a worker or for room.
+spec fn Scheduler.is_in_line(self, id: u32) -> Bool {
+  @phase_at(id) is :ready | :checkpointing and not (@is_quiet(id) or @entries[id].is_set_aside)
+}
+
+pub spec fn Scheduler.has_unsaved_turn(self, device: Int) -> Bool {
+  @ids.get(device) is some(id) and @has_unsaved_turn_at(id)
+}
+
+spec fn Scheduler.has_unsaved_turn_at(self, id: u32) -> Bool {
+  id < @entries.size and @entries[id].has_unsaved_turn
+}
+
+// When a device is to have a checkpoint, and which flushes are waiting for it.
+pub spec fn Scheduler.plan(self, device: Int) -> Plan {
+  if @ids.get(device) is some(id) { @checkpoints.plan(id) } else { Plan {} }
+}
+
+// Whether a flush is waiting for an actor's last message, or that has been saved.
+spec fn Scheduler.is_covered(self, id: u32, flush: Int) -> Bool {
+  plan = @checkpoints.plan(id)
+  id >= @entries.size or match @entries[id].last_message {
+    :unread => plan.unread <= flush
+    :in_turn => plan.in_turn <= flush
+    :handled => plan.handled <= flush
+    :saved => true
+  }
+}
+
+// Whether the same actors need saving, by the same times, and for the same flushes.
+spec fn Scheduler.kept_unsaved(self, before: Scheduler<State, Message>) -> Bool {
+  every id: u32 {
+    @has_unsaved_turn_at(id) == before.has_unsaved_turn_at(id)
+      and @checkpoints.plan(id).due == before.checkpoints.plan(id).due
+      and @checkpoints.plan(id).first_flush() == before.checkpoints.plan(id).first_flush()
+  }
+}
+
+// Whether a save that worked has settled just the mail that was read, and one that failed nothing.
+pub spec fn Scheduler.took_save(
+  self,
+  before: Scheduler<State, Message>,
+  device: Int,
+  is_saved: Bool,
+) -> Bool {
+  if is_saved {
+    not @has_unsaved_turn(device)
+      and (@mail(device).is_empty() or @plan(device).first_flush() == before.plan(device).unread)
+  } else {
+    @kept_unsaved(before)
   }
 }
 
@@ -90,6 +150,26 @@ pub spec fn Scheduler.only_got_reminders(
     and every at, letter in has {
       if at < had.size { identical(letter, had[at]) } else { letter is :reminder(_) }
     }
+}
+
+// Whether a worker has got a device's own actor and all of its mail, and neither is left for
+// another. Only while a flush is waiting may the end of the mail be left for the next turn.
+pub spec fn Scheduler.only_started(
+  self,
+  before: Scheduler<State, Message>,
+  turn: Delivery<State, Message>?,
+) -> Bool {
+  if turn is some(Delivery { ticket, state, mail }) {
+    before.phase(ticket.device) is :ready
+      and @phase(ticket.device) is :running
+      and identical(some(state), before.state(ticket.device))
+      and @state(ticket.device) is none
+      and identical(mail + @mail(ticket.device), before.mail(ticket.device))
+      and (@mail(ticket.device).is_empty() or not @checkpoints.flushes.is_empty())
+      and @only_changed(before, ticket.device)
+  } else {
+    every device: Int { @left_alone(before, device) }
+  }
 }
 
 // Whether a device's actor and job are as they were, except that mail may have put it in line.
@@ -175,10 +255,13 @@ pub spec fn Scheduler.has_mail_without_room(self) -> Bool {
     or (@cramped.first() is some(id) and free + @entries[id].bytes < @limits.actor_bytes)
 }
 
-// Whether no job is under way, and none that failed is waiting for another try.
+// Whether no job is under way, none that failed is waiting for another try, and no actor has been
+// set aside for a checkpoint.
 pub spec fn Scheduler.awaits_nothing(self) -> Bool {
-  (every entry in @entries { entry.slot.phase is not (:loading | :running | :saving) })
-    and every id: u32 { @retries.due(id) is none }
+  (every entry in @entries {
+    entry.slot.phase is not (:loading | :running | :saving | :checkpointing)
+      and not entry.is_set_aside
+  }) and every id: u32 { @retries.due(id) is none }
 }
 
 proof fn mail_can_move<State: Owned, Message: Owned>(scheduler: Scheduler<State, Message>) {
