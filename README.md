@@ -78,11 +78,54 @@ fn main() {
 | `Bands.try_send(device, message)` | Fails where `send` would wait. Use this one in a handler or in `report`. |
 | `turn.remind(name, due)`, `turn.cancel_reminder(name)` | Sets, moves or cancels one of this actor's reminders. |
 | `Bands.remind(reminder)`, `Bands.now()` | Sets a reminder from outside, and tells the time that reminders go by. |
-| `Bands.status()` | Counts awake actors, memory, mail, reminders, wakes and failures. |
+| `Bands.status()` | Counts awake actors, memory, mail, reminders, wakes, checkpoints and failures. |
+| `dormant.flush(Bands, timeout)` | Returns once every message accepted so far has been handled and saved, or handed back in a `report` that has returned. |
+| `dormant.restore(Bands, devices)` | Brings back these devices' stored reminders, and returns a Map of those that it couldn't read, with the reasons. |
 | `dormant.close(Bands, timeout)` | Handles the mail that's left, saves every actor, and returns the reminders that haven't fired. |
 
 dormant.stet describes `Settings`, `Actor` and each `Problem` that `report` can get. To keep
 sleepers in files or a database, provide its `Storage` port, which is `load` and `save`.
+
+## Surviving a crash
+By default, an actor is only saved when it goes to sleep, and reminders aren't saved at all. Turn on
+checkpoints and stored reminders, and begin each run by restoring the fleet's reminders:
+
+```stet
+const settings = Settings {
+  max_awake_bytes: 64 << 20,
+  max_actor_bytes: 8,
+  checkpoint_interval: 5s,
+  stores_reminders: true,
+}
+
+fn serve(fleet: [Int]) {
+  // Nothing else would read a silent band's reminders. Any that are overdue fire at once.
+  for device, reason in dormant.restore(Bands, fleet) {
+    Log.line("band {device} has to be restored again later: {reason}")
+  }
+
+  dormant.send(Bands, 1, 120)
+  dormant.flush(Bands, 30s)
+  Console.print("band 1 may discard its steps")
+}
+```
+
+Run `serve` in place of `sync` above, with a `Storage` that outlives the process. Each device comes
+back with the state that it had at one point between its turns, and with that point's reminders.
+
+A crash can still **lose**
+- messages that no flush has covered, and whatever an actor did after its last save. That's about
+  one interval's worth, or more while saves are slow or failing.
+- a reminder that was set from outside, until its device is next saved. Setting one causes no save,
+  even in a flush or a close.
+- mail that was handed back, unless your `report` keeps it.
+
+A crash can **repeat**
+- a reminder that was handled, handed back, moved or canceled after its device's last save. It comes
+  at its old time. A flush only covers messages, so it doesn't save an actor for a reminder's turn.
+- what a handler did outside its actor, if the turn wasn't saved and its message is sent again.
+- a message that was saved before its flush returned, if the band sends it again. Number the
+  messages if that matters.
 
 ## How it behaves
 - **The stay.** A device's last eight gaps between syncs are saved with its actor. The actor stays
@@ -101,6 +144,20 @@ sleepers in files or a database, provide its `Storage` port, which is `load` and
   for all stalled devices. When a load fails and they're over it, counting that device's, `report`
   gets all of that device's letters in order, as `:handed_back`. Its stored bytes and its other
   reminders stay, and its next letter tries a load at once. So wait before you send them again.
+- **A checkpoint** saves an actor between turns, once its oldest unsaved turn ended
+  `checkpoint_interval` ago. It leaves the actor awake, with the same bedtime. One that fails is
+  reported as `:save_failed`, and the actor handles its mail until the retry. An actor that has had
+  no turn since its last save sleeps without another.
+- **A flush** has the actors concerned checkpointed, with or without an interval. It doesn't wait
+  for later mail or hasten a retry, and it may overlap other flushes or a close. If time runs out,
+  it fails with `NotFlushed`, which has the devices that it was waiting for, in rising order.
+- **Stored reminders** are all that an actor hasn't had, even if they have fired. They take effect
+  when a run first reads the device's bytes, in a wake or a restore, and never a second time. One
+  that's set from outside replaces the stored one with its name, even before that's read. A close
+  doesn't give those that were never read. With the setting off, they're ignored, and the device's
+  next save drops them.
+- **A restore** calls the storage from its caller's task, for one device at a time, so give several
+  tasks a part of a long list each. It's safe while mail flows, and fails once a close has begun.
 - **Each call of `close`** makes the loads and saves that are waiting for a retry due at once. Their
   waits start again from `retry_delay`, and double as usual.
 - **A close that runs out of time** fails with `NotClosed`. That has every reminder that hasn't
@@ -108,8 +165,16 @@ sleepers in files or a database, provide its `Storage` port, which is `load` and
   that has become a letter counts as mail. They're copies, so you can call `close` again.
 
 ## Limits that you may meet
-- **Only what has been saved survives a crash.** Mail, reminders and an awake actor's changes are in
-  memory, so call `close` before you exit. A panic in a handler ends the process.
+- **Only what has been saved survives a crash,** so call `close` before you exit. A panic in a
+  handler ends the process.
+- **Bytes that hold reminders can't be read by earlier versions** of this package.
+- **Mail can wait for its actor's checkpoint.** It does while that's being saved. It also waits for
+  a loader if the actor is busy and next in line, or if a flush is waiting for that checkpoint, up
+  to the flush's timeout.
+- **One device that can't be saved or loaded fails every flush,** while it has a message that hasn't
+  been saved or handed back. The devices that the failure doesn't name have been flushed.
+- **A flush waits for a turn that's under way.** That can hold later mail if a later flush covers it
+  too, or if the actor is waiting for a retry.
 - **A device that can't be loaded can stop every sender,** by filling `max_held_mail`, unless you
   set `max_stalled_mail` under that. Even then it's only checked when a load fails. So a flood can
   hold senders up until that device's next try has failed, which is due within 64 times
@@ -135,6 +200,13 @@ a second. It peaked at 1.9 GB, or 190 bytes a device, with each band's 36 bytes 
 
 A close that failed with ten million reminders took half a second past its timeout to list them.
 
+Those times are from before checkpoints, flushes and stored reminders were added. With none of them
+in use, it now takes about 6% longer, in the same memory. With stored reminders on, it took about
+two fifths longer again, and 73 more bytes a device.
+
+A flush looks at every awake actor, under the lock. With a million awake, that took 10 ms, and one
+that had to save them all took 1.1 s.
+
 The scheduler has one lock, which is the limit when handlers are this quick. More threads only help
 if your handlers or your storage are slow.
 
@@ -145,15 +217,18 @@ the actor types in this repository.
 
 | | Proved | Where the proof stops, and tests take over |
 |-|-|-|
-| One actor | A device has at most one entry, which serves no other, even when it's reused. A load starts only if the device has no actor and no job. A turn or a save takes the actor out, so there's none for a second thread. Starting or ending a job changes no other device's actor or mail. | That a thread hands back the actor that it took. |
-| Mail | A message that the runtime accepts, alone or in a batch, joins the end of its own device's mail, once. Mail that isn't handed back is kept through loads and saves, and a turn gets all of it, in order. A turn that's put back unbegun returns its mail to the front. | The waiting in `send` and `send_all`, the loops that give a turn's letters to your handler or put it back, and putting an unreadable actor's mail in its `Problem`. |
+| One actor | A device has at most one entry, which serves no other, even when it's reused. A load starts only if the device has no actor and no job. A turn, a save or a checkpoint takes the actor out, so there's none for a second thread. Starting or ending a job changes no other device's actor or mail. | That a thread hands back the actor that it took. |
+| Mail | A message that the runtime accepts, alone or in a batch, joins the end of its own device's mail, once. Mail that isn't handed back is kept through loads, saves and checkpoints. A turn gets all of it, in order, or the front of it if a flush is waiting. A turn that's put back unbegun returns its mail to the front. | The waiting in `send` and `send_all`, the loops that give a turn's letters to your handler or put it back, and putting an unreadable actor's mail in its `Problem`. |
 | Stalled mail | A device is stalled from a failed load until one works or its mail is handed back, and the count is all of those devices' letters. A failed load hands back its device's mail exactly when that count, with its own, is over your limit. All of it then leaves the runtime, in order, in one problem, and no other device's mail changes. | Telling a failed load from bytes that `unpack` refuses, the loader's loop that gives the problem to `report`, and how long other senders wait. |
-| Sleep | Only an idle actor has a bedtime, which doesn't move while it's idle. One that's chosen for sleep has no unread mail. It's only chosen before its bedtime during a close, or when the room left is under an eighth of the cap or under one largest actor. | That a loader is woken at its bedtime, which one goes first when memory is short, and that reservations don't make memory look short. |
+| Sleep | Only an idle actor has a bedtime, which doesn't move while it's idle, or over a checkpoint. One that's chosen for sleep has no unread mail. It's only chosen before its bedtime during a close, or when the room left is under an eighth of the cap or under one largest actor. | That a loader is woken at its bedtime, which one goes first when memory is short, and that reservations don't make memory look short. |
 | Failed saves | A save only counts if the storage answered `:saved`. The actor comes back from any other unchanged, and recording that outcome puts it back in its slot. | The loader's loop, which carries the outcome from one to the other. |
-| Waking as it slept | The record that's saved reads back as the same packed bytes and rhythm. Each try at saving an awake actor has a higher version than the last. A device only counts as never saved if the storage says `:missing`. | The few lines in jobs.stet that call your `create`, `pack` and `unpack`, and carry the version over. Your own routines and storage are trusted. |
+| Checkpoints | After a turn, the actor's checkpoint is due within the interval, and only a save that works calls it off. A loader is never told to wait past the time for one, or for its retry, while the actor is between turns. It begins no sooner, and the actor is back in its slot afterward, with its mail. An actor sleeps without a save exactly if it has had no turn since the last that worked. | That a busy actor is ever found between turns, the times of the retries, and that mail doesn't move them. |
+| Flushes | Beginning one changes no actor, mail or retry, and marks each actor whose last message is recorded as unsaved. Only a save that works or a load that fails takes a mark off, and the scheduler doesn't call a flush done while a device has its mark. | That those marks add up to every message being saved, waiting for reports, not waiting for later mail, and the devices in a failure. |
+| Stored reminders | A device's are taken in only the first time that its bytes are read. Each that's then set was in those bytes, with that time, and no reminder with its name had been noted. A save's list begins with the fired ones that it was given, and any time in it is that reminder's own. | That every name is noted, that a save and a read leave none out, that state and reminders are from one point, and all of `restore`. |
+| Waking as it slept | The record that's saved reads back as the same packed bytes, rhythm and reminders. Each try at saving an awake actor has a higher version than the last. A device only counts as never saved if the storage says `:missing`. | The few lines in jobs.stet that call your `create`, `pack` and `unpack`, and carry the version over. Your own routines and storage are trusted. |
 | Memory storage | It takes a save exactly when its version is newer and its record is under 4 GiB. A load returns the latest one, however other devices' records have moved. | That a device always gets the same stripe. |
 | The counts | The memory count is the total of the sizes recorded for awake actors, with the room reserved for loads and turns. Neither it nor its peak passes the cap, as long as no actor has ever outgrown `max_actor_bytes`. `held_mail` is the letters in mailboxes and turns, and never passes its limit. | That the size recorded is your `memory()` plus 256, that an actor that's too large is reported, and the rest of `Status`. |
-| No stuck mail | If there's mail, and no job or retry is on its way, the scheduler has work for a worker or a loader at once. This too supposes that no actor has outgrown its limit. A save that works frees its actor's memory if the next in line has no room. | That threads are woken for that work, and that every device's mail is reached in the end. It isn't, while memory is full of actors that always have mail. |
+| No stuck mail | If there's mail, and no job, retry or checkpoint is on its way, the scheduler has work for a worker or a loader at once. This too supposes that no actor has outgrown its limit. A save that works frees its actor's memory if the next in line has no room. | That threads are woken for that work, and that every device's mail is reached in the end. It isn't, while memory is full of actors that always have mail. |
 | Reminders | A reminder stays set until it's moved, canceled or due. It then becomes exactly one letter for its own device, never before the time that the runtime read, and is only passed over if the mail is full or closed. Setting it again from outside doesn't lose one that's due, unless the mail is full. | The clock, waking a thread on time, and passing a turn's changes to the scheduler. |
 | Closing | Beginning a close drops nothing, makes every retry due, and clears each device's count of failures in a row. Its last look at the runtime lists every reminder that hasn't fired, once, whether it works or fails. If it fails, it also lists each device that's awake or has mail, once. Sorting keeps both lists' items, and puts the devices in rising order. | The lines in `close` that join those steps and wait, the reminders' order, and the times of the later tries. |
 | The stay | A bedtime is between the shortest and the longest stay away. A new device, or one whose gaps are all over the longest stay, gets the shortest. One whose gaps are all the same, and between the two, has its bedtime at its next sync or up to a quarter of a gap later. For any others, the stay is the cheapest choice. All of that goes by the gaps as they're kept, and one from 2 ms to 46 days is rounded up by at most an eighth. | That a worker gives the rhythm each message's time, and gives the scheduler its bedtime. |
@@ -163,7 +238,11 @@ That a job is ended by a ticket for its own device, in the right phase, is check
 Threads, locks and waiting are only tested, so no rule in NOTES.md is proved from `send` to handler.
 - tests/scheduler_rules.tests compares the scheduler with a model, while jobs overlap, fail and are
   abandoned in random orders, reminders are set from inside and outside, and it closes at any point.
-- tests/runtime.tests runs examples on simulated threads and time.
+  It does that with and without checkpoints and flushes.
+- tests/runtime.tests, checkpoints.tests, flushes.tests and restarts.tests run examples on simulated
+  threads and time.
+- tests/crashes.tests crashes at drawn moments amid mail, flushes, restores and outages, and checks
+  the state and the reminders that come back.
 - tests/waits.tests draws crowded and slow situations, and checks how long mail waits and that no
   stay is cut short.
 - tests/stalled_mail.tests and tests/closing.tests have examples and drawn cases with devices that
@@ -175,3 +254,5 @@ Threads, locks and waiting are only tested, so no rule in NOTES.md is proved fro
   actors.
 - test/outage.sh floods a device that can't be loaded, and closes around one that can't be saved, on
   real threads and with a million reminders.
+- test/restart.sh flushes half a million bands on real threads, crashes, and restores them while
+  mail flows.
