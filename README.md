@@ -222,8 +222,8 @@ the actor types in this repository.
 | Stalled mail | A device is stalled from a failed load until one works or its mail is handed back, and the count is all of those devices' letters. A failed load hands back its device's mail exactly when that count, with its own, is over your limit. All of it then leaves the runtime, in order, in one problem, and no other device's mail changes. | Telling a failed load from bytes that `unpack` refuses, the loader's loop that gives the problem to `report`, and how long other senders wait. |
 | Sleep | Only an idle actor has a bedtime, which doesn't move while it's idle, or over a checkpoint. One that's chosen for sleep has no unread mail. It's only chosen before its bedtime during a close, or when the room left is under an eighth of the cap or under one largest actor. | That a loader is woken at its bedtime, which one goes first when memory is short, and that reservations don't make memory look short. |
 | Failed saves | A save only counts if the storage answered `:saved`. The actor comes back from any other unchanged, and recording that outcome puts it back in its slot. | The loader's loop, which carries the outcome from one to the other. |
-| Checkpoints | After a turn, the actor's checkpoint is due within the interval, and only a save that works calls it off. A loader is never told to wait past the time for one, or for its retry, while the actor is between turns. It begins no sooner, and the actor is back in its slot afterward, with its mail. An actor sleeps without a save exactly if it has had no turn since the last that worked. | That a busy actor is ever found between turns, the times of the retries, and that mail doesn't move them. |
-| Flushes | Beginning one changes no actor, mail or retry, and marks each actor whose last message is recorded as unsaved. Only a save that works or a load that fails takes a mark off, and the scheduler doesn't call a flush done while a device has its mark. | That those marks add up to every message being saved, waiting for reports, not waiting for later mail, and the devices in a failure. |
+| Checkpoints | After a turn, the actor's checkpoint is due within the interval. Neither mail, a later turn nor a failed save calls it off. A loader is never told to wait past the time for one, or for its retry, while the actor is between turns. It begins no sooner, and the actor is back in its slot afterward, with its mail. An actor sleeps without a save exactly if it's recorded as saved, which a turn ends and a failed save doesn't bring back. | That a flush or another device's job leaves all that alone, that a busy actor is ever found between turns, the times of the retries, and that mail doesn't move them. |
+| Flushes | Beginning one changes no actor, mail or retry, and marks each actor whose last message is recorded as unsaved. Neither mail, the actor's turns nor a failed save takes its mark off, and the scheduler doesn't call a flush done while a device has its mark. | That later flushes and other devices' jobs leave the marks, that they add up to every message being saved, waiting for reports, not waiting for later mail, and the devices in a failure. |
 | Stored reminders | A device's are taken in only the first time that its bytes are read. Each that's then set was in those bytes, with that time, and no reminder with its name had been noted. A save's list begins with the fired ones that it was given, and any time in it is that reminder's own. | That every name is noted, that a save and a read leave none out, that state and reminders are from one point, and all of `restore`. |
 | Waking as it slept | The record that's saved reads back as the same packed bytes, rhythm and reminders. Each try at saving an awake actor has a higher version than the last. A device only counts as never saved if the storage says `:missing`. | The few lines in jobs.stet that call your `create`, `pack` and `unpack`, and carry the version over. Your own routines and storage are trusted. |
 | Memory storage | It takes a save exactly when its version is newer and its record is under 4 GiB. A load returns the latest one, however other devices' records have moved. | That a device always gets the same stripe. |
