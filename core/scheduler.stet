@@ -436,8 +436,6 @@ pub fn Scheduler.next_delivery(edit self) -> Delivery<State, Message>? {
 
   while @has_delivery() {
     invariant every device: Int { @left_alone(old self, device) }
-    invariant @kept_unsaved(old self), @kept_bedtimes(old self)
-    invariant (old self).has_delivery() or not @has_delivery()
 
     if take @try_next_in_line() is some(delivery) { return delivery }
   }

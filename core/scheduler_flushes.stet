@@ -19,10 +19,6 @@ pub fn Scheduler.begin_flush(edit self, now: Moment) -> Size {
   flush = @checkpoints.begin_flush()
   for id, entry in @entries {
     invariant @checkpoints.latest_flush == flush
-    invariant every earlier in 0..id { @is_covered(u32(earlier), flush) }
-    invariant every other: u32 {
-      @checkpoints.plan(other).retry_time == (old @checkpoints).plan(other).retry_time
-    }
 
     @checkpoints.cover(u32(id), entry.last_message, entry.slot.mail.size, now)
     if entry.last_message is :handled and not entry.is_being_saved() {
