@@ -1,7 +1,10 @@
 # Notes
 
 ## Open questions about the spec
-None.
+- Do actors "fit" a lowered cap if it leaves none of them room for a turn? Here they do, so no more
+  of them sleep. But if they all then got mail, that cap would break rule 3 or 5. So the cap in force
+  stays up to one largest actor higher, until a turn, a wake or their bedtimes have made that room.
+  The other choice is to put a few more to sleep at once.
 
 ## Rules that must always hold
 1. A device never has two awake actors, and its actor handles one message at a time.
@@ -12,8 +15,8 @@ None.
    that gets mail while it's being saved may still fall asleep.
 4. If saving fails, the actor's state stays in memory unchanged, and an actor always wakes with the
    state that it fell asleep with.
-5. Awake actors never take more memory than the cap, and the cap never leaves mail stuck while
-   saving works and awake actors sometimes run out of mail.
+5. Awake actors never take more memory than the cap that's in force, and the cap never leaves mail
+   stuck while saving works and awake actors sometimes run out of mail.
 6. Within a run, a reminder reaches its device once, and never early, however wakes, saves and
    restores overlap. Once it has fired it's mail, so it may be handed back instead.
 7. Mail for readable bytes is only handed back when its device's load has just failed, and the
@@ -26,6 +29,10 @@ None.
     back in a report that has returned.
 11. A checkpoint never puts an actor to sleep or moves its bedtime, and keeps rules 1 to 5.
 12. The storage never has two calls under way for one device, even during a restore.
+13. The cap in force is never under the latest one that was accepted, and only rises when a call
+    raises it. A refused call changes nothing.
+14. An actor that sleeps because the cap was lowered wakes with its state, and gets its reminders on
+    time, as any other sleeper does.
 
 ## Other rules
 - The mail for an actor whose bytes can't be unpacked is handed back whatever the limit, since
@@ -39,13 +46,19 @@ None.
 - No save has the largest Int as its version. An actor that would need it stays awake as after any
   failed save, and stored bytes that have it count as unreadable.
 - An actor that gets mail while it's being saved stays awake, unless the save works and others are
-  waiting for memory. Then it sleeps, and is woken for that mail after them.
+  waiting for memory, or the actors don't yet fit a lowered cap. Then it sleeps, and is woken for
+  that mail after those others.
 - A job may wait for one slow job in its batch, since a thread takes up to 256 at once while they're
   quick. Those that haven't begun then go back to the front of the line.
 - A thread holds no jobs while it calls `report`, so a slow one only takes up that thread.
 - When memory is short, the idle actor with the earliest bedtime sleeps first, even before its
   shortest stay is over. That can begin when the actors take three quarters of the cap, less
   `max_actor_bytes` for each thread. Awake actors with mail get room before sleepers do.
+- A lowered cap puts no actor to sleep for room that's only reserved, unless a device is waiting for
+  memory. It passes over one that has mail, is having a checkpoint or is waiting for a retry.
+- Once the actors fit a lowered cap, a turn only passes it if no actor can sleep to make room.
+- If a sleep for a lowered cap fails, or its loader never begins it, the actor gets its bedtime back.
+  So it's only tried again before then if memory is still short.
 - A gap between syncs is rounded up by as much as an eighth, so a device that syncs just within
   `longest_stay` may be treated as one that doesn't.
 - Messages within `shortest_stay` of each other count as one sync. Reminders aren't syncs.
