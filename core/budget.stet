@@ -3,9 +3,13 @@
 // Nobody knows an actor's size until it has been unpacked or has handled its mail, and by then it's
 // too late to refuse. So a load or a turn first reserves room for the largest actor allowed, and
 // returns what it didn't need.
+//
+// A lower cap can't hold until actors have gone to sleep. So it's only `wanted` at first, and
+// `cap`, which is the one in force, follows the memory down to it.
 
 pub type Budget {
   pub readonly cap: Size,
+  pub readonly wanted: Size,
   pub readonly largest: Size,
   pub readonly used: Size = 0,
   pub readonly peak: Size = 0,
@@ -13,34 +17,61 @@ pub type Budget {
   pub readonly reserved: Size = 0,
   // Whether an actor has ever ended up larger than the largest allowed.
   pub readonly was_outgrown: ProofOnly<Bool> = proof_only(false),
-} where largest <= cap
-  claim every method { @cap == old @cap and @largest == old @largest }
+  pub readonly highest_cap: ProofOnly<Size>,
+} where largest <= wanted <= cap
+  claim every method { @largest == old @largest }
+  claim every method except [want] { @wanted == old @wanted and @highest_cap == old @highest_cap }
+  claim every method except [want, tighten] { @cap == old @cap }
   claim every method { @peak == max(old @peak, @used) }
   claim every method except [settle] { @was_outgrown == old @was_outgrown }
   claim @used <= @peak
-  claim @was_outgrown or @peak <= @cap
+  claim @cap <= @highest_cap
+  claim @was_outgrown or (@used <= @cap and @peak <= @highest_cap)
 
 pub fn Budget.new(cap: Size, largest: Size) -> Budget {
   require largest <= cap
   claim result.cap == cap and result.largest == largest and result.used == 0
   claim result.peak == 0 and result.reserved == 0 and not result.was_outgrown
+  claim result.wanted == cap and result.highest_cap == cap
 
-  Budget { cap, largest }
+  Budget { cap, wanted: cap, largest, highest_cap: proof_only(cap) }
 }
 
-// Whether there's room for an actor that now takes `size` to grow to the largest.
-pub fn Budget.has_room(self, size: Size) -> Bool {
-  size >= @largest or @used - size + @largest <= @cap
+// Asks for a new cap. One that's higher is in force at once.
+pub fn Budget.want(edit self, cap: Size) {
+  require @largest <= cap
+  claim @wanted == cap and @cap == max(old @cap, cap) and @highest_cap == max(old @highest_cap, cap)
+
+  @highest_cap = proof_only(max(@highest_cap, cap))
+  @cap = max(@cap, cap)
+  @wanted = cap
+}
+
+// Brings the cap toward the one that's wanted, as far as leaves `room` free.
+pub fn Budget.tighten(edit self, room: Size) { @cap = min(@cap, max(@wanted, @used + room)) }
+
+pub fn Budget.is_lowering(self) -> Bool { @wanted < @cap }
+
+// Whether the actors have yet to fit a lowered cap, even without the `leaving` bytes of those that
+// are being saved. Reservations don't count, since they may not be needed.
+pub fn Budget.has_excess(self, leaving: Size = 0) -> Bool {
+  @is_lowering() and @used - @reserved - leaving > @wanted
+}
+
+// Whether there's room under `limit` for an actor that now takes `size` to grow to the largest.
+pub fn Budget.has_room(self, size: Size, limit: Size) -> Bool {
+  size >= @largest or @used - size + @largest <= limit
 }
 
 // Reserves that room, if there is.
-pub fn Budget.try_reserve(edit self, size: Size) -> Bool {
-  claim result == (size >= @largest or old @used - size + @largest <= @cap)
+pub fn Budget.try_reserve(edit self, size: Size, limit: Size) -> Bool {
+  proved require limit <= @cap
+  claim result == (size >= @largest or old @used - size + @largest <= limit)
   claim @used == if result { old @used - size + max(size, @largest) } else { old @used }
   claim if old @used <= @cap { @used <= @cap }
   claim @used - @reserved == old @used - old @reserved
 
-  if not @has_room(size) { return false }
+  if not @has_room(size, limit) { return false }
   @used += max(@largest - size, 0)
   @reserved += max(@largest - size, 0)
   @peak = max(@peak, @used)
@@ -70,12 +101,18 @@ pub fn Budget.release(edit self, size: Size) {
 
 // Whether room can be reserved for a job that has to wait for its thread. Such jobs only get an
 // eighth of the cap, or a few batches could fill it, and put actors to sleep in empty memory.
-pub fn Budget.can_reserve_ahead(self) -> Bool { @reserved < @cap / 8 }
+pub fn Budget.can_reserve_ahead(self) -> Bool { @reserved < @wanted / 8 }
 
 // Whether another actor should sleep early, when `waiting` devices want room and saves under way
 // will free `leaving` bytes. A long line gets up to an eighth of the cap, so that saves overlap
 // without emptying memory.
 pub fn Budget.is_tight(self, waiting: Size, leaving: Size) -> Bool {
-  wanted = min(i128(waiting) * @largest, max(@cap / 8, @largest))
-  @used - leaving + wanted > @cap
+  if @is_lowering() and waiting == 0 { return @has_excess(leaving) }
+  room = min(i128(waiting) * @largest, max(@wanted / 8, @largest))
+  @used - leaving + room > @wanted
+}
+
+// Whether the same cap is wanted, and the one in force hasn't risen.
+pub spec fn Budget.kept_cap(self, before: Budget) -> Bool {
+  @wanted == before.wanted and @cap <= before.cap and @highest_cap == before.highest_cap
 }

@@ -3,7 +3,7 @@
 //
 // A sleeper with no mail has no entry here at all.
 
-part scheduler_checkpoints, scheduler_flushes, scheduler_terms
+part scheduler_cap, scheduler_checkpoints, scheduler_flushes, scheduler_terms
 
 import ./budget { Budget }
 import ./checkpoints { Checkpoints, Plan, Stage, no_flush }
@@ -15,7 +15,7 @@ import ./timers { Timers }
 const max_doublings = 6
 
 pub data Limits {
-  awake_bytes: Size,
+  awake_bytes: Size,  // This is only the cap to start with. The budget has it from then on.
   actor_bytes: Size,
   mail: Size,
   stalled_mail: Size? = none,
@@ -94,7 +94,9 @@ pub type Scheduler<State: Owned, Message: Owned> {
   // Ready actors that had no room to grow. They wait apart, since the actor that last got room can
   // always run again, and letting it by is what frees memory when every actor has mail.
   cramped: Deque<u32> = Deque(),
-  last_given_room: ProofOnly<u32> = proof_only(0),
+  last_given_room: u32 = 0,
+  // Each new cap may have one search for the largest actor, to take the place of that one.
+  may_search: Bool = false,
   // Only idle actors have a bedtime, and sleep is only ever chosen from these.
   bedtimes: Timers = Timers.new(),
   // Those whose load or save failed. They're in no queue and have no bedtime until this is due.
@@ -172,7 +174,7 @@ pub type Scheduler<State: Owned, Message: Owned> {
   }
   claim @checkpoints.interval == @limits.checkpoint_interval
   // The counts are those of the actors that are awake, and the letters that are held.
-  claim @budget.cap == @limits.awake_bytes and @budget.largest == @limits.actor_bytes
+  claim @budget.largest == @limits.actor_bytes
   claim @budget.used == @entries.sum(entry => entry.charge(@limits.actor_bytes))
   claim @budget.used - @budget.reserved == @entries.sum(entry => entry.bytes)
   claim @leaving == @entries.sum(entry => if entry.slot.phase is :saving { entry.bytes } else { 0 })
@@ -187,7 +189,7 @@ pub type Scheduler<State: Owned, Message: Owned> {
       and (entry.slot.phase is :waiting | :loading or not entry.is_stalled)
   }
   // So the actors fit under the cap, unless one has outgrown its limit.
-  claim @budget.was_outgrown or @entries.sum(entry => entry.bytes) <= @limits.awake_bytes
+  claim @budget.was_outgrown or @entries.sum(entry => entry.bytes) <= @budget.cap
   // The actor that last got room can always run again.
   claim @budget.was_outgrown or @could_run(@last_given_room)
   claim @budget.was_outgrown or every entry in @entries { entry.bytes <= @limits.actor_bytes }
@@ -209,6 +211,7 @@ pub type Scheduler<State: Owned, Message: Owned> {
   ] { @kept_unsaved(old self) }
   claim every method except [close] { @is_closing == old @is_closing }
   claim every method { @limits == old @limits }
+  claim every method except [set_cap] { @budget.kept_cap(old @budget) }
   claim every method except [finish_load, finish_delivery] {
     @budget.was_outgrown == old @budget.was_outgrown
   }
@@ -422,8 +425,10 @@ fn Scheduler.is_for_its_device(self, ticket: Ticket) -> Bool {
 }
 
 // Whether a worker should call `next_delivery`.
-pub fn Scheduler.has_delivery(self) -> Bool {
-  not @ready.is_empty() or (@cramped.first() is some(id) and @budget.has_room(@entries[id].bytes))
+pub fn Scheduler.has_delivery(self) -> Bool { not @ready.is_empty() or @has_room_for_cramped() }
+
+fn Scheduler.has_room_for_cramped(self) -> Bool {
+  @cramped.first() is some(id) and @budget.has_room(@entries[id].bytes, @cap_for_turns())
 }
 
 // Starts a turn for the next ready actor that there's room for, and reserves that room.
@@ -451,13 +456,13 @@ fn Scheduler.try_next_in_line(edit self) -> Delivery<State, Message>? {
       and @is_stalled(device) == (old self).is_stalled(device)
   }
 
-  is_cramped_next = @cramped.first() is some(first) and @budget.has_room(@entries[first].bytes)
-  id = try if is_cramped_next { @cramped.pop_front() } else { @ready.pop_front() }
+  cap = @cap_for_turns()
+  id = try if @has_room_for_cramped() { @cramped.pop_front() } else { @ready.pop_front() }
   edit entry = @entries[id]
   if entry.slot.phase is :checkpointing or @checkpoints.comes_before_turn(id) {
     entry.is_set_aside = true
-  } else if @budget.try_reserve(entry.bytes) {
-    @last_given_room = proof_only(id)
+  } else if @budget.try_reserve(entry.bytes, cap) {
+    @last_given_room = id
     return entry.start_turn(id, edit @checkpoints)
   } else {
     @cramped.push_back(id)
@@ -592,8 +597,7 @@ pub fn Scheduler.next_errand(edit self, now: Moment) -> Errand<State>? {
   claim if result is some(:save(ticket, _) | :release(ticket, _))
       and (old self).bedtime(ticket.device) is some(bedtime)
       and bedtime > now {
-    @is_closing
-      or @limits.awake_bytes - @budget.used < max(@limits.awake_bytes / 8, @limits.actor_bytes)
+    @is_closing or @budget.wanted - @budget.used < max(@budget.wanted / 8, @limits.actor_bytes)
   }
 
   // A checkpoint only begins when it's due, and any wait for a retry is over.
@@ -637,13 +641,13 @@ pub fn Scheduler.next_errand(edit self, now: Moment) -> Errand<State>? {
 
 // Actors that are already awake get room first.
 fn Scheduler.can_load(self) -> Bool {
-  not @to_wake.is_empty() and @cramped.is_empty() and @budget.has_room(0)
+  not @to_wake.is_empty() and @cramped.is_empty() and @budget.has_room(0, @budget.wanted)
 }
 
 fn Scheduler.next_load(edit self) -> Errand<State>? {
-  if not (@can_load() and @budget.try_reserve(0)) { return none }
+  if not (@can_load() and @budget.try_reserve(0, @budget.wanted)) { return none }
   id = try @to_wake.pop_front()
-  @last_given_room = proof_only(id)
+  @last_given_room = id
   @entries[id].slot.start_load()
   :load(@ticket(id))
 }
@@ -782,7 +786,8 @@ pub fn Scheduler.abandon_load(edit self, take ticket: Ticket) -> List<Letter<Mes
 
 // Takes an actor back from a save, and returns whether it's now asleep. If mail came meanwhile, it
 // stays up and is spared a load, unless others are waiting for memory. Then it goes to the back of
-// their line, or a device that sends more often than a save takes would never let them in.
+// their line, or a device that sends more often than a save takes would never let them in. Nor
+// would it let a lowered cap come into force.
 pub fn Scheduler.finish_save(
   edit self,
   take ticket: Ticket,
@@ -813,7 +818,8 @@ pub fn Scheduler.finish_save(
   claim identical(@mail(device), (old self).mail(device)), @only_changed(old self, device)
 
   // The other saves under way don't count here, since each could be leaving it to another.
-  is_room_wanted = @waiting() > 0 and @budget.is_tight(@waiting(), leaving: 0)
+  is_room_wanted =
+    @budget.has_excess() or (@waiting() > 0 and @budget.is_tight(@waiting(), leaving: 0))
   edit entry = @entries[ticket.id]
   @leaving -= entry.bytes
   if is_saved {
@@ -856,6 +862,11 @@ fn Entry.start_turn(edit self, id: u32, edit checkpoints: Checkpoints) -> Delive
   if @last_message is :unread and not has_message(@slot.mail) { @last_message = :in_turn }
 
   Delivery { ticket: Ticket { id, device: @device }, state, mail }
+}
+
+// What an entry counts for against the cap.
+fn Entry.charge(self, largest: Size) -> Size {
+  if @slot.phase is :loading | :running { max(@bytes, largest) } else { @bytes }
 }
 
 // Ends the reservation for a load or a turn.

@@ -274,7 +274,9 @@ test "an awake actor that's waiting for room gets it before a sleeper does" {
   expect bands.next_delivery() is none
   bands.post(9, 0, at(1))
   bands.finish_delivery(ticket, state, 0, at(0), at(99))
-  expect bands.budget.has_room(0) and not bands.can_load() and bands.has_delivery()
+  expect bands.budget.has_room(0, bands.budget.cap)
+    and not bands.can_load()
+    and bands.has_delivery()
 }
 
 test "a device doesn't inherit another's failures with its entry" {
@@ -307,4 +309,69 @@ test "a load or a save that works ends the run of failures" {
   }
 
   expect bands.is_empty()
+}
+
+// Ends each sleep that's due, and returns their devices in order.
+fn sleep_all(edit bands: Bands, now: Moment) -> List<Int> {
+  var devices = List<Int>()
+  while take bands.next_errand(now) is some(errand) {
+    :save(ticket, state) = take errand else panic("not a save")
+    devices.push(ticket.device)
+    bands.finish_save(ticket, state, is_saved: true, now: now)
+    bands.tighten_cap()
+  }
+
+  devices
+}
+
+test "a lower cap puts just enough actors to sleep, earliest bedtime first" {
+  var bands = Bands.new(roomy)
+  for device, bedtime in [30, 10, 50, 20, 40] { wake(edit bands, device, at(bedtime)) }
+  bands.set_cap(39)
+  expect bands.budget.cap == 80
+  expect sleep_all(edit bands, at(1)) == [1, 3] and bands.next_errand_time(at(1)) == at(30)
+}
+
+test "nobody sleeps for a lower cap because of room that's only reserved" {
+  var bands = full()
+  bands.post(0, 1, at(1))
+  Delivery { ticket, state, .. } = take bands.next_delivery() else panic("no delivery")
+  bands.set_cap(30)
+  expect bands.budget.cap == 50 and bands.next_errand(at(1)) is none
+  bands.finish_delivery(ticket, state, 11, at(1), at(99))
+  expect sleep_all(edit bands, at(1)) == [1]
+}
+
+test "a lower cap is in force at once if it has room for any one actor's turn" {
+  var bands = Bands.new(roomy)
+  wake(edit bands, 0, at(99))
+  bands.post(0, 1, at(0))
+  _ = deliver(edit bands, at(99), bytes: 25)
+  wake(edit bands, 1, at(99))
+  bands.set_cap(40)
+  expect bands.budget.cap == 40
+}
+
+test "actors that just fit a lower cap aren't stuck if they all get mail" {
+  var bands = full()
+  bands.set_cap(30)
+  expect bands.budget.cap == 50 and bands.next_errand(at(1)) is none
+  for device in 0..3 { bands.post(device, 1, at(1)) }
+  for device in 0..2 {
+    expect deliver(edit bands, at(99)) == [0, 1] and bands.next_delivery() is none
+    expect sleep_all(edit bands, at(1)) == [device]
+  }
+
+  expect deliver(edit bands, at(99)) == [0, 1]
+  bands.tighten_cap()
+  expect bands.budget.cap == 30
+}
+
+test "an actor that gets mail while it's saved for a lower cap still sleeps" {
+  var bands = Bands.new(roomy)
+  for device in 0..4 { wake(edit bands, device, at(10 + device)) }
+  bands.set_cap(30)
+  (ticket, state) = bands.expect_save(at(1))
+  bands.post(0, 1, at(1))
+  expect bands.finish_save(ticket, state, is_saved: true, now: at(1))
 }

@@ -237,20 +237,14 @@ spec fn Scheduler.has_fresh_retry(self, id: u32, now: Moment) -> Bool {
   (id >= @entries.size or @entries[id].doublings == 0) and (@retries.due(id) else now) <= now
 }
 
-// What an entry counts for against the cap.
-spec fn Entry.charge(self, largest: Int) -> Int {
-  if @slot.phase is :loading | :running { max(@bytes, largest) } else { @bytes }
-}
-
 spec fn Scheduler.could_run(self, id: u32) -> Bool {
   charge = if id < @entries.size { @entries[id].charge(@limits.actor_bytes) } else { 0 }
-  @cramped.items().count_of(id) == 0
-    and @budget.used - charge + @limits.actor_bytes <= @limits.awake_bytes
+  @cramped.items().count_of(id) == 0 and @budget.used - charge + @limits.actor_bytes <= @budget.cap
 }
 
 // Whether the next sleeper or awake actor in line is kept from its mail by the cap.
 pub spec fn Scheduler.has_mail_without_room(self) -> Bool {
-  free = @limits.awake_bytes - @budget.used
+  free = @budget.wanted - @budget.used
   (not @to_wake.is_empty() and free < @limits.actor_bytes)
     or (@cramped.first() is some(id) and free + @entries[id].bytes < @limits.actor_bytes)
 }
