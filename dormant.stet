@@ -17,7 +17,8 @@ import ./core/stored { StoredReminder }
 pub const bookkeeping_bytes = 256
 
 pub data Settings {
-  // The cap on all awake actors' `memory()`, with `bookkeeping_bytes` more for each.
+  // The cap on all awake actors' `memory()`, with `bookkeeping_bytes` more for each. `set_cap`
+  // changes it while the runtime is running.
   max_awake_bytes: Size,
   // The most that one actor's `memory()` can be. This much is reserved during each load and turn.
   max_actor_bytes: Size,
@@ -121,6 +122,15 @@ Refusal is Shown {
   }
 }
 
+// The failure of `set_cap`. `least` is `max_actor_bytes` with `bookkeeping_bytes` more.
+pub data CapTooSmall { cap: Size, least: Size }
+
+CapTooSmall is Shown {
+  fn text(self) -> Text {
+    "a cap of {@cap} bytes has no room for max_actor_bytes and its bookkeeping, which take {@least}"
+  }
+}
+
 // Something that went wrong for a device, whose number comes first in each case.
 pub type Problem<Message: Owned> =
   // Its mail is held, and the load will be tried again.
@@ -155,11 +165,14 @@ Problem<Message> is Shown {
   }
 }
 
-// `awake_bytes` and its peak include the room that's reserved for loads and turns.
+// `awake_bytes` and its peak include the room that's reserved for loads and turns. The peak counts
+// from when the runtime was made, so it may be over a cap that has been lowered.
 pub data Status {
   awake: Size,
   awake_bytes: Size,
   peak_awake_bytes: Size,
+  // The cap that's in force. After `set_cap` lowers it, this comes down as actors go to sleep.
+  cap: Size,
   held_mail: Size,
   reminders: Size,
   counts: Counts,

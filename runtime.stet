@@ -25,6 +25,7 @@ pub port type Runtime<A: Actor> {
 }
   claim every method { @settings == old @settings }
   claim @scheduler.limits.awake_bytes == @settings.max_awake_bytes
+  claim every method except [set_cap] { @scheduler.budget.kept_cap(old @scheduler.budget) }
   claim @scheduler.limits.actor_bytes == @settings.max_actor_bytes + bookkeeping_bytes
   claim @scheduler.limits.mail == @settings.max_held_mail
   claim @scheduler.limits.stalled_mail == @settings.max_stalled_mail
@@ -74,6 +75,8 @@ type Batch<Job: Owned, Message: Owned> {
 
 pub fn Runtime.new(settings: Settings) -> Runtime<A> uses tasks, Clock {
   claim result.settings == settings and not result.scheduler.budget.was_outgrown
+  claim result.scheduler.budget.wanted == settings.max_awake_bytes
+    and result.scheduler.budget.highest_cap == settings.max_awake_bytes
 
   limits = Limits {
     awake_bytes: settings.max_awake_bytes,
@@ -99,17 +102,32 @@ pub fn Runtime.now(self) -> Moment uses Clock { @clock.now() }
 pub fn Runtime.status(self) -> Status {
   claim result.awake_bytes == @scheduler.budget.used
     and result.awake_bytes <= result.peak_awake_bytes
-  claim result.peak_awake_bytes <= @settings.max_awake_bytes or @scheduler.budget.was_outgrown
+  claim result.cap == @scheduler.budget.cap
+  claim result.awake_bytes <= result.cap or @scheduler.budget.was_outgrown
+  claim result.peak_awake_bytes <= @scheduler.budget.highest_cap or @scheduler.budget.was_outgrown
   claim result.held_mail == @scheduler.held_mail and result.held_mail <= @settings.max_held_mail
 
   Status {
     awake: @counts.wakes - @counts.sleeps,
     awake_bytes: @scheduler.budget.used,
     peak_awake_bytes: @scheduler.budget.peak,
+    cap: @scheduler.budget.cap,
     held_mail: @scheduler.held_mail,
     reminders: @scheduler.reminders.count(),
     counts: @counts,
   }
+}
+
+// Sets a new cap on awake actors' memory, in place of `max_awake_bytes` or an earlier call's. It
+// doesn't wait, so a handler or a `report` may call it, and it works during a close.
+//
+// A higher cap is in force at once. For a lower one, idle actors go to sleep, earliest bedtime
+// first, until the rest fit. `status().cap` follows them down.
+pub fn Runtime.set_cap(edit self, cap: Size) fails CapTooSmall uses tasks, Clock {
+  least = @scheduler.limits.actor_bytes
+  if cap < least { fail CapTooSmall { cap, least } }
+  @scheduler.set_cap(cap)
+  @ring(@clock.now())
 }
 
 // Sends a message as `send` does, but fails with `:full` where that would wait. This is the one for
@@ -235,6 +253,7 @@ internal fn Runtime.trade_deliveries(
 
   while take not_begun.pop_back() is some(job) { @scheduler.put_back_delivery(job) }
 
+  @scheduler.tighten_cap()
   @post_stored_letters()
   now = @catch_up()
   while @can_add_job(batch, limit) { batch.jobs.push_back(@scheduler.next_delivery() else break) }
@@ -261,6 +280,7 @@ internal fn Runtime.trade_errands(
   @post_stored_letters()
   while take not_begun.pop_back() is some(job) { @scheduler.put_back_errand(job, now) }
   @end_waits_for_reads(now)
+  @scheduler.tighten_cap()
   while @can_add_job(batch, limit) { batch.jobs.push_back(@next_errand(now) else break) }
 
   batch.reminders = @reminders_to_save(batch.jobs)
