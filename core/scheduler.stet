@@ -104,6 +104,9 @@ pub type Scheduler<State: Owned, Message: Owned> {
   checkpoints: Checkpoints,
   // The bedtimes of the actors that are having checkpoints, and have no mail.
   paused_bedtimes: Map<u32, Moment> = Map(),
+  // The bedtimes of those whose latest try at sleep was for a lower cap. If that fails or is put
+  // back, others may have gone instead by the next try, or the cap may have been raised.
+  preempted_bedtimes: Map<u32, Moment> = Map(),
   pub readonly reminders: Reminders = Reminders.new(),
   // The letters that are in a mailbox or in a turn that hasn't ended.
   pub readonly held_mail: Size = 0,
@@ -630,7 +633,7 @@ pub fn Scheduler.next_errand(edit self, now: Moment) -> Errand<State>? {
     if @entries[id].slot.phase is :waiting {
       @to_wake.push_back(id)
     } else {
-      @bedtimes.set(id, now)
+      @bedtimes.set(id, @preempted_bedtimes.swap_remove(id) else now)
     }
   }
 
@@ -668,6 +671,12 @@ fn Scheduler.next_sleeper(self, now: Moment) -> u32? {
 }
 
 inline fn Scheduler.start_sleep(edit self, id: u32) -> Errand<State> {
+  if @budget.is_lowering() and @bedtimes.due(id) is some(bedtime) {
+    @preempted_bedtimes[id] = bedtime
+  } else {
+    @preempted_bedtimes.swap_remove(id)
+  }
+
   @bedtimes.cancel(id)
   @retries.cancel(id)
   @checkpoints.timers.cancel(id)
@@ -714,7 +723,7 @@ pub fn Scheduler.put_back_errand(edit self, take errand: Errand<State>, now: Mom
       if entry.slot.phase is :ready {
         @ready.push_back(ticket.id)
       } else {
-        @bedtimes.set(ticket.id, now)
+        @bedtimes.set(ticket.id, @preempted_bedtimes.swap_remove(ticket.id) else now)
       }
     }
     :checkpoint(ticket, state) => @resume(ticket.id, state)
@@ -835,6 +844,7 @@ pub fn Scheduler.finish_save(
   sleeps = is_saved and (entry.slot.mail.is_empty() or is_room_wanted)
   if sleeps {
     entry.slot.fall_asleep(state)
+    @preempted_bedtimes.swap_remove(ticket.id)
     @budget.release(replace(edit entry.bytes, 0))
   } else {
     entry.slot.give_back(state)
