@@ -56,6 +56,7 @@
   `max_actor_bytes` for each thread. Awake actors with mail get room before sleepers do.
 - A lowered cap puts no actor to sleep for room that's only reserved, unless a device is waiting for
   memory. It passes over one that has mail, is having a checkpoint or is waiting for a retry.
+- Until the actors fit a lowered cap, turns go on, and one sleeper may wake after every two sleeps.
 - Once the actors fit a lowered cap, a turn only passes it if no actor can sleep to make room.
 - If a sleep for a lowered cap fails, or its loader never begins it, the actor gets its bedtime back.
   So it's only tried again before then if memory is still short.

@@ -97,6 +97,8 @@ pub type Scheduler<State: Owned, Message: Owned> {
   last_given_room: u32 = 0,
   // Each new cap may have one search for the largest actor, to take the place of that one.
   may_search: Bool = false,
+  // How many actors have gone to sleep for a lower cap since the last load began.
+  sleeps_since_load: Size = 0,
   // Only idle actors have a bedtime, and sleep is only ever chosen from these.
   bedtimes: Timers = Timers.new(),
   // Those whose load or save failed. They're in no queue and have no bedtime until this is due.
@@ -644,13 +646,14 @@ pub fn Scheduler.next_errand(edit self, now: Moment) -> Errand<State>? {
 
 // Actors that are already awake get room first.
 fn Scheduler.can_load(self) -> Bool {
-  not @to_wake.is_empty() and @cramped.is_empty() and @budget.has_room(0, @budget.wanted)
+  not @to_wake.is_empty() and @cramped.is_empty() and @budget.has_room(0, @cap_for_loads())
 }
 
 fn Scheduler.next_load(edit self) -> Errand<State>? {
-  if not (@can_load() and @budget.try_reserve(0, @budget.wanted)) { return none }
+  if not (@can_load() and @budget.try_reserve(0, @cap_for_loads())) { return none }
   id = try @to_wake.pop_front()
   @last_given_room = id
+  @sleeps_since_load = 0
   @entries[id].slot.start_load()
   :load(@ticket(id))
 }
@@ -844,7 +847,7 @@ pub fn Scheduler.finish_save(
   sleeps = is_saved and (entry.slot.mail.is_empty() or is_room_wanted)
   if sleeps {
     entry.slot.fall_asleep(state)
-    @preempted_bedtimes.swap_remove(ticket.id)
+    if @preempted_bedtimes.swap_remove(ticket.id) is not none { @sleeps_since_load += 1 }
     @budget.release(replace(edit entry.bytes, 0))
   } else {
     entry.slot.give_back(state)

@@ -6,6 +6,7 @@ part of scheduler
 pub fn Scheduler.set_cap(edit self, cap: Size) {
   require @limits.actor_bytes <= cap
 
+  if not @budget.is_lowering() { @sleeps_since_load = 0 }
   @budget.want(cap)
   @may_search = true
   @tighten_cap()
@@ -41,4 +42,10 @@ fn Scheduler.cap_for_turns(self) -> Size {
   may_pass = @budget.is_lowering()
     and (@budget.has_excess() or (@leaving == 0 and @bedtimes.first() is none))
   if may_pass { @budget.cap } else { @budget.wanted }
+}
+
+// Sleepers' mail and reminders needn't wait for all of them to leave either. Two sleep for each
+// that wakes, so the rest come to fit however many are in line.
+fn Scheduler.cap_for_loads(self) -> Size {
+  if @budget.has_excess() and @sleeps_since_load >= 2 { @budget.cap } else { @budget.wanted }
 }

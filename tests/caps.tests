@@ -65,3 +65,35 @@ test "a second cap calls off the sleeps that a loader had taken and not begun"
     expect Bands.status().counts.sleeps == 10 and Bands.status().cap == 90 * largest
   })
 }
+
+test "reminders and mail don't wait for all of the slow saves that a lower cap needs"
+    with Bands = runtime(steady) {
+  start = Bands.now()
+  running(() => {
+    dormant.send(Bands, 0, :remind(5, 1s))
+    wake_in_order(100)
+    dormant.send(Bands, 99, :take_up(0))
+    pause(1ms)
+    Seen.set_disk(Disk { delay: 100ms })
+    Bands.set_cap(10 * largest)
+    dormant.send(Bands, 99, :number(2))
+    pause(2ms)
+    expect Seen.numbers(99) == [1, 2]
+
+    // It waits for a loader to finish one save, and then for its own load.
+    pause_until(start + 1200ms)
+    expect Seen.numbers(0) == [1, -5] and stored(0) == [1] and Bands.status().awake > 80
+  })
+}
+
+test "a lower cap comes into force even if sleepers are always in line"
+    with Bands = runtime(steady) {
+  running(() => {
+    wake_in_order(100)
+    Seen.set_disk(Disk { delay: 10ms })
+    Bands.set_cap(10 * largest)
+    for device in 100..1000 { dormant.send(Bands, device, :number(1)) }
+    pause(2s)
+    expect Bands.status().cap == 10 * largest and Bands.status().held_mail > 0
+  })
+}
