@@ -469,6 +469,9 @@ fn Scheduler.try_next_in_line(edit self) -> Delivery<State, Message>? {
   } else if @budget.try_reserve(entry.bytes, cap) {
     @last_given_room = id
     return entry.start_turn(id, edit @checkpoints)
+  } else if @budget.is_lowering() and id == @last_given_room {
+    // If sleeps don't make room, this may be the only one that the cap in force has room for.
+    @cramped.push_front(id)
   } else {
     @cramped.push_back(id)
   }

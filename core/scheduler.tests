@@ -375,3 +375,16 @@ test "an actor that gets mail while it's saved for a lower cap still sleeps" {
   bands.post(0, 1, at(1))
   expect bands.finish_save(ticket, state, is_saved: true, now: at(1))
 }
+
+test "the only actor that could run isn't put behind others to wait for a lower cap" {
+  var bands = full()
+  for device, bytes in [1, 25] {
+    bands.post(device, 1, at(1))
+    _ = deliver(edit bands, at(99), bytes)
+  }
+
+  bands.set_cap(36)
+  for device in [2, 1] { bands.post(device, 2, at(1)) }
+  expect bands.next_delivery() is none and sleep_all(edit bands, at(1)) == [0]
+  expect deliver(edit bands, at(99)) == [0, 1, 2]
+}

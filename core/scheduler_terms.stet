@@ -239,7 +239,8 @@ spec fn Scheduler.has_fresh_retry(self, id: u32, now: Moment) -> Bool {
 
 spec fn Scheduler.could_run(self, id: u32) -> Bool {
   charge = if id < @entries.size { @entries[id].charge(@limits.actor_bytes) } else { 0 }
-  @cramped.items().count_of(id) == 0 and @budget.used - charge + @limits.actor_bytes <= @budget.cap
+  (@cramped.items().count_of(id) == 0 or @cramped.first() == id)
+    and @budget.used - charge + @limits.actor_bytes <= @budget.cap
 }
 
 // Whether the next sleeper or awake actor in line is kept from its mail by the cap.

@@ -36,6 +36,8 @@ data Device {
   unsaved_since: Moment? = none,
   // When it's to sleep, if it gets no mail.
   bedtime: Moment = Moment.epoch(),
+  // Whether its latest try at sleep began before a lower cap had come into force.
+  keeps_bedtime: Bool = false,
   // The saves that have failed in a row, and the end of the wait after the last.
   failed_saves: Int = 0,
   retry_time: Moment = Moment.epoch(),
@@ -57,6 +59,10 @@ fn Device.save(edit self) {
 fn Device.back_off(edit self, now: Moment) {
   @retry_time = now + 2.pow(min(@failed_saves, 6)) * 1s
   @failed_saves += 1
+}
+
+fn Device.sleep_again_at(edit self, time: Moment) {
+  @bedtime = if @keeps_bedtime { max(@bedtime, time) } else { time }
 }
 
 fn Device.letters(self) -> Int { @unread.size + @fired.size }
@@ -99,11 +105,15 @@ type World {
   jobs: List<Job> = [],
   has_flushes: Bool,
   flushes: List<Flush> = [],
+  changes_cap: Bool,
+  // The latest cap that was set, and the one that was last seen in force.
+  wanted_cap: Size,
+  cap: Size,
   peak: Int = 0,
   is_closing: Bool = false,
 }
 
-// Each test runs with and without an interval for checkpoints, and with and without flushes.
+// Each test runs with and without an interval for checkpoints, flushes, and changes of the cap.
 fn World.new(seed: u32, cap: Cap, mail: Size, stalled_mail: Size? = none) -> World {
   limits = Limits {
     awake_bytes: cap,
@@ -119,12 +129,19 @@ fn World.new(seed: u32, cap: Cap, mail: Size, stalled_mail: Size? = none) -> Wor
     limits,
     rng: random.new(seed),
     has_flushes: each(false, true),
+    changes_cap: each(false, true),
+    wanted_cap: cap,
+    cap,
   }
 }
 
 fn World.held_mail(self) -> Int {
   @devices.sum(device => device.letters())
     + @jobs.sum(job => if job is :turn(delivery) { delivery.mail.size } else { 0 })
+}
+
+fn World.awake_bytes(self) -> Int {
+  @devices.sum(device => if device.is_awake { device.latest.bytes } else { 0 })
 }
 
 fn World.stalled_mail(self) -> Int {
@@ -166,11 +183,38 @@ fn World.check_counts(edit self) {
   memory = @devices.sum(device => device.memory())
   @peak = max(@peak, memory)
   expect @scheduler.budget.used == memory and @scheduler.budget.peak == @peak
-  expect memory <= @limits.awake_bytes or @growth > largest
+  @check_cap(memory)
   expect @scheduler.held_mail == @held_mail() and @held_mail() <= @limits.mail
   expect @scheduler.stalled_mail == @stalled_mail()
   expect @scheduler.reminders.count() == @devices.sum(device => device.reminders.size)
   @check_flushes()
+}
+
+// The cap in force only moves toward the one that's wanted, and keeps up with the memory.
+fn World.check_cap(edit self, memory: Int) {
+  @scheduler.tighten_cap()
+  cap = @scheduler.budget.cap
+  expect @wanted_cap <= cap <= min(@cap, max(@wanted_cap, memory + largest))
+  expect memory <= cap or @growth > largest
+  @cap = cap
+}
+
+fn World.change_cap(edit self) {
+  @wanted_cap = largest + @rng.below(4 * largest)
+  @cap = max(@cap, @wanted_cap)
+  @scheduler.set_cap(@wanted_cap)
+}
+
+// Whether there's a reason for an actor to sleep before its bedtime.
+fn World.may_need_memory(self) -> Bool {
+  leaving = @jobs.sum(job => if job is :save(_, band) { band.bytes } else { 0 })
+  @awake_bytes() - leaving > @wanted_cap or @is_closing or @growth > largest or @is_any_waiting()
+}
+
+// An actor keeps its place in the line for memory during a checkpoint.
+fn World.is_any_waiting(self) -> Bool {
+  @devices.any(device => device.letters() > 0 and not device.has_job)
+    or @jobs.any(job => job is :checkpoint(ticket, _) and @devices[ticket.device].letters() > 0)
 }
 
 fn World.send(edit self) {
@@ -284,6 +328,7 @@ fn World.start_errand(edit self) -> Bool {
       device = ticket.device
       expect is_release == (@devices[device].unsaved_since is none)
       expect @devices[device].letters() == 0 and band == @devices[device].latest
+      @check_sleep(device)
       @begin(device, :save(ticket, band))
     }
     :checkpoint(ticket, band) => {
@@ -295,6 +340,16 @@ fn World.start_errand(edit self) -> Bool {
   }
 
   true
+}
+
+// A sleep for a lower cap has to be needed.
+fn World.check_sleep(edit self, number: Int) {
+  is_lowering = @wanted_cap < @cap
+  if is_lowering {
+    expect @devices[number].bedtime <= @now or @may_need_memory()
+  }
+
+  @devices[number].keeps_bedtime = is_lowering
 }
 
 fn World.finish_any(edit self, ending: Ending) {
@@ -311,9 +366,7 @@ fn World.finish_any(edit self, ending: Ending) {
       }
     }
     :save(ticket, band) => {
-      // An actor keeps its place in the line for memory during a checkpoint.
-      is_another_waiting = @devices.any(other => other.letters() > 0 and not other.has_job)
-        or @jobs.any(job => job is :checkpoint(other, _) and @devices[other.device].letters() > 0)
+      is_room_wanted = @is_any_waiting() or (@wanted_cap < @cap and @awake_bytes() > @wanted_cap)
       needs_checkpoint = @checkpoint_time(ticket.device) is not none
       edit device = @devices[ticket.device]
       is_saved = ending is :done or device.unsaved_since is none
@@ -321,14 +374,14 @@ fn World.finish_any(edit self, ending: Ending) {
         device.save()
       } else if device.letters() == 0 or needs_checkpoint {
         device.back_off(@now)
-        device.bedtime = device.retry_time
+        device.sleep_again_at(device.retry_time)
       }
 
       is_asleep = @scheduler.finish_save(ticket, band, is_saved, @now)
       if not is_saved or device.letters() == 0 {
         expect is_asleep == is_saved
       } else if is_asleep {
-        expect is_another_waiting
+        expect is_room_wanted
       }
 
       (device.has_job, device.is_awake) = (false, not is_asleep)
@@ -367,7 +420,10 @@ fn World.put_back_any(edit self) {
   (device.has_job, device.has_reservation) = (false, false)
   match take job {
     :load(ticket) => @scheduler.put_back_errand(:load(ticket), @now)
-    :save(ticket, band) => @scheduler.put_back_errand(:save(ticket, band), @now)
+    :save(ticket, band) => {
+      device.sleep_again_at(@now)
+      @scheduler.put_back_errand(:save(ticket, band), @now)
+    }
     :checkpoint(ticket, band) => @scheduler.put_back_errand(:checkpoint(ticket, band), @now)
     :turn(delivery) => {
       for letter in reverse delivery.mail {
@@ -432,6 +488,7 @@ fn World.act_at_random(edit self, steps: Int, is_calm: Bool = false) {
     }
 
     if @has_flushes and @rng.below(10) == 0 { @change_flushes() }
+    if @changes_cap and @rng.below(25) == 0 { @change_cap() }
     @check_counts()
   }
 }
@@ -441,17 +498,18 @@ fn World.work(edit self) {
   while @start_turn() or @start_errand() or not @jobs.is_empty() {
     @check_counts()
     @finish_any(:done)
+    @check_counts()
   }
 
   @check_counts()
 }
 
-// Once storage works and the retries are due, no mail is stuck.
+// Once storage works and the retries are due, no mail is stuck, and the actors fit the latest cap.
 fn World.recover(edit self) {
   @work()
   @now += 64s
   @work()
-  expect @held_mail() == 0
+  expect @held_mail() == 0 and @awake_bytes() <= @wanted_cap
 }
 
 fn World.close(edit self) {
@@ -528,6 +586,6 @@ test "with the clock stopped, all mail is delivered under any cap" (seed: u32, c
   for _ in 0..20 {
     world.act_at_random(30, is_calm: true)
     world.work()
-    expect world.held_mail() == 0
+    expect world.held_mail() == 0 and world.awake_bytes() <= world.wanted_cap
   }
 }
