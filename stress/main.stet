@@ -1,6 +1,6 @@
 // Runs a fleet on real threads with everything going wrong that the runtime is meant to ride out.
 //
-//     stress DEVICES
+//     stress DEVICES [CAP_CHANGES]
 //
 // Memory and mail are short, actors change size with each message, reminders fire all the time, and
 // loads, packs and saves fail. Now and then a job is slow. The actors and the storage keep a census
@@ -28,7 +28,16 @@ const settings = Settings {
 // Counts the actors that have to be in memory, since they've woken or run since their last save.
 data Headcount { sizes: Map<Int, Int> = Map(), bytes: Int = 0, most: Int = 0, fired: Int = 0 }
 
-locked port Census = Headcount { woke, ran, saved, count_reminder, reminders, peak, is_empty }
+locked port Census = Headcount {
+  woke,
+  ran,
+  saved,
+  count_reminder,
+  reminders,
+  total,
+  peak,
+  is_empty,
+}
 
 fn Headcount.woke(edit self, device: Int, memory: Size) {
   if @sizes.has(device) { panic("device {device} has two awake actors") }
@@ -46,6 +55,8 @@ fn Headcount.saved(edit self, device: Int) { @bytes -= @sizes.swap_remove(device
 fn Headcount.count_reminder(edit self) { @fired += 1 }
 
 fn Headcount.reminders(self) -> Int { @fired }
+
+fn Headcount.total(self) -> Int { @bytes }
 
 fn Headcount.peak(self) -> Int { @most }
 
@@ -163,6 +174,24 @@ fn drive(devices: Int) {
   if not dormant.close(Bands, 1m).is_empty() { panic("a reminder was left over") }
 }
 
+// Sets one cap after another, and watches the census until each is about to be in force.
+fn change_caps(count: Int) {
+  largest = settings.max_actor_bytes + dormant.bookkeeping_bytes
+  var cap = settings.max_awake_bytes
+  for _ in 0..count {
+    wanted = largest + Random.below(settings.max_awake_bytes - largest + 1)
+    Bands.set_cap(wanted)
+    cap = max(cap, wanted)
+    while tasks.sleep(50us) is :woke {
+      status = Bands.status()
+      if not (wanted <= status.cap <= cap) { panic("the cap in force moved the wrong way") }
+      cap = status.cap
+      if max(Census.total(), status.awake_bytes) > cap { panic("the cap in force was passed") }
+      if cap <= wanted + largest { break }
+    }
+  }
+}
+
 fn check_counts(devices: Int) {
   status = Bands.status()
   Console.print("{status.counts}, with at most {Census.peak()} bytes awake")
@@ -187,16 +216,22 @@ fn report(take problem: Problem<Int>) {
 }
 
 fn main() -> u8 {
-  [some(devices)] = Env.args().map(arg => arg.to_int()) else {
-    Log.line("usage: stress DEVICES")
-    return 2
+  (devices, cap_changes) = match Env.args().map(arg => arg.to_int()) {
+    [some(count)] => (count, 0)
+    [some(count), some(changes)] => (count, changes)
+    else => {
+      Log.line("usage: stress DEVICES [CAP_CHANGES]")
+      return 2
+    }
   }
 
   with Census = Headcount {} {
     with Bands = dormant.Runtime<Band>.new(settings), Storage = dormant.memory_storage() {
-      cores.each(1 + 2 * threads_of_each_kind, thread => if thread == 0 {
+      cores.each(2 + 2 * threads_of_each_kind, thread => if thread == 0 {
         drive(devices)
-      } else if thread <= threads_of_each_kind {
+      } else if thread == 1 {
+        change_caps(cap_changes)
+      } else if thread < 2 + threads_of_each_kind {
         dormant.run_worker(Bands, report)
       } else {
         with Storage = Flaky {} { dormant.run_loader(Bands, report) }

@@ -82,6 +82,37 @@ test "with a limit on stalled mail, each message is handled or handed back once,
   }
 }
 
+test "while senders and reports change the cap, it's never passed and no mail is lost"
+    with Bands = dormant.Runtime<Band>.new(hectic), Storage = Unreliable {} {
+  simulate(() => cores.each(5, thread => match thread {
+    0 => {
+      while Seen.finished_senders() < 2 { pause(1s) }
+      _ = dormant.close(Bands, 24h)
+    }
+    1 | 2 => {
+      for device in 0..device_count {
+        dormant.send(Bands, device, :take_up(500 * device))
+        make_room_for(4 - thread - device % 2)
+        dormant.send(Bands, device, :number(thread))
+      }
+
+      Seen.finish_sender()
+    }
+    else => _ = tasks.all(
+      () => dormant.run_worker(Bands, _ => {}),
+      () => dormant.run_loader(Bands, _ => make_room_for(1)),
+    )
+  }))
+
+  for device in 0..device_count { expect stored(device).sorted() == [1, 2] }
+}
+
+fn make_room_for(actors: Size) {
+  expect Bands.set_cap(room_for(actors).max_awake_bytes) succeeds
+  status = Bands.status()
+  expect status.awake_bytes <= status.cap
+}
+
 test "a save that lands late doesn't undo a newer one"
     with Bands = dormant.Runtime<Band>.new(hectic) {
   simulate(() => running(() => {
