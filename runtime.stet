@@ -124,6 +124,18 @@ pub fn Runtime.status(self) -> Status {
 // A higher cap is in force at once. For a lower one, idle actors go to sleep, earliest bedtime
 // first, until the rest fit. `status().cap` follows them down.
 pub fn Runtime.set_cap(edit self, cap: Size) fails CapTooSmall uses tasks, Clock {
+  spec largest = old @settings.max_actor_bytes + bookkeeping_bytes
+
+  claim fails == (cap < largest)
+  claim if fails { identical(self, old self) }
+  claim @scheduler.only_moved_cap(old @scheduler)
+  claim if succeeds {
+    @scheduler.budget.wanted == cap
+      and @scheduler.budget.highest_cap == max(cap, old @scheduler.budget.highest_cap)
+      and @scheduler.budget.cap <= max(cap, old @scheduler.budget.cap)
+      and @scheduler.budget.cap <= max(cap, @scheduler.budget.used + largest)
+  }
+
   least = @scheduler.limits.actor_bytes
   if cap < least { fail CapTooSmall { cap, least } }
   @scheduler.set_cap(cap)

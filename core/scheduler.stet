@@ -556,6 +556,13 @@ pub fn Scheduler.next_errand_time(self, now: Moment) -> Moment? {
     if @bedtime(device) is some(bedtime) { result is some(time) and time <= max(bedtime, now) }
   }
 
+  // Nor while an idle actor could sleep, and those that are staying don't fit a lowered cap.
+  claim every device: Int {
+    if @bedtime(device) is not none and @budget.wanted < min(@budget.cap, @staying_bytes()) {
+      result == now
+    }
+  }
+
   // Nor past the checkpoint of an actor that's between turns.
   claim every device: Int {
     if @phase(device) is :ready | :idle and @plan(device).time() is some(due) {
@@ -606,6 +613,14 @@ pub fn Scheduler.next_errand(edit self, now: Moment) -> Errand<State>? {
       and (old self).bedtime(ticket.device) is some(bedtime)
       and bedtime > now {
     @is_closing or @budget.wanted - @budget.used < max(@budget.wanted / 8, @limits.actor_bytes)
+  }
+
+  // A lowered cap takes no more of them than it needs, unless a device is waiting for room.
+  claim if result is some(:save(ticket, _) | :release(ticket, _))
+      and (old self).bedtime(ticket.device) is some(bedtime)
+      and bedtime > now
+      and @budget.wanted < @budget.cap {
+    @is_closing or @waiting() > 0 or (old self).staying_bytes() > @budget.wanted
   }
 
   // A checkpoint only begins when it's due, and any wait for a retry is over.
@@ -817,7 +832,9 @@ pub fn Scheduler.finish_save(
   claim if result { is_saved }
   claim @took_save(old self, device, is_saved)
   claim if is_saved and (old self).mail(device).is_empty() { result }
-  claim if (old self).waiting() == 0 and not (old self).mail(device).is_empty() { not result }
+  claim if (old self).waiting() == 0 and not (old self).mail(device).is_empty() {
+    result == (is_saved and (old @budget).has_excess())
+  }
 
   // A save that works makes room for whoever is waiting for it.
   claim if is_saved and (old self).has_mail_without_room() {

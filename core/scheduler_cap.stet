@@ -5,6 +5,9 @@ part of scheduler
 
 pub fn Scheduler.set_cap(edit self, cap: Size) {
   require @limits.actor_bytes <= cap
+  claim @budget.wanted == cap and @budget.cap <= max(cap, old @budget.cap)
+  claim @budget.highest_cap == max(cap, old @budget.highest_cap)
+  claim @budget.cap <= max(cap, @budget.used + @limits.actor_bytes), @only_moved_cap(old self)
 
   if not @budget.is_lowering() { @sleeps_since_load = 0 }
   @budget.want(cap)
@@ -14,6 +17,9 @@ pub fn Scheduler.set_cap(edit self, cap: Size) {
 
 // Brings the cap in force toward a lower one that's wanted. Call it whenever jobs have ended.
 pub fn Scheduler.tighten_cap(edit self) {
+  claim @budget.cap <= max(@budget.wanted, @budget.used + @limits.actor_bytes)
+  claim @only_moved_cap(old self)
+
   if not @budget.is_lowering() { return }
 
   // On the way down, there's room for any actor's turn. In the end, one actor's is enough.

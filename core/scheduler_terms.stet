@@ -126,6 +126,15 @@ pub spec fn Scheduler.only_changed(self, before: Scheduler<State, Message>, devi
   every other: Int { other == device or @left_alone(before, other) }
 }
 
+// Whether every actor, letter, bedtime and reminder is as it was, and so is the peak.
+pub spec fn Scheduler.only_moved_cap(self, before: Scheduler<State, Message>) -> Bool {
+  identical(@reminders, before.reminders)
+    and @budget.peak == before.budget.peak
+    and every device: Int {
+      @left_alone(before, device) and @bedtime(device) == before.bedtime(device)
+    }
+}
+
 // Whether all that happened to a device is that it got this letter, after those that it had.
 pub spec fn Scheduler.only_got(
   self,
@@ -237,6 +246,9 @@ spec fn Scheduler.has_fresh_retry(self, id: u32, now: Moment) -> Bool {
   (id >= @entries.size or @entries[id].doublings == 0) and (@retries.due(id) else now) <= now
 }
 
+// What the awake actors take, apart from reservations and those that are going to sleep.
+pub spec fn Scheduler.staying_bytes(self) -> Int { @budget.used - @budget.reserved - @leaving }
+
 spec fn Scheduler.could_run(self, id: u32) -> Bool {
   charge = if id < @entries.size { @entries[id].charge(@limits.actor_bytes) } else { 0 }
   (@cramped.items().count_of(id) == 0 or @cramped.first() == id)
@@ -276,9 +288,25 @@ proof fn mail_can_move<State: Owned, Message: Owned>(scheduler: Scheduler<State,
   prove scheduler.ready.size + scheduler.cramped.size + scheduler.to_wake.size > 0
   prove scheduler.leaving == 0
 
-  // If no actor is ready or idle, the one that last got room has gone, and has left that room free.
   if scheduler.ready.size == 0 and scheduler.bedtimes.first() is none {
-    prove scheduler.phase_at(scheduler.last_given_room) is :vacant | :waiting
-    prove scheduler.budget.used + scheduler.budget.largest <= scheduler.budget.cap
+    prove every id: u32 {
+      scheduler.cramped.items().count_of(id) > 0 or scheduler.phase_at(id) is :vacant | :waiting
+    }
+
+    if scheduler.cramped.first() is some(next) {
+      // The actor that last got room is next, or else has gone and left that room free.
+      prove scheduler.phase_at(next) is :ready
+      prove next == scheduler.last_given_room
+        or scheduler.phase_at(scheduler.last_given_room) is :vacant | :waiting
+      prove scheduler.has_room_for_cramped()
+    } else {
+      // Nobody is awake, and any cap has room for one.
+      prove every id, entry in scheduler.entries {
+        scheduler.phase_at(u32(id)) is :vacant | :waiting
+          and entry.charge(scheduler.limits.actor_bytes) == 0
+      }
+
+      prove scheduler.budget.used == 0
+    }
   }
 }
