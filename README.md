@@ -78,13 +78,37 @@ fn main() {
 | `Bands.try_send(device, message)` | Fails where `send` would wait. Use this one in a handler or in `report`. |
 | `turn.remind(name, due)`, `turn.cancel_reminder(name)` | Sets, moves or cancels one of this actor's reminders. |
 | `Bands.remind(reminder)`, `Bands.now()` | Sets a reminder from outside, and tells the time that reminders go by. |
-| `Bands.status()` | Counts awake actors, memory, mail, reminders, wakes, checkpoints and failures. |
+| `Bands.set_cap(bytes)` | Sets a new cap on awake memory, from any thread, without waiting. |
+| `Bands.status()` | Counts awake actors, memory, mail, reminders, wakes, checkpoints and failures, and gives the cap that's in force. |
 | `dormant.flush(Bands, timeout)` | Returns once every message accepted so far has been handled and saved, or handed back in a `report` that has returned. |
 | `dormant.restore(Bands, devices)` | Brings back these devices' stored reminders, and returns a Map of those that it couldn't read, with the reasons. |
 | `dormant.close(Bands, timeout)` | Handles the mail that's left, saves every actor, and returns the reminders that haven't fired. |
 
 dormant.stet describes `Settings`, `Actor` and each `Problem` that `report` can get. To keep
 sleepers in files or a database, provide its `Storage` port, which is `load` and `save`.
+
+## Changing the cap
+```stet
+Bands.set_cap(256 << 20)  // For the morning rush.
+Bands.set_cap(16 << 20)  // For the night.
+Console.print("the actors can still take up to {Bands.status().cap} bytes")
+```
+
+The call doesn't wait, so a handler or `report` may make it, and it works during a close. The latest
+cap that it accepted is the one wanted. For one under `max_actor_bytes` plus 256, it fails with
+`CapTooSmall` and changes nothing.
+
+- **A higher cap** is in force at once, and devices that were waiting for memory get the room.
+- **For a lower cap,** idle actors go to sleep, earliest bedtime first, until the rest fit. If they
+  fit already, none does. Mail and reminders are still delivered meanwhile, as when memory is full,
+  with one wake for every two sleeps at most.
+- **`status().cap` is the cap in force,** and a lower one takes time. It follows `awake_bytes` down,
+  at most one largest actor above that, so read it before you give the memory to another job. Actors
+  that can't be saved, or that always have mail, hold it up.
+- **It can stop up to one largest actor above your cap,** if those that fit have no room left for a
+  turn. Mail for all of them at once would otherwise be stuck. The next turn or wake makes that room
+  by putting idle actors to sleep, and so do their bedtimes.
+- **`peak_awake_bytes`** counts from the start of the run, so it may be over a lowered cap.
 
 ## Surviving a crash
 By default, an actor is only saved when it goes to sleep, and reminders aren't saved at all. Turn on
@@ -180,9 +204,10 @@ A crash can **repeat**
   hold senders up until that device's next try has failed, which is due within 64 times
   `retry_delay`.
 - **Sleepers wait for memory** while it's full of actors that always have mail, or that can't be
-  saved. Those stay awake even if they fill the cap.
+  saved. Those stay awake even if they fill the cap, or a lower one that you set. A sleeper's
+  reminders wait too.
 - **An actor that gets mail while it's being saved may still sleep,** if others are waiting for
-  memory. It's woken for that mail after them.
+  memory, or the actors don't yet fit a lowered cap. It's woken for that mail after those others.
 - **A handler's sends are refused during a close,** like anyone's. So an actor that forwards what
   it's sent can't forward its last letters.
 - **Mail can be handed back during a close,** when it can't be sent again, and `report` may get it
@@ -207,6 +232,9 @@ two fifths longer again, and 73 more bytes a device.
 A flush looks at every awake actor, under the lock. With a million awake, that took 10 ms, and one
 that had to save them all took 1.1 s.
 
+Adding `set_cap` made no difference that could be measured, to within 4%. With a million awake, the
+call took up to 7 ms under the lock, and 900,000 of them took 0.4 s to go to sleep.
+
 The scheduler has one lock, which is the limit when handlers are this quick. More threads only help
 if your handlers or your storage are slow.
 
@@ -220,15 +248,16 @@ the actor types in this repository.
 | One actor | A device has at most one entry, which serves no other, even when it's reused. A load starts only if the device has no actor and no job. A turn, a save or a checkpoint takes the actor out, so there's none for a second thread. Starting or ending a job changes no other device's actor or mail. | That a thread hands back the actor that it took. |
 | Mail | A message that the runtime accepts, alone or in a batch, joins the end of its own device's mail, once. Mail that isn't handed back is kept through loads, saves and checkpoints. A turn gets all of it, in order, or the front of it if a flush is waiting. A turn that's put back unbegun returns its mail to the front. | The waiting in `send` and `send_all`, the loops that give a turn's letters to your handler or put it back, and putting an unreadable actor's mail in its `Problem`. |
 | Stalled mail | A device is stalled from a failed load until one works or its mail is handed back, and the count is all of those devices' letters. A failed load hands back its device's mail exactly when that count, with its own, is over your limit. All of it then leaves the runtime, in order, in one problem, and no other device's mail changes. | Telling a failed load from bytes that `unpack` refuses, the loader's loop that gives the problem to `report`, and how long other senders wait. |
-| Sleep | Only an idle actor has a bedtime, which doesn't move while it's idle, or over a checkpoint. One that's chosen for sleep has no unread mail. It's only chosen before its bedtime during a close, or when the room left is under an eighth of the cap or under one largest actor. | That a loader is woken at its bedtime, which one goes first when memory is short, and that reservations don't make memory look short. |
+| Sleep | Only an idle actor has a bedtime, which doesn't move while it's idle, or over a checkpoint. One that's chosen for sleep has no unread mail. It's only chosen before its bedtime during a close, or when the room left by the latest cap is under an eighth of it or under one largest actor. | That a loader is woken at its bedtime, which one goes first when memory is short, and that reservations don't make memory look short. |
 | Failed saves | A save only counts if the storage answered `:saved`. The actor comes back from any other unchanged, and recording that outcome puts it back in its slot. | The loader's loop, which carries the outcome from one to the other. |
 | Checkpoints | After a turn, the actor's checkpoint is due within the interval. Neither mail, a later turn nor a failed save calls it off. A loader is never told to wait past the time for one, or for its retry, while the actor is between turns. It begins no sooner, and the actor is back in its slot afterward, with its mail. An actor sleeps without a save exactly if it's recorded as saved, which a turn ends and a failed save doesn't bring back. | That a flush or another device's job leaves all that alone, that a busy actor is ever found between turns, the times of the retries, and that mail doesn't move them. |
 | Flushes | Beginning one changes no actor, mail or retry, and marks each actor whose last message is recorded as unsaved. Neither mail, the actor's turns nor a failed save takes its mark off, and the scheduler doesn't call a flush done while a device has its mark. | That later flushes and other devices' jobs leave the marks, that they add up to every message being saved, waiting for reports, not waiting for later mail, and the devices in a failure. |
 | Stored reminders | A device's are taken in only the first time that its bytes are read. Each that's then set was in those bytes, with that time, and no reminder with its name had been noted. A save's list begins with the fired ones that it was given, and any time in it is that reminder's own. | That every name is noted, that a save and a read leave none out, that state and reminders are from one point, and all of `restore`. |
 | Waking as it slept | The record that's saved reads back as the same packed bytes, rhythm and reminders. Each try at saving an awake actor has a higher version than the last. A device only counts as never saved if the storage says `:missing`. | The few lines in jobs.stet that call your `create`, `pack` and `unpack`, and carry the version over. Your own routines and storage are trusted. |
 | Memory storage | It takes a save exactly when its version is newer and its record is under 4 GiB. A load returns the latest one, however other devices' records have moved. | That a device always gets the same stripe. |
-| The counts | The memory count is the total of the sizes recorded for awake actors, with the room reserved for loads and turns. Neither it nor its peak passes the cap, as long as no actor has ever outgrown `max_actor_bytes`. `held_mail` is the letters in mailboxes and turns, and never passes its limit. | That the size recorded is your `memory()` plus 256, that an actor that's too large is reported, and the rest of `Status`. |
-| No stuck mail | If there's mail, and no job, retry or checkpoint is on its way, the scheduler has work for a worker or a loader at once. This too supposes that no actor has outgrown its limit. A save that works frees its actor's memory if the next in line has no room. | That threads are woken for that work, and that every device's mail is reached in the end. It isn't, while memory is full of actors that always have mail. |
+| The counts | The memory count is the total of the sizes recorded for awake actors, with the room reserved for loads and turns. It never passes the cap in force, nor its peak the highest cap that has been set, as long as no actor has ever outgrown `max_actor_bytes`. `held_mail` is the letters in mailboxes and turns, and never passes its limit. | That the size recorded is your `memory()` plus 256, that an actor that's too large is reported, and the rest of `Status`. |
+| Changing the cap | A cap is refused exactly when it has no room for one largest actor, and then nothing changes. One that's accepted is the one wanted until the next, and the call changes no actor, mail, bedtime, reminder or peak. The cap in force is never under the one wanted, and only rises to one that a call sets. While it's higher, and the actors that are staying don't fit, a loader isn't told to wait if one has a bedtime. If they do fit, none is chosen early while it's higher, unless a close has begun or a device is waiting for room. | That the cap in force goes on down after the call, that threads are woken, which actor goes first, that a failed sleep keeps its bedtime, and how soon mail and reminders come meanwhile. |
+| No stuck mail | However the cap has changed, if there's mail, and no job, retry or checkpoint is on its way, the scheduler has work for a worker or a loader at once. This too supposes that no actor has outgrown its limit. A save that works frees its actor's memory if the next in line has no room. | That threads are woken for that work, and that every device's mail is reached in the end. It isn't, while memory is full of actors that always have mail. |
 | Reminders | A reminder stays set until it's moved, canceled or due. It then becomes exactly one letter for its own device, never before the time that the runtime read, and is only passed over if the mail is full or closed. Setting it again from outside doesn't lose one that's due, unless the mail is full. | The clock, waking a thread on time, and passing a turn's changes to the scheduler. |
 | Closing | Beginning a close drops nothing, makes every retry due, and clears each device's count of failures in a row. Its last look at the runtime lists every reminder that hasn't fired, once, whether it works or fails. If it fails, it also lists each device that's awake or has mail, once. Sorting keeps both lists' items, and puts the devices in rising order. | The lines in `close` that join those steps and wait, the reminders' order, and the times of the later tries. |
 | The stay | A bedtime is between the shortest and the longest stay away. A new device, or one whose gaps are all over the longest stay, gets the shortest. One whose gaps are all the same, and between the two, has its bedtime at its next sync or up to a quarter of a gap later. For any others, the stay is the cheapest choice. All of that goes by the gaps as they're kept, and one from 2 ms to 46 days is rounded up by at most an eighth. | That a worker gives the rhythm each message's time, and gives the scheduler its bedtime. |
@@ -238,9 +267,9 @@ That a job is ended by a ticket for its own device, in the right phase, is check
 Threads, locks and waiting are only tested, so no rule in NOTES.md is proved from `send` to handler.
 - tests/scheduler_rules.tests compares the scheduler with a model, while jobs overlap, fail and are
   abandoned in random orders, reminders are set from inside and outside, and it closes at any point.
-  It does that with and without checkpoints and flushes.
-- tests/runtime.tests, checkpoints.tests, flushes.tests and restarts.tests run examples on simulated
-  threads and time.
+  It does that with and without checkpoints, flushes and changes of the cap.
+- tests/runtime.tests, checkpoints.tests, flushes.tests, restarts.tests, cap_cases.tests and
+  caps.tests run examples on simulated threads and time.
 - tests/crashes.tests crashes at drawn moments amid mail, flushes, restores and outages, and checks
   the state and the reminders that come back.
 - tests/waits.tests draws crowded and slow situations, and checks how long mail waits and that no
@@ -251,7 +280,8 @@ Threads, locks and waiting are only tested, so no rule in NOTES.md is proved fro
 - test/fleet.sh runs two million bands on real threads, and checks each one.
 - test/stress.sh runs 50,000 on real threads while reminders fire, sizes change, jobs stall, and
   loads, packs and saves fail. Like the simulation, it checks the cap by its own count of the
-  actors.
+  actors. It runs again while another thread keeps changing the cap.
+- test/shrink.sh lowers and raises the cap around a million awake bands, on real threads.
 - test/outage.sh floods a device that can't be loaded, and closes around one that can't be saved, on
   real threads and with a million reminders.
 - test/restart.sh flushes half a million bands on real threads, crashes, and restores them while
