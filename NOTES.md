@@ -2,9 +2,9 @@
 
 ## Open questions about the spec
 - Do actors "fit" a lowered cap if it leaves none of them room for a turn? Here they do, so no more
-  of them sleep. But if they all then got mail, that cap would break rule 3 or 5. So the cap in force
-  stays up to one largest actor higher, until a turn, a wake or their bedtimes have made that room.
-  The other choice is to put a few more to sleep at once.
+  of them sleep. But if they all then got mail, that cap would break rule 3 or 5. So the cap in
+  force stays up to one largest actor higher, until a turn, a wake or their bedtimes have made that
+  room. The other choice is to put a few more to sleep at once.
 
 ## Rules that must always hold
 1. A device never has two awake actors, and its actor handles one message at a time.
@@ -58,8 +58,8 @@
   memory. It passes over one that has mail, is having a checkpoint or is waiting for a retry.
 - Until the actors fit a lowered cap, turns go on, and one sleeper may wake after every two sleeps.
 - Once the actors fit a lowered cap, a turn only passes it if no actor can sleep to make room.
-- If a sleep for a lowered cap fails, or its loader never begins it, the actor gets its bedtime back.
-  So it's only tried again before then if memory is still short.
+- If a sleep for a lowered cap fails, or its loader never begins it, the actor gets its bedtime
+  back. So it's only tried again before then if memory is still short.
 - A gap between syncs is rounded up by as much as an eighth, so a device that syncs just within
   `longest_stay` may be treated as one that doesn't.
 - Messages within `shortest_stay` of each other count as one sync. Reminders aren't syncs.
