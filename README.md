@@ -239,32 +239,38 @@ The scheduler has one lock, which is the limit when handlers are this quick. Mor
 if your handlers or your storage are slow.
 
 ## What's proved, and what's tested
-Each proof is about one call that returns, from any state that the runtime can be in. So what's said
-here of the scheduler holds in whatever order jobs start, end and fail. The proofs are checked for
-the actor types in this repository.
+The proofs are mostly about the scheduler, which holds the actors and their mail, and hands the
+threads their jobs: loads, turns and saves. They hold in whatever order jobs start, end and fail,
+and are checked for the actor types in this repository.
 
-| | Proved | Where the proof stops, and tests take over |
+These gaps apply to every rule below.
+- **The threads are only tested.** That covers the locks, the clock, waiting and waking on time, and
+  the loops that take a job, run your code and bring back the outcome. So no rule in NOTES.md is
+  proved all the way from `send` to your handler.
+- **Nothing is proved about how soon** mail or a reminder is handled, or that it ever is.
+- **Your own routines and storage are trusted.**
+- That a job's outcome is for the right device and kind of job is checked on every call.
+
+| | Proved | Not proved |
 |-|-|-|
-| One actor | A device has at most one entry, which serves no other, even when it's reused. A load starts only if the device has no actor and no job. A turn, a save or a checkpoint takes the actor out, so there's none for a second thread. Starting or ending a job changes no other device's actor or mail. | That a thread hands back the actor that it took. |
-| Mail | A message that the runtime accepts, alone or in a batch, joins the end of its own device's mail, once. Mail that isn't handed back is kept through loads, saves and checkpoints. A turn gets all of it, in order, or the front of it if a flush is waiting. A turn that's put back unbegun returns its mail to the front. | The waiting in `send` and `send_all`, the loops that give a turn's letters to your handler or put it back, and putting an unreadable actor's mail in its `Problem`. |
-| Stalled mail | A device is stalled from a failed load until one works or its mail is handed back, and the count is all of those devices' letters. A failed load hands back its device's mail exactly when that count, with its own, is over your limit. All of it then leaves the runtime, in order, in one problem, and no other device's mail changes. | Telling a failed load from bytes that `unpack` refuses, the loader's loop that gives the problem to `report`, and how long other senders wait. |
-| Sleep | Only an idle actor has a bedtime, which doesn't move while it's idle, or over a checkpoint. One that's chosen for sleep has no unread mail. It's only chosen before its bedtime during a close, or when the room left by the latest cap is under an eighth of it or under one largest actor. | That a loader is woken at its bedtime, which one goes first when memory is short, and that reservations don't make memory look short. |
-| Failed saves | A save only counts if the storage answered `:saved`. The actor comes back from any other unchanged, and recording that outcome puts it back in its slot. | The loader's loop, which carries the outcome from one to the other. |
-| Checkpoints | After a turn, the actor's checkpoint is due within the interval. Neither mail, a later turn nor a failed save calls it off. A loader is never told to wait past the time for one, or for its retry, while the actor is between turns. It begins no sooner, and the actor is back in its slot afterward, with its mail. An actor sleeps without a save exactly if it's recorded as saved, which a turn ends and a failed save doesn't bring back. | That a flush or another device's job leaves all that alone, that a busy actor is ever found between turns, the times of the retries, and that mail doesn't move them. |
-| Flushes | Beginning one changes no actor, mail or retry, and marks each actor whose last message is recorded as unsaved. Neither mail, the actor's turns nor a failed save takes its mark off, and the scheduler doesn't call a flush done while a device has its mark. | That later flushes and other devices' jobs leave the marks, that they add up to every message being saved, waiting for reports, not waiting for later mail, and the devices in a failure. |
-| Stored reminders | A device's are taken in only the first time that its bytes are read. Each that's then set was in those bytes, with that time, and no reminder with its name had been noted. A save's list begins with the fired ones that it was given, and any time in it is that reminder's own. | That every name is noted, that a save and a read leave none out, that state and reminders are from one point, and all of `restore`. |
-| Waking as it slept | The record that's saved reads back as the same packed bytes, rhythm and reminders. Each try at saving an awake actor has a higher version than the last. A device only counts as never saved if the storage says `:missing`. | The few lines in jobs.stet that call your `create`, `pack` and `unpack`, and carry the version over. Your own routines and storage are trusted. |
-| Memory storage | It takes a save exactly when its version is newer and its record is under 4 GiB. A load returns the latest one, however other devices' records have moved. | That a device always gets the same stripe. |
-| The counts | The memory count is the total of the sizes recorded for awake actors, with the room reserved for loads and turns. It never passes the cap in force, nor its peak the highest cap that has been set, as long as no actor has ever outgrown `max_actor_bytes`. `held_mail` is the letters in mailboxes and turns, and never passes its limit. | That the size recorded is your `memory()` plus 256, that an actor that's too large is reported, and the rest of `Status`. |
-| Changing the cap | A cap is refused exactly when it has no room for one largest actor, and then nothing changes. One that's accepted is the one wanted until the next, and the call changes no actor, mail, bedtime, reminder or peak. The cap in force is never under the one wanted, and only rises to one that a call sets. While it's higher, and the actors that are staying don't fit, a loader isn't told to wait if one has a bedtime. If they do fit, none is chosen early while it's higher, unless a close has begun or a device is waiting for room. | That the cap in force goes on down after the call, that threads are woken, which actor goes first, that a failed sleep keeps its bedtime, and how soon mail and reminders come meanwhile. |
-| No stuck mail | However the cap has changed, if there's mail, and no job, retry or checkpoint is on its way, the scheduler has work for a worker or a loader at once. This too supposes that no actor has outgrown its limit. A save that works frees its actor's memory if the next in line has no room. | That threads are woken for that work, and that every device's mail is reached in the end. It isn't, while memory is full of actors that always have mail. |
-| Reminders | A reminder stays set until it's moved, canceled or due. It then becomes exactly one letter for its own device, never before the time that the runtime read, and is only passed over if the mail is full or closed. Setting it again from outside doesn't lose one that's due, unless the mail is full. | The clock, waking a thread on time, and passing a turn's changes to the scheduler. |
-| Closing | Beginning a close drops nothing, makes every retry due, and clears each device's count of failures in a row. Its last look at the runtime lists every reminder that hasn't fired, once, whether it works or fails. If it fails, it also lists each device that's awake or has mail, once. Sorting keeps both lists' items, and puts the devices in rising order. | The lines in `close` that join those steps and wait, the reminders' order, and the times of the later tries. |
-| The stay | A bedtime is between the shortest and the longest stay away. A new device, or one whose gaps are all over the longest stay, gets the shortest. One whose gaps are all the same, and between the two, has its bedtime at its next sync or up to a quarter of a gap later. For any others, the stay is the cheapest choice. All of that goes by the gaps as they're kept, and one from 2 ms to 46 days is rounded up by at most an eighth. | That a worker gives the rhythm each message's time, and gives the scheduler its bedtime. |
+| One actor | A device is only loaded if it has no actor and no job. Only one thread at a time is given its actor. Starting or ending a job changes no other device's actor or mail. | That a thread hands back the actor that it took. |
+| Mail | An accepted message joins the end of its own device's mail, once. Unless it's handed back, it's kept through loads, saves and checkpoints. A turn gets all of the mail, in order, or the front of it if a flush is waiting. A turn that's never begun returns its mail to the front. | That an unreadable actor's mail is all in its `Problem`. |
+| Stalled mail | A failed load hands back its device's mail exactly when the stalled letters, counting its own, are over your limit. All of that mail goes into one `Problem`, in order, and no other device's changes. | Telling a failed load from bytes that `unpack` refuses. |
+| Sleep | An actor with unread mail is never chosen for sleep. An idle actor's bedtime doesn't move, even over a checkpoint. It's only chosen sooner during a close, or when the room under the latest cap is less than an eighth of it or less than one largest actor. | That it keeps its bedtime if that sleep fails or is put off. It can lose it, and then sleep early with plenty of room (REVIEWS.md, bug 4). Also which actor goes first, and that reserved room doesn't make memory look short. |
+| Failed saves | Unless the storage answers `:saved`, the loader gets a failure and the unchanged actor. Recording that failure keeps the actor awake, as it was. | That a failed checkpoint is passed on to the scheduler as a failure. |
+| Checkpoints | After a turn, a checkpoint is due within the interval, and mail, later turns and failed saves don't call it off. It never begins early, and no loader is told to wait past it while the actor is between turns. The actor stays awake, with its mail. An actor sleeps without a save exactly if it has had no turn since one was recorded as working. | That a flush or another device's job leaves all that alone, that a busy actor is ever found between turns, and the times of the retries. |
+| Flushes | Beginning one changes no actor or mail, and hastens no retry. It marks each device whose last message is recorded as unsaved, and the scheduler doesn't call it done while a mark is left. Mail, turns and failed saves don't take a device's mark off. | **That every message has been saved when `flush` returns.** The marks are only part of that. Also waiting for reports, not waiting for later mail, and the devices in a failure. |
+| Stored reminders | A device's are only taken in the first time that its bytes are read. Each that's then set was in those bytes, with that time. Each time that's saved is that reminder's own. | That a save and a read leave none out, that one set from outside replaces the stored one, that state and reminders are from one point, and all of `restore`. |
+| Waking as it slept | What's saved reads back as the same packed bytes, rhythm and reminders. Each try at saving an awake actor has a higher version than the last. A device only counts as never saved if the storage says `:missing`. | The few lines that call your `create`, `pack` and `unpack`, and carry the version over. |
+| Memory storage | It takes a save exactly when the version is newer and the record is under 4 GiB. A load returns the latest one, whatever was saved for other devices. | That a device's calls always go to the same one of its 61 parts. |
+| The counts | `awake_bytes` is the awake actors' recorded sizes, with the room reserved for loads and turns. Unless an actor has ever outgrown `max_actor_bytes`, it never passes the cap in force, nor its peak the highest cap set. `held_mail` is the letters in mailboxes and turns, and never passes its limit. | That this is the memory that the process takes. After a lower cap it can take far more (REVIEWS.md, bug 3). Also that the size recorded is your `memory()` plus 256, that one too large is reported, and the rest of `Status`. |
+| Changing the cap | A cap is refused exactly when it has no room for one largest actor, and then nothing changes. The call changes no actor, mail, bedtime, reminder or peak. The cap in force is never under the latest one accepted, and only a call raises it. Until it's down, no loader is told to wait while the actors don't fit and one has a bedtime. If they do fit, none is chosen early meanwhile, unless a close has begun or a device is waiting for room. | That the cap in force goes on down after the call. Also that mail and reminders are on time meanwhile. They can be seconds late (REVIEWS.md, bug 2). |
+| The cap and waiting mail | If there's mail, and no device at all has a job, a retry or a checkpoint on its way, there's work for a thread at once. That supposes that no actor has outgrown `max_actor_bytes`. A sleep that works frees the actor's memory if the next in line has no room. | That mail is never stuck. When memory is full, a single actor that can't be saved, or always has mail, can stop everybody's (REVIEWS.md, bug 1). |
+| Reminders | A reminder stays set until it's moved, canceled or due. It then becomes exactly one letter for its own device, never early, and only waits if the mail is full or a close has begun. Setting it again from outside doesn't lose one that's due, unless the mail is full. | That the scheduler is told of each reminder that a turn sets or cancels. |
+| Closing | Beginning a close drops nothing, makes failed loads and sleeps due again at once, and starts their waits afresh. Whether it works or fails, it lists each unfired reminder that this run knows of, once. If it fails, it also lists each device that's awake or has mail, once, in rising order. | That a failed checkpoint is due again at once, the times of the later tries, the reminders' order, and the lines in `close` that join the proved steps. |
+| The stay | A bedtime is between the shortest and the longest stay away. A new device, or one whose gaps are all over the longest stay, gets the shortest. One whose gaps are all the same, and between the two, stays up until its next sync, and at most a quarter of a gap more unless the shortest stay ends later. Any other gets the cheapest of its choices. This goes by the gaps as they're kept, and one from 2 ms to 46 days is rounded up by at most an eighth. | That each message's time reaches the rhythm, and the bedtime reaches the scheduler. |
 
-That a job is ended by a ticket for its own device, in the right phase, is checked on every call.
-
-Threads, locks and waiting are only tested, so no rule in NOTES.md is proved from `send` to handler.
+These are the tests.
 - tests/scheduler_rules.tests compares the scheduler with a model, while jobs overlap, fail and are
   abandoned in random orders, reminders are set from inside and outside, and it closes at any point.
   It does that with and without checkpoints, flushes and changes of the cap.
