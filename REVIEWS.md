@@ -74,3 +74,85 @@ README.md or NOTES.md names each of these. I tried them, and they could hurt.
   is the default, and `restore` then reports no failure.
 - **By default, one band that can't be loaded can stop every sender,** once it has 65,536 letters.
 - **One band that can't be saved fails every later flush.**
+
+## 2027-01-08, at 9366133
+The review above was mostly about the cap, so I looked at restarts, checkpoints, flushes, stored
+reminders and the threads, from callers that aren't committed. I found nothing wrong with
+README.md's first program in a new project, 4,000 senders or 4,000 loader tasks, or 100,000 sends
+and flushes with room for one actor and one letter. Bands that synced every 2 to 55 s, with jitter,
+stayed up after two wakes.
+
+I found five more bugs, and saw each on real threads. Unless one says otherwise, the settings are
+the defaults, memory is ample, there's one worker and one loader, and handlers and the storage take
+no time.
+
+### Bug 5: a save that lands late, after a restart, undoes messages that were flushed
+- **Input.** The checkpoint interval is 100 ms, both stays are 1 h, and band 1 is stored with 100
+  steps. It gets 1 more. Its first checkpoint fails, and the retry gets no answer, but is still on
+  its way to the storage. The threads are canceled, as in a crash. A new runtime sends the band
+  5,000 steps, and a flush works. The old save then reaches the storage, which is
+  `memory_storage()`, and the new runtime is closed.
+- **Right answer.** The next run finds 5,100 steps, since a flush covered them (rule 10). The
+  `Storage` port says that its versions stop "a save that timed out, and lands late, from undoing a
+  newer one". This storage kept that rule, and the two runtimes never ran together.
+- **What it did.** The next run found 101 steps. The flush and the close had both worked, and that
+  runtime reported nothing. If the late save was the first try and not a retry, it found 5,100.
+
+### Bug 6: while sleepers wait to be loaded, checkpoints fall further and further behind
+- **Input.** The checkpoint interval is 1 s. Loads take 5 ms, and saves no time, as with a disk that
+  buffers writes. Band 0 is awake, and gets a message every 100 ms. At time 0, one `send_all` has a
+  message for each of 4,000 sleepers, which take 20 s to load.
+- **Right answer.** Band 0 is saved about once a second. README.md says that a crash loses "about
+  one interval's worth, or more while saves are slow or failing", and these are neither. With saves
+  *slowed* to 1 ms, it was saved every 1.3 s.
+- **What it did.** In two runs, it saved band 0 at 1 s and then not until after 20 s, so a crash
+  could have lost 19 intervals' worth. In a third, it saved it at 1, 3.2, 7.6, 16.5 and 20.4 s.
+- **Also seen** with two and four loaders, and 4,000 sleepers for each, where gaps passed 8 s. With
+  README.md's interval of 5 s and 10,000 sleepers, the saves came at 5, 11, 23 and 48 s.
+
+### Bug 7: after quick mail, a job waits for many slow ones while workers are idle
+- **Input.** There are 16 worker threads, and both stays are 1 minute. Bands 1 to 5,000 each handle
+  20 quick messages. Once those are done, one `send_all` gives bands 1 to 16 a message each, whose
+  handler waits for 1 s.
+- **Right answer.** All have begun after about 1 s. There's a worker for each, and README.md and
+  NOTES.md say that a job may wait for *one* slow job. Without the quick mail, all 16 began at once.
+- **What it did.** In three runs, only three had begun after about 1 s, and the last began after 7
+  to 8 s. With four workers and four messages, the last began after 2 s.
+
+### Bug 8: long after a failed sleep, a flush still waits for later mail
+- **Input.** Band 0 gets a message at time 0. Saves fail until 1,020 ms, so its sleep at 1 s fails
+  once. It then gets a message every 200 ms for 4 s, which calls off the retry. Next it gets one
+  that takes 50 ms, a flush of 1 s begins, and 10 ms later it gets one that takes 3 s.
+- **Right answer.** The flush works after 50 ms, as it did with no failed save. README.md says that
+  a flush doesn't wait for later mail, unless a later flush covers that or the actor is waiting for
+  a retry. Neither is so here.
+- **What it did.** The flush failed after 1 s, naming band 0, in each of three runs.
+
+### Bug 9: with stored reminders on, canceled ones go on taking memory
+- **Input.** `stores_reminders` is on, with no checkpoint interval and no flush. A thousand bands
+  stay awake, and get 10,000 messages each. Each message cancels the band's reminder, and sets one
+  that's named for the message's number.
+- **Right answer.** Memory stays level, since there are never more than 1,000 reminders. With the
+  setting off, the process peaked at 13 MB.
+- **What it did.** It peaked at 170 MB, while the status showed 1,000 reminders and 264,000 bytes.
+
+### For the owner to decide
+README.md or NOTES.md touches on each of these. I tried them, and they could hurt.
+- **A handler's panic doesn't always end the process,** though README.md says so. With `run_worker`
+  inside `tasks.isolated`, and started again, one bad message left its band and 255 healthy ones
+  stuck, with their state unsaved. `report` got nothing, and a close failed, naming those 256.
+- **A reminder can come twice after a clean close.** With stored reminders on, I called `restore`,
+  and then set those that `close` had returned. One that was overdue by then was handled twice. In
+  the other order it came once, and README.md says to begin each run by restoring.
+- **A record that's cut short can be read as a whole one,** if its last byte happens to be 1. One
+  with a single reminder, less its last 24 bytes, woke with its state and no reminder. Cut shorter,
+  a list of five numbers woke with one. The storage is trusted not to do this.
+- **A flush for each sync takes time by the square of the bands awake.** With stays of 1 minute and
+  4,000 tasks that each send and flush, as README.md's `serve` does, 100,000 bands took 15 s and
+  200,000 took 56 s. With no flushes, the 200,000 took 0.8 s.
+- **Later mail for sleepers slows a flush.** With two loaders, loads of 5 ms and saves of 1 ms, a
+  flush of 1,000 bands took 0.5 s, or 3.1 s if 4,000 sleepers got mail just after it began.
+- **Many reminders for one moment stop every sender.** With 100,000 of them, two loaders and loads
+  of 1 ms, a `send` to a band that was awake waited 19 s.
+- **A band that syncs just within `longest_stay` sleeps nearly every time.** At about 58 s, 50 syncs
+  took 49 wakes, against 2 at about 55 s.
