@@ -184,8 +184,8 @@ Remote is Storage {
 fn take_report_time() { spend(Watch.conditions().report_time) }
 
 // Runs `body` beside the threads, and then stops them, which is a crash unless it closed.
-pub fn run<E: Copy>(workers: Size, loaders: Size, body: concurrent fn() fails E) fails E {
-  _ = tasks.cancel_when(body, () => cores.each(workers + loaders, thread => if thread < workers {
+pub fn run<R: Any, E>(workers: Size, loaders: Size, body: fn() -> R fails E) -> R fails E {
+  tasks.cancel_when(body, () => cores.each(workers + loaders, thread => if thread < workers {
     dormant.run_worker(Fleet, _ => take_report_time())
   } else {
     with Storage = Remote {} { dormant.run_loader(Fleet, _ => take_report_time()) }

@@ -1,6 +1,7 @@
 // Saves that reach the storage after their run has crashed.
 
 import dormant { Settings, Storage }
+import random
 import ./fleet { Fate, Fleet, Sync, Watch, Watcher, ample, new_fleet, run, send, stored_steps }
 import ./rig { pause }
 
@@ -48,4 +49,44 @@ test "a late save that lands after the next run's load doesn't stop its flush" {
   }
 
   expect stored_steps(1) == 5100
+}
+
+// Sends, flushes and sleeps while saves fail or land late, and then crashes. `flushed` is what band
+// 1 had at the latest flush that worked, and the result is the same after this run.
+fn run_at_random(seed: u32, steps: Int, flushed: Int) -> Int {
+  var rng = random.new(seed), safe = flushed
+  Watch.set_fates(List.filled_by(rng.below(8), _ => Fate.all[rng.below(Fate.all.size)]))
+  for _ in 0..rng.below(12) {
+    match rng.below(4) {
+      0 => pause(rng.below(600) * 1ms)
+      1 => if rng.choice(Watch.held_back()) is some(save) { save.land() }
+      else => {
+        send(1, Sync { steps })
+        dormant.flush(Fleet, rng.below(200) * 1ms) catch _ { continue }
+        safe = stored_steps(1)
+        expect safe >= flushed + steps
+      }
+    }
+
+    expect stored_steps(1) >= safe
+  }
+
+  safe
+}
+
+test "no save from any earlier try or run takes away what a flush covered" (seed: u32) {
+  settings = Settings { ..each(ample, checkpointed), shortest_stay: 300ms, longest_stay: 300ms }
+  var rng = random.new(seed), flushed = 0
+  for number in 0..8 {
+    // One message outweighs all of the earlier runs', so an earlier save has fewer steps.
+    (steps, run_seed, before) = (100.pow(number), u32(rng.below(1 << 32)), flushed)
+    with Fleet = new_fleet(settings) {
+      flushed = run(1, 2, () => run_at_random(run_seed, steps, before))
+    }
+  }
+
+  for save in Watch.held_back() {
+    save.land()
+    expect stored_steps(1) >= flushed
+  }
 }
