@@ -33,6 +33,7 @@
     raises it. A refused call changes nothing.
 14. An actor that sleeps because the cap was lowered wakes with its state, and gets its reminders on
     time, as any other sleeper does.
+15. Once a flush has worked, no earlier save, from this run or another, takes away what it covered.
 
 ## Other rules
 - The mail for an actor whose bytes can't be unpacked is handed back whatever the limit, since
@@ -43,6 +44,8 @@
 - The cap is in bytes, as each actor reports them. Actors that can't be saved stay in memory, even
   if they fill it.
 - Sleepers wait while memory is full of actors that always have mail.
+- A save that's outdated after the same actor's last try failed is made again at once, with the next
+  version. Any other that's outdated, as by an earlier run's late save, is reported and retried.
 - No save has the largest Int as its version. An actor that would need it stays awake as after any
   failed save, and stored bytes that have it count as unreadable.
 - An actor that gets mail while it's being saved stays awake, unless the save works and others are

@@ -99,7 +99,7 @@ pub port Storage {
 
   // Replaces a device's bytes, in full or not at all. If it already has this version or a later
   // one, leave them and answer `:outdated`. That stops a save that timed out, and lands late, from
-  // undoing a newer one.
+  // undoing a newer one. After any other failure, the next try has the same version.
   save(device: Int, version: Int, bytes: [u8]) keeps within 30s
     -> saved | outdated | unavailable(Text)
 }

@@ -111,10 +111,22 @@ test "a pack that fails partway stores nothing" with Storage = memory_storage() 
 
 test "only a plain yes counts as saved" with Storage = memory_storage() {
   var awake = woken(7), buffer = List<u8>()
-  Storage.save.answer_next(each(:outdated, :unavailable("full"), :timed_out, :cut_short(:saved)))
+  answer: Storage.save = each(:outdated, :unavailable("full"), :timed_out, :cut_short(:saved))
+  Storage.save.answer_next(answer)
   expect awake.save(7, edit buffer) is not none
   expect awake.save(7, edit buffer) is none
-  expect Storage.save.calls.map(call => call.args.version) == [1, 2]
+  expect Storage.save.calls.map(call => call.args.version) == [1, 1 + Int(answer is :outdated)]
+}
+
+test "a try that seemed to fail, and landed, doesn't fail the next"
+    with Storage = memory_storage() {
+  var awake = woken(7), buffer = List<u8>()
+  Storage.save.answer_next(:timed_out)
+  expect awake.save(7, edit buffer) is not none
+  expect Storage.save(7, 1, buffer) is :saved
+  _ = read_notes(edit awake.value, [letter(:number(9))])
+  expect awake.save(7, edit buffer) is none
+  expect woken(7).actor.numbers == [9]
 }
 
 test "an actor isn't saved under a version that it couldn't wake from"

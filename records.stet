@@ -15,8 +15,15 @@ const last_version = Int.max_value() - 1
 const no_answer = "the storage gave no answer"
 const out_of_versions = "no later version could be saved"
 
-// The version of the latest save that was tried, and whether the storage said that it was saved.
-type Version { number: Int, was_saved: ProofOnly<Bool> = proof_only(false) }
+// A save only ever carries the version after one that the storage is known to have. So none that's
+// still on its way, from any run, is more than one ahead, and a save that works outdates them all.
+type Version {
+  number: Int,
+  // Whether a try with the next number failed, and so may have landed or may yet.
+  is_next_in_doubt: Bool = false,
+  // Whether the storage said that the latest try was saved.
+  was_saved: ProofOnly<Bool> = proof_only(false),
+}
 
 // `packed` is what the actor's `pack` wrote.
 type Record { version: Int, packed: List<u8>, rhythm: Rhythm, reminders: List<StoredReminder> }
@@ -69,10 +76,11 @@ fn store(
   learned: Rhythm,
   owed: [StoredReminder],
 ) -> Text? {
-  claim Storage.save.calls.size == Int(old version.number < last_version)
+  claim (Storage.save called) == (old version.number < last_version)
+  claim Storage.save.calls.size <= 1 + Int(old version.is_next_in_doubt)
   claim before Storage.save(owner, number, bytes) {
     owner == device
-      and number == old version.number + 1
+      and number == old version.number + 1 + Int(Storage.save returned :outdated)
       and number <= last_version
       and split_trailer(bytes) is some((packed, known, kept))
       and packed == old buffer
@@ -80,8 +88,9 @@ fn store(
       and kept == owed
   }
 
-  // A save that seems to fail may still land, so its version is never used again.
-  claim version.number == old version.number + Storage.save.calls.size
+  // The version only moves on to one that the storage says that it has.
+  claim version.number
+    == old version.number + Storage.save.calls.count(call => call.result is :saved | :outdated)
   claim (result is none) == (Storage.save returned :saved)
   claim if version.number > old version.number {
     version.was_saved == (Storage.save returned :saved)
@@ -89,14 +98,28 @@ fn store(
 
   if version.number >= last_version { return out_of_versions }
   add_trailer(edit buffer, learned, owed)
-  answer = Storage.save(device, version.number + 1, buffer)
-  version = Version { number: version.number + 1, was_saved: proof_only(answer is :saved) }
+  was_in_doubt = version.is_next_in_doubt
+  var answer = version.save_next(device, buffer)
+
+  // An earlier try landed after all, which is no reason for this one to fail.
+  if answer is :outdated and was_in_doubt and version.number < last_version {
+    answer = version.save_next(device, buffer)
+  }
+
   match take answer {
     :saved => none
     :outdated => "the storage has a later version"
     :unavailable(reason) => reason
     :timed_out | :canceled | :malformed | :cut_short(_) => no_answer
   }
+}
+
+fn Version.save_next(edit self, device: Int, bytes: [u8]) -> Storage.save {
+  answer = Storage.save(device, @number + 1, bytes)
+  @is_next_in_doubt = answer is not (:saved | :outdated)
+  if not @is_next_in_doubt { @number += 1 }
+  @was_saved = proof_only(answer is :saved)
+  answer
 }
 
 // The runtime's part comes last, so that `pack` can do what it likes with the list.

@@ -54,7 +54,7 @@ Flaky is Storage {
   forward load
 
   fn save(self, device: Int, version: Int, bytes: [u8]) -> Storage.save {
-    if (device + version) % 1000 == 0 { return :unavailable("a planned failure") }
+    if Random.below(1000) == 0 { return :unavailable("a planned failure") }
     Storage.save(device, version, bytes)
   }
 }

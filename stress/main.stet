@@ -137,8 +137,9 @@ Flaky is Storage {
   fn save(self, device: Int, version: Int, bytes: [u8]) -> Storage.save {
     maybe_stall()
     if is_unlucky() { return :unavailable("a planned failure") }
+    kept = if Storage.load(device) is :found(number, _) { number } else { 0 }
+    if not (kept <= version <= kept + 1) { panic("a version went back, or skipped ahead") }
     answer = Storage.save(device, version, bytes)
-    if answer is :outdated { panic("a version was used twice") }
     if answer is not :saved { return answer }
     if is_unlucky() {
       return :unavailable("a save that landed, but seemed to fail")
@@ -213,6 +214,7 @@ fn check_stored(device: Int) {
 
 fn report(take problem: Problem<Int>) {
   if problem is :unreadable(_, _, _) | :too_large(_, _) { panic("{problem}") }
+  if problem is :save_failed(_, "the storage has a later version") { panic("{problem}") }
 }
 
 fn main() -> u8 {
