@@ -36,8 +36,6 @@ data Device {
   unsaved_since: Moment? = none,
   // When it's to sleep, if it gets no mail.
   bedtime: Moment = Moment.epoch(),
-  // Whether its latest try at sleep began before a lower cap had come into force.
-  keeps_bedtime: Bool = false,
   // The saves that have failed in a row, and the end of the wait after the last.
   failed_saves: Int = 0,
   retry_time: Moment = Moment.epoch(),
@@ -59,10 +57,6 @@ fn Device.save(edit self) {
 fn Device.back_off(edit self, now: Moment) {
   @retry_time = now + 2.pow(min(@failed_saves, 6)) * 1s
   @failed_saves += 1
-}
-
-fn Device.sleep_again_at(edit self, time: Moment) {
-  @bedtime = if @keeps_bedtime { max(@bedtime, time) } else { time }
 }
 
 fn Device.letters(self) -> Int { @unread.size + @fired.size }
@@ -328,7 +322,7 @@ fn World.start_errand(edit self) -> Bool {
       device = ticket.device
       expect is_release == (@devices[device].unsaved_since is none)
       expect @devices[device].letters() == 0 and band == @devices[device].latest
-      @check_sleep(device)
+      expect @devices[device].bedtime <= @now or @may_need_memory()
       @begin(device, :save(ticket, band))
     }
     :checkpoint(ticket, band) => {
@@ -340,16 +334,6 @@ fn World.start_errand(edit self) -> Bool {
   }
 
   true
-}
-
-// A sleep for a lower cap has to be needed.
-fn World.check_sleep(edit self, number: Int) {
-  is_lowering = @wanted_cap < @cap
-  if is_lowering {
-    expect @devices[number].bedtime <= @now or @may_need_memory()
-  }
-
-  @devices[number].keeps_bedtime = is_lowering
 }
 
 fn World.finish_any(edit self, ending: Ending) {
@@ -374,7 +358,7 @@ fn World.finish_any(edit self, ending: Ending) {
         device.save()
       } else if device.letters() == 0 or needs_checkpoint {
         device.back_off(@now)
-        device.sleep_again_at(device.retry_time)
+        device.bedtime = max(device.bedtime, device.retry_time)
       }
 
       is_asleep = @scheduler.finish_save(ticket, band, is_saved, @now)
@@ -420,10 +404,7 @@ fn World.put_back_any(edit self) {
   (device.has_job, device.has_reservation) = (false, false)
   match take job {
     :load(ticket) => @scheduler.put_back_errand(:load(ticket), @now)
-    :save(ticket, band) => {
-      device.sleep_again_at(@now)
-      @scheduler.put_back_errand(:save(ticket, band), @now)
-    }
+    :save(ticket, band) => @scheduler.put_back_errand(:save(ticket, band), @now)
     :checkpoint(ticket, band) => @scheduler.put_back_errand(:checkpoint(ticket, band), @now)
     :turn(delivery) => {
       for letter in reverse delivery.mail {
