@@ -61,8 +61,8 @@
   memory. It passes over one that has mail, is having a checkpoint or is waiting for a retry.
 - Until the actors fit a lowered cap, turns go on, and one sleeper may wake after every two sleeps.
 - Once the actors fit a lowered cap, a turn only passes it if no actor can sleep to make room.
-- If a sleep for a lowered cap fails, or its loader never begins it, the actor gets its bedtime
-  back. So it's only tried again before then if memory is still short.
+- If an early sleep fails, or its loader never begins it, the actor keeps its bedtime. So it's only
+  tried again before then if memory is still short or a close has begun.
 - A gap between syncs is rounded up by as much as an eighth, so a device that syncs just within
   `longest_stay` may be treated as one that doesn't.
 - Messages within `shortest_stay` of each other count as one sync. Reminders aren't syncs.

@@ -147,6 +147,15 @@ pub fn Checkpoints.retry_at(edit self, id: u32, time: Moment) {
   (plan.retry_time, plan.was_missed) = (time, false)
 }
 
+// Forgets a retry's time that has come, unless a checkpoint needs it. The actor may stay up for
+// long with no other try, and a flush would take it to be waiting for one.
+pub fn Checkpoints.end_wait(edit self, id: u32) {
+  claim @only_planned(old self, id), @plan(id).time() == (old self).plan(id).time()
+  claim @plan(id) == Plan { ..(old self).plan(id), retry_time: @plan(id).retry_time }
+
+  if edit @plans.get(id) is some(plan) and plan.time() == plan.due { plan.retry_time = none }
+}
+
 // All that's left to wait for after a save is the mail that the actor hadn't read.
 pub fn Checkpoints.note_saved(edit self, id: u32) {
   claim @only_planned(old self, id)

@@ -106,8 +106,8 @@ pub type Scheduler<State: Owned, Message: Owned> {
   checkpoints: Checkpoints,
   // The bedtimes of the actors that are having checkpoints, and have no mail.
   paused_bedtimes: Map<u32, Moment> = Map(),
-  // The bedtimes of those whose latest try at sleep was for a lower cap. If that fails or is put
-  // back, others may have gone instead by the next try, or the cap may have been raised.
+  // The bedtimes that actors had at their latest try at sleep. If that fails or is put back, others
+  // may have gone instead by the next try, or the cap may have been raised.
   preempted_bedtimes: Map<u32, Moment> = Map(),
   pub readonly reminders: Reminders = Reminders.new(),
   // The letters that are in a mailbox or in a turn that hasn't ended.
@@ -653,7 +653,8 @@ pub fn Scheduler.next_errand(edit self, now: Moment) -> Errand<State>? {
     if @entries[id].slot.phase is :waiting {
       @to_wake.push_back(id)
     } else {
-      @bedtimes.set(id, @preempted_bedtimes.swap_remove(id) else now)
+      @bedtimes.set(id, max(@preempted_bedtimes[id], now))
+      @checkpoints.end_wait(id)
     }
   }
 
@@ -692,12 +693,7 @@ fn Scheduler.next_sleeper(self, now: Moment) -> u32? {
 }
 
 inline fn Scheduler.start_sleep(edit self, id: u32) -> Errand<State> {
-  if @budget.is_lowering() and @bedtimes.due(id) is some(bedtime) {
-    @preempted_bedtimes[id] = bedtime
-  } else {
-    @preempted_bedtimes.swap_remove(id)
-  }
-
+  if @bedtimes.due(id) is some(bedtime) { @preempted_bedtimes[id] = bedtime }
   @bedtimes.cancel(id)
   @retries.cancel(id)
   @checkpoints.timers.cancel(id)
@@ -744,7 +740,7 @@ pub fn Scheduler.put_back_errand(edit self, take errand: Errand<State>, now: Mom
       if entry.slot.phase is :ready {
         @ready.push_back(ticket.id)
       } else {
-        @bedtimes.set(ticket.id, @preempted_bedtimes.swap_remove(ticket.id) else now)
+        @bedtimes.set(ticket.id, max(@preempted_bedtimes[ticket.id], now))
       }
     }
     :checkpoint(ticket, state) => @resume(ticket.id, state)
@@ -867,7 +863,8 @@ pub fn Scheduler.finish_save(
   sleeps = is_saved and (entry.slot.mail.is_empty() or is_room_wanted)
   if sleeps {
     entry.slot.fall_asleep(state)
-    if @preempted_bedtimes.swap_remove(ticket.id) is not none { @sleeps_since_load += 1 }
+    @preempted_bedtimes.swap_remove(ticket.id)
+    if @budget.is_lowering() { @sleeps_since_load += 1 }
     @budget.release(replace(edit entry.bytes, 0))
   } else {
     entry.slot.give_back(state)

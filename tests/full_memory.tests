@@ -1,7 +1,10 @@
 // What a failed save or a bad band costs the other bands, when memory is full.
 
 import dormant { Settings, Storage }
-import ./fleet { Conditions, Fleet, Watch, Watcher, ample, new_fleet, run, send, sync_in_order }
+import tasks
+import ./fleet {
+  Conditions, Fleet, Sync, Watch, Watcher, ample, new_fleet, run, send, sync_in_order,
+}
 import ./rig { pause }
 
 with Watch = Watcher {}, Storage = dormant.memory_storage()
@@ -33,5 +36,21 @@ test "none sleeps if the cap is raised before the outage ends"
   run(4, 2, () => {
     fill_and_fail(new_cap: 100_000_000)
     expect Fleet.status().counts.sleeps == 0
+  })
+}
+
+test "a flush doesn't wait for the later mail of a band that got its bedtime back"
+    with Fleet =
+      new_fleet(Settings { ..room_for_a_thousand, checkpoint_interval: each(none, some(1m)) }) {
+  run(4, 2, () => {
+    fill_and_fail()
+    send(500, Sync { handling_time: 50ms })
+    _ = tasks.all(
+      () => expect dormant.flush(Fleet, 1s) succeeds,
+      () => {
+        pause(10ms)
+        expect send(500, Sync { handling_time: 3s }) succeeds
+      },
+    )
   })
 }
