@@ -77,6 +77,8 @@
   fails.
 - A close starts the waits again for every device, and not only those that are waiting for a retry.
   So if a load or a save is under way at the call and then fails, the next is `retry_delay` later.
+- Loads and saves take turns. But while a checkpoint is due, saves get at least three turns for
+  every two loads, and as much of the loaders' time.
 - If an actor is due both a checkpoint and sleep, it gets one save, which counts as a sleep.
 - After any failed save, a checkpoint waits for the retry. A failed checkpoint doesn't delay sleep.
 - A flush only covers messages. It doesn't wait for a fired reminder, or save an actor for one.

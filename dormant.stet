@@ -6,6 +6,7 @@ pub module
 part flushes, jobs, memory_storage, records, restores, runtime, threads
 
 import tasks
+import ./core/arrears { Arrears }
 import ./core/ledger { Ledger }
 import ./core/reminders
 import ./core/rhythm { Rhythm, Stays }

@@ -279,6 +279,7 @@ internal fn Runtime.trade_errands(
   edit self,
   take done: List<Outcome<A>>,
   take not_begun: Deque<Errand<Box<Awake<A>>>>,
+  arrears: Arrears,
   limit: Size,
 ) -> Batch<Errand<Box<Awake<A>>>, A.Message> uses tasks, Clock {
   var batch = Batch<Errand<Box<Awake<A>>>, A.Message> {}
@@ -292,6 +293,7 @@ internal fn Runtime.trade_errands(
   @post_stored_letters()
   while take not_begun.pop_back() is some(job) { @scheduler.put_back_errand(job, now) }
   @end_waits_for_reads(now)
+  @scheduler.add_arrears(arrears)
   @scheduler.tighten_cap()
   while @can_add_job(batch, limit) { batch.jobs.push_back(@next_errand(now) else break) }
 

@@ -55,11 +55,12 @@ pub fn run_worker<A: Actor>(runtime: port Runtime<A>, report: fn(take Problem<A.
 pub fn run_loader<A: Actor>(runtime: port Runtime<A>, report: fn(take Problem<A.Message>))
     uses tasks, Clock, Storage {
   var done = List<Outcome<A>>(), limit: Size = 1, buffer = List<u8>()
-  var jobs = Deque<Errand<Box<Awake<A>>>>()
+  var jobs = Deque<Errand<Box<Awake<A>>>>(), arrears = Arrears.new()
   loop {
     is_canceled = not tasks.yield_now()
-    batch = runtime.trade_errands(done.take(), jobs, if is_canceled { 0 } else { limit })
+    batch = runtime.trade_errands(done.take(), jobs, arrears, if is_canceled { 0 } else { limit })
     jobs = take batch.jobs
+    arrears = Arrears.new()
     for index, problem in take batch.problems {
       report(problem)
       if batch.handbacks.get(index) is some(handback) { runtime.finish_handback(handback) }
@@ -75,8 +76,11 @@ pub fn run_loader<A: Actor>(runtime: port Runtime<A>, report: fn(take Problem<A.
     var elapsed = 0s
     done.reserve(jobs.size)
     while elapsed <= max_batch_time and take jobs.pop_front() is some(errand) {
+      (is_load, is_save) = (errand is :load(_), errand is :save(_, _) | :checkpoint(_, _))
       done.push(run_errand(errand, batch.reminders, edit buffer))
-      elapsed = Clock.monotonic() - started
+      time = Clock.monotonic() - started - elapsed
+      elapsed += time
+      if is_load { arrears.note_load(time) } else if is_save { arrears.note_save(time) }
     }
 
     limit = next_batch_size(done.size, elapsed)

@@ -5,6 +5,7 @@
 
 part scheduler_cap, scheduler_checkpoints, scheduler_flushes, scheduler_terms
 
+import ./arrears { Arrears }
 import ./budget { Budget }
 import ./checkpoints { Checkpoints, Plan, Stage, no_flush }
 import ./reminders { Reminder, Reminders }
@@ -119,6 +120,8 @@ pub type Scheduler<State: Owned, Message: Owned> {
   // checkpoints share the saves' turns in the same way.
   saves_next: Bool = false,
   checkpoints_next: Bool = false,
+  // While checkpoints are due, saves get these turns too.
+  arrears: Arrears = Arrears.new(),
 }
   // A device has at most one entry, which serves no other. Only the unused ones are up for reuse.
   claim @entries.size <= 1 << 32
@@ -659,9 +662,13 @@ pub fn Scheduler.next_errand(edit self, now: Moment) -> Errand<State>? {
   }
 
   @miss_running(now)
-  @saves_next = not @saves_next
+  if @checkpoints.first_due(now) is none { @arrears = Arrears.new() }
+  @saves_next = not @saves_next or @arrears.is_save_owed()
   if @saves_next { @next_save(now) else @next_load() } else { @next_load() else @next_save(now) }
 }
+
+// Takes in how a loader spent its latest batch.
+pub fn Scheduler.add_arrears(edit self, batch: Arrears) { @arrears.add(batch) }
 
 // Actors that are already awake get room first.
 fn Scheduler.can_load(self) -> Bool {
