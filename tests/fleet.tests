@@ -201,11 +201,11 @@ pub fn send_all(syncs: [(Int, Sync)]) {
   dormant.send_all(Fleet, edit batch)
 }
 
-// Has these bands each handle a message, one after another.
+// Has these bands each handle a message, one after another, in no time.
 pub fn sync_in_order(first: Int, last: Int, sync: Sync = Sync {}) {
   for device in first..=last {
     send(device, sync)
-    pause(1us)
+    while Fleet.status().held_mail > 0 { pause(0s) }
   }
 }
 
