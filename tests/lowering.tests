@@ -1,20 +1,20 @@
 // How long mail and reminders wait while a lower cap comes into force.
 
-import dormant { Storage }
+import dormant { Settings, Storage }
 import ./fleet {
-  Conditions, Fleet, Sync, Watch, Watcher, ample, new_fleet, run, send, sync_in_order,
+  Conditions, Fleet, Sightings, Sync, Watch, Watcher, ample, new_fleet, run, send, sync_in_order,
 }
 import ./rig { pause, pause_until }
 
 with Watch = Watcher {}, Storage = dormant.memory_storage()
 
-// Sends a message that takes 10 ms after each `gap`, to the hundred bands up to `last` in rotation.
-fn keep_sending(last: Int, gap: Duration, end: Moment) {
+// Sends a message every 5 ms, to the `count` bands up to `last` in rotation.
+fn keep_sending(last: Int, count: Int, handling_time: Duration, end: Moment) {
   var sent = 0
   while Fleet.now() < end {
-    send(last - sent % 100, Sync { handling_time: 10ms })
+    send(last - sent % count, Sync { handling_time })
     sent += 1
-    pause(gap)
+    pause(5ms)
   }
 }
 
@@ -29,8 +29,54 @@ test "lowering the cap under traffic holds up no message or reminder"
     pause_until(start + 1s)
     Watch.set_conditions(Conditions { load_time: 20ms, save_time: 20ms })
     Fleet.set_cap(1_000_000)
-    keep_sending(2000, 5ms, start + 30s)
+    keep_sending(2000, 100, 10ms, start + 30s)
     expect Watch.seen().reminder_delays is [delay] and delay <= 50ms
     expect Watch.seen().longest_wait <= 50ms and Fleet.status().cap == 1_000_000
   })
+}
+
+type Bands = Int where 1 <= it <= 60
+type Largest = Int where 1 <= it <= 12
+type Few = Int where 1 <= it <= 4
+type Percent = Int where 0 <= it <= 100
+
+// The sizes are in bands. `turns` is how many run at once, and there are twice as many workers.
+data Evening { largest: Largest, excess: Bands, turns: Few, loaders: Few, reminder: Percent }
+
+const storage_time = 10ms
+
+fn Evening.play(self, is_low_from_start: Bool) -> Sightings {
+  room = 20 + (@turns + @loaders + 2) * @largest
+  (bands, cap) = (room + @excess, 1000 * room)
+  settings = Settings {
+    ..ample,
+    max_awake_bytes: if is_low_from_start { cap } else { ample.max_awake_bytes },
+    max_actor_bytes: 1000 * @largest - dormant.bookkeeping_bytes,
+  }
+
+  with Watch = Watcher {}, Storage = dormant.memory_storage(), Fleet = new_fleet(settings) {
+    (start, time) = (Fleet.now(), bands * storage_time / @loaders)
+    run(2 * @turns, @loaders, () => {
+      sync_in_order(1, 1, Sync { reminder: start + 10ms + time * @reminder / 100 })
+      sync_in_order(2, bands - 20)
+      pause(1ms)
+      sync_in_order(bands - 19, bands)
+      Watch.set_conditions(Conditions { load_time: storage_time, save_time: storage_time })
+      Fleet.set_cap(cap)
+      keep_sending(bands, 20, @turns * 5ms, start + time)
+      expect Fleet.status().cap == cap
+      pause(10s)
+    })
+
+    Watch.seen()
+  }
+}
+
+test "a lowered cap comes into force, and delays nothing much more than if it had been all along" (
+  evening: Evening,
+) {
+  (low, lowered) = (evening.play(is_low_from_start: true), evening.play(is_low_from_start: false))
+  expect lowered.messages == low.messages
+  expect lowered.longest_wait <= low.longest_wait + 3 * storage_time
+  expect lowered.reminder_delays[0] <= low.reminder_delays[0] + 3 * storage_time
 }
