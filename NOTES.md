@@ -1,10 +1,7 @@
 # Notes
 
 ## Open questions about the spec
-- Do actors "fit" a lowered cap if it leaves none of them room for a turn? Here they do, so no more
-  of them sleep. But if they all then got mail, that cap would break rule 3 or 5. So the cap in
-  force stays up to one largest actor higher, until a turn, a wake or their bedtimes have made that
-  room. The other choice is to put a few more to sleep at once.
+None.
 
 ## Rules that must always hold
 1. A device never has two awake actors, and its actor handles one message at a time.
@@ -49,18 +46,21 @@
 - No save has the largest Int as its version. An actor that would need it stays awake as after any
   failed save, and stored bytes that have it count as unreadable.
 - An actor that gets mail while it's being saved stays awake, unless the save works and others are
-  waiting for memory, or the actors don't yet fit a lowered cap. Then it sleeps, and is woken for
-  that mail after those others.
+  waiting for memory, or a lowered cap needs its room. Then it sleeps, and is woken for that mail
+  after those others.
 - A job may wait for one slow job in its batch, since a thread takes up to 256 at once while they're
   quick. Those that haven't begun then go back to the front of the line.
 - A thread holds no jobs while it calls `report`, so a slow one only takes up that thread.
 - When memory is short, the idle actor with the earliest bedtime sleeps first, even before its
   shortest stay is over. That can begin when the actors take three quarters of the cap, less
   `max_actor_bytes` for each thread. Awake actors with mail get room before sleepers do.
-- A lowered cap puts no actor to sleep for room that's only reserved, unless a device is waiting for
-  memory. It passes over one that has mail, is having a checkpoint or is waiting for a retry.
-- Until the actors fit a lowered cap, turns go on, and one sleeper may wake after every two sleeps.
-- Once the actors fit a lowered cap, a turn only passes it if no actor can sleep to make room.
+- Actors that fit a lowered cap stay awake. The cap in force may stay above it by the spare room
+  that their turns need, until a turn, a wake or a bedtime makes that room.
+- Turns go on until a lowered cap is in force. Once one begins after the actors fit, idle ones sleep
+  to leave room for the most jobs that have run at once since then. If the cap has room for four
+  largest actors, they leave room for one more turn too.
+- Until a lowered cap is in force, one sleeper may wake for every two sleeps so far.
+- A lowered cap passes over an actor that has mail, is having a checkpoint or awaits a retry.
 - If an early sleep fails, or its loader never begins it, the actor keeps its bedtime. So it's only
   tried again before then if memory is still short or a close has begun.
 - A gap between syncs is rounded up by as much as an eighth, so a device that syncs just within

@@ -133,7 +133,7 @@ pub fn Runtime.set_cap(edit self, cap: Size) fails CapTooSmall uses tasks, Clock
     @scheduler.budget.wanted == cap
       and @scheduler.budget.highest_cap == max(cap, old @scheduler.budget.highest_cap)
       and @scheduler.budget.cap <= max(cap, old @scheduler.budget.cap)
-      and @scheduler.budget.cap <= max(cap, @scheduler.budget.used + largest)
+      and @scheduler.is_cap_close()
   }
 
   least = @scheduler.limits.actor_bytes

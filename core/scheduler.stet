@@ -98,8 +98,11 @@ pub type Scheduler<State: Owned, Message: Owned> {
   last_given_room: u32 = 0,
   // Each new cap may have one search for the largest actor, to take the place of that one.
   may_search: Bool = false,
-  // How many actors have gone to sleep for a lower cap since the last load began.
-  sleeps_since_load: Size = 0,
+  // The sleeps for a lower cap that no wake has been set against.
+  unspent_sleeps: Size = 0,
+  // The most room that jobs have needed since the actors came to fit a lowered cap. They sleep to
+  // leave that much under it, or the same traffic would be cramped once it's in force.
+  job_room: Size? = none,
   // Only idle actors have a bedtime, and sleep is only ever chosen from these.
   bedtimes: Timers = Timers.new(),
   // Those whose load or save failed. They're in no queue and have no bedtime until this is due.
@@ -436,7 +439,7 @@ fn Scheduler.is_for_its_device(self, ticket: Ticket) -> Bool {
 pub fn Scheduler.has_delivery(self) -> Bool { not @ready.is_empty() or @has_room_for_cramped() }
 
 fn Scheduler.has_room_for_cramped(self) -> Bool {
-  @cramped.first() is some(id) and @budget.has_room(@entries[id].bytes, @cap_for_turns())
+  @cramped.first() is some(id) and @budget.has_room(@entries[id].bytes, @budget.cap)
 }
 
 // Starts a turn for the next ready actor that there's room for, and reserves that room.
@@ -464,17 +467,15 @@ fn Scheduler.try_next_in_line(edit self) -> Delivery<State, Message>? {
       and @is_stalled(device) == (old self).is_stalled(device)
   }
 
-  cap = @cap_for_turns()
   id = try if @has_room_for_cramped() { @cramped.pop_front() } else { @ready.pop_front() }
   edit entry = @entries[id]
   if entry.slot.phase is :checkpointing or @checkpoints.comes_before_turn(id) {
     entry.is_set_aside = true
-  } else if @budget.try_reserve(entry.bytes, cap) {
+  } else if @budget.try_reserve(entry.bytes, @budget.cap) {
     @last_given_room = id
-    return entry.start_turn(id, edit @checkpoints)
-  } else if @budget.is_lowering() and id == @last_given_room {
-    // If sleeps don't make room, this may be the only one that the cap in force has room for.
-    @cramped.push_front(id)
+    delivery = entry.start_turn(id, edit @checkpoints)
+    @note_job_room(turn: id)
+    return delivery
   } else {
     @cramped.push_back(id)
   }
@@ -618,12 +619,15 @@ pub fn Scheduler.next_errand(edit self, now: Moment) -> Errand<State>? {
     @is_closing or @budget.wanted - @budget.used < max(@budget.wanted / 8, @limits.actor_bytes)
   }
 
-  // A lowered cap takes no more of them than it needs, unless a device is waiting for room.
+  // A lowered cap takes none of those that fit it, unless a turn or a wake needs room.
   claim if result is some(:save(ticket, _) | :release(ticket, _))
       and (old self).bedtime(ticket.device) is some(bedtime)
       and bedtime > now
       and @budget.wanted < @budget.cap {
-    @is_closing or @waiting() > 0 or (old self).staying_bytes() > @budget.wanted
+    @is_closing
+      or @waiting() > 0
+      or old @job_room is not none
+      or (old self).staying_bytes() > @budget.wanted
   }
 
   // A checkpoint only begins when it's due, and any wait for a retry is over.
@@ -679,8 +683,9 @@ fn Scheduler.next_load(edit self) -> Errand<State>? {
   if not (@can_load() and @budget.try_reserve(0, @cap_for_loads())) { return none }
   id = try @to_wake.pop_front()
   @last_given_room = id
-  @sleeps_since_load = 0
+  @unspent_sleeps = max(@unspent_sleeps - sleeps_for_wake, 0)
   @entries[id].slot.start_load()
+  @note_job_room(turn: none)
   :load(@ticket(id))
 }
 
@@ -710,8 +715,11 @@ inline fn Scheduler.start_sleep(edit self, id: u32) -> Errand<State> {
   if @entries[id].has_unsaved_turn { :save(ticket, state) } else { :release(ticket, state) }
 }
 
-fn Scheduler.should_sleep_early(self) -> Bool {
-  @is_closing or @budget.is_tight(@waiting(), @leaving)
+fn Scheduler.should_sleep_early(self) -> Bool { @is_closing or @is_memory_short(@leaving) }
+
+// Whether it would be, even without the `leaving` bytes of some that are being saved.
+fn Scheduler.is_memory_short(self, leaving: Size) -> Bool {
+  @is_over_lower_cap(leaving) or @budget.is_tight(@waiting(), leaving)
 }
 
 // How many devices are in line for room.
@@ -836,7 +844,7 @@ pub fn Scheduler.finish_save(
   claim @took_save(old self, device, is_saved)
   claim if is_saved and (old self).mail(device).is_empty() { result }
   claim if (old self).waiting() == 0 and not (old self).mail(device).is_empty() {
-    result == (is_saved and (old @budget).has_excess())
+    result == (is_saved and (old self).is_over_lower_cap(leaving: 0))
   }
 
   // A save that works makes room for whoever is waiting for it.
@@ -854,7 +862,7 @@ pub fn Scheduler.finish_save(
 
   // The other saves under way don't count here, since each could be leaving it to another.
   is_room_wanted =
-    @budget.has_excess() or (@waiting() > 0 and @budget.is_tight(@waiting(), leaving: 0))
+    @is_over_lower_cap(leaving: 0) or (@waiting() > 0 and @is_memory_short(leaving: 0))
   edit entry = @entries[ticket.id]
   @leaving -= entry.bytes
   if is_saved {
@@ -871,7 +879,7 @@ pub fn Scheduler.finish_save(
   if sleeps {
     entry.slot.fall_asleep(state)
     @preempted_bedtimes.swap_remove(ticket.id)
-    if @budget.is_lowering() { @sleeps_since_load += 1 }
+    if @budget.is_lowering() { @unspent_sleeps += 1 }
     @budget.release(replace(edit entry.bytes, 0))
   } else {
     entry.slot.give_back(state)

@@ -328,7 +328,7 @@ test "a lower cap puts just enough actors to sleep, earliest bedtime first" {
   var bands = Bands.new(roomy)
   for device, bedtime in [30, 10, 50, 20, 40] { wake(edit bands, device, at(bedtime)) }
   bands.set_cap(39)
-  expect bands.budget.cap == 80
+  expect bands.budget.cap == 50 + 39
   expect sleep_all(edit bands, at(1)) == [1, 3] and bands.next_errand_time(at(1)) == at(30)
 }
 
@@ -357,14 +357,8 @@ test "actors that just fit a lower cap aren't stuck if they all get mail" {
   bands.set_cap(30)
   expect bands.budget.cap == 50 and bands.next_errand(at(1)) is none
   for device in 0..3 { bands.post(device, 1, at(1)) }
-  for device in 0..2 {
-    expect deliver(edit bands, at(99)) == [0, 1] and bands.next_delivery() is none
-    expect sleep_all(edit bands, at(1)) == [device]
-  }
-
-  expect deliver(edit bands, at(99)) == [0, 1]
-  bands.tighten_cap()
-  expect bands.budget.cap == 30
+  for device in 0..3 { expect deliver(edit bands, at(90 + device)) == [0, 1] }
+  expect sleep_all(edit bands, at(1)) == [0, 1] and bands.budget.cap == 30
 }
 
 test "an actor that gets mail while it's saved for a lower cap still sleeps" {
@@ -385,6 +379,6 @@ test "the only actor that could run isn't put behind others to wait for a lower 
 
   bands.set_cap(36)
   for device in [2, 1] { bands.post(device, 2, at(1)) }
-  expect bands.next_delivery() is none and sleep_all(edit bands, at(1)) == [0]
-  expect deliver(edit bands, at(99)) == [0, 1, 2]
+  expect deliver(edit bands, at(100), bytes: 25) == [0, 1, 2] and bands.next_delivery() is none
+  expect sleep_all(edit bands, at(1)) == [0, 1] and deliver(edit bands, at(99)) == [0, 2]
 }

@@ -3,31 +3,55 @@
 
 part of scheduler
 
+const sleeps_for_wake = 2
+
 pub fn Scheduler.set_cap(edit self, cap: Size) {
   require @limits.actor_bytes <= cap
   claim @budget.wanted == cap and @budget.cap <= max(cap, old @budget.cap)
   claim @budget.highest_cap == max(cap, old @budget.highest_cap)
-  claim @budget.cap <= max(cap, @budget.used + @limits.actor_bytes), @only_moved_cap(old self)
+  claim @is_cap_close(), @only_moved_cap(old self)
 
-  if not @budget.is_lowering() { @sleeps_since_load = 0 }
+  if not @budget.is_lowering() { @unspent_sleeps = 0 }
   @budget.want(cap)
   @may_search = true
+  @job_room = none
   @tighten_cap()
 }
 
 // Brings the cap in force toward a lower one that's wanted. Call it whenever jobs have ended.
 pub fn Scheduler.tighten_cap(edit self) {
-  claim @budget.cap <= max(@budget.wanted, @budget.used + @limits.actor_bytes)
-  claim @only_moved_cap(old self)
+  claim @is_cap_close(), @only_moved_cap(old self)
 
   if not @budget.is_lowering() { return }
 
-  // On the way down, there's room for any actor's turn. In the end, one actor's is enough.
-  @budget.tighten(@budget.largest)
-  if not @budget.is_lowering() or @budget.used > @budget.wanted { return }
+  // On the way down, there's room for as many jobs as the lower cap itself could ever hold.
+  @budget.tighten(@budget.wanted)
+  if not @budget.is_lowering() or @budget.has_excess() { return }
   if @cramped.is_empty() and replace(edit @may_search, false) { @give_room_to_largest() }
-  room = @room_to_run(@last_given_room)
-  if @budget.used + room <= @budget.wanted { @budget.tighten(room) }
+  if not @is_making_room() { @budget.tighten(@room_to_run(@last_given_room)) }
+}
+
+// Whether actors are going to sleep so that a lowered cap will have room for jobs.
+fn Scheduler.is_making_room(self) -> Bool {
+  if not @budget.is_lowering() or (@leaving == 0 and @bedtimes.first() is none) { return false }
+  (@job_room is not none or @waiting() > 0) and @bytes_with_job_room() > @budget.wanted
+}
+
+fn Scheduler.bytes_with_job_room(self) -> Int {
+  @budget.used + max(@room_to_run(@last_given_room), (@job_room else 0) - @budget.reserved)
+}
+
+// Call this once each turn or load has begun.
+fn Scheduler.note_job_room(edit self, turn: u32?) {
+  if not @budget.is_lowering() or @budget.has_excess(@leaving) { return }
+  var room = @budget.reserved
+
+  // Steady turns would otherwise leave no room for a wake.
+  if turn is some(id) and @budget.wanted >= 4 * @budget.largest {
+    room += max(@budget.largest - @entries[id].bytes, 0)
+  }
+
+  @job_room = max(@job_room else 0, room)
 }
 
 // The largest actor needs the least room for a turn.
@@ -42,16 +66,15 @@ fn Scheduler.room_to_run(self, id: u32) -> Size {
   max(@budget.largest - @entries[id].charge(@budget.largest), 0)
 }
 
-// Turns go on while actors leave for a lower cap, which may take long. Once the rest fit, a turn
-// only passes that cap if no actor can sleep to make room for it.
-fn Scheduler.cap_for_turns(self) -> Size {
-  may_pass = @budget.is_lowering()
-    and (@budget.has_excess() or (@leaving == 0 and @bedtimes.first() is none))
-  if may_pass { @budget.cap } else { @budget.wanted }
+// Whether more actors have to sleep for a lowered cap, besides those that take `leaving` bytes.
+fn Scheduler.is_over_lower_cap(self, leaving: Size) -> Bool {
+  if @job_room is none { return @budget.has_excess(leaving) }
+  @budget.is_lowering() and @bytes_with_job_room() - leaving > @budget.wanted
 }
 
-// Sleepers' mail and reminders needn't wait for all of them to leave either. Two sleep for each
-// that wakes, so the rest come to fit however many are in line.
+// Sleepers' mail and reminders needn't wait for a lowered cap to come into force. Two sleep for
+// each that wakes, so it gets there however many are in line.
 fn Scheduler.cap_for_loads(self) -> Size {
-  if @budget.has_excess() and @sleeps_since_load >= 2 { @budget.cap } else { @budget.wanted }
+  if @unspent_sleeps >= sleeps_for_wake { return @budget.cap }
+  if @is_making_room() { 0 } else { @budget.wanted }
 }

@@ -249,10 +249,17 @@ spec fn Scheduler.has_fresh_retry(self, id: u32, now: Moment) -> Bool {
 // What the awake actors take, apart from reservations and those that are going to sleep.
 pub spec fn Scheduler.staying_bytes(self) -> Int { @budget.used - @budget.reserved - @leaving }
 
+// Whether the cap in force is as near to the one that's wanted as it should be. It's nearer once
+// the actors fit, unless they're making room for jobs.
+pub spec fn Scheduler.is_cap_close(self) -> Bool {
+  is_settled = @budget.used - @budget.reserved <= @budget.wanted and not @is_making_room()
+  room = if is_settled { @limits.actor_bytes } else { @budget.wanted }
+  @budget.cap <= max(@budget.wanted, @budget.used + room)
+}
+
 spec fn Scheduler.could_run(self, id: u32) -> Bool {
   charge = if id < @entries.size { @entries[id].charge(@limits.actor_bytes) } else { 0 }
-  (@cramped.items().count_of(id) == 0 or @cramped.first() == id)
-    and @budget.used - charge + @limits.actor_bytes <= @budget.cap
+  @cramped.items().count_of(id) == 0 and @budget.used - charge + @limits.actor_bytes <= @budget.cap
 }
 
 // Whether the next sleeper or awake actor in line is kept from its mail by the cap.

@@ -22,7 +22,7 @@ test "a lower cap isn't in force while saves fail, and then no more sleep than i
     Seen.set_disk(Disk { can_save: false })
     Bands.set_cap(40 * largest)
     pause(1s)
-    expect Bands.status().awake_bytes == 100 * largest and Bands.status().cap == 101 * largest
+    expect Bands.status().awake_bytes == 100 * largest and Bands.status().cap == 140 * largest
     Seen.set_disk(Disk {})
     pause(2s)
     expect Bands.status().awake == 40 and Bands.status().cap == 40 * largest

@@ -201,7 +201,7 @@ pub fn send_all(syncs: [(Int, Sync)]) {
   dormant.send_all(Fleet, edit batch)
 }
 
-// Has these bands each handle a message, one after another, in no time.
+// Has these bands each handle a message, one after another, with no pause.
 pub fn sync_in_order(first: Int, last: Int, sync: Sync = Sync {}) {
   for device in first..=last {
     send(device, sync)

@@ -2,7 +2,8 @@
 
 import dormant { Settings, Storage }
 import ./fleet {
-  Conditions, Fleet, Sightings, Sync, Watch, Watcher, ample, new_fleet, run, send, sync_in_order,
+  Conditions, Fleet, Sightings, Sync, Watch, Watcher, ample, new_fleet, run, send, send_all,
+  sync_in_order,
 }
 import ./rig { pause, pause_until }
 
@@ -55,12 +56,14 @@ fn Evening.play(self, is_low_from_start: Bool) -> Sightings {
   }
 
   with Watch = Watcher {}, Storage = dormant.memory_storage(), Fleet = new_fleet(settings) {
-    (start, time) = (Fleet.now(), bands * storage_time / @loaders)
+    pause(1ms)  // Both runs then start on a tick of the simulated clock.
+    (start, time) = (Fleet.now() + 1s, bands * storage_time / @loaders)
     run(2 * @turns, @loaders, () => {
       sync_in_order(1, 1, Sync { reminder: start + 10ms + time * @reminder / 100 })
       sync_in_order(2, bands - 20)
       pause(1ms)
       sync_in_order(bands - 19, bands)
+      pause_until(start)
       Watch.set_conditions(Conditions { load_time: storage_time, save_time: storage_time })
       Fleet.set_cap(cap)
       keep_sending(bands, 20, @turns * 5ms, start + time)
@@ -79,4 +82,39 @@ test "a lowered cap comes into force, and delays nothing much more than if it ha
   expect lowered.messages == low.messages
   expect lowered.longest_wait <= low.longest_wait + 3 * storage_time
   expect lowered.reminder_delays[0] <= low.reminder_delays[0] + 3 * storage_time
+}
+
+test "reminders that come together needn't wait for two more sleeps each"
+    with Fleet = new_fleet(ample) {
+  start = Fleet.now()
+  run(4, 2, () => {
+    sync_in_order(1, 50, Sync { reminder: start + 3s })
+    pause(1ms)
+    sync_in_order(51, 1000)
+    Watch.set_conditions(Conditions { load_time: 20ms, save_time: 20ms })
+    Fleet.set_cap(100_000)
+
+    // That's the time for 50 loads and 50 saves, and one save that was under way.
+    pause_until(start + 3s + 1021ms)
+    expect Watch.seen().reminder_delays.size == 50
+  })
+}
+
+test "a lower cap comes into force even if it has too little room for the traffic"
+    with Fleet = new_fleet(ample) {
+  run(8, 2, () => {
+    sync_in_order(1, 100)
+    Watch.set_conditions(Conditions { load_time: 1ms, save_time: 1ms })
+    slow = Sync { handling_time: 20ms }
+    send_all(
+      each(
+        List.filled_by(1000, index => (101 + index, slow)),
+        List.filled_by(10, index => (1 + index, Sync { ..slow, busy_until: Fleet.now() + 1h })),
+      )
+    )
+    pause(10ms)
+    Fleet.set_cap(40_000)
+    pause(1s)
+    expect Fleet.status().cap == 40_000 and Fleet.status().held_mail > 0
+  })
 }

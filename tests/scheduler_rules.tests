@@ -103,6 +103,8 @@ type World {
   // The latest cap that was set, and the one that was last seen in force.
   wanted_cap: Size,
   cap: Size,
+  // Whether a turn or a load has begun since the actors that are staying came to fit the latest.
+  needs_job_room: Bool = false,
   peak: Int = 0,
   is_closing: Bool = false,
 }
@@ -188,7 +190,11 @@ fn World.check_counts(edit self) {
 fn World.check_cap(edit self, memory: Int) {
   @scheduler.tighten_cap()
   cap = @scheduler.budget.cap
-  expect @wanted_cap <= cap <= min(@cap, max(@wanted_cap, memory + largest))
+  expect @wanted_cap <= cap <= min(@cap, memory + @wanted_cap)
+  if @awake_bytes() <= @wanted_cap and not (@needs_job_room or @is_any_waiting()) {
+    expect cap <= max(@wanted_cap, memory + largest)
+  }
+
   expect memory <= cap or @growth > largest
   @cap = cap
 }
@@ -196,13 +202,21 @@ fn World.check_cap(edit self, memory: Int) {
 fn World.change_cap(edit self) {
   @wanted_cap = largest + @rng.below(4 * largest)
   @cap = max(@cap, @wanted_cap)
+  @needs_job_room = false
   @scheduler.set_cap(@wanted_cap)
+}
+
+fn World.staying_bytes(self) -> Int {
+  @awake_bytes() - @jobs.sum(job => if job is :save(_, band) { band.bytes } else { 0 })
 }
 
 // Whether there's a reason for an actor to sleep before its bedtime.
 fn World.may_need_memory(self) -> Bool {
-  leaving = @jobs.sum(job => if job is :save(_, band) { band.bytes } else { 0 })
-  @awake_bytes() - leaving > @wanted_cap or @is_closing or @growth > largest or @is_any_waiting()
+  @staying_bytes() > @wanted_cap
+    or (@wanted_cap < @cap and @needs_job_room)
+    or @is_closing
+    or @growth > largest
+    or @is_any_waiting()
 }
 
 // An actor keeps its place in the line for memory during a checkpoint.
@@ -278,6 +292,7 @@ fn World.begin(edit self, device: Int, take job: Job) {
   expect not @devices[device].has_job
   @devices[device].has_job = true
   @devices[device].has_reservation = job is :load(_) | :turn(_)
+  if @devices[device].has_reservation and @staying_bytes() <= @wanted_cap { @needs_job_room = true }
   @jobs.push(job)
 }
 
@@ -350,7 +365,8 @@ fn World.finish_any(edit self, ending: Ending) {
       }
     }
     :save(ticket, band) => {
-      is_room_wanted = @is_any_waiting() or (@wanted_cap < @cap and @awake_bytes() > @wanted_cap)
+      is_room_wanted = @is_any_waiting()
+        or (@wanted_cap < @cap and (@awake_bytes() > @wanted_cap or @needs_job_room))
       needs_checkpoint = @checkpoint_time(ticket.device) is not none
       edit device = @devices[ticket.device]
       is_saved = ending is :done or device.unsaved_since is none
@@ -491,6 +507,7 @@ fn World.recover(edit self) {
   @now += 64s
   @work()
   expect @held_mail() == 0 and @awake_bytes() <= @wanted_cap
+  expect @cap == @wanted_cap or not @needs_job_room
 }
 
 fn World.close(edit self) {
