@@ -1,9 +1,9 @@
 // What a failed save or a bad band costs the other bands, when memory is full.
 
-import dormant { Settings, Storage }
+import dormant { NotClosed, Settings, Storage }
 import tasks
 import ./fleet {
-  Conditions, Fleet, Sync, Watch, Watcher, ample, new_fleet, run, send, sync_in_order,
+  Conditions, Fleet, Sync, Watch, Watcher, ample, new_fleet, run, send, send_all, sync_in_order,
 }
 import ./rig { pause }
 
@@ -52,5 +52,48 @@ test "a flush doesn't wait for the later mail of a band that got its bedtime bac
         expect send(500, Sync { handling_time: 3s }) succeeds
       },
     )
+  })
+}
+
+const room_for_ten_largest = Settings { ..ample, max_awake_bytes: 100_000 }
+
+// Sends one batch to bands 1 to `last`, with the bad band's message first.
+fn send_to_all(last: Size, bad: Int, trouble: Sync) {
+  others = List.filled_by(last, index => (1 + index, Sync {})).filter(pair => pair.0 != bad)
+  send_all([(bad, trouble)].list() + others)
+}
+
+test "a band that grows and can't be packed stops no other's mail"
+    with Fleet = new_fleet(room_for_ten_largest) {
+  run(4, 2, () => {
+    sync_in_order(1, 91)
+    send_to_all(200, bad: 91, trouble: Sync { new_size: each(2000, 9744), jams: true })
+    pause(1s)
+    expect Watch.seen().messages.size == 200 and Fleet.status().held_mail == 0
+    expect Fleet.status().peak_awake_bytes <= 100_000
+    expect dormant.close(Fleet, 1s) fails NotClosed { devices: [91], .. }
+  })
+}
+
+test "nor does it just after the cap was lowered"
+    with Fleet = new_fleet(Settings { ..ample, max_awake_bytes: 10_000_000 }) {
+  run(4, 2, () => {
+    sync_in_order(1, 100)
+    Fleet.set_cap(100_000)
+    send_to_all(200, bad: 91, trouble: Sync { new_size: each(2000, 9744), jams: true })
+    pause(1s)
+    expect Watch.seen().messages.size == 200 and Fleet.status().held_mail == 0
+  })
+}
+
+test "a band that grows and always has mail stops no other's"
+    with Fleet = new_fleet(room_for_ten_largest) {
+  run(4, 2, () => {
+    sync_in_order(1, 91)
+    trouble = Sync { new_size: 2000, handling_time: 10ms, busy_until: Fleet.now() + 10s }
+    send_to_all(200, bad: 91, trouble: trouble)
+    pause(3s)
+    messages = Watch.seen().messages
+    expect messages.values().sum() - messages[91] == 90 + 199
   })
 }
