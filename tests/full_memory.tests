@@ -97,3 +97,44 @@ test "a band that grows and always has mail stops no other's"
     expect messages.values().sum() - messages[91] == 90 + 199
   })
 }
+
+type Trouble = jammed | busy | both
+type AnyCap = Int where 10 <= it <= 80
+type RoomyCap = Int where 40 <= it <= 50
+type Awake = Int where 1 <= it <= 60
+type Growth = Int where 0 <= it <= 9744
+type Few = Int where 1 <= it <= 3
+
+// The caps are in bands. A slow report outlasts any wait for a retry.
+test "one bad band stops no other once the cap has room for four, whatever it was before" (
+  first_cap: AnyCap,
+  cap: RoomyCap,
+  is_set_first: Bool,
+  bad: Awake,
+  size: Growth,
+  trouble: Trouble,
+  has_slow_reports: Bool,
+  workers: Few,
+  loaders: Few,
+)
+    with Fleet =
+      new_fleet(Settings { ..ample, max_awake_bytes: 1000 * first_cap, retry_delay: 10us }) {
+  run(workers, loaders, () => {
+    sync_in_order(1, 60)
+    report_time = if has_slow_reports { 5ms } else { 0s }
+    Watch.set_conditions(Conditions { save_time: 1ms, report_time })
+    if is_set_first { Fleet.set_cap(1000 * cap) }
+    send_to_all(70, bad, Sync {
+      new_size: size,
+      jams: trouble is not :busy,
+      handling_time: 10ms,
+      busy_until: if trouble is :jammed { none } else { Fleet.now() + 1h },
+    })
+
+    pause(20ms)
+    Fleet.set_cap(1000 * cap)
+    pause(2s)
+    messages = Watch.seen().messages
+    expect messages.values().sum() - messages[bad] == 59 + 69
+  })
+}

@@ -15,6 +15,13 @@ data Band { inbox: List<Int> = [], bytes: Size = 0 }
 type Job = load(Ticket) | save(Ticket, Band) | checkpoint(Ticket, Band) | turn(Delivery<Band, Int>)
 type Ending = done | failed | abandoned
 
+fn Job.device(self) -> Int {
+  match self {
+    :load(ticket) | :save(ticket, _) | :checkpoint(ticket, _) => ticket.device
+    :turn(delivery) => delivery.ticket.device
+  }
+}
+
 // What's known of a device. Its messages are numbered from 0, so the next one is `sent`.
 data Device {
   sent: Int = 0,
@@ -199,8 +206,8 @@ fn World.check_cap(edit self, memory: Int) {
   @cap = cap
 }
 
-fn World.change_cap(edit self) {
-  @wanted_cap = largest + @rng.below(4 * largest)
+fn World.set_cap(edit self, cap: Size) {
+  @wanted_cap = cap
   @cap = max(@cap, @wanted_cap)
   @needs_job_room = false
   @scheduler.set_cap(@wanted_cap)
@@ -353,7 +360,11 @@ fn World.start_errand(edit self) -> Bool {
 
 fn World.finish_any(edit self, ending: Ending) {
   if @jobs.is_empty() { return }
-  match take @jobs.swap_remove(@rng.below(@jobs.size)) {
+  @finish(@jobs.swap_remove(@rng.below(@jobs.size)), ending)
+}
+
+fn World.finish(edit self, take job: Job, ending: Ending) {
+  match take job {
     :load(ticket) => {
       edit device = @devices[ticket.device]
       (device.has_job, device.has_reservation, device.is_awake) = (false, false, ending is :done)
@@ -411,12 +422,7 @@ fn World.fail_load(edit self, take ticket: Ticket) {
 fn World.put_back_any(edit self) {
   if @jobs.is_empty() { return }
   job = @jobs.swap_remove(@rng.below(@jobs.size))
-  number = match job {
-    :load(ticket) | :save(ticket, _) | :checkpoint(ticket, _) => ticket.device
-    :turn(delivery) => delivery.ticket.device
-  }
-
-  edit device = @devices[number]
+  edit device = @devices[job.device()]
   (device.has_job, device.has_reservation) = (false, false)
   match take job {
     :load(ticket) => @scheduler.put_back_errand(:load(ticket), @now)
@@ -485,7 +491,7 @@ fn World.act_at_random(edit self, steps: Int, is_calm: Bool = false) {
     }
 
     if @has_flushes and @rng.below(10) == 0 { @change_flushes() }
-    if @changes_cap and @rng.below(25) == 0 { @change_cap() }
+    if @changes_cap and @rng.below(25) == 0 { @set_cap(largest + @rng.below(4 * largest)) }
     @check_counts()
   }
 }
@@ -499,6 +505,23 @@ fn World.work(edit self) {
   }
 
   @check_counts()
+}
+
+// The same, but one device's saves all fail, or else its turn never ends.
+fn World.work_around(edit self, bad: Int, is_busy: Bool) {
+  loop {
+    has_begun = @start_turn() or @start_errand()
+    @check_counts()
+    if @jobs.find_where(job => not (is_busy and job is :turn(_) and job.device() == bad))
+        is some(index) {
+      job = @jobs.swap_remove(index)
+      is_refused = not is_busy and job.device() == bad and job is not :load(_)
+      @finish(job, if is_refused { :failed } else { :done })
+      @check_counts()
+    } else if not has_begun {
+      return
+    }
+  }
 }
 
 // Once storage works and the retries are due, no mail is stuck, and the actors fit the latest cap.
@@ -585,5 +608,23 @@ test "with the clock stopped, all mail is delivered under any cap" (seed: u32, c
     world.act_at_random(30, is_calm: true)
     world.work()
     expect world.held_mail() == 0 and world.awake_bytes() <= world.wanted_cap
+  }
+}
+
+type AnyDevice = Int where 0 <= it < 8
+
+test "with room for four, a device that can't be saved or is always busy holds up no other" (
+  seed: u32,
+  cap: Cap,
+  bad: AnyDevice,
+  is_busy: Bool,
+) {
+  var world = World.new(seed, cap, 100)
+  for _ in 0..8 {
+    world.act_at_random(40, is_calm: true)
+    if world.wanted_cap < 4 * largest { world.set_cap(4 * largest) }
+    for _ in 0..2 * device_count { world.send() }
+    world.work_around(bad, is_busy)
+    for number, device in world.devices { expect number == bad or device.letters() == 0 }
   }
 }
