@@ -31,6 +31,8 @@ None.
 14. An actor that sleeps because the cap was lowered wakes with its state, and gets its reminders on
     time, as any other sleeper does.
 15. Once a flush has worked, no earlier save, from this run or another, takes away what it covered.
+16. Under a cap with room for four largest actors, one actor that can't be saved, or is always busy,
+    never keeps the others' mail waiting for memory for good.
 
 ## Other rules
 - The mail for an actor whose bytes can't be unpacked is handed back whatever the limit, since
@@ -40,7 +42,8 @@ None.
 - Each problem's letters are in order, but two loaders may report two problems in either order.
 - The cap is in bytes, as each actor reports them. Actors that can't be saved stay in memory, even
   if they fill it.
-- Sleepers wait while memory is full of actors that always have mail.
+- With room for four largest actors, a load or a turn only begins if it leaves room for one other
+  actor's turn, and idle actors sleep to make that. A cap between three and four keeps part of it.
 - A save that's outdated after the same actor's last try failed is made again at once, with the next
   version. Any other that's outdated, as by an earlier run's late save, is reported and retried.
 - No save has the largest Int as its version. An actor that would need it stays awake as after any
@@ -53,7 +56,7 @@ None.
 - A thread holds no jobs while it calls `report`, so a slow one only takes up that thread.
 - When memory is short, the idle actor with the earliest bedtime sleeps first, even before its
   shortest stay is over. That can begin when the actors take three quarters of the cap, less
-  `max_actor_bytes` for each thread. Awake actors with mail get room before sleepers do.
+  `max_actor_bytes` for each thread and one more. Awake actors with mail get room before sleepers.
 - Actors that fit a lowered cap stay awake. The cap in force may stay above it by the spare room
   that their turns need, until a turn, a wake or a bedtime makes that room.
 - Turns go on until a lowered cap is in force. Once one begins after the actors fit, idle ones sleep

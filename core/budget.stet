@@ -4,6 +4,10 @@
 // too late to refuse. So a load or a turn first reserves room for the largest actor allowed, and
 // returns what it didn't need.
 //
+// An actor may then keep that room for good, if it can't be saved or always has mail. So a job also
+// has to leave `spare` room, for one other actor's turn. A cap with no room for four of the largest
+// only keeps what that cap would need, in case it's raised.
+//
 // A lower cap can't hold until actors have gone to sleep. So it's only `wanted` at first, and
 // `cap`, which is the one in force, follows the memory down to it.
 
@@ -47,8 +51,20 @@ pub fn Budget.want(edit self, cap: Size) {
   @wanted = cap
 }
 
-// Brings the cap toward the one that's wanted, as far as leaves `room` free.
-pub fn Budget.tighten(edit self, room: Size) { @cap = min(@cap, max(@wanted, @used + room)) }
+// Brings the cap toward the one that's wanted, but not under `least`.
+pub fn Budget.tighten(edit self, least: Int) {
+  proved require @used <= least
+
+  @cap = min(@cap, max(@wanted, least))
+}
+
+// The least cap under which one actor can't hold up the rest.
+pub fn Budget.roomy_cap(self) -> Int { 4 * @largest }
+
+// The least cap that has `room` for a job, and what it has to keep of `spare`.
+pub fn Budget.cap_needed(self, room: Size, spare: Size) -> Int {
+  @used + room + if @used + room + spare > @roomy_cap() { spare } else { 0 }
+}
 
 pub fn Budget.is_lowering(self) -> Bool { @wanted < @cap }
 
@@ -59,19 +75,22 @@ pub fn Budget.has_excess(self, leaving: Size = 0) -> Bool {
 }
 
 // Whether there's room under `limit` for an actor that now takes `size` to grow to the largest.
-pub fn Budget.has_room(self, size: Size, limit: Size) -> Bool {
-  size >= @largest or @used - size + @largest <= limit
+pub fn Budget.has_room(self, size: Size, spare: Size, limit: Size) -> Bool {
+  size >= @largest or @cap_needed(@largest - size, spare) <= limit
 }
 
 // Reserves that room, if there is.
-pub fn Budget.try_reserve(edit self, size: Size, limit: Size) -> Bool {
+pub fn Budget.try_reserve(edit self, size: Size, spare: Size, limit: Size) -> Bool {
+  spec needed = old @used - size + old @largest
+
   proved require limit <= @cap
-  claim result == (size >= @largest or old @used - size + @largest <= limit)
+  claim result
+    == (size >= @largest or (needed <= limit and needed + spare <= max(limit, 4 * @largest)))
   claim @used == if result { old @used - size + max(size, @largest) } else { old @used }
   claim if old @used <= @cap { @used <= @cap }
   claim @used - @reserved == old @used - old @reserved
 
-  if not @has_room(size, limit) { return false }
+  if not @has_room(size, spare, limit) { return false }
   @used += max(@largest - size, 0)
   @reserved += max(@largest - size, 0)
   @peak = max(@peak, @used)
@@ -106,10 +125,11 @@ pub fn Budget.can_reserve_ahead(self) -> Bool { @reserved < @wanted / 8 }
 // Whether another actor should sleep early, when `waiting` devices want room and saves under way
 // will free `leaving` bytes. A long line gets up to an eighth of the cap, so that saves overlap
 // without emptying memory.
-pub fn Budget.is_tight(self, waiting: Size, leaving: Size) -> Bool {
+pub fn Budget.is_tight(self, waiting: Size, spare: Size, leaving: Size) -> Bool {
   if @is_lowering() and waiting == 0 { return @has_excess(leaving) }
   room = min(i128(waiting) * @largest, max(@wanted / 8, @largest))
   @used - leaving + room > @wanted
+    or (waiting > 0 and @used - leaving + @largest + spare > max(@wanted, @roomy_cap()))
 }
 
 // Whether the same cap is wanted, and the one in force hasn't risen.

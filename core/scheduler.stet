@@ -96,7 +96,10 @@ pub type Scheduler<State: Owned, Message: Owned> {
   // always run again, and letting it by is what frees memory when every actor has mail.
   cramped: Deque<u32> = Deque(),
   last_given_room: u32 = 0,
-  // Each new cap may have one search for the largest actor, to take the place of that one.
+  // That one may never sleep, so room is kept for this one's turn too. If it's asleep, that's room
+  // for anyone's.
+  standby: u32 = 1,
+  // Each new cap may have one search for the largest actors, to take the places of those two.
   may_search: Bool = false,
   // The sleeps for a lower cap that no wake has been set against.
   unspent_sleeps: Size = 0,
@@ -203,6 +206,9 @@ pub type Scheduler<State: Owned, Message: Owned> {
   claim @budget.was_outgrown or @entries.sum(entry => entry.bytes) <= @budget.cap
   // The actor that last got room can always run again.
   claim @budget.was_outgrown or @could_run(@last_given_room)
+  // With room for four, so can another, whatever that one grows to.
+  claim @standby != @last_given_room
+  claim @budget.was_outgrown or @could_run_standby()
   claim @budget.was_outgrown or every entry in @entries { entry.bytes <= @limits.actor_bytes }
   // What the methods leave alone.
   claim every method except [remind, change_reminders, fire_reminders] {
@@ -439,7 +445,23 @@ fn Scheduler.is_for_its_device(self, ticket: Ticket) -> Bool {
 pub fn Scheduler.has_delivery(self) -> Bool { not @ready.is_empty() or @has_room_for_cramped() }
 
 fn Scheduler.has_room_for_cramped(self) -> Bool {
-  @cramped.first() is some(id) and @budget.has_room(@entries[id].bytes, @budget.cap)
+  @cramped.first() is some(id) and @has_room_for(id, @budget.cap)
+}
+
+fn Scheduler.has_room_for(self, id: u32, cap: Size) -> Bool {
+  @budget.has_room(@entries[id].bytes, @room_to_run(@standby_for(id)), cap)
+}
+
+// Which actor would be the standby if this one got room. It's the one that needs the less.
+fn Scheduler.standby_for(self, id: u32) -> u32 {
+  if id == @last_given_room { return @standby }
+  if id != @standby and @room_to_run(@standby) < @room_to_run(@last_given_room) { return @standby }
+  @last_given_room
+}
+
+fn Scheduler.room_to_run(self, id: u32) -> Size {
+  if id >= @entries.size { return @budget.largest }
+  max(@budget.largest - @entries[id].charge(@budget.largest), 0)
 }
 
 // Starts a turn for the next ready actor that there's room for, and reserves that room.
@@ -468,14 +490,19 @@ fn Scheduler.try_next_in_line(edit self) -> Delivery<State, Message>? {
   }
 
   id = try if @has_room_for_cramped() { @cramped.pop_front() } else { @ready.pop_front() }
+  standby = @standby_for(id)
+  spare = @room_to_run(standby)
   edit entry = @entries[id]
   if entry.slot.phase is :checkpointing or @checkpoints.comes_before_turn(id) {
     entry.is_set_aside = true
-  } else if @budget.try_reserve(entry.bytes, @budget.cap) {
-    @last_given_room = id
+  } else if @budget.try_reserve(entry.bytes, spare, @budget.cap) {
+    (@last_given_room, @standby) = (id, standby)
     delivery = entry.start_turn(id, edit @checkpoints)
     @note_job_room(turn: id)
     return delivery
+  } else if id == @standby {
+    // The cap is too small to keep its room. If that's raised, it may be the only one that can run.
+    @cramped.push_front(id)
   } else {
     @cramped.push_back(id)
   }
@@ -676,13 +703,18 @@ pub fn Scheduler.add_arrears(edit self, batch: Arrears) { @arrears.add(batch) }
 
 // Actors that are already awake get room first.
 fn Scheduler.can_load(self) -> Bool {
-  not @to_wake.is_empty() and @cramped.is_empty() and @budget.has_room(0, @cap_for_loads())
+  @to_wake.first() is some(id) and @cramped.is_empty() and @has_room_for(id, @cap_for_loads())
 }
 
 fn Scheduler.next_load(edit self) -> Errand<State>? {
-  if not (@can_load() and @budget.try_reserve(0, @cap_for_loads())) { return none }
-  id = try @to_wake.pop_front()
-  @last_given_room = id
+  id = try @to_wake.first()
+  standby = @standby_for(id)
+  if not (@cramped.is_empty() and @budget.try_reserve(0, @room_to_run(standby), @cap_for_loads())) {
+    return none
+  }
+
+  @to_wake.pop_front()
+  (@last_given_room, @standby) = (id, standby)
   @unspent_sleeps = max(@unspent_sleeps - sleeps_for_wake, 0)
   @entries[id].slot.start_load()
   @note_job_room(turn: none)
@@ -719,7 +751,8 @@ fn Scheduler.should_sleep_early(self) -> Bool { @is_closing or @is_memory_short(
 
 // Whether it would be, even without the `leaving` bytes of some that are being saved.
 fn Scheduler.is_memory_short(self, leaving: Size) -> Bool {
-  @is_over_lower_cap(leaving) or @budget.is_tight(@waiting(), leaving)
+  spare = min(@room_to_run(@last_given_room), @room_to_run(@standby))
+  @is_over_lower_cap(leaving) or @budget.is_tight(@waiting(), spare, leaving)
 }
 
 // How many devices are in line for room.

@@ -274,7 +274,7 @@ test "an awake actor that's waiting for room gets it before a sleeper does" {
   expect bands.next_delivery() is none
   bands.post(9, 0, at(1))
   bands.finish_delivery(ticket, state, 0, at(0), at(99))
-  expect bands.budget.has_room(0, bands.budget.cap)
+  expect bands.budget.has_room(0, 0, bands.budget.cap)
     and not bands.can_load()
     and bands.has_delivery()
 }
@@ -328,7 +328,7 @@ test "a lower cap puts just enough actors to sleep, earliest bedtime first" {
   var bands = Bands.new(roomy)
   for device, bedtime in [30, 10, 50, 20, 40] { wake(edit bands, device, at(bedtime)) }
   bands.set_cap(39)
-  expect bands.budget.cap == 50 + 39
+  expect bands.budget.cap == 50 + 2 * 30
   expect sleep_all(edit bands, at(1)) == [1, 3] and bands.next_errand_time(at(1)) == at(30)
 }
 

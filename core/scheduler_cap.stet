@@ -1,5 +1,5 @@
 // Changes the cap while actors are awake. One with mail can't sleep, and can't run without room to
-// grow. So the cap in force always leaves room for a turn, or mail for them all would be stuck.
+// grow. So the cap in force always leaves room for turns, or mail for them all would be stuck.
 
 part of scheduler
 
@@ -25,10 +25,14 @@ pub fn Scheduler.tighten_cap(edit self) {
   if not @budget.is_lowering() { return }
 
   // On the way down, there's room for as many jobs as the lower cap itself could ever hold.
-  @budget.tighten(@budget.wanted)
+  @budget.tighten(@budget.used + max(@budget.wanted, 2 * @budget.largest))
   if not @budget.is_lowering() or @budget.has_excess() { return }
   if @cramped.is_empty() and replace(edit @may_search, false) { @give_room_to_largest() }
-  if not @is_making_room() { @budget.tighten(@room_to_run(@last_given_room)) }
+  if not @is_making_room() { @budget.tighten(@least_cap()) }
+}
+
+fn Scheduler.least_cap(self) -> Int {
+  @budget.cap_needed(@room_to_run(@last_given_room), @room_to_run(@standby))
 }
 
 // Whether actors are going to sleep so that a lowered cap will have room for jobs.
@@ -38,7 +42,7 @@ fn Scheduler.is_making_room(self) -> Bool {
 }
 
 fn Scheduler.bytes_with_job_room(self) -> Int {
-  @budget.used + max(@room_to_run(@last_given_room), (@job_room else 0) - @budget.reserved)
+  max(@least_cap(), @budget.used - @budget.reserved + (@job_room else 0))
 }
 
 // Call this once each turn or load has begun.
@@ -47,23 +51,24 @@ fn Scheduler.note_job_room(edit self, turn: u32?) {
   var room = @budget.reserved
 
   // Steady turns would otherwise leave no room for a wake.
-  if turn is some(id) and @budget.wanted >= 4 * @budget.largest {
+  if turn is some(id) and @budget.wanted >= @budget.roomy_cap() {
     room += max(@budget.largest - @entries[id].bytes, 0)
   }
 
   @job_room = max(@job_room else 0, room)
 }
 
-// The largest actor needs the least room for a turn.
+// The largest actors need the least room for their turns.
 fn Scheduler.give_room_to_largest(edit self) {
   proved require @cramped.is_empty()
 
-  id = @entries.find_max_by(entry => entry.charge(@budget.largest)) else return
-  @last_given_room = u32(id)
-}
-
-fn Scheduler.room_to_run(self, id: u32) -> Size {
-  max(@budget.largest - @entries[id].charge(@budget.largest), 0)
+  for index in 0..@entries.size {
+    id = u32(index)
+    if id != @last_given_room and @room_to_run(id) < @room_to_run(@standby) { @standby = id }
+    if @room_to_run(@standby) < @room_to_run(@last_given_room) {
+      (@last_given_room, @standby) = (@standby, @last_given_room)
+    }
+  }
 }
 
 // Whether more actors have to sleep for a lowered cap, besides those that take `leaving` bytes.

@@ -253,13 +253,23 @@ pub spec fn Scheduler.staying_bytes(self) -> Int { @budget.used - @budget.reserv
 // the actors fit, unless they're making room for jobs.
 pub spec fn Scheduler.is_cap_close(self) -> Bool {
   is_settled = @budget.used - @budget.reserved <= @budget.wanted and not @is_making_room()
-  room = if is_settled { @limits.actor_bytes } else { @budget.wanted }
+  room = max(2 * @limits.actor_bytes, if is_settled { 0 } else { @budget.wanted })
   @budget.cap <= max(@budget.wanted, @budget.used + room)
 }
 
+spec fn Scheduler.charge_at(self, id: u32) -> Int {
+  if id < @entries.size { @entries[id].charge(@limits.actor_bytes) } else { 0 }
+}
+
 spec fn Scheduler.could_run(self, id: u32) -> Bool {
-  charge = if id < @entries.size { @entries[id].charge(@limits.actor_bytes) } else { 0 }
-  @cramped.items().count_of(id) == 0 and @budget.used - charge + @limits.actor_bytes <= @budget.cap
+  @cramped.items().count_of(id) == 0
+    and @budget.used - @charge_at(id) + @limits.actor_bytes <= @budget.cap
+}
+
+spec fn Scheduler.could_run_standby(self) -> Bool {
+  others = @budget.used - @charge_at(@last_given_room) - @charge_at(@standby)
+  (@cramped.items().count_of(@standby) == 0 or @cramped.first() == @standby)
+    and others + 2 * @limits.actor_bytes <= max(@budget.cap, 4 * @limits.actor_bytes)
 }
 
 // Whether the next sleeper or awake actor in line is kept from its mail by the cap.

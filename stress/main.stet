@@ -188,7 +188,7 @@ fn change_caps(count: Int) {
       if not (wanted <= status.cap <= cap) { panic("the cap in force moved the wrong way") }
       cap = status.cap
       if max(Census.total(), status.awake_bytes) > cap { panic("the cap in force was passed") }
-      if cap <= wanted + largest { break }
+      if cap <= wanted + 2 * largest { break }
     }
   }
 }

@@ -197,9 +197,9 @@ fn World.check_counts(edit self) {
 fn World.check_cap(edit self, memory: Int) {
   @scheduler.tighten_cap()
   cap = @scheduler.budget.cap
-  expect @wanted_cap <= cap <= min(@cap, memory + @wanted_cap)
+  expect @wanted_cap <= cap <= min(@cap, memory + max(@wanted_cap, 2 * largest))
   if @awake_bytes() <= @wanted_cap and not (@needs_job_room or @is_any_waiting()) {
-    expect cap <= max(@wanted_cap, memory + largest)
+    expect cap <= max(@wanted_cap, memory + 2 * largest)
   }
 
   expect memory <= cap or @growth > largest
