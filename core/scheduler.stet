@@ -110,6 +110,7 @@ pub type Scheduler<State: Owned, Message: Owned> {
   bedtimes: Timers = Timers.new(),
   // Those whose load or save failed. They're in no queue and have no bedtime until this is due.
   retries: Timers = Timers.new(),
+  last_sleeper: u32 = 0,
   checkpoints: Checkpoints,
   // The bedtimes of the actors that are having checkpoints, and have no mail.
   paused_bedtimes: Map<u32, Moment> = Map(),
@@ -679,6 +680,11 @@ pub fn Scheduler.next_errand(edit self, now: Moment) -> Errand<State>? {
   // It only finds nothing if `next_errand_time` says to wait.
   claim if result is none and @next_errand_time(now) is some(time) { time > now }
 
+  // After a slow report, an actor that can't be saved would be first again, every time.
+  if @retries.due(@last_sleeper) is some(due) and due <= now and @next_sleeper(now) is some(id) {
+    return @start_sleep(id)
+  }
+
   while @retries.pop_due(now) is some(id) {
     invariant every other: u32 {
       (old @bedtimes).due(other) is none or @bedtimes.due(other) == (old @bedtimes).due(other)
@@ -737,6 +743,7 @@ fn Scheduler.next_sleeper(self, now: Moment) -> u32? {
 }
 
 inline fn Scheduler.start_sleep(edit self, id: u32) -> Errand<State> {
+  @last_sleeper = id
   if @bedtimes.due(id) is some(bedtime) { @preempted_bedtimes[id] = bedtime }
   @bedtimes.cancel(id)
   @retries.cancel(id)

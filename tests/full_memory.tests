@@ -117,8 +117,12 @@ test "one bad band stops no other once the cap has room for four, whatever it wa
   workers: Few,
   loaders: Few,
 )
-    with Fleet =
-      new_fleet(Settings { ..ample, max_awake_bytes: 1000 * first_cap, retry_delay: 10us }) {
+    with Fleet = new_fleet(Settings {
+      ..ample,
+      max_awake_bytes: 1000 * first_cap,
+      retry_delay: 10us,
+      checkpoint_interval: each(none, some(30ms)),
+    }) {
   run(workers, loaders, () => {
     sync_in_order(1, 60)
     report_time = if has_slow_reports { 5ms } else { 0s }
