@@ -79,6 +79,9 @@ type Entry<State: Owned, Message: Owned> {
   slot: Slot<State, Letter<Message>>,
   bytes: Size = 0,
   letters_in_turn: Size = 0,
+  // The one that its last turn gave it. It gets that back if a sleep fails or is put back, since
+  // others may have gone instead by the next try, or the cap may have been raised.
+  bedtime: Moment = Moment.epoch(),
 }
 
 pub type Scheduler<State: Owned, Message: Owned> {
@@ -114,9 +117,6 @@ pub type Scheduler<State: Owned, Message: Owned> {
   checkpoints: Checkpoints,
   // The bedtimes of the actors that are having checkpoints, and have no mail.
   paused_bedtimes: Map<u32, Moment> = Map(),
-  // The bedtimes that actors had at their latest try at sleep. If that fails or is put back, others
-  // may have gone instead by the next try, or the cap may have been raised.
-  preempted_bedtimes: Map<u32, Moment> = Map(),
   pub readonly reminders: Reminders = Reminders.new(),
   // The letters that are in a mailbox or in a turn that hasn't ended.
   pub readonly held_mail: Size = 0,
@@ -564,6 +564,7 @@ pub fn Scheduler.finish_delivery(
   @held_mail -= replace(edit entry.letters_in_turn, 0)
   entry.slot.give_back(state)
   entry.has_unsaved_turn = true
+  entry.bedtime = bedtime
   if entry.last_message is :in_turn { entry.last_message = :handled }
   @checkpoints.end_turn(ticket.id, ended)
   @checkpoints.set_timer(ticket.id)
@@ -693,7 +694,7 @@ pub fn Scheduler.next_errand(edit self, now: Moment) -> Errand<State>? {
     if @entries[id].slot.phase is :waiting {
       @to_wake.push_back(id)
     } else {
-      @bedtimes.set(id, max(@preempted_bedtimes[id], now))
+      @bedtimes.set(id, max(@entries[id].bedtime, now))
       @checkpoints.end_wait(id)
     }
   }
@@ -744,7 +745,6 @@ fn Scheduler.next_sleeper(self, now: Moment) -> u32? {
 
 inline fn Scheduler.start_sleep(edit self, id: u32) -> Errand<State> {
   @last_sleeper = id
-  if @bedtimes.due(id) is some(bedtime) { @preempted_bedtimes[id] = bedtime }
   @bedtimes.cancel(id)
   @retries.cancel(id)
   @checkpoints.timers.cancel(id)
@@ -795,7 +795,7 @@ pub fn Scheduler.put_back_errand(edit self, take errand: Errand<State>, now: Mom
       if entry.slot.phase is :ready {
         @ready.push_back(ticket.id)
       } else {
-        @bedtimes.set(ticket.id, max(@preempted_bedtimes[ticket.id], now))
+        @bedtimes.set(ticket.id, max(entry.bedtime, now))
       }
     }
     :checkpoint(ticket, state) => @resume(ticket.id, state)
@@ -918,7 +918,6 @@ pub fn Scheduler.finish_save(
   sleeps = is_saved and (entry.slot.mail.is_empty() or is_room_wanted)
   if sleeps {
     entry.slot.fall_asleep(state)
-    @preempted_bedtimes.swap_remove(ticket.id)
     if @budget.is_lowering() { @unspent_sleeps += 1 }
     @budget.release(replace(edit entry.bytes, 0))
   } else {

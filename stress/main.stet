@@ -137,7 +137,12 @@ Flaky is Storage {
   fn save(self, device: Int, version: Int, bytes: [u8]) -> Storage.save {
     maybe_stall()
     if is_unlucky() { return :unavailable("a planned failure") }
-    kept = if Storage.load(device) is :found(number, _) { number } else { 0 }
+    kept = match Storage.load(device) {
+      :found(number, _) => number
+      :missing => 0
+      else => panic("memory storage always answers")
+    }
+
     if not (kept <= version <= kept + 1) { panic("a version went back, or skipped ahead") }
     answer = Storage.save(device, version, bytes)
     if answer is not :saved { return answer }
