@@ -87,6 +87,7 @@ pub fn Budget.try_reserve(edit self, size: Size, spare: Size, limit: Size) -> Bo
   claim result
     == (size >= @largest or (needed <= limit and needed + spare <= max(limit, 4 * @largest)))
   claim @used == if result { old @used - size + max(size, @largest) } else { old @used }
+  claim result or identical(self, old self)
   claim if old @used <= @cap { @used <= @cap }
   claim @used - @reserved == old @used - old @reserved
 
@@ -95,6 +96,17 @@ pub fn Budget.try_reserve(edit self, size: Size, spare: Size, limit: Size) -> Bo
   @reserved += max(@largest - size, 0)
   @peak = max(@peak, @used)
   true
+}
+
+// Raises `job_room` to what the jobs under way need, as one begins, if the actors that are staying
+// fit a lowered cap. `turn_size` is the actor's memory, if that job is a turn.
+pub fn Budget.note_job(self, edit job_room: Size?, leaving: Size, turn_size: Size?) {
+  if not @is_lowering() or @has_excess(leaving) { return }
+  var room = @reserved
+
+  // Steady turns would otherwise leave no room for a wake.
+  if turn_size is some(size) and @wanted >= @roomy_cap() { room += max(@largest - size, 0) }
+  job_room = max(job_room else 0, room)
 }
 
 // Ends the reservation of an actor that took `before`, and now takes `after`.

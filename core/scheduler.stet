@@ -150,6 +150,12 @@ pub type Scheduler<State: Owned, Message: Owned> {
   claim every id: u32 {
     @retries.due(id) is none or @phase_at(id) is :waiting | :idle
   }
+  // A checkpoint doesn't come before the retry of a sleep.
+  claim every id: u32 {
+    if @retries.due(id) is some(due) and @phase_at(id) is :idle {
+      @checkpoints.plan(id).retry_time == due
+    }
+  }
   claim every id: u32 {
     @to_wake.items().count_of(id) == Int(@phase_at(id) is :waiting and @retries.due(id) is none)
   }
@@ -159,6 +165,13 @@ pub type Scheduler<State: Owned, Message: Owned> {
   claim every id: u32 {
     @paused_bedtimes.has(id)
       == (@phase_at(id) is :checkpointing and @entries[id].slot.mail.is_empty())
+  }
+  // No actor's bedtime is sooner than the one that its last turn gave it.
+  claim every id, entry in @entries {
+    if @bedtime_at(u32(id)) is some(bedtime) { bedtime >= entry.bedtime }
+  }
+  claim every method except [finish_delivery] {
+    every id, entry in old @entries { id < @entries.size and @entries[id].bedtime == entry.bedtime }
   }
   // An actor that's set aside is having its checkpoint, or has a time for it.
   claim every id: u32 {
@@ -490,17 +503,18 @@ fn Scheduler.try_next_in_line(edit self) -> Delivery<State, Message>? {
       and @is_stalled(device) == (old self).is_stalled(device)
   }
 
-  id = try if @has_room_for_cramped() { @cramped.pop_front() } else { @ready.pop_front() }
+  was_cramped = @has_room_for_cramped()
+  id = try if was_cramped { @cramped.first() } else { @ready.first() }
   standby = @standby_for(id)
   spare = @room_to_run(standby)
+  if was_cramped { @cramped.pop_front() } else { @ready.pop_front() }
   edit entry = @entries[id]
   if entry.slot.phase is :checkpointing or @checkpoints.comes_before_turn(id) {
     entry.is_set_aside = true
   } else if @budget.try_reserve(entry.bytes, spare, @budget.cap) {
     (@last_given_room, @standby) = (id, standby)
-    delivery = entry.start_turn(id, edit @checkpoints)
-    @note_job_room(turn: id)
-    return delivery
+    @budget.note_job(edit @job_room, @leaving, turn_size: entry.bytes)
+    return entry.start_turn(id, edit @checkpoints)
   } else if id == @standby {
     // The cap is too small to keep its room. If that's raised, it may be the only one that can run.
     @cramped.push_front(id)
@@ -584,6 +598,18 @@ pub fn Scheduler.next_errand_time(self, now: Moment) -> Moment? {
     mail_can_move(self)
   }
 
+  // With room for four, that holds for the others' mail while any one device has a turn, a load,
+  // a checkpoint or a retry to come.
+  claim every bad: u32 {
+    if @has_mail_behind(bad)
+        and @budget.wanted >= 4 * @limits.actor_bytes
+        and not @budget.was_outgrown {
+      @has_delivery() or result == now
+    }
+  } by {
+    mail_can_pass(self, bad)
+  }
+
   // A loader is never told to wait past a bedtime.
   claim every device: Int {
     if @bedtime(device) is some(bedtime) { result is some(time) and time <= max(bedtime, now) }
@@ -641,21 +667,24 @@ pub fn Scheduler.next_errand(edit self, now: Moment) -> Errand<State>? {
     (result is some(:save(_, _))) == (old self).has_unsaved_turn(ticket.device)
   }
 
-  // None is chosen before its bedtime, unless closing has begun or memory is nearly full.
+  // None is chosen before its bedtime, even after a sleep that failed or was put back, unless
+  // closing has begun, memory is nearly full, or jobs need the room under a lowered cap.
   claim if result is some(:save(ticket, _) | :release(ticket, _))
-      and (old self).bedtime(ticket.device) is some(bedtime)
-      and bedtime > now {
-    @is_closing or @budget.wanted - @budget.used < max(@budget.wanted / 8, @limits.actor_bytes)
+      and (old self).is_before_bedtime(ticket.id, now) {
+    @is_closing
+      or @budget.wanted - @budget.used < max(@budget.wanted / 8, 2 * @limits.actor_bytes)
+      or (@budget.wanted < @budget.cap
+        and @job_room is some(room)
+        and (old self).staying_bytes() + room > @budget.wanted)
   }
 
   // A lowered cap takes none of those that fit it, unless a turn or a wake needs room.
   claim if result is some(:save(ticket, _) | :release(ticket, _))
-      and (old self).bedtime(ticket.device) is some(bedtime)
-      and bedtime > now
+      and (old self).is_before_bedtime(ticket.id, now)
       and @budget.wanted < @budget.cap {
     @is_closing
       or @waiting() > 0
-      or old @job_room is not none
+      or @job_room is not none
       or (old self).staying_bytes() > @budget.wanted
   }
 
@@ -686,10 +715,23 @@ pub fn Scheduler.next_errand(edit self, now: Moment) -> Errand<State>? {
     return @start_sleep(id)
   }
 
+  @release_retries(now)
+  @miss_running(now)
+  if @checkpoints.first_due(now) is none { @arrears = Arrears.new() }
+  @saves_next = not @saves_next or @arrears.is_save_owed()
+  if @saves_next { @next_save(now) else @next_load() } else { @next_load() else @next_save(now) }
+}
+
+// Puts the devices whose retries are due back in line, for a load or for sleep.
+fn Scheduler.release_retries(edit self, now: Moment) {
+  claim every id: u32 {
+    if @retries.due(id) is some(due) { due > now }
+  }
+
+  claim @only_released_retries(old self)
+
   while @retries.pop_due(now) is some(id) {
-    invariant every other: u32 {
-      (old @bedtimes).due(other) is none or @bedtimes.due(other) == (old @bedtimes).due(other)
-    }
+    invariant @only_released_retries(old self)
 
     if @entries[id].slot.phase is :waiting {
       @to_wake.push_back(id)
@@ -698,11 +740,6 @@ pub fn Scheduler.next_errand(edit self, now: Moment) -> Errand<State>? {
       @checkpoints.end_wait(id)
     }
   }
-
-  @miss_running(now)
-  if @checkpoints.first_due(now) is none { @arrears = Arrears.new() }
-  @saves_next = not @saves_next or @arrears.is_save_owed()
-  if @saves_next { @next_save(now) else @next_load() } else { @next_load() else @next_save(now) }
 }
 
 // Takes in how a loader spent its latest batch.
@@ -714,6 +751,12 @@ fn Scheduler.can_load(self) -> Bool {
 }
 
 fn Scheduler.next_load(edit self) -> Errand<State>? {
+  claim if result is some(errand) {
+    errand is :load(_) and @only_began(old self, errand)
+  } else {
+    identical(self, old self) and not @can_load()
+  }
+
   id = try @to_wake.first()
   standby = @standby_for(id)
   if not (@cramped.is_empty() and @budget.try_reserve(0, @room_to_run(standby), @cap_for_loads())) {
@@ -722,9 +765,9 @@ fn Scheduler.next_load(edit self) -> Errand<State>? {
 
   @to_wake.pop_front()
   (@last_given_room, @standby) = (id, standby)
+  @budget.note_job(edit @job_room, @leaving, turn_size: none)
   @unspent_sleeps = max(@unspent_sleeps - sleeps_for_wake, 0)
   @entries[id].slot.start_load()
-  @note_job_room(turn: none)
   :load(@ticket(id))
 }
 
@@ -743,7 +786,11 @@ fn Scheduler.next_sleeper(self, now: Moment) -> u32? {
   if bedtime <= now or @should_sleep_early() { id } else { none }
 }
 
-inline fn Scheduler.start_sleep(edit self, id: u32) -> Errand<State> {
+fn Scheduler.start_sleep(edit self, id: u32) -> Errand<State> {
+  proved require @phase_at(id) is :idle
+  claim result is :save(ticket, _) | :release(ticket, _) and ticket.id == id
+  claim @only_began(old self, result)
+
   @last_sleeper = id
   @bedtimes.cancel(id)
   @retries.cancel(id)

@@ -45,19 +45,6 @@ fn Scheduler.bytes_with_job_room(self) -> Int {
   max(@least_cap(), @budget.used - @budget.reserved + (@job_room else 0))
 }
 
-// Call this once each turn or load has begun.
-fn Scheduler.note_job_room(edit self, turn: u32?) {
-  if not @budget.is_lowering() or @budget.has_excess(@leaving) { return }
-  var room = @budget.reserved
-
-  // Steady turns would otherwise leave no room for a wake.
-  if turn is some(id) and @budget.wanted >= @budget.roomy_cap() {
-    room += max(@budget.largest - @entries[id].bytes, 0)
-  }
-
-  @job_room = max(@job_room else 0, room)
-}
-
 // The largest actors need the least room for their turns.
 fn Scheduler.give_room_to_largest(edit self) {
   proved require @cramped.is_empty()

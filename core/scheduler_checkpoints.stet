@@ -29,6 +29,8 @@ fn Scheduler.is_due_to_sleep(self, id: u32, now: Moment) -> Bool {
 
 fn Scheduler.start_checkpoint(edit self, id: u32) -> Errand<State> {
   proved require @phase_at(id) is :ready or @bedtimes.due(id) is not none
+  claim result is :checkpoint(ticket, _) and ticket.id == id
+  claim @only_began(old self, result)
 
   if @bedtimes.due(id) is some(bedtime) { @paused_bedtimes[id] = bedtime }
   @bedtimes.cancel(id)

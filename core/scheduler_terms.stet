@@ -56,6 +56,10 @@ spec fn Scheduler.bedtime_at(self, id: u32) -> Moment? {
   if @paused_bedtimes.get(id) is some(bedtime) { bedtime } else { @bedtimes.due(id) }
 }
 
+spec fn Scheduler.is_before_bedtime(self, id: u32, now: Moment) -> Bool {
+  (id < @entries.size and @entries[id].bedtime > now) or (@bedtimes.due(id) else now) > now
+}
+
 // Whether an actor is idle, or would be but for its checkpoint.
 spec fn Scheduler.is_quiet(self, id: u32) -> Bool {
   @phase_at(id) is :idle | :checkpointing and @entries[id].slot.mail.is_empty()
@@ -181,6 +185,37 @@ pub spec fn Scheduler.only_started(
   }
 }
 
+// Whether all that happened to any device is that a loader got this errand.
+spec fn Scheduler.only_began(
+  self,
+  before: Scheduler<State, Message>,
+  errand: Errand<State>,
+) -> Bool {
+  device = errand.ticket().device
+  @phase(device) == errand.phase()
+    and @state(device) is none
+    and identical(@mail(device), before.mail(device))
+    and @bytes(device) == before.bytes(device)
+    and @is_stalled(device) == before.is_stalled(device)
+    and @only_changed(before, device)
+    and @kept_unsaved(before)
+    and @kept_bedtimes(before)
+    and match errand {
+      :load(_) => before.phase(device) is :waiting
+      :save(_, state) | :release(_, state) => before.phase(device) is :idle
+        and identical(some(state), before.state(device))
+        and (errand is :save(_, _)) == before.has_unsaved_turn(device)
+      :checkpoint(_, state) => identical(some(state), before.state(device))
+    }
+}
+
+spec fn Scheduler.only_released_retries(self, before: Scheduler<State, Message>) -> Bool {
+  @kept_unsaved(before) and every id: u32 {
+    (before.bedtimes.due(id) is none or @bedtimes.due(id) == before.bedtimes.due(id))
+      and @checkpoints.plan(id).time() == before.checkpoints.plan(id).time()
+  }
+}
+
 // Whether a device's actor and job are as they were, except that mail may have put it in line.
 spec fn Scheduler.kept_actor(self, before: Scheduler<State, Message>, device: Int) -> Bool {
   identical(@state(device), before.state(device))
@@ -288,6 +323,21 @@ pub spec fn Scheduler.awaits_nothing(self) -> Bool {
   }) and every id: u32 { @retries.due(id) is none }
 }
 
+// Whether this entry has a job under way or a retry to come, or was set aside for a checkpoint.
+spec fn Scheduler.is_awaited(self, id: u32) -> Bool {
+  @phase_at(id) is :loading | :running | :saving | :checkpointing
+    or (id < @entries.size and @entries[id].is_set_aside)
+    or @retries.due(id) is not none
+}
+
+// Whether only this entry is awaited, and another has mail. Others may wait for a try at sleep
+// that's under way, since that's expected to make room.
+pub spec fn Scheduler.has_mail_behind(self, bad: u32) -> Bool {
+  (every id: u32 { @is_awaited(id) == (id == bad) })
+    and @phase_at(bad) is not :saving
+    and any id: u32 { id != bad and @phase_at(id) is :waiting | :ready }
+}
+
 proof fn mail_can_move<State: Owned, Message: Owned>(scheduler: Scheduler<State, Message>) {
   require scheduler.held_mail > 0, scheduler.awaits_nothing(), not scheduler.budget.was_outgrown
   claim scheduler.has_delivery()
@@ -324,6 +374,54 @@ proof fn mail_can_move<State: Owned, Message: Owned>(scheduler: Scheduler<State,
       }
 
       prove scheduler.budget.used == 0
+    }
+  }
+}
+
+proof fn mail_can_pass<State: Owned, Message: Owned>(
+  scheduler: Scheduler<State, Message>,
+  bad: u32,
+) {
+  require scheduler.has_mail_behind(bad), not scheduler.budget.was_outgrown
+  require scheduler.budget.wanted >= 4 * scheduler.limits.actor_bytes
+  claim scheduler.has_delivery()
+    or scheduler.can_load()
+    or (scheduler.bedtimes.first() is not none and scheduler.should_sleep_early())
+
+  prove scheduler.ready.size + scheduler.cramped.size + scheduler.to_wake.size > 0
+  prove every id, entry in scheduler.entries {
+    scheduler.is_awaited(u32(id)) == (id == bad) and entry.slot.phase is not :saving
+  }
+
+  prove scheduler.leaving == 0
+
+  if scheduler.ready.size == 0 and scheduler.bedtimes.first() is none {
+    prove every id: u32 {
+      scheduler.is_awaited(id)
+        or scheduler.cramped.items().count_of(id) > 0
+        or scheduler.phase_at(id) is :vacant | :waiting
+    }
+
+    if scheduler.cramped.first() is some(next) {
+      // Of the two that have room kept, one isn't the bad one. It's next, or has left that room
+      // free.
+      spec other = if scheduler.last_given_room == bad {
+        scheduler.standby
+      } else {
+        scheduler.last_given_room
+      }
+
+      prove not scheduler.is_awaited(other)
+      prove next == other or scheduler.phase_at(other) is :vacant | :waiting
+      prove scheduler.has_room_for_cramped()
+    } else {
+      // Only the bad one is awake.
+      prove every id, entry in scheduler.entries {
+        id == bad
+          or (not scheduler.is_awaited(u32(id)) and entry.charge(scheduler.limits.actor_bytes) == 0)
+      }
+
+      prove scheduler.budget.used <= scheduler.limits.actor_bytes
     }
   }
 }

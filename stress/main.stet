@@ -140,7 +140,8 @@ Flaky is Storage {
     kept = match Storage.load(device) {
       :found(number, _) => number
       :missing => 0
-      else => panic("memory storage always answers")
+      :unavailable(_) | :timed_out | :canceled | :malformed | :cut_short(_) =>
+        panic("memory storage always answers")
     }
 
     if not (kept <= version <= kept + 1) { panic("a version went back, or skipped ahead") }
