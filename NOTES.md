@@ -51,17 +51,17 @@ None.
 - An actor that gets mail while it's being saved stays awake, unless the save works and others are
   waiting for memory, or a lowered cap needs its room. Then it sleeps, and is woken for that mail
   after those others.
-- A job may wait for one slow job in its batch, since a thread takes up to 256 at once while they're
-  quick. Those that haven't begun then go back to the front of the line.
+- A job may wait for a slow job in its batch, since a thread takes up to 256 at once while they're
+  quick. Those that haven't begun then go back to the front of the line, and may wait so again.
 - A thread holds no jobs while it calls `report`, so a slow one only takes up that thread.
 - When memory is short, the idle actor with the earliest bedtime sleeps first, even before its
   shortest stay is over. That can begin when the actors take three quarters of the cap, less
   `max_actor_bytes` for each thread and one more. Awake actors with mail get room before sleepers.
 - Actors that fit a lowered cap stay awake. The cap in force may stay above it by the spare room
   that their turns need, until a turn, a wake or a bedtime makes that room.
-- Turns go on until a lowered cap is in force. Once one begins after the actors fit, idle ones sleep
-  to leave room for the most jobs that have run at once since then. If the cap has room for four
-  largest actors, they leave room for one more turn too.
+- Turns go on until a lowered cap is in force. Once a job begins after the actors fit, idle ones
+  sleep to leave room for the most jobs that have run at once since then. If the cap has room for
+  four largest actors, they leave room for one more turn too.
 - Until a lowered cap is in force, one sleeper may wake for every two sleeps so far.
 - A lowered cap passes over an actor that has mail, is having a checkpoint or awaits a retry.
 - If an early sleep fails, or its loader never begins it, the actor keeps its bedtime. So it's only

@@ -100,14 +100,14 @@ cap that it accepted is the one wanted. For one under `max_actor_bytes` plus 256
 
 - **A higher cap** is in force at once, and devices that were waiting for memory get the room.
 - **For a lower cap,** idle actors go to sleep, earliest bedtime first, until the rest fit. If they
-  fit already, none does. Mail and reminders are still delivered meanwhile, as when memory is full,
-  with one wake for every two sleeps at most.
-- **`status().cap` is the cap in force,** and a lower one takes time. It follows `awake_bytes` down,
-  at most one largest actor above that, so read it before you give the memory to another job. Actors
-  that can't be saved, or that always have mail, hold it up.
-- **It can stop up to one largest actor above your cap,** if those that fit have no room left for a
-  turn. Mail for all of them at once would otherwise be stuck. The next turn or wake makes that room
-  by putting idle actors to sleep, and so do their bedtimes.
+  fit already, none does. Mail and reminders are delivered meanwhile about as soon as under the
+  lower cap, with one wake for every two sleeps at most.
+- **`status().cap` is the cap in force,** and a lower one takes time. It trails `awake_bytes` down,
+  by up to your new cap or two largest actors, whichever is more. So read it before you give the
+  memory to another job. Actors that can't be saved, or that always have mail, hold it up.
+- **It can stop up to two largest actors above your cap,** if those that fit have no room left for
+  their turns. Mail for all of them at once would otherwise be stuck. The next turns and wakes make
+  the room that they need by putting idle actors to sleep, and bedtimes make it too.
 - **`peak_awake_bytes`** counts from the start of the run, so it may be over a lowered cap.
 
 ## Surviving a crash
@@ -135,11 +135,13 @@ fn serve(fleet: [Int]) {
 ```
 
 Run `serve` in place of `sync` above, with a `Storage` that outlives the process. Each device comes
-back with the state that it had at one point between its turns, and with that point's reminders.
+back with the state that it had at one point between its turns, and with that point's reminders. A
+save that lands late, from this run or an earlier one, can't undo a later one that worked.
 
 A crash can still **lose**
 - messages that no flush has covered, and whatever an actor did after its last save. That's about
-  one interval's worth, or more while saves are slow or failing.
+  one interval's worth, however many sleepers are waiting to be loaded. It's more while saves are
+  slow or failing, or every loader is in one slow load.
 - a reminder that was set from outside, until its device is next saved. Setting one causes no save,
   even in a flush or a close.
 - mail that was handed back, unless your `report` keeps it.
@@ -158,11 +160,14 @@ A crash can **repeat**
   of idling. A band that syncs every 10 s stays up, and an hourly one sleeps after `shortest_stay`.
 - **The cap** counts what your `memory()` reports, and 256 bytes more for each awake actor. Each
   load and turn first reserves `max_actor_bytes`, so the cap holds as long as no actor outgrows
-  that. One that does is reported. Mail, reminders and packed bytes are outside the cap. Allow
+  that. One that does is reported. If the cap has room for four of the largest, each also leaves
+  room for one other actor's turn. Mail, reminders and packed bytes are outside the cap. Allow
   several times `max_actor_bytes` for each worker and loader, or their reservations alone will put
   actors to sleep early.
 - **Failures.** If `pack` or the storage fails, the actor stays awake and the save is tried again.
-  If the storage can't load, the mail is held. If `unpack` fails, the mail goes to `report`.
+  If that was an early sleep, it keeps its bedtime, and only sleeps sooner if memory is still short
+  or a close has begun. If the storage can't load, the mail is held. If `unpack` fails, the mail
+  goes to `report`.
 - **Stalled mail.** A device is stalled from when its load fails until one works or its mail is
   handed back. Set `max_stalled_mail` to limit the letters, fired reminders included, that are held
   for all stalled devices. When a load fails and they're over it, counting that device's, `report`
@@ -172,9 +177,10 @@ A crash can **repeat**
   `checkpoint_interval` ago. It leaves the actor awake, with the same bedtime. One that fails is
   reported as `:save_failed`, and the actor handles its mail until the retry. An actor that has had
   no turn since its last save sleeps without another.
-- **A flush** has the actors concerned checkpointed, with or without an interval. It doesn't wait
-  for later mail or hasten a retry, and it may overlap other flushes or a close. If time runs out,
-  it fails with `NotFlushed`, which has the devices that it was waiting for, in rising order.
+- **A flush** has the actors concerned checkpointed, with or without an interval. It doesn't hasten
+  a retry, or wait for later mail except as the limits below say, and it may overlap other flushes
+  or a close. If time runs out, it fails with `NotFlushed`, which has the devices that it was
+  waiting for, in rising order.
 - **Stored reminders** are all that an actor hasn't had, even if they have fired. They take effect
   when a run first reads the device's bytes, in a wake or a restore, and never a second time. One
   that's set from outside replaces the stored one with its name, even before that's read. A close
@@ -189,32 +195,50 @@ A crash can **repeat**
   that has become a letter counts as mail. They're copies, so you can call `close` again.
 
 ## Limits that you may meet
-- **Only what has been saved survives a crash,** so call `close` before you exit. A panic in a
-  handler ends the process.
-- **Bytes that hold reminders can't be read by earlier versions** of this package.
+- **Only what has been saved survives a crash,** so call `close` before you exit.
+- **A handler's panic ends the process,** unless its worker is inside `tasks.isolated`. Then it
+  strands its actor and up to 255 others, unsaved and unreported.
+- **Bytes that hold reminders can't be read by earlier versions** of this package. And an earlier
+  version's late save can undo a newer one, so let its saves end before you start this one.
+- **A record that the storage cuts short can be read as a whole one.**
+- **A save that lands between a restore and its device's wake** leaves that device with the new
+  state and the old reminders.
+- **Set a close's reminders again before you call `restore`,** or an overdue one comes twice.
+- **One run with `stores_reminders` off drops those of each device that it saves,** with no report.
+- **With it on, canceled reminders keep their memory** until their actor's next save.
+- **A lower cap leaves much of the memory with the process,** whose tables stay at their largest.
+  After five million bands, 643 MB of 1,034 MB stayed, and each flush still took 30 ms.
+- **If memory is short during an outage, every idle actor is tried,** and each failure is reported.
 - **Mail can wait for its actor's checkpoint.** It does while that's being saved. It also waits for
   a loader if the actor is busy and next in line, or if a flush is waiting for that checkpoint, up
   to the flush's timeout.
 - **One device that can't be saved or loaded fails every flush,** while it has a message that hasn't
   been saved or handed back. The devices that the failure doesn't name have been flushed.
 - **A flush waits for a turn that's under way.** That can hold later mail if a later flush covers it
-  too, or if the actor is waiting for a retry.
+  too, or if the actor is waiting for a retry. One whose retry was called off by mail counts as
+  waiting until its next save, so a flush can run out of time behind its later mail.
+- **Each flush looks at every awake actor,** so one for each sync takes time by the square of their
+  number. Later mail for sleepers also slows a flush, since they share the loaders.
 - **A device that can't be loaded can stop every sender,** by filling `max_held_mail`, unless you
   set `max_stalled_mail` under that. Even then it's only checked when a load fails. So a flood can
   hold senders up until that device's next try has failed, which is due within 64 times
   `retry_delay`.
-- **Sleepers wait for memory** while it's full of actors that always have mail, or that can't be
-  saved. Those stay awake even if they fill the cap, or a lower one that you set. A sleeper's
-  reminders wait too.
+- **Two actors that can't be saved, or always have mail, can stop everybody's** mail and reminders
+  when memory is nearly full. So can one, if the cap has no room for four times `max_actor_bytes`
+  and its 256. Those stay awake even if they fill the cap, or a lower one that you set.
+- **Mail that needs room may wait for a slow save** of an actor that's going to sleep to make it.
 - **An actor that gets mail while it's being saved may still sleep,** if others are waiting for
-  memory, or the actors don't yet fit a lowered cap. It's woken for that mail after those others.
+  memory, or a lowered cap needs its room. It's woken for that mail after those others.
 - **A handler's sends are refused during a close,** like anyone's. So an actor that forwards what
   it's sent can't forward its last letters.
 - **Mail can be handed back during a close,** when it can't be sent again, and `report` may get it
   after `close` has returned. So wait for the loaders to return before you exit.
 - **A failed close doesn't know the reminders of a turn that is still with its worker.** It
   names that device, and a later close gives them.
-- **A job may wait for one slow job** that its thread took in the same batch.
+- **After quick jobs, one may wait for several slow ones** while other threads are idle. Of 16
+  one-second jobs on 16 workers, the last began after 8 s.
+- **A band that syncs just within `longest_stay` sleeps nearly every time,** as gaps are rounded up.
+- **Many reminders for one moment can fill the mail,** and stop every sender until they're handled.
 - **A due reminder waits while the mail is full,** and setting one with the same name replaces it.
 
 ## Speed
@@ -234,6 +258,9 @@ that had to save them all took 1.1 s.
 
 Adding `set_cap` made no difference that could be measured, to within 4%. With a million awake, the
 call took up to 7 ms under the lock, and 900,000 of them took 0.4 s to go to sleep.
+
+Keeping spare room and bedtimes, and sharing the loaders' time, cost about 5% more. They also
+doubled the time that `set_cap` can take.
 
 The scheduler has one lock, which is the limit when handlers are this quick. More threads only help
 if your handlers or your storage are slow.
@@ -256,16 +283,16 @@ These gaps apply to every rule below.
 | One actor | A device is only loaded if it has no actor and no job. Only one thread at a time is given its actor. Starting or ending a job changes no other device's actor or mail. | That a thread hands back the actor that it took. |
 | Mail | An accepted message joins the end of its own device's mail, once. Unless it's handed back, it's kept through loads, saves and checkpoints. A turn gets all of the mail, in order, or the front of it if a flush is waiting. A turn that's never begun returns its mail to the front. | That an unreadable actor's mail is all in its `Problem`. |
 | Stalled mail | A failed load hands back its device's mail exactly when the stalled letters, counting its own, are over your limit. All of that mail goes into one `Problem`, in order, and no other device's changes. | Telling a failed load from bytes that `unpack` refuses. |
-| Sleep | An actor with unread mail is never chosen for sleep. An idle actor's bedtime doesn't move, even over a checkpoint. It's only chosen sooner during a close, or when the room under the latest cap is less than an eighth of it or less than one largest actor. | That it keeps its bedtime if that sleep fails or is put off. It can lose it, and then sleep early with plenty of room (REVIEWS.md, bug 4). Also which actor goes first, and that reserved room doesn't make memory look short. |
+| Sleep | An actor with unread mail is never chosen for sleep. An idle actor's bedtime doesn't move, even over a checkpoint, and a sleep that fails or is put off never brings it forward. It's only chosen sooner during a close, or when the room under the latest cap is less than an eighth of it or less than two largest actors, or less than was recorded as needed for jobs while a lower cap comes into force. | That a failed sleep doesn't put a bedtime off past the retry. Also which actor goes first, the record of what jobs need, and that reserved room doesn't make memory look short. |
 | Failed saves | Unless the storage answers `:saved`, the loader gets a failure and the unchanged actor. Recording that failure keeps the actor awake, as it was. | That a failed checkpoint is passed on to the scheduler as a failure. |
-| Checkpoints | After a turn, a checkpoint is due within the interval, and mail, later turns and failed saves don't call it off. It never begins early, and no loader is told to wait past it while the actor is between turns. The actor stays awake, with its mail. An actor sleeps without a save exactly if it has had no turn since one was recorded as working. | That a flush or another device's job leaves all that alone, that a busy actor is ever found between turns, and the times of the retries. |
+| Checkpoints | After a turn, a checkpoint is due within the interval, and mail, later turns and failed saves don't call it off. It never begins early, and no loader is told to wait past it while the actor is between turns. The actor stays awake, with its mail. An actor sleeps without a save exactly if it has had no turn since one was recorded as working. | That a flush or another device's job leaves all that alone, that a busy actor is ever found between turns, the times of the retries, and that checkpoints keep up while sleepers are loaded. |
 | Flushes | Beginning one changes no actor or mail, and hastens no retry. It marks each device whose last message is recorded as unsaved, and the scheduler doesn't call it done while a mark is left. Mail, turns and failed saves don't take a device's mark off. | **That every message has been saved when `flush` returns.** The marks are only part of that. Also waiting for reports, not waiting for later mail, and the devices in a failure. |
 | Stored reminders | A device's are only taken in the first time that its bytes are read. Each that's then set was in those bytes, with that time. Each time that's saved is that reminder's own. | That a save and a read leave none out, that one set from outside replaces the stored one, that state and reminders are from one point, and all of `restore`. |
-| Waking as it slept | What's saved reads back as the same packed bytes, rhythm and reminders. Each try at saving an awake actor has a higher version than the last. A device only counts as never saved if the storage says `:missing`. | The few lines that call your `create`, `pack` and `unpack`, and carry the version over. |
+| Waking as it slept | What's saved reads back as the same packed bytes, rhythm and reminders. Each save has the version after the one that the actor woke with, or the last that the storage answered `:saved` or `:outdated` to. A device only counts as never saved if the storage says `:missing`. | The few lines that call your `create`, `pack` and `unpack`, and carry the version over. That those versions keep a late save from undoing a flush, across runs, is only tested. |
 | Memory storage | It takes a save exactly when the version is newer and the record is under 4 GiB. A load returns the latest one, whatever was saved for other devices. | That a device's calls always go to the same one of its 61 parts. |
-| The counts | `awake_bytes` is the awake actors' recorded sizes, with the room reserved for loads and turns. Unless an actor has ever outgrown `max_actor_bytes`, it never passes the cap in force, nor its peak the highest cap set. `held_mail` is the letters in mailboxes and turns, and never passes its limit. | That this is the memory that the process takes. After a lower cap it can take far more (REVIEWS.md, bug 3). Also that the size recorded is your `memory()` plus 256, that one too large is reported, and the rest of `Status`. |
-| Changing the cap | A cap is refused exactly when it has no room for one largest actor, and then nothing changes. The call changes no actor, mail, bedtime, reminder or peak. The cap in force is never under the latest one accepted, and only a call raises it. Until it's down, no loader is told to wait while the actors don't fit and one has a bedtime. If they do fit, none is chosen early meanwhile, unless a close has begun or a device is waiting for room. | That the cap in force goes on down after the call. Also that mail and reminders are on time meanwhile. They can be seconds late (REVIEWS.md, bug 2). |
-| The cap and waiting mail | If there's mail, and no device at all has a job, a retry or a checkpoint on its way, there's work for a thread at once. That supposes that no actor has outgrown `max_actor_bytes`. A sleep that works frees the actor's memory if the next in line has no room. | That mail is never stuck. When memory is full, a single actor that can't be saved, or always has mail, can stop everybody's (REVIEWS.md, bug 1). |
+| The counts | `awake_bytes` is the awake actors' recorded sizes, with the room reserved for loads and turns. Unless an actor has ever outgrown `max_actor_bytes`, it never passes the cap in force, nor its peak the highest cap set. `held_mail` is the letters in mailboxes and turns, and never passes its limit. | That this is the memory that the process takes. After a lower cap it can take far more. Also that the size recorded is your `memory()` plus 256, that one too large is reported, and the rest of `Status`. |
+| Changing the cap | A cap is refused exactly when it has no room for one largest actor, and then nothing changes. The call changes no actor, mail, bedtime, reminder or peak. The cap in force is never under the latest one accepted, and only a call raises it. Until it's down, no loader is told to wait while the actors don't fit and one has a bedtime. If they do fit, none is chosen early meanwhile, unless a close has begun, a device is waiting for room, or a job is recorded as having begun since they fit. | That record, and that the cap in force goes on down after the call. Also that mail and reminders are on time meanwhile. |
+| The cap and waiting mail | If there's mail, and no device at all has a job, a retry or a checkpoint on its way, there's work for a thread at once. With room for four largest actors, that's also so for the others' mail while any one device is in a turn, a load or a checkpoint, or awaits a retry. Both suppose that no actor has outgrown `max_actor_bytes`. A sleep that works frees the actor's memory if the next in line has no room. | That such work goes on to deliver every device's mail. So that one bad actor never stops the others is only tested in full. |
 | Reminders | A reminder stays set until it's moved, canceled or due. It then becomes exactly one letter for its own device, never early, and only waits if the mail is full or a close has begun. Setting it again from outside doesn't lose one that's due, unless the mail is full. | That the scheduler is told of each reminder that a turn sets or cancels. |
 | Closing | Beginning a close drops nothing, makes failed loads and sleeps due again at once, and starts their waits afresh. Whether it works or fails, it lists each unfired reminder that this run knows of, once. If it fails, it also lists each device that's awake or has mail, once, in rising order. | That a failed checkpoint is due again at once, the times of the later tries, the reminders' order, and the lines in `close` that join the proved steps. |
 | The stay | A bedtime is between the shortest and the longest stay away. A new device, or one whose gaps are all over the longest stay, gets the shortest. One whose gaps are all the same, and between the two, stays up until its next sync, and at most a quarter of a gap more unless the shortest stay ends later. Any other gets the cheapest of its choices. This goes by the gaps as they're kept, and one from 2 ms to 46 days is rounded up by at most an eighth. | That each message's time reaches the rhythm, and the bedtime reaches the scheduler. |
@@ -273,11 +300,15 @@ These gaps apply to every rule below.
 These are the tests.
 - tests/scheduler_rules.tests compares the scheduler with a model, while jobs overlap, fail and are
   abandoned in random orders, reminders are set from inside and outside, and it closes at any point.
-  It does that with and without checkpoints, flushes and changes of the cap.
+  It does that with and without checkpoints, flushes and changes of the cap, and around one device
+  that can't be saved or is always busy.
 - tests/runtime.tests, checkpoints.tests, flushes.tests, restarts.tests, cap_cases.tests and
   caps.tests run examples on simulated threads and time.
 - tests/crashes.tests crashes at drawn moments amid mail, flushes, restores and outages, and checks
   the state and the reminders that come back.
+- tests/late_saves.tests, full_memory.tests, rush.tests and lowering.tests have examples and drawn
+  cases of saves that land after crashes, one bad band in full memory, checkpoints amid a line of
+  sleepers, and traffic while a lower cap comes into force.
 - tests/waits.tests draws crowded and slow situations, and checks how long mail waits and that no
   stay is cut short.
 - tests/stalled_mail.tests and tests/closing.tests have examples and drawn cases with devices that

@@ -1,4 +1,5 @@
 # Reviews
+Bugs 1, 2, 4, 5 and 6 have since been fixed. README.md gives the other findings as limits.
 
 ## 2027-01-08, at 0589eb3
 I tried the package from callers that aren't committed, on simulated and on real threads. They

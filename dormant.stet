@@ -19,7 +19,8 @@ pub const bookkeeping_bytes = 256
 
 pub data Settings {
   // The cap on all awake actors' `memory()`, with `bookkeeping_bytes` more for each. `set_cap`
-  // changes it while the runtime is running.
+  // changes it while the runtime is running. Unless it has room for four of the largest, one actor
+  // that can't be saved, or always has mail, can stop the others' mail.
   max_awake_bytes: Size,
   // The most that one actor's `memory()` can be. This much is reserved during each load and turn.
   max_actor_bytes: Size,

@@ -122,7 +122,7 @@ pub fn Runtime.status(self) -> Status {
 // doesn't wait, so a handler or a `report` may call it, and it works during a close.
 //
 // A higher cap is in force at once. For a lower one, idle actors go to sleep, earliest bedtime
-// first, until the rest fit. `status().cap` follows them down.
+// first, until the rest fit. `status().cap` trails them down.
 pub fn Runtime.set_cap(edit self, cap: Size) fails CapTooSmall uses tasks, Clock {
   spec largest = old @settings.max_actor_bytes + bookkeeping_bytes
 
