@@ -1,5 +1,6 @@
 // What a flush waits for, and what it doesn't.
 
+import codec
 import dormant { NotFlushed, Reminder, Settings, Storage }
 import tasks
 import ./rig {
@@ -158,6 +159,38 @@ test "neither flushes nor mail change the waits before retries" with Bands = run
     Seen.set_disk(Disk {})
     expect unflushed(1s) == [] and Bands.now() == first_try + 750ms
   })
+}
+
+test "the checkpoint that a failed flush asked for is retried until it works"
+    with Bands = runtime(steady) {
+  start = Bands.now()
+  Seen.set_disk(Disk { can_save: false })
+  running(() => {
+    dormant.send(Bands, 1, :timed(1, 0s))
+    expect unflushed(100ms) == [1]
+    pause_until(start + 200ms)
+    Seen.set_disk(Disk {})
+    pause_until(start + 1s)
+    expect Seen.problem_times().map(time => time - start) == [0ms, 50ms, 150ms]
+    expect Seen.save_times(1, start) == [350ms] and Bands.status().awake == 1
+    expect Bands.status().counts == dormant.Counts { wakes: 1, failed_saves: 3, checkpoints: 1 }
+  })
+}
+
+test "a flush waits for one retry if an earlier run's late save has taken its version"
+    with Bands = runtime(steady) {
+  // A band with the number 100.
+  late_save = codec.from_hex("6400000000000000" + "404b4c0000000000" + "6200000000000000" + "01")
+  start = Bands.now()
+  running(() => {
+    dormant.send(Bands, 1, :timed(1, 0s))
+    pause_until(start + 1s)
+    expect late_save is some(bytes) and Storage.save(1, 1, bytes) is :saved
+    expect unflushed(1s) == [] and Bands.now() == start + 1050ms
+    expect stored(1) == [1] and Storage.load(1) is :found(2, _)
+  })
+
+  expect Seen.problems() == ["couldn't save device 1 yet: the storage has a later version"]
 }
 
 test "flushes overlap each other and a close" with Bands = runtime(steady) {

@@ -214,6 +214,46 @@ test "a restore returns the devices that it couldn't read, and takes bytes with 
   expect stored(5) == [100, 5] and Seen.problems().is_empty()
 }
 
+test "a close's reminder comes once if it's set again before the restore" {
+  start = Clock.now()
+  reminder = Reminder { device: 1, name: 1, due: start + 5s }
+  with Bands = runtime(storing) {
+    beside_threads(() => {
+      dormant.send(Bands, 1, :remind(1, 5s))
+      expect dormant.close(Bands, 1s) == [reminder]
+    })
+  }
+
+  pause_until(start + 10s)
+  with Bands = runtime(storing) {
+    running(() => {
+      Bands.remind(reminder)
+      expect restore([1]) == []
+      pause_until(start + 70s)
+      expect Seen.numbers(1) == [-1]
+    })
+  }
+}
+
+test "a restore only calls the storage for bytes that haven't been read, if reminders are stored" {
+  stores_reminders = each(true, false)
+  with Bands = runtime(Settings { ..steady, stores_reminders }) {
+    running(() => {
+      dormant.send(Bands, 1, :timed(1, 0s))
+      pause(20s)
+      expect Bands.status().awake == 0
+
+      // With the storage down, each load that's called puts its device in the result.
+      Seen.set_disk(Disk { can_load: false })
+      expected: List<(Int, Text)> = if stores_reminders { [(2, "down")] } else { [] }
+      expect restore([1, 2]) == expected
+      Seen.set_disk(Disk {})
+      loads = Storage.load.calls.size
+      expect restore([1, 2]) == [] and Storage.load.calls.size == loads + Int(stores_reminders)
+    })
+  }
+}
+
 test "restores and a wake of one device wait for each other" {
   start = crash_with_three_bands()
   (loads_before, send_after) = (Storage.load.calls.size, each(0ms, 15ms))

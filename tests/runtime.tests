@@ -2,8 +2,8 @@ import clock { FakeClock }
 import dormant { Reminder, Settings, Storage }
 import tasks
 import ./rig {
-  Bands, Disk, Note, Seen, Witness, beside_threads, pause, room_for, roomy, running, runtime,
-  stored,
+  Bands, Disk, Note, Seen, Witness, beside_threads, pause, pause_until, room_for, roomy, running,
+  runtime, steady, stored,
 }
 
 with Seen = Witness {}, Storage = dormant.memory_storage()
@@ -245,6 +245,41 @@ test "a reminder that's due gets the last room before a batch does"
   var batch = Deque.of([(7, Note.number(1))])
   expect tasks.limit_waits(1s, () => dormant.send_all(Bands, edit batch)) fails :canceled
   expect batch.size == 1 and Bands.status().reminders == 0
+}
+
+test "a due reminder that's waiting for room in the mail is replaced if it's set again"
+    with Bands = runtime(Settings { ..steady, max_held_mail: 1 }) {
+  start = Bands.now()
+  running(() => {
+    dormant.send(Bands, 1, :timed(1, 3s))
+    Bands.remind(Reminder { device: 2, name: 1, due: start + 1s })
+    pause_until(start + 2s)
+    Bands.remind(Reminder { device: 2, name: 1, due: start + 5s })
+    pause_until(start + 5s)
+    expect Seen.numbers(2) == []
+
+    // A band takes a millisecond over a reminder.
+    pause(1ms + 1us)
+    expect Seen.numbers(2) == [-1]
+    pause(1h)
+  })
+
+  expect stored(2) == [-1]
+}
+
+// Returns the text of the failure.
+fn failure_of<E: Shown>(call: fn() fails E) -> Text {
+  call() catch failure { return "{failure}" }
+  panic("the call worked")
+}
+
+test "a refused cap and a refused message say why"
+    with Bands = runtime(Settings { ..steady, max_actor_bytes: 744, max_held_mail: 1 }) {
+  expect failure_of(() => Bands.set_cap(999))
+    == "a cap of 999 bytes has no room for max_actor_bytes and its bookkeeping, which take 1000"
+  expect Bands.try_send(1, :number(1)) succeeds
+  expect failure_of(() => Bands.try_send(1, :number(2)))
+    == "the runtime already holds max_held_mail letters"
 }
 
 test "a rhythm is learned from when mail arrived, and not from when it was read"
