@@ -124,7 +124,7 @@ fn Runtime.reminders_to_save(
   var owed = Map<Int, List<StoredReminder>>()
   edit ledger = @ledger else return owed
   for errand in errands {
-    if errand is :save(Ticket { device, .. }, _) | :checkpoint(Ticket { device, .. }, _) {
+    if errand is :sleep(Ticket { device, .. }, _) | :checkpoint(Ticket { device, .. }, _) {
       owed[device] =
         ledger.list_for_save(device, @scheduler.reminders_in_mail(device), @scheduler.reminders)
     }

@@ -404,7 +404,7 @@ inline fn Runtime.finish_save(
   if @scheduler.is_for_checkpoint(ticket) {
     @scheduler.finish_checkpoint(ticket, awake, is_saved, now)
     if is_saved { @counts.checkpoints += 1 }
-  } else if @scheduler.finish_save(ticket, awake, is_saved, now) {
+  } else if @scheduler.finish_sleep(ticket, awake, is_saved, now) {
     @counts.sleeps += 1
   }
 }

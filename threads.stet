@@ -76,7 +76,7 @@ pub fn run_loader<A: Actor>(runtime: port Runtime<A>, report: fn(take Problem<A.
     var elapsed = 0s
     done.reserve(jobs.size)
     while elapsed <= max_batch_time and take jobs.pop_front() is some(errand) {
-      (is_load, is_save) = (errand is :load(_), errand is :save(_, _) | :checkpoint(_, _))
+      (is_load, is_save) = (errand is :load(_), errand is :sleep(_, _) | :checkpoint(_, _))
       done.push(run_errand(errand, batch.reminders, edit buffer))
       time = Clock.monotonic() - started - elapsed
       elapsed += time
@@ -93,7 +93,7 @@ fn run_errand<A: Actor>(
   edit buffer: List<u8>,
 ) -> Outcome<A> {
   // A save hands back the actor as it was, and only counts if the storage said so this time.
-  claim if old errand is :save(given, before) | :checkpoint(given, before) {
+  claim if old errand is :sleep(given, before) | :checkpoint(given, before) {
     result is :saved(ticket, after) | :not_saved(ticket, after, _)
       and identical(ticket, given)
       and identical(after.actor, before.actor)
@@ -111,7 +111,7 @@ fn run_errand<A: Actor>(
       :unavailable(reason) => :not_loaded(ticket, reason)
       :unreadable(reason) => :unreadable(ticket, reason)
     }
-    :save(ticket, state) | :checkpoint(ticket, state) => {
+    :sleep(ticket, state) | :checkpoint(ticket, state) => {
       var awake = state
       failure = awake.save(ticket.device, edit buffer, owed.get(ticket.device) else [])
         else return :saved(ticket, awake)

@@ -69,7 +69,7 @@ pub fn Budget.cap_needed(self, room: Size, spare: Size) -> Int {
 pub fn Budget.is_lowering(self) -> Bool { @wanted < @cap }
 
 // Whether the actors have yet to fit a lowered cap, even without the `leaving` bytes of those that
-// are being saved. Reservations don't count, since they may not be needed.
+// are falling asleep. Reservations don't count, since they may not be needed.
 pub fn Budget.has_excess(self, leaving: Size = 0) -> Bool {
   @is_lowering() and @used - @reserved - leaving > @wanted
 }
@@ -134,8 +134,8 @@ pub fn Budget.release(edit self, size: Size) {
 // eighth of the cap, or a few batches could fill it, and put actors to sleep in empty memory.
 pub fn Budget.can_reserve_ahead(self) -> Bool { @reserved < @wanted / 8 }
 
-// Whether another actor should sleep early, when `waiting` devices want room and saves under way
-// will free `leaving` bytes. A long line gets up to an eighth of the cap, so that saves overlap
+// Whether another actor should sleep early, when `waiting` devices want room and sleeps under way
+// will free `leaving` bytes. A long line gets up to an eighth of the cap, so that sleeps overlap
 // without emptying memory.
 pub fn Budget.is_tight(self, waiting: Size, spare: Size, leaving: Size) -> Bool {
   if @is_lowering() and waiting == 0 { return @has_excess(leaving) }

@@ -2,6 +2,9 @@
 // hands out jobs, and is told the time and how each job ended.
 //
 // A sleeper with no mail has no entry here at all.
+//
+// A *sleep* is the job that takes an actor out of memory, and a *checkpoint* is the one that stores
+// it and leaves it awake. A *save* is either of those.
 
 part scheduler_cap, scheduler_checkpoints, scheduler_flushes, scheduler_terms
 
@@ -44,23 +47,21 @@ pub data Delivery<State: Owned, Message: Owned> {
 // A loader's job.
 pub type Errand<State: Owned> =
   | load(Ticket)
-  // These two are for an actor that's to sleep. One that's released is in the storage already, so
-  // its job ends as a save that worked.
-  | save(Ticket, State)
+  | sleep(Ticket, State)
+  // This is the sleep of an actor that's in the storage already. It ends as one that worked.
   | release(Ticket, State)
-  // This is a save of an actor that stays awake.
   | checkpoint(Ticket, State)
 
 pub fn Errand.ticket(self) -> read Ticket {
   match self {
-    :load(ticket) | :save(ticket, _) | :release(ticket, _) | :checkpoint(ticket, _) => ticket
+    :load(ticket) | :sleep(ticket, _) | :release(ticket, _) | :checkpoint(ticket, _) => ticket
   }
 }
 
 fn Errand.phase(self) -> Phase {
   match self {
     :load(_) => :loading
-    :save(_, _) | :release(_, _) => :saving
+    :sleep(_, _) | :release(_, _) => :falling_asleep
     :checkpoint(_, _) => :checkpointing
   }
 }
@@ -87,7 +88,7 @@ type Entry<State: Owned, Message: Owned> {
 pub type Scheduler<State: Owned, Message: Owned> {
   pub readonly limits: Limits,
   pub readonly budget: Budget,
-  // The memory of the actors that are being saved.
+  // The memory of the actors that are falling asleep.
   leaving: Size = 0,
   ids: Map<Int, u32> = Map(),
   entries: List<Entry<State, Message>> = [],
@@ -111,7 +112,7 @@ pub type Scheduler<State: Owned, Message: Owned> {
   job_room: Size? = none,
   // Only idle actors have a bedtime, and sleep is only ever chosen from these.
   bedtimes: Timers = Timers.new(),
-  // Those whose load or save failed. They're in no queue and have no bedtime until this is due.
+  // Those whose load or sleep failed. They're in no queue and have no bedtime until this is due.
   retries: Timers = Timers.new(),
   last_sleeper: u32 = 0,
   checkpoints: Checkpoints,
@@ -205,7 +206,8 @@ pub type Scheduler<State: Owned, Message: Owned> {
   claim @budget.largest == @limits.actor_bytes
   claim @budget.used == @entries.sum(entry => entry.charge(@limits.actor_bytes))
   claim @budget.used - @budget.reserved == @entries.sum(entry => entry.bytes)
-  claim @leaving == @entries.sum(entry => if entry.slot.phase is :saving { entry.bytes } else { 0 })
+  claim @leaving
+    == @entries.sum(entry => if entry.slot.phase is :falling_asleep { entry.bytes } else { 0 })
   claim @held_mail == @entries.sum(entry => entry.slot.mail.size + entry.letters_in_turn)
   claim @held_mail <= @limits.mail
   claim @stalled_mail
@@ -234,7 +236,7 @@ pub type Scheduler<State: Owned, Message: Owned> {
   }
   claim every pub method except [
     finish_delivery,
-    finish_save,
+    finish_sleep,
     finish_checkpoint,
     fail_load,
     abandon_load,
@@ -445,7 +447,7 @@ fn Scheduler.enqueue(edit self, device: Int, take letter: Letter<Message>) {
     }
     :checkpointing => if @paused_bedtimes.swap_remove(id) is not none { @ready.push_back(id) }
     // It's already in a queue, or the end of its job will find the mail.
-    :waiting | :loading | :ready | :running | :saving => {}
+    :waiting | :loading | :ready | :running | :falling_asleep => {}
   }
 }
 
@@ -652,9 +654,9 @@ pub fn Scheduler.next_errand(edit self, now: Moment) -> Errand<State>? {
   }
 
   // An actor with unread mail is never chosen for sleep.
-  claim if result is some(:save(ticket, state) | :release(ticket, state)) {
+  claim if result is some(:sleep(ticket, state) | :release(ticket, state)) {
     (old self).phase(ticket.device) is :idle
-      and @phase(ticket.device) is :saving
+      and @phase(ticket.device) is :falling_asleep
       and (old self).mail(ticket.device).is_empty()
       and @mail(ticket.device).is_empty()
       and identical(some(state), (old self).state(ticket.device))
@@ -663,13 +665,13 @@ pub fn Scheduler.next_errand(edit self, now: Moment) -> Errand<State>? {
   }
 
   // It only sleeps without a save if it has had no turn since the last that worked.
-  claim if result is some(:save(ticket, _) | :release(ticket, _)) {
-    (result is some(:save(_, _))) == (old self).has_unsaved_turn(ticket.device)
+  claim if result is some(:sleep(ticket, _) | :release(ticket, _)) {
+    (result is some(:sleep(_, _))) == (old self).has_unsaved_turn(ticket.device)
   }
 
   // None is chosen before its bedtime, even after a sleep that failed or was put back, unless
   // closing has begun, memory is nearly full, or jobs need the room under a lowered cap.
-  claim if result is some(:save(ticket, _) | :release(ticket, _))
+  claim if result is some(:sleep(ticket, _) | :release(ticket, _))
       and (old self).is_before_bedtime(ticket.id, now) {
     @is_closing
       or @budget.wanted - @budget.used < max(@budget.wanted / 8, 2 * @limits.actor_bytes)
@@ -679,7 +681,7 @@ pub fn Scheduler.next_errand(edit self, now: Moment) -> Errand<State>? {
   }
 
   // A lowered cap takes none of those that fit it, unless a turn or a wake needs room.
-  claim if result is some(:save(ticket, _) | :release(ticket, _))
+  claim if result is some(:sleep(ticket, _) | :release(ticket, _))
       and (old self).is_before_bedtime(ticket.id, now)
       and @budget.wanted < @budget.cap {
     @is_closing
@@ -788,7 +790,7 @@ fn Scheduler.next_sleeper(self, now: Moment) -> u32? {
 
 fn Scheduler.start_sleep(edit self, id: u32) -> Errand<State> {
   proved require @phase_at(id) is :idle
-  claim result is :save(ticket, _) | :release(ticket, _) and ticket.id == id
+  claim result is :sleep(ticket, _) | :release(ticket, _) and ticket.id == id
   claim @only_began(old self, result)
 
   @last_sleeper = id
@@ -796,14 +798,14 @@ fn Scheduler.start_sleep(edit self, id: u32) -> Errand<State> {
   @retries.cancel(id)
   @checkpoints.timers.cancel(id)
   @leaving += @entries[id].bytes
-  state = @entries[id].slot.start_save()
+  state = @entries[id].slot.start_sleep()
   ticket = @ticket(id)
-  if @entries[id].has_unsaved_turn { :save(ticket, state) } else { :release(ticket, state) }
+  if @entries[id].has_unsaved_turn { :sleep(ticket, state) } else { :release(ticket, state) }
 }
 
 fn Scheduler.should_sleep_early(self) -> Bool { @is_closing or @is_memory_short(@leaving) }
 
-// Whether it would be, even without the `leaving` bytes of some that are being saved.
+// Whether it would be, even without the `leaving` bytes of some that are falling asleep.
 fn Scheduler.is_memory_short(self, leaving: Size) -> Bool {
   spare = min(@room_to_run(@last_given_room), @room_to_run(@standby))
   @is_over_lower_cap(leaving) or @budget.is_tight(@waiting(), spare, leaving)
@@ -818,7 +820,7 @@ pub fn Scheduler.put_back_errand(edit self, take errand: Errand<State>, now: Mom
 
   require @is_for_its_device(errand.ticket())
   require @entries[errand.ticket().id].slot.phase == errand.phase()
-  claim if old errand is :save(_, state) | :release(_, state) | :checkpoint(_, state) {
+  claim if old errand is :sleep(_, state) | :release(_, state) | :checkpoint(_, state) {
     identical(@state(device), some(state))
   } else {
     (old self).phase(device) is :loading and @phase(device) is :waiting
@@ -834,7 +836,7 @@ pub fn Scheduler.put_back_errand(edit self, take errand: Errand<State>, now: Mom
       entry.slot.fail_load()
       @to_wake.push_front(ticket.id)
     }
-    :save(ticket, state) | :release(ticket, state) => {
+    :sleep(ticket, state) | :release(ticket, state) => {
       edit entry = @entries[ticket.id]
       @leaving -= entry.bytes
       entry.slot.give_back(state)
@@ -912,11 +914,11 @@ pub fn Scheduler.abandon_load(edit self, take ticket: Ticket) -> List<Letter<Mes
   mail
 }
 
-// Takes an actor back from a save, and returns whether it's now asleep. If mail came meanwhile, it
+// Takes an actor back from a sleep, and returns whether it's now asleep. If mail came meanwhile, it
 // stays up and is spared a load, unless others are waiting for memory. Then it goes to the back of
 // their line, or a device that sends more often than a save takes would never let them in. Nor
 // would it let a lowered cap come into force.
-pub fn Scheduler.finish_save(
+pub fn Scheduler.finish_sleep(
   edit self,
   take ticket: Ticket,
   take state: State,
@@ -925,7 +927,7 @@ pub fn Scheduler.finish_save(
 ) -> ignorable Bool {
   spec device = old ticket.device
 
-  require @is_for_its_device(ticket), @entries[ticket.id].slot.phase is :saving
+  require @is_for_its_device(ticket), @entries[ticket.id].slot.phase is :falling_asleep
   claim result or @bytes(device) == (old self).bytes(device)
   claim if result { is_saved }
   claim @took_save(old self, device, is_saved)
@@ -934,7 +936,7 @@ pub fn Scheduler.finish_save(
     result == (is_saved and (old self).is_over_lower_cap(leaving: 0))
   }
 
-  // A save that works makes room for whoever is waiting for it.
+  // A sleep that works makes room for whoever is waiting for it.
   claim if is_saved and (old self).has_mail_without_room() {
     @budget.used == old @budget.used - (old self).bytes(device)
   }
@@ -947,7 +949,7 @@ pub fn Scheduler.finish_save(
 
   claim identical(@mail(device), (old self).mail(device)), @only_changed(old self, device)
 
-  // The other saves under way don't count here, since each could be leaving it to another.
+  // The other sleeps under way don't count here, since each could be leaving it to another.
   is_room_wanted =
     @is_over_lower_cap(leaving: 0) or (@waiting() > 0 and @is_memory_short(leaving: 0))
   edit entry = @entries[ticket.id]
@@ -980,7 +982,8 @@ pub fn Scheduler.finish_save(
     :waiting => @to_wake.push_back(ticket.id)
     :ready => @ready.push_back(ticket.id)
     :idle => {}
-    :loading | :running | :saving | :checkpointing => panic("a save leaves no job under way")
+    :loading | :running | :falling_asleep | :checkpointing =>
+      panic("a sleep leaves no job under way")
   }
 
   sleeps
@@ -1011,7 +1014,7 @@ fn Entry.forget_failed_loads(edit self, edit stalled_mail: Size) {
   @doublings = 0
 }
 
-fn Entry.is_being_saved(self) -> Bool { @slot.phase is :saving | :checkpointing }
+fn Entry.is_being_saved(self) -> Bool { @slot.phase is :falling_asleep | :checkpointing }
 
 fn Entry.note_saved(edit self) {
   @doublings = 0

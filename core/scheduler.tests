@@ -11,8 +11,8 @@ fn Scheduler.expect_load(edit self, now: Moment) -> Ticket {
   ticket
 }
 
-fn Scheduler.expect_save(edit self, now: Moment) -> (Ticket, State) {
-  some(:save(ticket, state)) = take @next_errand(now) else panic("no save")
+fn Scheduler.expect_sleep(edit self, now: Moment) -> (Ticket, State) {
+  some(:sleep(ticket, state)) = take @next_errand(now) else panic("no sleep")
   (ticket, state)
 }
 
@@ -66,8 +66,8 @@ test "an actor sleeps at its bedtime, and leaves nothing behind" {
   var bands = Bands.new(roomy)
   wake(edit bands, 7, at(5))
   expect bands.next_errand(at(5) - 1us) is none
-  (ticket, state) = bands.expect_save(at(5))
-  bands.finish_save(ticket, state, is_saved: true, now: at(5))
+  (ticket, state) = bands.expect_sleep(at(5))
+  bands.finish_sleep(ticket, state, is_saved: true, now: at(5))
   expect bands.is_empty()
   wake(edit bands, 8, at(5))
   expect bands.entries.size == 1
@@ -83,11 +83,11 @@ test "an actor with unread mail isn't put to sleep, even after its bedtime" {
 test "mail that arrives while an actor is being packed is delivered in order afterward" {
   var bands = Bands.new(roomy)
   wake(edit bands, 7, at(5))
-  (ticket, state) = bands.expect_save(at(5))
+  (ticket, state) = bands.expect_sleep(at(5))
   bands.post(7, 1, at(5))
   bands.post(7, 2, at(5))
   expect bands.next_errand(at(5)) is none and bands.next_delivery() is none
-  bands.finish_save(ticket, state, is_saved: each(true, false), now: at(5))
+  bands.finish_sleep(ticket, state, is_saved: each(true, false), now: at(5))
   expect deliver(edit bands, at(9)) == [0, 1, 2]
 }
 
@@ -114,9 +114,9 @@ test "a failed save keeps the state, and is tried again after longer and longer 
   var bands = Bands.new(roomy), now = at(5)
   wake(edit bands, 7, now)
   for wait in [1s, 2s, 4s, 8s, 16s, 32s, 64s, 64s] {
-    (ticket, state) = bands.expect_save(now)
+    (ticket, state) = bands.expect_sleep(now)
     expect state == [0]
-    bands.finish_save(ticket, state, is_saved: false, now: now)
+    bands.finish_sleep(ticket, state, is_saved: false, now: now)
     now += wait
     expect bands.next_errand(now - 1us) is none
   }
@@ -125,8 +125,8 @@ test "a failed save keeps the state, and is tried again after longer and longer 
 test "an actor that couldn't be saved still gets its mail at once" {
   var bands = Bands.new(roomy)
   wake(edit bands, 7, at(5))
-  (ticket, state) = bands.expect_save(at(5))
-  bands.finish_save(ticket, state, is_saved: false, now: at(5))
+  (ticket, state) = bands.expect_sleep(at(5))
+  bands.finish_sleep(ticket, state, is_saved: false, now: at(5))
   bands.post(7, 1, at(5))
   expect bands.next_errand(at(99)) is none
   expect deliver(edit bands, at(100)) == [0, 1]
@@ -166,18 +166,18 @@ test "when memory is full, a sleeper takes the place of the actor that was next 
   var bands = full()
   expect bands.next_errand(at(1)) is none
   bands.post(9, 0, at(1))
-  (ticket, state) = bands.expect_save(at(1))
+  (ticket, state) = bands.expect_sleep(at(1))
   expect ticket.device == 1 and bands.next_errand(at(1)) is none
-  bands.finish_save(ticket, state, is_saved: true, now: at(1))
+  bands.finish_sleep(ticket, state, is_saved: true, now: at(1))
   expect bands.expect_load(at(1)).device == 9 and bands.budget.peak == 50
 }
 
 test "an actor that gets mail while it's saved to make room goes to the back of the line" {
   var bands = full()
   bands.post(9, 0, at(1))
-  (ticket, state) = bands.expect_save(at(1))
+  (ticket, state) = bands.expect_sleep(at(1))
   bands.post(1, 1, at(1))
-  expect bands.finish_save(ticket, state, is_saved: true, now: at(1))
+  expect bands.finish_sleep(ticket, state, is_saved: true, now: at(1))
   expect bands.to_wake.map(id => bands.entries[id].device) == [9, 1] and bands.can_load()
 }
 
@@ -190,9 +190,9 @@ test "when memory is full of actors with mail, a sleeper waits" {
 test "if the actor that was chosen can't be saved, another makes room" {
   var bands = full()
   bands.post(9, 0, at(1))
-  (ticket, state) = bands.expect_save(at(1))
-  bands.finish_save(ticket, state, is_saved: false, now: at(1))
-  expect bands.expect_save(at(1)).0.device == 2
+  (ticket, state) = bands.expect_sleep(at(1))
+  bands.finish_sleep(ticket, state, is_saved: false, now: at(1))
+  expect bands.expect_sleep(at(1)).0.device == 2
 }
 
 test "an actor that has grown can pass those with no room, and its sleep lets them run" {
@@ -203,8 +203,8 @@ test "an actor that has grown can pass those with no room, and its sleep lets th
   expect bands.next_errand(at(1)) is none
   expect deliver(edit bands, at(99), bytes: 30) == [0, 1, 2]
   expect bands.next_delivery() is none
-  (ticket, state) = bands.expect_save(at(1))
-  bands.finish_save(ticket, state, is_saved: true, now: at(1))
+  (ticket, state) = bands.expect_sleep(at(1))
+  bands.finish_sleep(ticket, state, is_saved: true, now: at(1))
   expect deliver(edit bands, at(99)) == [0, 1] and bands.budget.peak == 50
 }
 
@@ -213,7 +213,7 @@ test "an actor that outgrows its limit is counted in full, and others sleep to m
   bands.post(0, 1, at(1))
   _ = deliver(edit bands, at(99), bytes: 35)
   expect bands.budget.used == 55
-  expect bands.expect_save(at(1)).0.device == 1 and bands.next_errand(at(1)) is none
+  expect bands.expect_sleep(at(1)).0.device == 1 and bands.next_errand(at(1)) is none
 }
 
 test "a reminder costs a sleeper no entry, and wakes it when it's due" {
@@ -263,7 +263,7 @@ test "closing delivers the mail, and then saves without waiting for bedtime" {
   expect bands.next_errand_time(at(1)) is none and bands.has_delivery()
   _ = deliver(edit bands, at(99))
   expect bands.next_errand_time(at(1)) == at(1)
-  expect bands.expect_save(at(1)).1 == [0, 1] and bands.reminders.count() == 1
+  expect bands.expect_sleep(at(1)).1 == [0, 1] and bands.reminders.count() == 1
 }
 
 test "an awake actor that's waiting for room gets it before a sleeper does" {
@@ -303,8 +303,8 @@ test "a load or a save that works ends the run of failures" {
     bands.finish_load(loaded, [], 10)
     _ = deliver(edit bands, at(start + 2))
     for second in 2..=3 {
-      (ticket, state) = bands.expect_save(at(start + second))
-      bands.finish_save(ticket, state, is_saved: second == 3, now: at(start + second))
+      (ticket, state) = bands.expect_sleep(at(start + second))
+      bands.finish_sleep(ticket, state, is_saved: second == 3, now: at(start + second))
     }
   }
 
@@ -315,9 +315,9 @@ test "a load or a save that works ends the run of failures" {
 fn sleep_all(edit bands: Bands, now: Moment) -> List<Int> {
   var devices = List<Int>()
   while take bands.next_errand(now) is some(errand) {
-    :save(ticket, state) = take errand else panic("not a save")
+    :sleep(ticket, state) = take errand else panic("not a sleep")
     devices.push(ticket.device)
-    bands.finish_save(ticket, state, is_saved: true, now: now)
+    bands.finish_sleep(ticket, state, is_saved: true, now: now)
     bands.tighten_cap()
   }
 
@@ -365,9 +365,9 @@ test "an actor that gets mail while it's saved for a lower cap still sleeps" {
   var bands = Bands.new(roomy)
   for device in 0..4 { wake(edit bands, device, at(10 + device)) }
   bands.set_cap(30)
-  (ticket, state) = bands.expect_save(at(1))
+  (ticket, state) = bands.expect_sleep(at(1))
   bands.post(0, 1, at(1))
-  expect bands.finish_save(ticket, state, is_saved: true, now: at(1))
+  expect bands.finish_sleep(ticket, state, is_saved: true, now: at(1))
 }
 
 test "the only actor that could run isn't put behind others to wait for a lower cap" {

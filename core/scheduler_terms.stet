@@ -42,7 +42,7 @@ pub spec fn Scheduler.stalled_mail_with(self, device: Int) -> Int {
   @stalled_mail + if @is_stalled(device) { 0 } else { @mail(device).size }
 }
 
-// When an idle actor is to sleep, unless it's waiting to try a failed save again.
+// When an idle actor is to sleep, unless it's waiting to try a failed sleep again.
 pub spec fn Scheduler.bedtime(self, device: Int) -> Moment? { @bedtimes.due(try @ids.get(device)) }
 
 // Whether each actor that had a bedtime, and is still quiet, has the same one.
@@ -202,9 +202,9 @@ spec fn Scheduler.only_began(
     and @kept_bedtimes(before)
     and match errand {
       :load(_) => before.phase(device) is :waiting
-      :save(_, state) | :release(_, state) => before.phase(device) is :idle
+      :sleep(_, state) | :release(_, state) => before.phase(device) is :idle
         and identical(some(state), before.state(device))
-        and (errand is :save(_, _)) == before.has_unsaved_turn(device)
+        and (errand is :sleep(_, _)) == before.has_unsaved_turn(device)
       :checkpoint(_, state) => identical(some(state), before.state(device))
     }
 }
@@ -318,14 +318,14 @@ pub spec fn Scheduler.has_mail_without_room(self) -> Bool {
 // set aside for a checkpoint.
 pub spec fn Scheduler.awaits_nothing(self) -> Bool {
   (every entry in @entries {
-    entry.slot.phase is not (:loading | :running | :saving | :checkpointing)
+    entry.slot.phase is not (:loading | :running | :falling_asleep | :checkpointing)
       and not entry.is_set_aside
   }) and every id: u32 { @retries.due(id) is none }
 }
 
 // Whether this entry has a job under way or a retry to come, or was set aside for a checkpoint.
 spec fn Scheduler.is_awaited(self, id: u32) -> Bool {
-  @phase_at(id) is :loading | :running | :saving | :checkpointing
+  @phase_at(id) is :loading | :running | :falling_asleep | :checkpointing
     or (id < @entries.size and @entries[id].is_set_aside)
     or @retries.due(id) is not none
 }
@@ -334,7 +334,7 @@ spec fn Scheduler.is_awaited(self, id: u32) -> Bool {
 // that's under way, since that's expected to make room.
 pub spec fn Scheduler.has_mail_behind(self, bad: u32) -> Bool {
   (every id: u32 { @is_awaited(id) == (id == bad) })
-    and @phase_at(bad) is not :saving
+    and @phase_at(bad) is not :falling_asleep
     and any id: u32 { id != bad and @phase_at(id) is :waiting | :ready }
 }
 
@@ -390,7 +390,7 @@ proof fn mail_can_pass<State: Owned, Message: Owned>(
 
   prove scheduler.ready.size + scheduler.cramped.size + scheduler.to_wake.size > 0
   prove every id, entry in scheduler.entries {
-    scheduler.is_awaited(u32(id)) == (id == bad) and entry.slot.phase is not :saving
+    scheduler.is_awaited(u32(id)) == (id == bad) and entry.slot.phase is not :falling_asleep
   }
 
   prove scheduler.leaving == 0

@@ -1,14 +1,22 @@
 // One device's place in the runtime, from the mail that wakes it until it's asleep again.
 //
-//   waiting -> loading -> ready <-> running -> idle -> saving -> vacant
+//   waiting -> loading -> ready <-> running -> idle -> falling_asleep -> vacant
 //
-// Mail takes an idle slot back to ready. If it comes during a save, that ends in ready or waiting.
+// Mail takes an idle slot back to ready. If it comes during a sleep, that ends in ready or waiting.
 // A checkpoint borrows the state of a ready or idle slot, and always gives it back.
 //
 // The state is lent to one thread at a time, by moving it out of the slot. Nothing here can copy
 // it, since `State` isn't known to be Copy.
 
-pub type Phase = vacant | waiting | loading | ready | running | idle | saving | checkpointing
+pub type Phase =
+  | vacant
+  | waiting
+  | loading
+  | ready
+  | running
+  | idle
+  | falling_asleep
+  | checkpointing
 
 pub type Slot<State: Owned, Mail: Owned> {
   pub readonly phase: Phase = :vacant,
@@ -100,9 +108,9 @@ pub fn Slot.withdraw(edit self, is_stale: fn(Mail) -> Bool) {
   @mail.retain(letter => not is_stale(letter))
 }
 
-// Takes the state back after a turn, or after a save that doesn't end in sleep.
+// Takes the state back after a turn, a checkpoint, or a sleep that failed or was called off.
 pub fn Slot.give_back(edit self, take state: State) {
-  require @phase is :running | :saving | :checkpointing
+  require @phase is :running | :falling_asleep | :checkpointing
   claim identical(@state, some(old state)) and identical(@mail, old @mail)
   claim @phase is :ready | :idle
 
@@ -110,12 +118,12 @@ pub fn Slot.give_back(edit self, take state: State) {
   @phase = if @mail.is_empty() { :idle } else { :ready }
 }
 
-// Lends out the state to be packed. Only an idle slot can, and that has no unread mail.
-pub fn Slot.start_save(edit self) -> State {
+// Lends out the state for a sleep. Only an idle slot can, and that has no unread mail.
+pub fn Slot.start_sleep(edit self) -> State {
   require @phase is :idle
-  claim @phase is :saving and identical(some(result), old @state) and @mail.is_empty()
+  claim @phase is :falling_asleep and identical(some(result), old @state) and @mail.is_empty()
 
-  @phase = :saving
+  @phase = :falling_asleep
   @state.take() else panic("an idle slot has its state")
 }
 
@@ -131,7 +139,7 @@ pub fn Slot.start_checkpoint(edit self) -> State {
 
 // Drops the state of an actor that was saved. If mail came meanwhile, it waits to be woken again.
 pub fn Slot.fall_asleep(edit self, take _state: State) {
-  require @phase is :saving
+  require @phase is :falling_asleep
   claim @phase is :vacant | :waiting and identical(@mail, old @mail)
 
   @phase = if @mail.is_empty() { :vacant } else { :waiting }

@@ -96,11 +96,12 @@ test "a failed close's message names the first ten devices" with Bands = runtime
   expect "{failed_close(1s)}" == "the runtime didn't close in time ({details})"
 }
 
-type Job = load | save
+type Job = load | sleep
 
-// Sends device 7 a message, and returns just after this many tries at its load or save have failed.
+// Sends device 7 a message, and returns just after this many tries at its load or sleep have
+// failed.
 fn fail_in_a_row(job: Job, count: Int, delay: Duration = 0s) {
-  Seen.set_disk(Disk { can_load: job is not :load, can_save: job is not :save, delay })
+  Seen.set_disk(Disk { can_load: job is not :load, can_save: job is not :sleep, delay })
   dormant.send(Bands, 7, :number(1))
   while Seen.problems().size < count { pause(10ms) }
 }

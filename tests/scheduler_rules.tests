@@ -12,12 +12,12 @@ const largest = 30
 // An actor is the numbers of the messages that it has had, and the memory that it takes.
 data Band { inbox: List<Int> = [], bytes: Size = 0 }
 
-type Job = load(Ticket) | save(Ticket, Band) | checkpoint(Ticket, Band) | turn(Delivery<Band, Int>)
+type Job = load(Ticket) | sleep(Ticket, Band) | checkpoint(Ticket, Band) | turn(Delivery<Band, Int>)
 type Ending = done | failed | abandoned
 
 fn Job.device(self) -> Int {
   match self {
-    :load(ticket) | :save(ticket, _) | :checkpoint(ticket, _) => ticket.device
+    :load(ticket) | :sleep(ticket, _) | :checkpoint(ticket, _) => ticket.device
     :turn(delivery) => delivery.ticket.device
   }
 }
@@ -214,7 +214,7 @@ fn World.set_cap(edit self, cap: Size) {
 }
 
 fn World.staying_bytes(self) -> Int {
-  @awake_bytes() - @jobs.sum(job => if job is :save(_, band) { band.bytes } else { 0 })
+  @awake_bytes() - @jobs.sum(job => if job is :sleep(_, band) { band.bytes } else { 0 })
 }
 
 // Whether there's a reason for an actor to sleep before its bedtime.
@@ -340,12 +340,12 @@ fn World.start_errand(edit self) -> Bool {
       expect not @devices[device].is_awake and @devices[device].letters() > 0
       @begin(device, :load(ticket))
     }
-    :save(ticket, band) | :release(ticket, band) => {
+    :sleep(ticket, band) | :release(ticket, band) => {
       device = ticket.device
       expect is_release == (@devices[device].unsaved_since is none)
       expect @devices[device].letters() == 0 and band == @devices[device].latest
       expect @devices[device].bedtime <= @now or @may_need_memory()
-      @begin(device, :save(ticket, band))
+      @begin(device, :sleep(ticket, band))
     }
     :checkpoint(ticket, band) => {
       device = ticket.device
@@ -375,7 +375,7 @@ fn World.finish(edit self, take job: Job, ending: Ending) {
         :abandoned => device.give_back(@scheduler.abandon_load(ticket))
       }
     }
-    :save(ticket, band) => {
+    :sleep(ticket, band) => {
       is_room_wanted = @is_any_waiting()
         or (@wanted_cap < @cap and (@awake_bytes() > @wanted_cap or @needs_job_room))
       needs_checkpoint = @checkpoint_time(ticket.device) is not none
@@ -388,7 +388,7 @@ fn World.finish(edit self, take job: Job, ending: Ending) {
         device.bedtime = max(device.bedtime, device.retry_time)
       }
 
-      is_asleep = @scheduler.finish_save(ticket, band, is_saved, @now)
+      is_asleep = @scheduler.finish_sleep(ticket, band, is_saved, @now)
       if not is_saved or device.letters() == 0 {
         expect is_asleep == is_saved
       } else if is_asleep {
@@ -426,7 +426,7 @@ fn World.put_back_any(edit self) {
   (device.has_job, device.has_reservation) = (false, false)
   match take job {
     :load(ticket) => @scheduler.put_back_errand(:load(ticket), @now)
-    :save(ticket, band) => @scheduler.put_back_errand(:save(ticket, band), @now)
+    :sleep(ticket, band) => @scheduler.put_back_errand(:sleep(ticket, band), @now)
     :checkpoint(ticket, band) => @scheduler.put_back_errand(:checkpoint(ticket, band), @now)
     :turn(delivery) => {
       for letter in reverse delivery.mail {

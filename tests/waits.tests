@@ -41,7 +41,7 @@ test "when more devices stream than fit in memory, each has its mail within a se
   expect Seen.most_awake() <= room
 }
 
-type Job = turn | load | save
+type Job = turn | load | sleep
 type Quick = Int where 0 <= it <= 600
 type Pairs = Int where 1 <= it <= 50
 
@@ -59,14 +59,14 @@ test "however many quick jobs came first, slow ones are shared out and count as 
     match job {
       :turn => for device in 0..slow { dormant.send(Bands, device, :number(1)) }
       :load => for device in 1..=slow { dormant.send(Bands, -device, :cancel(0)) }
-      :save => pause(900ms)
+      :sleep => pause(900ms)
     }
 
     pause(2ms)
     for pair in 1..=pairs {
       pause(1ms)
       status = Bands.status()
-      expect 2 * pair <= if job is :save { status.counts.sleeps } else { slow - status.held_mail }
+      expect 2 * pair <= if job is :sleep { status.counts.sleeps } else { slow - status.held_mail }
     }
 
     Seen.set_disk(Disk {})
