@@ -70,3 +70,28 @@ fn Scheduler.cap_for_loads(self) -> Size {
   if @unspent_sleeps >= sleeps_for_wake { return @budget.cap }
   if @is_making_room() { 0 } else { @budget.wanted }
 }
+
+fn Scheduler.has_room_for(self, id: u32, cap: Size) -> Bool {
+  @budget.has_room(@entries[id].bytes, @room_to_run(@standby_for(id)), cap)
+}
+
+// Which actor would be the standby if this one got room. It's the one that needs the less.
+fn Scheduler.standby_for(self, id: u32) -> u32 {
+  if id == @last_given_room { return @standby }
+  if id != @standby and @room_to_run(@standby) < @room_to_run(@last_given_room) { return @standby }
+  @last_given_room
+}
+
+fn Scheduler.room_to_run(self, id: u32) -> Size {
+  if id >= @entries.size { return @budget.largest }
+  max(@budget.largest - @entries[id].charge(@budget.largest), 0)
+}
+
+// Whether it would be, even without the `leaving` bytes of some that are falling asleep.
+fn Scheduler.is_memory_short(self, leaving: Size) -> Bool {
+  spare = min(@room_to_run(@last_given_room), @room_to_run(@standby))
+  @is_over_lower_cap(leaving) or @budget.is_tight(@waiting(), spare, leaving)
+}
+
+// How many devices are in line for room.
+fn Scheduler.waiting(self) -> Size { @to_wake.size + @cramped.size }
