@@ -12,7 +12,7 @@ part scheduler_mail, scheduler_reminders, scheduler_retries, scheduler_sleeps, s
 part scheduler_turns
 
 import ./arrears { Arrears }
-import ./budget { Budget }
+import ./budget { Budget, Claimant, Queues }
 import ./checkpoints { Checkpoints, Plan, Stage, no_flush }
 import ./reminders { Reminder, Reminders }
 import ./slot { Phase, Slot }
@@ -52,28 +52,15 @@ type Entry<State: Owned, Message: Owned> {
 pub type Scheduler<State: Owned, Message: Owned> {
   pub readonly limits: Limits,
   pub readonly budget: Budget,
-  // The memory of the actors that are falling asleep.
-  leaving: Size = 0,
   ids: Map<Int, u32> = Map(),
   entries: List<Entry<State, Message>> = [],
   vacant: List<u32> = [],
   // Sleepers with mail, and then awake actors with mail, each with the longest wait first.
   to_wake: Deque<u32> = Deque(),
   ready: Deque<u32> = Deque(),
-  // Ready actors that had no room to grow. They wait apart, since the actor that last got room can
+  // Ready actors that had no room to grow. They wait apart, since the budget's favorite can
   // always run again, and letting it by is what frees memory when every actor has mail.
   cramped: Deque<u32> = Deque(),
-  last_given_room: u32 = 0,
-  // That one may never sleep, so room is kept for this one's turn too. If it's asleep, that's room
-  // for anyone's.
-  standby: u32 = 1,
-  // Each new cap may have one search for the largest actors, to take the places of those two.
-  may_search: Bool = false,
-  // The sleeps for a lower cap that no wake has been set against.
-  unspent_sleeps: Size = 0,
-  // The most room that jobs have needed since the actors came to fit a lowered cap. They sleep to
-  // leave that much under it, or the same traffic would be cramped once it's in force.
-  job_room: Size? = none,
   // Only idle actors have a bedtime, and sleep is only ever chosen from these.
   bedtimes: Timers = Timers.new(),
   // Those whose load or sleep failed. They're in no queue and have no bedtime until this is due.
@@ -170,7 +157,7 @@ pub type Scheduler<State: Owned, Message: Owned> {
   claim @budget.largest == @limits.actor_bytes
   claim @budget.used == @entries.sum(entry => entry.charge(@limits.actor_bytes))
   claim @budget.used - @budget.reserved == @entries.sum(entry => entry.bytes)
-  claim @leaving
+  claim @budget.leaving
     == @entries.sum(entry => if entry.slot.phase is :falling_asleep { entry.bytes } else { 0 })
   claim @held_mail == @entries.sum(entry => entry.slot.mail.size + entry.letters_in_turn)
   claim @held_mail <= @limits.mail
@@ -184,10 +171,11 @@ pub type Scheduler<State: Owned, Message: Owned> {
   }
   // So the actors fit under the cap, unless one has outgrown its limit.
   claim @budget.was_outgrown or @entries.sum(entry => entry.bytes) <= @budget.cap
-  // The actor that last got room can always run again.
-  claim @budget.was_outgrown or @could_run(@last_given_room)
-  // With room for four, so can another, whatever that one grows to.
-  claim @standby != @last_given_room
+  // The budget's favorite can always run again.
+  claim @is_up_to_date(@budget.favorite) and @is_up_to_date(@budget.standby)
+  claim @budget.was_outgrown or @could_run(@budget.favorite.id)
+  // With room for four, so can its standby, whatever the favorite grows to.
+  claim @budget.standby.id != @budget.favorite.id
   claim @budget.was_outgrown or @could_run_standby()
   claim @budget.was_outgrown or every entry in @entries { entry.bytes <= @limits.actor_bytes }
   // What the methods leave alone.
@@ -253,14 +241,21 @@ fn Scheduler.is_for_its_device(self, ticket: Ticket) -> Bool {
   ticket.id < @entries.size and @entries[ticket.id].device == ticket.device
 }
 
+// How many devices are in line for room.
+fn Scheduler.waiting(self) -> Size { @to_wake.size + @cramped.size }
+
+fn Scheduler.queues(self) -> Queues {
+  Queues { waiting: @waiting(), has_bedtimes: @bedtimes.first() is not none }
+}
+
 // What an entry counts for against the cap.
 fn Entry.charge(self, largest: Size) -> Size {
   if @slot.phase is :loading | :running { max(@bytes, largest) } else { @bytes }
 }
 
 // Ends the reservation for a load or a turn.
-fn Entry.settle(edit self, edit budget: Budget, bytes: Size) {
-  budget.settle(replace(edit @bytes, bytes), bytes)
+fn Entry.settle(edit self, id: u32, edit budget: Budget, bytes: Size) {
+  budget.settle(id, replace(edit @bytes, bytes), bytes)
 }
 
 fn Entry.is_being_saved(self) -> Bool { @slot.phase is :falling_asleep | :checkpointing }

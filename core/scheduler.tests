@@ -274,7 +274,7 @@ test "an awake actor that's waiting for room gets it before a sleeper does" {
   expect bands.next_delivery() is none
   bands.post(9, 0, at(1))
   bands.finish_delivery(ticket, state, 0, at(0), at(99))
-  expect bands.budget.has_room(0, 0, bands.budget.cap)
+  expect bands.budget.has_room_for_load(bands.ids[9], bands.queues())
     and not bands.can_load()
     and bands.has_delivery()
 }

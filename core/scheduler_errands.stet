@@ -109,7 +109,7 @@ pub fn Scheduler.next_errand(edit self, now: Moment) -> Errand<State>? {
     @is_closing
       or @budget.wanted - @budget.used < max(@budget.wanted / 8, 2 * @limits.actor_bytes)
       or (@budget.wanted < @budget.cap
-        and @job_room is some(room)
+        and @budget.lowering.job_room is some(room)
         and (old self).staying_bytes() + room > @budget.wanted)
   }
 
@@ -119,7 +119,7 @@ pub fn Scheduler.next_errand(edit self, now: Moment) -> Errand<State>? {
       and @budget.wanted < @budget.cap {
     @is_closing
       or @waiting() > 0
-      or @job_room is not none
+      or @budget.lowering.job_room is not none
       or (old self).staying_bytes() > @budget.wanted
   }
 
@@ -187,13 +187,13 @@ pub fn Scheduler.put_back_errand(edit self, take errand: Errand<State>, now: Mom
   match take errand {
     :load(ticket) => {
       edit entry = @entries[ticket.id]
-      entry.settle(edit @budget, 0)
+      entry.settle(ticket.id, edit @budget, 0)
       entry.slot.fail_load()
       @to_wake.push_front(ticket.id)
     }
     :sleep(ticket, state) | :release(ticket, state) => {
       edit entry = @entries[ticket.id]
-      @leaving -= entry.bytes
+      @budget.call_off_sleep(entry.bytes)
       entry.slot.give_back(state)
       @checkpoints.set_timer(ticket.id)
       if entry.slot.phase is :ready {

@@ -10,7 +10,7 @@ pub fn Scheduler.is_loading(self, device: Int) -> Bool {
 
 // Actors that are already awake get room first.
 fn Scheduler.can_load(self) -> Bool {
-  @to_wake.first() is some(id) and @cramped.is_empty() and @has_room_for(id, @cap_for_loads())
+  @to_wake.first() is some(id) and @cramped.is_empty() and @budget.has_room_for_load(id, @queues())
 }
 
 fn Scheduler.next_load(edit self) -> Errand<State>? {
@@ -21,15 +21,8 @@ fn Scheduler.next_load(edit self) -> Errand<State>? {
   }
 
   id = try @to_wake.first()
-  standby = @standby_for(id)
-  if not (@cramped.is_empty() and @budget.try_reserve(0, @room_to_run(standby), @cap_for_loads())) {
-    return none
-  }
-
+  if not (@cramped.is_empty() and @budget.try_grant_load(id, @queues())) { return none }
   @to_wake.pop_front()
-  (@last_given_room, @standby) = (id, standby)
-  @budget.note_job(edit @job_room, @leaving, turn_size: none)
-  @unspent_sleeps = max(@unspent_sleeps - sleeps_for_wake, 0)
   @entries[id].slot.start_load()
   :load(@ticket(id))
 }
@@ -43,7 +36,7 @@ pub fn Scheduler.finish_load(edit self, take ticket: Ticket, take state: State, 
   claim identical(@mail(device), (old self).mail(device)), @only_changed(old self, device)
 
   edit entry = @entries[ticket.id]
-  entry.settle(edit @budget, bytes)
+  entry.settle(ticket.id, edit @budget, bytes)
   entry.slot.finish_load(state)
   entry.forget_failed_loads(edit @stalled_mail)
   @ready.push_back(ticket.id)
@@ -71,7 +64,7 @@ pub fn Scheduler.fail_load(edit self, take ticket: Ticket, now: Moment) -> List<
   if not entry.is_stalled { @stalled_mail += entry.slot.mail.size }
   entry.is_stalled = true
   if @limits.stalled_mail is some(limit) and @stalled_mail > limit { return @abandon_load(ticket) }
-  entry.settle(edit @budget, 0)
+  entry.settle(ticket.id, edit @budget, 0)
   entry.slot.fail_load()
   @retries.set(ticket.id, now + entry.back_off(@limits.retry_delay))
   none
@@ -86,7 +79,7 @@ pub fn Scheduler.abandon_load(edit self, take ticket: Ticket) -> List<Letter<Mes
   claim identical(result, (old self).mail(device)), @only_changed(old self, device)
 
   edit entry = @entries[ticket.id]
-  entry.settle(edit @budget, 0)
+  entry.settle(ticket.id, edit @budget, 0)
   entry.forget_failed_loads(edit @stalled_mail)
   mail = entry.slot.abandon_load()
   entry.last_message = :saved

@@ -8,7 +8,7 @@ fn Scheduler.next_sleeper(self, now: Moment) -> u32? {
   if bedtime <= now or @should_sleep_early() { id } else { none }
 }
 
-fn Scheduler.should_sleep_early(self) -> Bool { @is_closing or @is_memory_short(@leaving) }
+fn Scheduler.should_sleep_early(self) -> Bool { @is_closing or @budget.needs_sleep(@waiting()) }
 
 fn Scheduler.start_sleep(edit self, id: u32) -> Errand<State> {
   proved require @phase_at(id) is :idle
@@ -19,7 +19,7 @@ fn Scheduler.start_sleep(edit self, id: u32) -> Errand<State> {
   @bedtimes.cancel(id)
   @retries.cancel(id)
   @checkpoints.timers.cancel(id)
-  @leaving += @entries[id].bytes
+  @budget.start_sleep(@entries[id].bytes)
   state = @entries[id].slot.start_sleep()
   ticket = @ticket(id)
   if @entries[id].has_unsaved_turn { :sleep(ticket, state) } else { :release(ticket, state) }
@@ -44,7 +44,7 @@ pub fn Scheduler.finish_sleep(
   claim @took_save(old self, device, is_saved)
   claim if is_saved and (old self).mail(device).is_empty() { result }
   claim if (old self).waiting() == 0 and not (old self).mail(device).is_empty() {
-    result == (is_saved and (old self).is_over_lower_cap(leaving: 0))
+    result == (is_saved and (old @budget).lower_cap_needs_sleep(leaving: 0))
   }
 
   // A sleep that works makes room for whoever is waiting for it.
@@ -60,11 +60,8 @@ pub fn Scheduler.finish_sleep(
 
   claim identical(@mail(device), (old self).mail(device)), @only_changed(old self, device)
 
-  // The other sleeps under way don't count here, since each could be leaving it to another.
-  is_room_wanted =
-    @is_over_lower_cap(leaving: 0) or (@waiting() > 0 and @is_memory_short(leaving: 0))
+  is_room_wanted = @budget.needs_sleep_despite_mail(@waiting())
   edit entry = @entries[ticket.id]
-  @leaving -= entry.bytes
   if is_saved {
     entry.note_saved()
     @checkpoints.note_saved(ticket.id)
@@ -78,9 +75,9 @@ pub fn Scheduler.finish_sleep(
   sleeps = is_saved and (entry.slot.mail.is_empty() or is_room_wanted)
   if sleeps {
     entry.slot.fall_asleep(state)
-    if @budget.is_lowering() { @unspent_sleeps += 1 }
-    @budget.release(replace(edit entry.bytes, 0))
+    @budget.finish_sleep(ticket.id, replace(edit entry.bytes, 0))
   } else {
+    @budget.call_off_sleep(entry.bytes)
     entry.slot.give_back(state)
     @checkpoints.set_timer(ticket.id)
   }

@@ -282,12 +282,15 @@ spec fn Scheduler.has_fresh_retry(self, id: u32, now: Moment) -> Bool {
 }
 
 // What the awake actors take, apart from reservations and those that are going to sleep.
-pub spec fn Scheduler.staying_bytes(self) -> Int { @budget.used - @budget.reserved - @leaving }
+pub spec fn Scheduler.staying_bytes(self) -> Int {
+  @budget.used - @budget.reserved - @budget.leaving
+}
 
 // Whether the cap in force is as near to the one that's wanted as it should be. It's nearer once
 // the actors fit, unless they're making room for jobs.
 pub spec fn Scheduler.is_cap_close(self) -> Bool {
-  is_settled = @budget.used - @budget.reserved <= @budget.wanted and not @is_making_room()
+  is_settled = @budget.used - @budget.reserved <= @budget.wanted
+    and not @budget.is_cap_waiting_for_sleeps(@queues())
   room = max(2 * @limits.actor_bytes, if is_settled { 0 } else { @budget.wanted })
   @budget.cap <= max(@budget.wanted, @budget.used + room)
 }
@@ -296,14 +299,19 @@ spec fn Scheduler.charge_at(self, id: u32) -> Int {
   if id < @entries.size { @entries[id].charge(@limits.actor_bytes) } else { 0 }
 }
 
+// Whether the budget knows what room this entry needs for a turn.
+spec fn Scheduler.is_up_to_date(self, claimant: Claimant) -> Bool {
+  claimant.need == max(@limits.actor_bytes - @charge_at(claimant.id), 0)
+}
+
 spec fn Scheduler.could_run(self, id: u32) -> Bool {
   @cramped.items().count_of(id) == 0
     and @budget.used - @charge_at(id) + @limits.actor_bytes <= @budget.cap
 }
 
 spec fn Scheduler.could_run_standby(self) -> Bool {
-  others = @budget.used - @charge_at(@last_given_room) - @charge_at(@standby)
-  (@cramped.items().count_of(@standby) == 0 or @cramped.first() == @standby)
+  others = @budget.used - @charge_at(@budget.favorite.id) - @charge_at(@budget.standby.id)
+  (@cramped.items().count_of(@budget.standby.id) == 0 or @cramped.first() == @budget.standby.id)
     and others + 2 * @limits.actor_bytes <= max(@budget.cap, 4 * @limits.actor_bytes)
 }
 
@@ -353,7 +361,7 @@ proof fn mail_can_move<State: Owned, Message: Owned>(scheduler: Scheduler<State,
   }
 
   prove scheduler.ready.size + scheduler.cramped.size + scheduler.to_wake.size > 0
-  prove scheduler.leaving == 0
+  prove scheduler.budget.leaving == 0
 
   if scheduler.ready.size == 0 and scheduler.bedtimes.first() is none {
     prove every id: u32 {
@@ -361,10 +369,10 @@ proof fn mail_can_move<State: Owned, Message: Owned>(scheduler: Scheduler<State,
     }
 
     if scheduler.cramped.first() is some(next) {
-      // The actor that last got room is next, or else has gone and left that room free.
+      // The favorite is next, or else has gone and left that room free.
       prove scheduler.phase_at(next) is :ready
-      prove next == scheduler.last_given_room
-        or scheduler.phase_at(scheduler.last_given_room) is :vacant | :waiting
+      prove next == scheduler.budget.favorite.id
+        or scheduler.phase_at(scheduler.budget.favorite.id) is :vacant | :waiting
       prove scheduler.has_room_for_cramped()
     } else {
       // Nobody is awake, and any cap has room for one.
@@ -393,7 +401,7 @@ proof fn mail_can_pass<State: Owned, Message: Owned>(
     scheduler.is_awaited(u32(id)) == (id == bad) and entry.slot.phase is not :falling_asleep
   }
 
-  prove scheduler.leaving == 0
+  prove scheduler.budget.leaving == 0
 
   if scheduler.ready.size == 0 and scheduler.bedtimes.first() is none {
     prove every id: u32 {
@@ -405,10 +413,10 @@ proof fn mail_can_pass<State: Owned, Message: Owned>(
     if scheduler.cramped.first() is some(next) {
       // Of the two that have room kept, one isn't the bad one. It's next, or has left that room
       // free.
-      spec other = if scheduler.last_given_room == bad {
-        scheduler.standby
+      spec other = if scheduler.budget.favorite.id == bad {
+        scheduler.budget.standby.id
       } else {
-        scheduler.last_given_room
+        scheduler.budget.favorite.id
       }
 
       prove not scheduler.is_awaited(other)

@@ -13,7 +13,7 @@ pub data Delivery<State: Owned, Message: Owned> {
 pub fn Scheduler.has_delivery(self) -> Bool { not @ready.is_empty() or @has_room_for_cramped() }
 
 fn Scheduler.has_room_for_cramped(self) -> Bool {
-  @cramped.first() is some(id) and @has_room_for(id, @budget.cap)
+  @cramped.first() is some(id) and @budget.has_room_for_turn(id, @entries[id].bytes)
 }
 
 // Starts a turn for the next ready actor that there's room for, and reserves that room.
@@ -42,18 +42,13 @@ fn Scheduler.try_next_in_line(edit self) -> Delivery<State, Message>? {
   }
 
   was_cramped = @has_room_for_cramped()
-  id = try if was_cramped { @cramped.first() } else { @ready.first() }
-  standby = @standby_for(id)
-  spare = @room_to_run(standby)
-  if was_cramped { @cramped.pop_front() } else { @ready.pop_front() }
+  id = try if was_cramped { @cramped.pop_front() } else { @ready.pop_front() }
   edit entry = @entries[id]
   if entry.slot.phase is :checkpointing or @checkpoints.comes_before_turn(id) {
     entry.is_set_aside = true
-  } else if @budget.try_reserve(entry.bytes, spare, @budget.cap) {
-    (@last_given_room, @standby) = (id, standby)
-    @budget.note_job(edit @job_room, @leaving, turn_size: entry.bytes)
+  } else if @budget.try_grant_turn(id, entry.bytes) {
     return entry.start_turn(id, edit @checkpoints)
-  } else if id == @standby {
+  } else if id == @budget.standby.id {
     // The cap is too small to keep its room. If that's raised, it may be the only one that can run.
     @cramped.push_front(id)
   } else {
@@ -85,7 +80,7 @@ pub fn Scheduler.put_back_delivery(edit self, take delivery: Delivery<State, Mes
 
   Delivery { ticket, state, mail } = take delivery
   edit entry = @entries[ticket.id]
-  entry.settle(edit @budget, entry.bytes)
+  entry.settle(ticket.id, edit @budget, entry.bytes)
   @checkpoints.put_back_turn(ticket.id, replace(edit entry.letters_in_turn, 0))
   if entry.last_message is :in_turn or has_message(mail) { entry.last_message = :unread }
   entry.slot.put_back(state, mail)
@@ -121,7 +116,7 @@ pub fn Scheduler.finish_delivery(
   claim identical(@mail(device), (old self).mail(device)), @only_changed(old self, device)
 
   edit entry = @entries[ticket.id]
-  entry.settle(edit @budget, bytes)
+  entry.settle(ticket.id, edit @budget, bytes)
   @held_mail -= replace(edit entry.letters_in_turn, 0)
   entry.slot.give_back(state)
   entry.has_unsaved_turn = true
