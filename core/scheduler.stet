@@ -260,8 +260,13 @@ fn Entry.settle(edit self, id: u32, edit budget: Budget, bytes: Size) {
 
 fn Entry.is_being_saved(self) -> Bool { @slot.phase is :falling_asleep | :checkpointing }
 
-fn Entry.note_saved(edit self) {
-  @doublings = 0
-  @has_unsaved_turn = false
-  if @last_message is :handled { @last_message = :saved }
+// Records that the storage has an actor's state, as its sleep or its checkpoint ends.
+fn Scheduler.note_saved(edit self, id: u32) {
+  proved require @phase_at(id) is :falling_asleep | :checkpointing
+
+  edit entry = @entries[id]
+  entry.doublings = 0
+  entry.has_unsaved_turn = false
+  if entry.last_message is :handled { entry.last_message = :saved }
+  @checkpoints.note_saved(id)
 }

@@ -58,14 +58,7 @@ pub fn Scheduler.finish_checkpoint(
   claim @took_save(old self, device, is_saved)
   claim identical(@mail(device), (old self).mail(device)), @only_changed(old self, device)
 
-  edit entry = @entries[ticket.id]
-  if is_saved {
-    entry.note_saved()
-    @checkpoints.note_saved(ticket.id)
-  } else {
-    @checkpoints.retry_at(ticket.id, now + entry.back_off(@limits.retry_delay))
-  }
-
+  if is_saved { @note_saved(ticket.id) } else { @put_off_saves(ticket.id, now) }
   @resume(ticket.id, state)
 }
 

@@ -191,17 +191,7 @@ pub fn Scheduler.put_back_errand(edit self, take errand: Errand<State>, now: Mom
       entry.slot.fail_load()
       @to_wake.push_front(ticket.id)
     }
-    :sleep(ticket, state) | :release(ticket, state) => {
-      edit entry = @entries[ticket.id]
-      @budget.call_off_sleep(entry.bytes)
-      entry.slot.give_back(state)
-      @checkpoints.set_timer(ticket.id)
-      if entry.slot.phase is :ready {
-        @ready.push_back(ticket.id)
-      } else {
-        @bedtimes.set(ticket.id, max(entry.bedtime, now))
-      }
-    }
+    :sleep(ticket, state) | :release(ticket, state) => @call_off_sleep(ticket.id, state, now)
     :checkpoint(ticket, state) => @resume(ticket.id, state)
   }
 }

@@ -12,6 +12,15 @@ fn Entry.back_off(edit self, delay: Duration) -> Duration {
   wait
 }
 
+// Counts a failure, as an actor's sleep or its checkpoint ends, and returns when it may be retried.
+fn Scheduler.put_off_saves(edit self, id: u32, now: Moment) -> ignorable Moment {
+  proved require @phase_at(id) is :falling_asleep | :checkpointing
+
+  retry_time = now + @entries[id].back_off(@limits.retry_delay)
+  @checkpoints.retry_at(id, retry_time)
+  retry_time
+}
+
 // Puts the devices whose retries are due back in line, for a load or for sleep.
 fn Scheduler.release_retries(edit self, now: Moment) {
   claim every id: u32 {

@@ -60,39 +60,56 @@ pub fn Scheduler.finish_sleep(
 
   claim identical(@mail(device), (old self).mail(device)), @only_changed(old self, device)
 
-  is_room_wanted = @budget.needs_sleep_despite_mail(@waiting())
-  edit entry = @entries[ticket.id]
-  if is_saved {
-    entry.note_saved()
-    @checkpoints.note_saved(ticket.id)
-  } else if entry.slot.mail.is_empty() or @checkpoints.plan(ticket.id).due is not none {
-    // Mail calls off the sleep, but not a checkpoint.
-    retry_time = now + entry.back_off(@limits.retry_delay)
-    @checkpoints.retry_at(ticket.id, retry_time)
-    if entry.slot.mail.is_empty() { @retries.set(ticket.id, retry_time) }
+  id = ticket.id
+  if not is_saved {
+    @fail_sleep(id, state, now)
+    return false
   }
 
-  sleeps = is_saved and (entry.slot.mail.is_empty() or is_room_wanted)
-  if sleeps {
-    entry.slot.fall_asleep(state)
-    @budget.finish_sleep(ticket.id, replace(edit entry.bytes, 0))
-  } else {
-    @budget.call_off_sleep(entry.bytes)
-    entry.slot.give_back(state)
-    @checkpoints.set_timer(ticket.id)
-  }
-
-  match entry.slot.phase {
-    :vacant => {
-      @ids.swap_remove(entry.device)
-      @vacant.push(ticket.id)
-    }
-    :waiting => @to_wake.push_back(ticket.id)
-    :ready => @ready.push_back(ticket.id)
-    :idle => {}
-    :loading | :running | :falling_asleep | :checkpointing =>
-      panic("a sleep leaves no job under way")
-  }
-
+  @note_saved(id)
+  sleeps = @entries[id].slot.mail.is_empty() or @budget.needs_sleep_despite_mail(@waiting())
+  if sleeps { @fall_asleep(id, state) } else { @call_off_sleep(id, state, now) }
   sleeps
+}
+
+fn Scheduler.fall_asleep(edit self, id: u32, take state: State) {
+  proved require @phase_at(id) is :falling_asleep, not @has_unsaved_turn_at(id)
+
+  edit entry = @entries[id]
+  entry.slot.fall_asleep(state)
+  @budget.finish_sleep(id, replace(edit entry.bytes, 0))
+  if entry.slot.phase is :waiting { return @to_wake.push_back(id) }
+  @ids.swap_remove(entry.device)
+  @vacant.push(id)
+}
+
+// Keeps an actor awake. It goes in line for a turn if it has mail, and otherwise has its bedtime.
+fn Scheduler.call_off_sleep(edit self, id: u32, take state: State, now: Moment) {
+  proved require @phase_at(id) is :falling_asleep
+
+  edit entry = @entries[id]
+  entry.stay_awake(state, edit @budget)
+  @checkpoints.set_timer(id)
+  if entry.slot.phase is :ready { return @ready.push_back(id) }
+  @bedtimes.set(id, max(entry.bedtime, now))
+}
+
+// Has an actor wait to try again. Mail calls off the sleep instead, but not a checkpoint's wait.
+fn Scheduler.fail_sleep(edit self, id: u32, take state: State, now: Moment) {
+  proved require @phase_at(id) is :falling_asleep
+
+  if not @entries[id].slot.mail.is_empty() {
+    if @checkpoints.plan(id).due is not none { @put_off_saves(id, now) }
+    return @call_off_sleep(id, state, now)
+  }
+
+  retry_time = @put_off_saves(id, now)
+  @entries[id].stay_awake(state, edit @budget)
+  @checkpoints.set_timer(id)
+  @retries.set(id, retry_time)
+}
+
+fn Entry.stay_awake(edit self, take state: State, edit budget: Budget) {
+  budget.call_off_sleep(@bytes)
+  @slot.give_back(state)
 }
