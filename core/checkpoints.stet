@@ -14,7 +14,7 @@ pub type Stage = unread | in_turn | handled | saved
 
 pub data Plan {
   due: Moment? = none,
-  // The end of the wait after a failed save. Unlike the scheduler's retry, mail doesn't cancel it.
+  // The end of the wait after a failed save. The comment on Scheduler says how it's used.
   retry_time: Moment? = none,
   // Whether a loader came for the checkpoint, and found the actor in a turn.
   was_missed: Bool = false,

@@ -44,11 +44,21 @@ type Entry<State: Owned, Message: Owned> {
   slot: Slot<State, Letter<Message>>,
   bytes: Size = 0,
   letters_in_turn: Size = 0,
-  // The one that its last turn gave it. It gets that back if a sleep fails or is put back, since
+  // The one that its last turn gave it. That outlasts a sleep that fails or is put back, since
   // others may have gone instead by the next try, or the cap may have been raised.
   bedtime: Moment = Moment.epoch(),
 }
 
+// Two kinds of time are each in two places, so that the next to come is found without a search.
+//
+// An actor's bedtime is `Entry.bedtime`. `bedtimes` has a copy exactly while the actor could be
+// chosen for sleep, which is while it's idle and isn't waiting for a retry.
+//
+// The end of a wait after a failure depends on what failed.
+// - For a load, it's only in `retries`.
+// - For a checkpoint, it's only in the plan's `retry_time`, so it doesn't hold back a sleep.
+// - For a sleep, it's in both, since it holds back the checkpoint too. Mail calls off the sleep,
+//   and takes the time out of `retries`, but the plan's still holds.
 pub type Scheduler<State: Owned, Message: Owned> {
   pub readonly limits: Limits,
   pub readonly budget: Budget,
@@ -61,14 +71,11 @@ pub type Scheduler<State: Owned, Message: Owned> {
   // Ready actors that had no room to grow. They wait apart, since the budget's favorite can
   // always run again, and letting it by is what frees memory when every actor has mail.
   cramped: Deque<u32> = Deque(),
-  // Only idle actors have a bedtime, and sleep is only ever chosen from these.
   bedtimes: Timers = Timers.new(),
   // Those whose load or sleep failed. They're in no queue and have no bedtime until this is due.
   retries: Timers = Timers.new(),
   last_sleeper: u32 = 0,
   checkpoints: Checkpoints,
-  // The bedtimes of the actors that are having checkpoints, and have no mail.
-  paused_bedtimes: Map<u32, Moment> = Map(),
   pub readonly reminders: Reminders = Reminders.new(),
   // The letters that are in a mailbox or in a turn that hasn't ended.
   pub readonly held_mail: Size = 0,
@@ -114,16 +121,12 @@ pub type Scheduler<State: Owned, Message: Owned> {
   claim every id: u32 {
     @ready.items().count_of(id) + @cramped.items().count_of(id) == Int(@is_in_line(id))
   }
-  claim every id: u32 {
-    @paused_bedtimes.has(id)
-      == (@phase_at(id) is :checkpointing and @entries[id].slot.mail.is_empty())
-  }
-  // No actor's bedtime is sooner than the one that its last turn gave it.
+  // The copies are true, and no actor's bedtime is sooner than the one that its last turn gave it.
   claim every id, entry in @entries {
-    if @bedtime_at(u32(id)) is some(bedtime) { bedtime >= entry.bedtime }
+    if @bedtimes.due(u32(id)) is some(bedtime) { bedtime == entry.bedtime }
   }
   claim every method except [finish_delivery] {
-    every id, entry in old @entries { id < @entries.size and @entries[id].bedtime == entry.bedtime }
+    every id, entry in old @entries { id < @entries.size and @entries[id].bedtime >= entry.bedtime }
   }
   // An actor that's set aside is having its checkpoint, or has a time for it.
   claim every id: u32 {

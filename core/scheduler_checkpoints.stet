@@ -32,7 +32,6 @@ fn Scheduler.start_checkpoint(edit self, id: u32) -> Errand<State> {
   claim result is :checkpoint(ticket, _) and ticket.id == id
   claim @only_began(old self, result)
 
-  if @bedtimes.due(id) is some(bedtime) { @paused_bedtimes[id] = bedtime }
   @bedtimes.cancel(id)
   @checkpoints.timers.cancel(id)
   state = @entries[id].slot.start_checkpoint()
@@ -69,6 +68,6 @@ fn Scheduler.resume(edit self, id: u32, take state: State) {
   edit entry = @entries[id]
   entry.slot.give_back(state)
   @checkpoints.set_timer(id)
-  if @paused_bedtimes.swap_remove(id) is some(bedtime) { @bedtimes.set(id, bedtime) }
+  if entry.slot.phase is :idle { @bedtimes.set(id, entry.bedtime) }
   if replace(edit entry.is_set_aside, false) { @ready.push_front(id) }
 }

@@ -55,7 +55,7 @@ fn Scheduler.enqueue(edit self, device: Int, take letter: Letter<Message>) {
       @retries.cancel(id)
       @ready.push_back(id)
     }
-    :checkpointing => if @paused_bedtimes.swap_remove(id) is not none { @ready.push_back(id) }
+    :checkpointing => if entry.slot.mail.size == 1 { @ready.push_back(id) }
     // It's already in a queue, or the end of its job will find the mail.
     :waiting | :loading | :ready | :running | :falling_asleep => {}
   }

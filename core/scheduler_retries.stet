@@ -35,7 +35,7 @@ fn Scheduler.release_retries(edit self, now: Moment) {
     if @entries[id].slot.phase is :waiting {
       @to_wake.push_back(id)
     } else {
-      @bedtimes.set(id, max(@entries[id].bedtime, now))
+      @bedtimes.set(id, @entries[id].renew_bedtime(now))
       @checkpoints.end_wait(id)
     }
   }

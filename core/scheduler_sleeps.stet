@@ -91,7 +91,7 @@ fn Scheduler.call_off_sleep(edit self, id: u32, take state: State, now: Moment) 
   entry.stay_awake(state, edit @budget)
   @checkpoints.set_timer(id)
   if entry.slot.phase is :ready { return @ready.push_back(id) }
-  @bedtimes.set(id, max(entry.bedtime, now))
+  @bedtimes.set(id, entry.renew_bedtime(now))
 }
 
 // Has an actor wait to try again. Mail calls off the sleep instead, but not a checkpoint's wait.
@@ -112,4 +112,11 @@ fn Scheduler.fail_sleep(edit self, id: u32, take state: State, now: Moment) {
 fn Entry.stay_awake(edit self, take state: State, edit budget: Budget) {
   budget.call_off_sleep(@bytes)
   @slot.give_back(state)
+}
+
+// Returns the bedtime of an actor that may sleep again. If that has passed, it's due after the
+// others that already are.
+fn Entry.renew_bedtime(edit self, now: Moment) -> Moment {
+  @bedtime = max(@bedtime, now)
+  @bedtime
 }

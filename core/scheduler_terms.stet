@@ -53,11 +53,15 @@ spec fn Scheduler.kept_bedtimes(self, before: Scheduler<State, Message>) -> Bool
 }
 
 spec fn Scheduler.bedtime_at(self, id: u32) -> Moment? {
-  if @paused_bedtimes.get(id) is some(bedtime) { bedtime } else { @bedtimes.due(id) }
+  if @phase_at(id) is :checkpointing and @is_quiet(id) {
+    @entries[id].bedtime
+  } else {
+    @bedtimes.due(id)
+  }
 }
 
 spec fn Scheduler.is_before_bedtime(self, id: u32, now: Moment) -> Bool {
-  (id < @entries.size and @entries[id].bedtime > now) or (@bedtimes.due(id) else now) > now
+  id < @entries.size and @entries[id].bedtime > now
 }
 
 // Whether an actor is idle, or would be but for its checkpoint.
