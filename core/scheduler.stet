@@ -74,7 +74,6 @@ pub type Scheduler<State: Owned, Message: Owned> {
   bedtimes: Timers = Timers.new(),
   // Those whose load or sleep failed. They're in no queue and have no bedtime until this is due.
   retries: Timers = Timers.new(),
-  last_sleeper: u32 = 0,
   checkpoints: Checkpoints,
   pub readonly reminders: Reminders = Reminders.new(),
   // The letters that are in a mailbox or in a turn that hasn't ended.
@@ -82,12 +81,7 @@ pub type Scheduler<State: Owned, Message: Owned> {
   // Those of them that are for stalled devices.
   pub readonly stalled_mail: Size = 0,
   pub readonly is_closing: Bool = false,
-  // Loads and saves take turns, so that a flood of one can't hold up the other. Sleeps and
-  // checkpoints share the saves' turns in the same way.
-  saves_next: Bool = false,
-  checkpoints_next: Bool = false,
-  // While checkpoints are due, saves get these turns too.
-  arrears: Arrears = Arrears.new(),
+  rotation: Rotation = Rotation {},
 }
   // A device has at most one entry, which serves no other. Only the unused ones are up for reuse.
   claim @entries.size <= 1 << 32

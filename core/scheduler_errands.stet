@@ -24,6 +24,30 @@ fn Errand.phase(self) -> Phase {
   }
 }
 
+// What keeps the errands fair. Loads and saves take turns, so that a flood of one can't hold up the
+// other. Sleeps and checkpoints share the saves' turns in the same way.
+data Rotation {
+  is_for_save: Bool = false,
+  is_for_checkpoint: Bool = false,
+  // While checkpoints are due, saves get these turns too.
+  arrears: Arrears = Arrears.new(),
+  // This one doesn't have two tries at sleep in a row, if another could have one.
+  last_sleeper: u32 = 0,
+}
+
+// Moves on to the next turn, and returns whether it's a save's.
+fn Rotation.prefers_save(edit self, is_checkpoint_due: Bool) -> Bool {
+  if not is_checkpoint_due { @arrears = Arrears.new() }
+  @is_for_save = not @is_for_save or @arrears.is_save_owed()
+  @is_for_save
+}
+
+// Moves on to the next of the saves' turns, and returns whether it's a checkpoint's.
+fn Rotation.prefers_checkpoint(edit self) -> Bool {
+  @is_for_checkpoint = not @is_for_checkpoint
+  @is_for_checkpoint
+}
+
 // When a loader should next call `next_errand`, if nothing else changes.
 pub fn Scheduler.next_errand_time(self, now: Moment) -> Moment? {
   // The cap never leaves mail stuck. If nothing is on its way, a worker or a loader can go.
@@ -145,29 +169,37 @@ pub fn Scheduler.next_errand(edit self, now: Moment) -> Errand<State>? {
   // It only finds nothing if `next_errand_time` says to wait.
   claim if result is none and @next_errand_time(now) is some(time) { time > now }
 
-  // After a slow report, an actor that can't be saved would be first again, every time.
-  if @retries.due(@last_sleeper) is some(due) and due <= now and @next_sleeper(now) is some(id) {
-    return @start_sleep(id)
-  }
+  @sleep_between_tries(now) else @next_in_rotation(now)
+}
 
+// After a slow report, the retry of an actor that can't be saved is always due, and it would be
+// first in line every time. So the next one has its sleep before that retry is released.
+fn Scheduler.sleep_between_tries(edit self, now: Moment) -> Errand<State>? {
+  retry_time = try @retries.due(@rotation.last_sleeper)
+  if retry_time > now { return none }
+  @start_sleep(try @next_sleeper(now))
+}
+
+fn Scheduler.next_in_rotation(edit self, now: Moment) -> Errand<State>? {
   @release_retries(now)
   @miss_running(now)
-  if @checkpoints.first_due(now) is none { @arrears = Arrears.new() }
-  @saves_next = not @saves_next or @arrears.is_save_owed()
-  if @saves_next { @next_save(now) else @next_load() } else { @next_load() else @next_save(now) }
+  if @rotation.prefers_save(is_checkpoint_due: @checkpoints.first_due(now) is not none) {
+    @next_save(now) else @next_load()
+  } else {
+    @next_load() else @next_save(now)
+  }
 }
 
 fn Scheduler.next_save(edit self, now: Moment) -> Errand<State>? {
   proved require if @checkpoints.first_due(now) is some(id) { @phase_at(id) is :ready | :idle }
 
   (sleepy, unsaved) = (@next_sleeper(now), @checkpoints.first_due(now))
-  @checkpoints_next = not @checkpoints_next
-  id = try if @checkpoints_next { unsaved else sleepy } else { sleepy else unsaved }
+  id = try if @rotation.prefers_checkpoint() { unsaved else sleepy } else { sleepy else unsaved }
   if sleepy == id or @is_due_to_sleep(id, now) { @start_sleep(id) } else { @start_checkpoint(id) }
 }
 
 // Takes in how a loader spent its latest batch.
-pub fn Scheduler.add_arrears(edit self, batch: Arrears) { @arrears.add(batch) }
+pub fn Scheduler.add_arrears(edit self, batch: Arrears) { @rotation.arrears.add(batch) }
 
 // Takes back a load or a save that a loader never began. It isn't a failure, so it's due at once.
 pub fn Scheduler.put_back_errand(edit self, take errand: Errand<State>, now: Moment) {

@@ -15,7 +15,7 @@ fn Scheduler.start_sleep(edit self, id: u32) -> Errand<State> {
   claim result is :sleep(ticket, _) | :release(ticket, _) and ticket.id == id
   claim @only_began(old self, result)
 
-  @last_sleeper = id
+  @rotation.last_sleeper = id
   @bedtimes.cancel(id)
   @retries.cancel(id)
   @checkpoints.timers.cancel(id)
