@@ -2,8 +2,6 @@
 
 part of dormant
 
-data Flush { number: Size, key: tasks.Notify }
-
 // Mail that has left the scheduler in a problem, and the first flush that covers any of it.
 data Handback { device: Int, first_flush: Int }
 
@@ -14,30 +12,33 @@ data Handback { device: Int, first_flush: Int }
 // If that takes longer than `timeout`, it fails with the devices that it was waiting for, and
 // nothing is dropped. Don't call it from a handler or from `report`, which it may be waiting for.
 pub fn flush<A: Actor>(runtime: port Runtime<A>, timeout: Duration) fails NotFlushed uses tasks {
-  Flush { number, key } = runtime.begin_flush()
+  (number, key) = runtime.begin_flush()
   if key.wait_until(timeout, () => runtime.has_flushed(number)) { return }
-  var devices = runtime.abandon_flush(number)
+  var devices = runtime.time_out_flush(number)
   devices.sort()
   devices.dedup()
   if not devices.is_empty() { fail NotFlushed { devices } }
 }
 
-internal fn Runtime.begin_flush(edit self) -> Flush uses tasks, Clock {
+// Returns the flush's number, and what its caller should wait on.
+internal fn Runtime.begin_flush(edit self) -> (Size, tasks.Notify) uses tasks, Clock {
   now = @clock.now()
-  begun = Flush { number: @scheduler.begin_flush(now), key: tasks.Notify.new() }
-  @flushes.push_back(begun)
-  @finish_flushes()
+  (number, key) = (@scheduler.begin_flush(now), tasks.Notify.new())
+  @flush_keys[number] = key
+  @end_done_flushes()
   @ring(now)
-  begun
+  (number, key)
 }
 
-// A flush covers all that the earlier ones do, so they finish in order.
-fn Runtime.finish_flushes(edit self) {
-  while @flushes.first() is some(Flush { number, key }) and @is_flushed(number) {
-    key.wake_all()
-    @scheduler.finish_flush(number)
-    @flushes.pop_front()
-  }
+// Every flush ends here, whether it's done or has run out of time.
+fn Runtime.end_flush(edit self, number: Size) {
+  @scheduler.end_flush(number)
+  if @flush_keys.swap_remove(number) is some(key) { key.wake_all() }
+}
+
+// A flush covers all that the earlier ones do, so they're done in order.
+fn Runtime.end_done_flushes(edit self) {
+  while @scheduler.oldest_flush() is some(number) and @is_flushed(number) { @end_flush(number) }
 }
 
 fn Runtime.is_flushed(edit self, number: Size) -> Bool {
@@ -45,13 +46,14 @@ fn Runtime.is_flushed(edit self, number: Size) -> Bool {
 }
 
 internal fn Runtime.has_flushed(self, number: Size) -> Bool {
-  not @flushes.any(waiting => waiting.number == number)
+  not @scheduler.is_flush_waiting(number)
 }
 
 // Returns the devices that the flush was waiting for, in any order and perhaps more than once.
-internal fn Runtime.abandon_flush(edit self, number: Size) -> List<Int> uses tasks, Clock {
-  @flushes.retain(waiting => waiting.number != number)
-  unsaved = @scheduler.abandon_flush(number)
+internal fn Runtime.time_out_flush(edit self, number: Size) -> List<Int> uses tasks, Clock {
+  @end_flush(number)
+  @scheduler.recall_set_aside()
+  unsaved = @scheduler.unflushed_devices(number)
   @ring(@clock.now())
   unsaved
     + @handbacks.filter(handback => handback.first_flush <= number).map(handback => handback.device)
@@ -60,5 +62,5 @@ internal fn Runtime.abandon_flush(edit self, number: Size) -> List<Int> uses tas
 // A loader calls this once `report` has returned from a problem that had mail.
 internal fn Runtime.finish_handback(edit self, handback: Handback) uses tasks {
   @handbacks.swap_remove(@handbacks.find(handback) else panic("a handback is finished once"))
-  @finish_flushes()
+  @end_done_flushes()
 }

@@ -13,8 +13,9 @@ pub port type Runtime<A: Actor> {
   clock: SteadyClock,
   bells: List<Bell>,  // One for each Role.
   counts: Counts = Counts {},
-  // The flushes that are waiting, oldest first, and the mail whose reports haven't returned.
-  flushes: Deque<Flush> = Deque(),
+  // What each flush's caller waits on, by the number that the scheduler gave it.
+  flush_keys: Map<Size, tasks.Notify> = Map(),
+  // The mail whose reports haven't returned.
   handbacks: List<Handback> = [],
   ledger: Ledger?,
   // Who is restoring each device just now, and the loads that are waiting for them.
@@ -289,7 +290,7 @@ internal fn Runtime.trade_errands(
   }
 
   @handbacks.append(batch.handbacks.values())
-  @finish_flushes()
+  @end_done_flushes()
   @post_stored_letters()
   while take not_begun.pop_back() is some(job) { @scheduler.put_back_errand(job, now) }
   @end_waits_for_reads(now)

@@ -200,5 +200,3 @@ fn Checkpoints.find_awaited(self, flush: Size, start: Size) -> Size? {
 
   none
 }
-
-pub fn Checkpoints.end_flush(edit self, flush: Size) { @flushes.retain(other => other != flush) }

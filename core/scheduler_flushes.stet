@@ -39,21 +39,32 @@ pub fn Scheduler.is_flushed(edit self, flush: Size) -> Bool {
   @checkpoints.is_flushed(flush)
 }
 
-pub fn Scheduler.finish_flush(edit self, flush: Size) { @checkpoints.end_flush(flush) }
+pub fn Scheduler.oldest_flush(self) -> Size? { @checkpoints.flushes.first() }
 
-// Ends a flush early, and returns the devices that it was waiting for. Their checkpoints are still
-// made, but their later mail no longer waits for that.
-pub fn Scheduler.abandon_flush(edit self, flush: Size) -> List<Int> {
+pub fn Scheduler.is_flush_waiting(self, flush: Size) -> Bool { @checkpoints.flushes.has(flush) }
+
+// Ends a flush, whether or not it's done. The checkpoints that it asked for are still made.
+pub fn Scheduler.end_flush(edit self, flush: Size) {
   claim every device: Int { @left_alone(old self, device) }
 
-  @checkpoints.end_flush(flush)
+  @checkpoints.flushes.retain(other => other != flush)
+}
+
+// Puts the actors that are waiting for checkpoints back in line for their turns. Call it after
+// ending a flush that wasn't done, so that later mail no longer waits for that.
+pub fn Scheduler.recall_set_aside(edit self) {
+  claim every device: Int { @left_alone(old self, device) }
+
   for id in 0..@entries.size {
     edit entry = @entries[id]
     if entry.slot.phase is :ready and replace(edit entry.is_set_aside, false) {
       @ready.push_front(u32(id))
     }
   }
+}
 
+// Returns the devices that have an unsaved message that a flush covers.
+pub fn Scheduler.unflushed_devices(self, flush: Size) -> List<Int> {
   @devices().filter(device => @first_flush(device) <= flush)
 }
 

@@ -252,7 +252,10 @@ fn World.change_flushes(edit self) {
       sent: @devices.map(device => device.sent),
     })
   } else if index >= 0 and replace(edit @flushes[index].is_waiting, false) {
-    expect @scheduler.abandon_flush(@flushes[index].number).sorted() == @awaited_by(@flushes[index])
+    number = @flushes[index].number
+    @scheduler.end_flush(number)
+    @scheduler.recall_set_aside()
+    expect @scheduler.unflushed_devices(number).sorted() == @awaited_by(@flushes[index])
   }
 }
 
@@ -268,7 +271,7 @@ fn World.check_flushes(edit self) {
     number = @flushes[index].number
     is_done = @awaited_by(@flushes[index]).is_empty()
     expect @scheduler.is_flushed(number) == is_done
-    if is_done { @scheduler.finish_flush(number) }
+    if is_done { @scheduler.end_flush(number) }
     @flushes[index].is_waiting = not is_done
   }
 }
