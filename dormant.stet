@@ -3,7 +3,7 @@
 
 pub module
 
-part flushes, jobs, memory_storage, records, restores, runtime, threads
+part batches, flushes, jobs, memory_storage, records, restores, runtime, threads
 
 import tasks
 import ./core/arrears { Arrears }

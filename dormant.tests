@@ -32,7 +32,7 @@ Journal is Actor {
   fn memory(self) -> Size { 8 * @numbers.size }
 }
 
-fn woken(device: Int) -> Box<Awake<Journal>> {
+fn woken(device: Int) -> State<Journal> {
   :awake(awake, _) = take wake<Journal>(device) else panic("device {device} didn't wake")
   awake
 }

@@ -5,10 +5,13 @@ part of dormant
 
 type Awake<A: Actor> { actor: A, rhythm: Rhythm, version: Version }
 
-type Woken<A: Actor> =
-  | awake(Box<Awake<A>>, List<StoredReminder>)
-  | unavailable(Text)
-  | unreadable(Text)
+// What the scheduler holds for an awake actor, and lends to one job at a time.
+type State<A: Actor> = Box<Awake<A>>
+
+type WorkerJob<A: Actor> = Delivery<State<A>, A.Message>
+type LoaderJob<A: Actor> = Errand<State<A>>
+
+type Woken<A: Actor> = awake(State<A>, List<StoredReminder>) | unavailable(Text) | unreadable(Text)
 
 fn Awake.bytes(self) -> Size { @actor.memory() + bookkeeping_bytes }
 

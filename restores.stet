@@ -82,7 +82,7 @@ internal fn Runtime.finish_read(edit self, device: Int, fetched: Fetched) -> Tex
 }
 
 // Returns the scheduler's next errand, after holding back any loads of devices that are being read.
-fn Runtime.next_errand(edit self, now: Moment) -> Errand<Box<Awake<A>>>? {
+fn Runtime.next_errand(edit self, now: Moment) -> LoaderJob<A>? {
   loop {
     errand = try @scheduler.next_errand(now)
     if not (errand is :load(ticket) and @is_being_read(ticket.device)) { return errand }
@@ -119,7 +119,7 @@ fn Runtime.post_stored_letters(edit self) {
 // their actors were taken, so that both are from one point between turns.
 fn Runtime.reminders_to_save(
   edit self,
-  errands: Deque<Errand<Box<Awake<A>>>>,
+  errands: Deque<LoaderJob<A>>,
 ) -> Map<Int, List<StoredReminder>> {
   var owed = Map<Int, List<StoredReminder>>()
   edit ledger = @ledger else return owed

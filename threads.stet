@@ -20,7 +20,7 @@ pub fn run_worker<A: Actor>(runtime: port Runtime<A>, report: fn(take Problem<A.
     uses tasks, Clock {
   (clock, stays) = runtime.timing()
   var done = List<Delivered<A>>(), limit: Size = 1
-  var jobs = Deque<Delivery<Box<Awake<A>>, A.Message>>()
+  var jobs = Deque<WorkerJob<A>>()
   loop {
     // A canceled thread still hands back the actors that it has.
     is_canceled = not tasks.yield_now()
@@ -55,7 +55,7 @@ pub fn run_worker<A: Actor>(runtime: port Runtime<A>, report: fn(take Problem<A.
 pub fn run_loader<A: Actor>(runtime: port Runtime<A>, report: fn(take Problem<A.Message>))
     uses tasks, Clock, Storage {
   var done = List<Outcome<A>>(), limit: Size = 1, buffer = List<u8>()
-  var jobs = Deque<Errand<Box<Awake<A>>>>(), arrears = Arrears.new()
+  var jobs = Deque<LoaderJob<A>>(), arrears = Arrears.new()
   loop {
     is_canceled = not tasks.yield_now()
     batch = runtime.trade_errands(done.take(), jobs, arrears, if is_canceled { 0 } else { limit })
@@ -88,7 +88,7 @@ pub fn run_loader<A: Actor>(runtime: port Runtime<A>, report: fn(take Problem<A.
 }
 
 fn run_errand<A: Actor>(
-  take errand: Errand<Box<Awake<A>>>,
+  take errand: LoaderJob<A>,
   owed: Map<Int, List<StoredReminder>>,
   edit buffer: List<u8>,
 ) -> Outcome<A> {
