@@ -19,29 +19,38 @@ type Outcome<A: Actor> =
   | saved(Ticket, State<A>)
   | not_saved(Ticket, State<A>, Text)
 
-// What a thread gets for its finished jobs.
-type Batch<Job: Owned, Message: Owned> {
-  jobs: Deque<Job> = Deque(),
-  // What to store with each device that's to be saved.
-  reminders: Map<Int, List<StoredReminder>> = Map(),
-  problems: List<Problem<Message>> = [],
-  // There's one of these for each problem that has mail, by its position.
-  handbacks: Map<Int, Handback> = Map(),
+// What a worker gets for its finished jobs. A thread that has something to report gets no jobs,
+// since they'd wait for the caller's `report`.
+type WorkerBatch<A: Actor> {
+  jobs: Deque<WorkerJob<A>> = Deque(),
+  problems: List<Problem<A.Message>> = [],
   is_last: Bool = false,
 }
+
+// The same for a loader.
+type LoaderBatch<A: Actor> {
+  jobs: Deque<LoaderJob<A>> = Deque(),
+  // What to store with each device that's to be saved.
+  reminders: Map<Int, List<StoredReminder>> = Map(),
+  reports: List<Report<A.Message>> = [],
+  is_last: Bool = false,
+}
+
+// A problem for a loader to report. If it has mail, flushes are waiting for that to return.
+type Report<Message: Owned> { problem: Problem<Message>, handback: Handback? = none }
 
 internal fn Runtime.trade_deliveries(
   edit self,
   take done: List<Delivered<A>>,
   take not_begun: Deque<WorkerJob<A>>,
   limit: Size,
-) -> Batch<WorkerJob<A>, A.Message> uses tasks, Clock {
-  var batch = Batch<WorkerJob<A>, A.Message> {}
+) -> WorkerBatch<A> uses tasks, Clock {
+  var batch = WorkerBatch<A> {}
   for delivered in take done {
     Delivered { ticket, awake, bytes, ended, bedtime, reminders } = take delivered
     @scheduler.change_reminders(ticket, reminders)
     if edit @ledger is some(ledger) { ledger.note_changes(ticket.device, reminders) }
-    @check_size(ticket.device, bytes, edit batch.problems)
+    if @size_problem(ticket.device, bytes) is some(problem) { batch.problems.push(problem) }
     @scheduler.finish_delivery(ticket, awake, bytes, ended, bedtime)
   }
 
@@ -50,7 +59,9 @@ internal fn Runtime.trade_deliveries(
   @scheduler.tighten_cap()
   @post_stored_letters()
   now = @catch_up()
-  while @can_add_job(batch, limit) { batch.jobs.push_back(@scheduler.next_delivery() else break) }
+  while batch.problems.is_empty() and @can_add_job(batch.jobs.size, limit) {
+    batch.jobs.push_back(@scheduler.next_delivery() else break)
+  }
 
   batch.is_last = @is_closed()
   @ring(now)
@@ -63,21 +74,22 @@ internal fn Runtime.trade_errands(
   take not_begun: Deque<LoaderJob<A>>,
   arrears: Arrears,
   limit: Size,
-) -> Batch<LoaderJob<A>, A.Message> uses tasks, Clock {
-  var batch = Batch<LoaderJob<A>, A.Message> {}
+) -> LoaderBatch<A> uses tasks, Clock {
+  var batch = LoaderBatch<A> {}
   now = @clock.now()
   for outcome in take done {
-    @record(outcome, now, edit batch.problems, edit batch.handbacks)
+    if take @finish_errand(outcome, now) is some(report) { batch.reports.push(report) }
   }
 
-  @handbacks.append(batch.handbacks.values())
   @end_done_flushes()
   @post_stored_letters()
   while take not_begun.pop_back() is some(job) { @scheduler.put_back_errand(job, now) }
   @end_waits_for_reads(now)
   @scheduler.add_arrears(arrears)
   @scheduler.tighten_cap()
-  while @can_add_job(batch, limit) { batch.jobs.push_back(@next_errand(now) else break) }
+  while batch.reports.is_empty() and @can_add_job(batch.jobs.size, limit) {
+    batch.jobs.push_back(@next_errand(now) else break)
+  }
 
   batch.reminders = @reminders_to_save(batch.jobs)
   batch.is_last = @is_closed()
@@ -85,24 +97,12 @@ internal fn Runtime.trade_errands(
   batch
 }
 
-// A thread that has problems to report gets no jobs, since they'd wait for the caller's `report`.
-fn Runtime.can_add_job<A: Actor, Job: Owned>(
-  self,
-  batch: Batch<Job, A.Message>,
-  limit: Size,
-) -> Bool {
-  batch.problems.is_empty()
-    and batch.jobs.size < limit
-    and (batch.jobs.is_empty() or @scheduler.budget.can_reserve_ahead())
+fn Runtime.can_add_job(self, jobs: Size, limit: Size) -> Bool {
+  jobs < limit and (jobs == 0 or @scheduler.budget.can_reserve_ahead())
 }
 
-fn Runtime.record(
-  edit self,
-  take outcome: Outcome<A>,
-  now: Moment,
-  edit problems: List<Problem<A.Message>>,
-  edit handbacks: Map<Int, Handback>,
-) {
+// Tells the scheduler how a loader's job ended, and returns what the loader should report.
+fn Runtime.finish_errand(edit self, take outcome: Outcome<A>, now: Moment) -> Report<A.Message>? {
   // An actor whose save failed is back in its slot, as it was.
   claim if old outcome is :not_saved(ticket, awake, _) {
     identical(@scheduler.state(ticket.device), some(awake))
@@ -124,56 +124,76 @@ fn Runtime.record(
   claim if old outcome is :not_loaded(Ticket { device, .. }, reason) {
     had = (old @scheduler).mail(device)
     stalled = (old @scheduler).stalled_mail_with(device)
-    problems.size == old problems.size + 1
+    result is some(report)
       and if @settings.max_stalled_mail is some(limit) and stalled > limit {
-        problems[problems.size - 1] is :handed_back(owner, why, mail)
+        report.problem is :handed_back(owner, why, mail)
           and owner == device
           and why == reason
           and identical(mail, had)
           and @scheduler.mail(device).is_empty()
       } else {
-        problems[problems.size - 1] is :load_failed(_, _)
-          and identical(@scheduler.mail(device), had)
+        report.problem is :load_failed(_, _) and identical(@scheduler.mail(device), had)
       }
   }
 
   match take outcome {
     :loaded(ticket, awake, bytes, found) => {
+      device = ticket.device
       @counts.wakes += 1
-      @take_in(ticket.device, found)
-      @check_size(ticket.device, bytes, edit problems)
+      @take_in(device, found)
       @scheduler.finish_load(ticket, awake, bytes)
+      Report { problem: try @size_problem(device, bytes) }
     }
-    :not_loaded(ticket, reason) => {
-      @counts.failed_loads += 1
-      device = ticket.device
-      first_flush = @scheduler.first_flush(device)
-      mail = take @scheduler.fail_load(ticket, now)
-        else return problems.push(:load_failed(device, reason))
-      handbacks[problems.size] = Handback { device, first_flush }
-      problems.push(:handed_back(device, reason, mail))
+    :not_loaded(ticket, reason) => @fail_load(ticket, reason, can_retry: true, now: now)
+    :unreadable(ticket, reason) => @fail_load(ticket, reason, can_retry: false, now: now)
+    :saved(ticket, awake) => {
+      @finish_save(ticket, awake, is_saved: true, now: now)
+      none
     }
-    :unreadable(ticket, reason) => {
-      @counts.failed_loads += 1
-      device = ticket.device
-      handbacks[problems.size] = Handback { device, first_flush: @scheduler.first_flush(device) }
-      var returned = Returned<A.Message> {}
-      for letter in take @scheduler.abandon_load(ticket) {
-        match take letter {
-          :message(message, _) => returned.messages.push(message)
-          :reminder(name) => returned.reminders.push(name)
-        }
-      }
-
-      problems.push(:unreadable(device, reason, returned))
-    }
-    :saved(ticket, awake) => @finish_save(ticket, awake, is_saved: true, now: now)
     :not_saved(ticket, awake, reason) => {
+      device = ticket.device
       @counts.failed_saves += 1
-      problems.push(:save_failed(ticket.device, reason))
       @finish_save(ticket, awake, is_saved: false, now: now)
+      Report { problem: :save_failed(device, reason) }
     }
   }
+}
+
+// The device's mail goes into the report, unless the scheduler holds it for a retry.
+inline fn Runtime.fail_load(
+  edit self,
+  take ticket: Ticket,
+  take reason: Text,
+  can_retry: Bool,
+  now: Moment,
+) -> Report<A.Message> {
+  @counts.failed_loads += 1
+  device = ticket.device
+
+  // The scheduler forgets a device when it gives up its mail, so this has to be asked first.
+  handback = Handback { device, first_flush: @scheduler.first_flush(device) }
+  problem: Problem<A.Message> = if can_retry {
+    mail = take @scheduler.fail_load(ticket, now)
+      else return Report { problem: :load_failed(device, reason) }
+    :handed_back(device, reason, mail)
+  } else {
+    :unreadable(device, reason, split_mail(@scheduler.abandon_load(ticket)))
+  }
+
+  @handbacks.push(handback)
+  Report { problem, handback }
+}
+
+fn split_mail<Message: Owned>(take mail: List<Letter<Message>>) -> Returned<Message> {
+  var returned = Returned<Message> {}
+  for letter in take mail {
+    match take letter {
+      :message(message, _) => returned.messages.push(message)
+      :reminder(name) => returned.reminders.push(name)
+    }
+  }
+
+  returned
 }
 
 inline fn Runtime.finish_save(
@@ -191,8 +211,7 @@ inline fn Runtime.finish_save(
   }
 }
 
-fn Runtime.check_size(self, device: Int, bytes: Size, edit problems: List<Problem<A.Message>>) {
-  if bytes > @scheduler.budget.largest {
-    problems.push(:too_large(device, bytes - bookkeeping_bytes))
-  }
+fn Runtime.size_problem(self, device: Int, bytes: Size) -> Problem<A.Message>? {
+  if bytes <= @scheduler.budget.largest { return none }
+  :too_large(device, bytes - bookkeeping_bytes)
 }

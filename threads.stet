@@ -61,9 +61,9 @@ pub fn run_loader<A: Actor>(runtime: port Runtime<A>, report: fn(take Problem<A.
     batch = runtime.trade_errands(done.take(), jobs, arrears, if is_canceled { 0 } else { limit })
     jobs = take batch.jobs
     arrears = Arrears.new()
-    for index, problem in take batch.problems {
+    for Report { problem, handback } in take batch.reports {
       report(problem)
-      if batch.handbacks.get(index) is some(handback) { runtime.finish_handback(handback) }
+      if handback is some(reported) { runtime.finish_handback(reported) }
     }
 
     if batch.is_last or is_canceled { return }
