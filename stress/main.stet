@@ -9,6 +9,7 @@
 import cores
 import dormant { Actor, PackError, Problem, Reminder, Settings, Storage, Turn }
 import tasks
+import ../tests/record_layout { packed_state }
 
 const threads_of_each_kind = 3
 const syncing_at_once = 200
@@ -212,7 +213,7 @@ fn check_counts(devices: Int) {
 
 fn check_stored(device: Int) {
   :found(_, bytes) = Storage.load(device) else panic("device {device} was never saved")
-  band = Band.unpack(bytes[..bytes.size - 17])  // The rest is the runtime's.
+  band = Band.unpack(packed_state(bytes))
   if band.device != device or band.packets != packets_in_all or not band.owed.is_empty() {
     panic("device {device} was saved with the wrong state")
   }

@@ -1,7 +1,8 @@
 // Changes the cap while the storage is slow or down, and while actors are busy.
 
 import dormant { Storage }
-import ./rig { Bands, Disk, Seen, Witness, pause, pause_until, running, runtime, steady, stored }
+import ./rig { Disk, Seen, Witness, pause, pause_until, runtime }
+import ./rig_bands { Bands, running, steady, stored }
 
 with Seen = Witness {}, Storage = dormant.memory_storage()
 

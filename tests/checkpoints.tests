@@ -2,10 +2,8 @@
 
 import dormant { Settings, Storage }
 import tasks
-import ./rig {
-  Bands, Disk, Seen, Witness, beside_threads, pause, pause_until, room_for, running, runtime,
-  steady, stored,
-}
+import ./rig { Disk, Seen, Witness, pause, pause_until, runtime }
+import ./rig_bands { Bands, beside_threads, room_for, running, steady, stored }
 
 with Seen = Witness {}, Storage = dormant.memory_storage()
 

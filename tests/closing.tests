@@ -2,7 +2,8 @@
 
 import dormant { NotClosed, Reminder, Storage }
 import tasks
-import ./rig { Bands, Disk, Seen, Witness, beside_threads, pause, roomy, runtime, stored }
+import ./rig { Disk, Seen, Witness, pause, runtime }
+import ./rig_bands { Bands, beside_threads, roomy, stored }
 
 with Seen = Witness {}, Storage = dormant.memory_storage()
 

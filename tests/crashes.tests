@@ -2,12 +2,11 @@
 // The actor here keeps a list of the reminders that it's owed, so its state says which must be
 // stored.
 
-import cores
-import dormant { Actor, PackError, Problem, Settings, Storage, Turn }
+import dormant { Actor, Problem, Settings, Storage, Turn }
 import random
 import sim
 import tasks
-import ./rig { Disk, Seen, Unreliable, Witness, pause }
+import ./rig { Disk, Seen, Unreliable, Witness, pause, run_threads, stored_actor }
 
 with Seen = Witness {}, Tally = Counts {}, Storage = dormant.memory_storage()
 
@@ -48,7 +47,6 @@ Debtor is Actor {
     }
   }
 
-  // This ignores whatever follows, so that the test can give it a whole record.
   fn unpack(bytes: [u8]) -> Debtor {
     numbers = List.filled_by(bytes.size / 8, index => Int.wrap(bytes.load_le64(8 * index)))
     pairs = numbers[2..2 + 2 * numbers[1]].chunks(2).list()
@@ -86,10 +84,7 @@ fn Counts.crash_time(self) -> Moment { @crashed }
 
 fn Counts.note_crash(edit self, now: Moment) { @crashed = now }
 
-fn saved(device: Int) -> Debtor {
-  :found(_, bytes) = Storage.load(device) else return Debtor {}
-  Debtor.unpack(bytes)
-}
+fn saved(device: Int) -> Debtor { stored_actor<Debtor>(device) else Debtor {} }
 
 fn send(device: Int, name: Int, delay: Duration?) {
   number = Tally.sent()[device]
@@ -105,12 +100,8 @@ fn flush(timeout: Duration) {
 
 fn report(take problem: Problem<Note>) { expect problem is :load_failed(_, _) | :save_failed(_, _) }
 
-fn run_threads() {
-  cores.each(4, thread => if thread < 2 {
-    dormant.run_worker(Debtors, report)
-  } else {
-    dormant.run_loader(Debtors, report)
-  })
+fn run_debtors() {
+  run_threads(Debtors, 2, 2, report, () => {})
 }
 
 fn some_settings(edit rng: random.Rng) -> Settings {
@@ -140,7 +131,9 @@ fn act_as(caller: Caller, seed: u32) {
         send(rng.below(devices.size), rng.below(3), delay)
       }
       :flusher => flush(rng.below(30) * 1ms)
-      :restorer => expect dormant.restore(Debtors, devices[rng.below(devices.size)..]) succeeds
+      :restorer => with Storage = Unreliable {} {
+        expect dormant.restore(Debtors, devices[rng.below(devices.size)..]) succeeds
+      }
       :saboteur => Seen.set_disk(Disk {
         can_load: rng.below(4) > 0,
         can_save: rng.below(4) > 0,
@@ -162,7 +155,7 @@ fn take_stock() {
 fn settle_debts(settings: Settings) {
   with Debtors = dormant.Runtime<Debtor>.new(settings) {
     expect dormant.restore(Debtors, devices).is_empty()
-    tasks.limit_waits(100 * 24h, run_threads)
+    tasks.limit_waits(100 * 24h, run_debtors)
   }
 
   for device in devices { expect saved(device).owed.is_empty() }
@@ -173,11 +166,11 @@ test "any crash leaves one point's state and reminders, with all that was flushe
   var rng = random.new(seed)
   for _ in 0..3 {
     (time, seeds) = (rng.below(160) * 500us, callers.map(_ => u32(rng.below(1 << 32))))
-    with Debtors = dormant.Runtime<Debtor>.new(some_settings(edit rng)), Storage = Unreliable {} {
+    with Debtors = dormant.Runtime<Debtor>.new(some_settings(edit rng)) {
       _ = tasks.limit_waits(
         time,
         () => tasks.all(
-          run_threads,
+          run_debtors,
           () => tasks.map_index(callers.size, index => act_as(callers[index], seeds[index])),
         ),
       )
@@ -188,6 +181,7 @@ test "any crash leaves one point's state and reminders, with all that was flushe
   }
 
   expect not Seen.had_overlap()
+  Seen.set_disk(Disk {})
   settle_debts(some_settings(edit rng))
 }
 
@@ -202,7 +196,7 @@ test "flushes and restores hold while threads race, and storage calls are lost o
 
   with Debtors = dormant.Runtime<Debtor>.new(settings) {
     for device in devices { send(device, 0, 1s + device * 3ms) }
-    tasks.limit_waits(1s, run_threads)
+    tasks.limit_waits(1s, run_debtors)
   }
 
   with Debtors = dormant.Runtime<Debtor>.new(settings) {
@@ -218,7 +212,7 @@ test "flushes and restores hold while threads race, and storage calls are lost o
             flush(1m)
           },
         ),
-        run_threads,
+        run_debtors,
       )
     )
 

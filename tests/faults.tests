@@ -4,9 +4,8 @@
 import cores
 import dormant { Settings, Storage }
 import tasks
-import ./rig {
-  Band, Bands, Disk, Seen, Unreliable, Witness, pause, report, room_for, running, stored,
-}
+import ./rig { Disk, Seen, Unreliable, Witness, pause }
+import ./rig_bands { Band, Bands, report, room_for, running, stored }
 
 with Seen = Witness {}, Storage = dormant.memory_storage()
 

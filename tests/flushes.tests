@@ -3,9 +3,8 @@
 import codec
 import dormant { NotFlushed, Reminder, Settings, Storage }
 import tasks
-import ./rig {
-  Bands, Disk, Seen, Witness, beside_threads, pause, pause_until, running, runtime, steady, stored,
-}
+import ./rig { Disk, Seen, Witness, pause, pause_until, runtime }
+import ./rig_bands { Bands, beside_threads, running, steady, stored }
 
 with Seen = Witness {}, Storage = dormant.memory_storage()
 

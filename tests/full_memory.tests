@@ -2,29 +2,27 @@
 
 import dormant { NotClosed, Settings, Storage }
 import tasks
-import ./fleet {
-  Conditions, Fleet, Sync, Watch, Watcher, ample, new_fleet, run, send, send_all, sync_in_order,
-}
-import ./rig { pause }
+import ./rig { Disk, Seen, Witness, pause, runtime }
+import ./rig_fleet { Fleet, Sync, ample, run, send, send_all, sync_in_order }
 
-with Watch = Watcher {}, Storage = dormant.memory_storage()
+with Seen = Witness {}, Storage = dormant.memory_storage()
 
 const room_for_a_thousand = Settings { ..ample, max_awake_bytes: 1_000_000, max_actor_bytes: 744 }
 
 // Has saves fail for 20 ms, while band 1,001 needs room.
 fn fill_and_fail(new_cap: Size? = none) {
   sync_in_order(1, 1000)
-  Watch.set_conditions(Conditions { can_save: false })
+  Seen.set_disk(Disk { can_save: false })
   send(1001)
   pause(20ms)
   if new_cap is some(cap) { Fleet.set_cap(cap) }
-  Watch.set_conditions(Conditions {})
+  Seen.set_disk(Disk {})
   pause(1s)
-  expect Watch.seen().messages.has(1001)
+  expect Seen.sightings().messages.has(1001)
 }
 
 test "after a brief outage in full memory, one band sleeps to make room for one"
-    with Fleet = new_fleet(room_for_a_thousand) {
+    with Fleet = runtime(room_for_a_thousand) {
   run(4, 2, () => {
     fill_and_fail()
     expect Fleet.status().awake == 1000 and Fleet.status().counts.sleeps == 1
@@ -32,7 +30,7 @@ test "after a brief outage in full memory, one band sleeps to make room for one"
 }
 
 test "none sleeps if the cap is raised before the outage ends"
-    with Fleet = new_fleet(room_for_a_thousand) {
+    with Fleet = runtime(room_for_a_thousand) {
   run(4, 2, () => {
     fill_and_fail(new_cap: 100_000_000)
     expect Fleet.status().counts.sleeps == 0
@@ -41,7 +39,7 @@ test "none sleeps if the cap is raised before the outage ends"
 
 test "a flush doesn't wait for the later mail of a band that got its bedtime back"
     with Fleet =
-      new_fleet(Settings { ..room_for_a_thousand, checkpoint_interval: each(none, some(1m)) }) {
+      runtime(Settings { ..room_for_a_thousand, checkpoint_interval: each(none, some(1m)) }) {
   run(4, 2, () => {
     fill_and_fail()
     send(500, Sync { handling_time: 50ms })
@@ -64,36 +62,36 @@ fn send_to_all(last: Size, bad: Int, trouble: Sync) {
 }
 
 test "a band that grows and can't be packed stops no other's mail"
-    with Fleet = new_fleet(room_for_ten_largest) {
+    with Fleet = runtime(room_for_ten_largest) {
   run(4, 2, () => {
     sync_in_order(1, 91)
     send_to_all(200, bad: 91, trouble: Sync { new_size: each(2000, 9744), jams: true })
     pause(1s)
-    expect Watch.seen().messages.size == 200 and Fleet.status().held_mail == 0
+    expect Seen.sightings().messages.size == 200 and Fleet.status().held_mail == 0
     expect Fleet.status().peak_awake_bytes <= 100_000
     expect dormant.close(Fleet, 1s) fails NotClosed { devices: [91], .. }
   })
 }
 
 test "nor does it just after the cap was lowered"
-    with Fleet = new_fleet(Settings { ..ample, max_awake_bytes: 10_000_000 }) {
+    with Fleet = runtime(Settings { ..ample, max_awake_bytes: 10_000_000 }) {
   run(4, 2, () => {
     sync_in_order(1, 100)
     Fleet.set_cap(100_000)
     send_to_all(200, bad: 91, trouble: Sync { new_size: each(2000, 9744), jams: true })
     pause(1s)
-    expect Watch.seen().messages.size == 200 and Fleet.status().held_mail == 0
+    expect Seen.sightings().messages.size == 200 and Fleet.status().held_mail == 0
   })
 }
 
 test "a band that grows and always has mail stops no other's"
-    with Fleet = new_fleet(room_for_ten_largest) {
+    with Fleet = runtime(room_for_ten_largest) {
   run(4, 2, () => {
     sync_in_order(1, 91)
     trouble = Sync { new_size: 2000, handling_time: 10ms, busy_until: Fleet.now() + 10s }
     send_to_all(200, bad: 91, trouble: trouble)
     pause(3s)
-    messages = Watch.seen().messages
+    messages = Seen.sightings().messages
     expect messages.values().sum() - messages[91] == 90 + 199
   })
 }
@@ -117,7 +115,7 @@ test "one bad band stops no other once the cap has room for four, whatever it wa
   workers: Few,
   loaders: Few,
 )
-    with Fleet = new_fleet(Settings {
+    with Fleet = runtime(Settings {
       ..ample,
       max_awake_bytes: 1000 * first_cap,
       retry_delay: 10us,
@@ -125,8 +123,8 @@ test "one bad band stops no other once the cap has room for four, whatever it wa
     }) {
   run(workers, loaders, () => {
     sync_in_order(1, 60)
-    report_time = if has_slow_reports { 5ms } else { 0s }
-    Watch.set_conditions(Conditions { save_time: 1ms, report_time })
+    if has_slow_reports { Seen.delay_reports(Int.max_value(), 5ms) }
+    Seen.set_disk(Disk { save_time: 1ms })
     if is_set_first { Fleet.set_cap(1000 * cap) }
     send_to_all(70, bad, Sync {
       new_size: size,
@@ -138,7 +136,7 @@ test "one bad band stops no other once the cap has room for four, whatever it wa
     pause(20ms)
     Fleet.set_cap(1000 * cap)
     pause(2s)
-    messages = Watch.seen().messages
+    messages = Seen.sightings().messages
     expect messages.values().sum() - messages[bad] == 59 + 69
   })
 }

@@ -2,33 +2,33 @@
 
 import dormant { Settings, Storage }
 import random
-import ./fleet { Fate, Fleet, Sync, Watch, Watcher, ample, new_fleet, run, send, stored_steps }
-import ./rig { pause }
+import ./rig { Fate, Seen, Witness, pause, runtime }
+import ./rig_fleet { Fleet, Sync, ample, run, send, stored_steps }
 
-with Watch = Watcher {}, Storage = dormant.memory_storage()
+with Seen = Witness {}, Storage = dormant.memory_storage()
 
 const checkpointed = Settings { ..ample, checkpoint_interval: 100ms }
 
 // Leaves band 1 stored with 100 steps, and a save of 101 on its way.
 fn crash_with_a_late_save(failed_tries: Size) {
-  with Fleet = new_fleet(checkpointed) {
+  with Fleet = runtime(checkpointed) {
     run(4, 2, () => {
       send(1, Sync { steps: 100 })
       dormant.flush(Fleet, 5s)
-      Watch.set_fates(List.filled(failed_tries, Fate.refused) + [Fate.late])
+      Seen.set_fates(List.filled(failed_tries, Fate.refused) + [Fate.late])
       send(1)
-      while Watch.held_back().is_empty() { pause(10ms) }
+      while Seen.held_back().is_empty() { pause(10ms) }
     })
   }
 }
 
 test "a late save from before a crash doesn't undo flushed steps" {
   crash_with_a_late_save(each(0, 1, 4))
-  with Fleet = new_fleet(checkpointed) {
+  with Fleet = runtime(checkpointed) {
     run(4, 2, () => {
       send(1, Sync { steps: 5000 })
       dormant.flush(Fleet, 5s)
-      Watch.held_back()[0].land()
+      Seen.held_back()[0].land()
       _ = dormant.close(Fleet, 5s)
     })
   }
@@ -38,11 +38,11 @@ test "a late save from before a crash doesn't undo flushed steps" {
 
 test "a late save that lands after the next run's load doesn't stop its flush" {
   crash_with_a_late_save(each(0, 1, 4, 20))
-  with Fleet = new_fleet(checkpointed) {
+  with Fleet = runtime(checkpointed) {
     run(4, 2, () => {
       send(1, Sync { steps: 5000 })
       pause(1ms)
-      Watch.held_back()[0].land()
+      Seen.held_back()[0].land()
       expect stored_steps(1) == 101
       dormant.flush(Fleet, 5s)
     })
@@ -55,11 +55,11 @@ test "a late save that lands after the next run's load doesn't stop its flush" {
 // 1 had at the latest flush that worked, and the result is the same after this run.
 fn run_at_random(seed: u32, steps: Int, flushed: Int) -> Int {
   var rng = random.new(seed), safe = flushed
-  Watch.set_fates(List.filled_by(rng.below(8), _ => Fate.all[rng.below(Fate.all.size)]))
+  Seen.set_fates(List.filled_by(rng.below(8), _ => Fate.all[rng.below(Fate.all.size)]))
   for _ in 0..rng.below(12) {
     match rng.below(4) {
       0 => pause(rng.below(600) * 1ms)
-      1 => if rng.choice(Watch.held_back()) is some(save) { save.land() }
+      1 => if rng.choice(Seen.held_back()) is some(save) { save.land() }
       else => {
         send(1, Sync { steps })
         dormant.flush(Fleet, rng.below(200) * 1ms) catch _ { continue }
@@ -80,12 +80,12 @@ test "no save from any earlier try or run takes away what a flush covered" (seed
   for number in 0..8 {
     // One message outweighs all of the earlier runs', so an earlier save has fewer steps.
     (steps, run_seed, before) = (100.pow(number), u32(rng.below(1 << 32)), flushed)
-    with Fleet = new_fleet(settings) {
+    with Fleet = runtime(settings) {
       flushed = run(1, 2, () => run_at_random(run_seed, steps, before))
     }
   }
 
-  for save in Watch.held_back() {
+  for save in Seen.held_back() {
     save.land()
     expect stored_steps(1) >= flushed
   }

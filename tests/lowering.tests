@@ -1,13 +1,10 @@
 // How long mail and reminders wait while a lower cap comes into force.
 
 import dormant { Settings, Storage }
-import ./fleet {
-  Conditions, Fleet, Sightings, Sync, Watch, Watcher, ample, new_fleet, run, send, send_all,
-  sync_in_order,
-}
-import ./rig { pause, pause_until }
+import ./rig { Disk, Seen, Sightings, Witness, pause, pause_until, runtime }
+import ./rig_fleet { Fleet, Sync, ample, run, send, send_all, sync_in_order }
 
-with Watch = Watcher {}, Storage = dormant.memory_storage()
+with Seen = Witness {}, Storage = dormant.memory_storage()
 
 // Sends a message every 5 ms, to the `count` bands up to `last` in rotation.
 fn keep_sending(last: Int, count: Int, handling_time: Duration, end: Moment) {
@@ -20,19 +17,18 @@ fn keep_sending(last: Int, count: Int, handling_time: Duration, end: Moment) {
 }
 
 // The actors come to fit at about 11 s.
-test "lowering the cap under traffic holds up no message or reminder"
-    with Fleet = new_fleet(ample) {
+test "lowering the cap under traffic holds up no message or reminder" with Fleet = runtime(ample) {
   start = Fleet.now()
   run(4, 2, () => {
     sync_in_order(1, 1, Sync { reminder: start + each(3s, 11_100ms) })
     sync_in_order(2, 2000)
     expect Fleet.now() < start + 1s
     pause_until(start + 1s)
-    Watch.set_conditions(Conditions { load_time: 20ms, save_time: 20ms })
+    Seen.set_disk(Disk { delay: 20ms })
     Fleet.set_cap(1_000_000)
     keep_sending(2000, 100, 10ms, start + 30s)
-    expect Watch.seen().reminder_delays is [delay] and delay <= 50ms
-    expect Watch.seen().longest_wait <= 50ms and Fleet.status().cap == 1_000_000
+    expect Seen.sightings().reminder_delays is [delay] and delay <= 50ms
+    expect Seen.sightings().longest_wait <= 50ms and Fleet.status().cap == 1_000_000
   })
 }
 
@@ -55,7 +51,7 @@ fn Evening.play(self, is_low_from_start: Bool) -> Sightings {
     max_actor_bytes: 1000 * @largest - dormant.bookkeeping_bytes,
   }
 
-  with Watch = Watcher {}, Storage = dormant.memory_storage(), Fleet = new_fleet(settings) {
+  with Seen = Witness {}, Storage = dormant.memory_storage(), Fleet = runtime(settings) {
     pause(1ms)  // Both runs then start on a tick of the simulated clock.
     (start, time) = (Fleet.now() + 1s, bands * storage_time / @loaders)
     run(2 * @turns, @loaders, () => {
@@ -64,14 +60,14 @@ fn Evening.play(self, is_low_from_start: Bool) -> Sightings {
       pause(1ms)
       sync_in_order(bands - 19, bands)
       pause_until(start)
-      Watch.set_conditions(Conditions { load_time: storage_time, save_time: storage_time })
+      Seen.set_disk(Disk { delay: storage_time })
       Fleet.set_cap(cap)
       keep_sending(bands, 20, @turns * 5ms, start + time)
       expect Fleet.status().cap == cap
       pause(10s)
     })
 
-    Watch.seen()
+    Seen.sightings()
   }
 }
 
@@ -85,26 +81,26 @@ test "a lowered cap comes into force, and delays nothing much more than if it ha
 }
 
 test "reminders that come together needn't wait for two more sleeps each"
-    with Fleet = new_fleet(ample) {
+    with Fleet = runtime(ample) {
   start = Fleet.now()
   run(4, 2, () => {
     sync_in_order(1, 50, Sync { reminder: start + 3s })
     pause(1ms)
     sync_in_order(51, 1000)
-    Watch.set_conditions(Conditions { load_time: 20ms, save_time: 20ms })
+    Seen.set_disk(Disk { delay: 20ms })
     Fleet.set_cap(100_000)
 
     // That's the time for 50 loads and 50 saves, and one save that was under way.
     pause_until(start + 3s + 1021ms)
-    expect Watch.seen().reminder_delays.size == 50
+    expect Seen.sightings().reminder_delays.size == 50
   })
 }
 
 test "a lower cap comes into force even if it has too little room for the traffic"
-    with Fleet = new_fleet(ample) {
+    with Fleet = runtime(ample) {
   run(8, 2, () => {
     sync_in_order(1, 100)
-    Watch.set_conditions(Conditions { load_time: 1ms, save_time: 1ms })
+    Seen.set_disk(Disk { delay: 1ms })
     slow = Sync { handling_time: 20ms }
     send_all(
       each(

@@ -4,10 +4,8 @@ import codec
 import dormant { Reminder, Settings, Storage }
 import sim
 import tasks
-import ./rig {
-  Bands, Disk, Seen, Unreliable, Witness, beside_threads, crashing_after, pause, pause_until,
-  running, runtime, steady, stored,
-}
+import ./rig { Disk, Seen, Unreliable, Witness, pause, pause_until, runtime }
+import ./rig_bands { Bands, beside_threads, crashing_after, running, steady, stored }
 
 with Seen = Witness {}, Storage = dormant.memory_storage()
 

@@ -1,10 +1,8 @@
 import clock { FakeClock }
 import dormant { Reminder, Settings, Storage }
 import tasks
-import ./rig {
-  Bands, Disk, Note, Seen, Witness, beside_threads, pause, pause_until, room_for, roomy, running,
-  runtime, steady, stored,
-}
+import ./rig { Disk, Seen, Witness, pause, pause_until, runtime }
+import ./rig_bands { Bands, Note, beside_threads, room_for, roomy, running, steady, stored }
 
 with Seen = Witness {}, Storage = dormant.memory_storage()
 

@@ -2,9 +2,8 @@
 
 import dormant { Reminder, Settings, Storage }
 import tasks
-import ./rig {
-  Bands, Disk, Note, Seen, Witness, beside_threads, pause, roomy, running, runtime, stored,
-}
+import ./rig { Disk, Seen, Witness, pause, runtime }
+import ./rig_bands { Bands, Note, beside_threads, roomy, running, stored }
 
 with Seen = Witness {}, Storage = dormant.memory_storage()
 

@@ -2,7 +2,8 @@
 // claims only say that some job can start, and not that a given device's turn ever comes.
 
 import dormant { Settings, Storage }
-import ./rig { Bands, Disk, Note, Seen, Witness, pause, room_for, roomy, running, runtime, stored }
+import ./rig { Disk, Seen, Witness, pause, runtime }
+import ./rig_bands { Bands, Note, room_for, roomy, running, stored }
 
 with Seen = Witness {}, Storage = dormant.memory_storage()
 
