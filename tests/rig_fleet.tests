@@ -22,10 +22,13 @@ pub data Sync {
   // Until then, the band sends itself this again.
   busy_until: Moment? = none,
   reminder: Moment? = none,
+  // The band sets this as the cap, from its handler.
+  new_cap: Size? = none,
 }
 
-pub type Pedometer {
+pub data Pedometer {
   steps: Int = 0,
+  reminders_had: Int = 0,
   reminder: Moment = Moment.epoch(),
   bytes: Size = 744,
   is_jammed: Bool = false,
@@ -41,6 +44,7 @@ pub Pedometer is Actor {
     @steps += sync.steps
     @bytes = sync.new_size else @bytes
     if sync.jams { @is_jammed = true }
+    if sync.new_cap is some(cap) { expect Fleet.set_cap(cap) succeeds }
     if sync.reminder is some(due) {
       @reminder = due
       turn.remind(0, due)
@@ -52,19 +56,22 @@ pub Pedometer is Actor {
   }
 
   fn handle_reminder(edit self, _name: Int, edit turn: Turn) {
+    @reminders_had += 1
     Seen.note_reminder(turn.now - @reminder)
   }
 
   fn pack(self, edit out: List<u8>) fails PackError {
     if @is_jammed { fail PackError { reason: "jammed" } }
     out.put_le_i64(@steps)
+    out.put_le_i64(@reminders_had)
     out.put_le_i64(@reminder.micros())
   }
 
   fn unpack(bytes: [u8]) -> Pedometer {
     Pedometer {
       steps: Int.wrap(bytes.load_le64(0)),
-      reminder: Moment.epoch() + Int.wrap(bytes.load_le64(8)) * 1us,
+      reminders_had: Int.wrap(bytes.load_le64(8)),
+      reminder: Moment.epoch() + Int.wrap(bytes.load_le64(16)) * 1us,
     }
   }
 
