@@ -181,6 +181,14 @@ fn Scheduler.sleep_between_tries(edit self, now: Moment) -> Errand<State>? {
 }
 
 fn Scheduler.next_in_rotation(edit self, now: Moment) -> Errand<State>? {
+  claim if result is some(errand) { @only_began(old self, errand) }
+  claim if result is some(errand) { @had_reason_for(old self, errand, now) }
+  claim if result is none {
+    @only_released_retries(old self) and every device: Int { @left_alone(old self, device) }
+  }
+
+  claim if result is none and @next_errand_time(now) is some(time) { time > now }
+
   @release_retries(now)
   @miss_running(now)
   if @rotation.prefers_save(is_checkpoint_due: @checkpoints.first_due(now) is not none) {
@@ -191,7 +199,17 @@ fn Scheduler.next_in_rotation(edit self, now: Moment) -> Errand<State>? {
 }
 
 fn Scheduler.next_save(edit self, now: Moment) -> Errand<State>? {
-  proved require if @checkpoints.first_due(now) is some(id) { @phase_at(id) is :ready | :idle }
+  proved require if @checkpoints.first_due(now) is some(id) {
+    @phase_at(id) is :ready | :idle and @retries.due(id) is none
+  }
+
+  claim if result is some(errand) {
+    @only_began(old self, errand) and @had_reason_for(old self, errand, now)
+  } else {
+    identical(self, Scheduler { ..old self, rotation: @rotation })
+      and @next_sleeper(now) is none
+      and @checkpoints.first_due(now) is none
+  }
 
   (sleepy, unsaved) = (@next_sleeper(now), @checkpoints.first_due(now))
   id = try if @rotation.prefers_checkpoint() { unsaved else sleepy } else { sleepy else unsaved }

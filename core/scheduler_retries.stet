@@ -28,9 +28,11 @@ fn Scheduler.release_retries(edit self, now: Moment) {
   }
 
   claim @only_released_retries(old self)
+  claim every device: Int { @left_alone(old self, device) }
 
   while @retries.pop_due(now) is some(id) {
     invariant @only_released_retries(old self)
+    invariant every device: Int { @left_alone(old self, device) }
 
     if @entries[id].slot.phase is :waiting {
       @to_wake.push_back(id)

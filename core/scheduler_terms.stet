@@ -213,8 +213,29 @@ spec fn Scheduler.only_began(
     }
 }
 
+// Whether a save that has just begun was due, or was a sleep that a close or the budget called for.
+spec fn Scheduler.had_reason_for(
+  self,
+  before: Scheduler<State, Message>,
+  errand: Errand<State>,
+  now: Moment,
+) -> Bool {
+  match errand {
+    :load(_) => true
+    :sleep(ticket, _) | :release(ticket, _) => @budget.used == before.budget.used
+      and @budget.cap == before.budget.cap
+      and @budget.lowering == before.budget.lowering
+      and (not before.is_before_bedtime(ticket.id, now)
+        or @is_closing
+        or before.budget.needs_sleep(@waiting()))
+    :checkpoint(ticket, _) => before.phase(ticket.device) is :ready | :idle
+      and before.checkpoints.plan(ticket.id).time() is some(time)
+      and time <= now
+  }
+}
+
 spec fn Scheduler.only_released_retries(self, before: Scheduler<State, Message>) -> Bool {
-  @kept_unsaved(before) and every id: u32 {
+  @kept_unsaved(before) and @kept_bedtimes(before) and every id: u32 {
     (before.bedtimes.due(id) is none or @bedtimes.due(id) == before.bedtimes.due(id))
       and @checkpoints.plan(id).time() == before.checkpoints.plan(id).time()
   }
@@ -350,6 +371,15 @@ pub spec fn Scheduler.has_mail_behind(self, bad: u32) -> Bool {
     and any id: u32 { id != bad and @phase_at(id) is :waiting | :ready }
 }
 
+// If nothing is making room for those in line, and the first has none, another actor is to sleep.
+proof fn line_gets_room<State: Owned, Message: Owned>(scheduler: Scheduler<State, Message>) {
+  require scheduler.budget.leaving == 0
+  claim scheduler.waiting() == 0
+    or scheduler.has_room_for_cramped()
+    or scheduler.can_load()
+    or scheduler.should_sleep_early()
+}
+
 proof fn mail_can_move<State: Owned, Message: Owned>(scheduler: Scheduler<State, Message>) {
   require scheduler.held_mail > 0, scheduler.awaits_nothing(), not scheduler.budget.was_outgrown
   claim scheduler.has_delivery()
@@ -366,6 +396,7 @@ proof fn mail_can_move<State: Owned, Message: Owned>(scheduler: Scheduler<State,
 
   prove scheduler.ready.size + scheduler.cramped.size + scheduler.to_wake.size > 0
   prove scheduler.budget.leaving == 0
+  line_gets_room(scheduler)
 
   if scheduler.ready.size == 0 and scheduler.bedtimes.first() is none {
     prove every id: u32 {
@@ -406,6 +437,8 @@ proof fn mail_can_pass<State: Owned, Message: Owned>(
   }
 
   prove scheduler.budget.leaving == 0
+
+  line_gets_room(scheduler)
 
   if scheduler.ready.size == 0 and scheduler.bedtimes.first() is none {
     prove every id: u32 {
