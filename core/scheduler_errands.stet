@@ -24,28 +24,28 @@ fn Errand.phase(self) -> Phase {
   }
 }
 
-// What keeps the errands fair. Loads and saves take turns, so that a flood of one can't hold up the
-// other. Sleeps and checkpoints share the saves' turns in the same way.
+// What keeps the errands fair. Loads and saves alternate, so that a flood of one can't hold up the
+// other. Among the saves, sleeps and checkpoints alternate in the same way.
 data Rotation {
-  is_for_save: Bool = false,
-  is_for_checkpoint: Bool = false,
-  // While checkpoints are due, saves get these turns too.
+  saves_next: Bool = false,
+  checkpoints_next: Bool = false,
+  // While checkpoints are due, saves also go first until this is paid.
   arrears: Arrears = Arrears.new(),
   // This one doesn't have two tries at sleep in a row, if another could have one.
   last_sleeper: u32 = 0,
 }
 
-// Moves on to the next turn, and returns whether it's a save's.
+// Moves on by one errand, and returns whether a save goes before a load.
 fn Rotation.prefers_save(edit self, is_checkpoint_due: Bool) -> Bool {
   if not is_checkpoint_due { @arrears = Arrears.new() }
-  @is_for_save = not @is_for_save or @arrears.is_save_owed()
-  @is_for_save
+  @saves_next = not @saves_next or @arrears.is_save_owed()
+  @saves_next
 }
 
-// Moves on to the next of the saves' turns, and returns whether it's a checkpoint's.
+// Moves on by one save, and returns whether a checkpoint goes before a sleep.
 fn Rotation.prefers_checkpoint(edit self) -> Bool {
-  @is_for_checkpoint = not @is_for_checkpoint
-  @is_for_checkpoint
+  @checkpoints_next = not @checkpoints_next
+  @checkpoints_next
 }
 
 // When a loader should next call `next_errand`, if nothing else changes.
