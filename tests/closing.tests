@@ -1,9 +1,9 @@
 // What a close gives back, and what it tries, when some devices can't be loaded or saved.
 
-import dormant { NotClosed, Reminder, Storage }
+import dormant { NotClosed, Reminder, Settings, Storage }
 import tasks
 import ./rig { Disk, Seen, Witness, pause, runtime }
-import ./rig_bands { Bands, beside_threads, roomy, stored }
+import ./rig_bands { Bands, beside_threads, roomy, running, stored }
 
 with Seen = Witness {}, Storage = dormant.memory_storage()
 
@@ -165,4 +165,47 @@ test "how long a close takes depends on the outage that's left, and not on failu
   })
 
   expect stored(7) == Seen.numbers(7) and stored(7).size == 1 + Int(doing is :reading_mail)
+}
+
+test "reminders that close returns can be set in the next runtime" with Bands = runtime(roomy) {
+  due = Bands.now() + 1h
+  beside_threads(() => {
+    dormant.send(Bands, 7, :remind(1, 1h))
+    expect dormant.close(Bands, 1m) == [Reminder { device: 7, name: 1, due }]
+    expect dormant.send(Bands, 7, :number(1)) fails :closed
+    expect Bands.remind(Reminder { device: 7, name: 1, due }) fails :closed
+  })
+
+  with Bands = runtime(roomy) {
+    running(() => {
+      pause(1s)
+      Bands.remind(Reminder { device: 7, name: 1, due })
+      pause(1h)
+    })
+  }
+
+  expect stored(7) == [-1]
+}
+
+test "a close that runs out of time drops nothing" with Bands = runtime(roomy) {
+  Seen.set_disk(Disk { can_save: false })
+
+  // The failure cancels the threads.
+  expect running(() => dormant.send(Bands, 7, :number(1))) fails dormant.NotClosed { .. }
+  expect Bands.status().awake == 1
+  Seen.set_disk(Disk {})
+  running(() => {})
+  expect stored(7) == [1]
+}
+
+test "closing turns away a sender that's waiting"
+    with Bands = runtime(Settings { ..roomy, max_held_mail: 1 }) {
+  dormant.send(Bands, 7, :number(1))
+  _ = tasks.all(
+    () => expect tasks.limit_waits(1m, () => dormant.send(Bands, 7, :number(2))) fails :closed,
+    () => {
+      pause(1s)
+      expect dormant.close(Bands, 1s) fails dormant.NotClosed { .. }
+    },
+  )
 }

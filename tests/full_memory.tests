@@ -1,8 +1,9 @@
-// What a failed save or a bad band costs the other bands, when memory is full.
+// What a failed save, a bad band or one that's too large costs the others, when memory is full.
 
 import dormant { NotClosed, Settings, Storage }
 import tasks
 import ./rig { Disk, Seen, Witness, pause, runtime }
+import ./rig_bands { Bands, room_for, roomy, running, stored }
 import ./rig_fleet { Fleet, Sync, ample, run, send, send_all, sync_in_order }
 
 with Seen = Witness {}, Storage = dormant.memory_storage()
@@ -139,4 +140,36 @@ test "one bad band stops no other once the cap has room for four, whatever it wa
     messages = Seen.sightings().messages
     expect messages.values().sum() - messages[bad] == 59 + 69
   })
+}
+
+test "a sleeper gets its mail while the actors that fill memory get theirs faster than a save"
+    with Bands = runtime(room_for(3)) {
+  Seen.set_disk(Disk { delay: 50ms })
+  running(() => {
+    for tick in 0..100 {
+      for device in 0..3 { dormant.send(Bands, device, :number(tick)) }
+      if tick == 50 { dormant.send(Bands, 9, :number(1)) }
+      pause(20ms)
+    }
+
+    expect Seen.numbers(9) == [1]
+  })
+}
+
+test "an actor that outgrows its limit is reported, and still saved"
+    with Bands = runtime(room_for(1)) {
+  running(() => {
+    dormant.send(Bands, 7, :number(1))
+    dormant.send(Bands, 7, :take_up(5000))
+    dormant.send(Bands, 8, :number(1))
+  })
+
+  expect Seen.problems() == ["device 7 takes 5000 bytes, over max_actor_bytes"]
+  expect stored(7) == [1] and stored(8) == [1]
+}
+
+test "an actor that wakes too large is reported before it runs"
+    with Bands = runtime(Settings { ..roomy, max_actor_bytes: 999 }) {
+  running(() => dormant.send(Bands, 7, :take_up(10)))
+  expect Seen.problems() == ["device 7 takes 1000 bytes, over max_actor_bytes"]
 }

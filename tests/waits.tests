@@ -158,3 +158,56 @@ test "a long turn of any kind ends quickly, however much mail came during it"
     expect Bands.status().held_mail == 0 and Bands.status().reminders == count * Int(are_set)
   })
 }
+
+test "slow loads are shared out among the loaders" with Bands = runtime(roomy) {
+  Seen.set_disk(Disk { delay: 10ms })
+  running(() => {
+    for device in 0..40 { dormant.send(Bands, device, :number(1)) }
+    pause(55ms)
+    expect Bands.status().counts.wakes == 10
+  })
+}
+
+test "slow turns are shared out among the workers, after many quick ones"
+    with Bands = runtime(roomy) {
+  running(() => {
+    for device in 0..600 { dormant.send(Bands, device, :cancel(0)) }
+    pause(100ms)
+
+    // Each of these takes a millisecond.
+    for device in 0..100 { dormant.send(Bands, device, :number(1)) }
+    pause(55ms)
+    expect Bands.status().held_mail == 0
+  })
+}
+
+test "when the storage stops answering, actors whose saves haven't begun still get their mail"
+    with Bands = runtime(roomy) {
+  running(() => {
+    for device in 0..600 { dormant.send(Bands, device, :cancel(0)) }
+    pause(500ms)
+    Seen.set_disk(Disk { delay: 1h })
+    pause(1s)
+    for device in 0..600 { dormant.send(Bands, device, :number(1)) }
+
+    // By now each loader's first save has timed out.
+    pause(35s)
+    expect Bands.status().held_mail == 0 and Seen.problems().size == 2
+    Seen.set_disk(Disk {})
+  })
+}
+
+test "awake actors get their mail while failed saves are slowly reported"
+    with Bands = runtime(roomy) {
+  Seen.set_disk(Disk { can_save: false })
+  Seen.delay_reports(600, 100ms)
+  running(() => {
+    for device in 0..600 { dormant.send(Bands, device, :cancel(0)) }
+    pause(1100ms)
+    expect not Seen.problems().is_empty()
+    Seen.set_disk(Disk {})
+    for device in 0..600 { dormant.send(Bands, device, :cancel(0)) }
+    pause(10ms)
+    expect Bands.status().held_mail == 0
+  })
+}
