@@ -9,7 +9,7 @@ None.
    Those that are handled keep the order that they were accepted in, even if they arrive while the
    actor is being woken or packed.
 3. An actor with unread mail is never chosen for sleep. That's about the moment of choosing, so one
-   that gets mail while it's being saved may still fall asleep.
+   that gets mail after it was chosen may still fall asleep.
 4. If saving fails, the actor's state stays in memory unchanged. Whatever put an actor to sleep,
    even a lowered cap, it wakes with the state that it fell asleep with, and gets its reminders as
    promptly as any other sleeper.

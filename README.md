@@ -1,18 +1,20 @@
 # dormant
-A Stet package that gives each of millions of devices an actor. An actor is woken when a message
-arrives, handles one message at a time, and is packed back into bytes when it goes quiet. Awake
-memory is capped, and each device's own syncing rhythm decides how long its actor stays up.
+This is a Stet package for programs that serve millions of devices, of which only a few thousand are
+active at once, such as a fleet of fitness bands. It gives each device an *actor*, which is a
+private state that handles one message at a time. An actor is woken when a message arrives, and is
+packed back into bytes when it goes quiet. The memory of the awake actors is capped, and each
+device's own syncing rhythm decides how long its actor stays up.
 
-## Using it
-Add it to your program with `stet add PATH/TO/THIS fleet/dormant`, and put `may use Clock, tasks`
-below its entry in your package.stet. A package can't start threads, so you lend it some: at least
-one worker, which runs handlers, and one loader, which wakes and saves actors.
+Most of the scheduler's rules are proved, and the threads around it are only tested. The last
+section has the details. Read "Limits that can lose data" before you trust it with real data.
 
-This is demo/main.stet, which `stet build demo/main.stet -o tmp/demo` builds.
+## A first program
+This is demo/main.stet. Two bands report their steps and fall asleep. One syncs again, and the other
+is woken by a reminder because it hasn't.
 
 ```stet
 import cores
-import fleet/dormant { Actor, PackError, Problem, Settings, Storage, Turn }
+import dormant { Actor, PackError, Problem, Settings, Storage, Turn }
 import tasks
 
 const overdue = 0  // The name of a reminder.
@@ -71,10 +73,45 @@ fn main() {
 }
 ```
 
+Run it from this folder. It takes a second and a half, and its first two lines may be swapped.
+
+```
+$ stet run demo/main.stet
+band 1 is at 120 steps
+band 2 is at 45 steps
+0 awake
+band 1 is at 420 steps
+band 2 has been quiet since 45 steps
+closed with 1 reminder left
+```
+
+To make the same program a project of your own, beside this folder, run these from here:
+
+```
+stet new ../bands tool empty
+sed 's|import dormant|import fleet/dormant|' demo/main.stet > ../bands/src/main.stet
+dormant=$PWD
+cd ../bands
+stet add "$dormant" fleet/dormant
+echo '  may use Clock, tasks' >> package.stet
+stet run
+```
+
+## Using it
+A package can't start threads, so you lend it some. It needs at least one *worker*, which runs your
+handlers, and one *loader*, which wakes and saves actors. This page also uses these words.
+- A *letter* is a message, or a reminder that has fired. A device's letters are its *mail*.
+- A *turn* is one worker giving an actor the mail that it has.
+- A *sleep* takes an actor out of memory, and a *checkpoint* stores it and leaves it awake. A *save*
+  is either of those. A *job* is a turn, a load or a save.
+- An actor's *bedtime* is when it will sleep if it gets no more mail.
+- A *largest actor* is `max_actor_bytes`, plus the 256 bytes that the runtime adds to each one.
+- Mail is *handed back* when it goes to your `report` function, and not to its actor.
+
 | Call | What it does |
 |-|-|
 | `dormant.send(Bands, device, message)` | Accepts a message, from any thread. It waits while the runtime holds `max_held_mail` letters. |
-| `dormant.send_all(Bands, edit batch)` | The same for a Deque of `(device, message)`, and quicker. |
+| `dormant.send_all(Bands, edit batch)` | Does the same for a Deque of `(device, message)`, and is quicker. |
 | `Bands.try_send(device, message)` | Fails where `send` would wait. Use this one in a handler or in `report`. |
 | `turn.remind(name, due)`, `turn.cancel_reminder(name)` | Sets, moves or cancels one of this actor's reminders. |
 | `Bands.remind(reminder)`, `Bands.now()` | Sets a reminder from outside, and tells the time that reminders go by. |
@@ -87,32 +124,55 @@ fn main() {
 dormant.stet describes `Settings`, `Actor` and each `Problem` that `report` can get. To keep
 sleepers in files or a database, provide its `Storage` port, which is `load` and `save`.
 
-## Changing the cap
-```stet
-Bands.set_cap(256 << 20)  // For the morning rush.
-Bands.set_cap(16 << 20)  // For the night.
-Console.print("the actors can still take up to {Bands.status().cap} bytes")
-```
+### How long an actor stays up
+A device's last eight gaps between syncs are saved with its actor. The actor stays up for
+`shortest_stay`, or for one of those gaps and a quarter more, up to `longest_stay`. It takes
+whichever would have been cheapest over the eight, if a wake costs as much as `longest_stay` of
+idling. So a band that syncs every 10 s stays up, and an hourly one sleeps after `shortest_stay`.
 
-The call doesn't wait, so a handler or `report` may make it, and it works during a close. The latest
-cap that it accepted is the one wanted. For one under `max_actor_bytes` plus 256, it fails with
-`CapTooSmall` and changes nothing.
+### The cap
+The cap counts what your `memory()` reports, and 256 bytes more for each awake actor. Mail,
+reminders and packed bytes are outside it. Each load and turn first reserves room for a largest
+actor, so the cap holds as long as none outgrows that. One that does is reported. If the cap has
+room for four of the largest, each load and turn also leaves room for one other actor's turn. Allow
+several largest actors for each thread, or their reservations alone will put actors to sleep early.
 
+`set_cap` doesn't wait, so a handler or `report` may call it, and it works during a close. The
+latest cap that it accepted is the one that counts. It fails with `CapTooSmall`, and changes
+nothing, if the cap has no room for one largest actor.
 - **A higher cap** is in force at once, and devices that were waiting for memory get the room.
 - **For a lower cap,** idle actors go to sleep, earliest bedtime first, until the rest fit. If they
   fit already, none does. Mail and reminders are delivered meanwhile about as soon as under the
   lower cap, with one wake for every two sleeps at most.
-- **`status().cap` is the cap in force,** and a lower one takes time. It trails `awake_bytes` down,
-  by up to your new cap or two largest actors, whichever is more. So read it before you give the
-  memory to another job. Actors that can't be saved, or that always have mail, hold it up.
+- **`status().cap` is the cap in force,** so read it before you give the memory to another program.
+  It trails `awake_bytes` down, by up to your new cap or two largest actors, whichever is more.
+  Actors that can't be saved, or that always have mail, hold it up.
 - **It can stop up to two largest actors above your cap,** if those that fit have no room left for
-  their turns. Mail for all of them at once would otherwise be stuck. The next turns and wakes make
-  the room that they need by putting idle actors to sleep, and bedtimes make it too.
+  their turns. The next turns, wakes or bedtimes make that room by putting idle actors to sleep.
 - **`peak_awake_bytes`** counts from the start of the run, so it may be over a lowered cap.
 
-## Surviving a crash
+### When the storage fails
+If `pack` or a save fails, the actor stays awake and the save is tried again. If that was an early
+sleep, the actor keeps its bedtime, and only sleeps sooner if memory is still short or a close has
+begun. If `unpack` fails, the mail is handed back.
+
+If a load fails, the mail is held, and the device is *stalled* until a load works or its mail is
+handed back. `max_stalled_mail` limits the letters that are held for all stalled devices. When a
+load fails and they're over it, counting that device's, `report` gets all of that device's letters
+in order, as `:handed_back`. Its stored bytes and its other reminders stay. Its next letter tries a
+load at once, so wait before you send them again.
+
+### Closing
+Each call of `close` makes the loads and saves that are waiting for a retry due at once. Their waits
+start again from `retry_delay`, and double as usual. A close that runs out of time fails with
+`NotClosed`, which has every reminder that hasn't fired, and every device that's still awake or has
+mail, both in rising order of device. They're copies, so you can call `close` again.
+
+### Surviving a crash
 By default, an actor is only saved when it goes to sleep, and reminders aren't saved at all. Turn on
-checkpoints and stored reminders, and begin each run by restoring the fleet's reminders:
+checkpoints and stored reminders, and begin each run by restoring the fleet's reminders. In the
+first program, replace the settings with these, call `serve([1, 2])` at the start of `sync`, and
+provide a `Storage` that outlives the process.
 
 ```stet
 const settings = Settings {
@@ -134,11 +194,24 @@ fn serve(fleet: [Int]) {
 }
 ```
 
-Run `serve` in place of `sync` above, with a `Storage` that outlives the process. Each device comes
-back with the state that it had at one point between its turns, and with that point's reminders. A
-save that lands late, from this run or an earlier one, can't undo a later one that worked.
+- **A checkpoint** is made between turns, once an actor's oldest unsaved turn ended
+  `checkpoint_interval` ago, and doesn't move its bedtime. One that fails is reported as
+  `:save_failed`, and the actor handles its mail until the retry. An actor that has had no turn
+  since its last save sleeps without being stored again.
+- **A flush** has checkpoints made of the actors concerned, with or without an interval. It doesn't
+  hasten a retry, and it may overlap other flushes or a close. It only waits for later mail as the
+  limits below say. If time runs out, it fails with `NotFlushed`, which has the devices that it was
+  waiting for, in rising order.
+- **Stored reminders** are all that an actor hasn't had, even if they have fired. They take effect
+  when a run first reads the device's bytes, in a wake or a restore, and never a second time. One
+  that's set from outside replaces the stored one with its name, even before that's read. A close
+  doesn't give those that were never read. With the setting off, they're ignored.
+- **A restore** calls the storage from its caller's task, for one device at a time, so give several
+  tasks a part of a long list each. It's safe while mail flows, and fails once a close has begun.
 
-A crash can still **lose**
+After a crash, each device comes back with the state that it had at one point between its turns, and
+with that point's reminders. A save that lands late, from this run or an earlier one, can't undo a
+later one that worked. But a crash can still **lose**
 - messages that no flush has covered, and whatever an actor did after its last save. That's about
   one interval's worth, however many sleepers are waiting to be loaded. It's more while saves are
   slow or failing, or every loader is in one slow load.
@@ -146,131 +219,100 @@ A crash can still **lose**
   even in a flush or a close.
 - mail that was handed back, unless your `report` keeps it.
 
-A crash can **repeat**
+A crash can also **repeat**
 - a reminder that was handled, handed back, moved or canceled after its device's last save. It comes
   at its old time. A flush only covers messages, so it doesn't save an actor for a reminder's turn.
 - what a handler did outside its actor, if the turn wasn't saved and its message is sent again.
 - a message that was saved before its flush returned, if the band sends it again. Number the
   messages if that matters.
 
-## How it behaves
-- **The stay.** A device's last eight gaps between syncs are saved with its actor. The actor stays
-  up for `shortest_stay`, or for one of those gaps and a quarter more, up to `longest_stay`. It
-  takes whichever would have been cheapest over the eight, if a wake costs as much as `longest_stay`
-  of idling. A band that syncs every 10 s stays up, and an hourly one sleeps after `shortest_stay`.
-- **The cap** counts what your `memory()` reports, and 256 bytes more for each awake actor. Each
-  load and turn first reserves `max_actor_bytes`, so the cap holds as long as no actor outgrows
-  that. One that does is reported. If the cap has room for four of the largest, each also leaves
-  room for one other actor's turn. Mail, reminders and packed bytes are outside the cap. Allow
-  several times `max_actor_bytes` for each worker and loader, or their reservations alone will put
-  actors to sleep early.
-- **Failures.** If `pack` or the storage fails, the actor stays awake and the save is tried again.
-  If that was an early sleep, it keeps its bedtime, and only sleeps sooner if memory is still short
-  or a close has begun. If the storage can't load, the mail is held. If `unpack` fails, the mail
-  goes to `report`.
-- **Stalled mail.** A device is stalled from when its load fails until one works or its mail is
-  handed back. Set `max_stalled_mail` to limit the letters, fired reminders included, that are held
-  for all stalled devices. When a load fails and they're over it, counting that device's, `report`
-  gets all of that device's letters in order, as `:handed_back`. Its stored bytes and its other
-  reminders stay, and its next letter tries a load at once. So wait before you send them again.
-- **A checkpoint** saves an actor between turns, once its oldest unsaved turn ended
-  `checkpoint_interval` ago. It leaves the actor awake, with the same bedtime. One that fails is
-  reported as `:save_failed`, and the actor handles its mail until the retry. An actor that has had
-  no turn since its last save sleeps without another.
-- **A flush** has the actors concerned checkpointed, with or without an interval. It doesn't hasten
-  a retry, or wait for later mail except as the limits below say, and it may overlap other flushes
-  or a close. If time runs out, it fails with `NotFlushed`, which has the devices that it was
-  waiting for, in rising order.
-- **Stored reminders** are all that an actor hasn't had, even if they have fired. They take effect
-  when a run first reads the device's bytes, in a wake or a restore, and never a second time. One
-  that's set from outside replaces the stored one with its name, even before that's read. A close
-  doesn't give those that were never read. With the setting off, they're ignored, and the device's
-  next save drops them.
-- **A restore** calls the storage from its caller's task, for one device at a time, so give several
-  tasks a part of a long list each. It's safe while mail flows, and fails once a close has begun.
-- **Each call of `close`** makes the loads and saves that are waiting for a retry due at once. Their
-  waits start again from `retry_delay`, and double as usual.
-- **A close that runs out of time** fails with `NotClosed`. That has every reminder that hasn't
-  fired, and every device that's still awake or has mail, both in rising order of device. A reminder
-  that has become a letter counts as mail. They're copies, so you can call `close` again.
+## Limits
+Everybody should read the first two groups. The others only cost time or memory.
 
-## Limits that you may meet
+### Limits that can lose data
+In a crash, or from one run to the next:
 - **Only what has been saved survives a crash,** so call `close` before you exit.
 - **A handler's panic ends the process,** unless its worker is inside `tasks.isolated`. Then it
   strands its actor and up to 255 others, unsaved and unreported.
-- **Bytes that hold reminders can't be read by earlier versions** of this package. And an earlier
-  version's late save can undo a newer one, so let its saves end before you start this one.
 - **A record that the storage cuts short can be read as a whole one.**
+- **An earlier version of this package can't read bytes that hold reminders.** Its late saves can
+  also undo newer ones, so let them end before you start this version.
+
+With reminders:
+- **One run with `stores_reminders` off drops those of each device that it saves,** with no report.
 - **A save that lands between a restore and its device's wake** leaves that device with the new
   state and the old reminders.
 - **Set a close's reminders again before you call `restore`,** or an overdue one comes twice.
-- **One run with `stores_reminders` off drops those of each device that it saves,** with no report.
-- **With it on, canceled reminders keep their memory** until their actor's next save.
-- **A lower cap leaves much of the memory with the process,** whose tables stay at their largest.
-  After five million bands, 643 MB of 1,034 MB stayed, and each flush still took 30 ms.
-- **If memory is short during an outage, every idle actor is tried,** and each failure is reported.
-- **Mail can wait for its actor's checkpoint.** It does while that's being saved. It also waits for
-  a loader if the actor is busy and next in line, or if a flush is waiting for that checkpoint, up
-  to the flush's timeout.
-- **One device that can't be saved or loaded fails every flush,** while it has a message that hasn't
-  been saved or handed back. The devices that the failure doesn't name have been flushed.
-- **A flush waits for a turn that's under way.** That can hold later mail if a later flush covers it
-  too, or if the actor is waiting for a retry. One whose retry was called off by mail counts as
-  waiting until its next save, so a flush can run out of time behind its later mail.
-- **Each flush looks at every awake actor,** so one for each sync takes time by the square of their
-  number. Later mail for sleepers also slows a flush, since they share the loaders.
+- **A due reminder waits while the mail is full,** and setting one with the same name replaces it.
+
+During a close:
+- **A handler's sends are refused,** like anyone's. So an actor that forwards what it's sent can't
+  forward its last letters.
+- **Mail can be handed back when it can't be sent again,** and `report` may get it after `close` has
+  returned. So wait for the loaders to return before you exit.
+- **A failed close doesn't know the reminders of a turn that is still with its worker.** It names
+  that device, and a later close gives them.
+
+### Limits that can stop everybody
 - **A device that can't be loaded can stop every sender,** by filling `max_held_mail`, unless you
   set `max_stalled_mail` under that. Even then it's only checked when a load fails. So a flood can
   hold senders up until that device's next try has failed, which is due within 64 times
   `retry_delay`.
-- **Two actors that can't be saved, or always have mail, can stop everybody's** mail and reminders
-  when memory is nearly full. So can one, if the cap has no room for four times `max_actor_bytes`
-  and its 256. Those stay awake even if they fill the cap, or a lower one that you set.
+- **Two actors that can't be saved, or always have mail, can stop everybody's mail** and reminders
+  when memory is nearly full. So can one, if the cap has no room for four largest actors. Such
+  actors stay awake even if they fill the cap, or a lower one that you set.
+- **Many reminders for one moment can fill the mail,** and stop every sender until they're handled.
+- **One device that can't be saved or loaded fails every flush,** while it has a message that hasn't
+  been saved or handed back. The devices that the failure doesn't name have been flushed.
+
+### Limits that delay mail
+- **Mail can wait for its actor's checkpoint.** It does while that's being saved, and it waits for a
+  loader too if the actor is busy and next in line. If a flush is waiting for the checkpoint, later
+  mail waits until that has been tried or the flush has run out of time.
 - **Mail that needs room may wait for a slow save** of an actor that's going to sleep to make it.
-- **An actor that gets mail while it's being saved may still sleep,** if others are waiting for
-  memory, or a lowered cap needs its room. It's woken for that mail after those others.
-- **A handler's sends are refused during a close,** like anyone's. So an actor that forwards what
-  it's sent can't forward its last letters.
-- **Mail can be handed back during a close,** when it can't be sent again, and `report` may get it
-  after `close` has returned. So wait for the loaders to return before you exit.
-- **A failed close doesn't know the reminders of a turn that is still with its worker.** It
-  names that device, and a later close gives them.
+- **An actor that gets mail while it's falling asleep may still sleep,** but only if others are
+  waiting for memory, or a lowered cap needs its room. It's woken for that mail after those others.
 - **After quick jobs, one may wait for several slow ones** while other threads are idle. Of 16
   one-second jobs on 16 workers, the last began after 8 s.
-- **A band that syncs just within `longest_stay` sleeps nearly every time,** as gaps are rounded up.
-- **Many reminders for one moment can fill the mail,** and stop every sender until they're handled.
-- **A due reminder waits while the mail is full,** and setting one with the same name replaces it.
+
+### Limits that slow a flush
+- **A flush waits for a turn that's under way.** That turn can hold later mail if a later flush
+  covers it too, or if the actor is waiting for a retry. One whose retry was called off by mail
+  counts as waiting until its next save, so a flush can run out of time behind its later mail.
+- **Each flush looks at every awake actor,** so one for each sync takes time by the square of their
+  number. Later mail for sleepers also slows a flush, since they share the loaders.
+
+### Limits that waste memory or work
+- **A lower cap leaves much of the memory with the process,** whose tables stay at their largest.
+  After five million bands, 643 MB of 1,034 MB stayed, and each flush still took 30 ms.
+- **With `stores_reminders` on, canceled reminders keep their memory** until their actor is saved.
+- **If memory is short during an outage, every idle actor is tried,** and each failure is reported.
+- **A band that syncs just within `longest_stay` sleeps nearly every time,** since its gaps are
+  rounded up by as much as an eighth.
 
 ## Speed
 `stet build bench/main.stet -o tmp/bench && tmp/bench 10000000` syncs ten million bands twice, 4,000
-at a time, under an 8 MiB cap, with one save in a thousand failing. On four cores, with one worker
-and two loaders, it took 22 to 28 s. That's about 6 million messages and 750,000 wakes and sleeps
-a second. It peaked at 1.9 GB, or 190 bytes a device, with each band's 36 bytes and its reminder.
+at a time, under an 8 MiB cap, with one save in a thousand failing. These figures are from a shared
+machine with four cores, with one worker and two loaders.
 
-A close that failed with ten million reminders took half a second past its timeout to list them.
-
-Those times are from before checkpoints, flushes and stored reminders were added. With none of them
-in use, it now takes about 6% longer, in the same memory. With stored reminders on, it took about
-two fifths longer again, and 73 more bytes a device.
-
-A flush looks at every awake actor, under the lock. With a million awake, that took 10 ms, and one
-that had to save them all took 1.1 s.
-
-Adding `set_cap` made no difference that could be measured, to within 4%. With a million awake, the
-call took up to 7 ms under the lock, and 900,000 of them took 0.4 s to go to sleep.
-
-Keeping spare room and bedtimes, and sharing the loaders' time, cost about 5% more. They also
-doubled the time that `set_cap` can take.
+| What | Cost |
+|-|-|
+| The benchmark | 29 to 49 s, or 3 to 5 million messages and 400,000 to 700,000 wakes a second |
+| Its memory, with each band's 36 bytes and its reminder | 1.9 GB, or 190 bytes a device |
+| The benchmark with stored reminders | 57 s and 2.7 GB |
+| A flush with a million awake | 7 ms under the lock, or 0.4 s if it has to save them all |
+| `set_cap` with a million awake | 9 ms under the lock, and 0.4 s for 900,000 to go to sleep |
+| A failed close with ten million reminders | 0.8 s past its timeout, to list them |
 
 The scheduler has one lock, which is the limit when handlers are this quick. More threads only help
 if your handlers or your storage are slow.
 
-## What's proved, and what's tested
-The proofs are mostly about the scheduler, which holds the actors and their mail, and hands the
-threads their jobs: loads, turns and saves. They hold in whatever order jobs start, end and fail,
-and are checked for the actor types in this repository.
+## What's proved, and what's only tested
+`stet prove --thorough` checks the proofs, and `stet test --thorough --scripts` runs the tests.
 
-These gaps apply to every rule below.
+The proofs are mostly about the scheduler, which holds the actors and their mail, and hands the
+threads their jobs. They hold in whatever order jobs start, end and fail, and are checked for the
+actor types in this repository. These gaps apply to all of them.
 - **The threads are only tested.** That covers the locks, the clock, waiting and waking on time, and
   the loops that take a job, run your code and bring back the outcome. So no rule in NOTES.md is
   proved all the way from `send` to your handler.
@@ -278,48 +320,33 @@ These gaps apply to every rule below.
 - **Your own routines and storage are trusted.**
 - That a job's outcome is for the right device and kind of job is checked on every call.
 
-| | Proved | Not proved |
+| Subject | Proved | Not proved |
 |-|-|-|
-| One actor | A device is only loaded if it has no actor and no job. Only one thread at a time is given its actor. Starting or ending a job changes no other device's actor or mail. | That a thread hands back the actor that it took. |
-| Mail | An accepted message joins the end of its own device's mail, once. Unless it's handed back, it's kept through loads, saves and checkpoints. A turn gets all of the mail, in order, or the front of it if a flush is waiting. A turn that's never begun returns its mail to the front. | That an unreadable actor's mail is all in its `Problem`. |
-| Stalled mail | A failed load hands back its device's mail exactly when the stalled letters, counting its own, are over your limit. All of that mail goes into one `Problem`, in order, and no other device's changes. | Telling a failed load from bytes that `unpack` refuses. |
-| Sleep | An actor with unread mail is never chosen for sleep. An idle actor's bedtime doesn't move, even over a checkpoint, and a sleep that fails or is put off never brings it forward. It's only chosen sooner during a close, or when the room under the latest cap is less than an eighth of it or less than two largest actors, or less than was recorded as needed for jobs while a lower cap comes into force. | That a failed sleep doesn't put a bedtime off past the retry. Also which actor goes first, the record of what jobs need, and that reserved room doesn't make memory look short. |
-| Failed saves | Unless the storage answers `:saved`, the loader gets a failure and the unchanged actor. Recording that failure keeps the actor awake, as it was. | That a failed checkpoint is passed on to the scheduler as a failure. |
-| Checkpoints | After a turn, a checkpoint is due within the interval, and mail, later turns and failed saves don't call it off. It never begins early, and no loader is told to wait past it while the actor is between turns. The actor stays awake, with its mail. An actor sleeps without a save exactly if it has had no turn since one was recorded as working. | That a flush or another device's job leaves all that alone, that a busy actor is ever found between turns, the times of the retries, and that checkpoints keep up while sleepers are loaded. |
-| Flushes | Beginning one changes no actor or mail, and hastens no retry. It marks each device whose last message is recorded as unsaved, and the scheduler doesn't call it done while a mark is left. Mail, turns and failed saves don't take a device's mark off. | **That every message has been saved when `flush` returns.** The marks are only part of that. Also waiting for reports, not waiting for later mail, and the devices in a failure. |
-| Stored reminders | A device's are only taken in the first time that its bytes are read. Each that's then set was in those bytes, with that time. Each time that's saved is that reminder's own. | That a save and a read leave none out, that one set from outside replaces the stored one, that state and reminders are from one point, and all of `restore`. |
-| Waking as it slept | What's saved reads back as the same packed bytes, rhythm and reminders. Each save has the version after the one that the actor woke with, or the last that the storage answered `:saved` or `:outdated` to. A device only counts as never saved if the storage says `:missing`. | The few lines that call your `create`, `pack` and `unpack`, and carry the version over. That those versions keep a late save from undoing a flush, across runs, is only tested. |
-| Memory storage | It takes a save exactly when the version is newer and the record is under 4 GiB. A load returns the latest one, whatever was saved for other devices. | That a device's calls always go to the same one of its 61 parts. |
-| The counts | `awake_bytes` is the awake actors' recorded sizes, with the room reserved for loads and turns. Unless an actor has ever outgrown `max_actor_bytes`, it never passes the cap in force, nor its peak the highest cap set. `held_mail` is the letters in mailboxes and turns, and never passes its limit. | That this is the memory that the process takes. After a lower cap it can take far more. Also that the size recorded is your `memory()` plus 256, that one too large is reported, and the rest of `Status`. |
-| Changing the cap | A cap is refused exactly when it has no room for one largest actor, and then nothing changes. The call changes no actor, mail, bedtime, reminder or peak. The cap in force is never under the latest one accepted, and only a call raises it. Until it's down, no loader is told to wait while the actors don't fit and one has a bedtime. If they do fit, none is chosen early meanwhile, unless a close has begun, a device is waiting for room, or a job is recorded as having begun since they fit. | That record, and that the cap in force goes on down after the call. Also that mail and reminders are on time meanwhile. |
-| The cap and waiting mail | If there's mail, and no device at all has a job, a retry or a checkpoint on its way, there's work for a thread at once. With room for four largest actors, that's also so for the others' mail while any one device is in a turn, a load or a checkpoint, or awaits a retry. Both suppose that no actor has outgrown `max_actor_bytes`. A sleep that works frees the actor's memory if the next in line has no room. | That such work goes on to deliver every device's mail. So that one bad actor never stops the others is only tested in full. |
-| Reminders | A reminder stays set until it's moved, canceled or due. It then becomes exactly one letter for its own device, never early, and only waits if the mail is full or a close has begun. Setting it again from outside doesn't lose one that's due, unless the mail is full. | That the scheduler is told of each reminder that a turn sets or cancels. |
-| Closing | Beginning a close drops nothing, makes failed loads and sleeps due again at once, and starts their waits afresh. Whether it works or fails, it lists each unfired reminder that this run knows of, once. If it fails, it also lists each device that's awake or has mail, once, in rising order. | That a failed checkpoint is due again at once, the times of the later tries, the reminders' order, and the lines in `close` that join the proved steps. |
-| The stay | A bedtime is between the shortest and the longest stay away. A new device, or one whose gaps are all over the longest stay, gets the shortest. One whose gaps are all the same, and between the two, stays up until its next sync, and at most a quarter of a gap more unless the shortest stay ends later. Any other gets the cheapest of its choices. This goes by the gaps as they're kept, and one from 2 ms to 46 days is rounded up by at most an eighth. | That each message's time reaches the rhythm, and the bedtime reaches the scheduler. |
+| One actor | A device is only loaded if it has no actor and no job. Only one thread at a time is given its actor. Starting or ending a job changes no other device's actor or mail. | A thread hands back the actor that it took. |
+| Mail | An accepted message joins the end of its own device's mail, once, and stays through loads and saves unless it's handed back. A turn gets all of the mail in order, or the front of it if a flush is waiting. A turn that never begins returns its mail to the front. | When `unpack` fails, all of the mail is in the `Problem`. |
+| Stalled mail | A failed load hands back its device's mail exactly when the stalled letters, counting its own, are over your limit. All of that mail goes into one `Problem`, in order, and no other device's changes. | A failed load is told apart from bytes that `unpack` refuses. |
+| Sleep | An actor with unread mail is never chosen for sleep. An idle actor's bedtime doesn't move, even over a checkpoint, and a sleep that fails or is put off never brings it forward. | A failed sleep doesn't put a bedtime off past its retry. |
+| Early sleep | An actor only sleeps before its bedtime in a close, or when the latest cap has little room left. That means less than an eighth of it, less than two largest actors, or, while the cap is coming down, less than the scheduler's estimate of the room that turns and loads need. | That estimate is right. The earliest bedtime goes first. Reserved room doesn't make memory look short. |
+| Failed saves | Unless the storage answers `:saved`, the loader gets a failure and the unchanged actor. The runtime then keeps that actor awake, as it was. | The scheduler is told that a failed checkpoint failed. |
+| Checkpoints | After a turn, a checkpoint is due within the interval, and mail, later turns and failed saves don't call it off. It never begins early, and no loader is told to wait past it while the actor is between turns. The actor stays awake, with its mail. An actor sleeps without being stored exactly if it has had no turn since the scheduler was told of a save that worked. | A flush or another device's job leaves all that alone. A busy actor is ever found between turns. Retries are on time. Checkpoints keep up while sleepers are loaded. |
+| Flushes | Beginning one changes no actor or mail, and hastens no retry. The scheduler lists each device whose last message it believes to be unsaved, and doesn't call the flush done until that list is empty. Mail, turns and failed saves take no device off the list. | **Every message has been saved when `flush` returns.** It waits for reports and not for later mail. A failure names the right devices. |
+| Stored reminders | A device's are only taken in the first time that its bytes are read. Each that's then set was in those bytes, with that time. Each time that's saved is that reminder's own. | A save and a read leave none out. One set from outside replaces the stored one. State and reminders are from one point. Anything about `restore`. |
+| Waking as it slept | What's saved reads back as the same packed bytes, rhythm and reminders. Each save has the version after the one that the actor woke with, or after the last that the storage answered `:saved` or `:outdated` to. A device only counts as never saved if the storage says `:missing`. | The few lines that call your `create`, `pack` and `unpack`, and carry the version over, are right. A late save from an earlier run can't undo a flush. |
+| Memory storage | It takes a save exactly when the version is newer and the record is under 4 GiB. A load returns the latest one, whatever was saved for other devices. | A device's calls always go to the same one of its 61 parts. |
+| The counts | `awake_bytes` is the sum of the sizes that the scheduler was given, and the room reserved for loads and turns. Unless an actor has ever outgrown `max_actor_bytes`, it never passes the cap in force, and its peak never passes the highest cap set. `held_mail` is the letters in mailboxes and turns, and never passes its limit. | The process takes only that much memory, which isn't so after a lower cap. Each size is your `memory()` plus 256. One too large is reported. The rest of `Status` is right. |
+| Changing the cap | A cap is refused exactly when it has no room for one largest actor, and then nothing changes. The call changes no actor, mail, bedtime, reminder or peak. The cap in force is never under the latest one accepted, and only a call raises it. | Mail and reminders are on time while it comes down. |
+| While the cap comes down | No loader is told to wait while the actors don't fit and one has a bedtime. If they do fit, none sleeps early unless a close has begun, a device is waiting for room, or the scheduler has noted that a turn or a load began since they fit. | It only notes that when it's so. The cap in force goes on down after the call. |
+| The cap and waiting mail | If there's mail, and no device has a job, a retry or a checkpoint on its way, there's work for a thread at once. With room for four largest actors, that's also so for the others' mail while any one device is in a turn, a load or a checkpoint, or awaits a retry. Both suppose that no actor has outgrown `max_actor_bytes`. A sleep that works frees the actor's memory if the next in line has no room. | That work goes on to deliver every device's mail, so that one bad actor never stops the others. |
+| Reminders | A reminder stays set until it's moved, canceled or due. It then becomes exactly one letter for its own device, never early, and only waits if the mail is full or a close has begun. Setting it again from outside doesn't lose one that's due, unless the mail is full. | The scheduler is told of each reminder that a turn sets or cancels. |
+| Closing | Beginning a close drops nothing, makes failed loads and sleeps due again at once, and starts their waits afresh. Whether it works or fails, it lists each unfired reminder that this run knows of, once. If it fails, it also lists each device that's awake or has mail, once, in rising order. | A failed checkpoint is due again at once. The later tries are on time. The reminders are in order. `close` joins the proved steps correctly. |
+| The stay | A bedtime is between the shortest and the longest stay away. A new device, or one whose gaps are all over the longest stay, gets the shortest. One whose gaps are all the same, and between the two, stays up until its next sync, and at most a quarter of a gap more unless the shortest stay ends later. Any other gets the cheapest of its choices. This goes by the gaps as they're kept, and one from 2 ms to 46 days is rounded up by at most an eighth. | Each message's time reaches the rhythm, and the bedtime reaches the scheduler. |
 
-These are the tests.
-- tests/scheduler_rules.tests compares the scheduler with a model, while jobs overlap, fail and are
-  abandoned in random orders, reminders are set from inside and outside, and it closes at any point.
-  It does that with and without checkpoints, flushes and changes of the cap, and around one device
-  that can't be saved or is always busy.
-- tests/runtime.tests, checkpoints.tests, flushes.tests, restarts.tests, cap_cases.tests and
-  caps.tests run examples on simulated threads and time.
-- tests/crashes.tests crashes at drawn moments amid mail, flushes, restores and outages, and checks
-  the state and the reminders that come back.
-- tests/late_saves.tests, full_memory.tests, rush.tests and lowering.tests have examples and drawn
-  cases of saves that land after crashes, one bad band in full memory, checkpoints amid a line of
-  sleepers, and traffic while a lower cap comes into force.
-- tests/waits.tests draws crowded and slow situations, and checks how long mail waits and that no
-  stay is cut short.
-- tests/stalled_mail.tests and tests/closing.tests have examples and drawn cases with devices that
-  can't be loaded or saved.
-- tests/faults.tests simulates threads that race, and storage calls that are lost or land late.
-- test/fleet.sh runs two million bands on real threads, and checks each one.
-- test/stress.sh runs 50,000 on real threads while reminders fire, sizes change, jobs stall, and
-  loads, packs and saves fail. Like the simulation, it checks the cap by its own count of the
-  actors. It runs again while another thread keeps changing the cap.
-- test/shrink.sh lowers and raises the cap around a million awake bands, on real threads.
-- test/outage.sh floods a device that can't be loaded, and closes around one that can't be saved, on
-  real threads and with a million reminders.
-- test/restart.sh flushes half a million bands on real threads, crashes, and restores them while
-  mail flows.
+What isn't proved is at most tested. The tests are of four kinds.
+- tests/scheduler_rules.tests compares the scheduler with a model, while jobs overlap and fail in
+  random orders, amid reminders, checkpoints, flushes, changes of the cap and closes.
+- tests/races.tests, crashes.tests and late_saves.tests simulate threads that race, crashes at any
+  moment, and storage calls that are lost or land late.
+- The other tests in tests/ are named for their subjects. They run examples and generated cases on
+  simulated threads and time.
+- The scripts in test/ run up to two million bands on real threads, through failing saves, changes
+  of the cap, an outage and a restart.
