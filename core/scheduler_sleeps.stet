@@ -66,6 +66,9 @@ pub fn Scheduler.finish_sleep(
     return false
   }
 
+  // This is why a sleep makes room for whoever is waiting, even if the actor has mail again.
+  prove if @has_mail_without_room() { @budget.needs_sleep_despite_mail(@waiting()) }
+
   @note_saved(id)
   sleeps = @entries[id].slot.mail.is_empty() or @budget.needs_sleep_despite_mail(@waiting())
   if sleeps { @fall_asleep(id, state) } else { @call_off_sleep(id, state, now) }
