@@ -42,15 +42,27 @@ These are the ones that neither SPEC.md nor README.md gives.
   `max_actor_bytes` for each thread and one more. Awake actors with mail get room before sleepers.
 - Idle actors also sleep to make the spare room that a job has to leave for one other actor's turn.
   A cap with room for between three and four largest actors keeps part of that spare room.
-- A lowered cap passes over an actor that has mail, is having a checkpoint or awaits a retry.
-- Once a job begins after the actors fit a lowered cap, and until that's in force, idle ones sleep
+- If an early sleep fails, or its loader never begins it, the actor keeps its bedtime. So it's only
+  tried again before then if memory is still short or a close has begun.
+- An actor stays up for `shortest_stay`, or for one of its last eight gaps and a quarter more, up to
+  `longest_stay`. It takes whichever would have been cheapest over the eight, if a wake costs as
+  much as `longest_stay` of idling. The gaps are saved with the actor.
+- Messages within `shortest_stay` of each other count as one sync. Reminders aren't syncs.
+
+### A lowered cap
+- It passes over an actor that has mail, is having a checkpoint or awaits a retry. Until it's in
+  force, one sleeper may wake for every two sleeps so far.
+- The cap in force trails `awake_bytes` down, by up to the new cap or two largest actors, whichever
+  is more. `peak_awake_bytes` counts from the start of the run, so it may be over both.
+- Actors that fit it stay awake. The cap in force may stay above it by the room that their turns
+  need, until a turn, a wake or a bedtime makes that room.
+- Once a turn or a load begins after the actors fit, and until the cap is in force, idle ones sleep
   to leave room for the most jobs that have run at once since then. If the cap has room for four
   largest actors, they leave room for one more turn too.
-- Messages within `shortest_stay` of each other count as one sync. Reminders aren't syncs.
 
 ### Threads
 - A thread takes up to 256 jobs at once while they're quick. After a slow one, those that it hasn't
-  begun go back to the front of the line, and an actor that was to sleep early keeps its bedtime.
+  begun go back to the front of the line, and may wait so again.
 - A thread holds no jobs while it calls `report`, so a slow one only takes up that thread. Each
   problem's letters are in order, but two loaders may report two problems in either order.
 - Loads and saves take turns. But while a checkpoint is due, saves get at least three turns for
@@ -68,9 +80,11 @@ These are the ones that neither SPEC.md nor README.md gives.
 
 ### Checkpoints and flushes
 - If an actor is due both a checkpoint and sleep, it gets one save, which counts as a sleep.
-- After any failed save, a checkpoint waits for the retry. A failed checkpoint doesn't delay sleep.
+- After any failed save, a checkpoint waits for the retry. One that fails is reported as
+  `:save_failed`, and delays neither the actor's mail nor its sleep.
 - A checkpoint that a flush asked for is still made, and retried, after that flush has failed.
-- A flush doesn't wait for a reminder that has fired.
+- A flush doesn't wait for a reminder that has fired, nor for later mail except as README.md's
+  limits say. It may overlap other flushes or a close.
 
 ### Reminders
 - A reminder that an actor moves or cancels is never delivered at its old time, even if it was
@@ -78,14 +92,20 @@ These are the ones that neither SPEC.md nor README.md gives.
 - An actor's changes to its reminders take effect when its turn is handed back. So they also replace
   one with the same name that was set from outside during that turn.
 - A due reminder that's waiting for room in the mail gets it before new messages do.
+
+### Stored reminders
+- They're all that an actor hasn't had, even if they have fired. They take effect when a run first
+  reads the device's bytes, in a wake or a restore. With `stores_reminders` off, they're ignored.
+- One that's set from outside replaces the stored one with its name, even before that's read.
 - A wake whose `unpack` fails hasn't read the device's stored reminders. A restore doesn't call
   `unpack`, so it does read them.
 - A restore skips a device whose bytes this run has already read, even if the storage is now down.
+  It's safe while mail flows, and fails once a close has begun.
 - A reminder that was saved after it fired comes back as a letter, beside any later one with its
   name, even if the clock was set back. It waits if the mail is full, and a close delivers it.
 
 ### Closing
 - New mail is still refused after a close has failed. Such a close gives the reminders of a turn
   that's under way as they were before that turn.
-- A close starts the waits again for every device, and not only those that are waiting for a retry.
-  So if a load or a save is under way at the call and then fails, the next is `retry_delay` later.
+- Each call of `close` makes every retry due at once, and starts every device's waits again from
+  `retry_delay`, to double as usual. That includes a device whose load or save is under way.

@@ -88,11 +88,11 @@ closed with 1 reminder left
 To make the same program a project of your own, beside this folder, run these from here:
 
 ```
-stet new ../bands tool empty
-sed 's|import dormant|import fleet/dormant|' demo/main.stet > ../bands/src/main.stet
 dormant=$PWD
+stet new ../bands tool empty
 cd ../bands
 stet add "$dormant" fleet/dormant
+sed 's|import dormant|import fleet/dormant|' "$dormant/demo/main.stet" > src/main.stet
 echo '  may use Clock, tasks' >> package.stet
 stet run
 ```
@@ -122,13 +122,13 @@ handlers, and one *loader*, which wakes and saves actors. This page also uses th
 | `dormant.close(Bands, timeout)` | Handles the mail that's left, saves every actor, and returns the reminders that haven't fired. |
 
 dormant.stet describes `Settings`, `Actor` and each `Problem` that `report` can get. To keep
-sleepers in files or a database, provide its `Storage` port, which is `load` and `save`.
+sleepers in files or a database, provide its `Storage` port, which is `load` and `save`. NOTES.md
+has the finer rules.
 
 ### How long an actor stays up
-A device's last eight gaps between syncs are saved with its actor. The actor stays up for
-`shortest_stay`, or for one of those gaps and a quarter more, up to `longest_stay`. It takes
-whichever would have been cheapest over the eight, if a wake costs as much as `longest_stay` of
-idling. So a band that syncs every 10 s stays up, and an hourly one sleeps after `shortest_stay`.
+An actor stays up for a time between `shortest_stay` and `longest_stay`, which it chooses from its
+device's last eight gaps between syncs. So by default a band that syncs every 10 s stays up, and an
+hourly one sleeps after a second.
 
 ### The cap
 The cap counts what your `memory()` reports, and 256 bytes more for each awake actor. Mail,
@@ -137,24 +137,17 @@ actor, so the cap holds as long as none outgrows that. One that does is reported
 room for four of the largest, each load and turn also leaves room for one other actor's turn. Allow
 several largest actors for each thread, or their reservations alone will put actors to sleep early.
 
-`set_cap` doesn't wait, so a handler or `report` may call it, and it works during a close. The
-latest cap that it accepted is the one that counts. It fails with `CapTooSmall`, and changes
-nothing, if the cap has no room for one largest actor.
-- **A higher cap** is in force at once, and devices that were waiting for memory get the room.
-- **For a lower cap,** idle actors go to sleep, earliest bedtime first, until the rest fit. If they
-  fit already, none does. Mail and reminders are delivered meanwhile about as soon as under the
-  lower cap, with one wake for every two sleeps at most.
-- **`status().cap` is the cap in force,** so read it before you give the memory to another program.
-  It trails `awake_bytes` down, by up to your new cap or two largest actors, whichever is more.
-  Actors that can't be saved, or that always have mail, hold it up.
-- **It can stop up to two largest actors above your cap,** if those that fit have no room left for
-  their turns. The next turns, wakes or bedtimes make that room by putting idle actors to sleep.
-- **`peak_awake_bytes`** counts from the start of the run, so it may be over a lowered cap.
+`set_cap` doesn't wait, so a handler or `report` may call it, even during a close. It fails with
+`CapTooSmall` if the cap has no room for one largest actor. A higher cap is in force at once. For a
+lower one, idle actors go to sleep, earliest bedtime first, until the rest fit. Mail and reminders
+are delivered meanwhile about as soon as under the lower cap.
+
+A lower cap takes time, and can stop up to two largest actors above your number. So read
+`status().cap`, which is the cap in force, before you give the memory to another program.
 
 ### When the storage fails
-If `pack` or a save fails, the actor stays awake and the save is tried again. If that was an early
-sleep, the actor keeps its bedtime, and only sleeps sooner if memory is still short or a close has
-begun. If `unpack` fails, the mail is handed back.
+If `pack` or a save fails, the actor stays awake and the save is tried again. If `unpack` fails, the
+mail is handed back.
 
 If a load fails, the mail is held, and the device is *stalled* until a load works or its mail is
 handed back. `max_stalled_mail` limits the letters that are held for all stalled devices. When a
@@ -163,10 +156,9 @@ in order, as `:handed_back`. Its stored bytes and its other reminders stay. Its 
 load at once, so wait before you send them again.
 
 ### Closing
-Each call of `close` makes the loads and saves that are waiting for a retry due at once. Their waits
-start again from `retry_delay`, and double as usual. A close that runs out of time fails with
-`NotClosed`, which has every reminder that hasn't fired, and every device that's still awake or has
-mail, both in rising order of device. They're copies, so you can call `close` again.
+A close that runs out of time fails with `NotClosed`, which has every reminder that hasn't fired,
+and every device that's still awake or has mail, both in rising order of device. They're copies, so
+you can call `close` again.
 
 ### Surviving a crash
 By default, an actor is only saved when it goes to sleep, and reminders aren't saved at all. Turn on
@@ -194,20 +186,10 @@ fn serve(fleet: [Int]) {
 }
 ```
 
-- **A checkpoint** is made between turns, once an actor's oldest unsaved turn ended
-  `checkpoint_interval` ago, and doesn't move its bedtime. One that fails is reported as
-  `:save_failed`, and the actor handles its mail until the retry. An actor that has had no turn
-  since its last save sleeps without being stored again.
-- **A flush** has checkpoints made of the actors concerned, with or without an interval. It doesn't
-  hasten a retry, and it may overlap other flushes or a close. It only waits for later mail as the
-  limits below say. If time runs out, it fails with `NotFlushed`, which has the devices that it was
-  waiting for, in rising order.
-- **Stored reminders** are all that an actor hasn't had, even if they have fired. They take effect
-  when a run first reads the device's bytes, in a wake or a restore, and never a second time. One
-  that's set from outside replaces the stored one with its name, even before that's read. A close
-  doesn't give those that were never read. With the setting off, they're ignored.
-- **A restore** calls the storage from its caller's task, for one device at a time, so give several
-  tasks a part of a long list each. It's safe while mail flows, and fails once a close has begun.
+An actor then has a checkpoint once its oldest unsaved turn ended `checkpoint_interval` ago. A flush
+asks for checkpoints at once, with or without an interval. If it runs out of time, it fails with
+`NotFlushed`, which has the devices that it was waiting for, in rising order. A restore reads one
+device at a time, from its caller's task, so give several tasks a part of a long list each.
 
 After a crash, each device comes back with the state that it had at one point between its turns, and
 with that point's reminders. A save that lands late, from this run or an earlier one, can't undo a
@@ -339,7 +321,7 @@ actor types in this repository. These gaps apply to all of them.
 | The cap and waiting mail | If there's mail, and no device has a job, a retry or a checkpoint on its way, there's work for a thread at once. With room for four largest actors, that's also so for the others' mail while any one device is in a turn, a load or a checkpoint, or awaits a retry. Both suppose that no actor has outgrown `max_actor_bytes`. A sleep that works frees the actor's memory if the next in line has no room. | That work goes on to deliver every device's mail, so that one bad actor never stops the others. |
 | Reminders | A reminder stays set until it's moved, canceled or due. It then becomes exactly one letter for its own device, never early, and only waits if the mail is full or a close has begun. Setting it again from outside doesn't lose one that's due, unless the mail is full. | The scheduler is told of each reminder that a turn sets or cancels. |
 | Closing | Beginning a close drops nothing, makes failed loads and sleeps due again at once, and starts their waits afresh. Whether it works or fails, it lists each unfired reminder that this run knows of, once. If it fails, it also lists each device that's awake or has mail, once, in rising order. | A failed checkpoint is due again at once. The later tries are on time. The reminders are in order. `close` joins the proved steps correctly. |
-| The stay | A bedtime is between the shortest and the longest stay away. A new device, or one whose gaps are all over the longest stay, gets the shortest. One whose gaps are all the same, and between the two, stays up until its next sync, and at most a quarter of a gap more unless the shortest stay ends later. Any other gets the cheapest of its choices. This goes by the gaps as they're kept, and one from 2 ms to 46 days is rounded up by at most an eighth. | Each message's time reaches the rhythm, and the bedtime reaches the scheduler. |
+| The stay | A bedtime is between the shortest and the longest stay away. A new device, or one whose gaps are all over the longest stay, gets the shortest. One whose gaps are all the same, and between the two, stays up until its next sync, and at most a quarter of a gap more unless the shortest stay ends later. Any other gets the cheapest of the choices in NOTES.md. This goes by the gaps as they're kept, and one from 2 ms to 46 days is rounded up by at most an eighth. | Each message's time reaches the rhythm, and the bedtime reaches the scheduler. |
 
 What isn't proved is at most tested. The tests are of four kinds.
 - tests/scheduler_rules.tests compares the scheduler with a model, while jobs overlap and fail in
