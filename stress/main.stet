@@ -213,7 +213,7 @@ fn check_counts(devices: Int) {
 
 fn check_stored(device: Int) {
   :found(_, bytes) = Storage.load(device) else panic("device {device} was never saved")
-  band = Band.unpack(packed_state(bytes))
+  band = Band.unpack(packed_state(bytes) else panic("device {device} has a damaged record"))
   if band.device != device or band.packets != packets_in_all or not band.owed.is_empty() {
     panic("device {device} was saved with the wrong state")
   }

@@ -10,10 +10,10 @@ const layout_with_reminders = 2
 const reminder_size = 16
 const count_size = 8
 
-// Returns the part of a record that its actor's `pack` wrote.
-pub fn packed_state(record: [u8]) -> [u8] {
+// Returns the part of a record that its actor's `pack` wrote, or none if the rest isn't all there.
+pub fn packed_state(record: [u8]) -> [u8]? {
   end = record.size - trailer_size
-  if record.last() != layout_with_reminders { return record[..end] }
-  count = Int(record.load_le64(end - count_size))
-  record[..end - count_size - count * reminder_size]
+  if record.last() != layout_with_reminders { return record.slice(0, end) }
+  count = try Size.of(try record.le64(end - count_size))
+  record.slice(0, end - count_size - count * reminder_size)
 }

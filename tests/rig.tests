@@ -34,7 +34,8 @@ pub fn run_threads<A: Actor, E: Copy>(
 // Returns the actor that the storage has for a device, if it has one.
 pub fn stored_actor<A: Actor>(device: Int) -> A? {
   :found(_, bytes) = Storage.load(device) else return none
-  A.unpack(packed_state(bytes)) catch failure { panic("{failure.reason}") }
+  state = packed_state(bytes) else panic("device {device} has a damaged record")
+  A.unpack(state) catch failure { panic("{failure.reason}") }
 }
 
 pub locked port Seen = Witness {
